@@ -1,0 +1,6 @@
+# Water Pressure Night Keeper
+
+Trims water pressure at night, zone by zone, to reduce leakage in a drought.
+
+    stet build
+    tmp/main --config demo/town.json check

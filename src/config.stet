@@ -1,0 +1,24 @@
+// Reads the operator's config file.
+import json { Json }
+import settings
+import tzdata
+import zone as time_zones
+import ./network { Network, Zone }
+
+pub data Config { network: Network, time_zone: time_zones.Zone }
+
+type Zones = List<Zone> where it.size > 0, "must list at least one zone"
+
+data ConfigFile is Json { time_zone: Text, zones: Zones }
+
+pub data UnknownTimeZone { name: Text }
+
+pub UnknownTimeZone is Shown {
+  fn text(self) -> LogLine { "{@name} isn't a time zone, such as Europe/London" }
+}
+
+pub fn Config.load(path: Path) -> Config {
+  file = settings.json_file<ConfigFile>(path)
+  time_zone = tzdata.load(file.time_zone) else fail UnknownTimeZone { name: file.time_zone }
+  Config { network: Network(file.zones), time_zone }
+}

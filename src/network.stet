@@ -1,0 +1,121 @@
+// The zones, and which of them feed which. Each zone has one inlet valve and one gauge, so a zone's
+// position in the network also stands for its valve and its gauge.
+import json { Json }
+
+// Pressures are in meters of water. Ten kilometers is far past what any pipe holds.
+pub type Meters = Decimal(2)
+pub type Pressure = Meters where -10_000 <= it <= 10_000
+pub type Level = Meters where 0 <= it <= 10_000
+
+// A name goes into addresses and file names as it is.
+pub type Name = Text where is_name(it), "must be 1 to 200 lower-case letters, digits, - or _"
+
+fn is_name(text: Str) -> Bool {
+  1 <= text.size <= 200 and text.bytes.all(c => c is 'a'..='z' | '0'..='9' | '-' | '_')
+}
+
+pub data Zone {
+  name: Name,
+  fed_by: List<Name> = [],
+  minimum: Level,  // the least pressure that its weakest point may have
+  lowest: Level,   // the valve's lowest setting
+  full: Level,     // the valve's setting when nothing is trimmed
+} where lowest <= full, "lowest is above full"
+
+pub Zone is Json
+
+pub type Mistake = repeated_name(Text) | unknown_feeder(zone: Text, feeder: Text)
+
+pub Mistake is Shown {
+  fn text(self) -> LogLine {
+    match self {
+      :repeated_name(name) => "two zones are named {name}"
+      :unknown_feeder(zone, feeder) => "zone {zone} is fed by {feeder}, which isn't a zone"
+    }
+  }
+}
+
+pub type Network {
+  pub readonly zones: List<Zone>,
+  // For each zone, the zones that its `fed_by` names.
+  feeders: List<List<Int>>,
+  // For each zone, its own valve and every valve upstream of it.
+  pub readonly paths: List<List<Int>>,
+}
+  claim @feeders.size == @zones.size and @paths.size == @zones.size
+  // A supply path leaves out no valve, however far upstream.
+  claim every zone in 0..@zones.size { is_whole_path(@feeders, zone, @paths[zone]) }
+
+spec fn is_whole_path(feeders: [List<Int>], zone: Int, path: [Int]) -> Bool {
+  path.has(zone) and every valve in path {
+    0 <= valve < feeders.size and every feeder in feeders[valve] { path.has(feeder) }
+  }
+}
+
+pub fn Network.new(zones: [Zone]) -> Network {
+  claim if succeeds { result.zones == zones }
+  claim if succeeds {
+    every zone in 0..zones.size { are_named(zones, result.feeders[zone], zones[zone].fed_by) }
+  }
+
+  var feeders = List<List<Int>>(), paths = List<List<Int>>()
+  for at, zone in zones {
+    invariant feeders.size == at
+    invariant every done in 0..at { are_named(zones, feeders[done], zones[done].fed_by) }
+
+    if find_zone(zones, zone.name) != at { fail Mistake.repeated_name(zone.name) }
+    feeders.push(find_feeders(zones, zone))
+  }
+
+  for zone in 0..zones.size {
+    invariant paths.size == zone
+    invariant every done in 0..zone { is_whole_path(feeders, done, paths[done]) }
+
+    paths.push(trace_path(feeders, zone))
+  }
+
+  Network { zones, feeders, paths }
+}
+
+spec fn are_named(zones: [Zone], found: [Int], names: [Name]) -> Bool {
+  found.size == names.size and every at in 0..found.size {
+    0 <= found[at] < zones.size and zones[found[at]].name == names[at]
+  }
+}
+
+fn find_zone(zones: [Zone], name: Str) -> Int? { zones.find_where(zone => zone.name == name) }
+
+fn find_feeders(zones: [Zone], zone: Zone) -> List<Int> {
+  claim if succeeds { are_named(zones, result, zone.fed_by) }
+
+  var found = List<Int>()
+  for at, name in zone.fed_by {
+    invariant are_named(zones, found, zone.fed_by[..at])
+
+    found.push(find_zone(zones, name) else fail Mistake.unknown_feeder(zone.name, name))
+  }
+
+  found
+}
+
+// Walks upstream, visiting each valve once, so zones may even feed one another in a ring.
+fn trace_path(feeders: [List<Int>], zone: Int) -> List<Int> {
+  claim is_whole_path(feeders, zone, result)
+
+  var path: List<Int> = [zone], visited = 0
+  while visited < path.size {
+    invariant 0 <= visited <= path.size and path.has(zone)
+    invariant every at in 0..visited {
+      0 <= path[at] < feeders.size and every feeder in feeders[path[at]] { path.has(feeder) }
+    }
+
+    for feeder in feeders[path[visited]] { path.push_unique(feeder) }
+    visited += 1
+  }
+
+  path
+}
+
+pub fn Network.find(self, name: Str) -> Int? { find_zone(@zones, name) }
+
+pub fn Network.feeds(self, valve: Int, zone: Int) -> Bool { @paths[zone].has(valve) }
