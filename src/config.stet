@@ -4,12 +4,13 @@ import settings
 import tzdata
 import zone as time_zones
 import ./network { Network, Zone }
+import ./timetable { Timetable }
 
-pub data Config { network: Network, time_zone: time_zones.Zone }
+pub data Config { network: Network, time_zone: time_zones.Zone, night: Timetable }
 
 type Zones = List<Zone> where it.size > 0, "must list at least one zone"
 
-data ConfigFile is Json { time_zone: Text, zones: Zones }
+data ConfigFile is Json { time_zone: Text, zones: Zones, night: Timetable = Timetable {} }
 
 pub data UnknownTimeZone { name: Text }
 
@@ -20,5 +21,5 @@ pub UnknownTimeZone is Shown {
 pub fn Config.load(path: Path) -> Config {
   file = settings.json_file<ConfigFile>(path)
   time_zone = tzdata.load(file.time_zone) else fail UnknownTimeZone { name: file.time_zone }
-  Config { network: Network(file.zones), time_zone }
+  Config { network: Network(file.zones), time_zone, night: file.night }
 }

@@ -1,0 +1,64 @@
+// The night's timetable, by the town's own clocks.
+import json { Json }
+import time { Date, TimeOfDay }
+import zone as time_zones { LocalTime }
+import ./network { Level, Meters, Zone }
+
+const ms_per_day = 86_400_000
+
+pub data Timetable {
+  trim_from: TimeOfDay = on_the_hour(23),
+  flow_from: TimeOfDay = on_the_hour(2),
+  flow_until: TimeOfDay = on_the_hour(4),
+  prepare_from: TimeOfDay = on_the_hour(5),
+  full_by: TimeOfDay = on_the_hour(6),
+}
+  where are_in_order(trim_from, flow_from, flow_until, prepare_from, full_by),
+    "the order must be trim_from, flow_from, flow_until, prepare_from, full_by"
+
+pub Timetable is Json
+
+fn on_the_hour(hour: time.Hour) -> TimeOfDay { TimeOfDay { hour, minute: 0, second: 0, ms: 0 } }
+
+// How long it is from one time of day until the clocks next show the other, which may be tomorrow.
+fn ms_between(from: TimeOfDay, to: TimeOfDay) -> Int {
+  (to.ms_since_midnight() - from.ms_since_midnight()).floor_mod(ms_per_day)
+}
+
+fn are_in_order(start: TimeOfDay, a: TimeOfDay, b: TimeOfDay, c: TimeOfDay, d: TimeOfDay) -> Bool {
+  ms_between(start, a) < ms_between(start, b) <= ms_between(start, c) < ms_between(start, d)
+}
+
+pub fn Timetable.is_night(self, time_of_day: TimeOfDay) -> Bool {
+  spec start = @trim_from.ms_since_midnight()
+  spec end = @full_by.ms_since_midnight()
+  spec now = time_of_day.ms_since_midnight()
+  claim result == if start < end { start <= now < end } else { start <= now or now < end }
+
+  ms_between(@trim_from, time_of_day) < ms_between(@trim_from, @full_by)
+}
+
+// Whether flows read at this time count as night flows.
+pub fn Timetable.is_measuring(self, time_of_day: TimeOfDay) -> Bool {
+  ms_between(@flow_from, time_of_day) < ms_between(@flow_from, @flow_until)
+}
+
+// The night that's under way, or else the one that ended last. A night goes by the date of its end.
+pub fn Timetable.latest_night(self, now: LocalTime) -> Date {
+  until_end = ms_between(@trim_from, @full_by) - ms_between(@trim_from, now.time)
+  end = now.plus(Duration.from_ms(until_end)) else panic("the clock is within years 0 to 9999")
+  end.date
+}
+
+// The lowest that a zone's valve may be set at this time. It climbs evenly before the morning,
+// since a sudden rise can burst a main.
+pub fn Timetable.floor(self, zone: Zone, time_of_day: TimeOfDay) -> Level {
+  claim zone.lowest <= result <= zone.full
+  claim if not @is_night(time_of_day) { result == zone.full }
+
+  if not @is_night(time_of_day) { return zone.full }
+  climb = ms_between(@prepare_from, @full_by)
+  left = ms_between(time_of_day, @full_by)
+  if left >= climb { return zone.lowest }
+  zone.full - Meters.units((zone.full - zone.lowest).units * left / climb)
+}

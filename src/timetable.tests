@@ -1,0 +1,35 @@
+const hill = Zone { name: "hill", minimum: 15, lowest: 30, full: 50 }
+
+fn at(text: Str) -> TimeOfDay { TimeOfDay.parse(text) else panic("that's a time") }
+
+fn night_of(timetable: Timetable, time_of_day: Str) -> Text {
+  date = Date { year: 2026, month: 12, day: 31 }
+  "{timetable.latest_night(LocalTime { date, time: at(time_of_day) })}"
+}
+
+test "the floor drops at night, and climbs evenly to full by morning" {
+  times = ["22:59", "23:00", "00:00", "05:00", "05:15", "05:45", "06:00", "12:00"]
+  floors = times.map(text => Timetable {}.floor(hill, at(text)))
+  expect floors == [50, 30, 30, 30, 35, 45, 50, 50]
+}
+
+test "flows are measured in the small hours" {
+  times = ["01:59", "02:00", "03:59", "04:00", "14:30"]
+  expect times.filter(text => Timetable {}.is_measuring(at(text))) == ["02:00", "03:59"]
+}
+
+test "a night goes by the date of its end" {
+  expect night_of(Timetable {}, each("00:00", "06:00", "22:59")) == "2026-12-31"
+  expect night_of(Timetable {}, "23:00") == "2027-01-01"
+}
+
+test "a night may begin after midnight" {
+  late = Timetable { trim_from: at("01:00") }
+  expect night_of(late, "00:30") == "2026-12-30" and late.floor(hill, at("00:30")) == 50
+  expect night_of(late, "01:00") == "2026-12-31" and late.floor(hill, at("01:00")) == 30
+}
+
+test "times that are out of order are refused" {
+  text = each(`{"prepare_from":"06:00"}`, `{"flow_until":"02:00"}`, `{"full_by":"23:00"}`)
+  expect json.try_decode<Timetable>(text) is none
+}
