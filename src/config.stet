@@ -3,14 +3,20 @@ import json { Json }
 import settings
 import tzdata
 import zone as time_zones
+import ./keeper { Pace }
 import ./network { Network, Zone }
 import ./timetable { Timetable }
 
-pub data Config { network: Network, time_zone: time_zones.Zone, night: Timetable }
+pub data Config { network: Network, time_zone: time_zones.Zone, night: Timetable, pace: Pace }
 
 type Zones = List<Zone> where it.size > 0, "must list at least one zone"
 
-data ConfigFile is Json { time_zone: Text, zones: Zones, night: Timetable = Timetable {} }
+data ConfigFile is Json {
+  time_zone: Text,
+  zones: Zones,
+  night: Timetable = Timetable {},
+  pace: Pace = Pace {},
+}
 
 pub data UnknownTimeZone { name: Text }
 
@@ -21,5 +27,5 @@ pub UnknownTimeZone is Shown {
 pub fn Config.load(path: Path) -> Config {
   file = settings.json_file<ConfigFile>(path)
   time_zone = tzdata.load(file.time_zone) else fail UnknownTimeZone { name: file.time_zone }
-  Config { network: Network(file.zones), time_zone, night: file.night }
+  Config { network: Network(file.zones), time_zone, night: file.night, pace: file.pace }
 }

@@ -38,6 +38,12 @@ pub fn Timetable.is_night(self, time_of_day: TimeOfDay) -> Bool {
   ms_between(@trim_from, time_of_day) < ms_between(@trim_from, @full_by)
 }
 
+pub fn Timetable.is_trimming(self, time_of_day: TimeOfDay) -> Bool {
+  claim if result { @is_night(time_of_day) }
+
+  ms_between(@trim_from, time_of_day) < ms_between(@trim_from, @prepare_from)
+}
+
 // Whether flows read at this time count as night flows.
 pub fn Timetable.is_measuring(self, time_of_day: TimeOfDay) -> Bool {
   ms_between(@flow_from, time_of_day) < ms_between(@flow_from, @flow_until)

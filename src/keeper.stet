@@ -1,0 +1,178 @@
+// Decides how each valve moves. It's told what the gauges and valves show and what time it is, and
+// reaches nothing itself.
+import json { Json }
+import time { TimeOfDay }
+import ./network { Level, Network, Pressure }
+import ./timetable { Timetable }
+
+type Step = Level where it > 0, "must be above 0"
+type Period = time.Seconds where 0s < it <= 24h, "must be above 0, and at most a day"
+
+pub data Pace {
+  step: Step = 0.5,
+  margin: Level = 2,  // what a reduction has to leave above each minimum
+  poll: Period = 10s,
+  call: Period = 10s,  // a call's time limit, and so the latest that a reduction can take effect
+  settle: Period = 5m,
+  stale: Period = 90s,
+} where stale > poll + call, "stale_seconds must be above poll_seconds plus call_seconds"
+
+pub Pace is Json {
+  poll as "poll_seconds"
+  call as "call_seconds"
+  settle as "settle_seconds"
+  stale as "stale_seconds"
+}
+
+pub data Reading { pressure: Pressure, taken_at: MonotonicTime }
+
+// The gateway changes a valve's revision at every command, even one that leaves it where it was.
+pub data Position { setting: Level, revision: Int }
+
+pub type Move = hold | lower(to: Level)
+
+data Valve {
+  revision: Int? = none,
+  // It may have moved as late as this.
+  moved_at: MonotonicTime,
+}
+
+pub type Keeper {
+  network: Network,
+  night: Timetable,
+  pace: Pace,
+  readings: List<Reading?>,
+  valves: List<Valve>,
+  // When each valve's latest reduction was ordered. One that failed counts, as it may have
+  // happened.
+  lowered_at: List<MonotonicTime?>,
+}
+  claim @readings.size == @valves.size == @lowered_at.size == @network.zones.size
+  // Rule 2: upstream and downstream valves are never lowered in the same settling period.
+  claim every upstream in 0..@lowered_at.size {
+    every downstream in 0..@lowered_at.size {
+      if upstream != downstream and @network.paths[downstream].has(upstream) {
+        are_apart(@lowered_at[upstream], @lowered_at[downstream], @pace)
+      }
+    }
+  }
+
+// A whole settling period lies between two reductions, however late the first took effect.
+spec fn are_apart(one: MonotonicTime?, other: MonotonicTime?, pace: Pace) -> Bool {
+  a = one else return true
+  b = other else return true
+  a - b >= pace.call + pace.settle or b - a >= pace.call + pace.settle
+}
+
+pub fn Keeper.new(network: Network, night: Timetable, pace: Pace, now: MonotonicTime) -> Keeper {
+  count = network.zones.size
+  Keeper {
+    network,
+    night,
+    pace,
+    readings: List.filled(count, none),
+    // An earlier run may have ordered a reduction just before it died.
+    valves: List.filled(count, Valve { moved_at: now + pace.call }),
+    lowered_at: List.filled(count, none),
+  }
+}
+
+pub fn Keeper.note_reading(edit self, zone: Int, reading: Reading) {
+  claim @lowered_at == old @lowered_at
+
+  // Bad news is never ignored.
+  claim @readings[zone] is some(kept) and kept.pressure <= reading.pressure
+
+  if @readings[zone] is some(held) {
+    if reading.taken_at < held.taken_at and reading.pressure > held.pressure { return }
+  }
+
+  @readings[zone] = reading
+}
+
+// Says what to do with a valve that has just been read, and takes it that this is done at once.
+pub fn Keeper.decide(
+  edit self,
+  valve: Int,
+  position: Position,
+  now: MonotonicTime,
+  time_of_day: TimeOfDay,
+) -> Move {
+  // Rule 1: no valve is lowered while a zone it feeds is below its minimum or has stale readings.
+  claim if result is :lower(_) {
+    every zone in 0..@readings.size {
+      if @network.paths[zone].has(valve) {
+        @readings[zone] is some(reading)
+          and reading.pressure >= @network.zones[zone].minimum
+          and 0s <= now - reading.taken_at <= @pace.stale
+      }
+    }
+  }
+
+  // Every reduction goes into the record that rule 2 is about.
+  claim every other in 0..@lowered_at.size {
+    @lowered_at[other]
+      == if other == valve and result is :lower(_) { now } else { (old @lowered_at)[other] }
+  }
+
+  // Rule 4: the step is small, waits for the one before, and leaves every street its minimum even
+  // if that street loses all of it.
+  claim if result is :lower(to) {
+    0 < position.setting - to <= @pace.step
+      and to >= @network.zones[valve].lowest
+      and are_apart((old @lowered_at)[valve], now, @pace)
+      and every zone in 0..@readings.size {
+        if @network.paths[zone].has(valve) and @readings[zone] is some(reading) {
+          reading.pressure - (position.setting - to) >= @network.zones[zone].minimum
+        }
+      }
+  }
+
+  require 0 <= valve < @valves.size
+
+  @valves[valve].note_position(position, now)
+  zone = @network.zones[valve]
+
+  // A valve that's above its full setting was opened by someone else, who had a reason.
+  if zone.lowest < position.setting <= zone.full
+      and @night.is_trimming(time_of_day)
+      and @fed_zones(valve).all(fed => @can_spare_step(fed, now)) {
+    @lowered_at[valve] = now
+    return :lower(max(position.setting - @pace.step, zone.lowest))
+  }
+
+  :hold
+}
+
+fn Valve.note_position(edit self, position: Position, now: MonotonicTime) {
+  if @revision != position.revision { @moved_at = max(@moved_at, now) }
+  @revision = position.revision
+}
+
+fn Keeper.fed_zones(self, valve: Int) -> List<Int> {
+  claim every zone in 0..@valves.size { result.has(zone) == @network.paths[zone].has(valve) }
+
+  var fed = List<Int>()
+  for zone in 0..@valves.size {
+    if @network.feeds(valve, zone) { fed.push(zone) }
+  }
+
+  fed
+}
+
+fn Keeper.can_spare_step(self, zone: Int, now: MonotonicTime) -> Bool {
+  reading = @readings[zone] else return false
+
+  // It has to stay fresh for as long as the reduction may be on its way.
+  0s <= now - reading.taken_at <= @pace.stale - @pace.call
+    and reading.pressure - @pace.step >= @network.zones[zone].minimum + @pace.margin
+    and @network.paths[zone].all(valve => @has_settled(valve, reading.taken_at))
+}
+
+fn Keeper.has_settled(self, valve: Int, at: MonotonicTime) -> Bool {
+  if @lowered_at[valve] is some(ordered) and at - ordered < @pace.call + @pace.settle {
+    return false
+  }
+
+  at - @valves[valve].moved_at >= @pace.settle
+}

@@ -1,0 +1,123 @@
+import ./network { Name, Zone }
+
+// trunk feeds old_town and harbor, and old_town and spring both feed hilltop.
+table Site | fed_by: List<Name> {
+  trunk    | []
+  old_town | ["trunk"]
+  hilltop  | ["old_town", "spring"]
+  harbor   | ["trunk"]
+  spring   | []
+}
+
+// A keeper at its default pace, with a clock that the test moves.
+type Bench { keeper: Keeper, now: MonotonicTime }
+
+// It's settled, and has plenty of pressure everywhere.
+fn Bench.new() -> Bench {
+  var bench = Bench.just_started()
+  for site in Site.all { _ = bench.decide(site) }
+  bench.pass(310s)
+  bench
+}
+
+fn Bench.just_started() -> Bench {
+  zones = Site.all.map(site => {
+    Zone { name: site.name, fed_by: site.fed_by, minimum: 20, lowest: 30, full: 50 }
+  })
+
+  now = Clock.monotonic()
+  Bench { keeper: Keeper(Network(zones), Timetable {}, Pace {}, now), now }
+}
+
+fn Bench.pass(edit self, period: Duration) {
+  @now += period
+  for site in Site.all { @show(site, 30) }
+}
+
+fn Bench.show(edit self, site: Site, pressure: Pressure, age: Duration = 0s) {
+  @keeper.note_reading(Int(site), Reading { pressure, taken_at: @now - age })
+}
+
+fn Bench.decide(
+  edit self,
+  site: Site,
+  setting: Level = 50,
+  revision: Int = 0,
+  at: Str = "01:00",
+) -> Move {
+  time_of_day = TimeOfDay.parse(at) else panic("that's a time")
+  @keeper.decide(Int(site), Position { setting, revision }, @now, time_of_day)
+}
+
+test "a valve goes down a step at a time, as far as its lowest setting" {
+  var bench = Bench()
+  expect bench.decide(:harbor) == :lower(49.5)
+  bench.pass(309s)
+  expect bench.decide(:harbor, 49.5) == :hold
+  bench.pass(1s)
+  expect bench.decide(:harbor, 30.2) == :lower(30)
+  bench.pass(1h)
+  expect bench.decide(:harbor, 30) == :hold
+}
+
+test "nothing is lowered in the first settling period of a run" {
+  var bench = Bench.just_started()
+  for site in Site.all { expect bench.decide(site) == :hold }
+  bench.pass(309s)
+  for site in Site.all { expect bench.decide(site) == :hold }
+}
+
+test "a zone with no pressure to spare holds its whole supply path, and no other valve" {
+  var bench = Bench()
+  bench.show(:hilltop, each(-3, 19.99, 22.49))
+  expect bench.decide(each(:trunk, :old_town, :hilltop, :spring)) == :hold
+  expect bench.decide(:harbor) == :lower(49.5)
+  bench.show(:hilltop, 22.5)
+  expect bench.decide(:hilltop) == :lower(49.5)
+}
+
+test "a reading that's stale, about to be, or from the future holds the supply path" {
+  var bench = Bench()
+  bench.pass(1h)
+  bench.show(:hilltop, 30, age: each(91s, 81s, -1h))
+  expect bench.decide(:trunk) == :hold
+  bench.show(:hilltop, 30, age: 80s)
+  expect bench.decide(:trunk) == :lower(49.5)
+}
+
+test "an older reading doesn't hide a low one" {
+  var bench = Bench()
+  bench.pass(1m)
+  bench.show(:harbor, 18)
+  bench.show(:harbor, 30, age: 20s)
+  expect bench.decide(:harbor) == :hold
+}
+
+test "valves that share a zone take turns, and others don't wait" {
+  var bench = Bench()
+  expect bench.decide(:old_town) == :lower(49.5)
+  expect bench.decide(:harbor) == :lower(49.5)
+  site: Site = each(:trunk, :hilltop, :spring)
+  bench.pass(309s)
+  expect bench.decide(site) == :hold
+
+  // The period is over, but the readings were taken during it.
+  bench.now += 1s
+  expect bench.decide(site) == :hold
+  bench.pass(0s)
+  expect bench.decide(site) == :lower(49.5)
+}
+
+test "someone else's move starts a settling period" {
+  var bench = Bench()
+  expect bench.decide(:trunk, revision: 1) == :hold
+  expect bench.decide(:hilltop) == :hold
+  bench.pass(5m)
+  expect bench.decide(:hilltop) == :lower(49.5)
+}
+
+test "nothing is lowered outside the hours for it, or from above its full setting" {
+  var bench = Bench()
+  expect bench.decide(:harbor, at: each("05:00", "05:59", "12:00", "22:59")) == :hold
+  expect bench.decide(:harbor, 55) == :hold
+}
