@@ -29,12 +29,21 @@ pub data Reading { pressure: Pressure, taken_at: MonotonicTime }
 // The gateway changes a valve's revision at every command, even one that leaves it where it was.
 pub data Position { setting: Level, revision: Int }
 
-pub type Move = hold | lower(to: Level)
+pub type Move = hold | lower(to: Level) | raise(to: Level, why: Reason)
+
+pub table Reason | words: LogLine {
+  morning        | "for the day's demand"
+  low_pressure   | "as a zone it feeds is short of pressure"
+  stale_readings | "as a zone it feeds has no fresh readings"
+  unreadable     | "as its setting can't be read"
+}
 
 data Valve {
   revision: Int? = none,
   // It may have moved as late as this.
   moved_at: MonotonicTime,
+  // When it was last read, or else when this run began.
+  seen_at: MonotonicTime,
 }
 
 pub type Keeper {
@@ -72,7 +81,7 @@ pub fn Keeper.new(network: Network, night: Timetable, pace: Pace, now: Monotonic
     pace,
     readings: List.filled(count, none),
     // An earlier run may have ordered a reduction just before it died.
-    valves: List.filled(count, Valve { moved_at: now + pace.call }),
+    valves: List.filled(count, Valve { moved_at: now + pace.call, seen_at: now }),
     lowered_at: List.filled(count, none),
   }
 }
@@ -128,15 +137,43 @@ pub fn Keeper.decide(
       }
   }
 
+  // Rule 5: by day nothing is lowered, and a valve that's below its full setting is sent there.
+  claim if not @night.is_night(time_of_day) {
+    if position.setting < @network.zones[valve].full {
+      result is :raise(to, _) and to == @network.zones[valve].full
+    } else {
+      result is :hold
+    }
+  }
+
+  // A zone that's below its minimum gets help from every valve that has any to give.
+  claim every zone in 0..@readings.size {
+    if @network.paths[zone].has(valve)
+        and @readings[zone] is some(reading)
+        and reading.pressure < @network.zones[zone].minimum
+        and position.setting < @network.zones[valve].full {
+      result is :raise(_, _)
+    }
+  }
+
+  claim if result is :raise(to, _) { position.setting < to <= @network.zones[valve].full }
+
   require 0 <= valve < @valves.size
 
   @valves[valve].note_position(position, now)
   zone = @network.zones[valve]
+  fed = @fed_zones(valve)
+  floor = @night.floor(zone, time_of_day)
+
+  need: Reason? = if position.setting < floor { :morning } else { @need(fed, now) }
+  if need is some(why) and position.setting < zone.full {
+    return @raise(valve, max(floor, min(position.setting + @pace.step, zone.full)), why, now)
+  }
 
   // A valve that's above its full setting was opened by someone else, who had a reason.
   if zone.lowest < position.setting <= zone.full
       and @night.is_trimming(time_of_day)
-      and @fed_zones(valve).all(fed => @can_spare_step(fed, now)) {
+      and fed.all(each => @can_spare_step(each, now)) {
     @lowered_at[valve] = now
     return :lower(max(position.setting - @pace.step, zone.lowest))
   }
@@ -144,9 +181,23 @@ pub fn Keeper.decide(
   :hold
 }
 
+// A valve that can't be read may still take commands, and mustn't be left trimmed.
+pub fn Keeper.decide_unread(edit self, valve: Int, now: MonotonicTime) -> Move {
+  claim result is not :lower(_) and @lowered_at == old @lowered_at
+
+  if now - @valves[valve].seen_at <= @pace.stale { return :hold }
+  @raise(valve, @network.zones[valve].full, :unreadable, now)
+}
+
+fn Keeper.raise(edit self, valve: Int, to: Level, why: Reason, now: MonotonicTime) -> Move {
+  @valves[valve].moved_at = now + @pace.call
+  :raise(to, why)
+}
+
 fn Valve.note_position(edit self, position: Position, now: MonotonicTime) {
   if @revision != position.revision { @moved_at = max(@moved_at, now) }
   @revision = position.revision
+  @seen_at = now
 }
 
 fn Keeper.fed_zones(self, valve: Int) -> List<Int> {
@@ -158,6 +209,18 @@ fn Keeper.fed_zones(self, valve: Int) -> List<Int> {
   }
 
   fed
+}
+
+// Why these zones need more pressure, if they do. Help starts halfway through the margin, which is
+// before anyone goes short, and far enough from where reductions stop that the two don't alternate.
+fn Keeper.need(self, zones: [Int], now: MonotonicTime) -> Reason? {
+  for zone in zones {
+    reading = @readings[zone] else return :stale_readings
+    if now - reading.taken_at > @pace.stale { return :stale_readings }
+    if (reading.pressure - @network.zones[zone].minimum) * 2 < @pace.margin { return :low_pressure }
+  }
+
+  none
 }
 
 fn Keeper.can_spare_step(self, zone: Int, now: MonotonicTime) -> Bool {

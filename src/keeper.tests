@@ -121,3 +121,37 @@ test "nothing is lowered outside the hours for it, or from above its full settin
   expect bench.decide(:harbor, at: each("05:00", "05:59", "12:00", "22:59")) == :hold
   expect bench.decide(:harbor, 55) == :hold
 }
+
+test "a zone that nears its minimum has its supply path raised, without waiting to settle" {
+  var bench = Bench()
+  site: Site = each(:trunk, :old_town, :hilltop, :spring)
+  bench.show(:hilltop, 21)
+  expect bench.decide(site, 40) == :hold
+  bench.show(:hilltop, 20.99)
+  expect bench.decide(:harbor, 30) == :hold
+  expect bench.decide(site, 40) == :raise(40.5, :low_pressure)
+  expect bench.decide(site, 49.8, revision: 1) == :raise(50, :low_pressure)
+}
+
+test "a zone whose readings go stale has its supply path raised" {
+  var bench = Bench()
+  bench.now += 90s
+  expect bench.decide(:trunk, 40) == :hold
+  bench.now += 1s
+  expect bench.decide(:trunk, 40) == :raise(40.5, :stale_readings)
+}
+
+test "valves follow the floor up before the morning" {
+  var bench = Bench()
+  expect bench.decide(:harbor, 40, at: "05:30") == :hold
+  expect bench.decide(:harbor, 40, at: "05:31") == :raise(40.5, :morning)
+  expect bench.decide(:harbor, 40, at: "05:45") == :raise(45, :morning)
+  expect bench.decide(:harbor, 40, at: "06:00") == :raise(50, :morning)
+}
+
+test "a valve that stays unreadable is sent to full" {
+  var bench = Bench()
+  _ = bench.decide(:harbor)
+  expect bench.keeper.decide_unread(Int(Site.harbor), bench.now + 90s) == :hold
+  expect bench.keeper.decide_unread(Int(Site.harbor), bench.now + 91s) == :raise(50, :unreadable)
+}
