@@ -1,15 +1,43 @@
 // These tests run the real main on a simulated machine.
-import server/scenarios { CommandResult, run_command, write_file }
+import time
+import server/scenarios {
+  CommandResult, HostProcess, Peers, checkpoint, move_clock, peer_address, run_command,
+  start_command, wait, write_file,
+}
+import ./waterworks { Waterworks, town_json }
 
-const town: [u8] = embed "../demo/town.json"
+const demo_json: [u8] = embed "../demo/town.json"
+
+with Peers = Waterworks {}
 
 fn with_town(story: fn()) {
-  scenarios.run(main, autostart: false, files: [("town.json", town)], story)
+  settings: [Str] = ["GATEWAY_URL={peer_address("gateway")}"]
+  files: [(Str, [u8])] = [("town.json", town_json), ("demo.json", demo_json)]
+  scenarios.run(main, autostart: false, settings: settings, files: files, story)
 }
+
+// Moves the date on to the next time that UTC shows this.
+fn skip_to(time_of_day: Str) {
+  now = Moment.from_ms(checkpoint().at)
+  today = time.date(now).at(time.TimeOfDay.parse(time_of_day) else panic("that's a time"))
+  move_clock(if today >= now { today - now } else { today + 24h - now })
+}
+
+fn start_keeper() -> HostProcess { start_command("-c town.json run") }
+
+fn with_keeper(story: fn(HostProcess)) {
+  with_town(() => {
+    skip_to("23:00")
+    story(start_keeper())
+  })
+}
+
+// The settings of trunk, hill and harbor.
+fn valves() -> List<F64> { Peers.districts.map((_, district) => district.setting) }
 
 test "check lists each zone's supply path" with scenarios {
   with_town(() => {
-    expect run_command("-c town.json check") == CommandResult {
+    expect run_command("-c demo.json check") == CommandResult {
       stdout: """
         trunk: trunk
         old-town: old-town, trunk
@@ -32,9 +60,55 @@ table Slip   | right: Str      | wrong: Str     | message: Str {
 test "a mistake in the config is named" with scenarios {
   with_town(
     () => for slip in Slip.all {
-      write_file("town.json", town.replace(slip.right, slip.wrong))
+      write_file("town.json", demo_json.replace(slip.right, slip.wrong))
       outcome = run_command("-c town.json check")
       expect outcome.exit_code == 2 and outcome.stderr.contains(slip.message)
     }
   )
+}
+
+test "pressure is left alone by day, trimmed at night, and full again by morning" with scenarios {
+  with_town(() => {
+    skip_to("22:55")
+    _ = start_keeper()
+    wait(290s)
+    expect valves() == [60, 45, 40]
+    wait(9m)
+    expect valves() == [56, 42, 36]  // The hill stops 2 m above its minimum.
+    skip_to("05:55")
+    wait(150s)
+    expect valves() == [58, 42, 38]
+    wait(150s)
+    expect valves() == [60, 45, 40]
+  })
+}
+
+test "a gauge that stops holds and raises its own supply path only" with scenarios {
+  with_keeper(_ => {
+    wait(90s)
+    expect valves() != [60, 45, 40]
+    now = Clock.monotonic()
+    Peers.districts["hill"].gauge_stopped_at = now
+    wait(8m)
+    expect valves() == [60, 45, 36]
+  })
+}
+
+test "a rise in demand at night is met" with scenarios {
+  with_keeper(process => {
+    wait(9m)
+    Peers.districts["hill"].drop = 27.5
+    wait(2m)
+    expect valves()[1] - 27.5 >= 16
+    expect process.stderr().contains("valve hill: raised to 43.00 m as a zone it feeds is short")
+  })
+}
+
+test "an absurd reading counts as none, and is logged once" with scenarios {
+  with_keeper(process => {
+    Peers.districts["hill"].drop = -1e30
+    wait(8m)
+    expect valves() == [60, 45, 36]
+    expect process.stderr().count("gauge hill: failing") == 1
+  })
 }
