@@ -5,6 +5,9 @@ import time { TimeOfDay }
 import ./network { Level, Network, Pressure }
 import ./timetable { Timetable }
 
+// The most settling periods that a valve which ignores reductions is left out for.
+const max_turns_missed = 10
+
 type Step = Level where it > 0, "must be above 0"
 type Period = time.Seconds where 0s < it <= 24h, "must be above 0, and at most a day"
 
@@ -44,6 +47,8 @@ data Valve {
   moved_at: MonotonicTime,
   // When it was last read, or else when this run began.
   seen_at: MonotonicTime,
+  // How many reductions have been ordered since its revision last changed.
+  ignored: Int = 0,
 }
 
 pub type Keeper {
@@ -173,8 +178,10 @@ pub fn Keeper.decide(
   // A valve that's above its full setting was opened by someone else, who had a reason.
   if zone.lowest < position.setting <= zone.full
       and @night.is_trimming(time_of_day)
+      and @has_turn(valve, now, time_of_day)
       and fed.all(each => @can_spare_step(each, now)) {
     @lowered_at[valve] = now
+    @valves[valve].ignored += 1
     return :lower(max(position.setting - @pace.step, zone.lowest))
   }
 
@@ -195,9 +202,11 @@ fn Keeper.raise(edit self, valve: Int, to: Level, why: Reason, now: MonotonicTim
 }
 
 fn Valve.note_position(edit self, position: Position, now: MonotonicTime) {
-  if @revision != position.revision { @moved_at = max(@moved_at, now) }
-  @revision = position.revision
   @seen_at = now
+  if @revision == position.revision { return }
+  @revision = position.revision
+  @moved_at = max(@moved_at, now)
+  @ignored = 0
 }
 
 fn Keeper.fed_zones(self, valve: Int) -> List<Int> {
@@ -221,6 +230,22 @@ fn Keeper.need(self, zones: [Int], now: MonotonicTime) -> Reason? {
   }
 
   none
+}
+
+// Upstream valves get a head start, because once a zone has spent what it can spare, nothing above
+// it can be lowered. The head start is long enough for every gauge to give a settled reading. A
+// valve that ignores reductions sits out some turns, or it would hold up those below it all night.
+fn Keeper.has_turn(self, valve: Int, now: MonotonicTime, time_of_day: TimeOfDay) -> Bool {
+  path = @network.paths[valve]
+  head_start = @pace.stale + @pace.poll
+  if @night.since_start(time_of_day) < head_start * (path.size - 1) { return false }
+
+  turns_missed = (@valves[valve].ignored - 1).clamp(0, max_turns_missed)  // One may be bad luck.
+  if not @has_settled(valve, now - @pace.settle * turns_missed) { return false }
+
+  path.all(upstream => {
+    @has_settled(upstream, now - head_start * (path.size - @network.paths[upstream].size))
+  })
 }
 
 fn Keeper.can_spare_step(self, zone: Int, now: MonotonicTime) -> Bool {

@@ -16,7 +16,7 @@ type Bench { keeper: Keeper, now: MonotonicTime }
 fn Bench.new() -> Bench {
   var bench = Bench.just_started()
   for site in Site.all { _ = bench.decide(site) }
-  bench.pass(310s)
+  bench.pass(1h)
   bench
 }
 
@@ -101,8 +101,8 @@ test "valves that share a zone take turns, and others don't wait" {
   bench.pass(309s)
   expect bench.decide(site) == :hold
 
-  // The period is over, but the readings were taken during it.
-  bench.now += 1s
+  // The period and old_town's head start are over, but the readings were taken before that.
+  bench.now += if site is :hilltop { 201s } else { 1s }
   expect bench.decide(site) == :hold
   bench.pass(0s)
   expect bench.decide(site) == :lower(49.5)
@@ -112,7 +112,9 @@ test "someone else's move starts a settling period" {
   var bench = Bench()
   expect bench.decide(:trunk, revision: 1) == :hold
   expect bench.decide(:hilltop) == :hold
-  bench.pass(5m)
+  bench.pass(599s)  // It settles for 5 minutes, and trunk's head start is 5 more.
+  expect bench.decide(:hilltop) == :hold
+  bench.pass(1s)
   expect bench.decide(:hilltop) == :lower(49.5)
 }
 
@@ -154,4 +156,32 @@ test "a valve that stays unreadable is sent to full" {
   _ = bench.decide(:harbor)
   expect bench.keeper.decide_unread(Int(Site.harbor), bench.now + 90s) == :hold
   expect bench.keeper.decide_unread(Int(Site.harbor), bench.now + 91s) == :raise(50, :unreadable)
+}
+
+// Polls harbor and then trunk for the night's first four hours, and returns where the two end up.
+// Harbor has two meters to spare, and once those are spent, trunk can't be lowered at all.
+fn race_for_turns(trunk_obeys: Bool) -> List<Level> {
+  var bench = Bench(), positions = Site.all.map(_ => Position { setting: 35, revision: 0 })
+  for round in 0..1440 {
+    at = "{Timetable {}.trim_from.plus(10s * round)}"
+    bench.pass(10s)
+    bench.show(:harbor, positions[Int(Site.harbor)].setting - 11)
+    for site in [Site.harbor, Site.trunk] {
+      Position { setting, revision } = positions[Int(site)]
+      if bench.decide(site, setting, revision, at) is :lower(to)
+          and (trunk_obeys or site != :trunk) {
+        positions[Int(site)] = Position { setting: to, revision: revision + 1 }
+      }
+    }
+  }
+
+  [positions[Int(Site.harbor)].setting, positions[Int(Site.trunk)].setting]
+}
+
+test "upstream valves go first, so that every valve gets as low as it can" {
+  expect race_for_turns(trunk_obeys: true) == [33, 30]
+}
+
+test "an upstream valve that ignores its commands doesn't take every turn" {
+  expect race_for_turns(trunk_obeys: false) == [33, 35]
 }
