@@ -3,4 +3,4 @@
 Trims water pressure at night, zone by zone, to reduce leakage in a drought.
 
     stet build
-    tmp/main --config demo/town.json check
+    tmp/main --town demo check

@@ -7,7 +7,13 @@ import ./keeper { Pace }
 import ./network { Network, Zone }
 import ./timetable { Timetable }
 
-pub data Config { network: Network, time_zone: time_zones.Zone, night: Timetable, pace: Pace }
+pub data Config {
+  network: Network,
+  time_zone: time_zones.Zone,
+  night: Timetable,
+  pace: Pace,
+  saved: Path,  // the folder for all that the program writes
+}
 
 type Zones = List<Zone> where it.size > 0, "must list at least one zone"
 
@@ -24,8 +30,14 @@ pub UnknownTimeZone is Shown {
   fn text(self) -> LogLine { "{@name} isn't a time zone, such as Europe/London" }
 }
 
-pub fn Config.load(path: Path) -> Config {
-  file = settings.json_file<ConfigFile>(path)
+pub fn Config.load(folder: Path) -> Config {
+  file = settings.json_file<ConfigFile>("{folder}/config.json")
   time_zone = tzdata.load(file.time_zone) else fail UnknownTimeZone { name: file.time_zone }
-  Config { network: Network(file.zones), time_zone, night: file.night, pace: file.pace }
+  Config {
+    network: Network(file.zones),
+    time_zone,
+    night: file.night,
+    pace: file.pace,
+    saved: "{folder}/saved",
+  }
 }

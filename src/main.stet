@@ -1,20 +1,23 @@
-// nightkeeper --config FILE COMMAND
+// nightkeeper --town FOLDER COMMAND
 //
 // Exits with 1 if a command couldn't do all of its work, and with 2 if it couldn't start.
 import cli
 import client
 import io
+import sockets
+import tasks
 import ./config { Config }
 import ./control
 import ./gateway { Gateway }
 import ./network { Network }
+import ./restore
 
 // No other code lowers a valve.
 claim never uses Gateway.lower except [control.adjust]
 
 // Trims water pressure at night, zone by zone, to reduce leakage.
 data Options {
-  config: cli.File,  // the zones and the night's timetable
+  town: cli.File,  // the folder that has config.json
   command: Command,
 }
 
@@ -22,7 +25,7 @@ type Command =
   | run    // keep the pressure trimmed, until stopped
   | check  // check the config, and list each zone's supply path
 
-Options is cli.Cli { config as "-c --config FILE", command as "COMMAND" }
+Options is cli.Cli { town as "-t --town FOLDER", command as "COMMAND" }
 
 fn print_paths(network: Network) -> u8 {
   for at, zone in network.zones {
@@ -35,12 +38,25 @@ fn print_paths(network: Network) -> u8 {
 
 fn run(town: Config) -> u8 {
   field = Gateway.from_env(town.pace.call)
-  control.run(town, field)
-  0
+  io.make_folders(town.saved)
+  _lock = io.lock("{town.saved}/lock", 0s) catch io.Error { reason: :busy, .. } {
+    return io.report(2, "nightkeeper: another keeper is running for this town")
+  }
+
+  grace = restore.time_limit(town.pace) + 5s
+  (is_restored, _) = sockets.until_signal([:int, :term, :hup], grace, () => {
+    control.run(town, field)
+
+    // Nobody will be watching the gauges, or there to prepare for the morning.
+    Log.line("stopping, so restoring every valve")
+    tasks.uncanceled(grace, () => restore.to_full(field, town.network.zones, town.pace))
+  })
+
+  if is_restored { 0 } else { 1 }
 }
 
 fn obey(options: Options) -> u8 {
-  town = Config.load(options.config.path())
+  town = Config.load(options.town.path())
   match options.command {
     :run => run(town)
     :check => print_paths(town.network)

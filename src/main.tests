@@ -1,18 +1,18 @@
 // These tests run the real main on a simulated machine.
 import time
 import server/scenarios {
-  CommandResult, HostProcess, Peers, checkpoint, move_clock, peer_address, run_command,
+  CommandResult, HostProcess, Peers, checkpoint, move_clock, peer_address, run_command, set_peer,
   start_command, wait, write_file,
 }
 import ./waterworks { Waterworks, town_json }
 
-const demo_json: [u8] = embed "../demo/town.json"
+const demo_json: [u8] = embed "../demo/config.json"
 
 with Peers = Waterworks {}
 
 fn with_town(story: fn()) {
   settings: [Str] = ["GATEWAY_URL={peer_address("gateway")}"]
-  files: [(Str, [u8])] = [("town.json", town_json), ("demo.json", demo_json)]
+  files: [(Str, [u8])] = [("town/config.json", town_json), ("demo/config.json", demo_json)]
   scenarios.run(main, autostart: false, settings: settings, files: files, story)
 }
 
@@ -23,7 +23,7 @@ fn skip_to(time_of_day: Str) {
   move_clock(if today >= now { today - now } else { today + 24h - now })
 }
 
-fn start_keeper() -> HostProcess { start_command("-c town.json run") }
+fn start_keeper() -> HostProcess { start_command("-t town run") }
 
 fn with_keeper(story: fn(HostProcess)) {
   with_town(() => {
@@ -37,7 +37,7 @@ fn valves() -> List<F64> { Peers.districts.map((_, district) => district.setting
 
 test "check lists each zone's supply path" with scenarios {
   with_town(() => {
-    expect run_command("-c demo.json check") == CommandResult {
+    expect run_command("-t demo check") == CommandResult {
       stdout: """
         trunk: trunk
         old-town: old-town, trunk
@@ -60,8 +60,8 @@ table Slip   | right: Str      | wrong: Str     | message: Str {
 test "a mistake in the config is named" with scenarios {
   with_town(
     () => for slip in Slip.all {
-      write_file("town.json", demo_json.replace(slip.right, slip.wrong))
-      outcome = run_command("-c town.json check")
+      write_file("town/config.json", demo_json.replace(slip.right, slip.wrong))
+      outcome = run_command("-t town check")
       expect outcome.exit_code == 2 and outcome.stderr.contains(slip.message)
     }
   )
@@ -110,5 +110,37 @@ test "an absurd reading counts as none, and is logged once" with scenarios {
     wait(8m)
     expect valves() == [60, 45, 36]
     expect process.stderr().count("gauge hill: failing") == 1
+  })
+}
+
+test "a keeper that's stopped restores every valve, even through a short outage" with scenarios {
+  with_keeper(process => {
+    wait(9m)
+    set_peer("gateway", each(:ok, :down, :stall))
+    process.signal(:term)
+    wait(3s)
+    set_peer("gateway", :ok)
+    expect process.wait_for_exit(1m) == 0
+    expect valves() == [60, 45, 40]
+  })
+}
+
+test "a keeper that can't restore the valves as it stops says so" with scenarios {
+  with_keeper(process => {
+    wait(2m)
+    set_peer("gateway", each(:down, :stall))
+    process.signal(:int)
+    expect process.wait_for_exit(1m) == 1
+    expect process.stderr().count("NOT CONFIRMED") == 3
+  })
+}
+
+test "a second keeper for the same town refuses to start" with scenarios {
+  with_keeper(_ => {
+    wait(1s)
+    expect run_command("-t town run") == CommandResult {
+      exit_code: 2,
+      stderr: "nightkeeper: another keeper is running for this town\n",
+    }
   })
 }

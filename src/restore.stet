@@ -1,0 +1,32 @@
+// Sends valves straight to their full settings, whatever state they or the keeper are in.
+import tasks
+import ./gateway { Gateway }
+import ./keeper { Pace }
+import ./network { Zone }
+
+pub const retry_delay = 1s
+
+// It's long enough to try again after two calls that hang.
+pub fn time_limit(pace: Pace) -> Duration { (pace.call + retry_delay) * 3 }
+
+// Restores them all at once, and returns whether the gateway confirmed every one.
+pub fn to_full(field: Gateway, zones: [Zone], pace: Pace) -> Bool {
+  outcomes = tasks.map(zones, zone => {
+    tasks.limit_waits(time_limit(pace), () => keep_trying(field, zone))
+  })
+
+  not outcomes.has(false)
+}
+
+fn keep_trying(field: Gateway, zone: Zone) -> Bool {
+  loop {
+    field.raise(zone.name, zone.full) catch e {
+      if tasks.sleep(retry_delay) is :woke { continue }
+      Log.line("valve {zone.name}: NOT CONFIRMED at full pressure: {e}")
+      return false
+    }
+
+    Log.line("valve {zone.name}: restored to {zone.full} m")
+    return true
+  }
+}
