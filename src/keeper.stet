@@ -35,6 +35,7 @@ pub data Position { setting: Level, revision: Int }
 pub type Move = hold | lower(to: Level) | raise(to: Level, why: Reason)
 
 pub table Reason | words: LogLine {
+  fire           | "for firefighting"
   morning        | "for the day's demand"
   low_pressure   | "as a zone it feeds is short of pressure"
   stale_readings | "as a zone it feeds has no fresh readings"
@@ -60,8 +61,13 @@ pub type Keeper {
   // When each valve's latest reduction was ordered. One that failed counts, as it may have
   // happened.
   lowered_at: List<MonotonicTime?>,
+  // The zones that have a firefighting request.
+  fires: List<Int> = [],
+  // The valves that have to drop whatever they're doing and be sent to full.
+  to_restore: Set<Int> = Set(),
 }
   claim @readings.size == @valves.size == @lowered_at.size == @network.zones.size
+  claim every zone in @fires { 0 <= zone < @network.zones.size }
   // Rule 2: upstream and downstream valves are never lowered in the same settling period.
   claim every upstream in 0..@lowered_at.size {
     every downstream in 0..@lowered_at.size {
@@ -104,6 +110,35 @@ pub fn Keeper.note_reading(edit self, zone: Int, reading: Reading) {
   @readings[zone] = reading
 }
 
+// Takes all the zones that have a firefighting request now. A new request restores even the valves
+// that seem to be at full, since a reduction may be on its way to one, and the restore voids it.
+pub fn Keeper.note_fires(edit self, zones: [Int]) {
+  require zones.all(zone => 0 <= zone < @network.zones.size)
+  claim @fires == zones and @lowered_at == old @lowered_at
+
+  // Rule 3: a new request leaves out no valve on its supply path, and drops no earlier restore.
+  claim every zone in zones {
+    (old @fires).has(zone) or every valve in @network.paths[zone] { @to_restore.has(valve) }
+  }
+
+  claim @to_restore.has_all(old @to_restore)
+
+  for zone in zones {
+    if not @fires.has(zone) { @to_restore.extend(@network.paths[zone]) }
+  }
+
+  @fires = zones
+}
+
+pub fn Keeper.must_restore(self, valve: Int) -> Bool { @to_restore.has(valve) }
+
+pub fn Keeper.note_restored(edit self, valve: Int, now: MonotonicTime) {
+  claim @fires == old @fires and @lowered_at == old @lowered_at
+
+  @to_restore.swap_remove(valve)
+  @valves[valve].moved_at = max(@valves[valve].moved_at, now)
+}
+
 // Says what to do with a valve that has just been read, and takes it that this is done at once.
 pub fn Keeper.decide(
   edit self,
@@ -129,6 +164,13 @@ pub fn Keeper.decide(
       == if other == valve and result is :lower(_) { now } else { (old @lowered_at)[other] }
   }
 
+  // Rule 3: a fire's supply path stays at full pressure.
+  claim every zone in @fires {
+    if @network.paths[zone].has(valve) { keeps_full(result, position, @network.zones[valve].full) }
+  }
+
+  claim @fires == old @fires and @to_restore == old @to_restore
+
   // Rule 4: the step is small, waits for the one before, and leaves every street its minimum even
   // if that street loses all of it.
   claim if result is :lower(to) {
@@ -144,11 +186,7 @@ pub fn Keeper.decide(
 
   // Rule 5: by day nothing is lowered, and a valve that's below its full setting is sent there.
   claim if not @night.is_night(time_of_day) {
-    if position.setting < @network.zones[valve].full {
-      result is :raise(to, _) and to == @network.zones[valve].full
-    } else {
-      result is :hold
-    }
+    keeps_full(result, position, @network.zones[valve].full)
   }
 
   // A zone that's below its minimum gets help from every valve that has any to give.
@@ -167,6 +205,10 @@ pub fn Keeper.decide(
 
   @valves[valve].note_position(position, now)
   zone = @network.zones[valve]
+  if @fires.any(fire => @network.feeds(valve, fire)) {
+    return if position.setting < zone.full { @raise(valve, zone.full, :fire, now) } else { :hold }
+  }
+
   fed = @fed_zones(valve)
   floor = @night.floor(zone, time_of_day)
 
@@ -186,6 +228,10 @@ pub fn Keeper.decide(
   }
 
   :hold
+}
+
+spec fn keeps_full(move: Move, position: Position, full: Level) -> Bool {
+  if position.setting < full { move is :raise(to, _) and to == full } else { move is :hold }
 }
 
 // A valve that can't be read may still take commands, and mustn't be left trimmed.

@@ -185,3 +185,31 @@ test "upstream valves go first, so that every valve gets as low as it can" {
 test "an upstream valve that ignores its commands doesn't take every turn" {
   expect race_for_turns(trunk_obeys: false) == [33, 35]
 }
+
+fn Bench.burn(edit self, sites: [Site]) { @keeper.note_fires(sites.map(site => Int(site))) }
+
+fn Bench.to_restore(self) -> List<Site> { Site.all.filter(site => @keeper.must_restore(Int(site))) }
+
+test "a fire restores its whole supply path once, and no other valve" {
+  var bench = Bench()
+  bench.burn([:hilltop])
+  expect bench.to_restore() == [:trunk, :old_town, :hilltop, :spring]
+  expect bench.decide(:harbor) == :lower(49.5)
+
+  for site in Site.all { bench.keeper.note_restored(Int(site), bench.now) }
+  bench.burn([:hilltop])
+  expect bench.to_restore().is_empty()
+  bench.burn([:hilltop, :harbor])
+  expect bench.to_restore() == [:trunk, :harbor]
+}
+
+test "a valve stays at full until the last fire that it feeds is over" {
+  var bench = Bench()
+  bench.burn([:hilltop, :harbor])
+  expect bench.decide(:trunk, 40) == :raise(50, :fire)
+  bench.burn([:harbor])
+  bench.pass(1h)
+  expect bench.decide(:trunk) == :hold
+  bench.burn([])
+  expect bench.decide(:trunk) == :lower(49.5)
+}
