@@ -2,21 +2,61 @@
 // up no other. They share one Keeper, whose decisions run from start to finish without a wait.
 import tasks
 import ./config { Config }
+import ./fires
 import ./gateway { Gateway }
 import ./keeper { Keeper, Reason }
 import ./network { Level, Zone }
+import ./restore
 import ./trouble { Trouble }
 
-shared port State = Keeper { note_reading, decide, decide_unread }
+const fire_check_interval = 200ms
+const fires_changed = tasks.Notify.new()
+
+shared port State = Keeper {
+  note_reading,
+  note_fires,
+  must_restore,
+  note_restored,
+  decide,
+  decide_unread,
+}
 
 // Runs until it's canceled.
 pub fn run(town: Config, field: Gateway) {
   count = town.network.zones.size
   with State = Keeper(town.network, town.night, town.pace, Clock.monotonic()) {
     _ = tasks.all(
+      () => watch_fires(town),
       () => tasks.each_index(count, zone => poll_gauge(town, field, zone)),
       () => tasks.each_index(count, valve => tend_valve(town, field, valve)),
     )
+  }
+}
+
+fn watch_fires(town: Config) {
+  var problems = Trouble("reading firefighting requests"), known = List<Int>()
+  while not tasks.is_canceled() {
+    // If the requests can't be read or understood, there may be a fire anywhere.
+    var zones = List.filled_by(town.network.zones.size, zone => zone)
+    problems.watch(() => zones = fires.list(town))
+    if zones != known {
+      State.note_fires(zones)
+      fires_changed.wake_all()
+      log_fires(town, known, zones)
+      known = zones
+    }
+
+    _ = tasks.sleep(fire_check_interval)
+  }
+}
+
+fn log_fires(town: Config, earlier: [Int], current: [Int]) {
+  for at, zone in town.network.zones {
+    if current.has(at) and not earlier.has(at) {
+      Log.line("zone {zone.name}: held for firefighting")
+    }
+
+    if earlier.has(at) and not current.has(at) { Log.line("zone {zone.name}: all clear") }
   }
 }
 
@@ -30,11 +70,34 @@ fn poll_gauge(town: Config, field: Gateway, zone: Int) {
 }
 
 fn tend_valve(town: Config, field: Gateway, valve: Int) {
-  var problems = Trouble("valve {town.network.zones[valve].name}")
+  zone = town.network.zones[valve]
+  var problems = Trouble("valve {zone.name}")
   while not tasks.is_canceled() {
-    problems.watch(() => adjust(town, field, valve))
-    _ = tasks.sleep(town.pace.poll)
+    if State.must_restore(valve) {
+      problems.watch(() => restore_for_fire(field, zone, valve))
+      _ = tasks.sleep(restore.retry_delay)
+      continue
+    }
+
+    // A fire doesn't wait for the next poll, or for a reduction that's under way.
+    tasks.cancel_when(
+      () => {
+        problems.watch(() => adjust(town, field, valve))
+        _ = tasks.sleep(town.pace.poll)
+      },
+      () => {
+        _ = fires_changed.wait_until(forever, () => State.must_restore(valve))
+      },
+    )
   }
+}
+
+fn restore_for_fire(field: Gateway, zone: Zone, valve: Int) {
+  // A restore is owed until the gateway has confirmed it.
+  claim before State.note_restored(_, _) { Gateway.raise(_, zone.name, zone.full) returned _ }
+
+  raise(field, zone, zone.full, :fire)
+  State.note_restored(valve, Clock.monotonic())
 }
 
 fn adjust(town: Config, field: Gateway, valve: Int) {

@@ -50,6 +50,8 @@ data Valve {
   seen_at: MonotonicTime,
   // How many reductions have been ordered since its revision last changed.
   ignored: Int = 0,
+  // Since when it has been waiting for nothing but its turn.
+  ready_since: MonotonicTime? = none,
 }
 
 pub type Keeper {
@@ -204,6 +206,7 @@ pub fn Keeper.decide(
   require 0 <= valve < @valves.size
 
   @valves[valve].note_position(position, now)
+  ready_since = @valves[valve].ready_since.take() else now
   zone = @network.zones[valve]
   if @fires.any(fire => @network.feeds(valve, fire)) {
     return if position.setting < zone.full { @raise(valve, zone.full, :fire, now) } else { :hold }
@@ -218,16 +221,20 @@ pub fn Keeper.decide(
   }
 
   // A valve that's above its full setting was opened by someone else, who had a reason.
-  if zone.lowest < position.setting <= zone.full
-      and @night.is_trimming(time_of_day)
-      and @has_turn(valve, now, time_of_day)
-      and fed.all(each => @can_spare_step(each, now)) {
-    @lowered_at[valve] = now
-    @valves[valve].ignored += 1
-    return :lower(max(position.setting - @pace.step, zone.lowest))
+  is_ready = zone.lowest < position.setting <= zone.full
+    and @night.is_trimming(time_of_day)
+    and not @is_sitting_out(valve, now)
+    and fed.all(each => @can_spare_step(each, now))
+  if not is_ready { return :hold }
+
+  if not @has_turn(valve, ready_since, now) {
+    @valves[valve].ready_since = ready_since
+    return :hold
   }
 
-  :hold
+  @lowered_at[valve] = now
+  @valves[valve].ignored += 1
+  :lower(max(position.setting - @pace.step, zone.lowest))
 }
 
 spec fn keeps_full(move: Move, position: Position, full: Level) -> Bool {
@@ -279,19 +286,23 @@ fn Keeper.need(self, zones: [Int], now: MonotonicTime) -> Reason? {
 }
 
 // Upstream valves get a head start, because once a zone has spent what it can spare, nothing above
-// it can be lowered. The head start is long enough for every gauge to give a settled reading. A
-// valve that ignores reductions sits out some turns, or it would hold up those below it all night.
-fn Keeper.has_turn(self, valve: Int, now: MonotonicTime, time_of_day: TimeOfDay) -> Bool {
-  path = @network.paths[valve]
+// it can be lowered. It's long enough for every gauge to give a settled reading. A valve that has
+// just had a turn needn't wait again.
+fn Keeper.has_turn(self, valve: Int, ready_since: MonotonicTime, now: MonotonicTime) -> Bool {
   head_start = @pace.stale + @pace.poll
-  if @night.since_start(time_of_day) < head_start * (path.size - 1) { return false }
+  if @lowered_at[valve] is some(ordered)
+      and now - ordered < @pace.call + @pace.settle + head_start {
+    return true
+  }
 
+  now - ready_since >= head_start * (@network.paths[valve].size - 1)
+}
+
+// A valve that ignores reductions sits out some turns, or it would hold up those below it all
+// night.
+fn Keeper.is_sitting_out(self, valve: Int, now: MonotonicTime) -> Bool {
   turns_missed = (@valves[valve].ignored - 1).clamp(0, max_turns_missed)  // One may be bad luck.
-  if not @has_settled(valve, now - @pace.settle * turns_missed) { return false }
-
-  path.all(upstream => {
-    @has_settled(upstream, now - head_start * (path.size - @network.paths[upstream].size))
-  })
+  not @has_settled(valve, now - @pace.settle * turns_missed)
 }
 
 fn Keeper.can_spare_step(self, zone: Int, now: MonotonicTime) -> Bool {

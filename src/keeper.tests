@@ -38,7 +38,7 @@ fn Bench.show(edit self, site: Site, pressure: Pressure, age: Duration = 0s) {
   @keeper.note_reading(Int(site), Reading { pressure, taken_at: @now - age })
 }
 
-fn Bench.decide(
+fn Bench.poll(
   edit self,
   site: Site,
   setting: Level = 50,
@@ -47,6 +47,18 @@ fn Bench.decide(
 ) -> Move {
   time_of_day = TimeOfDay.parse(at) else panic("that's a time")
   @keeper.decide(Int(site), Position { setting, revision }, @now, time_of_day)
+}
+
+// Like `poll`, for a valve that has already waited out every head start.
+fn Bench.decide(
+  edit self,
+  site: Site,
+  setting: Level = 50,
+  revision: Int = 0,
+  at: Str = "01:00",
+) -> Move {
+  @keeper.valves[Int(site)].ready_since = @now - 1h
+  @poll(site, setting, revision, at)
 }
 
 test "a valve goes down a step at a time, as far as its lowest setting" {
@@ -101,8 +113,8 @@ test "valves that share a zone take turns, and others don't wait" {
   bench.pass(309s)
   expect bench.decide(site) == :hold
 
-  // The period and old_town's head start are over, but the readings were taken before that.
-  bench.now += if site is :hilltop { 201s } else { 1s }
+  // The period is over, but the readings were taken during it.
+  bench.now += 1s
   expect bench.decide(site) == :hold
   bench.pass(0s)
   expect bench.decide(site) == :lower(49.5)
@@ -112,7 +124,7 @@ test "someone else's move starts a settling period" {
   var bench = Bench()
   expect bench.decide(:trunk, revision: 1) == :hold
   expect bench.decide(:hilltop) == :hold
-  bench.pass(599s)  // It settles for 5 minutes, and trunk's head start is 5 more.
+  bench.pass(299s)
   expect bench.decide(:hilltop) == :hold
   bench.pass(1s)
   expect bench.decide(:hilltop) == :lower(49.5)
@@ -168,14 +180,26 @@ fn race_for_turns(trunk_obeys: Bool) -> List<Level> {
     bench.show(:harbor, positions[Int(Site.harbor)].setting - 11)
     for site in [Site.harbor, Site.trunk] {
       Position { setting, revision } = positions[Int(site)]
-      if bench.decide(site, setting, revision, at) is :lower(to)
-          and (trunk_obeys or site != :trunk) {
+      if bench.poll(site, setting, revision, at) is :lower(to) and (trunk_obeys or site != :trunk) {
         positions[Int(site)] = Position { setting: to, revision: revision + 1 }
       }
     }
   }
 
   [positions[Int(Site.harbor)].setting, positions[Int(Site.trunk)].setting]
+}
+
+test "a valve waits out the head start once, and then goes on at the pace of settling" {
+  var bench = Bench()
+  for period in [0s, 99s] {
+    bench.pass(period)
+    expect bench.poll(:harbor) == :hold
+  }
+
+  for period in [1s, 310s] {
+    bench.pass(period)
+    expect bench.poll(:harbor) == :lower(49.5)
+  }
 }
 
 test "upstream valves go first, so that every valve gets as low as it can" {

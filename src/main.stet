@@ -8,8 +8,9 @@ import sockets
 import tasks
 import ./config { Config }
 import ./control
+import ./fires
 import ./gateway { Gateway }
-import ./network { Network }
+import ./network { Name, Network }
 import ./restore
 
 // No other code lowers a valve.
@@ -22,8 +23,10 @@ data Options {
 }
 
 type Command =
-  | run    // keep the pressure trimmed, until stopped
-  | check  // check the config, and list each zone's supply path
+  | run                    // keep the pressure trimmed, until stopped
+  | fire(zone: Name)       // restore a zone's supply path now, and hold it at full pressure
+  | all_clear(zone: Name)  // end a zone's firefighting request
+  | check                  // check the config, and list each zone's supply path
 
 Options is cli.Cli { town as "-t --town FOLDER", command as "COMMAND" }
 
@@ -55,10 +58,42 @@ fn run(town: Config) -> u8 {
   if is_restored { 0 } else { 1 }
 }
 
+// This restores the valves itself, so that it works even if the keeper is dead. The saved request
+// stops the keeper from trimming them again, and has it go on trying any that weren't reached.
+fn fire(town: Config, name: Str) -> u8 {
+  zone = town.network.find(name) else fail fires.UnknownZone { name }
+  var is_saved = true
+  fires.open(town, name) catch e {
+    Log.line(
+      "nightkeeper: the request was NOT SAVED, so stop the keeper or it will trim again: {e}"
+    )
+    is_saved = false
+  }
+
+  field = Gateway.from_env(town.pace.call) catch e {
+    return io.report(1, "nightkeeper: full pressure is NOT CONFIRMED: {e}")
+  }
+
+  path = town.network.paths[zone].map(valve => town.network.zones[valve])
+  if restore.to_full(field, path, town.pace) and is_saved { 0 } else { 1 }
+}
+
+// The zone needn't be in the config, so that a request can be closed after its zone is renamed.
+fn all_clear(town: Config, name: Str) -> u8 {
+  was_open = fires.close(town, name) catch e { return io.report(1, "nightkeeper: {e}") }
+  if was_open {
+    0
+  } else {
+    io.report(1, "nightkeeper: zone {name} has no firefighting request")
+  }
+}
+
 fn obey(options: Options) -> u8 {
   town = Config.load(options.town.path())
   match options.command {
     :run => run(town)
+    :fire(zone) => fire(town, zone)
+    :all_clear(zone) => all_clear(town, zone)
     :check => print_paths(town.network)
   }
 }

@@ -1,8 +1,8 @@
 // These tests run the real main on a simulated machine.
 import time
 import server/scenarios {
-  CommandResult, HostProcess, Peers, checkpoint, move_clock, peer_address, run_command, set_peer,
-  start_command, wait, write_file,
+  CommandResult, HostProcess, Peers, becomes_true, checkpoint, move_clock, peer_address,
+  run_command, set_disk_fault, set_peer, start_command, wait, write_file,
 }
 import ./waterworks { Waterworks, town_json }
 
@@ -142,5 +142,91 @@ test "a second keeper for the same town refuses to start" with scenarios {
       exit_code: 2,
       stderr: "nightkeeper: another keeper is running for this town\n",
     }
+  })
+}
+
+test "a fire restores its supply path, through a restart and until the all-clear" with scenarios {
+  with_keeper(process => {
+    wait(9m)
+    expect run_command("-t town fire hill").exit_code == 0
+    expect valves() == [60, 45, 36]
+    process.signal(:kill)
+    wait(1s)
+    _ = start_keeper()
+    wait(5m)
+    expect valves() == [60, 45, 36]
+    expect run_command("-t town all-clear hill") == CommandResult {}
+    wait(9m)
+    expect valves() == [56, 42, 36]
+  })
+}
+
+test "a fire cancels a reduction that's on its way" with scenarios {
+  with_keeper(_ => {
+    Peers.delays_reductions = true
+    expect becomes_true(2m, () => Peers.delayed.size == 1)
+
+    // Either of the two has to be enough: the command's own restore, or the keeper's.
+    if each(true, false) {
+      expect run_command("-t town fire hill").exit_code == 0
+    } else {
+      write_file("town/saved/fires/hill.fire", "")
+      wait(500ms)
+    }
+
+    Peers.deliver_delayed()
+    expect valves() == [60, 45, 40]
+  })
+}
+
+test "a fire restores pressure even if the keeper is dead or the disk is full" with scenarios {
+  with_keeper(process => {
+    wait(9m)
+    process.signal(:kill)
+    expect run_command("-t town fire hill").exit_code == 0
+    expect valves() == [60, 45, 36]
+    set_disk_fault(:full, optional: true)
+    expect run_command("-t town fire harbor").exit_code == 0  // An empty file needs no room.
+    expect valves() == [60, 45, 40]
+  })
+}
+
+test "a request that can't be saved still restores pressure, and says so" with scenarios {
+  with_town(() => {
+    Peers.districts["trunk"].setting = 56
+    write_file("town/saved", "not a folder")
+    outcome = run_command("-t town fire harbor")
+    expect outcome.exit_code == 1 and outcome.stderr.contains("NOT SAVED")
+    expect valves() == [60, 45, 40]
+  })
+}
+
+test "the keeper finishes a restore that the command couldn't" with scenarios {
+  with_keeper(_ => {
+    wait(9m)
+    set_peer("gateway", :down)
+    outcome = run_command("-t town fire hill")
+    expect outcome.exit_code == 1 and outcome.stderr.count("NOT CONFIRMED") == 2
+    set_peer("gateway", :ok)
+    wait(2s)
+    expect valves() == [60, 45, 36]
+  })
+}
+
+test "a request that the keeper can't place restores every zone" with scenarios {
+  with_keeper(_ => {
+    wait(9m)
+    write_file("town/saved/fires/renamed.fire", "")
+    wait(1s)
+    expect valves() == [60, 45, 40]
+    expect run_command("-t town all-clear renamed") == CommandResult {}
+  })
+}
+
+test "a fire or an all-clear for the wrong zone is refused" with scenarios {
+  with_town(() => {
+    expect run_command("-t town fire hil")
+      == CommandResult { exit_code: 2, stderr: "nightkeeper: there's no zone named hil\n" }
+    expect run_command("-t town all-clear hill").exit_code == 1
   })
 }

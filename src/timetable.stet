@@ -38,10 +38,6 @@ pub fn Timetable.is_night(self, time_of_day: TimeOfDay) -> Bool {
   ms_between(@trim_from, time_of_day) < ms_between(@trim_from, @full_by)
 }
 
-pub fn Timetable.since_start(self, time_of_day: TimeOfDay) -> Duration {
-  Duration.from_ms(ms_between(@trim_from, time_of_day))
-}
-
 pub fn Timetable.is_trimming(self, time_of_day: TimeOfDay) -> Bool {
   claim if result { @is_night(time_of_day) }
 

@@ -29,6 +29,9 @@ pub shared type Waterworks {
     ("hill", District { minimum: 15, setting: 45, drop: 25 }),
     ("harbor", District { minimum: 20, setting: 40, drop: 5 }),
   ]),
+  // While this is set, reductions hang in the network until `deliver_delayed`.
+  pub delays_reductions: Bool = false,
+  pub delayed: List<PeerRequest> = [],
 }
 
 pub Waterworks is Peers {
@@ -45,10 +48,18 @@ pub Waterworks is Peers {
         district.revision += 1
         FakeResponse {}
       }
+      ["POST", "zones", _, "valve", "lower"] if @delays_reductions => {
+        @delayed.push(request)
+        FakeResponse { status: 504, delay_ms: 60_000 }
+      }
       ["POST", "zones", name, "valve", "lower"] => @lower(name, request)
       else => FakeResponse { status: 404 }
     }
   }
+}
+
+pub fn Waterworks.deliver_delayed(edit self) {
+  for request in replace(edit @delayed, []) { _ = @lower(request.route[2], request) }
 }
 
 fn target(request: PeerRequest) -> F64 {

@@ -1,0 +1,37 @@
+// Firefighting requests. Each is an empty file, so it outlasts a restart of the keeper, and any
+// number of people can open and close them at once.
+import io
+import ./config { Config }
+
+const suffix = ".fire"
+
+pub data UnknownZone { name: Text }
+
+pub UnknownZone is Shown {
+  fn text(self) -> LogLine { "there's no zone named {@name}" }
+}
+
+pub fn open(town: Config, zone: Str) {
+  io.make_folders("{town.saved}/fires")
+  io.save("{town.saved}/fires/{zone}{suffix}", "")
+}
+
+// Returns false if the zone had no request.
+pub fn close(town: Config, zone: Str) -> Bool {
+  file: Path = "{town.saved}/fires/{zone}{suffix}"
+  if not io.exists(file) { return false }
+  io.remove(file)
+  true
+}
+
+// The zones that have a request.
+pub fn list(town: Config) -> List<Int> {
+  files = io.list_names("{town.saved}/fires") catch io.Error { reason: :missing, .. } { [] }
+  var zones = List<Int>()
+  for file in files {
+    name = file.strip_suffix(suffix) else continue  // It's a save's temporary file.
+    zones.push(town.network.find(name) else fail UnknownZone { name })
+  }
+
+  zones
+}
