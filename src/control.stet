@@ -6,10 +6,12 @@ import ./fires
 import ./gateway { Gateway }
 import ./keeper { Keeper, Reason }
 import ./network { Level, Zone }
+import ./records
 import ./restore
 import ./trouble { Trouble }
 
 const fire_check_interval = 200ms
+const record_interval = 10s  // It's well under a minute, so that none is missed.
 const fires_changed = tasks.Notify.new()
 
 shared port State = Keeper {
@@ -19,6 +21,7 @@ shared port State = Keeper {
   note_restored,
   decide,
   decide_unread,
+  samples,
 }
 
 // Runs until it's canceled.
@@ -27,6 +30,7 @@ pub fn run(town: Config, field: Gateway) {
   with State = Keeper(town.network, town.night, town.pace, Clock.monotonic()) {
     _ = tasks.all(
       () => watch_fires(town),
+      () => keep_records(town),
       () => tasks.each_index(count, zone => poll_gauge(town, field, zone)),
       () => tasks.each_index(count, valve => tend_valve(town, field, valve)),
     )
@@ -57,6 +61,19 @@ fn log_fires(town: Config, earlier: [Int], current: [Int]) {
     }
 
     if earlier.has(at) and not current.has(at) { Log.line("zone {zone.name}: all clear") }
+  }
+}
+
+fn keep_records(town: Config) {
+  var problems = Trouble("keeping records")
+  while tasks.sleep(record_interval) is :woke {
+    now = town.time_zone.to_local(Clock.now())
+    date = town.night.latest_night(now)
+    if town.night.measuring_minute(now.time) is some(minute) {
+      problems.watch(
+        () => records.add_samples(town, date, minute, State.samples(Clock.monotonic()))
+      )
+    }
   }
 }
 

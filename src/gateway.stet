@@ -5,12 +5,12 @@ import settings
 import time
 import web
 import ./keeper { Position, Reading }
-import ./network { Level, Meters, Pressure }
+import ./network { Flow, Level, LitersPerSecond, Meters, Pressure }
 
 pub type Gateway { api: web.Client }
 
 // Instruments send as many decimal places as they like, so these are read as floats.
-data GaugeReply is Json { pressure: F64, age_seconds: Age }
+data GaugeReply is Json { pressure: F64, age_seconds: Age, flow: F64? }
 data ValveReply is Json { setting: F64, revision: Int }
 
 type Age = time.Seconds where it >= 0s, "can't be negative"
@@ -35,7 +35,12 @@ pub fn Gateway.read_gauge(self, zone: Str) -> Reading {
   reply = @api.get_json<GaugeReply>("/zones/{zone}/gauge")
   meters = Meters.from_float(reply.pressure, :floor) else fail out_of_range("pressure")
   pressure = Pressure.of(meters) else fail out_of_range("pressure")
-  Reading { pressure, taken_at: asked_at - reply.age_seconds }
+  Reading { pressure, taken_at: asked_at - reply.age_seconds, flow: reply.usable_flow() }
+}
+
+// A broken flow meter mustn't cost a zone its pressure reading. The report shows the gap.
+fn GaugeReply.usable_flow(self) -> Flow? {
+  Flow.of(try LitersPerSecond.from_float(try @flow, :half_even))
 }
 
 pub fn Gateway.read_valve(self, zone: Str) -> Position {

@@ -2,7 +2,8 @@
 // reaches nothing itself.
 import json { Json }
 import time { TimeOfDay }
-import ./network { Level, Network, Pressure }
+import ./flows { Sample }
+import ./network { Flow, Level, Network, Pressure }
 import ./timetable { Timetable }
 
 // The most settling periods that a valve which ignores reductions is left out for.
@@ -27,7 +28,7 @@ pub Pace is Json {
   stale as "stale_seconds"
 }
 
-pub data Reading { pressure: Pressure, taken_at: MonotonicTime }
+pub data Reading { pressure: Pressure, taken_at: MonotonicTime, flow: Flow? = none }
 
 // The gateway changes a valve's revision at every command, even one that leaves it where it was.
 pub data Position { setting: Level, revision: Int }
@@ -110,6 +111,19 @@ pub fn Keeper.note_reading(edit self, zone: Int, reading: Reading) {
   }
 
   @readings[zone] = reading
+}
+
+// The flow of each zone that has a fresh reading of it.
+pub fn Keeper.samples(self, now: MonotonicTime) -> Map<Text, Sample> {
+  var samples = Map<Text, Sample>()
+  for at, zone in @network.zones {
+    reading = @readings[at] else continue
+    if reading.flow is some(flow) and now - reading.taken_at <= @pace.stale {
+      samples[zone.name] = Sample { flow, pressure: reading.pressure }
+    }
+  }
+
+  samples
 }
 
 // Takes all the zones that have a firefighting request now. A new request restores even the valves

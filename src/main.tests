@@ -1,7 +1,8 @@
 // These tests run the real main on a simulated machine.
+import json
 import time
 import server/scenarios {
-  CommandResult, HostProcess, Peers, becomes_true, checkpoint, move_clock, peer_address,
+  CommandResult, HostProcess, Peers, becomes_true, checkpoint, move_clock, peer_address, read_file,
   run_command, set_disk_fault, set_peer, start_command, wait, write_file,
 }
 import ./waterworks { Waterworks, town_json }
@@ -16,11 +17,13 @@ fn with_town(story: fn()) {
   scenarios.run(main, autostart: false, settings: settings, files: files, story)
 }
 
+fn today() -> time.Date { time.date(Moment.from_ms(checkpoint().at)) }
+
 // Moves the date on to the next time that UTC shows this.
 fn skip_to(time_of_day: Str) {
   now = Moment.from_ms(checkpoint().at)
-  today = time.date(now).at(time.TimeOfDay.parse(time_of_day) else panic("that's a time"))
-  move_clock(if today >= now { today - now } else { today + 24h - now })
+  target = today().at(time.TimeOfDay.parse(time_of_day) else panic("that's a time"))
+  move_clock(if target >= now { target - now } else { target + 24h - now })
 }
 
 fn start_keeper() -> HostProcess { start_command("-t town run") }
@@ -228,5 +231,22 @@ test "a fire or an all-clear for the wrong zone is refused" with scenarios {
     expect run_command("-t town fire hil")
       == CommandResult { exit_code: 2, stderr: "nightkeeper: there's no zone named hil\n" }
     expect run_command("-t town all-clear hill").exit_code == 1
+  })
+}
+
+test "night flows are saved through a restart, and stale ones are left out" with scenarios {
+  with_keeper(process => {
+    now = Clock.monotonic()
+    Peers.districts["hill"].gauge_stopped_at = now
+    wait(9m)
+    skip_to("02:00")
+    wait(150s)
+    process.signal(:kill)
+    wait(1s)
+    _ = start_keeper()
+    wait(5m)
+    saved = json.parse(read_file("town/saved/nights/{today()}.json") else panic("it's saved"))
+    expect saved.at("zones").at("harbor").at("minutes").int() == 5
+    expect saved.at("zones").at("hill").at("minutes").as_int() is none
   })
 }

@@ -7,6 +7,10 @@ pub type Meters = Decimal(2)
 pub type Pressure = Meters where -10_000 <= it <= 10_000
 pub type Level = Meters where 0 <= it <= 10_000
 
+// A flow is negative if water runs back out of a zone.
+pub type LitersPerSecond = Decimal(2)
+pub type Flow = LitersPerSecond where -1_000_000 <= it <= 1_000_000
+
 // A name goes into addresses and file names as it is.
 pub type Name = Text where is_name(it), "must be 1 to 200 lower-case letters, digits, - or _"
 

@@ -4,6 +4,7 @@ import time { Date, TimeOfDay }
 import zone as time_zones { LocalTime }
 import ./network { Level, Meters, Zone }
 
+const ms_per_minute = 60_000
 const ms_per_day = 86_400_000
 
 pub data Timetable {
@@ -44,9 +45,14 @@ pub fn Timetable.is_trimming(self, time_of_day: TimeOfDay) -> Bool {
   ms_between(@trim_from, time_of_day) < ms_between(@trim_from, @prepare_from)
 }
 
-// Whether flows read at this time count as night flows.
-pub fn Timetable.is_measuring(self, time_of_day: TimeOfDay) -> Bool {
-  ms_between(@flow_from, time_of_day) < ms_between(@flow_from, @flow_until)
+// Which minute of the flow measurement this is, counting from 0, if one is under way.
+pub fn Timetable.measuring_minute(self, time_of_day: TimeOfDay) -> Int? {
+  elapsed = ms_between(@flow_from, time_of_day)
+  if elapsed < ms_between(@flow_from, @flow_until) { elapsed / ms_per_minute } else { none }
+}
+
+pub fn Timetable.minutes_measured(self) -> Int {
+  ms_between(@flow_from, @flow_until).ceil_div(ms_per_minute)
 }
 
 // The night that's under way, or else the one that ended last. A night goes by the date of its end.

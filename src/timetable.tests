@@ -15,7 +15,8 @@ test "the floor drops at night, and climbs evenly to full by morning" {
 
 test "flows are measured in the small hours" {
   times = ["01:59", "02:00", "03:59", "04:00", "14:30"]
-  expect times.filter(text => Timetable {}.is_measuring(at(text))) == ["02:00", "03:59"]
+  expect times.map(text => Timetable {}.measuring_minute(at(text))) == [none, 0, 119, none, none]
+  expect Timetable {}.minutes_measured() == 120
 }
 
 test "a night goes by the date of its end" {

@@ -69,7 +69,10 @@ fn target(request: PeerRequest) -> F64 {
 fn District.gauge(self) -> FakeResponse {
   now = Clock.monotonic()
   age = (now - (@gauge_stopped_at else now)).float_seconds()
-  FakeResponse { body: "\{\"pressure\":{@setting - @drop},\"age_seconds\":{age}}" }
+  pressure = @setting - @drop
+  FakeResponse {
+    body: "\{\"pressure\":{pressure},\"flow\":{pressure / 10.0},\"age_seconds\":{age}}",
+  }
 }
 
 fn Waterworks.lower(edit self, name: Str, request: PeerRequest) -> FakeResponse {

@@ -1,0 +1,51 @@
+// One night's flows. Each zone's is sampled once a minute while the timetable says to measure.
+import json { Json }
+import ./network { Flow, LitersPerSecond, Pressure }
+
+pub type Minutes = Int where 1 <= it <= 1440
+
+pub data Sample { flow: Flow, pressure: Pressure }
+
+pub data Tally { minutes: Minutes, flow_sum: LitersPerSecond, lowest_pressure: Pressure }
+
+pub data Night {
+  minutes: Minutes,  // how many were to be sampled
+  next_minute: Int = 0,
+  zones: Map<Text, Tally> = Map(),
+}
+
+pub Night is Json { is_saved = true }
+
+// Returns false if the minute has been counted, as it may have after a restart or a clock change.
+pub fn Night.add(edit self, minute: Int, samples: Map<Text, Sample>) -> Bool {
+  if minute < @next_minute { return false }
+  @next_minute = minute + 1
+  for name, sample in samples {
+    @zones[name] = match @zones.get(name) {
+      none => Tally { minutes: 1, flow_sum: sample.flow, lowest_pressure: sample.pressure }
+      some(tally) => Tally {
+        minutes: tally.minutes + 1,
+        flow_sum: tally.flow_sum + sample.flow,
+        lowest_pressure: min(tally.lowest_pressure, sample.pressure),
+      }
+    }
+  }
+
+  true
+}
+
+// A zone's mean flow, or none unless it was sampled in four minutes out of five.
+pub fn Night.flow(self, zone: Str) -> LitersPerSecond? {
+  // Rule 6: a minute with no reading doesn't count as a minute with no flow.
+  claim if result is some(mean) {
+    @zones.get(zone) is some(tally)
+      and (mean.units * tally.minutes - tally.flow_sum.units).abs() * 2 <= tally.minutes
+  }
+
+  claim (result is not none)
+    == (@zones.get(zone) is some(tally) and tally.minutes * 5 >= @minutes * 4)
+
+  tally = try @zones.get(zone)
+  if tally.minutes * 5 < @minutes * 4 { return none }
+  tally.flow_sum.div(tally.minutes, :half_even)
+}
