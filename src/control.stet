@@ -68,11 +68,13 @@ fn keep_records(town: Config) {
   var problems = Trouble("keeping records")
   while tasks.sleep(record_interval) is :woke {
     now = town.time_zone.to_local(Clock.now())
-    date = town.night.latest_night(now)
+    date = town.night.latest_measured(now)
     if town.night.measuring_minute(now.time) is some(minute) {
       problems.watch(
         () => records.add_samples(town, date, minute, State.samples(Clock.monotonic()))
       )
+    } else if not town.night.is_night(now.time) {
+      problems.watch(() => records.publish_report_once(town, date))
     }
   }
 }

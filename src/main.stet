@@ -6,11 +6,13 @@ import client
 import io
 import sockets
 import tasks
+import time { Date }
 import ./config { Config }
 import ./control
 import ./fires
 import ./gateway { Gateway }
 import ./network { Name, Network }
+import ./records
 import ./restore
 
 // No other code lowers a valve.
@@ -26,6 +28,7 @@ type Command =
   | run                    // keep the pressure trimmed, until stopped
   | fire(zone: Name)       // restore a zone's supply path now, and hold it at full pressure
   | all_clear(zone: Name)  // end a zone's firefighting request
+  | report(date: Date?)    // compare a night's flows with earlier ones (default: the latest night)
   | check                  // check the config, and list each zone's supply path
 
 Options is cli.Cli { town as "-t --town FOLDER", command as "COMMAND" }
@@ -88,12 +91,21 @@ fn all_clear(town: Config, name: Str) -> u8 {
   }
 }
 
+fn print_report(town: Config, wanted: Date?) -> u8 {
+  date = wanted else town.night.latest_measured(town.time_zone.to_local(Clock.now()))
+  found = records.report_on(town, date) catch e { return io.report(1, "nightkeeper: {e}") }
+  text = found else return io.report(1, "nightkeeper: no night flows were recorded for {date}")
+  Console.print(text.trim_end())
+  0
+}
+
 fn obey(options: Options) -> u8 {
   town = Config.load(options.town.path())
   match options.command {
     :run => run(town)
     :fire(zone) => fire(town, zone)
     :all_clear(zone) => all_clear(town, zone)
+    :report(date) => print_report(town, date)
     :check => print_paths(town.network)
   }
 }

@@ -250,3 +250,44 @@ test "night flows are saved through a restart, and stale ones are left out" with
     expect saved.at("zones").at("hill").at("minutes").as_int() is none
   })
 }
+
+// Lets a night's flows be measured, and returns the report that's saved in the morning.
+fn pass_night() -> Text? {
+  skip_to("02:00")
+  wait(5m)
+  skip_to("06:00")
+  wait(20s)
+  read_file("town/saved/reports/{today()}.txt")
+}
+
+test "each morning's report compares the night with the one before" with scenarios {
+  with_keeper(_ => {
+    wait(9m)
+    expect run_command("-t town report").exit_code == 1
+    first = pass_night()
+    first_date = today()
+
+    skip_to("23:00")
+    Peers.districts["trunk"].drop = 28.1
+    wait(9m)
+    second = pass_night() else panic("there's a report")
+    expect second.lines()[3].words().list()
+      == ["trunk", "2.79", "3.10", "-10.0%", "3.10", "-10.0%", "27.90", "m", "5/5"]
+    expect run_command("-t town report") == CommandResult { stdout: second }
+    expect run_command("-t town report {first_date}").stdout == first
+
+    write_file("town/saved/nights/{first_date}.json", "[")
+    outcome = run_command("-t town report")
+    expect outcome.exit_code == 1 and outcome.stderr.contains("{first_date}.json is damaged")
+  })
+}
+
+test "a full disk stops the records, and not the valves" with scenarios {
+  with_keeper(process => {
+    wait(9m)
+    set_disk_fault(:full)
+    expect pass_night() is none
+    expect valves() == [60, 45, 40]
+    expect process.stderr().count("keeping records: failing") == 1
+  })
+}

@@ -1,9 +1,10 @@
-// Keeps each night's flows on disk.
+// Keeps each night's flows and each day's report on disk.
 import io
 import json
 import time { Date }
 import ./config { Config }
 import ./flows { Night, Sample }
+import ./report
 
 fn night_file(town: Config, date: Date) -> Path { "{town.saved}/nights/{date}.json" }
 
@@ -25,4 +26,24 @@ pub fn add_samples(town: Config, date: Date, minute: Int, samples: Map<Text, Sam
   if not night.add(minute, samples) { return }
   io.make_folders("{town.saved}/nights")
   io.save(night_file(town, date), json.encode(night))
+}
+
+// Returns none if nothing was recorded that night.
+pub fn report_on(town: Config, date: Date) -> Text? {
+  night = try load(town, date)
+  var earlier = List<Night?>()
+  for back in 1..=report.nights_compared {
+    earlier.push(if date.plus_days(-back) is some(past) { load(town, past) } else { none })
+  }
+
+  report.write(date, town.network.zones.map(zone => zone.name[..]), night, earlier)
+}
+
+pub fn publish_report_once(town: Config, date: Date) {
+  file: Path = "{town.saved}/reports/{date}.txt"
+  if io.exists(file) { return }
+  text = report_on(town, date) else return
+  io.make_folders("{town.saved}/reports")
+  io.save(file, text)
+  Log.line("the report for {date} is ready")
 }

@@ -55,9 +55,9 @@ pub fn Timetable.minutes_measured(self) -> Int {
   ms_between(@flow_from, @flow_until).ceil_div(ms_per_minute)
 }
 
-// The night that's under way, or else the one that ended last. A night goes by the date of its end.
-pub fn Timetable.latest_night(self, now: LocalTime) -> Date {
-  until_end = ms_between(@trim_from, @full_by) - ms_between(@trim_from, now.time)
+// The latest night whose flow measurement has begun. A night goes by the date of its end.
+pub fn Timetable.latest_measured(self, now: LocalTime) -> Date {
+  until_end = ms_between(@flow_from, @full_by) - ms_between(@flow_from, now.time)
   end = now.plus(Duration.from_ms(until_end)) else panic("the clock is within years 0 to 9999")
   end.date
 }

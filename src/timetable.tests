@@ -4,7 +4,7 @@ fn at(text: Str) -> TimeOfDay { TimeOfDay.parse(text) else panic("that's a time"
 
 fn night_of(timetable: Timetable, time_of_day: Str) -> Text {
   date = Date { year: 2026, month: 12, day: 31 }
-  "{timetable.latest_night(LocalTime { date, time: at(time_of_day) })}"
+  "{timetable.latest_measured(LocalTime { date, time: at(time_of_day) })}"
 }
 
 test "the floor drops at night, and climbs evenly to full by morning" {
@@ -20,14 +20,15 @@ test "flows are measured in the small hours" {
 }
 
 test "a night goes by the date of its end" {
-  expect night_of(Timetable {}, each("00:00", "06:00", "22:59")) == "2026-12-31"
-  expect night_of(Timetable {}, "23:00") == "2027-01-01"
+  expect night_of(Timetable {}, each("02:00", "06:00", "23:59")) == "2026-12-31"
+  expect night_of(Timetable {}, "01:59") == "2026-12-30"
+  expect night_of(Timetable { flow_from: at("23:30") }, "23:30") == "2027-01-01"
 }
 
 test "a night may begin after midnight" {
   late = Timetable { trim_from: at("01:00") }
   expect night_of(late, "00:30") == "2026-12-30" and late.floor(hill, at("00:30")) == 50
-  expect night_of(late, "01:00") == "2026-12-31" and late.floor(hill, at("01:00")) == 30
+  expect night_of(late, "02:00") == "2026-12-31" and late.floor(hill, at("01:00")) == 30
 }
 
 test "times that are out of order are refused" {
