@@ -1,9 +1,10 @@
 // These tests run the real main on a simulated machine.
 import json
+import tasks
 import time
 import server/scenarios {
-  CommandResult, HostProcess, Peers, becomes_true, checkpoint, move_clock, peer_address, read_file,
-  run_command, set_disk_fault, set_peer, start_command, wait, write_file,
+  CommandResult, HostProcess, Peers, becomes_true, checkpoint, consistently, move_clock,
+  peer_address, read_file, run_command, set_disk_fault, set_peer, start_command, wait, write_file,
 }
 import ./waterworks { Waterworks, town_json }
 
@@ -289,5 +290,57 @@ test "a full disk stops the records, and not the valves" with scenarios {
     expect pass_night() is none
     expect valves() == [60, 45, 40]
     expect process.stderr().count("keeping records: failing") == 1
+  })
+}
+
+// In these, the waterworks checks rules 1, 2 and 4 at each reduction, including late ones.
+test "a gateway that often fails breaks no rule, and the morning is met" with scenarios {
+  with_keeper(_ => {
+    set_peer("gateway", :flaky(each(5, 20, 50)))
+    for _ in 0..3 { wait(9m) }
+    set_peer("gateway", :ok)
+    wait(9m)
+    expect valves()[2] == 36
+    skip_to("06:00")
+    wait(11s)
+    expect valves() == [60, 45, 40]
+  })
+}
+
+test "whatever fails, a fire that's confirmed has full pressure and keeps it" with scenarios {
+  with_keeper(process => {
+    wait(45s)  // The first reduction is due at 50 seconds.
+    outcome = simulate(() => {
+      wait(5s)
+      run_command("-t town fire hill")
+    })
+
+    if outcome.exit_code != 0 { expect run_command("-t town fire hill").exit_code == 0 }
+    if process.exit_code() is not none { _ = start_keeper() }
+    expect consistently(70s, () => valves()[..2] == [60, 45])
+  })
+}
+
+test "crews can open and close requests at the same time" with scenarios {
+  with_keeper(_ => {
+    wait(55s)
+    expect run_command("-t town fire harbor").exit_code == 0
+    commands = ["fire hill", "fire hill", "fire trunk", "all-clear harbor"]
+    outcomes =
+      simulate(only: [], () => tasks.map(commands, words => run_command("-t town {words}")))
+    expect outcomes.all(outcome => outcome.exit_code == 0)
+    wait(2m)
+    expect valves() == [60, 45, 39]
+  })
+}
+
+test "a restart doesn't cut a settling period short" with scenarios {
+  with_keeper(process => {
+    expect becomes_true(2m, () => valves()[0] == 59)
+    process.signal(:kill)
+    wait(1s)
+    _ = start_keeper()
+    wait(9m)
+    expect valves() == [56, 42, 36]
   })
 }
