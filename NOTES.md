@@ -15,3 +15,19 @@ A valve *feeds* its own zone and every zone downstream of that, however far. A z
 4. The keeper's own step never takes the highest street below its minimum: a valve goes down one small step at a time, and only when settled readings show that much to spare.
 5. Everyone has full pressure for the morning demand.
 6. The report never passes off missing readings as a saving.
+
+## Other rules that a user would notice
+- Any two valves that feed the same zone take turns, even if neither is upstream of the other.
+- Any move of a valve starts a settling period, whoever made it, and so does starting the keeper.
+- Before a run of steps, a valve waits `stale_seconds` plus `poll_seconds` for each valve upstream of it, so that those go first.
+- A zone is assumed to lose the whole of any step upstream. So once it has nothing to spare, nothing above it is lowered.
+- A reduction may take effect up to `call_seconds` after the readings allowed it.
+- A valve that keeps ignoring reductions sits out up to ten settling periods between tries.
+- A supply path goes up a step at each poll while its zone has stale readings, or under half of the margin left.
+- A valve that can't be read for `stale_seconds` is sent to full. One that's found above full is left there.
+- A firefighting request never expires. A zone has one at most, so one all-clear ends it, however many crews asked.
+- If the requests can't be read, or one names a zone that the keeper doesn't know, every zone is held at full.
+- The keeper reads config.json only when it starts.
+- The timetable follows the town's clocks. An hour that repeats is measured once, and one that's skipped counts as unread.
+- A zone's reported flow includes what it passes downstream. Its lowest pressure is that of the minutes sampled, and "week before" is the mean of the known flows of the seven nights before.
+- A night that the keeper measured none of has no report. A damaged record stops the reports that need it, until it's mended or removed.

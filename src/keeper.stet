@@ -185,7 +185,8 @@ pub fn Keeper.decide(
     if @network.paths[zone].has(valve) { keeps_full(result, position, @network.zones[valve].full) }
   }
 
-  claim @fires == old @fires and @to_restore == old @to_restore
+  // The rules here are about what it was told, which it leaves alone.
+  claim @readings == old @readings and @fires == old @fires and @to_restore == old @to_restore
 
   // Rule 4: the step is small, waits for the one before, and leaves every street its minimum even
   // if that street loses all of it.
