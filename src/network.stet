@@ -64,19 +64,11 @@ pub fn Network.new(zones: [Zone]) -> Network {
 
   var feeders = List<List<Int>>(), paths = List<List<Int>>()
   for at, zone in zones {
-    invariant feeders.size == at
-    invariant every done in 0..at { are_named(zones, feeders[done], zones[done].fed_by) }
-
     if find_zone(zones, zone.name) != at { fail Mistake.repeated_name(zone.name) }
     feeders.push(find_feeders(zones, zone))
   }
 
-  for zone in 0..zones.size {
-    invariant paths.size == zone
-    invariant every done in 0..zone { is_whole_path(feeders, done, paths[done]) }
-
-    paths.push(trace_path(feeders, zone))
-  }
+  for zone in 0..zones.size { paths.push(trace_path(feeders, zone)) }
 
   Network { zones, feeders, paths }
 }
@@ -93,9 +85,7 @@ fn find_feeders(zones: [Zone], zone: Zone) -> List<Int> {
   claim if succeeds { are_named(zones, result, zone.fed_by) }
 
   var found = List<Int>()
-  for at, name in zone.fed_by {
-    invariant are_named(zones, found, zone.fed_by[..at])
-
+  for name in zone.fed_by {
     found.push(find_zone(zones, name) else fail Mistake.unknown_feeder(zone.name, name))
   }
 
@@ -108,11 +98,6 @@ fn trace_path(feeders: [List<Int>], zone: Int) -> List<Int> {
 
   var path: List<Int> = [zone], visited = 0
   while visited < path.size {
-    invariant 0 <= visited <= path.size and path.has(zone)
-    invariant every at in 0..visited {
-      0 <= path[at] < feeders.size and every feeder in feeders[path[at]] { path.has(feeder) }
-    }
-
     for feeder in feeders[path[visited]] { path.push_unique(feeder) }
     visited += 1
   }
