@@ -7,12 +7,13 @@ pub type Minutes = Int where 1 <= it <= 1440
 pub data Sample { flow: Flow, pressure: Pressure }
 
 pub data Tally { minutes: Minutes, flow_sum: LitersPerSecond, lowest_pressure: Pressure }
+  where Flow.of(flow_sum.div(minutes, :up)) is not none, "the flow is out of range"
 
 pub data Night {
   minutes: Minutes,  // how many were to be sampled
   next_minute: Int = 0,
   zones: Map<Text, Tally> = Map(),
-}
+} where zones.all((_, tally) => tally.minutes <= next_minute), "a zone has too many minutes"
 
 pub Night is Json { is_saved = true }
 

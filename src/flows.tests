@@ -18,3 +18,11 @@ test "a minute that comes round again isn't counted again" {
   for minute in 0..2 { expect not night.add(minute, hill(9)) }
   expect night.flow("hill") == 4
 }
+
+test "a record whose numbers are impossible isn't read" {
+  sound =
+    `{"minutes":5,"next_minute":1,"zones":{"a":{"minutes":1,"flow_sum":7,"lowest_pressure":2}}}`
+  expect json.try_decode<Night>(sound) is not none
+  expect json.try_decode<Night>(sound.replace("7", "90000000000000000")) is none
+  expect json.try_decode<Night>(sound.replace(`"minutes":1`, `"minutes":1440`)) is none
+}

@@ -6,6 +6,7 @@ const date = Date { year: 2027, month: 7, day: 14 }
 fn night_of(zones: [(Text, LitersPerSecond, Int)]) -> Night {
   Night {
     minutes: 120,
+    next_minute: 120,
     zones: Map.of(zones, ((name, flow, minutes)) => {
       (name, Tally { minutes, flow_sum: flow * minutes, lowest_pressure: 17.25 })
     }),
