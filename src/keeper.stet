@@ -79,6 +79,22 @@ pub type Keeper {
       }
     }
   }
+  // Rule 4: nor are any two valves that feed one zone.
+  claim every path in @network.paths {
+    every one in path {
+      every other in path {
+        if one != other { are_apart(@lowered_at[one], @lowered_at[other], @pace) }
+      }
+    }
+  }
+  // The rules are judged by the config that it was given.
+  claim every method {
+    @network == old @network and @night == old @night and @pace == old @pace
+  }
+  // No settling period is cut short.
+  claim every method {
+    every valve in 0..@valves.size { @valves[valve].moved_at >= (old @valves)[valve].moved_at }
+  }
 
 // A whole settling period lies between two reductions, however late the first took effect.
 spec fn are_apart(one: MonotonicTime?, other: MonotonicTime?, pace: Pace) -> Bool {
@@ -88,6 +104,13 @@ spec fn are_apart(one: MonotonicTime?, other: MonotonicTime?, pace: Pace) -> Boo
 }
 
 pub fn Keeper.new(network: Network, night: Timetable, pace: Pace, now: MonotonicTime) -> Keeper {
+  claim result.network == network and result.night == night and result.pace == pace
+
+  // Starting begins a settling period, and no valve has been read.
+  claim every valve in result.valves {
+    valve.moved_at >= now + pace.call and valve.revision is none
+  }
+
   count = network.zones.size
   Keeper {
     network,
@@ -150,6 +173,7 @@ pub fn Keeper.must_restore(self, valve: Int) -> Bool { @to_restore.has(valve) }
 
 pub fn Keeper.note_restored(edit self, valve: Int, now: MonotonicTime) {
   claim @fires == old @fires and @lowered_at == old @lowered_at
+  claim @valves[valve].moved_at >= now
 
   @to_restore.swap_remove(valve)
   @valves[valve].moved_at = max(@valves[valve].moved_at, now)
@@ -188,17 +212,40 @@ pub fn Keeper.decide(
   // The rules here are about what it was told, which it leaves alone.
   claim @readings == old @readings and @fires == old @fires and @to_restore == old @to_restore
 
-  // Rule 4: the step is small, waits for the one before, and leaves every street its minimum even
-  // if that street loses all of it.
+  // Rule 4: the step is small, waits for the one before, and leaves every street its minimum and
+  // the margin even if that street loses all of it.
   claim if result is :lower(to) {
     0 < position.setting - to <= @pace.step
       and to >= @network.zones[valve].lowest
       and are_apart((old @lowered_at)[valve], now, @pace)
       and every zone in 0..@readings.size {
         if @network.paths[zone].has(valve) and @readings[zone] is some(reading) {
-          reading.pressure - (position.setting - to) >= @network.zones[zone].minimum
+          reading.pressure - (position.setting - to) >= @network.zones[zone].minimum + @pace.margin
         }
       }
+  }
+
+  // Rule 4: each of those readings was taken after its zone's whole supply path had settled, both
+  // from the reductions that were ordered and from any other move.
+  claim every zone in 0..@readings.size {
+    if result is :lower(_)
+        and @network.paths[zone].has(valve)
+        and @readings[zone] is some(reading) {
+      every feeder in @network.paths[zone] {
+        reading.taken_at - @valves[feeder].moved_at >= @pace.settle
+          and if (old @lowered_at)[feeder] is some(ordered) {
+            reading.taken_at - ordered >= @pace.call + @pace.settle
+          }
+      }
+    }
+  }
+
+  // Those other moves are a raise, and any command that has reached the valve since it was read.
+  claim if result is :raise(_, _) { @valves[valve].moved_at >= now + @pace.call }
+  claim if (old @valves)[valve].revision != position.revision { @valves[valve].moved_at >= now }
+  claim every other in 0..@valves.size {
+    @valves[other].revision
+      == if other == valve { position.revision } else { (old @valves)[other].revision }
   }
 
   // Rule 5: by day nothing is lowered, and a valve that's below its full setting is sent there.
@@ -256,16 +303,30 @@ spec fn keeps_full(move: Move, position: Position, full: Level) -> Bool {
   if position.setting < full { move is :raise(to, _) and to == full } else { move is :hold }
 }
 
+// The harm that rule 4 is there to stop. Whatever state the keeper is in, and however long it
+// waits, a zone can't give up two steps on the strength of one reading. Only the prover needs this.
+pub fn spends_pressure_twice(edit keeper: Keeper, zone: Int, first: Poll, second: Poll) -> Bool {
+  claim not result
+
+  keeper.network.feeds(first.valve, zone)
+    and keeper.network.feeds(second.valve, zone)
+    and keeper.decide(first.valve, first.position, first.now, first.time_of_day) is :lower(_)
+    and keeper.decide(second.valve, second.position, second.now, second.time_of_day) is :lower(_)
+}
+
+pub data Poll { valve: Int, position: Position, now: MonotonicTime, time_of_day: TimeOfDay }
+
 // A valve that can't be read may still take commands, and mustn't be left trimmed.
 pub fn Keeper.decide_unread(edit self, valve: Int, now: MonotonicTime) -> Move {
   claim result is not :lower(_) and @lowered_at == old @lowered_at
+  claim if result is :raise(_, _) { @valves[valve].moved_at >= now + @pace.call }
 
   if now - @valves[valve].seen_at <= @pace.stale { return :hold }
   @raise(valve, @network.zones[valve].full, :unreadable, now)
 }
 
 fn Keeper.raise(edit self, valve: Int, to: Level, why: Reason, now: MonotonicTime) -> Move {
-  @valves[valve].moved_at = now + @pace.call
+  @valves[valve].moved_at = max(@valves[valve].moved_at, now + @pace.call)
   :raise(to, why)
 }
 
