@@ -80,6 +80,11 @@ fn keep_records(town: Config) {
 }
 
 fn poll_gauge(town: Config, field: Gateway, zone: Int) {
+  // A zone is judged only by what its own gauge has just shown.
+  claim before State.note_reading(noted, reading) {
+    noted == zone and last Gateway.read_gauge(_, town.network.zones[zone].name) returned reading
+  }
+
   name = town.network.zones[zone].name
   var problems = Trouble("gauge {name}")
   while not tasks.is_canceled() {

@@ -59,7 +59,10 @@ pub type Keeper {
   network: Network,
   night: Timetable,
   pace: Pace,
+  // The reading that each zone is judged by. It's the newest, unless a lower one has arrived late.
   readings: List<Reading?>,
+  // Each zone's reading that was taken last, whatever order they arrived in.
+  newest: List<Reading?>,
   valves: List<Valve>,
   // When each valve's latest reduction was ordered. One that failed counts, as it may have
   // happened.
@@ -69,7 +72,10 @@ pub type Keeper {
   // The valves that have to drop whatever they're doing and be sent to full.
   to_restore: Set<Int> = Set(),
 }
-  claim @readings.size == @valves.size == @lowered_at.size == @network.zones.size
+  claim @readings.size == @newest.size == @valves.size == @lowered_at.size == @network.zones.size
+  // Rule 1: a zone never seems better off, or more lately read, than its newest reading shows.
+  claim every zone in 0..@readings.size { is_no_better(@readings[zone], @newest[zone]) }
+  claim every method except [note_reading] { @readings == old @readings and @newest == old @newest }
   claim every zone in @fires { 0 <= zone < @network.zones.size }
   // Rule 2: upstream and downstream valves are never lowered in the same settling period.
   claim every upstream in 0..@lowered_at.size {
@@ -96,6 +102,11 @@ pub type Keeper {
     every valve in 0..@valves.size { @valves[valve].moved_at >= (old @valves)[valve].moved_at }
   }
 
+spec fn is_no_better(judged_by: Reading?, newest: Reading?) -> Bool {
+  kept = judged_by else return newest is none
+  newest is some(latest) and kept.pressure <= latest.pressure and kept.taken_at <= latest.taken_at
+}
+
 // A whole settling period lies between two reductions, however late the first took effect.
 spec fn are_apart(one: MonotonicTime?, other: MonotonicTime?, pace: Pace) -> Bool {
   a = one else return true
@@ -105,6 +116,7 @@ spec fn are_apart(one: MonotonicTime?, other: MonotonicTime?, pace: Pace) -> Boo
 
 pub fn Keeper.new(network: Network, night: Timetable, pace: Pace, now: MonotonicTime) -> Keeper {
   claim result.network == network and result.night == night and result.pace == pace
+  claim every reading in result.readings { reading is none }
 
   // Starting begins a settling period, and no valve has been read.
   claim every valve in result.valves {
@@ -117,6 +129,7 @@ pub fn Keeper.new(network: Network, night: Timetable, pace: Pace, now: Monotonic
     night,
     pace,
     readings: List.filled(count, none),
+    newest: List.filled(count, none),
     // An earlier run may have ordered a reduction just before it died.
     valves: List.filled(count, Valve { moved_at: now + pace.call, seen_at: now }),
     lowered_at: List.filled(count, none),
@@ -124,13 +137,27 @@ pub fn Keeper.new(network: Network, night: Timetable, pace: Pace, now: Monotonic
 }
 
 pub fn Keeper.note_reading(edit self, zone: Int, reading: Reading) {
-  claim @lowered_at == old @lowered_at
+  claim identical(self, Keeper { ..old self, readings: @readings, newest: @newest })
+  claim every other in 0..@readings.size {
+    other == zone
+      or (@readings[other] == (old @readings)[other] and @newest[other] == (old @newest)[other])
+  }
+
+  // A reading is kept whole or not at all, so no pressure is given another reading's time.
+  claim @readings[zone] == reading or @readings[zone] == (old @readings)[zone]
+  claim if (old @newest)[zone] is some(newest) and reading.taken_at < newest.taken_at {
+    @newest[zone] == newest
+  } else {
+    @newest[zone] == reading and @readings[zone] == reading
+  }
 
   // Bad news is never ignored.
   claim @readings[zone] is some(kept) and kept.pressure <= reading.pressure
 
-  if @readings[zone] is some(held) {
-    if reading.taken_at < held.taken_at and reading.pressure > held.pressure { return }
+  if @newest[zone] is some(newest) and reading.taken_at < newest.taken_at {
+    if @readings[zone] is some(held) and reading.pressure > held.pressure { return }
+  } else {
+    @newest[zone] = reading
   }
 
   @readings[zone] = reading
@@ -188,12 +215,13 @@ pub fn Keeper.decide(
   time_of_day: TimeOfDay,
 ) -> Move {
   // Rule 1: no valve is lowered while a zone it feeds is below its minimum or has stale readings.
+  // They stay fresh for as long as the reduction may be on its way.
   claim if result is :lower(_) {
     every zone in 0..@readings.size {
       if @network.paths[zone].has(valve) {
         @readings[zone] is some(reading)
           and reading.pressure >= @network.zones[zone].minimum
-          and 0s <= now - reading.taken_at <= @pace.stale
+          and 0s <= now - reading.taken_at <= @pace.stale - @pace.call
       }
     }
   }

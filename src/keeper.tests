@@ -105,6 +105,17 @@ test "an older reading doesn't hide a low one" {
   expect bench.decide(:harbor) == :hold
 }
 
+test "nor do two older readings, of which the first is lower still" {
+  var bench = Bench()
+  bench.pass(1m)
+  bench.show(:harbor, 18)
+  bench.show(:harbor, each(17, 18), age: 30s)
+  bench.show(:harbor, 30, age: 20s)
+  expect bench.decide(:harbor) == :hold
+  bench.pass(10s)
+  expect bench.decide(:harbor) == :lower(49.5)
+}
+
 test "valves that share a zone take turns, and others don't wait" {
   var bench = Bench()
   expect bench.decide(:old_town) == :lower(49.5)
