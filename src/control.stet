@@ -1,6 +1,7 @@
 // The running keeper. Each gauge and each valve has a task of its own, so a device that hangs holds
 // up no other. They share one Keeper, whose decisions run from start to finish without a wait.
 import tasks
+import time { TimeOfDay }
 import ./config { Config }
 import ./fires
 import ./gateway { Gateway }
@@ -94,6 +95,10 @@ fn poll_gauge(town: Config, field: Gateway, zone: Int) {
 }
 
 fn tend_valve(town: Config, field: Gateway, valve: Int) {
+  claim before restore_for_fire(_, zone, restored) {
+    restored == valve and zone == town.network.zones[valve]
+  }
+
   zone = town.network.zones[valve]
   var problems = Trouble("valve {zone.name}")
   while not tasks.is_canceled() {
@@ -119,6 +124,8 @@ fn tend_valve(town: Config, field: Gateway, valve: Int) {
 fn restore_for_fire(field: Gateway, zone: Zone, valve: Int) {
   // A restore is owed until the gateway has confirmed it.
   claim before State.note_restored(_, _) { Gateway.raise(_, zone.name, zone.full) returned _ }
+  claim before State.note_restored(restored, _) { restored == valve }
+  claim Gateway.raise(_, zone.name, zone.full) called
 
   raise(field, zone, zone.full, :fire)
   State.note_restored(valve, Clock.monotonic())
@@ -132,6 +139,45 @@ fn adjust(town: Config, field: Gateway, valve: Int) {
 
   claim Gateway.lower.calls.size <= 1
 
+  // It decides on what this valve has just shown, and at the time that it was by then.
+  claim State.decide.calls.size <= 1 and read_clocks.calls.size <= 1
+  claim before read_clocks(_) { Gateway.read_valve returned _ }
+  claim before State.decide(decided, position, monotonic, time_of_day) {
+    decided == valve
+      and last Gateway.read_valve(_, town.network.zones[valve].name) returned position
+      and last read_clocks(town) returned now
+      and (monotonic, time_of_day) == (now.monotonic, now.time_of_day)
+  }
+
+  // Rule 3: a reduction carries the revision that it was decided on, so any restore since then
+  // voids it.
+  claim before Gateway.lower(_, _, _, if_revision, _) {
+    last State.decide(_, position, _, _) returned _ and if_revision == position.revision
+  }
+
+  // Rules 1, 2 and 4 allow a reduction one call's time to take effect, so that's when it expires.
+  claim before Gateway.lower(_, _, _, _, expires_at) {
+    last read_clocks returned now and expires_at == now.moment + town.pace.call
+  }
+
+  // What's decided is sent.
+  claim after State.decide returned :lower(to) {
+    Gateway.lower(_, town.network.zones[valve].name, to) called
+  }
+
+  claim after State.decide returned :raise(to, _) {
+    Gateway.raise(_, town.network.zones[valve].name, to) called
+  }
+
+  claim after State.decide_unread returned :raise(to, _) {
+    Gateway.raise(_, town.network.zones[valve].name, to) called
+  }
+
+  // Every poll leads to a decision, even if the valve can't be read.
+  claim after Gateway.read_valve returned _ { State.decide(valve) called }
+  claim after Gateway.read_valve failed _ { State.decide_unread(valve) called }
+  claim Gateway.read_valve called
+
   zone = town.network.zones[valve]
   position = field.read_valve(zone.name) catch e {
     if State.decide_unread(valve, Clock.monotonic()) is :raise(to, why) {
@@ -141,15 +187,29 @@ fn adjust(town: Config, field: Gateway, valve: Int) {
     fail e
   }
 
-  now = Clock.now()
-  match State.decide(valve, position, Clock.monotonic(), town.time_zone.to_local(now).time) {
+  now = read_clocks(town)
+  match State.decide(valve, position, now.monotonic, now.time_of_day) {
     :hold => {}
     :raise(to, why) => raise(field, zone, to, why)
     :lower(to) => {
-      field.lower(zone.name, to, position.revision, now + town.pace.call)
+      field.lower(zone.name, to, position.revision, now.moment + town.pace.call)
       Log.line("valve {zone.name}: lowered to {to} m")
     }
   }
+}
+
+data Now { moment: Moment, monotonic: MonotonicTime, time_of_day: TimeOfDay }
+
+fn read_clocks(town: Config) -> Now {
+  // A reduction's expiry counts from the first reading, and its settling period from the second.
+  // In this order, a pause between the two can't let it take effect later than the Keeper allows.
+  claim before Clock.now() { Clock.monotonic never called }
+  claim last Clock.now returned moment and result.moment == moment
+  claim last Clock.monotonic returned monotonic and result.monotonic == monotonic
+  claim result.time_of_day == town.time_zone.to_local(result.moment).time
+
+  moment = Clock.now()
+  Now { moment, monotonic: Clock.monotonic(), time_of_day: town.time_zone.to_local(moment).time }
 }
 
 fn raise(field: Gateway, zone: Zone, to: Level, why: Reason) {

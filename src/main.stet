@@ -17,6 +17,7 @@ import ./restore
 
 // No other code lowers a valve.
 claim never uses Gateway.lower except [control.adjust]
+claim never uses Http except [Gateway.read_gauge, Gateway.read_valve, Gateway.lower, Gateway.raise]
 
 // Trims water pressure at night, zone by zone, to reduce leakage.
 data Options {
