@@ -30,6 +30,12 @@ pub fn Gateway.from_env(timeout: Duration) -> Gateway {
 }
 
 pub fn Gateway.read_gauge(self, zone: Str) -> Reading {
+  // A reading is dated by the age that the gateway gives it.
+  claim if succeeds {
+    last web.Client.get_json<GaugeReply> returned reply
+      and any Clock.monotonic returned asked_at { result.taken_at == asked_at - reply.age_seconds }
+  }
+
   // Counting the age from before the call means that a slow reply can't make a reading look newer.
   asked_at = Clock.monotonic()
   reply = @api.get_json<GaugeReply>("/zones/{zone}/gauge")
@@ -55,11 +61,23 @@ fn out_of_range(field: Str) -> error.Error { error.other("the {field} is out of 
 // The gateway refuses this once it has expired, or if the valve has had any command since it was
 // read.
 pub fn Gateway.lower(self, zone: Str, to: Level, if_revision: Int, expires_at: Moment) {
+  claim before web.Client.post(_, _, body, _) {
+    body is :json(sent) and sent == json.encode(Reduction { to, if_revision, expires_at })
+  }
+
+  claim if succeeds { web.Client.post returned _ }
+
   body = json.encode(Reduction { to, if_revision, expires_at })
   _ = @api.post("/zones/{zone}/valve/lower", :json(body))
 }
 
 // This never lowers a valve, so it does no harm if it arrives late or twice.
 pub fn Gateway.raise(self, zone: Str, to: Level) {
+  claim before web.Client.post(_, _, body, _) {
+    body is :json(sent) and sent == json.encode(Increase { to })
+  }
+
+  claim if succeeds { web.Client.post returned _ }
+
   _ = @api.post("/zones/{zone}/valve/raise", :json(json.encode(Increase { to })), :repeatable)
 }

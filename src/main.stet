@@ -65,6 +65,17 @@ fn run(town: Config) -> u8 {
 // This restores the valves itself, so that it works even if the keeper is dead. The saved request
 // stops the keeper from trimming them again, and has it go on trying any that weren't reached.
 fn fire(town: Config, name: Str) -> u8 {
+  // Rule 3: it reports success only if the request is saved and its whole supply path is restored.
+  claim if succeeds and result == 0 {
+    fires.open(_, name) returned _
+      and last restore.to_full(_, restored, _) returned true
+      and town.network.find(name) is some(zone)
+      and every valve in town.network.paths[zone] { restored.has(town.network.zones[valve]) }
+  }
+
+  // If it were saved afterward, the keeper could trim again in between.
+  claim before restore.to_full(_, _, _) { fires.open(_, name) called }
+
   zone = town.network.find(name) else fail fires.UnknownZone { name }
   var is_saved = true
   fires.open(town, name) catch e {

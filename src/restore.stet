@@ -11,6 +11,10 @@ pub fn time_limit(pace: Pace) -> Duration { (pace.call + retry_delay) * 3 }
 
 // Restores them all at once, and returns whether the gateway confirmed every one.
 pub fn to_full(field: Gateway, zones: [Zone], pace: Pace) -> Bool {
+  claim if result {
+    every zone in zones { Gateway.raise(_, zone.name, zone.full) returned _ }
+  }
+
   outcomes = tasks.map(zones, zone => {
     tasks.limit_waits(time_limit(pace), () => keep_trying(field, zone))
   })
@@ -19,6 +23,8 @@ pub fn to_full(field: Gateway, zones: [Zone], pace: Pace) -> Bool {
 }
 
 fn keep_trying(field: Gateway, zone: Zone) -> Bool {
+  claim result == (Gateway.raise(_, zone.name, zone.full) returned _)
+
   loop {
     field.raise(zone.name, zone.full) catch e {
       if tasks.sleep(retry_delay) is :woke { continue }
