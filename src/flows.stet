@@ -17,9 +17,23 @@ pub data Night {
 
 pub Night is Json { is_saved = true }
 
-// Returns false if the minute has been counted, as it may have after a restart or a clock change.
+// Returns false if the minute has been counted, as it may have after a restart or a clock change,
+// or is past the night's end, as it may be after a change of timetable.
 pub fn Night.add(edit self, minute: Int, samples: Map<Text, Sample>) -> Bool {
-  if minute < @next_minute { return false }
+  // Rule 6: each of the night's minutes is counted once at most.
+  claim result == (old @next_minute <= minute < @minutes) and @minutes == old @minutes
+  claim if result { @next_minute == minute + 1 } else { identical(self, old self) }
+
+  // Rule 6: it counts for just the zones that were sampled, each with its own sample.
+  claim every name: Text {
+    if result and samples.get(name) is some(sample) {
+      @zones.get(name) is some(tally) and is_one_more(tally, (old @zones).get(name), sample)
+    } else {
+      @zones.get(name) == (old @zones).get(name)
+    }
+  }
+
+  if not @next_minute <= minute < @minutes { return false }
   @next_minute = minute + 1
   for name, sample in samples {
     @zones[name] = match @zones.get(name) {
@@ -33,6 +47,12 @@ pub fn Night.add(edit self, minute: Int, samples: Map<Text, Sample>) -> Bool {
   }
 
   true
+}
+
+spec fn is_one_more(tally: Tally, earlier: Tally?, sample: Sample) -> Bool {
+  tally.minutes == (earlier?.minutes else 0) + 1
+    and tally.flow_sum == (earlier?.flow_sum else 0) + sample.flow
+    and tally.lowest_pressure == min(earlier?.lowest_pressure else sample.pressure, sample.pressure)
 }
 
 // A zone's mean flow, or none unless it was sampled in four minutes out of five.

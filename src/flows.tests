@@ -19,6 +19,12 @@ test "a minute that comes round again isn't counted again" {
   expect night.flow("hill") == 4
 }
 
+test "a night keeps its length, though the keeper restarts with a longer timetable" {
+  var night = Night { minutes: 5 }
+  for minute in 5..9 { expect not night.add(minute, hill(4)) }
+  expect night.flow("hill") is none
+}
+
 test "a record whose numbers are impossible isn't read" {
   sound =
     `{"minutes":5,"next_minute":1,"zones":{"a":{"minutes":1,"flow_sum":7,"lowest_pressure":2}}}`

@@ -165,6 +165,18 @@ pub fn Keeper.note_reading(edit self, zone: Int, reading: Reading) {
 
 // The flow of each zone that has a fresh reading of it.
 pub fn Keeper.samples(self, now: MonotonicTime) -> Map<Text, Sample> {
+  // Rule 6: every sample is a fresh reading from the zone that it names, and none is left out.
+  claim every name, _ in result { @network.zones.any(zone => zone.name == name) }
+  claim every at, zone in @network.zones {
+    if @readings[at] is some(reading)
+        and reading.flow is some(flow)
+        and now - reading.taken_at <= @pace.stale {
+      result.get(zone.name) == Sample { flow, pressure: reading.pressure }
+    } else {
+      not result.has(zone.name)
+    }
+  }
+
   var samples = Map<Text, Sample>()
   for at, zone in @network.zones {
     reading = @readings[at] else continue

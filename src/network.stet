@@ -47,6 +47,10 @@ pub type Network {
   pub readonly paths: List<List<Int>>,
 }
   claim @feeders.size == @zones.size and @paths.size == @zones.size
+  // No two zones share a name.
+  claim every one in 0..@zones.size {
+    every other in 0..one { @zones[one].name != @zones[other].name }
+  }
   // A supply path leaves out no valve, however far upstream.
   claim every zone in 0..@zones.size { is_whole_path(@feeders, zone, @paths[zone]) }
 
@@ -105,6 +109,10 @@ fn trace_path(feeders: [List<Int>], zone: Int) -> List<Int> {
   path
 }
 
-pub fn Network.find(self, name: Str) -> Int? { find_zone(@zones, name) }
+pub fn Network.find(self, name: Str) -> Int? {
+  claim every at, zone in @zones { (result == at) == (zone.name == name) }
+
+  find_zone(@zones, name)
+}
 
 pub fn Network.feeds(self, valve: Int, zone: Int) -> Bool { @paths[zone].has(valve) }
