@@ -9,6 +9,7 @@ import ./keeper { Keeper, Reason }
 import ./network { Level, Zone }
 import ./records
 import ./restore
+import ./timetable { Timetable }
 import ./trouble { Trouble }
 
 const fire_check_interval = 200ms
@@ -66,6 +67,13 @@ fn log_fires(town: Config, earlier: [Int], current: [Int]) {
 }
 
 fn keep_records(town: Config) {
+  // Rule 6: what's saved is the Keeper's samples, under the minute that the timetable gave.
+  claim before records.add_samples(_, _, minute, samples) {
+    last Timetable.measuring_minute returned some(minute)
+      and last State.samples returned taken
+      and identical(samples, taken)
+  }
+
   var problems = Trouble("keeping records")
   while tasks.sleep(record_interval) is :woke {
     now = town.time_zone.to_local(Clock.now())

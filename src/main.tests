@@ -252,6 +252,72 @@ test "night flows are saved through a restart, and stale ones are left out" with
   })
 }
 
+// The hill's row in the latest report.
+fn hill_row() -> Text {
+  run_command("-t town report").stdout.lines()[4].words().list().join(" ")
+}
+
+test "whatever fails as a minute is saved, it's counted once at most" with scenarios {
+  with_town(() => {
+    // A late power cut lets the keeper run on past the minute, so this is the night's last one.
+    skip_to("02:04")
+    write_file("town/saved/fires/hill.fire", "")  // This keeps its flow steady.
+    process = start_keeper()
+    wait(9s)
+    simulate(() => wait(2s))
+    process.signal(:kill)
+    wait(1s)
+    skip_to_moment("{today()}T02:04:12Z")
+    _ = start_keeper()
+    wait(35s)
+    expect hill_row() == "hill - - - - - 20.00 m 1/5"
+  })
+}
+
+// Runs a keeper in Berlin, which measures flows for two minutes on each side of 03:00.
+fn with_berlin(story: fn()) {
+  with_town(() => {
+    config = town_json
+      .replace("UTC", "Europe/Berlin")
+      .replace(`"flow_until": "02:05"`, `"flow_from": "02:58", "flow_until": "03:02"`)
+    write_file("town/config.json", config)
+    _ = start_keeper()
+    story()
+  })
+}
+
+fn skip_to_moment(text: Str) {
+  move_clock((time.parse(text) else panic("that's a moment")) - Moment.from_ms(checkpoint().at))
+}
+
+test "the night follows the town's clocks" with scenarios {
+  with_berlin(() => {
+    skip_to_moment("2027-07-13T21:00:00Z")
+    wait(9m)
+    expect valves() == [56, 42, 36]
+    skip_to_moment("2027-07-14T04:00:00Z")
+    wait(11s)
+    expect valves() == [60, 45, 40]
+  })
+}
+
+test "an hour that's skipped counts as unread, and one that repeats is measured once"
+    with scenarios {
+  with_berlin(() => {
+    write_file("town/saved/fires/hill.fire", "")
+    skip_to_moment("2027-03-28T00:58:00Z")  // Two minutes on, 02:00 becomes 03:00.
+    wait(5m)
+    expect hill_row() == "hill - - - - - 20.00 m 2/4"
+
+    skip_to_moment("2027-10-31T00:58:00Z")  // Two minutes on, 03:00 becomes 02:00.
+    wait(3m)
+    Peers.districts["hill"].drop = 15
+    skip_to_moment("2027-10-31T01:58:00Z")
+    wait(5m)
+    expect hill_row() == "hill 2.50 - - - - 20.00 m 4/4"
+  })
+}
+
 // Lets a night's flows be measured, and returns the report that's saved in the morning.
 fn pass_night() -> Text? {
   skip_to("02:00")

@@ -22,6 +22,22 @@ pub Damaged is Shown {
 
 // Only the keeper that holds the town's lock calls this.
 pub fn add_samples(town: Config, date: Date, minute: Int, samples: Map<Text, Sample>) {
+  // Rule 6: the minute is added to what's saved for its night, and to nothing else, so a restart
+  // can't count it again.
+  claim before Night.add(night, added, sampled) {
+    added == minute
+      and identical(sampled, samples)
+      and last load(_, date) returned saved
+      and if saved is some(found) {
+        identical(night, found)
+      } else {
+        night.zones.is_empty() and night.minutes == town.night.minutes_measured()
+      }
+  }
+
+  claim Night.add.calls.size <= 1
+  claim before io.save(_, _) { Night.add returned true }
+
   var night = load(town, date) else Night { minutes: town.night.minutes_measured() }
   if not night.add(minute, samples) { return }
   io.make_folders("{town.saved}/nights")

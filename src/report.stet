@@ -33,6 +33,12 @@ pub fn write(date: Date, zones: [Str], night: Night, earlier: [Night?]) -> Text 
 }
 
 fn row(zone: Str, night: Night, earlier: [Night?]) -> List<Text> {
+  // Rule 6: a flow that isn't known is shown as a dash, and so is each change that would need it.
+  claim result.size == headings.size
+  claim if night.flow(zone) is none { result[1] == "-" and result[3] == "-" and result[5] == "-" }
+  claim if earlier[0]?.flow(zone) is none { result[2] == "-" and result[3] == "-" }
+  claim if earlier.all(past => past?.flow(zone) is none) { result[4] == "-" and result[5] == "-" }
+
   flow = night.flow(zone)
   night_before = earlier[0]?.flow(zone)
   week_before = mean(earlier.filter_map(past => past?.flow(zone)))

@@ -23,6 +23,9 @@ fn on_the_hour(hour: time.Hour) -> TimeOfDay { TimeOfDay { hour, minute: 0, seco
 
 // How long it is from one time of day until the clocks next show the other, which may be tomorrow.
 fn ms_between(from: TimeOfDay, to: TimeOfDay) -> Int {
+  spec gap = to.ms_since_midnight() - from.ms_since_midnight()
+  claim result == if gap >= 0 { gap } else { gap + 24h.ms() }
+
   (to.ms_since_midnight() - from.ms_since_midnight()).floor_mod(ms_per_day)
 }
 
@@ -47,11 +50,21 @@ pub fn Timetable.is_trimming(self, time_of_day: TimeOfDay) -> Bool {
 
 // Which minute of the flow measurement this is, counting from 0, if one is under way.
 pub fn Timetable.measuring_minute(self, time_of_day: TimeOfDay) -> Int? {
+  spec since = ms_between(@flow_from, time_of_day)
+  claim (result is not none) == (since < ms_between(@flow_from, @flow_until))
+  claim if result is some(minute) {
+    minute * 1m.ms() <= since < (minute + 1) * 1m.ms()
+      and minute < @minutes_measured()
+      and @is_trimming(time_of_day)
+  }
+
   elapsed = ms_between(@flow_from, time_of_day)
   if elapsed < ms_between(@flow_from, @flow_until) { elapsed / ms_per_minute } else { none }
 }
 
 pub fn Timetable.minutes_measured(self) -> Int {
+  claim (result - 1) * 1m.ms() < ms_between(@flow_from, @flow_until) <= result * 1m.ms()
+
   ms_between(@flow_from, @flow_until).ceil_div(ms_per_minute)
 }
 
