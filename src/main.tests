@@ -6,7 +6,7 @@ import server/scenarios {
   CommandResult, HostProcess, Peers, becomes_true, checkpoint, consistently, move_clock,
   peer_address, read_file, run_command, set_disk_fault, set_peer, start_command, wait, write_file,
 }
-import ./waterworks { Waterworks, town_json }
+import ./waterworks { District, Waterworks, town_json }
 
 const demo_json: [u8] = embed "../demo/config.json"
 
@@ -93,6 +93,16 @@ test "a gauge that stops holds and raises its own supply path only" with scenari
     expect valves() != [60, 45, 40]
     now = Clock.monotonic()
     Peers.districts["hill"].gauge_stopped_at = now
+    wait(8m)
+    expect valves() == [60, 45, 36]
+  })
+}
+
+test "a slow reply doesn't make a reading look newer" with scenarios {
+  with_keeper(_ => {
+    // Together, these leave less than a call's time before the reading is stale.
+    Peers.districts["hill"].gauge_age = 31s
+    Peers.districts["hill"].gauge_reply_ms = 4500
     wait(8m)
     expect valves() == [60, 45, 36]
   })
@@ -408,5 +418,82 @@ test "a restart doesn't cut a settling period short" with scenarios {
     _ = start_keeper()
     wait(9m)
     expect valves() == [56, 42, 36]
+  })
+}
+
+// Zone z0 is the first, and so on. It has `spare` meters above its minimum when nothing is trimmed.
+data Plot { fed_by: List<Int> = [], spare: F64 }
+
+// Runs a keeper in a town whose zones lose the whole of every step upstream. Each valve has three
+// steps to give, and there's no margin, so a single step too many leaves a street short.
+fn with_layout(plots: [Plot], story: fn(HostProcess)) {
+  Peers.districts.clear()
+  var zones = List<Text>()
+  for at, plot in plots {
+    fed_by = plot.fed_by.map(feeder => "z{feeder}")
+    Peers.districts["z{at}"] = District {
+      fed_by,
+      minimum: 20,
+      full: 50,
+      setting: 50,
+      drop: 30.0 - plot.spare,
+      loses_upstream_steps: true,
+    }
+
+    limits = `"minimum": 20, "lowest": 47, "full": 50`
+    zones.push("\{\"name\": \"z{at}\", \"fed_by\": {json.encode(fed_by)}, {limits}}")
+  }
+
+  (head, _) = town_json.replace(`"step": 1`, `"step": 1, "margin": 0`).cut_text(`"zones"`)
+  with_town(() => {
+    write_file("town/config.json", "{head}\"zones\": [{zones.join(", ")}]}")
+    skip_to("23:00")
+    story(start_keeper())
+  })
+}
+
+fn wait_minutes(count: Int) {
+  for _ in 0..count { wait(1m) }
+}
+
+test "the far end of a chain limits every valve above it, and a fire there restores them all"
+    with scenarios {
+  chain = [
+    Plot { spare: 9 },
+    Plot { fed_by: [0], spare: 9 },
+    Plot { fed_by: [1], spare: 9 },
+    Plot { fed_by: [2], spare: 7.5 },
+  ]
+  with_layout(chain, _ => {
+    wait_minutes(15)
+    expect valves() == [47, 47, 49, 50]
+    expect run_command("-t town fire z3").exit_code == 0
+    expect consistently(2m, () => valves() == [50, 50, 50, 50])
+  })
+}
+
+test "two feeders don't both spend a zone's last meter" with scenarios {
+  with_layout([Plot { spare: 9 }, Plot { spare: 9 }, Plot { fed_by: [0, 1], spare: 1.999 }], _ => {
+    age = each(0s, 20s)
+    Peers.districts["z2"].gauge_age = age
+    wait(8m)
+    expect valves().sorted_by(setting => setting) == [49, 50, 50] and valves()[2] == 50
+  })
+}
+
+test "valves in a ring take turns, and a stale gauge in it raises them all" with scenarios {
+  ring = [
+    Plot { fed_by: [2], spare: 9 },
+    Plot { fed_by: [0], spare: 4 },
+    Plot { fed_by: [1], spare: 9 },
+    Plot { fed_by: [2], spare: 6 },
+  ]
+  with_layout(ring, _ => {
+    wait_minutes(15)
+    expect Peers.pressure("z1") == 20 and valves()[3] == 48
+    now = Clock.monotonic()
+    Peers.districts["z1"].gauge_stopped_at = now
+    wait_minutes(5)
+    expect valves() == [50, 50, 50, 47]
   })
 }

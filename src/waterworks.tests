@@ -14,20 +14,33 @@ pub const town_json = `
     {"name": "harbor", "fed_by": ["trunk"], "minimum": 20, "lowest": 36, "full": 40}]}
   `
 
+// The pace in town_json.
+const step = 1.0
+const call_limit = 5s
+const settling = 30s
+const stale_after = 40s
+
 pub data District {
+  fed_by: List<Text> = [],
   minimum: F64,
+  full: F64,
   setting: F64,
   drop: F64,  // from the valve to the highest street
+  // If not, its own valve makes up for any trimming upstream.
+  loses_upstream_steps: Bool = false,
   revision: Int = 0,
   lowered_at: MonotonicTime? = none,
+  last_step: F64 = 0,
+  gauge_age: Duration = 0s,  // of its readings, as the gateway is asked for one
+  gauge_reply_ms: Int = 0,
   gauge_stopped_at: MonotonicTime? = none,
 }
 
 pub shared type Waterworks {
   pub districts: Map<Text, District> = Map.of_pairs([
-    ("trunk", District { minimum: 20, setting: 60, drop: 25 }),
-    ("hill", District { minimum: 15, setting: 45, drop: 25 }),
-    ("harbor", District { minimum: 20, setting: 40, drop: 5 }),
+    ("trunk", District { minimum: 20, full: 60, setting: 60, drop: 25 }),
+    ("hill", District { fed_by: ["trunk"], minimum: 15, full: 45, setting: 45, drop: 25 }),
+    ("harbor", District { fed_by: ["trunk"], minimum: 20, full: 40, setting: 40, drop: 5 }),
   ]),
   // While this is set, reductions hang in the network until `deliver_delayed`.
   pub delays_reductions: Bool = false,
@@ -37,7 +50,7 @@ pub shared type Waterworks {
 pub Waterworks is Peers {
   fn respond(edit self, request: PeerRequest) -> FakeResponse {
     match request.route {
-      ["GET", "zones", name, "gauge"] => @districts[name].gauge()
+      ["GET", "zones", name, "gauge"] => @gauge(name)
       ["GET", "zones", name, "valve"] => {
         District { setting, revision, .. } = @districts[name]
         FakeResponse { body: "\{\"setting\":{setting},\"revision\":{revision}}" }
@@ -66,12 +79,47 @@ fn target(request: PeerRequest) -> F64 {
   json.parse(request.body).at("to").float() catch e { panic("a command has a target: {e}") }
 }
 
-fn District.gauge(self) -> FakeResponse {
-  now = Clock.monotonic()
-  age = (now - (@gauge_stopped_at else now)).float_seconds()
-  pressure = @setting - @drop
+// The zone's own valve, and every other whose water can reach it.
+pub fn Waterworks.valves_above(self, zone: Str) -> Set<Text> {
+  var found = Set<Text>()
+  found.add(zone)
+  for _ in 0..@districts.size {
+    for name, district in @districts {
+      if found.has(name) { found.extend(district.fed_by) }
+    }
+  }
+
+  found
+}
+
+fn Waterworks.valves_felt(self, zone: Str) -> List<Text> {
+  if @districts[zone].loses_upstream_steps { @valves_above(zone).keys() } else { [copy zone] }
+}
+
+// What the highest street has once the pipes have settled.
+pub fn Waterworks.pressure(self, zone: Str) -> F64 {
+  trimmed = @valves_felt(zone).sum(name => @districts[name].full - @districts[name].setting)
+  @districts[zone].full - @districts[zone].drop - trimmed
+}
+
+fn District.read_at(self) -> MonotonicTime {
+  (@gauge_stopped_at else Clock.monotonic()) - @gauge_age
+}
+
+// A gauge shows nothing of a step until the very end of its settling period.
+fn Waterworks.gauge(self, zone: Str) -> FakeResponse {
+  read_at = @districts[zone].read_at()
+  var pressure = @pressure(zone)
+  for name in @valves_felt(zone) {
+    if @districts[name].lowered_at is some(lowered) and read_at - lowered < settling {
+      pressure += @districts[name].last_step
+    }
+  }
+
+  age = (Clock.monotonic() - read_at).float_seconds()
   FakeResponse {
     body: "\{\"pressure\":{pressure},\"flow\":{pressure / 10.0},\"age_seconds\":{age}}",
+    delay_ms: @districts[zone].gauge_reply_ms,
   }
 }
 
@@ -82,18 +130,22 @@ fn Waterworks.lower(edit self, name: Str, request: PeerRequest) -> FakeResponse 
   }
 
   now = Clock.monotonic()
-  expect 0.0 < @districts[name].setting - target(request) <= 1.0
+  size = @districts[name].setting - target(request)
+  expect 0.0 < size <= step and expiry - request.at <= call_limit
   @districts[name].setting = target(request)
-  for other, district in @districts {
-    is_fed = other == name or name == "trunk"
-    if is_fed { expect district.setting - district.drop >= district.minimum }
-    if is_fed and district.gauge_stopped_at is some(stop) { expect now - stop <= 40s }
-    if (is_fed or other == "trunk") and district.lowered_at is some(earlier) {
-      expect now - earlier >= 30s
+  for zone, district in @districts {
+    path = @valves_above(zone)
+    if not path.has(name) { continue }
+    expect @pressure(zone) >= district.minimum
+    expect now - district.read_at() <= stale_after
+    for valve in path {
+      if @districts[valve].lowered_at is some(earlier) { expect now - earlier >= settling }
     }
   }
 
-  @districts[name].revision += 1
-  @districts[name].lowered_at = now
+  edit lowered = @districts[name]
+  lowered.revision += 1
+  lowered.lowered_at = now
+  lowered.last_step = size
   FakeResponse {}
 }
