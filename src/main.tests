@@ -497,3 +497,92 @@ test "valves in a ring take turns, and a stale gauge in it raises them all" with
     expect valves() == [50, 50, 50, 47]
   })
 }
+
+type Place = Int where 0 <= it < 5
+type Spare = Int where 0 <= it <= 12  // in half meters
+type Pipes = List<(Place, Place)> where it.size <= 8
+
+type Event =
+  | fire(Place)
+  | all_clear(Place)
+  | gauge_stops(Place)
+  | gauge_lags(Place)
+  | gateway_falters
+  | restart
+  | quiet
+
+type Events = List<Event> where it.size <= 8
+
+// No valve could go down another step.
+fn is_fully_trimmed() -> Bool {
+  zones = Peers.districts.keys()
+  zones.all(valve => {
+    Peers.districts[valve].setting == 47
+      or zones.any(zone => Peers.valves_above(zone).has(valve) and Peers.pressure(zone) < 21)
+  })
+}
+
+fn has_full_path(zone: Str) -> Bool {
+  Peers.valves_above(zone).all(valve => Peers.districts[valve].setting == 50)
+}
+
+fn undergo(event: Event, edit process: HostProcess) {
+  now = Clock.monotonic()
+  match event {
+    :fire(at) => if run_command("-t town fire z{at}").exit_code == 0 {
+      expect has_full_path("z{at}")
+      Peers.districts["z{at}"].is_burning = true
+    }
+    :all_clear(at) => {
+      Peers.districts["z{at}"].is_burning = false
+      _ = run_command("-t town all-clear z{at}")
+    }
+    :gauge_stops(at) => Peers.districts["z{at}"].gauge_stopped_at = now
+    :gauge_lags(at) => Peers.districts["z{at}"].gauge_age = 20s
+    :gateway_falters => set_peer("gateway", :flaky(20))
+    :restart => {
+      process.signal(:kill)
+      wait(1s)
+      process = start_keeper()
+    }
+    :quiet => {}
+  }
+}
+
+// The pipes may form chains, forks, joins and rings. The waterworks checks each reduction.
+test "any town is trimmed as far as it can be, and breaks no rule whatever happens" (
+  pipes: Pipes,
+  spare: [Spare; 5],
+  events: Events,
+) with scenarios {
+  set_time_limit(120s)
+  plots = List.filled_by(5, at => Plot {
+    fed_by: pipes.filter(pipe => pipe.1 == at).map(pipe => Int(pipe.0)),
+    spare: F64(spare[at]) / 2.0,
+  })
+
+  with_layout(plots, first => {
+    var process = first
+    for event in events {
+      wait(47s)
+      undergo(event, edit process)
+    }
+
+    wait(2m)
+    set_peer("gateway", :ok)
+    for at in 0..5 {
+      undergo(:all_clear(at), edit process)
+      Peers.districts["z{at}"].gauge_stopped_at = none
+    }
+
+    for _ in 0..45 {
+      if not is_fully_trimmed() { wait(1m) }
+    }
+
+    expect is_fully_trimmed()
+    wait(2m)  // A step too many would come now.
+    skip_to("06:00")
+    wait(11s)
+    expect valves() == [50, 50, 50, 50, 50]
+  })
+}

@@ -31,6 +31,7 @@ pub data District {
   revision: Int = 0,
   lowered_at: MonotonicTime? = none,
   last_step: F64 = 0,
+  is_burning: Bool = false,  // from when a firefighting request is confirmed
   gauge_age: Duration = 0s,  // of its readings, as the gateway is asked for one
   gauge_reply_ms: Int = 0,
   gauge_stopped_at: MonotonicTime? = none,
@@ -136,7 +137,7 @@ fn Waterworks.lower(edit self, name: Str, request: PeerRequest) -> FakeResponse 
   for zone, district in @districts {
     path = @valves_above(zone)
     if not path.has(name) { continue }
-    expect @pressure(zone) >= district.minimum
+    expect @pressure(zone) >= district.minimum and not district.is_burning
     expect now - district.read_at() <= stale_after
     for valve in path {
       if @districts[valve].lowered_at is some(earlier) { expect now - earlier >= settling }
