@@ -40,6 +40,11 @@ pub fn run(town: Config, field: Gateway) {
 }
 
 fn watch_fires(town: Config) {
+  // Rule 3: a zone's hold ends only if the requests were read, and it had none.
+  claim before State.note_fires(zones) {
+    last fires.list returned zones or every zone in 0..town.network.zones.size { zones.has(zone) }
+  }
+
   var problems = Trouble("reading firefighting requests"), known = List<Int>()
   while not tasks.is_canceled() {
     // If the requests can't be read or understood, there may be a fire anywhere.

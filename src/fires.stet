@@ -26,6 +26,15 @@ pub fn close(town: Config, zone: Str) -> Bool {
 
 // The zones that have a request.
 pub fn list(town: Config) -> List<Int> {
+  // Rule 3: no request in the folder is passed over.
+  claim every io.list_names(_) returned names {
+    fails or every file in names {
+      if file.strip_suffix(suffix) is some(name) {
+        town.network.find(name) is some(zone) and result.has(zone)
+      }
+    }
+  }
+
   files = io.list_names("{town.saved}/fires") catch io.Error { reason: :missing, .. } { [] }
   var zones = List<Int>()
   for file in files {

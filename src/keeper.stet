@@ -93,6 +93,11 @@ pub type Keeper {
       }
     }
   }
+  // Rule 3: a request lasts until it's no longer listed, and a restore until it's confirmed.
+  claim every method except [note_fires] { @fires == old @fires }
+  claim every method except [note_restored] { @to_restore.has_all(old @to_restore) }
+  // Rule 2: no reduction is forgotten.
+  claim every method except [decide] { @lowered_at == old @lowered_at }
   // The rules are judged by the config that it was given.
   claim every method {
     @network == old @network and @night == old @night and @pace == old @pace
@@ -213,6 +218,7 @@ pub fn Keeper.must_restore(self, valve: Int) -> Bool { @to_restore.has(valve) }
 pub fn Keeper.note_restored(edit self, valve: Int, now: MonotonicTime) {
   claim @fires == old @fires and @lowered_at == old @lowered_at
   claim @valves[valve].moved_at >= now
+  claim every other in old @to_restore { other == valve or @to_restore.has(other) }
 
   @to_restore.swap_remove(valve)
   @valves[valve].moved_at = max(@valves[valve].moved_at, now)
@@ -293,6 +299,11 @@ pub fn Keeper.decide(
     keeps_full(result, position, @network.zones[valve].full)
   }
 
+  // Rule 5: the climb to full is never undone, and a valve that's behind it catches up.
+  spec lowest_now = (old @night).floor((old @network).zones[valve], time_of_day)
+  claim if result is :lower(_) { @night.is_trimming(time_of_day) }
+  claim if position.setting < lowest_now { result is :raise(to, _) and to >= lowest_now }
+
   // A zone that's below its minimum gets help from every valve that has any to give.
   claim every zone in 0..@readings.size {
     if @network.paths[zone].has(valve)
@@ -300,6 +311,14 @@ pub fn Keeper.decide(
         and reading.pressure < @network.zones[zone].minimum
         and position.setting < @network.zones[valve].full {
       result is :raise(_, _)
+    }
+  }
+
+  // So does a zone that may be, for all that the keeper knows.
+  claim every zone in 0..@readings.size {
+    if @network.paths[zone].has(valve) and position.setting < @network.zones[valve].full {
+      result is :raise(_, _)
+        or (@readings[zone] is some(reading) and now - reading.taken_at <= @pace.stale)
     }
   }
 
@@ -360,6 +379,10 @@ pub data Poll { valve: Int, position: Position, now: MonotonicTime, time_of_day:
 pub fn Keeper.decide_unread(edit self, valve: Int, now: MonotonicTime) -> Move {
   claim result is not :lower(_) and @lowered_at == old @lowered_at
   claim if result is :raise(_, _) { @valves[valve].moved_at >= now + @pace.call }
+  claim @valves[valve].seen_at == (old @valves)[valve].seen_at
+  claim if now - @valves[valve].seen_at > @pace.stale {
+    result is :raise(to, _) and to == @network.zones[valve].full
+  }
 
   if now - @valves[valve].seen_at <= @pace.stale { return :hold }
   @raise(valve, @network.zones[valve].full, :unreadable, now)

@@ -127,6 +127,15 @@ test "an absurd reading counts as none, and is logged once" with scenarios {
   })
 }
 
+test "a valve that can't be read is sent to full" with scenarios {
+  with_keeper(_ => {
+    wait(9m)
+    Peers.districts["hill"].garbles_setting = true
+    wait(1m)
+    expect valves() == [56, 45, 36]
+  })
+}
+
 test "a keeper that's stopped restores every valve, even through a short outage" with scenarios {
   with_keeper(process => {
     wait(9m)

@@ -44,6 +44,9 @@ pub fn Timetable.is_night(self, time_of_day: TimeOfDay) -> Bool {
 
 pub fn Timetable.is_trimming(self, time_of_day: TimeOfDay) -> Bool {
   claim if result { @is_night(time_of_day) }
+  claim if result {
+    ms_between(time_of_day, @full_by) > ms_between(@prepare_from, @full_by)
+  }
 
   ms_between(@trim_from, time_of_day) < ms_between(@trim_from, @prepare_from)
 }
@@ -80,6 +83,10 @@ pub fn Timetable.latest_measured(self, now: LocalTime) -> Date {
 pub fn Timetable.floor(self, zone: Zone, time_of_day: TimeOfDay) -> Level {
   claim zone.lowest <= result <= zone.full
   claim if not @is_night(time_of_day) { result == zone.full }
+
+  // Rule 5: no more of the way is left to climb than of the time to do it in.
+  claim (zone.full - result).units * ms_between(@prepare_from, @full_by)
+    <= (zone.full - zone.lowest).units * ms_between(time_of_day, @full_by)
 
   if not @is_night(time_of_day) { return zone.full }
   climb = ms_between(@prepare_from, @full_by)

@@ -32,6 +32,7 @@ pub data District {
   lowered_at: MonotonicTime? = none,
   last_step: F64 = 0,
   is_burning: Bool = false,  // from when a firefighting request is confirmed
+  garbles_setting: Bool = false,
   gauge_age: Duration = 0s,  // of its readings, as the gateway is asked for one
   gauge_reply_ms: Int = 0,
   gauge_stopped_at: MonotonicTime? = none,
@@ -52,6 +53,9 @@ pub Waterworks is Peers {
   fn respond(edit self, request: PeerRequest) -> FakeResponse {
     match request.route {
       ["GET", "zones", name, "gauge"] => @gauge(name)
+      ["GET", "zones", name, "valve"] if @districts[name].garbles_setting => {
+        FakeResponse { body: `{"setting":-1,"revision":0}` }
+      }
       ["GET", "zones", name, "valve"] => {
         District { setting, revision, .. } = @districts[name]
         FakeResponse { body: "\{\"setting\":{setting},\"revision\":{revision}}" }
