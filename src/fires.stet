@@ -35,6 +35,10 @@ pub fn list(town: Config) -> List<Int> {
     }
   }
 
+  // A folder that can't be read is never taken for an empty one.
+  claim io.list_names called
+  claim every io.list_names(_) failed problem { problem.reason is :missing or fails }
+
   files = io.list_names("{town.saved}/fires") catch io.Error { reason: :missing, .. } { [] }
   var zones = List<Int>()
   for file in files {
