@@ -37,6 +37,7 @@ pub fn add_samples(town: Config, date: Date, minute: Int, samples: Map<Text, Sam
 
   claim Night.add.calls.size <= 1
   claim before io.save(_, _) { Night.add returned true }
+  claim if succeeds { Night.add returned false or io.save returned _ }
 
   var night = load(town, date) else Night { minutes: town.night.minutes_measured() }
   if not night.add(minute, samples) { return }
