@@ -3,7 +3,8 @@
 ## Open questions
 - **How are gauges and valves reached?** SPEC.md doesn't say. The keeper speaks a small HTTP protocol of its own to one gateway, which README.md gives. Rules 2 to 4 rely on the gateway keeping to it.
 - **May pressure be trimmed by day?** Taken as no: valves are at their full setting from the morning until the next night.
-- **Who else moves the valves?** Taken as nobody, except to open one further. The keeper reopens a valve that it finds too low, so the gateway has to refuse commands for one that a crew has shut.
+- **Who else moves the valves?** Taken as nobody, except to open one further. The keeper reopens a valve that it finds too low, so the gateway has to refuse commands for one that a crew has shut. It knows of a move by the valve's revision, so the gateway has to change that for a turn by hand too.
+- **How long may one reading stand for a zone's flow?** Taken as until it's stale, so it can count for more than one minute. With a long `stale_seconds`, "minutes read" overstates how often the gauge was heard from.
 - **What if the keeper's machine dies at night?** The valves stay trimmed until it runs again. The gateway should have a fallback of its own for that.
 
 ## Rules that must always hold
@@ -21,6 +22,7 @@ A valve *feeds* its own zone and every zone downstream of that, however far. A z
 - Any move of a valve starts a settling period, whoever made it, and so does starting the keeper.
 - Before a run of steps, a valve waits `stale_seconds` plus `poll_seconds` for each valve upstream of it, so that those go first.
 - A zone is assumed to lose the whole of any step upstream. So once it has nothing to spare, nothing above it is lowered.
+- A reading that arrives after a newer one is used only if it shows no more pressure than the one in use, and it keeps its own time.
 - A reduction may take effect up to `call_seconds` after the readings allowed it.
 - A valve that keeps ignoring reductions sits out up to ten settling periods between tries.
 - A supply path goes up a step at each poll while its zone has stale readings, or under half of the margin left.
@@ -29,5 +31,6 @@ A valve *feeds* its own zone and every zone downstream of that, however far. A z
 - If the requests can't be read, or one names a zone that the keeper doesn't know, every zone is held at full.
 - The keeper reads config.json only when it starts.
 - The timetable follows the town's clocks. An hour that repeats is measured once, and one that's skipped counts as unread.
+- A night keeps the number of minutes that it began with. If the keeper restarts with a longer timetable, the extra minutes aren't counted that night.
 - A zone's reported flow includes what it passes downstream. Its lowest pressure is that of the minutes sampled, and "week before" is the mean of the known flows of the seven nights before.
 - A night that the keeper measured none of has no report. A damaged record stops the reports that need it, until it's mended or removed.

@@ -45,15 +45,36 @@ It speaks JSON over HTTP, and should allow two connections for each zone.
 That's how a fire cancels a reduction that's already on its way: the restore changes the revision.
 
 ## What's proved
-These hold of every decision, for the readings, requests and time that the keeper has when it decides. The call that lowers a valve is made only with the valve and setting that were just decided on.
-- No valve is lowered while a zone it feeds, however far downstream, is below its minimum or has a stale reading or none.
-- Upstream and downstream reductions are ordered at least a settling period plus `call_seconds` apart within a run, and so are one valve's.
-- A new firefighting request marks every valve on its supply path to be restored. While it's open, none of them is lowered, and any that's read below full is sent to full.
-- A reduction is at most one step, stops at `lowest`, and leaves each zone that it feeds its minimum, even if the zone loses the whole step.
-- If a zone is below its minimum, any valve on its supply path that's read below full is raised.
-- From `full_by` to `trim_from`, nothing is lowered, and any valve that's read below full is sent to full.
+The rules are numbered as in NOTES.md.
 
-In the report's arithmetic, a night's flow is the mean of just the minutes that were read, and is unknown if those are under four in five. A change comes out as a saving only if both flows are known and the flow fell.
+**Of every decision,** for any layout of zones, and for the readings, requests and time that the keeper has when it decides:
+- Rule 1. No valve is lowered while a zone it feeds, however far downstream, is below its minimum, has no reading, or has one that would be stale before the reduction expires. If a zone is below its minimum or has no fresh reading, any valve on its supply path that's read below full is raised.
+- A zone is judged by a reading from its own gauge, kept with its own time. That's never higher or later than its newest reading, whatever order they arrived in.
+- Rule 2. Within a run, reductions of any two valves that feed one zone are ordered at least a settling period plus `call_seconds` apart, and so are one valve's. That includes upstream and downstream valves.
+- Rule 3. A new firefighting request marks every valve on its supply path to be restored, and a mark stays until the gateway confirms that restore. While the request is open, none of them is lowered, and any that's read below full is sent to full. A hold ends only when the requests have been listed and the zone has none.
+- Rule 4. A reduction is at most one step, stops at `lowest`, and leaves each zone that it feeds its minimum and the margin, even if the zone loses the whole step.
+- Each of those zones' readings was taken a full settling period after the latest that any valve on its supply path is known to have moved: by a reduction, a raise or a restore, by a change of revision that the keeper has seen, or as the keeper started. So no reading pays for two steps.
+- Rule 5. From `prepare_from` to `trim_from`, nothing is lowered. A valve that's read behind an even climb to full is raised to catch up, and from `full_by` on, any that's read below full is sent to full.
+
+**Of what's sent to the gateway:**
+- A poll of a valve decides on what that valve has just shown, and then makes the call for the raise or the reduction that it decided on. No other code calls for a reduction.
+- A reduction carries the setting that was decided on and the revision that was read, and expires `call_seconds` after the time of the decision. Refusing it is up to the gateway.
+- `fire` exits with 0 only if saving the request succeeded, and the gateway confirmed a restore of every valve on the supply path.
+
+**Of the report** (rule 6):
+- A minute's samples are the flows of just those zones that have a fresh reading with a flow in it. They're added to the night's record as it was loaded, once at most for each minute, and leave the other zones' tallies alone.
+- A night's flow is the mean of just the minutes that were sampled, and is unknown if those are under four in five.
+- A change comes out as a saving only if both flows are known and the flow fell. In a zone's row, an unknown flow is a dash, and so is each change that would need it.
 
 ## What's only tested
-Everything else is tested against a simulated town, with lost and late calls, crashes and a failing disk, and on the built program with 300 zones. That includes that valves do get trimmed, and in what order; the margin; waiting for readings taken after settling; settling across a restart; noticing a request, dropping the call under way and sending the restores; the morning's climb; reading the gateway's replies; and sampling, saving and laying out the flows. It hasn't met a real gateway. NOTES.md has the open questions.
+The proofs stop at one decision, one poll or one minute. They don't say that any valve is ever lowered, or how soon anything happens. These are only tested:
+- That polling goes on, that valves get trimmed as far as they can be and in what order, and that they're restored as the keeper stops.
+- Noticing a request promptly, dropping the call under way, and trying a restore again.
+- Settling across a restart, and sending an unreadable valve to full in time.
+- Reading the config, and the town's clocks as they change for summer time.
+- The gateway's addresses and JSON, rounding its numbers, and that a slow reply doesn't make a reading look newer.
+- Which night a minute belongs to, writing and reading the files, which flows a row compares, the week's mean, and the report's layout.
+
+The tests run the real program against a simulated town, with lost and late calls, crashes and a failing disk. That town checks rules 1 to 4 at each reduction from its own knowledge of the pipes, and its gauges hide a step until it has settled. Its layouts include a chain, a zone with two feeders, a ring and generated ones of five zones, in which each zone loses the whole of every upstream step. A script runs the built program with 300 zones. It hasn't met a real gateway, and no test sets `GATEWAY_TOKEN`.
+
+The limits on the config's values, the gateway's numbers and a saved night's are checked at run time, as each is read. NOTES.md has the open questions.
