@@ -136,6 +136,14 @@ test "a valve that can't be read is sent to full" with scenarios {
   })
 }
 
+test "a jammed valve doesn't keep those below it from being trimmed" with scenarios {
+  with_keeper(_ => {
+    Peers.districts["trunk"].is_jammed = true
+    wait_minutes(20)
+    expect valves() == [60, 42, 36]
+  })
+}
+
 test "a keeper that's stopped restores every valve, even through a short outage" with scenarios {
   with_keeper(process => {
     wait(9m)

@@ -33,6 +33,7 @@ pub data District {
   last_step: F64 = 0,
   is_burning: Bool = false,  // from when a firefighting request is confirmed
   garbles_setting: Bool = false,
+  is_jammed: Bool = false,   // The gateway accepts its reductions, and they move nothing.
   gauge_age: Duration = 0s,  // of its readings, as the gateway is asked for one
   gauge_reply_ms: Int = 0,
   gauge_stopped_at: MonotonicTime? = none,
@@ -132,6 +133,11 @@ fn Waterworks.lower(edit self, name: Str, request: PeerRequest) -> FakeResponse 
   expiry = time.parse(request.text_at("expires_at")) else panic("a reduction has an expiry")
   if request.at > expiry or request.int_at("if_revision") != @districts[name].revision {
     return FakeResponse { status: 409 }
+  }
+
+  if @districts[name].is_jammed {
+    @districts[name].revision += 1
+    return FakeResponse {}
   }
 
   now = Clock.monotonic()
