@@ -9,7 +9,7 @@ table Site | fed_by: List<Name> {
   spring   | []
 }
 
-// A keeper at its default pace, with a clock that the test moves.
+// A keeper with a clock that the test moves.
 type Bench { keeper: Keeper, now: MonotonicTime }
 
 // It's settled, and has plenty of pressure everywhere.
@@ -20,13 +20,13 @@ fn Bench.new() -> Bench {
   bench
 }
 
-fn Bench.just_started() -> Bench {
+fn Bench.just_started(pace: Pace = Pace {}) -> Bench {
   zones = Site.all.map(site => {
     Zone { name: site.name, fed_by: site.fed_by, minimum: 20, lowest: 30, full: 50 }
   })
 
   now = Clock.monotonic()
-  Bench { keeper: Keeper(Network(zones), Timetable {}, Pace {}, now), now }
+  Bench { keeper: Keeper(Network(zones), Timetable {}, pace, now), now }
 }
 
 fn Bench.pass(edit self, period: Duration) {
@@ -219,6 +219,47 @@ test "upstream valves go first, so that every valve gets as low as it can" {
 
 test "an upstream valve that ignores its commands doesn't take every turn" {
   expect race_for_turns(trunk_obeys: false) == [33, 35]
+}
+
+// One that wobbles is jammed too, but doesn't always show the same setting.
+type Condition = sound | inexact | refused | jammed | wobbles
+
+fn after_reduction(position: Position, to: Level, condition: Condition) -> Position {
+  revision = position.revision + 1
+  match condition {
+    :sound => Position { setting: to, revision }
+    :inexact => Position { setting: if to == 30 { to } else { to + 0.02 }, revision }
+    :refused => position
+    :jammed => Position { ..position, revision }
+    :wobbles => Position { setting: if revision % 2 == 0 { 31 } else { 30.99 }, revision }
+  }
+}
+
+test "every valve that works gets its turns, whatever is wrong with the others" (
+  conditions: [Condition; 5],
+  has_slow_gauges: Bool,
+) {
+  // Slow gauges make for long head starts, which take more than one night's hours.
+  (pace, hours) = if has_slow_gauges {
+    (Pace { poll: 1m, stale: 30m }, 24)
+  } else {
+    (Pace { poll: 1m }, 6)
+  }
+
+  var bench = Bench.just_started(pace)
+  var positions = Site.all.map(_ => Position { setting: 31, revision: 0 })
+  for _ in 0..hours * 60 {
+    bench.pass(1m)
+    for at, site in Site.all {
+      if bench.poll(site, positions[at].setting, positions[at].revision) is :lower(to) {
+        positions[at] = after_reduction(positions[at], to, conditions[at])
+      }
+    }
+  }
+
+  for at, condition in conditions {
+    if condition is :sound | :inexact { expect positions[at].setting == 30 }
+  }
 }
 
 fn Bench.burn(edit self, sites: [Site]) { @keeper.note_fires(sites.map(site => Int(site))) }
