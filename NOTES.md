@@ -24,7 +24,7 @@ A valve *feeds* its own zone and every zone downstream of that, however far. A z
 - A zone is assumed to lose the whole of any step upstream. So once it has nothing to spare, nothing above it is lowered.
 - A reading that arrives after a newer one is used only if it shows no more pressure than the one in use, and it keeps its own time.
 - A reduction may take effect up to `call_seconds` after the readings allowed it.
-- A valve that keeps ignoring reductions sits out up to ten settling periods between tries.
+- A valve has ignored a reduction unless it goes at least halfway, whatever the gateway answered. One that keeps doing so sits out up to ten turns between tries, each of `settle_seconds` plus `stale_seconds` plus `poll_seconds`.
 - A supply path goes up a step at each poll while its zone has stale readings, or under half of the margin left.
 - A valve that can't be read for `stale_seconds` is sent to full. One that's found above full is left there.
 - A firefighting request never expires. A zone has one at most, so one all-clear ends it, however many crews asked.

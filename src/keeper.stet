@@ -49,8 +49,11 @@ data Valve {
   moved_at: MonotonicTime,
   // When it was last read, or else when this run began.
   seen_at: MonotonicTime,
-  // How many reductions have been ordered since its revision last changed.
+  // How many reductions have been ordered since it last obeyed one.
   ignored: Int = 0,
+  // It has obeyed the latest once it's read at this setting or below. Its revision can't tell,
+  // since that changes even if it's jammed.
+  halfway: Level? = none,
   // Since when it has been waiting for nothing but its turn.
   ready_since: MonotonicTime? = none,
 }
@@ -353,9 +356,11 @@ pub fn Keeper.decide(
     return :hold
   }
 
+  target = max(position.setting - @pace.step, zone.lowest)
   @lowered_at[valve] = now
   @valves[valve].ignored += 1
-  :lower(max(position.setting - @pace.step, zone.lowest))
+  @valves[valve].halfway = (position.setting + target).div(2, :floor)
+  :lower(target)
 }
 
 spec fn keeps_full(move: Move, position: Position, full: Level) -> Bool {
@@ -395,10 +400,10 @@ fn Keeper.raise(edit self, valve: Int, to: Level, why: Reason, now: MonotonicTim
 
 fn Valve.note_position(edit self, position: Position, now: MonotonicTime) {
   @seen_at = now
+  if @halfway is some(halfway) and position.setting <= halfway { @ignored = 0 }
   if @revision == position.revision { return }
   @revision = position.revision
   @moved_at = max(@moved_at, now)
-  @ignored = 0
 }
 
 fn Keeper.fed_zones(self, valve: Int) -> List<Int> {
@@ -425,10 +430,12 @@ fn Keeper.need(self, zones: [Int], now: MonotonicTime) -> Reason? {
 }
 
 // Upstream valves get a head start, because once a zone has spent what it can spare, nothing above
-// it can be lowered. It's long enough for every gauge to give a settled reading. A valve that has
-// just had a turn needn't wait again.
+// it can be lowered. It's long enough for every gauge to give a settled reading.
+fn Pace.head_start(self) -> Duration { @stale + @poll }
+
+// A valve that has just had a turn needn't wait out the head starts again.
 fn Keeper.has_turn(self, valve: Int, ready_since: MonotonicTime, now: MonotonicTime) -> Bool {
-  head_start = @pace.stale + @pace.poll
+  head_start = @pace.head_start()
   if @lowered_at[valve] is some(ordered)
       and now - ordered < @pace.call + @pace.settle + head_start {
     return true
@@ -438,10 +445,10 @@ fn Keeper.has_turn(self, valve: Int, ready_since: MonotonicTime, now: MonotonicT
 }
 
 // A valve that ignores reductions sits out some turns, or it would hold up those below it all
-// night.
+// night. Each turn includes a head start, since they have those to wait out meanwhile.
 fn Keeper.is_sitting_out(self, valve: Int, now: MonotonicTime) -> Bool {
   turns_missed = (@valves[valve].ignored - 1).clamp(0, max_turns_missed)  // One may be bad luck.
-  not @has_settled(valve, now - @pace.settle * turns_missed)
+  not @has_settled(valve, now - (@pace.settle + @pace.head_start()) * turns_missed)
 }
 
 fn Keeper.can_spare_step(self, zone: Int, now: MonotonicTime) -> Bool {
