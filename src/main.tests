@@ -232,6 +232,18 @@ test "a request that can't be saved still restores pressure, and says so" with s
   })
 }
 
+test "a disk that hangs doesn't hold up a fire's restore" with scenarios {
+  with_town(() => {
+    Peers.districts["trunk"].setting = 56
+    write_file("town/saved/lock", "")
+    set_disk_fault(:stalled("town/saved"))
+    command = start_command("-t town fire hill")
+    wait(2s)
+    expect valves() == [60, 45, 40]
+    expect command.wait_for_exit(1m) == 1 and command.stderr().contains("NOT SAVED")
+  })
+}
+
 test "the keeper finishes a restore that the command couldn't" with scenarios {
   with_keeper(_ => {
     wait(9m)
