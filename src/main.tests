@@ -3,7 +3,7 @@ import json
 import tasks
 import time
 import server/scenarios {
-  CommandResult, HostProcess, Peers, becomes_true, checkpoint, consistently, move_clock,
+  CommandResult, HostProcess, Peers, becomes_true, checkpoint, consistently, main_host, move_clock,
   peer_address, read_file, run_command, set_disk_fault, set_peer, start_command, wait, write_file,
 }
 import ./waterworks { District, Waterworks, town_json }
@@ -395,6 +395,29 @@ test "a full disk stops the records, and not the valves" with scenarios {
     expect pass_night() is none
     expect valves() == [60, 45, 40]
     expect process.stderr().count("keeping records: failing") == 1
+  })
+}
+
+type Occasion = fire | morning | stop
+
+test "whichever folder hangs, the keeper gives full pressure when it's due" with scenarios {
+  with_keeper(process => {
+    for folder in ["fires", "nights", "reports"] { write_file("town/saved/{folder}/other", "") }
+    wait(2m)
+    expect valves() == [58, 45, 40]
+    set_disk_fault(:stalled("town/saved{each("", "/fires", "/nights", "/reports")}"))
+    skip_to("06:00")  // The report is written by day, and the flows by night.
+    wait(20s)
+    skip_to("02:00")
+    wait(2m)
+    match each(Occasion.all) {
+      :fire => main_host().edit_disk(disk => disk.files["town/saved/fires/hill.fire"] = [])
+      :morning => skip_to("06:00")
+      :stop => process.signal(:term)
+    }
+
+    wait(11s)
+    expect valves() == [60, 45, 40]
   })
 }
 
