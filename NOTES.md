@@ -28,7 +28,8 @@ A valve *feeds* its own zone and every zone downstream of that, however far. A z
 - A supply path goes up a step at each poll while its zone has stale readings, or under half of the margin left.
 - A valve that can't be read for `stale_seconds` is sent to full. One that's found above full is left there.
 - A firefighting request never expires. A zone has one at most, so one all-clear ends it, however many crews asked.
-- If the requests can't be read, or one names a zone that the keeper doesn't know, every zone is held at full.
+- If `fire` can't save its request within a second, it restores first. It then gives the disk 30 seconds more, and restores again once the request is saved.
+- If the requests can't be read within five seconds, or one names a zone that the keeper doesn't know, every zone is held at full.
 - The keeper reads config.json only when it starts.
 - The timetable follows the town's clocks. An hour that repeats is measured once, and one that's skipped counts as unread.
 - A night keeps the number of minutes that it began with. If the keeper restarts with a longer timetable, the extra minutes aren't counted that night.

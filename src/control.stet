@@ -1,5 +1,7 @@
 // The running keeper. Each gauge and each valve has a task of its own, so a device that hangs holds
 // up no other. They share one Keeper, whose decisions run from start to finish without a wait.
+// Files are only used inside `cores.without_blocking`, or a disk that hung would stop every task.
+import cores
 import tasks
 import time { TimeOfDay }
 import ./config { Config }
@@ -13,6 +15,7 @@ import ./timetable { Timetable }
 import ./trouble { Trouble }
 
 const fire_check_interval = 200ms
+const fire_check_limit = 5s
 const record_interval = 10s  // It's well under a minute, so that none is missed.
 const fires_changed = tasks.Notify.new()
 
@@ -49,7 +52,14 @@ fn watch_fires(town: Config) {
   while not tasks.is_canceled() {
     // If the requests can't be read or understood, there may be a fire anywhere.
     var zones = List.filled_by(town.network.zones.size, zone => zone)
-    problems.watch(() => zones = fires.list(town))
+
+    // A look that's given up on keeps a thread, so once every zone is held, wait for the disk.
+    limit = if problems.is_failing { forever } else { fire_check_limit }
+    problems.watch(() => {
+      zones = tasks.limit_waits(limit, () => cores.without_blocking(() => fires.list(town)))
+    })
+
+    if tasks.is_canceled() { return }
     if zones != known {
       State.note_fires(zones)
       fires_changed.wake_all()
@@ -84,11 +94,12 @@ fn keep_records(town: Config) {
     now = town.time_zone.to_local(Clock.now())
     date = town.night.latest_measured(now)
     if town.night.measuring_minute(now.time) is some(minute) {
+      samples = State.samples(Clock.monotonic())
       problems.watch(
-        () => records.add_samples(town, date, minute, State.samples(Clock.monotonic()))
+        () => cores.without_blocking(() => records.add_samples(town, date, minute, samples))
       )
     } else if not town.night.is_night(now.time) {
-      problems.watch(() => records.publish_report_once(town, date))
+      problems.watch(() => cores.without_blocking(() => records.publish_report_once(town, date)))
     }
   }
 }

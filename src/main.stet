@@ -3,6 +3,7 @@
 // Exits with 1 if a command couldn't do all of its work, and with 2 if it couldn't start.
 import cli
 import client
+import cores
 import io
 import sockets
 import tasks
@@ -18,6 +19,9 @@ import ./restore
 // No other code lowers a valve.
 claim never uses Gateway.lower except [control.adjust]
 claim never uses Http except [Gateway.read_gauge, Gateway.read_valve, Gateway.lower, Gateway.raise]
+
+const quick_save_limit = 1s
+const slow_save_limit = 30s
 
 // Trims water pressure at night, zone by zone, to reduce leakage.
 data Options {
@@ -73,24 +77,43 @@ fn fire(town: Config, name: Str) -> u8 {
       and every valve in town.network.paths[zone] { restored.has(town.network.zones[valve]) }
   }
 
-  // If it were saved afterward, the keeper could trim again in between.
+  // The keeper may trim again until the request is saved, so a restore has to follow that.
   claim before restore.to_full(_, _, _) { fires.open(_, name) called }
+  claim if succeeds and result == 0 {
+    after fires.open returned _ { restore.to_full returned true }
+  }
 
   zone = town.network.find(name) else fail fires.UnknownZone { name }
-  var is_saved = true
-  fires.open(town, name) catch e {
-    Log.line(
-      "nightkeeper: the request was NOT SAVED, so stop the keeper or it will trim again: {e}"
-    )
-    is_saved = false
+  save_request(town, name, quick_save_limit) catch _ {
+    // The pressure can't wait for the disk.
+    _ = restore_path(town, zone)
+    save_request(town, name, slow_save_limit) catch e {
+      return io.report(
+        1,
+        "nightkeeper: the request was NOT SAVED, so stop the keeper or it will trim again: {e}",
+      )
+    }
   }
 
+  if restore_path(town, zone) { 0 } else { 1 }
+}
+
+fn save_request(town: Config, name: Str, limit: Duration) {
+  tasks.limit_waits(limit, () => cores.without_blocking(() => fires.open(town, name)))
+}
+
+// Returns whether the gateway confirmed all of it.
+fn restore_path(town: Config, zone: Int) -> Bool {
   field = Gateway.from_env(town.pace.call) catch e {
-    return io.report(1, "nightkeeper: full pressure is NOT CONFIRMED: {e}")
+    Log.line("nightkeeper: full pressure is NOT CONFIRMED: {e}")
+    return false
   }
 
-  path = town.network.paths[zone].map(valve => town.network.zones[valve])
-  if restore.to_full(field, path, town.pace) and is_saved { 0 } else { 1 }
+  restore.to_full(
+    field,
+    town.network.paths[zone].map(valve => town.network.zones[valve]),
+    town.pace,
+  )
 }
 
 // The zone needn't be in the config, so that a request can be closed after its zone is renamed.

@@ -244,6 +244,31 @@ test "a disk that hangs doesn't hold up a fire's restore" with scenarios {
   })
 }
 
+test "a request that's saved late is followed by another restore" with scenarios {
+  with_town(() => {
+    write_file("town/saved/lock", "")
+    set_disk_fault(:stalled("town/saved"))
+    command = start_command("-t town fire hill")
+    wait(10s)
+    Peers.districts["trunk"].setting = 59
+    set_disk_fault(:ok)
+    expect command.wait_for_exit(5s) == 0 and valves() == [60, 45, 40]
+    expect read_file("town/saved/fires/hill.fire") == ""
+  })
+}
+
+test "every zone is held while the requests hang, and trimmed again afterward" with scenarios {
+  with_keeper(_ => {
+    wait(9m)
+    set_disk_fault(:stalled("town/saved"))
+    wait(6s)
+    expect consistently(2m, () => valves() == [60, 45, 40])
+    set_disk_fault(:ok)
+    wait(9m)
+    expect valves() == [56, 42, 36]
+  })
+}
+
 test "the keeper finishes a restore that the command couldn't" with scenarios {
   with_keeper(_ => {
     wait(9m)

@@ -1,7 +1,7 @@
 // Logs the failures of work that repeats: once when they begin, and once when they end.
 import tasks
 
-pub type Trouble { subject: LogLine, is_failing: Bool = false }
+pub type Trouble { subject: LogLine, pub readonly is_failing: Bool = false }
 
 pub fn Trouble.new(subject: LogLine) -> Trouble { Trouble { subject } }
 
