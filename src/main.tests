@@ -291,6 +291,20 @@ test "a request that the keeper can't place restores every zone" with scenarios 
   })
 }
 
+test "a request reaches a running keeper, though the config has since been spoiled" with scenarios {
+  with_keeper(_ => {
+    wait(9m)
+    write_file("town/config.json", town_json.replace("settle_seconds", "setle_seconds"))
+    outcome = run_command("-t town fire hill")
+    wait(1s)
+    expect valves() == [60, 45, 36]
+    expect outcome.exit_code == 1 and outcome.stderr.contains("NOT CONFIRMED")
+    expect run_command("-t town all-clear hill") == CommandResult {}
+    wait(9m)
+    expect valves() == [56, 42, 36]
+  })
+}
+
 test "a fire or an all-clear for the wrong zone is refused" with scenarios {
   with_town(() => {
     expect run_command("-t town fire hil")
