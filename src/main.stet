@@ -135,6 +135,14 @@ fn print_report(town: Config, wanted: Date?) -> u8 {
 }
 
 fn obey(options: Options) -> u8 {
+  // Rule 3: a request is turned away only if there's no such zone, or no sign of a keeper to tell.
+  claim if options.command is :fire(name) {
+    save_request(_, name) called
+      or Network.find(_, name) returned none
+      or io.exists returned false
+      or io.exists failed _
+  }
+
   town = Config.load(options.town.path())
   match options.command {
     :run => run(town)
