@@ -30,6 +30,8 @@ pub UnknownTimeZone is Shown {
   fn text(self) -> LogLine { "{@name} isn't a time zone, such as Europe/London" }
 }
 
+pub fn saved_folder(town_folder: Path) -> Path { "{town_folder}/saved" }
+
 pub fn Config.load(folder: Path) -> Config {
   file = settings.json_file<ConfigFile>("{folder}/config.json")
   time_zone = tzdata.load(file.time_zone) else fail UnknownTimeZone { name: file.time_zone }
@@ -38,6 +40,6 @@ pub fn Config.load(folder: Path) -> Config {
     time_zone,
     night: file.night,
     pace: file.pace,
-    saved: "{folder}/saved",
+    saved: saved_folder(folder),
   }
 }

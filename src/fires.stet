@@ -11,14 +11,14 @@ pub UnknownZone is Shown {
   fn text(self) -> LogLine { "there's no zone named {@name}" }
 }
 
-pub fn open(town: Config, zone: Str) {
-  io.make_folders("{town.saved}/fires")
-  io.save("{town.saved}/fires/{zone}{suffix}", "")
+pub fn open(saved: Path, zone: Str) {
+  io.make_folders("{saved}/fires")
+  io.save("{saved}/fires/{zone}{suffix}", "")
 }
 
 // Returns false if the zone had no request.
-pub fn close(town: Config, zone: Str) -> Bool {
-  file: Path = "{town.saved}/fires/{zone}{suffix}"
+pub fn close(saved: Path, zone: Str) -> Bool {
+  file: Path = "{saved}/fires/{zone}{suffix}"
   if not io.exists(file) { return false }
   io.remove(file)
   true

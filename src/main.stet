@@ -84,22 +84,33 @@ fn fire(town: Config, name: Str) -> u8 {
   }
 
   zone = town.network.find(name) else fail fires.UnknownZone { name }
-  save_request(town, name, quick_save_limit) catch _ {
+  save_request(town.saved, name, quick_save_limit) catch _ {
     // The pressure can't wait for the disk.
     _ = restore_path(town, zone)
-    save_request(town, name, slow_save_limit) catch e {
-      return io.report(
-        1,
-        "nightkeeper: the request was NOT SAVED, so stop the keeper or it will trim again: {e}",
-      )
-    }
+    save_request(town.saved, name, slow_save_limit) catch e { return report_unsaved("{e}") }
   }
 
   if restore_path(town, zone) { 0 } else { 1 }
 }
 
-fn save_request(town: Config, name: Str, limit: Duration) {
-  tasks.limit_waits(limit, () => cores.without_blocking(() => fires.open(town, name)))
+// Without a config, this command doesn't know the supply path.
+fn leave_to_keeper(saved: Path, name: Str, why: LogLine) -> u8 {
+  claim result != 0
+
+  Log.line("nightkeeper: full pressure is NOT CONFIRMED: {why}")
+  save_request(saved, name, slow_save_limit) catch e { return report_unsaved("{e}") }
+  io.report(1, "nightkeeper: the request is saved, so a keeper that's running will act on it")
+}
+
+fn report_unsaved(why: LogLine) -> u8 {
+  io.report(
+    1,
+    "nightkeeper: the request was NOT SAVED, so stop the keeper or it will trim again: {why}",
+  )
+}
+
+fn save_request(saved: Path, name: Str, limit: Duration) {
+  tasks.limit_waits(limit, () => cores.without_blocking(() => fires.open(saved, name)))
 }
 
 // Returns whether the gateway confirmed all of it.
@@ -117,8 +128,8 @@ fn restore_path(town: Config, zone: Int) -> Bool {
 }
 
 // The zone needn't be in the config, so that a request can be closed after its zone is renamed.
-fn all_clear(town: Config, name: Str) -> u8 {
-  was_open = fires.close(town, name) catch e { return io.report(1, "nightkeeper: {e}") }
+fn all_clear(saved: Path, name: Str) -> u8 {
+  was_open = fires.close(saved, name) catch e { return io.report(1, "nightkeeper: {e}") }
   if was_open {
     0
   } else {
@@ -143,11 +154,21 @@ fn obey(options: Options) -> u8 {
       or io.exists failed _
   }
 
-  town = Config.load(options.town.path())
+  folder = options.town.path()
+  town = Config.load(folder) catch e {
+    // A keeper may be running on the config as it was, and its requests can't wait for a repair.
+    saved = config.saved_folder(folder)
+    return match options.command {
+      :fire(zone) if io.exists(saved) => leave_to_keeper(saved, zone, "{e}")
+      :all_clear(zone) if io.exists(saved) => all_clear(saved, zone)
+      else => fail e
+    }
+  }
+
   match options.command {
     :run => run(town)
     :fire(zone) => fire(town, zone)
-    :all_clear(zone) => all_clear(town, zone)
+    :all_clear(zone) => all_clear(town.saved, zone)
     :report(date) => print_report(town, date)
     :check => print_paths(town.network)
   }

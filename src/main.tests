@@ -305,11 +305,12 @@ test "a request reaches a running keeper, though the config has since been spoil
   })
 }
 
-test "a fire or an all-clear for the wrong zone is refused" with scenarios {
+test "a fire or an all-clear for the wrong zone or town is refused" with scenarios {
   with_town(() => {
     expect run_command("-t town fire hil")
       == CommandResult { exit_code: 2, stderr: "nightkeeper: there's no zone named hil\n" }
     expect run_command("-t town all-clear hill").exit_code == 1
+    expect run_command("-t twon {each("fire", "all-clear")} hill").exit_code == 2
   })
 }
 
