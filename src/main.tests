@@ -87,6 +87,27 @@ test "pressure is left alone by day, trimmed at night, and full again by morning
   })
 }
 
+// Starts a keeper at half past five, with every valve trimmed.
+fn with_late_keeper(poll_seconds: Int, story: fn()) {
+  with_town(() => {
+    config = town_json
+      .replace(`"poll_seconds": 10`, "\"poll_seconds\": {poll_seconds}")
+      .replace(`"stale_seconds": 40`, `"stale_seconds": 1800`)
+    write_file("town/config.json", config)
+    for name in Peers.districts.keys() { Peers.districts[name].setting -= 3.0 }
+    skip_to("05:30")
+    _ = start_keeper()
+    story()
+  })
+}
+
+test "the morning's pressure is on time, though no poll falls on the hour" with scenarios {
+  with_late_keeper(420, () => {
+    wait_minutes(30)
+    expect valves() == [60, 45, 40]
+  })
+}
+
 test "a gauge that stops holds and raises its own supply path only" with scenarios {
   with_keeper(_ => {
     wait(90s)
