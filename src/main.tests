@@ -108,6 +108,25 @@ test "the morning's pressure is on time, though no poll falls on the hour" with 
   })
 }
 
+type PollSeconds = Int where 30 <= it <= 1700
+type Minute = Int where 0 <= it < 30
+
+test "every valve is full on the hour, at any pace, and whether or not it can be read" (
+  poll_seconds: PollSeconds,
+  unreadable_from: Minute?,
+  is_slow: Bool,
+) with scenarios {
+  with_late_keeper(poll_seconds, () => {
+    if is_slow { set_peer("gateway", :slow(4.5s)) }
+    for minute in 0..30 {
+      if unreadable_from == minute { Peers.districts["hill"].garbles_setting = true }
+      wait(1m)
+    }
+
+    expect valves() == [60, 45, 40]
+  })
+}
+
 test "a gauge that stops holds and raises its own supply path only" with scenarios {
   with_keeper(_ => {
     wait(90s)
