@@ -26,7 +26,8 @@ A valve *feeds* its own zone and every zone downstream of that, however far. A z
 - A reduction may take effect up to `call_seconds` after the readings allowed it.
 - A valve has ignored a reduction unless it goes at least halfway, whatever the gateway answered. One that keeps doing so sits out up to ten turns between tries, each of `settle_seconds` plus `stale_seconds` plus `poll_seconds`.
 - A supply path goes up a step at each poll while its zone has stale readings, or under half of the margin left.
-- A valve that can't be read for `stale_seconds` is sent to full. One that's found above full is left there.
+- The morning's climb ends `poll_seconds` plus three times `call_seconds` before `full_by`, so that the last raise is on time.
+- A valve that can't be read is sent to full, after `stale_seconds` by night, and at once from the end of the climb and by day. One that's found above full is left there.
 - A firefighting request never expires. A zone has one at most, so one all-clear ends it, however many crews asked.
 - If `fire` can't save its request within a second, it restores first. It then gives the disk 30 seconds more, and restores again once the request is saved.
 - If the requests can't be read within five seconds, or one names a zone that the keeper doesn't know, every zone is held at full.

@@ -165,10 +165,16 @@ fn adjust(town: Config, field: Gateway, valve: Int) {
 
   // It decides on what this valve has just shown, and at the time that it was by then.
   claim State.decide.calls.size <= 1 and read_clocks.calls.size <= 1
-  claim before read_clocks(_) { Gateway.read_valve returned _ }
+  claim before read_clocks(_) { Gateway.read_valve returned _ or Gateway.read_valve failed _ }
   claim before State.decide(decided, position, monotonic, time_of_day) {
     decided == valve
       and last Gateway.read_valve(_, town.network.zones[valve].name) returned position
+      and last read_clocks(town) returned now
+      and (monotonic, time_of_day) == (now.monotonic, now.time_of_day)
+  }
+
+  claim before State.decide_unread(decided, monotonic, time_of_day) {
+    decided == valve
       and last read_clocks(town) returned now
       and (monotonic, time_of_day) == (now.monotonic, now.time_of_day)
   }
@@ -200,11 +206,12 @@ fn adjust(town: Config, field: Gateway, valve: Int) {
   // Every poll leads to a decision, even if the valve can't be read.
   claim after Gateway.read_valve returned _ { State.decide(valve) called }
   claim after Gateway.read_valve failed _ { State.decide_unread(valve) called }
-  claim Gateway.read_valve called
+  claim Gateway.read_valve.calls.size == 1
 
   zone = town.network.zones[valve]
   position = field.read_valve(zone.name) catch e {
-    if State.decide_unread(valve, Clock.monotonic()) is :raise(to, why) {
+    now = read_clocks(town)
+    if State.decide_unread(valve, now.monotonic, now.time_of_day) is :raise(to, why) {
       raise(field, zone, to, why)
     }
 

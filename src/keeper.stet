@@ -302,6 +302,11 @@ pub fn Keeper.decide(
     keeps_full(result, position, @network.zones[valve].full)
   }
 
+  // Rule 5: nor is that left to a poll that may come too late.
+  claim if @night.is_day_within(time_of_day, @pace.poll + @pace.call * 3) {
+    keeps_full(result, position, @network.zones[valve].full)
+  }
+
   // Rule 5: the climb to full is never undone, and a valve that's behind it catches up.
   spec lowest_now = (old @night).floor((old @network).zones[valve], time_of_day)
   claim if result is :lower(_) { @night.is_trimming(time_of_day) }
@@ -337,7 +342,7 @@ pub fn Keeper.decide(
   }
 
   fed = @fed_zones(valve)
-  floor = @night.floor(zone, time_of_day)
+  floor = if @is_full_due(time_of_day) { zone.full } else { @night.floor(zone, time_of_day) }
 
   need: Reason? = if position.setting < floor { :morning } else { @need(fed, now) }
   if need is some(why) and position.setting < zone.full {
@@ -345,7 +350,7 @@ pub fn Keeper.decide(
   }
 
   // A valve that's above its full setting was opened by someone else, who had a reason.
-  is_ready = zone.lowest < position.setting <= zone.full
+  is_ready = floor < position.setting <= zone.full
     and @night.is_trimming(time_of_day)
     and not @is_sitting_out(valve, now)
     and fed.all(each => @can_spare_step(each, now))
@@ -381,16 +386,28 @@ pub fn spends_pressure_twice(edit keeper: Keeper, zone: Int, first: Poll, second
 pub data Poll { valve: Int, position: Position, now: MonotonicTime, time_of_day: TimeOfDay }
 
 // A valve that can't be read may still take commands, and mustn't be left trimmed.
-pub fn Keeper.decide_unread(edit self, valve: Int, now: MonotonicTime) -> Move {
+pub fn Keeper.decide_unread(
+  edit self,
+  valve: Int,
+  now: MonotonicTime,
+  time_of_day: TimeOfDay,
+) -> Move {
   claim result is not :lower(_) and @lowered_at == old @lowered_at
   claim if result is :raise(_, _) { @valves[valve].moved_at >= now + @pace.call }
   claim @valves[valve].seen_at == (old @valves)[valve].seen_at
-  claim if now - @valves[valve].seen_at > @pace.stale {
+  claim if now - @valves[valve].seen_at > @pace.stale
+      or @night.is_day_within(time_of_day, @pace.poll + @pace.call * 3) {
     result is :raise(to, _) and to == @network.zones[valve].full
   }
 
-  if now - @valves[valve].seen_at <= @pace.stale { return :hold }
+  if now - @valves[valve].seen_at <= @pace.stale and not @is_full_due(time_of_day) { return :hold }
   @raise(valve, @network.zones[valve].full, :unreadable, now)
+}
+
+// The next poll's raise may take effect only after this poll's call, the pause, a read and its own
+// call.
+fn Keeper.is_full_due(self, time_of_day: TimeOfDay) -> Bool {
+  @night.is_day_within(time_of_day, @pace.poll + @pace.call * 3)
 }
 
 fn Keeper.raise(edit self, valve: Int, to: Level, why: Reason, now: MonotonicTime) -> Move {

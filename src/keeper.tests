@@ -177,8 +177,10 @@ test "valves follow the floor up before the morning" {
 test "a valve that stays unreadable is sent to full" {
   var bench = Bench()
   _ = bench.decide(:harbor)
-  expect bench.keeper.decide_unread(Int(Site.harbor), bench.now + 90s) == :hold
-  expect bench.keeper.decide_unread(Int(Site.harbor), bench.now + 91s) == :raise(50, :unreadable)
+  at_night = Timetable {}.flow_from
+  expect bench.keeper.decide_unread(Int(Site.harbor), bench.now + 90s, at_night) == :hold
+  expect bench.keeper.decide_unread(Int(Site.harbor), bench.now + 91s, at_night)
+    == :raise(50, :unreadable)
 }
 
 // Polls harbor and then trunk for the night's first four hours, and returns where the two end up.

@@ -42,6 +42,15 @@ pub fn Timetable.is_night(self, time_of_day: TimeOfDay) -> Bool {
   ms_between(@trim_from, time_of_day) < ms_between(@trim_from, @full_by)
 }
 
+// Whether it's day, or will be within this long.
+pub fn Timetable.is_day_within(self, time_of_day: TimeOfDay, period: Duration) -> Bool {
+  claim every later: TimeOfDay {
+    if ms_between(time_of_day, later) <= period.ms() and not @is_night(later) { result }
+  }
+
+  not @is_night(time_of_day) or ms_between(time_of_day, @full_by) <= period.ms()
+}
+
 pub fn Timetable.is_trimming(self, time_of_day: TimeOfDay) -> Bool {
   claim if result { @is_night(time_of_day) }
   claim if result {
