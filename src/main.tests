@@ -167,6 +167,18 @@ test "an absurd reading counts as none, and is logged once" with scenarios {
   })
 }
 
+test "a broken flow meter doesn't hide a fall in pressure" with scenarios {
+  with_keeper(_ => {
+    // The hill is waiting for its first turn, on readings that are good.
+    expect becomes_true(9m, () => valves()[0] == 56)
+    wait(85s)
+    expect valves() == [56, 45, 40]
+    Peers.districts["hill"].garbled_flow = `"overrange"`
+    Peers.districts["hill"].drop = 35
+    expect consistently(1m, () => valves()[1] == 45)
+  })
+}
+
 test "a valve that can't be read is sent to full" with scenarios {
   with_keeper(_ => {
     wait(9m)

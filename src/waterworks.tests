@@ -36,6 +36,7 @@ pub data District {
   is_jammed: Bool = false,   // The gateway accepts its reductions, and they move nothing.
   gauge_age: Duration = 0s,  // of its readings, as the gateway is asked for one
   gauge_reply_ms: Int = 0,
+  garbled_flow: Text? = none,  // the JSON that a broken meter gives in place of the flow
   gauge_stopped_at: MonotonicTime? = none,
 }
 
@@ -122,9 +123,10 @@ fn Waterworks.gauge(self, zone: Str) -> FakeResponse {
     }
   }
 
+  flow = @districts[zone].garbled_flow else "{pressure / 10.0}"
   age = (Clock.monotonic() - read_at).float_seconds()
   FakeResponse {
-    body: "\{\"pressure\":{pressure},\"flow\":{pressure / 10.0},\"age_seconds\":{age}}",
+    body: "\{\"pressure\":{pressure},\"flow\":{flow},\"age_seconds\":{age}}",
     delay_ms: @districts[zone].gauge_reply_ms,
   }
 }
