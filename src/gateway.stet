@@ -10,7 +10,7 @@ import ./network { Flow, Level, LitersPerSecond, Meters, Pressure }
 pub type Gateway { api: web.Client }
 
 // Instruments send as many decimal places as they like, so these are read as floats.
-data GaugeReply is Json { pressure: F64, age_seconds: Age, flow: F64? }
+data GaugeReply is Json { pressure: F64, age_seconds: Age, flow: json.RawJson? }
 data ValveReply is Json { setting: F64, revision: Int }
 
 type Age = time.Seconds where it >= 0s, "can't be negative"
@@ -46,7 +46,8 @@ pub fn Gateway.read_gauge(self, zone: Str) -> Reading {
 
 // A broken flow meter mustn't cost a zone its pressure reading. The report shows the gap.
 fn GaugeReply.usable_flow(self) -> Flow? {
-  Flow.of(try LitersPerSecond.from_float(try @flow, :half_even))
+  number = try json.try_decode<F64>((try @flow).text())
+  Flow.of(try LitersPerSecond.from_float(number, :half_even))
 }
 
 pub fn Gateway.read_valve(self, zone: Str) -> Position {
