@@ -4,6 +4,7 @@ import json
 import os
 import subprocess
 import threading
+import time
 from contextlib import contextmanager
 from datetime import datetime, timedelta, timezone
 
@@ -56,10 +57,11 @@ class Gateway:
 
 
 @contextmanager
-def short_night(program, folder, zones, pace):
+def short_night(program, folder, zones, pace, log=None):
     """Runs a keeper whose night begins now and lasts 25 seconds.
 
     Yields the gateway, the keeper's process, and a function that runs any other command.
+    They all write their standard error to `log`.
     """
     now = datetime.now(timezone.utc)
     seconds = {"trim_from": 0, "flow_from": 5, "flow_until": 20, "prepare_from": 20, "full_by": 25}
@@ -71,11 +73,18 @@ def short_night(program, folder, zones, pace):
     env = {**os.environ, "GATEWAY_URL": gateway.url}
 
     def command(*words):
-        return subprocess.check_output([program, "--town", folder, *words], env=env, text=True, timeout=60)
+        return subprocess.check_output([program, "--town", folder, *words], env=env, stderr=log, text=True, timeout=60)
 
-    keeper = subprocess.Popen([program, "--town", folder, "run"], env=env)
+    keeper = subprocess.Popen([program, "--town", folder, "run"], env=env, stderr=log)
     try:
         yield gateway, keeper, command
     finally:
         keeper.kill()
         keeper.wait()
+
+
+def wait_for(what, test):
+    deadline = time.monotonic() + 45
+    while not test():
+        assert time.monotonic() < deadline, f"gave up waiting for {what}"
+        time.sleep(0.05)

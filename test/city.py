@@ -2,20 +2,11 @@
 """Takes the built program through a short night in a city of 300 zones, over real connections."""
 import os
 import sys
-import time
 from pathlib import Path
 
 sys.dont_write_bytecode = True
 sys.path.insert(0, str(Path(__file__).resolve().parent.parent / "demo"))
-from waterworks import short_night
-
-
-def wait_for(what, test):
-    deadline = time.monotonic() + 45
-    while not test():
-        assert time.monotonic() < deadline, f"gave up waiting for {what}"
-        time.sleep(0.05)
-
+from waterworks import short_night, wait_for
 
 # Ten trunk zones, each with a tree of others below it.
 zones = [
