@@ -32,6 +32,7 @@ A valve *feeds* its own zone and every zone downstream of that, however far. A z
 - If `fire` can't save its request within a second, it restores first. It then gives the disk 30 seconds more, and restores again once the request is saved.
 - If the requests can't be read within five seconds, or one names a zone that the keeper doesn't know, every zone is held at full.
 - The keeper reads config.json only when it starts. If that can't be used later, `all-clear` still works, and `fire` saves its request for the keeper, restores nothing itself, and exits with 1.
+- If nobody reads the log, a megabyte of it is kept, and later lines are dropped and counted. A command waits five seconds at most for its last lines to be read.
 - The timetable follows the town's clocks. An hour that repeats is measured once, and one that's skipped counts as unread.
 - A night keeps the number of minutes that it began with. If the keeper restarts with a longer timetable, the extra minutes aren't counted that night.
 - A zone's reported flow includes what it passes downstream. Its lowest pressure is that of the minutes sampled, and "week before" is the mean of the known flows of the seven nights before.

@@ -12,6 +12,7 @@ import ./config { Config }
 import ./control
 import ./fires
 import ./gateway { Gateway }
+import ./logbook { Backlog, Logbook }
 import ./network { Name, Network }
 import ./records
 import ./restore
@@ -177,8 +178,10 @@ fn obey(options: Options) -> u8 {
 fn main() -> u8 {
   options = cli.read<Options>("nightkeeper") catch e { return cli.report(e) }
 
-  // The pool would log every failed poll of a dead device.
-  with Http = client.new_pool(quiet: true) {
-    obey(options) catch e { io.report(2, "nightkeeper: {e}") }
+  with logbook.Pending = Backlog {} {
+    // The pool would log every failed poll of a dead device.
+    with Log = Logbook {}, Http = client.new_pool(quiet: true) {
+      logbook.write_during(() => obey(options) catch e { io.report(2, "nightkeeper: {e}") })
+    }
   }
 }
