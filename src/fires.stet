@@ -12,6 +12,8 @@ pub UnknownZone is Shown {
 }
 
 pub fn open(saved: Path, zone: Str) {
+  claim if succeeds { io.save returned _ }
+
   io.make_folders("{saved}/fires")
   io.save("{saved}/fires/{zone}{suffix}", "")
 }

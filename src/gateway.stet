@@ -51,6 +51,11 @@ fn GaugeReply.usable_flow(self) -> Flow? {
 }
 
 pub fn Gateway.read_valve(self, zone: Str) -> Position {
+  // Rule 3 rests on the revision's being the gateway's own.
+  claim if succeeds {
+    last web.Client.get_json<ValveReply> returned reply and result.revision == reply.revision
+  }
+
   reply = @api.get_json<ValveReply>("/zones/{zone}/valve")
   meters = Meters.from_float(reply.setting, :half_even) else fail out_of_range("setting")
   setting = Level.of(meters) else fail out_of_range("setting")

@@ -13,7 +13,7 @@ const demo_json: [u8] = embed "../demo/config.json"
 with Peers = Waterworks {}
 
 fn with_town(story: fn()) {
-  settings: [Str] = ["GATEWAY_URL={peer_address("gateway")}"]
+  settings: [Str] = ["GATEWAY_URL={peer_address("gateway")}", "GATEWAY_TOKEN=sesame"]
   files: [(Str, [u8])] = [("town/config.json", town_json), ("demo/config.json", demo_json)]
   scenarios.run(main, autostart: false, settings: settings, files: files, story)
 }

@@ -53,6 +53,7 @@ pub shared type Waterworks {
 
 pub Waterworks is Peers {
   fn respond(edit self, request: PeerRequest) -> FakeResponse {
+    expect request.header("authorization") == "Bearer sesame"
     match request.route {
       ["GET", "zones", name, "gauge"] => @gauge(name)
       ["GET", "zones", name, "valve"] if @districts[name].garbles_setting => {
