@@ -3,9 +3,12 @@
 ## Open questions
 - **How are gauges and valves reached?** SPEC.md doesn't say. The keeper speaks a small HTTP protocol of its own to one gateway, which README.md gives. Rules 2 to 4 rely on the gateway keeping to it.
 - **May pressure be trimmed by day?** Taken as no: valves are at their full setting from the morning until the next night.
-- **Who else moves the valves?** Taken as nobody, except to open one further. The keeper reopens a valve that it finds too low, so the gateway has to refuse commands for one that a crew has shut. It knows of a move by the valve's revision, so the gateway has to change that for a turn by hand too.
-- **How long may one reading stand for a zone's flow?** Taken as until it's stale, so it can count for more than one minute. With a long `stale_seconds`, "minutes read" overstates how often the gauge was heard from.
-- **What if the keeper's machine dies at night?** The valves stay trimmed until it runs again. The gateway should have a fallback of its own for that.
+- **Who else moves the valves?** Taken as nobody, except to open one further. The keeper reopens a valve that it finds too low, so the gateway has to refuse commands for one that a crew has shut. It knows of a move by the valve's revision, so the gateway has to change that for a turn by hand too. Otherwise the keeper may take a step right after that turn. It could take any change of setting for a move, but then a valve whose readout wobbles would never be trimmed.
+- **How long may one reading stand for a zone's flow?** Taken as until it's stale, so it can count for more than one minute. With a long `stale_seconds`, "minutes read" overstates how often the gauge was heard from, and if that's as long as four fifths of the measurement, a gauge that died just before it still gives a known flow. Counting each reading once would leave a gauge that reports every few minutes with no flow at all.
+- **Should a reduction be recalled if a zone falls short while it's on its way?** Taken as no, so it may take effect up to `call_seconds` after the readings allowed it, and a later poll raises the valve. Only a fire recalls one.
+- **Should one failed read change anything by night?** Taken as no, until `stale_seconds` have passed. Till then a gauge's last reading can still allow a step, and a valve that can't be read isn't raised, even for a zone that's short.
+- **Is the gateway's yes enough for `fire`?** Taken as so, which means that a valve that's jammed while trimmed is reported as restored. Reading it back would need to know how long a valve takes to open.
+- **What if the keeper's machine dies at night?** The valves stay trimmed until it runs again. The gateway should have a fallback of its own for that. The same goes for a log file on a disk that hangs, so send the log to a pipe or a service manager. The machine mustn't sleep either, as its readings may not age meanwhile.
 
 ## Rules that must always hold
 A valve *feeds* its own zone and every zone downstream of that, however far. A zone's *supply path* is all the valves that feed it.
@@ -23,7 +26,6 @@ A valve *feeds* its own zone and every zone downstream of that, however far. A z
 - Before a run of steps, a valve waits `stale_seconds` plus `poll_seconds` for each valve upstream of it, so that those go first.
 - A zone is assumed to lose the whole of any step upstream. So once it has nothing to spare, nothing above it is lowered.
 - A reading that arrives after a newer one is used only if it shows no more pressure than the one in use, and it keeps its own time.
-- A reduction may take effect up to `call_seconds` after the readings allowed it.
 - A valve has ignored a reduction unless it goes at least halfway, whatever the gateway answered. One that keeps doing so sits out up to ten turns between tries, each of `settle_seconds` plus `stale_seconds` plus `poll_seconds`.
 - A supply path goes up a step at each poll while its zone has stale readings, or under half of the margin left.
 - The morning's climb ends `poll_seconds` plus three times `call_seconds` before `full_by`, so that the last raise is on time.

@@ -20,7 +20,7 @@ A town is a folder with a config.json, such as demo/. The program keeps its own 
 | `all-clear ZONE` | Ends that request. |
 | `report [DATE]` | Prints the report on the night that ends on DATE, such as 2027-07-14, or on the latest. |
 
-`run` and `fire` need the gateway's address in `GATEWAY_URL`, and send `GATEWAY_TOKEN` as a bearer token if it's set. A command exits with 1 if it couldn't do all of its work, as when a restore wasn't confirmed, and with 2 if it couldn't start.
+`run` and `fire` need the gateway's address in `GATEWAY_URL`, and send `GATEWAY_TOKEN` as a bearer token if it's set. A command exits with 1 if it couldn't do all of its work, as when a restore wasn't confirmed, and with 2 if it couldn't start. If a zone's name begins with a dash, put `--` before it.
 
 ### config.json
 Pressures are in meters of water, with up to two decimal places.
@@ -38,7 +38,7 @@ It speaks JSON over HTTP, and should allow two connections for each zone.
 | Call | Body | The gateway must |
 |-|-|-|
 | `GET /zones/NAME/gauge` | `{"pressure": 23.4, "age_seconds": 6, "flow": 4.1}` | Give the reading's true age. `flow` is the inlet's, in liters a second, and is optional. |
-| `GET /zones/NAME/valve` | `{"setting": 45, "revision": 17}` | Change `revision` at every command that it accepts from anyone, even one that moves nothing. |
+| `GET /zones/NAME/valve` | `{"setting": 45, "revision": 17}` | Change `revision` at every command that it accepts from anyone, even one that moves nothing, and at a turn by hand. |
 | `POST /zones/NAME/valve/lower` | `{"to": 44.5, "if_revision": 17, "expires_at": "2027-07-14T01:00:10Z"}` | Refuse it if the revision differs or that time has passed. So the two clocks have to agree. |
 | `POST /zones/NAME/valve/raise` | `{"to": 50}` | Set the valve to the higher of `to` and its present setting. |
 
@@ -54,27 +54,29 @@ The rules are numbered as in NOTES.md.
 - Rule 3. A new firefighting request marks every valve on its supply path to be restored, and a mark stays until the gateway confirms that restore. While the request is open, none of them is lowered, and any that's read below full is sent to full. A hold ends only when the requests have been listed and the zone has none.
 - Rule 4. A reduction is at most one step, stops at `lowest`, and leaves each zone that it feeds its minimum and the margin, even if the zone loses the whole step.
 - Each of those zones' readings was taken a full settling period after the latest that any valve on its supply path is known to have moved: by a reduction, a raise or a restore, by a change of revision that the keeper has seen, or as the keeper started. So no reading pays for two steps.
-- Rule 5. From `prepare_from` to `trim_from`, nothing is lowered. A valve that's read behind an even climb to full is raised to catch up, and from `full_by` on, any that's read below full is sent to full.
+- Rule 5. From `prepare_from` to `trim_from`, nothing is lowered. A valve that's read behind an even climb to full is raised to catch up. From `poll_seconds` plus three times `call_seconds` before `full_by`, and all day, any that's read below full or can't be read is sent to full.
 
 **Of what's sent to the gateway:**
 - A poll of a valve decides on what that valve has just shown, and then makes the call for the raise or the reduction that it decided on. No other code calls for a reduction.
 - A reduction carries the setting that was decided on and the revision that was read, and expires `call_seconds` after the time of the decision. Refusing it is up to the gateway.
-- `fire` exits with 0 only if saving the request succeeded, and the gateway confirmed a restore of every valve on the supply path.
+- `fire` exits with 0 only if saving the request succeeded, and after that the gateway confirmed a restore of every valve on the supply path. It doesn't read the valves back.
+- `fire` tries to save its request even if the config can't be used, provided that it finds saved/.
 
 **Of the report** (rule 6):
-- A minute's samples are the flows of just those zones that have a fresh reading with a flow in it. They're added to the night's record as it was loaded, once at most for each minute, and leave the other zones' tallies alone.
+- A minute's samples are the flows of just those zones that have a fresh reading with a flow in it, so one reading can be the sample for every minute until it's stale. They're added to the night's record as it was loaded, once at most for each minute, and leave the other zones' tallies alone.
 - A night's flow is the mean of just the minutes that were sampled, and is unknown if those are under four in five.
 - A change comes out as a saving only if both flows are known and the flow fell. In a zone's row, an unknown flow is a dash, and so is each change that would need it.
 
 ## What's only tested
 The proofs stop at one decision, one poll or one minute. They don't say that any valve is ever lowered, or how soon anything happens. These are only tested:
-- That polling goes on, that valves get trimmed as far as they can be and in what order, and that they're restored as the keeper stops.
+- That polling goes on, that valves get trimmed as far as they can be and in what order, even below one that's jammed, and that they're restored as the keeper stops.
 - Noticing a request promptly, dropping the call under way, and trying a restore again.
-- Settling across a restart, and sending an unreadable valve to full in time.
+- Settling across a restart, sending an unreadable valve to full in time, and that every valve is full by `full_by`.
+- That neither a saved/ folder that hangs nor a log that nobody reads holds up the valves.
 - Reading the config, and the town's clocks as they change for summer time.
-- The gateway's addresses and JSON, rounding its numbers, and that a slow reply doesn't make a reading look newer.
+- The gateway's addresses, token and JSON, rounding its numbers, that a bad flow doesn't cost a zone its pressure reading, and that a slow reply doesn't make a reading look newer.
 - Which night a minute belongs to, writing and reading the files, which flows a row compares, the week's mean, and the report's layout.
 
-The tests run the real program against a simulated town, with lost and late calls, crashes and a failing disk. That town checks rules 1 to 4 at each reduction from its own knowledge of the pipes, and its gauges hide a step until it has settled. Its layouts include a chain, a zone with two feeders, a ring and generated ones of five zones, in which each zone loses the whole of every upstream step. A script runs the built program with 300 zones. It hasn't met a real gateway, and no test sets `GATEWAY_TOKEN`.
+The tests run the real program against a simulated town, with lost and late calls, crashes and a failing disk. That town checks rules 1 to 4 at each reduction from its own knowledge of the pipes, and its gauges hide a step until it has settled. Its layouts include a chain, a zone with two feeders, a ring and generated ones of five zones, in which each zone loses the whole of every upstream step. Scripts run the built program with 300 zones, and with its log stalled. It hasn't met a real gateway.
 
 The limits on the config's values, the gateway's numbers and a saved night's are checked at run time, as each is read. NOTES.md has the open questions.
