@@ -116,6 +116,7 @@ test "every valve is full on the hour, at any pace, and whether or not it can be
   unreadable_from: Minute?,
   is_slow: Bool,
 ) with scenarios {
+  set_time_limit(120s)
   with_late_keeper(poll_seconds, () => {
     if is_slow { set_peer("gateway", :slow(4.5s)) }
     for minute in 0..30 {
