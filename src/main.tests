@@ -731,3 +731,54 @@ test "any town is trimmed as far as it can be, and breaks no rule whatever happe
     expect valves() == [50, 50, 50, 50, 50]
   })
 }
+
+// Low feeds high.
+const two_zones_json = `
+  {"time_zone": "UTC", "pace": {}, "night": {}, "zones": [
+    {"name": "low", "minimum": 20, "lowest": 40, "full": 50},
+    {"name": "high", "fed_by": ["low"], "minimum": 15, "lowest": 30, "full": 45}]}
+  `
+
+// Each argument has the fields of that part of the config.
+fn configure_two_zones(pace: Str, night: Str = "") {
+  config = two_zones_json
+    .replace(`"pace": {`, `"pace": {` + pace)
+    .replace(`"night": {`, `"night": {` + night)
+  write_file("town/config.json", config)
+}
+
+// It begins at noon, with low trimmed to 42 m.
+fn with_two_zones(pace: Str, story: fn()) {
+  Peers.districts = Map.of_pairs([
+    ("low", District { minimum: 20, full: 50, setting: 42, drop: 20 }),
+    ("high", District { fed_by: ["low"], minimum: 15, full: 45, setting: 45, drop: 28 }),
+  ])
+
+  with_town(() => {
+    configure_two_zones(pace)
+    skip_to("12:00")
+    story()
+  })
+}
+
+const high_restored = "valve high: restored to 45.00 m\n"
+const low_stuck = "valve low: NOT CONFIRMED at full pressure: it reads 42.00 m\n"
+
+test "a fire doesn't call a jammed valve restored, and gives it a minute" with scenarios {
+  with_two_zones("", () => {
+    Peers.districts["low"].is_jammed = true
+    command = start_command("-t town fire high")
+    wait(59s)
+    expect command.stderr() == high_restored
+    expect command.wait_for_exit(2s) == 1 and command.stderr() == high_restored + low_stuck
+  })
+}
+
+test "a keeper reports a jammed valve, and stops saying that it was raised" with scenarios {
+  with_two_zones("", () => {
+    Peers.districts["low"].is_jammed = true
+    process = start_keeper()
+    wait(2m)
+    expect process.stderr().ends_with(low_stuck)
+  })
+}

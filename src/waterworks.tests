@@ -33,7 +33,7 @@ pub data District {
   last_step: F64 = 0,
   is_burning: Bool = false,  // from when a firefighting request is confirmed
   garbles_setting: Bool = false,
-  is_jammed: Bool = false,   // The gateway accepts its reductions, and they move nothing.
+  is_jammed: Bool = false,   // The gateway accepts its commands, and they move nothing.
   gauge_age: Duration = 0s,  // of its readings, as the gateway is asked for one
   gauge_reply_ms: Int = 0,
   garbled_flow: Text? = none,  // the JSON that a broken meter gives in place of the flow
@@ -65,7 +65,7 @@ pub Waterworks is Peers {
       }
       ["POST", "zones", name, "valve", "raise"] => {
         edit district = @districts[name]
-        district.setting = max(district.setting, target(request))
+        if not district.is_jammed { district.setting = max(district.setting, target(request)) }
         district.revision += 1
         FakeResponse {}
       }
