@@ -6,6 +6,7 @@ import server/scenarios {
   CommandResult, HostProcess, Peers, becomes_true, checkpoint, consistently, main_host, move_clock,
   peer_address, read_file, run_command, set_disk_fault, set_peer, start_command, wait, write_file,
 }
+import ./keeper
 import ./waterworks { District, Waterworks, town_json }
 
 const demo_json: [u8] = embed "../demo/config.json"
@@ -780,5 +781,68 @@ test "a keeper reports a jammed valve, and stops saying that it was raised" with
     process = start_keeper()
     wait(2m)
     expect process.stderr().ends_with(low_stuck)
+  })
+}
+
+type Centimeters = Int where -5 <= it <= 20
+type Tens = Int where 0 <= it <= 7  // of seconds
+
+test "a valve is called restored just if it's read within 0.1 m of full in time" (
+  is_fire: Bool,
+  shortfall: Centimeters,
+  moves_after: Tens,
+  readable_after: Tens,
+) with scenarios {
+  with_two_zones("", () => {
+    Peers.districts["low"].is_jammed = true
+    Peers.districts["low"].garbles_setting = true
+    process = if is_fire { start_command("-t town fire high") } else { start_keeper() }
+    wait(1s)
+    if not is_fire { process.signal(:term) }
+    wait(2s)
+    seen_after = max(moves_after, readable_after)
+    opens = shortfall <= 10 and seen_after < 6
+    for tens in 0..=7 {
+      if tens == moves_after {
+        Peers.districts["low"].setting = 50.0 - F64(shortfall) / 100.0
+      }
+
+      if tens == readable_after { Peers.districts["low"].garbles_setting = false }
+      wait(1s)
+      expect process.stderr().contains("valve low: restored") == (opens and tens >= seen_after)
+      wait(9s)
+    }
+
+    expect process.exit_code() == if opens { 0 } else { 1 }
+    expect process.stderr().count("valve low: NOT CONFIRMED") == if opens { 0 } else { 1 }
+  })
+}
+
+test "a keeper reports a valve that doesn't open, whatever it was sent to full for" with scenarios {
+  with_two_zones("", () => {
+    skip_to("23:00")
+    Peers.districts["low"].setting = 49.6
+    Peers.districts["low"].is_jammed = true
+    reason = each(keeper.Reason.all)
+    match reason {
+      :fire => write_file("town/saved/fires/high.fire", "")
+      :morning => skip_to("06:00")
+      :low_pressure => Peers.districts["high"].drop = 32
+      :stale_readings => Peers.districts["high"].gauge_age = 2m
+      :unreadable => Peers.districts["low"].garbles_setting = true
+    }
+
+    process = start_keeper()
+    expect becomes_true(2m, () => process.stderr().contains("50.00 m {reason.words}"))
+    Peers.districts["low"].garbles_setting = false
+    wait(55s)
+    expect not process.stderr().contains("NOT CONFIRMED")
+    wait(1m)
+    expect process.stderr().count("NOT CONFIRMED") == 1
+    expect process.stderr().ends_with(low_stuck.replace("42.00", "49.60"))
+    expect not process.stderr().contains("restored")
+    Peers.districts["low"].setting = 50
+    wait(1m)
+    expect process.stderr().count("valve low: restored to 50.00 m\n") == 1
   })
 }

@@ -15,11 +15,21 @@ pub fn to_full(field: Gateway, zones: [Zone], pace: Pace) -> Bool {
     every zone in zones { Gateway.raise(_, zone.name, zone.full) returned _ }
   }
 
+  claim if result {
+    every zone in zones { was_read_at_full(zone) }
+  }
+
   outcomes = tasks.map(zones, zone => {
     tasks.limit_waits(time_limit(pace), () => keep_trying(field, zone))
   })
 
   not outcomes.has(false)
+}
+
+spec fn was_read_at_full(zone: Zone) -> Bool {
+  any Gateway.read_valve(_, name) returned position {
+    name == zone.name and zone.full - position.setting <= 0.1
+  }
 }
 
 fn keep_trying(field: Gateway, zone: Zone) -> Bool {
