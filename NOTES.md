@@ -7,7 +7,6 @@
 - **How long may one reading stand for a zone's flow?** Taken as until it's stale, so it can count for more than one minute. With a long `stale_seconds`, "minutes read" overstates how often the gauge was heard from, and if that's as long as four fifths of the measurement, a gauge that died just before it still gives a known flow. Counting each reading once would leave a gauge that reports every few minutes with no flow at all.
 - **Should a reduction be recalled if a zone falls short while it's on its way?** Taken as no, so it may take effect up to `call_seconds` after the readings allowed it, and a later poll raises the valve. Only a fire recalls one.
 - **Should one failed read change anything by night?** Taken as no, until `stale_seconds` have passed. Till then a gauge's last reading can still allow a step, and a valve that can't be read isn't raised, even for a zone that's short.
-- **Is the gateway's yes enough for `fire`?** Taken as so, which means that a valve that's jammed while trimmed is reported as restored. Reading it back would need to know how long a valve takes to open.
 - **What if the keeper's machine dies at night?** The valves stay trimmed until it runs again. The gateway should have a fallback of its own for that. The same goes for a log file on a disk that hangs, so send the log to a pipe or a service manager. The machine mustn't sleep either, as its readings may not age meanwhile.
 
 ## Rules that must always hold
@@ -19,6 +18,8 @@ A valve *feeds* its own zone and every zone downstream of that, however far. A z
 4. The keeper's own step never takes the highest street below its minimum: a valve goes down one small step at a time, and only when settled readings show that much to spare.
 5. Everyone has full pressure for the morning demand.
 6. The report never passes off missing readings as a saving.
+7. A valve is never called restored unless it was read at full, within 0.1 m, after the gateway accepted its raise.
+8. Waiting for one valve to open never delays another's raise, or the saving of a request.
 
 ## Other rules that a user would notice
 - Any two valves that feed the same zone take turns, even if neither is upstream of the other.
@@ -31,7 +32,8 @@ A valve *feeds* its own zone and every zone downstream of that, however far. A z
 - The morning's climb ends `poll_seconds` plus three times `call_seconds` before `full_by`, so that the last raise is on time.
 - A valve that can't be read is sent to full, after `stale_seconds` by night, and at once from the end of the climb and by day. One that's found above full is left there.
 - A firefighting request never expires. A zone has one at most, so one all-clear ends it, however many crews asked.
-- If `fire` can't save its request within a second, it restores first. It then gives the disk 30 seconds more, and restores again once the request is saved.
+- If `fire` can't save its request within a second, it begins restoring. Meanwhile it gives the disk 30 seconds more, and restores again once the request is saved, so each valve then has two lines.
+- `fire` and a keeper that's stopping read a valve every half second until it's open, and drop a read that's still under way after `open_seconds`. A setting is rounded to the nearest centimeter before it's judged.
 - If the requests can't be read within five seconds, or one names a zone that the keeper doesn't know, every zone is held at full.
 - The keeper reads config.json only when it starts. If that can't be used later, `all-clear` still works, and `fire` saves its request for the keeper, restores nothing itself, and exits with 1.
 - If nobody reads the log, a megabyte of it is kept, and later lines are dropped and counted. A command waits five seconds at most for its last lines to be read.

@@ -30,7 +30,7 @@ Pressures are in meters of water, with up to two decimal places.
 | `time_zone` | The town's, such as `Europe/London`. |
 | `zones` | For each, its `name`, the zones that it's `fed_by` if any, the `minimum` at its gauge, and its valve's `lowest` and `full` settings. |
 | `night` | Optional. Trimming begins at `trim_from` (23:00). Flows are measured from `flow_from` (02:00) to `flow_until` (04:00). Valves climb from `prepare_from` (05:00), to be `full_by` (06:00). |
-| `pace` | Optional. A `step` (0.5) is taken only if it leaves a `margin` (2) above every minimum. The times are `poll_seconds` (10), `settle_seconds` (300), `stale_seconds` (90), and a call's limit, `call_seconds` (10). |
+| `pace` | Optional. A `step` (0.5) is taken only if it leaves a `margin` (2) above every minimum. The times are `poll_seconds` (10), `settle_seconds` (300), `stale_seconds` (90), a call's limit, `call_seconds` (10), and how long a valve may take to open, `open_seconds` (60). Each is above 0, and at most a day. |
 
 ### The gateway
 It speaks JSON over HTTP, and should allow two connections for each zone.

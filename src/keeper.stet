@@ -19,6 +19,7 @@ pub data Pace {
   call: Period = 10s,  // a call's time limit, and so the latest that a reduction can take effect
   settle: Period = 5m,
   stale: Period = 90s,
+  open: Period = 1m,  // how long a valve may take to open
 } where stale > poll + call, "stale_seconds must be above poll_seconds plus call_seconds"
 
 pub Pace is Json {
@@ -26,6 +27,7 @@ pub Pace is Json {
   call as "call_seconds"
   settle as "settle_seconds"
   stale as "stale_seconds"
+  open as "open_seconds"
 }
 
 pub data Reading { pressure: Pressure, taken_at: MonotonicTime, flow: Flow? = none }

@@ -72,25 +72,36 @@ fn run(town: Config) -> u8 {
 fn fire(town: Config, name: Str) -> u8 {
   // Rule 3: it reports success only if the request is saved and its whole supply path is restored.
   claim if succeeds and result == 0 {
+    town.network.find(name) is some(zone) and save_and_restore(town, name, zone) returned 0
+  }
+
+  claim before restore.to_full(_, _, _) { fires.open(_, name) called }
+
+  zone = town.network.find(name) else fail fires.UnknownZone { name }
+  save_and_restore(town, name, zone, quick_save_limit) catch _ {
+    // The pressure can't wait for the disk, nor the request for a valve to open.
+    (exit_code, _) = tasks.all(
+      () => save_and_restore(town, name, zone, slow_save_limit) catch e { report_unsaved("{e}") },
+      () => restore_path(town, zone),
+    )
+
+    exit_code
+  }
+}
+
+fn save_and_restore(town: Config, name: Str, zone: Int, save_limit: Duration) -> u8 {
+  claim if succeeds and result == 0 {
     fires.open(_, name) returned _
       and last restore.to_full(_, restored, _) returned true
-      and town.network.find(name) is some(zone)
       and every valve in town.network.paths[zone] { restored.has(town.network.zones[valve]) }
   }
 
   // The keeper may trim again until the request is saved, so a restore has to follow that.
-  claim before restore.to_full(_, _, _) { fires.open(_, name) called }
   claim if succeeds and result == 0 {
     after fires.open returned _ { restore.to_full returned true }
   }
 
-  zone = town.network.find(name) else fail fires.UnknownZone { name }
-  save_request(town.saved, name, quick_save_limit) catch _ {
-    // The pressure can't wait for the disk.
-    _ = restore_path(town, zone)
-    save_request(town.saved, name, slow_save_limit) catch e { return report_unsaved("{e}") }
-  }
-
+  save_request(town.saved, name, save_limit)
   if restore_path(town, zone) { 0 } else { 1 }
 }
 
@@ -114,7 +125,7 @@ fn save_request(saved: Path, name: Str, limit: Duration) {
   tasks.limit_waits(limit, () => cores.without_blocking(() => fires.open(saved, name)))
 }
 
-// Returns whether the gateway confirmed all of it.
+// Returns whether all of it was read at full.
 fn restore_path(town: Config, zone: Int) -> Bool {
   field = Gateway.from_env(town.pace.call) catch e {
     Log.line("nightkeeper: full pressure is NOT CONFIRMED: {e}")

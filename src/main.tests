@@ -846,3 +846,119 @@ test "a keeper reports a valve that doesn't open, whatever it was sent to full f
     expect process.stderr().count("valve low: restored to 50.00 m\n") == 1
   })
 }
+
+const quick_to_open = `"open_seconds": 2`
+
+test "open_seconds has the limits of the other times" with scenarios {
+  with_town(() => {
+    for seconds in ["2.5", "86400"] {
+      configure_two_zones(`"open_seconds": ` + seconds)
+      expect run_command("-t town check") == CommandResult { stdout: "low: low\nhigh: high, low\n" }
+    }
+
+    for seconds in ["0", "86401"] {
+      configure_two_zones(`"open_seconds": ` + seconds)
+      outcome = run_command("-t town check")
+      expect outcome.exit_code == 2
+        and outcome.stdout == ""
+        and outcome.stderr.contains("open_seconds")
+    }
+  })
+}
+
+test "a fire with no gateway saves its request, and waits for no valve" with scenarios {
+  scenarios.run(main, autostart: false, () => {
+    configure_two_zones(`"open_seconds": 600`)
+    command = start_command("-t town fire high")
+    expect command.wait_for_exit(1s) == 1 and command.stderr().contains("NOT CONFIRMED")
+    expect run_command("-t town all-clear high") == CommandResult {}
+  })
+}
+
+test "a fire gives up on a jammed valve after open_seconds, and its request stays open"
+    with scenarios {
+  with_two_zones(quick_to_open, () => {
+    Peers.districts["low"].is_jammed = true
+    command = start_command("-t town fire high")
+    wait(200ms)
+    expect command.stderr() == high_restored
+    garbles = each(false, true)  // Reads that fail don't hide the last one that didn't.
+    Peers.districts["low"].garbles_setting = garbles
+    expect command.wait_for_exit(1700ms) is none
+    expect command.wait_for_exit(300ms) == 1 and command.stderr() == high_restored + low_stuck
+    expect run_command("-t town all-clear high") == CommandResult {}
+  })
+}
+
+test "a fire waits for a valve that opens at 4 m a second" with scenarios {
+  with_two_zones("", () => {
+    Peers.districts["low"].is_jammed = true  // The test moves it.
+    command = start_command("-t town fire high")
+    for _ in 0..8 {
+      wait(250ms)
+      expect command.stderr() == high_restored
+      Peers.districts["low"].setting += 1.0
+    }
+
+    expect command.wait_for_exit(1s) == 0
+  })
+}
+
+test "a valve may be 0.1 m short of full, and no more" with scenarios {
+  with_two_zones(quick_to_open, () => {
+    Peers.districts["low"].is_jammed = true
+    Peers.districts["low"].setting = 49.9
+    expect start_command("-t town fire high").wait_for_exit(200ms) == 0
+    Peers.districts["low"].setting = 49.89
+    expect run_command("-t town fire high")
+      == CommandResult { exit_code: 1, stderr: high_restored + low_stuck.replace("42.00", "49.89") }
+  })
+}
+
+test "a fire says why a valve couldn't be read, and a read that hangs doesn't make it late"
+    with scenarios {
+  with_two_zones(quick_to_open, () => {
+    hangs = each(false, true)
+    if hangs {
+      Peers.districts["low"].valve_reply_ms = 60_000
+    } else {
+      Peers.districts["low"].garbles_setting = true
+    }
+
+    why = if hangs { "reading it timed out" } else { "the setting is out of range" }
+    command = start_command("-t town fire high")
+    expect command.wait_for_exit(1900ms) is none and command.wait_for_exit(300ms) == 1
+    expect command.stderr() == high_restored + low_stuck.replace("it reads 42.00 m", why)
+  })
+}
+
+test "a keeper that's stopping waits all of open_seconds, and holds up no other valve"
+    with scenarios {
+  with_two_zones(`"open_seconds": 120`, () => {
+    Peers.districts["low"].is_jammed = true
+    process = start_keeper()
+    wait(1s)
+    Peers.districts["high"].setting = 40
+    process.signal(:term)
+    wait(200ms)
+    expect valves() == [42, 45]
+    expect process.wait_for_exit(119s) is none and process.wait_for_exit(2s) == 1
+    expect process.stderr().ends_with(high_restored + low_stuck)
+  })
+}
+
+test "a jammed valve delays neither a late save nor the raises that follow it" with scenarios {
+  with_two_zones("", () => {
+    Peers.districts["low"].is_jammed = true
+    write_file("town/saved/lock", "")
+    set_disk_fault(:stalled("town/saved"))
+    command = start_command("-t town fire high")
+    wait(3s)
+    expect command.stderr() == high_restored
+    Peers.districts["high"].setting = 44
+    set_disk_fault(:ok)
+    wait(1s)
+    expect read_file("town/saved/fires/high.fire") == "" and valves() == [42, 45]
+    expect command.wait_for_exit(1m) == 1
+  })
+}

@@ -1,15 +1,23 @@
-// Sends valves straight to their full settings, whatever state they or the keeper are in.
+// Sends valves straight to their full settings, whatever state they or the keeper are in, and reads
+// them until they've opened.
 import tasks
 import ./gateway { Gateway }
 import ./keeper { Pace }
-import ./network { Zone }
+import ./network { Level, Meters, Zone }
 
 pub const retry_delay = 1s
+const read_interval = 500ms
+const tolerance: Meters = 0.1
 
 // It's long enough to try again after two calls that hang.
-pub fn time_limit(pace: Pace) -> Duration { (pace.call + retry_delay) * 3 }
+fn raise_limit(pace: Pace) -> Duration { (pace.call + retry_delay) * 3 }
 
-// Restores them all at once, and returns whether the gateway confirmed every one.
+// The longest that `to_full` takes.
+pub fn time_limit(pace: Pace) -> Duration { raise_limit(pace) + pace.open }
+
+pub fn is_at_full(zone: Zone, setting: Level) -> Bool { setting >= zone.full - tolerance }
+
+// Restores them all at once, and returns whether every one was then read at full.
 pub fn to_full(field: Gateway, zones: [Zone], pace: Pace) -> Bool {
   claim if result {
     every zone in zones { Gateway.raise(_, zone.name, zone.full) returned _ }
@@ -19,10 +27,7 @@ pub fn to_full(field: Gateway, zones: [Zone], pace: Pace) -> Bool {
     every zone in zones { was_read_at_full(zone) }
   }
 
-  outcomes = tasks.map(zones, zone => {
-    tasks.limit_waits(time_limit(pace), () => keep_trying(field, zone))
-  })
-
+  outcomes = tasks.map(zones, zone => restore_valve(field, zone, pace))
   not outcomes.has(false)
 }
 
@@ -32,17 +37,61 @@ spec fn was_read_at_full(zone: Zone) -> Bool {
   }
 }
 
+fn restore_valve(field: Gateway, zone: Zone, pace: Pace) -> Bool {
+  // Rule 7: it's called restored just if it was read at full, after its raise was accepted.
+  claim before Gateway.read_valve(_, _) { Gateway.raise(_, zone.name, zone.full) returned _ }
+  claim before log_restored(named) { named == zone and was_read_at_full(zone) }
+  claim result == was_read_at_full(zone)
+  claim result == (log_restored called) and result == (log_unconfirmed never called)
+
+  tasks.limit_waits(raise_limit(pace), () => keep_trying(field, zone))
+    and tasks.limit_waits(pace.open, () => wait_until_open(field, zone))
+}
+
 fn keep_trying(field: Gateway, zone: Zone) -> Bool {
   claim result == (Gateway.raise(_, zone.name, zone.full) returned _)
 
   loop {
     field.raise(zone.name, zone.full) catch e {
       if tasks.sleep(retry_delay) is :woke { continue }
-      Log.line("valve {zone.name}: NOT CONFIRMED at full pressure: {e}")
+      log_unconfirmed(zone, "{e}")
       return false
     }
 
-    Log.line("valve {zone.name}: restored to {zone.full} m")
     return true
   }
+}
+
+fn wait_until_open(field: Gateway, zone: Zone) -> Bool {
+  var last_setting: Level? = none, problem: LogLine = "reading it timed out"
+  loop {
+    {
+      last_setting = field.read_valve(zone.name).setting
+    } catch e {
+      // A read that the time limit cut short says less than an earlier failure does.
+      if not tasks.is_canceled() { problem = "{e}" }
+    }
+
+    if last_setting is some(setting) and is_at_full(zone, setting) {
+      log_restored(zone)
+      return true
+    }
+
+    if tasks.sleep(read_interval) is not :woke { break }
+  }
+
+  match last_setting {
+    some(setting) => log_stuck(zone, setting)
+    none => log_unconfirmed(zone, problem)
+  }
+
+  false
+}
+
+fn log_restored(zone: Zone) { Log.line("valve {zone.name}: restored to {zone.full} m") }
+
+fn log_stuck(zone: Zone, setting: Level) { log_unconfirmed(zone, "it reads {setting} m") }
+
+fn log_unconfirmed(zone: Zone, why: LogLine) {
+  Log.line("valve {zone.name}: NOT CONFIRMED at full pressure: {why}")
 }

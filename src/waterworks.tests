@@ -36,6 +36,7 @@ pub data District {
   is_jammed: Bool = false,   // The gateway accepts its commands, and they move nothing.
   gauge_age: Duration = 0s,  // of its readings, as the gateway is asked for one
   gauge_reply_ms: Int = 0,
+  valve_reply_ms: Int = 0,
   garbled_flow: Text? = none,  // the JSON that a broken meter gives in place of the flow
   gauge_stopped_at: MonotonicTime? = none,
 }
@@ -60,8 +61,11 @@ pub Waterworks is Peers {
         FakeResponse { body: `{"setting":-1,"revision":0}` }
       }
       ["GET", "zones", name, "valve"] => {
-        District { setting, revision, .. } = @districts[name]
-        FakeResponse { body: "\{\"setting\":{setting},\"revision\":{revision}}" }
+        District { setting, revision, valve_reply_ms, .. } = @districts[name]
+        FakeResponse {
+          body: "\{\"setting\":{setting},\"revision\":{revision}}",
+          delay_ms: valve_reply_ms,
+        }
       }
       ["POST", "zones", name, "valve", "raise"] => {
         edit district = @districts[name]
