@@ -31,6 +31,8 @@ A valve *feeds* its own zone and every zone downstream of that, however far. A z
 - A supply path goes up a step at each poll while its zone has stale readings, or under half of the margin left.
 - The morning's climb ends `poll_seconds` plus three times `call_seconds` before `full_by`, so that the last raise is on time.
 - A valve that can't be read is sent to full, after `stale_seconds` by night, and at once from the end of the climb and by day. One that's found above full is left there.
+- A running keeper checks that a valve has opened at its usual polls, so its lines can be a poll late. It counts `open_seconds` from the first raise to full that it sent, even if that failed, and stops counting if it lowers the valve again.
+- A valve that a running keeper can't read, or whose restore for a fire the gateway hasn't yet accepted, is logged as failing, and as NOT CONFIRMED only once it's read short. One that reaches full with none of its raises accepted isn't called restored.
 - A firefighting request never expires. A zone has one at most, so one all-clear ends it, however many crews asked.
 - If `fire` can't save its request within a second, it begins restoring. Meanwhile it gives the disk 30 seconds more, and restores again once the request is saved, so each valve then has two lines.
 - `fire` and a keeper that's stopping read a valve every half second until it's open, and drop a read that's still under way after `open_seconds`. A setting is rounded to the nearest centimeter before it's judged.

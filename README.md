@@ -22,6 +22,12 @@ A town is a folder with a config.json, such as demo/. The program keeps its own 
 
 `run` and `fire` need the gateway's address in `GATEWAY_URL`, and send `GATEWAY_TOKEN` as a bearer token if it's set. A command exits with 1 if it couldn't do all of its work, as when a restore wasn't confirmed, and with 2 if it couldn't start. If a zone's name begins with a dash, put `--` before it.
 
+A valve is *restored* once it reads no more than 0.1 m below `full`, after the gateway has accepted its raise. `fire`, and a keeper that's stopping, wait `open_seconds` for that. Otherwise they print a line like this one, with the last reading or else why there's none, and exit with 1. A firefighting request stays open.
+
+    valve low: NOT CONFIRMED at full pressure: it reads 42.00 m
+
+A running keeper logs that line if a valve still reads that far short `open_seconds` after it was first sent to full. It goes on trying, without logging the line or the valve's raises again, and logs "restored" once the valve is read at full. Stopping a keeper can take `open_seconds`, three times `call_seconds` and eight seconds more (98 s by default), so have a service manager allow that.
+
 ### config.json
 Pressures are in meters of water, with up to two decimal places.
 

@@ -9,6 +9,7 @@ import ./fires
 import ./gateway { Gateway }
 import ./keeper { Keeper, Reason }
 import ./network { Level, Zone }
+import ./opening { Opening }
 import ./records
 import ./restore
 import ./timetable { Timetable }
@@ -119,15 +120,15 @@ fn poll_gauge(town: Config, field: Gateway, zone: Int) {
 }
 
 fn tend_valve(town: Config, field: Gateway, valve: Int) {
-  claim before restore_for_fire(_, zone, restored) {
+  claim before restore_for_fire(_, zone, restored, _) {
     restored == valve and zone == town.network.zones[valve]
   }
 
   zone = town.network.zones[valve]
-  var problems = Trouble("valve {zone.name}")
+  var problems = Trouble("valve {zone.name}"), progress = Opening()
   while not tasks.is_canceled() {
     if State.must_restore(valve) {
-      problems.watch(() => restore_for_fire(field, zone, valve))
+      problems.watch(() => restore_for_fire(field, zone, valve, edit progress))
       _ = tasks.sleep(restore.retry_delay)
       continue
     }
@@ -135,7 +136,7 @@ fn tend_valve(town: Config, field: Gateway, valve: Int) {
     // A fire doesn't wait for the next poll, or for a reduction that's under way.
     tasks.cancel_when(
       () => {
-        problems.watch(() => adjust(town, field, valve))
+        problems.watch(() => adjust(town, field, valve, edit progress))
         _ = tasks.sleep(town.pace.poll)
       },
       () => {
@@ -145,17 +146,17 @@ fn tend_valve(town: Config, field: Gateway, valve: Int) {
   }
 }
 
-fn restore_for_fire(field: Gateway, zone: Zone, valve: Int) {
+fn restore_for_fire(field: Gateway, zone: Zone, valve: Int, edit progress: Opening) {
   // A restore is owed until the gateway has confirmed it.
   claim before State.note_restored(_, _) { Gateway.raise(_, zone.name, zone.full) returned _ }
   claim before State.note_restored(restored, _) { restored == valve }
   claim Gateway.raise(_, zone.name, zone.full) called
 
-  raise(field, zone, zone.full, :fire)
+  raise(field, zone, zone.full, :fire, edit progress)
   State.note_restored(valve, Clock.monotonic())
 }
 
-fn adjust(town: Config, field: Gateway, valve: Int) {
+fn adjust(town: Config, field: Gateway, valve: Int, edit progress: Opening) {
   // The only reduction that's sent is the one that the Keeper has just decided on.
   claim before Gateway.lower(_, name, to, _, _) {
     name == town.network.zones[valve].name and last State.decide(valve, _, _, _) returned :lower(to)
@@ -208,22 +209,37 @@ fn adjust(town: Config, field: Gateway, valve: Int) {
   claim after Gateway.read_valve failed _ { State.decide_unread(valve) called }
   claim Gateway.read_valve.calls.size == 1
 
+  // Rule 7: it's called restored on this poll's read, which comes before any raise of this poll's.
+  claim before Opening.note_setting(_, _, _, _, _) { Gateway.raise never called }
+  claim before restore.log_restored(named) {
+    named == town.network.zones[valve]
+      and restore.was_read_at_full(named)
+      and last Opening.note_setting returned :restored
+  }
+
   zone = town.network.zones[valve]
   position = field.read_valve(zone.name) catch e {
     now = read_clocks(town)
     if State.decide_unread(valve, now.monotonic, now.time_of_day) is :raise(to, why) {
-      raise(field, zone, to, why)
+      raise(field, zone, to, why, edit progress)
     }
 
     fail e
   }
 
   now = read_clocks(town)
+  match progress.note_setting(zone, position.setting, now.monotonic, town.pace) {
+    :nothing => {}
+    :stuck => restore.log_stuck(zone, position.setting)
+    :restored => restore.log_restored(zone)
+  }
+
   match State.decide(valve, position, now.monotonic, now.time_of_day) {
     :hold => {}
-    :raise(to, why) => raise(field, zone, to, why)
+    :raise(to, why) => raise(field, zone, to, why, edit progress)
     :lower(to) => {
       field.lower(zone.name, to, position.revision, now.moment + town.pace.call)
+      progress.note_lowered()
       Log.line("valve {zone.name}: lowered to {to} m")
     }
   }
@@ -243,7 +259,12 @@ fn read_clocks(town: Config) -> Now {
   Now { moment, monotonic: Clock.monotonic(), time_of_day: town.time_zone.to_local(moment).time }
 }
 
-fn raise(field: Gateway, zone: Zone, to: Level, why: Reason) {
+fn raise(field: Gateway, zone: Zone, to: Level, why: Reason, edit progress: Opening) {
+  // Rule 7: only the gateway's yes to a raise to full counts.
+  claim before Opening.note_accepted(_) { Gateway.raise(_, zone.name, zone.full) returned _ }
+
+  if to == zone.full { progress.note_sent(Clock.monotonic()) }
   field.raise(zone.name, to)
-  Log.line("valve {zone.name}: raised to {to} m {why.words}")
+  if to == zone.full { progress.note_accepted() }
+  if not progress.is_stuck { Log.line("valve {zone.name}: raised to {to} m {why.words}") }
 }

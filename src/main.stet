@@ -14,12 +14,17 @@ import ./fires
 import ./gateway { Gateway }
 import ./logbook { Backlog, Logbook }
 import ./network { Name, Network }
+import ./opening { Opening }
 import ./records
 import ./restore
 
 // No other code lowers a valve.
 claim never uses Gateway.lower except [control.adjust]
 claim never uses Http except [Gateway.read_gauge, Gateway.read_valve, Gateway.lower, Gateway.raise]
+
+// Rule 7: no other code calls a valve restored, or takes a raise to have been accepted.
+claim never uses restore.log_restored except [restore.restore_valve, control.adjust]
+claim never uses Opening.note_accepted except [control.raise]
 
 const quick_save_limit = 1s
 const slow_save_limit = 30s

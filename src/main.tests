@@ -821,6 +821,9 @@ test "a valve is called restored just if it's read within 0.1 m of full in time"
 test "a keeper reports a valve that doesn't open, whatever it was sent to full for" with scenarios {
   with_two_zones("", () => {
     skip_to("23:00")
+    Peers.districts["low"].setting = 50  // Or the first poll would raise it, for lack of readings.
+    process = start_keeper()
+    wait(5s)
     Peers.districts["low"].setting = 49.6
     Peers.districts["low"].is_jammed = true
     reason = each(keeper.Reason.all)
@@ -832,7 +835,6 @@ test "a keeper reports a valve that doesn't open, whatever it was sent to full f
       :unreadable => Peers.districts["low"].garbles_setting = true
     }
 
-    process = start_keeper()
     expect becomes_true(2m, () => process.stderr().contains("50.00 m {reason.words}"))
     Peers.districts["low"].garbles_setting = false
     wait(55s)
@@ -960,5 +962,57 @@ test "a jammed valve delays neither a late save nor the raises that follow it" w
     wait(1s)
     expect read_file("town/saved/fires/high.fire") == "" and valves() == [42, 45]
     expect command.wait_for_exit(1m) == 1
+  })
+}
+
+test "a keeper goes on raising a jammed valve, and reports each jam and its end once"
+    with scenarios {
+  with_two_zones(quick_to_open, () => {
+    raised = "valve low: raised to 50.00 m for the day's demand\n"
+    whole_jam = raised + low_stuck + "valve low: restored to 50.00 m\n"
+    Peers.districts["low"].is_jammed = true
+    process = start_keeper()
+    wait(5s)
+    for jams in 0..2 {
+      revision = Peers.districts["low"].revision
+      wait(1m)
+      expect process.stderr() == whole_jam.repeat(jams) + raised + low_stuck
+      expect Peers.districts["low"].revision == revision + 6
+      Peers.districts["low"].is_jammed = false
+      wait(1m)
+      expect process.stderr() == whole_jam.repeat(jams + 1)
+      Peers.districts["low"].is_jammed = true
+      Peers.districts["low"].setting = 42
+    }
+
+    process.signal(:term)
+    expect process.wait_for_exit(3s) == 1
+  })
+}
+
+test "a valve whose raises are all refused is reported, and never called restored" with scenarios {
+  with_two_zones(quick_to_open, () => {
+    Peers.districts["low"].refuses_raises = true
+    process = start_keeper()
+    wait(1m)
+    Peers.districts["low"].setting = 50
+    wait(1m)
+    expect process.stderr().ends_with(low_stuck + "valve low: working again\n")
+  })
+}
+
+test "a valve that's trimmed again before it's due to be open isn't reported" with scenarios {
+  with_two_zones(`"open_seconds": 300, "settle_seconds": 30, "call_seconds": 5`, () => {
+    skip_to("23:00")
+    Peers.districts["low"].is_jammed = true
+    Peers.districts["low"].drop = 10
+    Peers.districts["high"].drop = 10
+    write_file("town/saved/fires/low.fire", "")
+    process = start_keeper()
+    wait(5s)
+    expect run_command("-t town all-clear low") == CommandResult {}
+    Peers.districts["low"].is_jammed = false
+    wait(6m)
+    expect valves()[0] == 40 and not process.stderr().contains("NOT CONFIRMED")
   })
 }

@@ -31,7 +31,7 @@ pub fn to_full(field: Gateway, zones: [Zone], pace: Pace) -> Bool {
   not outcomes.has(false)
 }
 
-spec fn was_read_at_full(zone: Zone) -> Bool {
+pub spec fn was_read_at_full(zone: Zone) -> Bool {
   any Gateway.read_valve(_, name) returned position {
     name == zone.name and zone.full - position.setting <= 0.1
   }
@@ -88,9 +88,9 @@ fn wait_until_open(field: Gateway, zone: Zone) -> Bool {
   false
 }
 
-fn log_restored(zone: Zone) { Log.line("valve {zone.name}: restored to {zone.full} m") }
+pub fn log_restored(zone: Zone) { Log.line("valve {zone.name}: restored to {zone.full} m") }
 
-fn log_stuck(zone: Zone, setting: Level) { log_unconfirmed(zone, "it reads {setting} m") }
+pub fn log_stuck(zone: Zone, setting: Level) { log_unconfirmed(zone, "it reads {setting} m") }
 
 fn log_unconfirmed(zone: Zone, why: LogLine) {
   Log.line("valve {zone.name}: NOT CONFIRMED at full pressure: {why}")

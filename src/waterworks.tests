@@ -33,6 +33,7 @@ pub data District {
   last_step: F64 = 0,
   is_burning: Bool = false,  // from when a firefighting request is confirmed
   garbles_setting: Bool = false,
+  refuses_raises: Bool = false,
   is_jammed: Bool = false,   // The gateway accepts its commands, and they move nothing.
   gauge_age: Duration = 0s,  // of its readings, as the gateway is asked for one
   gauge_reply_ms: Int = 0,
@@ -66,6 +67,9 @@ pub Waterworks is Peers {
           body: "\{\"setting\":{setting},\"revision\":{revision}}",
           delay_ms: valve_reply_ms,
         }
+      }
+      ["POST", "zones", name, "valve", "raise"] if @districts[name].refuses_raises => {
+        FakeResponse { status: 409 }
       }
       ["POST", "zones", name, "valve", "raise"] => {
         edit district = @districts[name]

@@ -1,0 +1,58 @@
+// Follows a valve that the running keeper has sent to full, until it's read there. This decides
+// only what's logged, and never how the valve moves.
+import ./keeper { Pace }
+import ./network { Level, Zone }
+import ./restore
+
+pub type Opening {
+  // When it was first sent to full, whatever the gateway answered.
+  sent_at: MonotonicTime? = none,
+  // Whether the gateway has accepted one of those raises.
+  is_accepted: Bool = false,
+  // Whether it has been reported for not opening.
+  pub readonly is_stuck: Bool = false,
+}
+
+pub type News = nothing | stuck | restored
+
+pub fn Opening.new() -> Opening { Opening {} }
+
+pub fn Opening.note_sent(edit self, now: MonotonicTime) {
+  if @sent_at is none { @sent_at = now }
+}
+
+pub fn Opening.note_accepted(edit self) { @is_accepted = true }
+
+// A valve that's being trimmed again isn't late, but a report that has been made stands.
+pub fn Opening.note_lowered(edit self) {
+  if not @is_stuck { self = Opening() }
+}
+
+pub fn Opening.note_setting(
+  edit self,
+  zone: Zone,
+  setting: Level,
+  now: MonotonicTime,
+  pace: Pace,
+) -> News {
+  spec is_short = zone.full - setting > 0.1
+
+  // Rule 7: it's restored only if it reads at full, and a raise has been accepted.
+  claim (result is :restored) == (not is_short and old @is_accepted and old @is_stuck)
+
+  // It's reported as soon as it's late, and not again until it has been read at full.
+  claim (result is :stuck)
+    == (is_short and not old @is_stuck and (old @sent_at) is some(sent) and now - sent >= pace.open)
+  claim @is_stuck == (is_short and (old @is_stuck or result is :stuck))
+
+  if restore.is_at_full(zone, setting) {
+    news: News = if @is_stuck and @is_accepted { :restored } else { :nothing }
+    self = Opening()
+    return news
+  }
+
+  sent_at = @sent_at else return :nothing
+  if @is_stuck or now - sent_at < pace.open { return :nothing }
+  @is_stuck = true
+  :stuck
+}
