@@ -1016,3 +1016,21 @@ test "a valve that's trimmed again before it's due to be open isn't reported" wi
     expect valves()[0] == 40 and not process.stderr().contains("NOT CONFIRMED")
   })
 }
+
+test "one failed read sends a valve to full, just if a street that it feeds is short"
+    with scenarios {
+  with_two_zones("", () => {
+    skip_to("23:00")
+    _ = start_keeper()
+    wait(15s)
+    District { setting, revision, .. } = Peers.districts["low"]
+    is_short = each(true, false)
+    Peers.districts["high"].drop = if is_short { 30.005 } else { 30 }  // It reads 14.99 or 15.00.
+    Peers.districts["low"].valve_reply_ms = 60_000  // The read fails after the gauge has answered.
+    wait(16s)
+    District { setting: new_setting, revision: new_revision, .. } = Peers.districts["low"]
+    expect setting < 50
+    expect (new_setting, new_revision)
+      == if is_short { (50.0, revision + 1) } else { (setting, revision) }
+  })
+}
