@@ -402,8 +402,23 @@ pub fn Keeper.decide_unread(
     result is :raise(to, _) and to == @network.zones[valve].full
   }
 
+  // Rule 1: a zone that's known to be short doesn't wait for any valve on its supply path.
+  claim every zone in 0..@readings.size {
+    if @network.paths[zone].has(valve) and @is_known_short(zone, now) {
+      result is :raise(to, _) and to == @network.zones[valve].full
+    }
+  }
+
   if now - @valves[valve].seen_at <= @pace.stale and not @is_full_due(time_of_day) { return :hold }
   @raise(valve, @network.zones[valve].full, :unreadable, now)
+}
+
+spec fn Keeper.is_known_short(self, zone: Int, now: MonotonicTime) -> Bool {
+  minimum = @network.zones[zone].minimum
+  (@readings[zone] is some(kept) and kept.pressure < minimum and now - kept.taken_at <= @pace.stale)
+    or (@newest[zone] is some(newest)
+      and newest.pressure < minimum
+      and now - newest.taken_at <= @pace.stale)
 }
 
 // The next poll's raise may take effect only after this poll's call, the pause, a read and its own
