@@ -6,7 +6,6 @@
 - **Who else moves the valves?** Taken as nobody, except to open one further. The keeper reopens a valve that it finds too low, so the gateway has to refuse commands for one that a crew has shut. It knows of a move by the valve's revision, so the gateway has to change that for a turn by hand too. Otherwise the keeper may take a step right after that turn. It could take any change of setting for a move, but then a valve whose readout wobbles would never be trimmed.
 - **How long may one reading stand for a zone's flow?** Taken as until it's stale, so it can count for more than one minute. With a long `stale_seconds`, "minutes read" overstates how often the gauge was heard from, and if that's as long as four fifths of the measurement, a gauge that died just before it still gives a known flow. Counting each reading once would leave a gauge that reports every few minutes with no flow at all.
 - **Should a reduction be recalled if a zone falls short while it's on its way?** Taken as no, so it may take effect up to `call_seconds` after the readings allowed it, and a later poll raises the valve. Only a fire recalls one.
-- **Should one failed read change anything by night?** Taken as no, until `stale_seconds` have passed. Till then a gauge's last reading can still allow a step, and a valve that can't be read isn't raised, even for a zone that's short.
 - **What if the keeper's machine dies at night?** The valves stay trimmed until it runs again. The gateway should have a fallback of its own for that. The same goes for a log file on a disk that hangs, so send the log to a pipe or a service manager. The machine mustn't sleep either, as its readings may not age meanwhile.
 
 ## Rules that must always hold
@@ -30,7 +29,8 @@ A valve *feeds* its own zone and every zone downstream of that, however far. A z
 - A valve has ignored a reduction unless it goes at least halfway, whatever the gateway answered. One that keeps doing so sits out up to ten turns between tries, each of `settle_seconds` plus `stale_seconds` plus `poll_seconds`.
 - A supply path goes up a step at each poll while its zone has stale readings, or under half of the margin left.
 - The morning's climb ends `poll_seconds` plus three times `call_seconds` before `full_by`, so that the last raise is on time.
-- A valve that can't be read is sent to full, after `stale_seconds` by night, and at once from the end of the climb and by day. One that's found above full is left there.
+- One failed read sends a valve to full if a zone that it feeds has a fresh reading below its minimum, and so it does from the end of the climb and by day. One that's found above full is left there.
+- Any other failed read by night changes nothing until `stale_seconds` have passed. Till then a gauge's last reading can still allow a step, and a valve that can't be read isn't sent to full.
 - A running keeper checks that a valve has opened at its usual polls, so its lines can be a poll late. It counts `open_seconds` from the first raise to full that it sent, even if that failed, and stops counting if it lowers the valve again.
 - A valve that a running keeper can't read, or whose restore for a fire the gateway hasn't yet accepted, is logged as failing, and as NOT CONFIRMED only once it's read short. One that reaches full with none of its raises accepted isn't called restored.
 - A firefighting request never expires. A zone has one at most, so one all-clear ends it, however many crews asked.

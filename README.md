@@ -54,7 +54,7 @@ That's how a fire cancels a reduction that's already on its way: the restore cha
 The rules are numbered as in NOTES.md.
 
 **Of every decision,** for any layout of zones, and for the readings, requests and time that the keeper has when it decides:
-- Rule 1. No valve is lowered while a zone it feeds, however far downstream, is below its minimum, has no reading, or has one that would be stale before the reduction expires. If a zone is below its minimum or has no fresh reading, any valve on its supply path that's read below full is raised.
+- Rule 1. No valve is lowered while a zone it feeds, however far downstream, is below its minimum, has no reading, or has one that would be stale before the reduction expires. If a zone is below its minimum or has no fresh reading, any valve on its supply path that's read below full is raised. If it has a fresh reading below its minimum, any whose read fails is sent to full.
 - A zone is judged by a reading from its own gauge, kept with its own time. That's never higher or later than its newest reading, whatever order they arrived in.
 - Rule 2. Within a run, reductions of any two valves that feed one zone are ordered at least a settling period plus `call_seconds` apart, and so are one valve's. That includes upstream and downstream valves.
 - Rule 3. A new firefighting request marks every valve on its supply path to be restored, and a mark stays until the gateway confirms that restore. While the request is open, none of them is lowered, and any that's read below full is sent to full. A hold ends only when the requests have been listed and the zone has none.

@@ -409,7 +409,18 @@ pub fn Keeper.decide_unread(
     }
   }
 
-  if now - @valves[valve].seen_at <= @pace.stale and not @is_full_due(time_of_day) { return :hold }
+  // Any other failed read by night waits.
+  claim result is :hold
+    or now - @valves[valve].seen_at > @pace.stale
+    or @night.is_day_within(time_of_day, @pace.poll + @pace.call * 3)
+    or any zone in 0..@readings.size {
+      @network.paths[zone].has(valve) and @is_known_short(zone, now)
+    }
+
+  can_wait = now - @valves[valve].seen_at <= @pace.stale
+    and not @is_full_due(time_of_day)
+    and not @fed_zones(valve).any(zone => @is_short(zone, now))
+  if can_wait { return :hold }
   @raise(valve, @network.zones[valve].full, :unreadable, now)
 }
 
@@ -419,6 +430,15 @@ spec fn Keeper.is_known_short(self, zone: Int, now: MonotonicTime) -> Bool {
     or (@newest[zone] is some(newest)
       and newest.pressure < minimum
       and now - newest.taken_at <= @pace.stale)
+}
+
+// The newest reading counts too, since the one that the zone is judged by may be older and stale.
+fn Keeper.is_short(self, zone: Int, now: MonotonicTime) -> Bool {
+  [@readings[zone], @newest[zone]].any(held => {
+    held is some(reading)
+      and now - reading.taken_at <= @pace.stale
+      and reading.pressure < @network.zones[zone].minimum
+  })
 }
 
 // The next poll's raise may take effect only after this poll's call, the pause, a read and its own

@@ -183,6 +183,30 @@ test "a valve that stays unreadable is sent to full" {
     == :raise(50, :unreadable)
 }
 
+fn Bench.fail_to_read(edit self, site: Site) -> Move {
+  @keeper.decide_unread(Int(site), @now, Timetable {}.flow_from)
+}
+
+test "a fresh reading below the minimum sends any unread valve on that supply path to full" {
+  var bench = Bench.just_started()
+  site: Site = each(:trunk, :old_town, :hilltop, :spring)
+  expect bench.fail_to_read(site) == :hold
+  bench.show(:hilltop, 19.99, age: 91s)
+  expect bench.fail_to_read(site) == :hold
+  bench.show(:hilltop, 19.99, age: 90s)
+  expect bench.fail_to_read(site) == :raise(50, :unreadable)
+  expect bench.fail_to_read(:harbor) == :hold
+  bench.show(:hilltop, 20)
+  expect bench.fail_to_read(site) == :hold
+}
+
+test "a stale reading that arrives late doesn't hide a fresh one that's short" {
+  var bench = Bench.just_started()
+  bench.show(:hilltop, 19)
+  bench.show(:hilltop, 18, age: 1h)
+  expect bench.fail_to_read(:trunk) == :raise(50, :unreadable)
+}
+
 // Polls harbor and then trunk for the night's first four hours, and returns where the two end up.
 // Harbor has two meters to spare, and once those are spent, trunk can't be lowered at all.
 fn race_for_turns(trunk_obeys: Bool) -> List<Level> {
