@@ -385,9 +385,11 @@ test "night flows are saved through a restart, and stale ones are left out" with
   })
 }
 
-// The hill's row in the latest report.
-fn hill_row() -> Text {
-  run_command("-t town report").stdout.lines()[4].words().list().join(" ")
+// The zone's row in the latest report.
+fn report_row(zone: Str) -> Text {
+  report = run_command("-t town report").stdout
+  rows = report.lines().map(line => line.words().list().join(" "))
+  rows.first_where(row => row.starts_with("{zone} ")) else panic("each zone has a row")
 }
 
 test "whatever fails as a minute is saved, it's counted once at most" with scenarios {
@@ -403,7 +405,7 @@ test "whatever fails as a minute is saved, it's counted once at most" with scena
     skip_to_moment("{today()}T02:04:12Z")
     _ = start_keeper()
     wait(35s)
-    expect hill_row() == "hill - - - - - 20.00 m 1/5"
+    expect report_row("hill") == "hill - - - - - 20.00 m 1/5"
   })
 }
 
@@ -440,14 +442,14 @@ test "an hour that's skipped counts as unread, and one that repeats is measured 
     write_file("town/saved/fires/hill.fire", "")
     skip_to_moment("2027-03-28T00:58:00Z")  // Two minutes on, 02:00 becomes 03:00.
     wait(5m)
-    expect hill_row() == "hill - - - - - 20.00 m 2/4"
+    expect report_row("hill") == "hill - - - - - 20.00 m 2/4"
 
     skip_to_moment("2027-10-31T00:58:00Z")  // Two minutes on, 03:00 becomes 02:00.
     wait(3m)
     Peers.districts["hill"].drop = 15
     skip_to_moment("2027-10-31T01:58:00Z")
     wait(5m)
-    expect hill_row() == "hill 2.50 - - - - 20.00 m 4/4"
+    expect report_row("hill") == "hill 2.50 - - - - 20.00 m 4/4"
   })
 }
 
@@ -1032,5 +1034,17 @@ test "one failed read sends a valve to full, just if a street that it feeds is s
     expect setting < 50
     expect (new_setting, new_revision)
       == if is_short { (50.0, revision + 1) } else { (setting, revision) }
+  })
+}
+
+test "a gauge that died before the measurement gets no flow" with scenarios {
+  with_two_zones(`"stale_seconds": 10800, "poll_seconds": 60`, () => {
+    skip_to("01:50:30")
+    now = Clock.monotonic()
+    Peers.districts["high"].gauge_stopped_at = now
+    _ = start_keeper()
+    wait_minutes(130)
+    expect report_row("high") == "high - - - - - 17.00 m 15/120"
+    expect report_row("low").ends_with(" 120/120")
   })
 }
