@@ -1048,3 +1048,38 @@ test "a gauge that died before the measurement gets no flow" with scenarios {
     expect report_row("low").ends_with(" 120/120")
   })
 }
+
+type MeasuredMinutes = Int where 5 <= it <= 15
+type StaleSeconds = Int where 90 <= it <= 86_400
+type Lateness = Int where 0 <= it <= 160  // in seconds, from two minutes before the measurement
+
+test "one reading never gives a known flow, and a gauge that's only slow still does" (
+  minutes: MeasuredMinutes,
+  stale_seconds: StaleSeconds,
+  lateness: Lateness,
+  is_lengthened: Bool,
+) with scenarios {
+  set_time_limit(120s)
+  pace = "\"stale_seconds\": {stale_seconds}, \"poll_seconds\": 30"
+  with_two_zones(pace, () => {
+    configure_two_zones(pace, "\"flow_until\": \"02:{minutes.zero_pad(2)}\"")
+    skip_to("01:58")
+    wait(1s * lateness)
+    now = Clock.monotonic()
+    Peers.districts["high"].gauge_stopped_at = now
+    Peers.districts["low"].gauge_age = 55s
+    process = start_keeper()
+    wait(135s)
+    if is_lengthened {
+      // The night has begun, so it keeps its length.
+      process.signal(:kill)
+      wait(1s)
+      configure_two_zones(pace)
+      _ = start_keeper()
+    }
+
+    wait_minutes(minutes)
+    expect report_row("high").starts_with("high - ")
+    expect not report_row("low").starts_with("low - ")
+  })
+}
