@@ -4,7 +4,6 @@
 - **How are gauges and valves reached?** SPEC.md doesn't say. The keeper speaks a small HTTP protocol of its own to one gateway, which README.md gives. Rules 2 to 4 rely on the gateway keeping to it.
 - **May pressure be trimmed by day?** Taken as no: valves are at their full setting from the morning until the next night.
 - **Who else moves the valves?** Taken as nobody, except to open one further. The keeper reopens a valve that it finds too low, so the gateway has to refuse commands for one that a crew has shut. It knows of a move by the valve's revision, so the gateway has to change that for a turn by hand too. Otherwise the keeper may take a step right after that turn. It could take any change of setting for a move, but then a valve whose readout wobbles would never be trimmed.
-- **How long may one reading stand for a zone's flow?** Taken as until it's stale, so it can count for more than one minute. With a long `stale_seconds`, "minutes read" overstates how often the gauge was heard from, and if that's as long as four fifths of the measurement, a gauge that died just before it still gives a known flow. Counting each reading once would leave a gauge that reports every few minutes with no flow at all.
 - **Should a reduction be recalled if a zone falls short while it's on its way?** Taken as no, so it may take effect up to `call_seconds` after the readings allowed it, and a later poll raises the valve. Only a fire recalls one.
 - **What if the keeper's machine dies at night?** The valves stay trimmed until it runs again. The gateway should have a fallback of its own for that. The same goes for a log file on a disk that hangs, so send the log to a pipe or a service manager. The machine mustn't sleep either, as its readings may not age meanwhile.
 
@@ -19,6 +18,7 @@ A valve *feeds* its own zone and every zone downstream of that, however far. A z
 6. The report never passes off missing readings as a saving.
 7. A valve is never called restored unless it was read at full, within 0.1 m, after the gateway accepted its raise.
 8. Waiting for one valve to open never delays another's raise, or the saving of a request.
+9. One reading alone never gives a zone a known flow for a measurement of five minutes or more.
 
 ## Other rules that a user would notice
 - Any two valves that feed the same zone take turns, even if neither is upstream of the other.
@@ -40,6 +40,6 @@ A valve *feeds* its own zone and every zone downstream of that, however far. A z
 - The keeper reads config.json only when it starts. If that can't be used later, `all-clear` still works, and `fire` saves its request for the keeper, restores nothing itself, and exits with 1.
 - If nobody reads the log, a megabyte of it is kept, and later lines are dropped and counted. A command waits five seconds at most for its last lines to be read.
 - The timetable follows the town's clocks. An hour that repeats is measured once, and one that's skipped counts as unread.
-- A night keeps the number of minutes that it began with. If the keeper restarts with a longer timetable, the extra minutes aren't counted that night.
+- A night keeps the number of minutes that it began with. If the keeper restarts with a longer timetable, the extra minutes aren't counted that night, and don't let a sample be any older.
 - A zone's reported flow includes what it passes downstream. Its lowest pressure is that of the minutes sampled, and "week before" is the mean of the known flows of the seven nights before.
 - A night that the keeper measured none of has no report. A damaged record stops the reports that need it, until it's mended or removed.

@@ -28,6 +28,8 @@ A valve is *restored* once it reads no more than 0.1 m below `full`, after the g
 
 A running keeper logs that line if a valve still reads that far short `open_seconds` after it was first sent to full. It goes on trying, without logging the line or the valve's raises again, and logs "restored" once the valve is read at full. Stopping a keeper can take `open_seconds`, three times `call_seconds` and eight seconds more (98 s by default), so have a service manager allow that.
 
+Each zone's flow is sampled once a minute, and is known if four minutes in five have a sample. A reading is a minute's sample only if it's fresh (`stale_seconds`), and also no older than a fifth of the measurement's length, or 90 seconds if that's longer. From 02:00 to 04:00, that's 24 minutes.
+
 ### config.json
 Pressures are in meters of water, with up to two decimal places.
 
@@ -69,7 +71,8 @@ The rules are numbered as in NOTES.md.
 - `fire` tries to save its request even if the config can't be used, provided that it finds saved/.
 
 **Of the report** (rule 6):
-- A minute's samples are the flows of just those zones that have a fresh reading with a flow in it, so one reading can be the sample for every minute until it's stale. They're added to the night's record as it was loaded, once at most for each minute, and leave the other zones' tallies alone.
+- A minute's samples are the flows of just those zones that have a fresh reading with a flow in it, within the limit on its age. They're added to the night's record as it was loaded, once at most for each minute, and leave the other zones' tallies alone.
+- In a measurement of five minutes or more, no sample is old enough to have spanned four in five of its minutes. That one reading then gives no known flow over a whole night (rule 9) is only tested.
 - A night's flow is the mean of just the minutes that were sampled, and is unknown if those are under four in five.
 - A change comes out as a saving only if both flows are known and the flow fell. In a zone's row, an unknown flow is a dash, and so is each change that would need it.
 

@@ -4,7 +4,7 @@ import ./network { Flow, LitersPerSecond, Pressure }
 
 pub type Minutes = Int where 1 <= it <= 1440
 
-pub data Sample { flow: Flow, pressure: Pressure }
+pub data Sample { flow: Flow, pressure: Pressure, age: Duration }
 
 pub data Tally { minutes: Minutes, flow_sum: LitersPerSecond, lowest_pressure: Pressure }
   where Flow.of(flow_sum.div(minutes, :up)) is not none, "the flow is out of range"
@@ -16,6 +16,30 @@ pub data Night {
 } where zones.all((_, tally) => tally.minutes <= next_minute), "a zone has too many minutes"
 
 pub Night is Json { is_saved = true }
+
+// Leaves out the samples that are too old for a measurement of this length.
+pub fn Night.recent(self, samples: Map<Text, Sample>, length: Duration) -> Map<Text, Sample> {
+  claim every name: Text {
+    if samples.get(name) is some(sample)
+        and (sample.age <= 90s or (sample.age <= length / 5 and sample.age <= 12s * @minutes)) {
+      result.get(name) == sample
+    } else {
+      not result.has(name)
+    }
+  }
+
+  // Rule 9: by the time that a reading could have been sampled in enough minutes for a known flow,
+  // it's left out. That's so even if it was taken at the very end of the first of them.
+  claim every _, sample in result {
+    if @minutes >= 5 { (sample.age.ms().ceil_div(1m.ms()) + 1) * 5 < @minutes * 4 }
+  }
+
+  // The night is the shorter of the two if the keeper has restarted with a longer timetable.
+  max_age = max(min(length, 1m * @minutes) / 5, 90s)
+  var recent = samples
+  recent.retain((_, sample) => sample.age <= max_age)
+  recent
+}
 
 // Returns false if the minute has been counted, as it may have after a restart or a clock change,
 // or is past the night's end, as it may be after a change of timetable.

@@ -1,5 +1,5 @@
-fn hill(flow: Flow, pressure: Pressure = 20) -> Map<Text, Sample> {
-  Map.of_pairs([("hill", Sample { flow, pressure })])
+fn hill(flow: Flow, pressure: Pressure = 20, age: Duration = 0s) -> Map<Text, Sample> {
+  Map.of_pairs([("hill", Sample { flow, pressure, age })])
 }
 
 test "a night's flow is the mean of the minutes sampled, once there are enough" {
@@ -23,6 +23,20 @@ test "a night keeps its length, though the keeper restarts with a longer timetab
   var night = Night { minutes: 5 }
   for minute in 5..9 { expect not night.add(minute, hill(4)) }
   expect night.flow("hill") is none
+}
+
+table AgeLimit | minutes: Minutes | length: Duration | oldest: Duration {
+  short        | 5                | 5m               | 90s
+  uneven       | 8                | 460s             | 92s
+  usual        | 120              | 2h               | 24m
+  lengthened   | 10               | 2h               | 2m
+}
+
+test "a sample may be as old as a fifth of the measurement, or else 90 seconds" {
+  limit = each(AgeLimit.all)
+  night = Night { minutes: limit.minutes }
+  expect night.recent(hill(4, age: limit.oldest), limit.length).has("hill")
+  expect night.recent(hill(4, age: limit.oldest + 1ms), limit.length).is_empty()
 }
 
 test "a record whose numbers are impossible isn't read" {

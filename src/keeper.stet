@@ -181,7 +181,8 @@ pub fn Keeper.samples(self, now: MonotonicTime) -> Map<Text, Sample> {
     if @readings[at] is some(reading)
         and reading.flow is some(flow)
         and now - reading.taken_at <= @pace.stale {
-      result.get(zone.name) == Sample { flow, pressure: reading.pressure }
+      result.get(zone.name)
+        == Sample { flow, pressure: reading.pressure, age: now - reading.taken_at }
     } else {
       not result.has(zone.name)
     }
@@ -191,7 +192,7 @@ pub fn Keeper.samples(self, now: MonotonicTime) -> Map<Text, Sample> {
   for at, zone in @network.zones {
     reading = @readings[at] else continue
     if reading.flow is some(flow) and now - reading.taken_at <= @pace.stale {
-      samples[zone.name] = Sample { flow, pressure: reading.pressure }
+      samples[zone.name] = Sample { flow, pressure: reading.pressure, age: now - reading.taken_at }
     }
   }
 

@@ -26,7 +26,7 @@ pub fn add_samples(town: Config, date: Date, minute: Int, samples: Map<Text, Sam
   // can't count it again.
   claim before Night.add(night, added, sampled) {
     added == minute
-      and identical(sampled, samples)
+      and identical(sampled, night.recent(samples, town.night.time_measured()))
       and last load(_, date) returned saved
       and if saved is some(found) {
         identical(night, found)
@@ -40,7 +40,7 @@ pub fn add_samples(town: Config, date: Date, minute: Int, samples: Map<Text, Sam
   claim if succeeds { Night.add returned false or io.save returned _ }
 
   var night = load(town, date) else Night { minutes: town.night.minutes_measured() }
-  if not night.add(minute, samples) { return }
+  if not night.add(minute, night.recent(samples, town.night.time_measured())) { return }
   io.make_folders("{town.saved}/nights")
   io.save(night_file(town, date), json.encode(night))
 }

@@ -74,6 +74,10 @@ pub fn Timetable.measuring_minute(self, time_of_day: TimeOfDay) -> Int? {
   if elapsed < ms_between(@flow_from, @flow_until) { elapsed / ms_per_minute } else { none }
 }
 
+pub fn Timetable.time_measured(self) -> Duration {
+  Duration.from_ms(ms_between(@flow_from, @flow_until))
+}
+
 pub fn Timetable.minutes_measured(self) -> Int {
   claim (result - 1) * 1m.ms() < ms_between(@flow_from, @flow_until) <= result * 1m.ms()
 

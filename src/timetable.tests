@@ -17,6 +17,7 @@ test "flows are measured in the small hours" {
   times = ["01:59", "02:00", "03:59", "04:00", "14:30"]
   expect times.map(text => Timetable {}.measuring_minute(at(text))) == [none, 0, 119, none, none]
   expect Timetable {}.minutes_measured() == 120
+  expect Timetable { flow_from: at("23:59:30") }.time_measured() == 4h + 30s
 }
 
 test "a night goes by the date of its end" {
