@@ -1,11 +1,8 @@
 # Notes
 
 ## Open questions
-- **How are gauges and valves reached?** SPEC.md doesn't say. The keeper speaks a small HTTP protocol of its own to one gateway, which README.md gives. Rules 2 to 4 rely on the gateway keeping to it.
-- **May pressure be trimmed by day?** Taken as no: valves are at their full setting from the morning until the next night.
-- **Who else moves the valves?** Taken as nobody, except to open one further. The keeper reopens a valve that it finds too low, so the gateway has to refuse commands for one that a crew has shut. It knows of a move by the valve's revision, so the gateway has to change that for a turn by hand too. Otherwise the keeper may take a step right after that turn. It could take any change of setting for a move, but then a valve whose readout wobbles would never be trimmed.
-- **Should a reduction be recalled if a zone falls short while it's on its way?** Taken as no, so it may take effect up to `call_seconds` after the readings allowed it, and a later poll raises the valve. Only a fire recalls one.
-- **What if the keeper's machine dies at night?** The valves stay trimmed until it runs again. The gateway should have a fallback of its own for that. The same goes for a log file on a disk that hangs, so send the log to a pipe or a service manager. The machine mustn't sleep either, as its readings may not age meanwhile.
+- **For how long does a running keeper go on trying a valve that won't open?** Taken as for as long as it has a reason to raise it: all day, through a fire, or while a zone is short. By night it otherwise treats the valve as any other, since a raise at each poll would keep every valve below from settling and being trimmed.
+- **Should a valve that's jammed be reported while it's only being raised by steps?** Taken as no, since it hasn't been sent to full. So by night, for a zone that's short, the keeper logs the same step at each poll, and NOT CONFIRMED comes only with a fire, a failed read or the morning.
 
 ## Rules that must always hold
 A valve *feeds* its own zone and every zone downstream of that, however far. A zone's *supply path* is all the valves that feed it.
@@ -21,6 +18,8 @@ A valve *feeds* its own zone and every zone downstream of that, however far. A z
 9. One reading alone never gives a zone a known flow for a measurement of five minutes or more.
 
 ## Other rules that a user would notice
+- Nothing is trimmed by day: valves are at their full setting from the morning until the next night.
+- Only a fire recalls a reduction that's on its way. If a zone falls short meanwhile, the reduction may still take effect, up to `call_seconds` after the readings allowed it, and a later poll raises the valve.
 - Any two valves that feed the same zone take turns, even if neither is upstream of the other.
 - Any move of a valve starts a settling period, whoever made it, and so does starting the keeper.
 - Before a run of steps, a valve waits `stale_seconds` plus `poll_seconds` for each valve upstream of it, so that those go first.
@@ -31,6 +30,7 @@ A valve *feeds* its own zone and every zone downstream of that, however far. A z
 - The morning's climb ends `poll_seconds` plus three times `call_seconds` before `full_by`, so that the last raise is on time.
 - One failed read sends a valve to full if a zone that it feeds has a fresh reading below its minimum, and so it does from the end of the climb and by day. One that's found above full is left there.
 - Any other failed read by night changes nothing until `stale_seconds` have passed. Till then a gauge's last reading can still allow a step, and a valve that can't be read isn't sent to full.
+- The 0.1 m only decides what's reported. A valve that's due at full is raised at each poll that reads it any lower.
 - A running keeper checks that a valve has opened at its usual polls, so its lines can be a poll late. It counts `open_seconds` from the first raise to full that it sent, even if that failed, and stops counting if it lowers the valve again.
 - A valve that a running keeper can't read, or whose restore for a fire the gateway hasn't yet accepted, is logged as failing, and as NOT CONFIRMED only once it's read short. One that reaches full with none of its raises accepted isn't called restored.
 - A firefighting request never expires. A zone has one at most, so one all-clear ends it, however many crews asked.

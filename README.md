@@ -41,16 +41,21 @@ Pressures are in meters of water, with up to two decimal places.
 | `pace` | Optional. A `step` (0.5) is taken only if it leaves a `margin` (2) above every minimum. The times are `poll_seconds` (10), `settle_seconds` (300), `stale_seconds` (90), a call's limit, `call_seconds` (10), and how long a valve may take to open, `open_seconds` (60). Each is above 0, and at most a day. |
 
 ### The gateway
-It speaks JSON over HTTP, and should allow two connections for each zone.
+Every gauge and valve is reached through one gateway. It speaks JSON over HTTP, and should allow two connections for each zone. Rules 2 to 4 and 7 of NOTES.md rely on its keeping to this protocol.
 
 | Call | Body | The gateway must |
 |-|-|-|
 | `GET /zones/NAME/gauge` | `{"pressure": 23.4, "age_seconds": 6, "flow": 4.1}` | Give the reading's true age. `flow` is the inlet's, in liters a second, and is optional. |
-| `GET /zones/NAME/valve` | `{"setting": 45, "revision": 17}` | Change `revision` at every command that it accepts from anyone, even one that moves nothing, and at a turn by hand. |
+| `GET /zones/NAME/valve` | `{"setting": 45, "revision": 17}` | Give the `setting` that the valve really has, and not the one last ordered. Change `revision` at every command that it accepts from anyone, even one that moves nothing, and at a turn by hand. |
 | `POST /zones/NAME/valve/lower` | `{"to": 44.5, "if_revision": 17, "expires_at": "2027-07-14T01:00:10Z"}` | Refuse it if the revision differs or that time has passed. So the two clocks have to agree. |
 | `POST /zones/NAME/valve/raise` | `{"to": 50}` | Set the valve to the higher of `to` and its present setting. |
 
 That's how a fire cancels a reduction that's already on its way: the restore changes the revision.
+
+### Limits
+- The keeper reopens a valve that it finds too low, so the gateway has to refuse commands for one that a crew has shut.
+- It knows of a move only by the revision. If a turn by hand leaves that alone, it may take a step right afterward.
+- The gateway needs a fallback of its own for a keeper's machine that dies, sleeps or hangs, or the valves stay trimmed until it runs again. Readings may not age while it sleeps. A log file on a disk that hangs stops the keeper too, so send the log to a pipe or a service manager.
 
 ## What's proved
 The rules are numbered as in NOTES.md.
@@ -59,7 +64,7 @@ The rules are numbered as in NOTES.md.
 - Rule 1. No valve is lowered while a zone it feeds, however far downstream, is below its minimum, has no reading, or has one that would be stale before the reduction expires. If a zone is below its minimum or has no fresh reading, any valve on its supply path that's read below full is raised. If it has a fresh reading below its minimum, any whose read fails is sent to full.
 - A zone is judged by a reading from its own gauge, kept with its own time. That's never higher or later than its newest reading, whatever order they arrived in.
 - Rule 2. Within a run, reductions of any two valves that feed one zone are ordered at least a settling period plus `call_seconds` apart, and so are one valve's. That includes upstream and downstream valves.
-- Rule 3. A new firefighting request marks every valve on its supply path to be restored, and a mark stays until the gateway confirms that restore. While the request is open, none of them is lowered, and any that's read below full is sent to full. A hold ends only when the requests have been listed and the zone has none.
+- Rule 3. A new firefighting request marks every valve on its supply path to be restored, and a mark stays until the gateway accepts that raise. While the request is open, none of them is lowered, and any that's read below full is sent to full. A hold ends only when the requests have been listed and the zone has none.
 - Rule 4. A reduction is at most one step, stops at `lowest`, and leaves each zone that it feeds its minimum and the margin, even if the zone loses the whole step.
 - Each of those zones' readings was taken a full settling period after the latest that any valve on its supply path is known to have moved: by a reduction, a raise or a restore, by a change of revision that the keeper has seen, or as the keeper started. So no reading pays for two steps.
 - Rule 5. From `prepare_from` to `trim_from`, nothing is lowered. A valve that's read behind an even climb to full is raised to catch up. From `poll_seconds` plus three times `call_seconds` before `full_by`, and all day, any that's read below full or can't be read is sent to full.
@@ -67,7 +72,8 @@ The rules are numbered as in NOTES.md.
 **Of what's sent to the gateway:**
 - A poll of a valve decides on what that valve has just shown, and then makes the call for the raise or the reduction that it decided on. No other code calls for a reduction.
 - A reduction carries the setting that was decided on and the revision that was read, and expires `call_seconds` after the time of the decision. Refusing it is up to the gateway.
-- `fire` exits with 0 only if saving the request succeeded, and after that the gateway confirmed a restore of every valve on the supply path. It doesn't read the valves back.
+- `fire` exits with 0 only if saving the request succeeded, and after that every valve on the supply path had its raise accepted and was then read at full, within 0.1 m.
+- Rule 7. `fire`, and a keeper that's stopping, call a valve restored just if it was read so after its raise was accepted, and otherwise call it NOT CONFIRMED. A running keeper calls one restored only on such a read, and only if it has noted an acceptance, which it does only for a raise to full that the gateway accepted.
 - `fire` tries to save its request even if the config can't be used, provided that it finds saved/.
 
 **Of the report** (rule 6):
@@ -80,12 +86,13 @@ The rules are numbered as in NOTES.md.
 The proofs stop at one decision, one poll or one minute. They don't say that any valve is ever lowered, or how soon anything happens. These are only tested:
 - That polling goes on, that valves get trimmed as far as they can be and in what order, even below one that's jammed, and that they're restored as the keeper stops.
 - Noticing a request promptly, dropping the call under way, and trying a restore again.
+- How often and how long a valve is read as it opens, and that this delays no other raise and no save (rule 8). The wording of those lines, and that a running keeper carries each valve's notes from poll to poll, so that it reports a jam and its end once each.
 - Settling across a restart, sending an unreadable valve to full in time, and that every valve is full by `full_by`.
 - That neither a saved/ folder that hangs nor a log that nobody reads holds up the valves.
 - Reading the config, and the town's clocks as they change for summer time.
 - The gateway's addresses, token and JSON, rounding its numbers, that a bad flow doesn't cost a zone its pressure reading, and that a slow reply doesn't make a reading look newer.
-- Which night a minute belongs to, writing and reading the files, which flows a row compares, the week's mean, and the report's layout.
+- Which night a minute belongs to, the measurement's length, writing and reading the files, which flows a row compares, the week's mean, and the report's layout.
 
-The tests run the real program against a simulated town, with lost and late calls, crashes and a failing disk. That town checks rules 1 to 4 at each reduction from its own knowledge of the pipes, and its gauges hide a step until it has settled. Its layouts include a chain, a zone with two feeders, a ring and generated ones of five zones, in which each zone loses the whole of every upstream step. Scripts run the built program with 300 zones, and with its log stalled. It hasn't met a real gateway.
+The tests run the real program against a simulated town, with lost and late calls, jammed and slow valves, crashes and a failing disk. That town checks rules 1 to 4 at each reduction from its own knowledge of the pipes, and its gauges hide a step until it has settled. Its layouts include a chain, a zone with two feeders, a ring and generated ones of five zones, in which each zone loses the whole of every upstream step. Scripts run the built program with 300 zones, and with its log stalled. It hasn't met a real gateway.
 
 The limits on the config's values, the gateway's numbers and a saved night's are checked at run time, as each is read. NOTES.md has the open questions.

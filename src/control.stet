@@ -147,7 +147,7 @@ fn tend_valve(town: Config, field: Gateway, valve: Int) {
 }
 
 fn restore_for_fire(field: Gateway, zone: Zone, valve: Int, edit progress: Opening) {
-  // A restore is owed until the gateway has confirmed it.
+  // A restore is owed until the gateway has accepted it.
   claim before State.note_restored(_, _) { Gateway.raise(_, zone.name, zone.full) returned _ }
   claim before State.note_restored(restored, _) { restored == valve }
   claim Gateway.raise(_, zone.name, zone.full) called

@@ -98,7 +98,7 @@ pub type Keeper {
       }
     }
   }
-  // Rule 3: a request lasts until it's no longer listed, and a restore until it's confirmed.
+  // Rule 3: a request lasts until it's no longer listed, and a restore until it's accepted.
   claim every method except [note_fires] { @fires == old @fires }
   claim every method except [note_restored] { @to_restore.has_all(old @to_restore) }
   // Rule 2: no reduction is forgotten.
