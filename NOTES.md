@@ -28,7 +28,7 @@ A valve *feeds* its own zone and every zone downstream of that, however far. A z
 - A valve has ignored a reduction unless it goes at least halfway, whatever the gateway answered. One that keeps doing so sits out up to ten turns between tries, each of `settle_seconds` plus `stale_seconds` plus `poll_seconds`.
 - A supply path goes up a step at each poll while its zone has stale readings, or under half of the margin left.
 - The morning's climb ends `poll_seconds` plus three times `call_seconds` before `full_by`, so that the last raise is on time.
-- One failed read sends a valve to full if a zone that it feeds has a fresh reading below its minimum, and so it does from the end of the climb and by day. One that's found above full is left there.
+- One failed read sends a valve to full if a zone that it feeds has a fresh reading below its minimum. From the end of the climb and by day, it always does. A valve that's found above full is left there.
 - Any other failed read by night changes nothing until `stale_seconds` have passed. Till then a gauge's last reading can still allow a step, and a valve that can't be read isn't sent to full.
 - The 0.1 m only decides what's reported. A valve that's due at full is raised at each poll that reads it any lower.
 - A running keeper checks that a valve has opened at its usual polls, so its lines can be a poll late. It counts `open_seconds` from the first raise to full that it sent, even if that failed, and stops counting if it lowers the valve again.
