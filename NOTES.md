@@ -1,8 +1,7 @@
 # Notes
 
 ## Open questions
-- **For how long does a running keeper go on trying a valve that won't open?** Taken as for as long as it has a reason to raise it: all day, through a fire, or while a zone is short. By night it otherwise treats the valve as any other, since a raise at each poll would keep every valve below from settling and being trimmed.
-- **Should a valve that's jammed be reported while it's only being raised by steps?** Taken as no, since it hasn't been sent to full. So by night, for a zone that's short, the keeper logs the same step at each poll, and NOT CONFIRMED comes only with a fire, a failed read or the morning.
+- **On a reference night, may a reading from during a fire be sampled after the all-clear?** Taken as no, since it may show the hydrant's water (rule 11). Nor is one from before the keeper started, when there may have been a fire. The minute waits up to 50 seconds for a newer reading, so only a gauge that lags further loses more minutes than the request lasted.
 
 ## Rules that must always hold
 A valve *feeds* its own zone and every zone downstream of that, however far. A zone's *supply path* is all the valves that feed it.
@@ -16,6 +15,9 @@ A valve *feeds* its own zone and every zone downstream of that, however far. A z
 7. A valve is never called restored unless it was read at full, within 0.1 m, after the gateway accepted its raise.
 8. Waiting for one valve to open never delays another's raise, or the saving of a request.
 9. One reading alone never gives a zone a known flow for a measurement of five minutes or more.
+10. No valve is lowered on a booked night.
+11. Water counts as saved only between two known flows, against a reference sampled at full pressure with no fire on it.
+12. The town's total counts no water twice.
 
 ## Other rules that a user would notice
 - Nothing is trimmed by day: valves are at their full setting from the morning until the next night.
@@ -27,19 +29,27 @@ A valve *feeds* its own zone and every zone downstream of that, however far. A z
 - A reading that arrives after a newer one is used only if it shows no more pressure than the one in use, and it keeps its own time.
 - A valve has ignored a reduction unless it goes at least halfway, whatever the gateway answered. One that keeps doing so sits out up to ten turns between tries, each of `settle_seconds` plus `stale_seconds` plus `poll_seconds`.
 - A supply path goes up a step at each poll while its zone has stale readings, or under half of the margin left.
+- A valve's steps up are timed from the first, whatever it was for and whatever the gateway answered, until the valve reads higher than it did then or is lowered. Once they've led to its being sent to full, it's sent there at each poll until it's full or no zone that it feeds is known to be short, even if it moves a little.
+- A running keeper tries a valve that won't open for as long as it has a reason to raise it: all day, on a booked night, through a fire, or while a zone is short. By night it otherwise treats the valve as any other.
 - The morning's climb ends `poll_seconds` plus three times `call_seconds` before `full_by`, so that the last raise is on time.
-- One failed read sends a valve to full if a zone that it feeds has a fresh reading below its minimum. From the end of the climb and by day, it always does. A valve that's found above full is left there.
+- One failed read sends a valve to full if a zone that it feeds has a fresh reading below its minimum. From the end of the climb, by day and on a booked night, it always does. A valve that's found above full is left there.
 - Any other failed read by night changes nothing until `stale_seconds` have passed. Till then a gauge's last reading can still allow a step, and a valve that can't be read isn't sent to full.
-- The 0.1 m only decides what's reported. A valve that's due at full is raised at each poll that reads it any lower.
+- The 0.1 m only decides what's reported, and what's sampled on a reference night. A valve that's due at full is raised at each poll that reads it any lower.
 - A running keeper checks that a valve has opened at its usual polls, so its lines can be a poll late. It counts `open_seconds` from the first raise to full that it sent, even if that failed, and stops counting if it lowers the valve again.
 - A valve that a running keeper can't read, or whose restore for a fire the gateway hasn't yet accepted, is logged as failing, and as NOT CONFIRMED only once it's read short. One that reaches full with none of its raises accepted isn't called restored.
 - A firefighting request never expires. A zone has one at most, so one all-clear ends it, however many crews asked.
 - If `fire` can't save its request within a second, it begins restoring. Meanwhile it gives the disk 30 seconds more, and restores again once the request is saved, so each valve then has two lines.
 - `fire` and a keeper that's stopping read a valve every half second until it's open, and drop a read that's still under way after `open_seconds`. A setting is rounded to the nearest centimeter before it's judged.
 - If the requests can't be read within five seconds, or one names a zone that the keeper doesn't know, every zone is held at full.
+- The keeper lists the bookings every second. It can't tell whether tonight is booked until it has listed them since `trim_from`, or while its latest try has failed or taken over five seconds. Valves that are already trimmed then stay so, unless there's another reason to raise them.
+- If the clocks show `trim_from` twice, booking closes a minute before the first. If they skip it, it closes a minute before they jump.
+- `reference DATE` and `cancel-reference` give the disk 30 seconds, so that no change lands once the night has begun. After that they exit with 1, and `reference` shows whether the change was made.
+- A booking stays listed after its night.
+- A night's record stays the kind that it began as. If its booking is changed after that, by hand or under another timetable, the valves follow the booking, and the minutes aren't counted.
 - The keeper reads config.json only when it starts. If that can't be used later, `all-clear` still works, and `fire` saves its request for the keeper, restores nothing itself, and exits with 1.
 - If nobody reads the log, a megabyte of it is kept, and later lines are dropped and counted. A command waits five seconds at most for its last lines to be read.
 - The timetable follows the town's clocks. An hour that repeats is measured once, and one that's skipped counts as unread.
 - A night keeps the number of minutes that it began with. If the keeper restarts with a longer timetable, the extra minutes aren't counted that night, and don't let a sample be any older.
 - A zone's reported flow includes what it passes downstream. Its lowest pressure is that of the minutes sampled, and "week before" is the mean of the known flows of the seven nights before.
+- In `savings`, a feeder that's named twice counts once, and a zone that names itself is on a ring.
 - A night that the keeper measured none of has no report. A damaged record stops the reports that need it, until it's mended or removed.
