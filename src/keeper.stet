@@ -58,7 +58,13 @@ data Valve {
   halfway: Level? = none,
   // Since when it has been waiting for nothing but its turn.
   ready_since: MonotonicTime? = none,
+  // The first of the steps up that have left its reading no higher.
+  unanswered: StepUp? = none,
+  // Whether steps have been given up on, for as long as a zone that it feeds is short.
+  skips_steps: Bool = false,
 }
+
+data StepUp { from: Level, at: MonotonicTime }
 
 pub type Keeper {
   network: Network,
@@ -333,6 +339,26 @@ pub fn Keeper.decide(
     }
   }
 
+  // A zone that's known to be short waits no longer than `open` for steps that do nothing.
+  claim every zone in 0..@readings.size {
+    if @network.paths[zone].has(valve)
+        and @is_known_short(zone, now)
+        and (old @valves)[valve].unanswered is some(step)
+        and position.setting <= step.from
+        and now - step.at >= @pace.open {
+      keeps_full(result, position, @network.zones[valve].full)
+    }
+  }
+
+  // That time runs from the first such step.
+  claim if result is :raise(to, _) and to < @network.zones[valve].full {
+    if (old @valves)[valve].unanswered is some(step) and position.setting <= step.from {
+      @valves[valve].unanswered == step
+    } else {
+      @valves[valve].unanswered == StepUp { from: position.setting, at: now }
+    }
+  }
+
   claim if result is :raise(to, _) { position.setting < to <= @network.zones[valve].full }
 
   require 0 <= valve < @valves.size
@@ -347,9 +373,19 @@ pub fn Keeper.decide(
   fed = @fed_zones(valve)
   floor = if @is_full_due(time_of_day) { zone.full } else { @night.floor(zone, time_of_day) }
 
+  @valves[valve].skips_steps = position.setting < zone.full
+    and @valves[valve].have_steps_failed(now, @pace)
+    and fed.any(each => @is_short(each, now))
+
   need: Reason? = if position.setting < floor { :morning } else { @need(fed, now) }
   if need is some(why) and position.setting < zone.full {
-    return @raise(valve, max(floor, min(position.setting + @pace.step, zone.full)), why, now)
+    if @valves[valve].skips_steps { return @raise(valve, zone.full, why, now) }
+    to = max(floor, min(position.setting + @pace.step, zone.full))
+    if to < zone.full and @valves[valve].unanswered is none {
+      @valves[valve].unanswered = StepUp { from: position.setting, at: now }
+    }
+
+    return @raise(valve, to, why, now)
   }
 
   // A valve that's above its full setting was opened by someone else, who had a reason.
@@ -366,6 +402,7 @@ pub fn Keeper.decide(
 
   target = max(position.setting - @pace.step, zone.lowest)
   @lowered_at[valve] = now
+  @valves[valve].unanswered = none
   @valves[valve].ignored += 1
   @valves[valve].halfway = (position.setting + target).div(2, :floor)
   :lower(target)
@@ -456,9 +493,14 @@ fn Keeper.raise(edit self, valve: Int, to: Level, why: Reason, now: MonotonicTim
 fn Valve.note_position(edit self, position: Position, now: MonotonicTime) {
   @seen_at = now
   if @halfway is some(halfway) and position.setting <= halfway { @ignored = 0 }
+  if @unanswered is some(step) and position.setting > step.from { @unanswered = none }
   if @revision == position.revision { return }
   @revision = position.revision
   @moved_at = max(@moved_at, now)
+}
+
+fn Valve.have_steps_failed(self, now: MonotonicTime, pace: Pace) -> Bool {
+  @skips_steps or (@unanswered is some(step) and now - step.at >= pace.open)
 }
 
 fn Keeper.fed_zones(self, valve: Int) -> List<Int> {

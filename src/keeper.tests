@@ -158,6 +158,40 @@ test "a zone that nears its minimum has its supply path raised, without waiting 
   expect bench.decide(site, 49.8, revision: 1) == :raise(50, :low_pressure)
 }
 
+// Polls trunk a while later, with hilltop at this pressure.
+fn Bench.poll_after(
+  edit self,
+  period: Duration,
+  setting: Level,
+  hilltop: Pressure = 19.99,
+) -> Move {
+  @pass(period)
+  @show(:hilltop, hilltop)
+  @decide(:trunk, setting)
+}
+
+test "a valve whose steps do nothing is sent to full, just while a zone is short" {
+  var bench = Bench()
+  expect bench.poll_after(0s, 42) == :raise(42.5, :low_pressure)
+  expect bench.poll_after(30s, 41.99) == :raise(42.49, :low_pressure)  // It only wobbles.
+  expect bench.poll_after(29s, 42) == :raise(42.5, :low_pressure)
+  expect bench.poll_after(1s, 42) == :raise(50, :low_pressure)
+  expect bench.poll_after(10s, 42, hilltop: 20) == :raise(42.5, :low_pressure)
+  expect bench.poll_after(10s, 42) == :raise(50, :low_pressure)
+  expect bench.poll_after(10s, 43) == :raise(50, :low_pressure)
+  bench.now += 91s
+  expect bench.decide(:trunk, 43) == :raise(43.5, :stale_readings)
+}
+
+test "a valve that rises at all, or is lowered again, has its steps timed afresh" {
+  var bench = Bench()
+  expect bench.poll_after(0s, 42) == :raise(42.5, :low_pressure)
+  expect bench.poll_after(1m, 42.01) == :raise(42.51, :low_pressure)
+  expect bench.poll_after(59s, 42.01) == :raise(42.51, :low_pressure)
+  expect bench.poll_after(1h, 42.01, hilltop: 30) == :lower(41.51)
+  expect bench.poll_after(10s, 41.51) == :raise(42.01, :low_pressure)
+}
+
 test "a zone whose readings go stale has its supply path raised" {
   var bench = Bench()
   bench.now += 90s

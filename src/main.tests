@@ -1083,3 +1083,25 @@ test "one reading never gives a known flow, and a gauge that's only slow still d
     expect not report_row("low").starts_with("low - ")
   })
 }
+
+test "a jammed valve is sent to full after a minute of steps, just if a street is short"
+    with scenarios {
+  with_two_zones("", () => {
+    is_short = each(true, false)
+    Peers.districts["high"].drop = if is_short { 35 } else { 30 }  // It reads 10.00 or 15.00.
+    Peers.districts["low"].is_jammed = true
+    skip_to("23:00")
+    process = start_keeper()
+    wait(55s)
+    expect process.stderr().count("valve low: raised to 42.50 m") == 6
+    expect not process.stderr().contains("50.00")
+    wait(1m)
+    expect process.stderr().contains("valve low: raised to 50.00 m") == is_short
+    expect not process.stderr().contains("NOT CONFIRMED")
+    wait(30s)
+    expect process.stderr().ends_with(low_stuck) == is_short
+    wait(5m)
+    expect process.stderr().count("NOT CONFIRMED") == if is_short { 1 } else { 0 }
+    expect process.stderr().contains("50.00") == is_short
+  })
+}
