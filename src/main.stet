@@ -8,6 +8,7 @@ import io
 import sockets
 import tasks
 import time { Date }
+import ./bookings
 import ./config { Config }
 import ./control
 import ./fires
@@ -36,11 +37,20 @@ data Options {
 }
 
 type Command =
-  | run                    // keep the pressure trimmed, until stopped
-  | fire(zone: Name)       // restore a zone's supply path now, and hold it at full pressure
-  | all_clear(zone: Name)  // end a zone's firefighting request
-  | report(date: Date?)    // compare a night's flows with earlier ones (default: the latest night)
-  | check                  // check the config, and list each zone's supply path
+  // keep the pressure trimmed, until stopped
+  | run
+  // restore a zone's supply path now, and hold it at full pressure
+  | fire(zone: Name)
+  // end a zone's firefighting request
+  | all_clear(zone: Name)
+  // compare a night's flows with earlier ones (default: the latest night)
+  | report(date: Date?)
+  // book the night that ends on this date to be left untrimmed, or list those that are booked
+  | reference(date: Date?)
+  // cancel a night's booking
+  | cancel_reference(date: Date)
+  // check the config, and list each zone's supply path
+  | check
 
 Options is cli.Cli { town as "-t --town FOLDER", command as "COMMAND" }
 
@@ -162,6 +172,25 @@ fn print_report(town: Config, wanted: Date?) -> u8 {
   0
 }
 
+// This gives up on a slow disk well before the night begins.
+fn change_booking(town: Config, date: Date, is_wanted: Bool) -> u8 {
+  tasks.limit_waits(bookings.notice / 2, () => {
+    cores.without_blocking(() => {
+      if is_wanted { bookings.book(town, date) } else { bookings.cancel(town, date) }
+    })
+  }) catch e {
+    return io.report(1, "nightkeeper: {e}")
+  }
+
+  0
+}
+
+fn print_bookings(town: Config) -> u8 {
+  dates = bookings.list(town) catch e { return io.report(1, "nightkeeper: {e}") }
+  for date in dates { Console.print("{date}") }
+  0
+}
+
 fn obey(options: Options) -> u8 {
   // Rule 3: a request is turned away only if there's no such zone, or no sign of a keeper to tell.
   claim if options.command is :fire(name) {
@@ -187,6 +216,9 @@ fn obey(options: Options) -> u8 {
     :fire(zone) => fire(town, zone)
     :all_clear(zone) => all_clear(town.saved, zone)
     :report(date) => print_report(town, date)
+    :reference(none) => print_bookings(town)
+    :reference(some(date)) => change_booking(town, date, is_wanted: true)
+    :cancel_reference(date) => change_booking(town, date, is_wanted: false)
     :check => print_paths(town.network)
   }
 }

@@ -1105,3 +1105,85 @@ test "a jammed valve is sent to full after a minute of steps, just if a street i
     expect process.stderr().contains("50.00") == is_short
   })
 }
+
+fn booked_dates() -> Text {
+  outcome = run_command("-t town reference")
+  expect outcome.exit_code == 0
+  outcome.stdout
+}
+
+fn is_too_late(command: Str) -> Bool {
+  outcome = run_command("-t town {command}")
+  outcome.exit_code == 1 and outcome.stdout == "" and outcome.stderr.contains("too late")
+}
+
+test "nights are booked, listed in order and canceled, with no gateway" with scenarios {
+  scenarios.run(main, autostart: false, () => {
+    configure_two_zones("")
+    skip_to_moment("2027-07-13T12:00:00Z")
+    expect booked_dates() == ""
+    expect run_command("-t town reference 2099-07-14") == CommandResult {}
+    expect is_too_late("reference 2026-07-14") and is_too_late("reference 0000-01-01")
+    expect booked_dates() == "2099-07-14\n"
+    for date in ["9999-12-31", "2027-08-01", "2099-07-14"] {
+      expect run_command("-t town reference {date}") == CommandResult {}
+    }
+
+    expect booked_dates() == "2027-08-01\n2099-07-14\n9999-12-31\n"
+    expect run_command("-t town cancel-reference 2099-07-14") == CommandResult {}
+    expect run_command("-t town cancel-reference 2099-07-14") == CommandResult {
+      exit_code: 1,
+      stderr: "nightkeeper: the night that ends on 2099-07-14 isn't booked\n",
+    }
+
+    expect booked_dates() == "2027-08-01\n9999-12-31\n"
+  })
+}
+
+test "a booking stops changing a minute before its night" with scenarios {
+  with_town(() => {
+    is_booked = each(true, false)
+    skip_to_moment("2027-07-13T22:58:59Z")
+    if is_booked {
+      expect run_command("-t town reference 2027-07-14") == CommandResult {}
+    }
+
+    skip_to_moment("2027-07-13T22:59:00Z")
+    expect is_too_late("reference 2027-07-14") and is_too_late("cancel-reference 2027-07-14")
+    expect booked_dates() == if is_booked { "2027-07-14\n" } else { "" }
+  })
+}
+
+test "a disk that hangs doesn't let a booking land after its night has begun" with scenarios {
+  with_town(() => {
+    skip_to_moment("2027-07-13T22:58:59Z")
+    write_file("town/saved/lock", "")
+    set_disk_fault(:stalled("town/saved"))
+    expect start_command("-t town reference 2027-07-14").wait_for_exit(31s) == 1
+    set_disk_fault(:ok)
+    expect booked_dates() == ""
+  })
+}
+
+test "planners can book and cancel at the same time" with scenarios {
+  with_town(() => {
+    expect run_command("-t town reference 2099-01-01").exit_code == 0
+    commands = [
+      "reference 2099-01-02",
+      "reference 2099-01-02",
+      "reference 2099-01-03",
+      "cancel-reference 2099-01-01",
+    ]
+    outcomes =
+      simulate(only: [], () => tasks.map(commands, words => run_command("-t town {words}")))
+    expect outcomes.all(outcome => outcome == CommandResult {})
+    expect booked_dates() == "2099-01-02\n2099-01-03\n"
+  })
+}
+
+test "whatever fails, a booking that's confirmed is kept" with scenarios {
+  with_town(() => {
+    outcome = simulate(() => run_command("-t town reference 2099-01-01"))
+    expect booked_dates() == "2099-01-01\n" or (outcome.exit_code != 0 and booked_dates() == "")
+  })
+}

@@ -91,6 +91,19 @@ pub fn Timetable.latest_measured(self, now: LocalTime) -> Date {
   end.date
 }
 
+// The first moment of the night that ends on this date, or none if that's before the year 0.
+pub fn Timetable.start_of(self, date: Date, time_zone: time_zones.Zone) -> Moment? {
+  start = LocalTime {
+    date: if @trim_from < @full_by { date } else { try date.plus_days(-1) },
+    time: @trim_from,
+  }
+
+  match time_zone.to_moment(start) {
+    :unique(first) | :ambiguous(first, _) => first
+    :skipped(before_jump, _) => time_zone.next_change(before_jump) else panic("the clocks jump")
+  }
+}
+
 // The lowest that a zone's valve may be set at this time. It climbs evenly before the morning,
 // since a sudden rise can burst a main.
 pub fn Timetable.floor(self, zone: Zone, time_of_day: TimeOfDay) -> Level {

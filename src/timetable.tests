@@ -1,3 +1,5 @@
+import tzdata
+
 const hill = Zone { name: "hill", minimum: 15, lowest: 30, full: 50 }
 
 fn at(text: Str) -> TimeOfDay { TimeOfDay.parse(text) else panic("that's a time") }
@@ -30,6 +32,21 @@ test "a night may begin after midnight" {
   late = Timetable { trim_from: at("01:00") }
   expect night_of(late, "00:30") == "2026-12-30" and late.floor(hill, at("00:30")) == 50
   expect night_of(late, "02:00") == "2026-12-31" and late.floor(hill, at("01:00")) == 30
+}
+
+test "a night starts when the clocks first reach trim_from, even as they change" {
+  berlin = tzdata.load("Europe/Berlin") else panic("that's a time zone")
+  (trim_from, end, start) = each(
+    ("23:00", "2027-07-14", "2027-07-13T21:00:00Z"),
+    ("00:00", "2027-07-14", "2027-07-13T22:00:00Z"),
+    ("02:30", "2027-03-28", "2027-03-28T01:00:00Z"),  // 02:00 becomes 03:00.
+    ("02:00", "2027-03-28", "2027-03-28T01:00:00Z"),
+    ("02:30", "2027-10-31", "2027-10-31T00:30:00Z"),  // 03:00 becomes 02:00.
+  )
+
+  timetable = Timetable { trim_from: at(trim_from), flow_from: at("03:00") }
+  date = Date.parse(end) else panic("that's a date")
+  expect timetable.start_of(date, berlin) == time.parse(start)
 }
 
 test "times that are out of order are refused" {

@@ -1,0 +1,66 @@
+// Bookings of reference nights, which are left untrimmed. Each is an empty file that's named for
+// the date on which its night ends, so any number of people can book and cancel at once.
+import io
+import time { Date }
+import ./config { Config }
+
+// How long before a night its booking stops changing.
+pub const notice = 1m
+
+pub type Refusal = too_late(Date) | not_booked(Date)
+
+pub Refusal is Shown {
+  fn text(self) -> LogLine {
+    match self {
+      :too_late(date) => "it's too late to book or cancel the night that ends on {date}"
+      :not_booked(date) => "the night that ends on {date} isn't booked"
+    }
+  }
+}
+
+fn folder(town: Config) -> Path { "{town.saved}/references" }
+
+fn is_in_time(town: Config, date: Date, now: Moment) -> Bool {
+  claim result == (town.night.start_of(date, town.time_zone) is some(start) and start - now > 1m)
+
+  start = town.night.start_of(date, town.time_zone) else return false
+  start - now > notice
+}
+
+pub fn book(town: Config, date: Date) {
+  // Rule 10: a night that may have been trimmed can't be booked.
+  claim before io.save(_, _) { last Clock.now returned now and is_in_time(town, date, now) }
+  claim if succeeds { io.save returned _ }
+
+  if not is_in_time(town, date, Clock.now()) { fail Refusal.too_late(date) }
+  io.make_folders(folder(town))
+  io.save("{folder(town)}/{date}", "")
+}
+
+pub fn cancel(town: Config, date: Date) {
+  // Rule 11: nor can a reference night be given back to trimming once it has begun.
+  claim before io.remove(_, _) { last Clock.now returned now and is_in_time(town, date, now) }
+  claim if succeeds { io.remove returned _ }
+
+  if not is_in_time(town, date, Clock.now()) { fail Refusal.too_late(date) }
+  file: Path = "{folder(town)}/{date}"
+  if not io.exists(file) { fail Refusal.not_booked(date) }
+  io.remove(file)
+}
+
+// Earliest first, which is how the names sort.
+pub fn list(town: Config) -> List<Date> {
+  // Rule 10: no booking in the folder is passed over.
+  claim every io.list_names(_) returned names {
+    fails or every name in names {
+      if Date.parse(name) is some(date) { result.has(date) }
+    }
+  }
+
+  // A folder that can't be read is never taken for an empty one.
+  claim io.list_names called
+  claim every io.list_names(_) failed problem { problem.reason is :missing or fails }
+
+  files = io.list_names(folder(town)) catch io.Error { reason: :missing, .. } { [] }
+  files.filter_map(file => Date.parse(file))  // A save's temporary file has another name.
+}
