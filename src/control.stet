@@ -3,11 +3,12 @@
 // Files are only used inside `cores.without_blocking`, or a disk that hung would stop every task.
 import cores
 import tasks
-import time { TimeOfDay }
+import time { Date, TimeOfDay }
+import ./bookings
 import ./config { Config }
 import ./fires
 import ./gateway { Gateway }
-import ./keeper { Keeper, Reason }
+import ./keeper { Booking, Keeper, Reason }
 import ./network { Level, Zone }
 import ./opening { Opening }
 import ./records
@@ -16,13 +17,15 @@ import ./timetable { Timetable }
 import ./trouble { Trouble }
 
 const fire_check_interval = 200ms
-const fire_check_limit = 5s
+const booking_check_interval = 1s
+const listing_limit = 5s
 const record_interval = 10s  // It's well under a minute, so that none is missed.
 const fires_changed = tasks.Notify.new()
 
 shared port State = Keeper {
   note_reading,
   note_fires,
+  note_booking,
   must_restore,
   note_restored,
   decide,
@@ -36,6 +39,7 @@ pub fn run(town: Config, field: Gateway) {
   with State = Keeper(town.network, town.night, town.pace, Clock.monotonic()) {
     _ = tasks.all(
       () => watch_fires(town),
+      () => watch_bookings(town),
       () => keep_records(town),
       () => tasks.each_index(count, zone => poll_gauge(town, field, zone)),
       () => tasks.each_index(count, valve => tend_valve(town, field, valve)),
@@ -55,7 +59,7 @@ fn watch_fires(town: Config) {
     var zones = List.filled_by(town.network.zones.size, zone => zone)
 
     // A look that's given up on keeps a thread, so once every zone is held, wait for the disk.
-    limit = if problems.is_failing { forever } else { fire_check_limit }
+    limit = if problems.is_failing { forever } else { listing_limit }
     problems.watch(() => {
       zones = tasks.limit_waits(limit, () => cores.without_blocking(() => fires.list(town)))
     })
@@ -80,6 +84,40 @@ fn log_fires(town: Config, earlier: [Int], current: [Int]) {
 
     if earlier.has(at) and not current.has(at) { Log.line("zone {zone.name}: all clear") }
   }
+}
+
+fn watch_bookings(town: Config) {
+  // Rule 10: the Keeper is told just what has been found.
+  claim before State.note_booking(booking) {
+    if booking is some(found) { last look_up_booking(town) returned found }
+  }
+
+  var problems = Trouble("reading the bookings")
+  while not tasks.is_canceled() {
+    var booking: Booking? = none
+    limit = if problems.is_failing { forever } else { listing_limit }  // as for the requests
+    problems.watch(() => {
+      booking = tasks.limit_waits(limit, () => look_up_booking(town))
+    })
+
+    State.note_booking(booking)
+    _ = tasks.sleep(booking_check_interval)
+  }
+}
+
+fn look_up_booking(town: Config) -> Booking {
+  // Rule 10: a night is judged by a listing that began after it did, when booking had closed.
+  claim before bookings.list(_) { read_clocks returned _ }
+  claim read_clocks.calls.size == 1
+  claim if succeeds {
+    last read_clocks(town) returned now
+      and last bookings.list(town) returned dates
+      and result == Booking { night: now.night, is_booked: dates.has(now.night) }
+  }
+
+  night = read_clocks(town).night
+  dates = cores.without_blocking(() => bookings.list(town))
+  Booking { night, is_booked: dates.has(night) }
 }
 
 fn keep_records(town: Config) {
@@ -159,7 +197,7 @@ fn restore_for_fire(field: Gateway, zone: Zone, valve: Int, edit progress: Openi
 fn adjust(town: Config, field: Gateway, valve: Int, edit progress: Opening) {
   // The only reduction that's sent is the one that the Keeper has just decided on.
   claim before Gateway.lower(_, name, to, _, _) {
-    name == town.network.zones[valve].name and last State.decide(valve, _, _, _) returned :lower(to)
+    name == town.network.zones[valve].name and last State.decide(valve) returned :lower(to)
   }
 
   claim Gateway.lower.calls.size <= 1
@@ -167,23 +205,23 @@ fn adjust(town: Config, field: Gateway, valve: Int, edit progress: Opening) {
   // It decides on what this valve has just shown, and at the time that it was by then.
   claim State.decide.calls.size <= 1 and read_clocks.calls.size <= 1
   claim before read_clocks(_) { Gateway.read_valve returned _ or Gateway.read_valve failed _ }
-  claim before State.decide(decided, position, monotonic, time_of_day) {
+  claim before State.decide(decided, position, monotonic, time_of_day, night) {
     decided == valve
       and last Gateway.read_valve(_, town.network.zones[valve].name) returned position
       and last read_clocks(town) returned now
-      and (monotonic, time_of_day) == (now.monotonic, now.time_of_day)
+      and (monotonic, time_of_day, night) == (now.monotonic, now.time_of_day, now.night)
   }
 
-  claim before State.decide_unread(decided, monotonic, time_of_day) {
+  claim before State.decide_unread(decided, monotonic, time_of_day, night) {
     decided == valve
       and last read_clocks(town) returned now
-      and (monotonic, time_of_day) == (now.monotonic, now.time_of_day)
+      and (monotonic, time_of_day, night) == (now.monotonic, now.time_of_day, now.night)
   }
 
   // Rule 3: a reduction carries the revision that it was decided on, so any restore since then
   // voids it.
   claim before Gateway.lower(_, _, _, if_revision, _) {
-    last State.decide(_, position, _, _) returned _ and if_revision == position.revision
+    last State.decide(_, position) returned _ and if_revision == position.revision
   }
 
   // Rules 1, 2 and 4 allow a reduction one call's time to take effect, so that's when it expires.
@@ -220,7 +258,7 @@ fn adjust(town: Config, field: Gateway, valve: Int, edit progress: Opening) {
   zone = town.network.zones[valve]
   position = field.read_valve(zone.name) catch e {
     now = read_clocks(town)
-    if State.decide_unread(valve, now.monotonic, now.time_of_day) is :raise(to, why) {
+    if State.decide_unread(valve, now.monotonic, now.time_of_day, now.night) is :raise(to, why) {
       raise(field, zone, to, why, edit progress)
     }
 
@@ -234,7 +272,7 @@ fn adjust(town: Config, field: Gateway, valve: Int, edit progress: Opening) {
     :restored => restore.log_restored(zone)
   }
 
-  match State.decide(valve, position, now.monotonic, now.time_of_day) {
+  match State.decide(valve, position, now.monotonic, now.time_of_day, now.night) {
     :hold => {}
     :raise(to, why) => raise(field, zone, to, why, edit progress)
     :lower(to) => {
@@ -245,7 +283,7 @@ fn adjust(town: Config, field: Gateway, valve: Int, edit progress: Opening) {
   }
 }
 
-data Now { moment: Moment, monotonic: MonotonicTime, time_of_day: TimeOfDay }
+data Now { moment: Moment, monotonic: MonotonicTime, time_of_day: TimeOfDay, night: Date }
 
 fn read_clocks(town: Config) -> Now {
   // A reduction's expiry counts from the first reading, and its settling period from the second.
@@ -254,9 +292,12 @@ fn read_clocks(town: Config) -> Now {
   claim last Clock.now returned moment and result.moment == moment
   claim last Clock.monotonic returned monotonic and result.monotonic == monotonic
   claim result.time_of_day == town.time_zone.to_local(result.moment).time
+  claim result.night == town.night.latest_begun(town.time_zone.to_local(result.moment))
 
   moment = Clock.now()
-  Now { moment, monotonic: Clock.monotonic(), time_of_day: town.time_zone.to_local(moment).time }
+  monotonic = Clock.monotonic()
+  local = town.time_zone.to_local(moment)
+  Now { moment, monotonic, time_of_day: local.time, night: town.night.latest_begun(local) }
 }
 
 fn raise(field: Gateway, zone: Zone, to: Level, why: Reason, edit progress: Opening) {

@@ -1,7 +1,7 @@
 // Decides how each valve moves. It's told what the gauges and valves show and what time it is, and
 // reaches nothing itself.
 import json { Json }
-import time { TimeOfDay }
+import time { Date, TimeOfDay }
 import ./flows { Sample }
 import ./network { Flow, Level, Network, Pressure }
 import ./timetable { Timetable }
@@ -35,11 +35,15 @@ pub data Reading { pressure: Pressure, taken_at: MonotonicTime, flow: Flow? = no
 // The gateway changes a valve's revision at every command, even one that leaves it where it was.
 pub data Position { setting: Level, revision: Int }
 
+// What the bookings said of a night, once it had begun.
+pub data Booking { night: Date, is_booked: Bool }
+
 pub type Move = hold | lower(to: Level) | raise(to: Level, why: Reason)
 
 pub table Reason | words: LogLine {
   fire           | "for firefighting"
   morning        | "for the day's demand"
+  reference      | "for a reference night"
   low_pressure   | "as a zone it feeds is short of pressure"
   stale_readings | "as a zone it feeds has no fresh readings"
   unreadable     | "as its setting can't be read"
@@ -82,6 +86,8 @@ pub type Keeper {
   fires: List<Int> = [],
   // The valves that have to drop whatever they're doing and be sent to full.
   to_restore: Set<Int> = Set(),
+  // It's none while the bookings can't be read.
+  booking: Booking? = none,
 }
   claim @readings.size == @newest.size == @valves.size == @lowered_at.size == @network.zones.size
   // Rule 1: a zone never seems better off, or more lately read, than its newest reading shows.
@@ -107,6 +113,8 @@ pub type Keeper {
   // Rule 3: a request lasts until it's no longer listed, and a restore until it's accepted.
   claim every method except [note_fires] { @fires == old @fires }
   claim every method except [note_restored] { @to_restore.has_all(old @to_restore) }
+  // Rule 10: it knows of the bookings only what it's told.
+  claim every method except [note_booking] { @booking == old @booking }
   // Rule 2: no reduction is forgotten.
   claim every method except [decide] { @lowered_at == old @lowered_at }
   // The rules are judged by the config that it was given.
@@ -133,6 +141,7 @@ spec fn are_apart(one: MonotonicTime?, other: MonotonicTime?, pace: Pace) -> Boo
 pub fn Keeper.new(network: Network, night: Timetable, pace: Pace, now: MonotonicTime) -> Keeper {
   claim result.network == network and result.night == night and result.pace == pace
   claim every reading in result.readings { reading is none }
+  claim result.booking is none
 
   // Starting begins a settling period, and no valve has been read.
   claim every valve in result.valves {
@@ -236,6 +245,18 @@ pub fn Keeper.note_restored(edit self, valve: Int, now: MonotonicTime) {
   @valves[valve].moved_at = max(@valves[valve].moved_at, now)
 }
 
+pub fn Keeper.note_booking(edit self, booking: Booking?) {
+  claim identical(self, Keeper { ..old self, booking })
+
+  @booking = booking
+}
+
+// Returns none if it can't tell.
+fn Keeper.is_booked(self, night: Date) -> Bool? {
+  booking = try @booking
+  if booking.night == night { booking.is_booked } else { none }
+}
+
 // Says what to do with a valve that has just been read, and takes it that this is done at once.
 pub fn Keeper.decide(
   edit self,
@@ -243,6 +264,7 @@ pub fn Keeper.decide(
   position: Position,
   now: MonotonicTime,
   time_of_day: TimeOfDay,
+  tonight: Date,
 ) -> Move {
   // Rule 1: no valve is lowered while a zone it feeds is below its minimum or has stale readings.
   // They stay fresh for as long as the reduction may be on its way.
@@ -265,6 +287,13 @@ pub fn Keeper.decide(
   // Rule 3: a fire's supply path stays at full pressure.
   claim every zone in @fires {
     if @network.paths[zone].has(valve) { keeps_full(result, position, @network.zones[valve].full) }
+  }
+
+  // Rule 10: no valve is lowered unless tonight is known not to be booked, and on a night that is,
+  // it's kept at full.
+  claim if result is :lower(_) { @booking == Booking { night: tonight, is_booked: false } }
+  claim if @booking == (Booking { night: tonight, is_booked: true }) {
+    keeps_full(result, position, @network.zones[valve].full)
   }
 
   // The rules here are about what it was told, which it leaves alone.
@@ -370,6 +399,10 @@ pub fn Keeper.decide(
     return if position.setting < zone.full { @raise(valve, zone.full, :fire, now) } else { :hold }
   }
 
+  if @is_booked(tonight) == true and @night.is_night(time_of_day) and position.setting < zone.full {
+    return @raise(valve, zone.full, :reference, now)
+  }
+
   fed = @fed_zones(valve)
   floor = if @is_full_due(time_of_day) { zone.full } else { @night.floor(zone, time_of_day) }
 
@@ -391,6 +424,7 @@ pub fn Keeper.decide(
   // A valve that's above its full setting was opened by someone else, who had a reason.
   is_ready = floor < position.setting <= zone.full
     and @night.is_trimming(time_of_day)
+    and @is_booked(tonight) == false
     and not @is_sitting_out(valve, now)
     and fed.all(each => @can_spare_step(each, now))
   if not is_ready { return :hold }
@@ -419,11 +453,19 @@ pub fn spends_pressure_twice(edit keeper: Keeper, zone: Int, first: Poll, second
 
   keeper.network.feeds(first.valve, zone)
     and keeper.network.feeds(second.valve, zone)
-    and keeper.decide(first.valve, first.position, first.now, first.time_of_day) is :lower(_)
-    and keeper.decide(second.valve, second.position, second.now, second.time_of_day) is :lower(_)
+    and keeper.decide(first.valve, first.position, first.now, first.time_of_day, first.tonight)
+      is :lower(_)
+    and keeper.decide(second.valve, second.position, second.now, second.time_of_day, second.tonight)
+      is :lower(_)
 }
 
-pub data Poll { valve: Int, position: Position, now: MonotonicTime, time_of_day: TimeOfDay }
+pub data Poll {
+  valve: Int,
+  position: Position,
+  now: MonotonicTime,
+  time_of_day: TimeOfDay,
+  tonight: Date,
+}
 
 // A valve that can't be read may still take commands, and mustn't be left trimmed.
 pub fn Keeper.decide_unread(
@@ -431,11 +473,14 @@ pub fn Keeper.decide_unread(
   valve: Int,
   now: MonotonicTime,
   time_of_day: TimeOfDay,
+  tonight: Date,
 ) -> Move {
+  spec is_reference = (old @booking) == Booking { night: tonight, is_booked: true }
   claim result is not :lower(_) and @lowered_at == old @lowered_at
   claim if result is :raise(_, _) { @valves[valve].moved_at >= now + @pace.call }
   claim @valves[valve].seen_at == (old @valves)[valve].seen_at
   claim if now - @valves[valve].seen_at > @pace.stale
+      or is_reference
       or @night.is_day_within(time_of_day, @pace.poll + @pace.call * 3) {
     result is :raise(to, _) and to == @network.zones[valve].full
   }
@@ -449,6 +494,7 @@ pub fn Keeper.decide_unread(
 
   // Any other failed read by night waits.
   claim result is :hold
+    or is_reference
     or now - @valves[valve].seen_at > @pace.stale
     or @night.is_day_within(time_of_day, @pace.poll + @pace.call * 3)
     or any zone in 0..@readings.size {
@@ -457,6 +503,7 @@ pub fn Keeper.decide_unread(
 
   can_wait = now - @valves[valve].seen_at <= @pace.stale
     and not @is_full_due(time_of_day)
+    and @is_booked(tonight) != true
     and not @fed_zones(valve).any(zone => @is_short(zone, now))
   if can_wait { return :hold }
   @raise(valve, @network.zones[valve].full, :unreadable, now)

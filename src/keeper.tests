@@ -9,6 +9,8 @@ table Site | fed_by: List<Name> {
   spring   | []
 }
 
+const tonight = Date { year: 2027, month: 7, day: 14 }
+
 // A keeper with a clock that the test moves.
 type Bench { keeper: Keeper, now: MonotonicTime }
 
@@ -26,7 +28,9 @@ fn Bench.just_started(pace: Pace = Pace {}) -> Bench {
   })
 
   now = Clock.monotonic()
-  Bench { keeper: Keeper(Network(zones), Timetable {}, pace, now), now }
+  var keeper = Keeper(Network(zones), Timetable {}, pace, now)
+  keeper.note_booking(Booking { night: tonight, is_booked: false })
+  Bench { keeper, now }
 }
 
 fn Bench.pass(edit self, period: Duration) {
@@ -46,7 +50,7 @@ fn Bench.poll(
   at: Str = "01:00",
 ) -> Move {
   time_of_day = TimeOfDay.parse(at) else panic("that's a time")
-  @keeper.decide(Int(site), Position { setting, revision }, @now, time_of_day)
+  @keeper.decide(Int(site), Position { setting, revision }, @now, time_of_day, tonight)
 }
 
 // Like `poll`, for a valve that has already waited out every head start.
@@ -212,13 +216,13 @@ test "a valve that stays unreadable is sent to full" {
   var bench = Bench()
   _ = bench.decide(:harbor)
   at_night = Timetable {}.flow_from
-  expect bench.keeper.decide_unread(Int(Site.harbor), bench.now + 90s, at_night) == :hold
-  expect bench.keeper.decide_unread(Int(Site.harbor), bench.now + 91s, at_night)
+  expect bench.keeper.decide_unread(Int(Site.harbor), bench.now + 90s, at_night, tonight) == :hold
+  expect bench.keeper.decide_unread(Int(Site.harbor), bench.now + 91s, at_night, tonight)
     == :raise(50, :unreadable)
 }
 
 fn Bench.fail_to_read(edit self, site: Site) -> Move {
-  @keeper.decide_unread(Int(site), @now, Timetable {}.flow_from)
+  @keeper.decide_unread(Int(site), @now, Timetable {}.flow_from, tonight)
 }
 
 test "a fresh reading below the minimum sends any unread valve on that supply path to full" {
@@ -348,4 +352,26 @@ test "a valve stays at full until the last fire that it feeds is over" {
   expect bench.decide(:trunk) == :hold
   bench.burn([])
   expect bench.decide(:trunk) == :lower(49.5)
+}
+
+fn Bench.book(edit self) {
+  @keeper.note_booking(Booking { night: tonight, is_booked: true })
+}
+
+test "on a booked night, valves are kept at full as they are by day" {
+  var bench = Bench()
+  bench.book()
+  expect bench.decide(:harbor, each(50, 51)) == :hold
+  expect bench.decide(:harbor, 40) == :raise(50, :reference)
+  expect bench.fail_to_read(:harbor) == :raise(50, :unreadable)
+  expect bench.decide(:harbor, 40, at: "12:00") == :raise(50, :morning)
+}
+
+test "without word of tonight's booking, nothing is lowered, and a short zone is still helped" {
+  var bench = Bench()
+  last_night = Booking { night: tonight.with_day(13), is_booked: each(true, false) }
+  bench.keeper.note_booking(if each(true, false) { last_night } else { none })
+  expect bench.decide(:harbor, 40) == :hold and bench.fail_to_read(:harbor) == :hold
+  bench.show(:harbor, 19)
+  expect bench.decide(:harbor, 40) == :raise(40.5, :low_pressure)
 }

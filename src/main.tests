@@ -498,10 +498,13 @@ type Occasion = fire | morning | stop
 
 test "whichever folder hangs, the keeper gives full pressure when it's due" with scenarios {
   with_keeper(process => {
-    for folder in ["fires", "nights", "reports"] { write_file("town/saved/{folder}/other", "") }
+    for folder in ["fires", "nights", "reports", "references"] {
+      write_file("town/saved/{folder}/other", "")
+    }
+
     wait(2m)
     expect valves() == [58, 45, 40]
-    set_disk_fault(:stalled("town/saved{each("", "/fires", "/nights", "/reports")}"))
+    set_disk_fault(:stalled("town/saved{each("", "/fires", "/nights", "/reports", "/references")}"))
     skip_to("06:00")  // The report is written by day, and the flows by night.
     wait(20s)
     skip_to("02:00")
@@ -822,16 +825,18 @@ test "a valve is called restored just if it's read within 0.1 m of full in time"
 
 test "a keeper reports a valve that doesn't open, whatever it was sent to full for" with scenarios {
   with_two_zones("", () => {
+    reason = each(keeper.Reason.all)
+    if reason is :reference { book_tonight() }
     skip_to("23:00")
     Peers.districts["low"].setting = 50  // Or the first poll would raise it, for lack of readings.
     process = start_keeper()
     wait(5s)
     Peers.districts["low"].setting = 49.6
     Peers.districts["low"].is_jammed = true
-    reason = each(keeper.Reason.all)
     match reason {
       :fire => write_file("town/saved/fires/high.fire", "")
       :morning => skip_to("06:00")
+      :reference => {}
       :low_pressure => Peers.districts["high"].drop = 32
       :stale_readings => Peers.districts["high"].gauge_age = 2m
       :unreadable => Peers.districts["low"].garbles_setting = true
@@ -1185,5 +1190,61 @@ test "whatever fails, a booking that's confirmed is kept" with scenarios {
   with_town(() => {
     outcome = simulate(() => run_command("-t town reference 2099-01-01"))
     expect booked_dates() == "2099-01-01\n" or (outcome.exit_code != 0 and booked_dates() == "")
+  })
+}
+
+fn book_tonight() {
+  tomorrow = today().plus_days(1) else panic("there's a tomorrow")
+  expect run_command("-t town reference {tomorrow}") == CommandResult {}
+  Peers.is_reference_night = true
+}
+
+test "a booked night isn't trimmed, even after a restart, and the next one is" with scenarios {
+  with_town(() => {
+    skip_to_moment("2027-07-13T12:00:00Z")
+    process = start_keeper()
+    wait(2m)
+    skip_to("22:58")
+    book_tonight()
+    if each(true, false) { skip_to("23:00") }  // The keeper needs none of its minute's notice.
+    expect consistently(5m, () => valves() == [60, 45, 40])
+    skip_to("01:00")
+    process.signal(:kill)
+    wait(1s)
+    _ = start_keeper()
+    expect consistently(3m, () => valves() == [60, 45, 40])
+
+    Peers.is_reference_night = false
+    skip_to("23:00")
+    wait(9m)
+    expect valves() == [56, 42, 36] and booked_dates() == "2027-07-14\n"
+  })
+}
+
+test "a night whose booking is canceled is trimmed" with scenarios {
+  with_town(() => {
+    skip_to("22:57")
+    book_tonight()
+    _ = start_keeper()
+    wait(1m)
+    expect run_command("-t town cancel-reference {booked_dates().trim()}") == CommandResult {}
+    Peers.is_reference_night = false
+    wait_minutes(11)
+    expect valves() == [56, 42, 36]
+  })
+}
+
+test "nothing is lowered while the bookings can't be read" with scenarios {
+  with_keeper(process => {
+    wait(2m)
+    hangs = each(true, false)
+    write_file(if hangs { "town/saved/references/other" } else { "town/saved/references" }, "")
+    if hangs { set_disk_fault(:stalled("town/saved/references")) }
+    expect consistently(3m, () => valves() == [58, 45, 40])
+    expect process.stderr().count("reading the bookings: failing") == 1
+    set_disk_fault(:ok)
+    main_host().edit_disk(disk => _ = disk.files.swap_remove("town/saved/references"))
+    wait(9m)
+    expect valves() == [56, 42, 36]
   })
 }

@@ -85,8 +85,13 @@ pub fn Timetable.minutes_measured(self) -> Int {
 }
 
 // The latest night whose flow measurement has begun. A night goes by the date of its end.
-pub fn Timetable.latest_measured(self, now: LocalTime) -> Date {
-  until_end = ms_between(@flow_from, @full_by) - ms_between(@flow_from, now.time)
+pub fn Timetable.latest_measured(self, now: LocalTime) -> Date { @latest_to_reach(@flow_from, now) }
+
+// The night that's under way, or by day the one that has just ended.
+pub fn Timetable.latest_begun(self, now: LocalTime) -> Date { @latest_to_reach(@trim_from, now) }
+
+fn Timetable.latest_to_reach(self, stage: TimeOfDay, now: LocalTime) -> Date {
+  until_end = ms_between(stage, @full_by) - ms_between(stage, now.time)
   end = now.plus(Duration.from_ms(until_end)) else panic("the clock is within years 0 to 9999")
   end.date
 }

@@ -49,6 +49,35 @@ test "a night starts when the clocks first reach trim_from, even as they change"
   expect timetable.start_of(date, berlin) == time.parse(start)
 }
 
+type QuarterHour = Int where 0 <= it < 96
+type Quarters = Int where 2 <= it < 96
+
+test "no night is under way before the start that its booking goes by" (
+  begins: QuarterHour,
+  length: Quarters,
+) {
+  trim_from = at("00:00").plus(15m * begins)
+  flow_until = trim_from.plus(15m)
+  full_by = trim_from.plus(15m * length)
+  timetable = Timetable {
+    trim_from,
+    flow_from: trim_from,
+    flow_until,
+    prepare_from: flow_until,
+    full_by,
+  }
+
+  // Santiago's clocks change at midnight, a day after each of these dates.
+  santiago = tzdata.load("America/Santiago") else panic("that's a time zone")
+  for text in ["2027-04-03T00:00:00Z", "2027-09-04T00:00:00Z"] {
+    for quarter in 0..192 {
+      now = (time.parse(text) else panic("that's a moment")) + 15m * quarter
+      start = timetable.start_of(timetable.latest_begun(santiago.to_local(now)), santiago)
+      expect start is some(moment) and 0s <= now - moment < 25h
+    }
+  }
+}
+
 test "times that are out of order are refused" {
   text = each(`{"prepare_from":"06:00"}`, `{"flow_until":"02:00"}`, `{"full_by":"23:00"}`)
   expect json.try_decode<Timetable>(text) is none

@@ -48,6 +48,7 @@ pub shared type Waterworks {
     ("hill", District { fed_by: ["trunk"], minimum: 15, full: 45, setting: 45, drop: 25 }),
     ("harbor", District { fed_by: ["trunk"], minimum: 20, full: 40, setting: 40, drop: 5 }),
   ]),
+  pub is_reference_night: Bool = false,
   // While this is set, reductions hang in the network until `deliver_delayed`.
   pub delays_reductions: Bool = false,
   pub delayed: List<PeerRequest> = [],
@@ -141,6 +142,7 @@ fn Waterworks.gauge(self, zone: Str) -> FakeResponse {
 }
 
 fn Waterworks.lower(edit self, name: Str, request: PeerRequest) -> FakeResponse {
+  expect not @is_reference_night
   expiry = time.parse(request.text_at("expires_at")) else panic("a reduction has an expiry")
   if request.at > expiry or request.int_at("if_revision") != @districts[name].revision {
     return FakeResponse { status: 409 }
