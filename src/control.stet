@@ -30,6 +30,8 @@ shared port State = Keeper {
   note_restored,
   decide,
   decide_unread,
+  is_booked,
+  awaits_reading,
   samples,
 }
 
@@ -49,7 +51,7 @@ pub fn run(town: Config, field: Gateway) {
 
 fn watch_fires(town: Config) {
   // Rule 3: a zone's hold ends only if the requests were read, and it had none.
-  claim before State.note_fires(zones) {
+  claim before State.note_fires(zones, _) {
     last fires.list returned zones or every zone in 0..town.network.zones.size { zones.has(zone) }
   }
 
@@ -66,7 +68,7 @@ fn watch_fires(town: Config) {
 
     if tasks.is_canceled() { return }
     if zones != known {
-      State.note_fires(zones)
+      State.note_fires(zones, Clock.monotonic())
       fires_changed.wake_all()
       log_fires(town, known, zones)
       known = zones
@@ -122,10 +124,16 @@ fn look_up_booking(town: Config) -> Booking {
 
 fn keep_records(town: Config) {
   // Rule 6: what's saved is the Keeper's samples, under the minute that the timetable gave.
-  claim before records.add_samples(_, _, minute, samples) {
+  claim before records.add_samples(_, _, minute, samples, _) {
     last Timetable.measuring_minute returned some(minute)
       and last State.samples returned taken
       and identical(samples, taken)
+  }
+
+  // Rule 11: they're taken and saved for a reference night just if that night is known to be one.
+  claim before records.add_samples(_, date, _, _, is_reference) {
+    last State.is_booked(date) returned some(is_reference)
+      and last State.samples(_, is_reference) returned _
   }
 
   var problems = Trouble("keeping records")
@@ -133,9 +141,17 @@ fn keep_records(town: Config) {
     now = town.time_zone.to_local(Clock.now())
     date = town.night.latest_measured(now)
     if town.night.measuring_minute(now.time) is some(minute) {
-      samples = State.samples(Clock.monotonic())
+      is_reference = State.is_booked(date) else continue
+
+      // A minute that follows an all-clear needn't be lost, if there's time to come back to it.
+      can_wait = town.night.left_of_minute(now.time) > record_interval * 2
+      if is_reference and can_wait and State.awaits_reading() { continue }
+
+      samples = State.samples(Clock.monotonic(), is_reference)
       problems.watch(
-        () => cores.without_blocking(() => records.add_samples(town, date, minute, samples))
+        () => cores.without_blocking(
+          () => records.add_samples(town, date, minute, samples, is_reference)
+        )
       )
     } else if not town.night.is_night(now.time) {
       problems.watch(() => cores.without_blocking(() => records.publish_report_once(town, date)))

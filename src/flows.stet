@@ -12,6 +12,7 @@ pub data Tally { minutes: Minutes, flow_sum: LitersPerSecond, lowest_pressure: P
 pub data Night {
   minutes: Minutes,  // how many were to be sampled
   next_minute: Int = 0,
+  reference: Bool = false,  // whether it was left untrimmed
   zones: Map<Text, Tally> = Map(),
 } where zones.all((_, tally) => tally.minutes <= next_minute), "a zone has too many minutes"
 
@@ -46,6 +47,7 @@ pub fn Night.recent(self, samples: Map<Text, Sample>, length: Duration) -> Map<T
 pub fn Night.add(edit self, minute: Int, samples: Map<Text, Sample>) -> Bool {
   // Rule 6: each of the night's minutes is counted once at most.
   claim result == (old @next_minute <= minute < @minutes) and @minutes == old @minutes
+  claim @reference == old @reference
   claim if result { @next_minute == minute + 1 } else { identical(self, old self) }
 
   // Rule 6: it counts for just the zones that were sampled, each with its own sample.

@@ -55,6 +55,10 @@ data Valve {
   moved_at: MonotonicTime,
   // When it was last read, or else when this run began.
   seen_at: MonotonicTime,
+  // What it read then.
+  setting: Level? = none,
+  // Apart from the present requests, a zone that it feeds may have had one as late as this.
+  held_until: MonotonicTime,
   // How many reductions have been ordered since it last obeyed one.
   ignored: Int = 0,
   // It has obeyed the latest once it's read at this setting or below. Its revision can't tell,
@@ -125,6 +129,17 @@ pub type Keeper {
   claim every method {
     every valve in 0..@valves.size { @valves[valve].moved_at >= (old @valves)[valve].moved_at }
   }
+  // Rule 11: no fire is forgotten, and a valve's setting is known only by reading it.
+  claim every method {
+    every valve in 0..@valves.size { @valves[valve].held_until >= (old @valves)[valve].held_until }
+  }
+  claim every method except [decide] {
+    every valve in 0..@valves.size {
+      @valves[valve].last_read() == (old @valves)[valve].last_read()
+    }
+  }
+
+spec fn Valve.last_read(self) -> (Level?, MonotonicTime) { (@setting, @seen_at) }
 
 spec fn is_no_better(judged_by: Reading?, newest: Reading?) -> Bool {
   kept = judged_by else return newest is none
@@ -148,6 +163,8 @@ pub fn Keeper.new(network: Network, night: Timetable, pace: Pace, now: Monotonic
     valve.moved_at >= now + pace.call and valve.revision is none
   }
 
+  claim every valve in result.valves { valve.setting is none and valve.held_until == now }
+
   count = network.zones.size
   Keeper {
     network,
@@ -156,7 +173,7 @@ pub fn Keeper.new(network: Network, night: Timetable, pace: Pace, now: Monotonic
     readings: List.filled(count, none),
     newest: List.filled(count, none),
     // An earlier run may have ordered a reduction just before it died.
-    valves: List.filled(count, Valve { moved_at: now + pace.call, seen_at: now }),
+    valves: List.filled(count, Valve { moved_at: now + pace.call, seen_at: now, held_until: now }),
     lowered_at: List.filled(count, none),
   }
 }
@@ -188,14 +205,15 @@ pub fn Keeper.note_reading(edit self, zone: Int, reading: Reading) {
   @readings[zone] = reading
 }
 
-// The flow of each zone that has a fresh reading of it.
-pub fn Keeper.samples(self, now: MonotonicTime) -> Map<Text, Sample> {
+// The flow of each zone that has a fresh reading of it, and on a reference night is undisturbed.
+pub fn Keeper.samples(self, now: MonotonicTime, is_reference: Bool) -> Map<Text, Sample> {
   // Rule 6: every sample is a fresh reading from the zone that it names, and none is left out.
   claim every name, _ in result { @network.zones.any(zone => zone.name == name) }
   claim every at, zone in @network.zones {
     if @readings[at] is some(reading)
         and reading.flow is some(flow)
-        and now - reading.taken_at <= @pace.stale {
+        and now - reading.taken_at <= @pace.stale
+        and (not is_reference or @is_fit_for_reference(at, reading, now)) {
       result.get(zone.name)
         == Sample { flow, pressure: reading.pressure, age: now - reading.taken_at }
     } else {
@@ -206,6 +224,7 @@ pub fn Keeper.samples(self, now: MonotonicTime) -> Map<Text, Sample> {
   var samples = Map<Text, Sample>()
   for at, zone in @network.zones {
     reading = @readings[at] else continue
+    if is_reference and not @is_undisturbed(at, now) { continue }
     if reading.flow is some(flow) and now - reading.taken_at <= @pace.stale {
       samples[zone.name] = Sample { flow, pressure: reading.pressure, age: now - reading.taken_at }
     }
@@ -214,9 +233,42 @@ pub fn Keeper.samples(self, now: MonotonicTime) -> Map<Text, Sample> {
   samples
 }
 
+// Rule 11: the zone has full pressure, and none of its flow may be a hydrant's.
+spec fn Keeper.is_fit_for_reference(self, zone: Int, reading: Reading, now: MonotonicTime) -> Bool {
+  reading.taken_at >= @valves[zone].held_until
+    and (every fire in @fires { not @network.paths[fire].has(zone) })
+    and every valve in @network.paths[zone] {
+      @valves[valve].setting is some(setting)
+        and @network.zones[valve].full - setting <= 0.1
+        and now - @valves[valve].seen_at <= @pace.stale
+    }
+}
+
+fn Keeper.is_undisturbed(self, zone: Int, now: MonotonicTime) -> Bool {
+  not @is_held(zone)
+    and not @may_show_past_fire(zone)
+    and @network.paths[zone].all(valve => @is_known_full(valve, now))
+}
+
+fn Keeper.is_known_full(self, valve: Int, now: MonotonicTime) -> Bool {
+  setting = @valves[valve].setting else return false
+  @network.zones[valve].is_at_full(setting) and now - @valves[valve].seen_at <= @pace.stale
+}
+
+fn Keeper.is_held(self, valve: Int) -> Bool { @fires.any(fire => @network.feeds(valve, fire)) }
+
+fn Keeper.may_show_past_fire(self, zone: Int) -> Bool {
+  @readings[zone] is some(reading) and reading.taken_at < @valves[zone].held_until
+}
+
+// Whether some gauge has yet to catch up with an all-clear.
+pub fn Keeper.awaits_reading(self) -> Bool {
+  any zone in 0..@readings.size { @may_show_past_fire(zone) }
+}
+
 // Takes all the zones that have a firefighting request now. A new request restores even the valves
 // that seem to be at full, since a reduction may be on its way to one, and the restore voids it.
-pub fn Keeper.note_fires(edit self, zones: [Int]) {
+pub fn Keeper.note_fires(edit self, zones: [Int], now: MonotonicTime) {
   require zones.all(zone => 0 <= zone < @network.zones.size)
   claim @fires == zones and @lowered_at == old @lowered_at
 
@@ -226,6 +278,17 @@ pub fn Keeper.note_fires(edit self, zones: [Int]) {
   }
 
   claim @to_restore.has_all(old @to_restore)
+
+  // Rule 11: a request that ends leaves its time on each valve of its supply path.
+  claim every zone in old @fires {
+    every valve in @network.paths[zone] { @valves[valve].held_until >= now }
+  }
+
+  for valve in 0..@valves.size {
+    if @is_held(valve) {
+      @valves[valve].held_until = max(@valves[valve].held_until, now)
+    }
+  }
 
   for zone in zones {
     if not @fires.has(zone) { @to_restore.extend(@network.paths[zone]) }
@@ -252,7 +315,7 @@ pub fn Keeper.note_booking(edit self, booking: Booking?) {
 }
 
 // Returns none if it can't tell.
-fn Keeper.is_booked(self, night: Date) -> Bool? {
+pub fn Keeper.is_booked(self, night: Date) -> Bool? {
   booking = try @booking
   if booking.night == night { booking.is_booked } else { none }
 }
@@ -335,6 +398,12 @@ pub fn Keeper.decide(
       == if other == valve { position.revision } else { (old @valves)[other].revision }
   }
 
+  // Rule 11: this read is kept for this valve alone.
+  claim @valves[valve].setting == position.setting and @valves[valve].seen_at == now
+  claim every other in 0..@valves.size {
+    other == valve or @valves[other].last_read() == (old @valves)[other].last_read()
+  }
+
   // Rule 5: by day nothing is lowered, and a valve that's below its full setting is sent there.
   claim if not @night.is_night(time_of_day) {
     keeps_full(result, position, @network.zones[valve].full)
@@ -395,7 +464,7 @@ pub fn Keeper.decide(
   @valves[valve].note_position(position, now)
   ready_since = @valves[valve].ready_since.take() else now
   zone = @network.zones[valve]
-  if @fires.any(fire => @network.feeds(valve, fire)) {
+  if @is_held(valve) {
     return if position.setting < zone.full { @raise(valve, zone.full, :fire, now) } else { :hold }
   }
 
@@ -539,6 +608,7 @@ fn Keeper.raise(edit self, valve: Int, to: Level, why: Reason, now: MonotonicTim
 
 fn Valve.note_position(edit self, position: Position, now: MonotonicTime) {
   @seen_at = now
+  @setting = position.setting
   if @halfway is some(halfway) and position.setting <= halfway { @ignored = 0 }
   if @unanswered is some(step) and position.setting > step.from { @unanswered = none }
   if @revision == position.revision { return }

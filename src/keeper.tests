@@ -39,7 +39,7 @@ fn Bench.pass(edit self, period: Duration) {
 }
 
 fn Bench.show(edit self, site: Site, pressure: Pressure, age: Duration = 0s) {
-  @keeper.note_reading(Int(site), Reading { pressure, taken_at: @now - age })
+  @keeper.note_reading(Int(site), Reading { pressure, taken_at: @now - age, flow: 1 })
 }
 
 fn Bench.poll(
@@ -326,7 +326,7 @@ test "every valve that works gets its turns, whatever is wrong with the others" 
   }
 }
 
-fn Bench.burn(edit self, sites: [Site]) { @keeper.note_fires(sites.map(site => Int(site))) }
+fn Bench.burn(edit self, sites: [Site]) { @keeper.note_fires(sites.map(site => Int(site)), @now) }
 
 fn Bench.to_restore(self) -> List<Site> { Site.all.filter(site => @keeper.must_restore(Int(site))) }
 
@@ -374,4 +374,36 @@ test "without word of tonight's booking, nothing is lowered, and a short zone is
   expect bench.decide(:harbor, 40) == :hold and bench.fail_to_read(:harbor) == :hold
   bench.show(:harbor, 19)
   expect bench.decide(:harbor, 40) == :raise(40.5, :low_pressure)
+}
+
+fn Bench.sampled_for_reference(self) -> List<Site> {
+  Site.all.filter(site => @keeper.samples(@now, is_reference: true).has(site.name))
+}
+
+test "a reference's sample needs a fresh read at full of each valve on the supply path" {
+  var bench = Bench.just_started()
+  bench.pass(0s)
+  expect bench.sampled_for_reference().is_empty()
+  for site in Site.all { _ = bench.decide(site) }
+  _ = bench.decide(:old_town, 49.89)
+  expect bench.sampled_for_reference() == [:trunk, :harbor, :spring]
+  _ = bench.decide(:old_town, each(49.9, 51))
+  bench.pass(90s)
+  expect bench.sampled_for_reference() == Site.all
+  bench.pass(1ms)
+  for site in Site.all[1..] { _ = bench.decide(site) }
+  expect bench.sampled_for_reference() == [:spring]
+  expect bench.keeper.samples(bench.now, is_reference: false).size == 5
+}
+
+test "a reading from during a fire is no reference's sample, even after the all-clear" {
+  var bench = Bench()
+  for site in Site.all { _ = bench.decide(site) }
+  bench.burn([:old_town])
+  expect bench.sampled_for_reference() == [:hilltop, :harbor, :spring]
+  bench.now += 1s
+  bench.burn([])
+  expect bench.sampled_for_reference() == [:hilltop, :harbor, :spring]
+  bench.pass(1s)
+  expect bench.sampled_for_reference() == Site.all
 }

@@ -1234,17 +1234,103 @@ test "a night whose booking is canceled is trimmed" with scenarios {
   })
 }
 
-test "nothing is lowered while the bookings can't be read" with scenarios {
+test "nothing is lowered or sampled while the bookings can't be read" with scenarios {
   with_keeper(process => {
     wait(2m)
     hangs = each(true, false)
     write_file(if hangs { "town/saved/references/other" } else { "town/saved/references" }, "")
     if hangs { set_disk_fault(:stalled("town/saved/references")) }
     expect consistently(3m, () => valves() == [58, 45, 40])
+    skip_to("02:00")
+    wait(1m)
+    expect read_file("town/saved/nights/{today()}.json") is none
     expect process.stderr().count("reading the bookings: failing") == 1
     set_disk_fault(:ok)
     main_host().edit_disk(disk => _ = disk.files.swap_remove("town/saved/references"))
     wait(9m)
-    expect valves() == [56, 42, 36]
+    expect valves() == [56, 42, 36] and report_row("hill").ends_with(" 4/5")
+  })
+}
+
+// It begins as the flows start to be measured, with low jammed at this setting.
+fn with_reference_night(setting: F64, story: fn(HostProcess)) {
+  with_two_zones("", () => {
+    book_tonight()
+    Peers.districts["low"].setting = setting
+    Peers.districts["low"].is_jammed = true
+    skip_to("01:59:55")
+    process = start_keeper()
+    wait(5s)
+    story(process)
+  })
+}
+
+// For low and high.
+fn minutes_read() -> List<Text> {
+  ["low", "high"].map(zone => "{report_row(zone).words().last() else panic("it has cells")}")
+}
+
+test "a fire's minutes are left out of a reference night, for the zones that its water passes"
+    with scenarios {
+  set_time_limit(120s)
+  with_reference_night(50, _ => {
+    (zone, high_minutes) = each(("high", "90/120"), ("low", "120/120"))
+    wait_minutes(30)
+    expect run_command("-t town fire {zone}").exit_code == 0
+    wait_minutes(30)
+    expect run_command("-t town all-clear {zone}") == CommandResult {}
+    wait_minutes(60)
+    expect minutes_read() == ["90/120", high_minutes]
+  })
+}
+
+test "a reference night is sampled only below valves that are at full" with scenarios {
+  setting = each(49.89, 49.9, 51.0)
+  with_reference_night(setting, process => {
+    wait(3m)
+    is_short = setting == 49.89
+    expect minutes_read() == if is_short { ["0/120", "0/120"] } else { ["3/120", "3/120"] }
+    expect process.stderr().count("valve low: NOT CONFIRMED") == if is_short { 1 } else { 0 }
+  })
+}
+
+test "a gauge that stops during a fire gives no more samples, and costs the others none"
+    with scenarios {
+  with_reference_night(50, _ => {
+    expect run_command("-t town fire low").exit_code == 0
+    wait(55s)
+    now = Clock.monotonic()
+    Peers.districts["low"].gauge_stopped_at = now
+    wait(1s)
+    expect run_command("-t town all-clear low") == CommandResult {}
+    wait(124s)
+    expect minutes_read() == ["0/120", "3/120"]
+  })
+}
+
+test "a reference night's record and report say so, and take no ordinary minutes" with scenarios {
+  with_reference_night(50, _ => {
+    wait(1m)
+    date = today()
+    main_host().edit_disk(disk => _ = disk.files.swap_remove("town/saved/references/{date}"))
+    wait(2m)
+    skip_to("06:00")
+    wait(20s)
+    saved = json.parse(read_file("town/saved/nights/{date}.json") else panic("it's saved"))
+    expect saved.at("reference").bool() and minutes_read() == ["1/120", "1/120"]
+    report = read_file("town/saved/reports/{date}.txt") else panic("there's a report")
+    expect report.starts_with("Night flows for {date}, in liters a second (reference night)\n")
+  })
+}
+
+test "a night that's booked by hand once it has been trimmed is no reference" with scenarios {
+  with_keeper(_ => {
+    wait(2m)
+    skip_to("02:00")
+    wait(30s)
+    write_file("town/saved/references/{today()}", "")
+    wait(5m)
+    expect valves() == [60, 45, 40] and report_row("hill").ends_with(" 1/5")
+    expect not run_command("-t town report").stdout.contains("reference")
   })
 }

@@ -28,6 +28,10 @@ pub data Zone {
 
 pub Zone is Json
 
+const tolerance: Meters = 0.1
+
+pub fn Zone.is_at_full(self, setting: Level) -> Bool { setting >= @full - tolerance }
+
 pub type Mistake = repeated_name(Text) | unknown_feeder(zone: Text, feeder: Text)
 
 pub Mistake is Shown {

@@ -2,7 +2,6 @@
 // only what's logged, and never how the valve moves.
 import ./keeper { Pace }
 import ./network { Level, Zone }
-import ./restore
 
 pub type Opening {
   // When it was first sent to full, whatever the gateway answered.
@@ -45,7 +44,7 @@ pub fn Opening.note_setting(
     == (is_short and not old @is_stuck and (old @sent_at) is some(sent) and now - sent >= pace.open)
   claim @is_stuck == (is_short and (old @is_stuck or result is :stuck))
 
-  if restore.is_at_full(zone, setting) {
+  if zone.is_at_full(setting) {
     news: News = if @is_stuck and @is_accepted { :restored } else { :nothing }
     self = Opening()
     return news

@@ -21,7 +21,13 @@ pub Damaged is Shown {
 }
 
 // Only the keeper that holds the town's lock calls this.
-pub fn add_samples(town: Config, date: Date, minute: Int, samples: Map<Text, Sample>) {
+pub fn add_samples(
+  town: Config,
+  date: Date,
+  minute: Int,
+  samples: Map<Text, Sample>,
+  is_reference: Bool,
+) {
   // Rule 6: the minute is added to what's saved for its night, and to nothing else, so a restart
   // can't count it again.
   claim before Night.add(night, added, sampled) {
@@ -35,11 +41,22 @@ pub fn add_samples(town: Config, date: Date, minute: Int, samples: Map<Text, Sam
       }
   }
 
+  // Rule 11: a reference night's record has no samples but those that were taken for one.
+  claim before Night.add(night, _, _) { night.reference == is_reference }
+
   claim Night.add.calls.size <= 1
   claim before io.save(_, _) { Night.add returned true }
-  claim if succeeds { Night.add returned false or io.save returned _ }
+  claim if succeeds {
+    Night.add returned false
+      or io.save returned _
+      or (last load(_, date) returned some(found) and found.reference != is_reference)
+  }
 
-  var night = load(town, date) else Night { minutes: town.night.minutes_measured() }
+  var night = load(town, date)
+    else Night { minutes: town.night.minutes_measured(), reference: is_reference }
+
+  // The booking may have been changed by hand, or under another timetable, since the night began.
+  if night.reference != is_reference { return }
   if not night.add(minute, night.recent(samples, town.night.time_measured())) { return }
   io.make_folders("{town.saved}/nights")
   io.save(night_file(town, date), json.encode(night))

@@ -22,8 +22,9 @@ pub fn write(date: Date, zones: [Str], night: Night, earlier: [Night?]) -> Text 
   alignments =
     List.filled_by(headings.size, at => if at == 0 { unicode.Align.left } else { :right })
 
+  kind = if night.reference { " (reference night)" } else { "" }
   var text =
-    "Night flows for {date}, in liters a second\n\n" + unicode.format_table(rows, alignments)
+    "Night flows for {date}, in liters a second{kind}\n\n" + unicode.format_table(rows, alignments)
   unread = zones.filter(zone => night.flow(zone) is none)
   if not unread.is_empty() {
     text += "\nToo few readings to compare: {unread.join(", ")}\n"

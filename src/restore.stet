@@ -3,19 +3,16 @@
 import tasks
 import ./gateway { Gateway }
 import ./keeper { Pace }
-import ./network { Level, Meters, Zone }
+import ./network { Level, Zone }
 
 pub const retry_delay = 1s
 const read_interval = 500ms
-const tolerance: Meters = 0.1
 
 // It's long enough to try again after two calls that hang.
 fn raise_limit(pace: Pace) -> Duration { (pace.call + retry_delay) * 3 }
 
 // The longest that `to_full` takes.
 pub fn time_limit(pace: Pace) -> Duration { raise_limit(pace) + pace.open }
-
-pub fn is_at_full(zone: Zone, setting: Level) -> Bool { setting >= zone.full - tolerance }
 
 // Restores them all at once, and returns whether every one was then read at full.
 pub fn to_full(field: Gateway, zones: [Zone], pace: Pace) -> Bool {
@@ -72,7 +69,7 @@ fn wait_until_open(field: Gateway, zone: Zone) -> Bool {
       if not tasks.is_canceled() { problem = "{e}" }
     }
 
-    if last_setting is some(setting) and is_at_full(zone, setting) {
+    if last_setting is some(setting) and zone.is_at_full(setting) {
       log_restored(zone)
       return true
     }

@@ -74,6 +74,12 @@ pub fn Timetable.measuring_minute(self, time_of_day: TimeOfDay) -> Int? {
   if elapsed < ms_between(@flow_from, @flow_until) { elapsed / ms_per_minute } else { none }
 }
 
+// How much longer the minute that's being measured lasts.
+pub fn Timetable.left_of_minute(self, time_of_day: TimeOfDay) -> Duration {
+  until_next = ms_per_minute - ms_between(@flow_from, time_of_day) % ms_per_minute
+  Duration.from_ms(min(until_next, ms_between(time_of_day, @flow_until)))
+}
+
 pub fn Timetable.time_measured(self) -> Duration {
   Duration.from_ms(ms_between(@flow_from, @flow_until))
 }

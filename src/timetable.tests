@@ -20,6 +20,8 @@ test "flows are measured in the small hours" {
   expect times.map(text => Timetable {}.measuring_minute(at(text))) == [none, 0, 119, none, none]
   expect Timetable {}.minutes_measured() == 120
   expect Timetable { flow_from: at("23:59:30") }.time_measured() == 4h + 30s
+  expect Timetable {}.left_of_minute(at("02:30:15")) == 45s
+  expect Timetable { flow_until: at("02:30:20") }.left_of_minute(at("02:30:15")) == 5s
 }
 
 test "a night goes by the date of its end" {
