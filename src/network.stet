@@ -46,7 +46,7 @@ pub Mistake is Shown {
 pub type Network {
   pub readonly zones: List<Zone>,
   // For each zone, the zones that its `fed_by` names.
-  feeders: List<List<Int>>,
+  pub readonly feeders: List<List<Int>>,
   // For each zone, its own valve and every valve upstream of it.
   pub readonly paths: List<List<Int>>,
 }

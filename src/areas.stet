@@ -1,0 +1,105 @@
+// Works out the water that a zone, or the whole town, uses itself. A zone's meter is at its inlet,
+// so its reported flow includes all that it passes downstream.
+import ./flows { Minutes, Night }
+import ./network { LitersPerSecond, Network, Zone }
+
+// Part of the town, given by the zones whose meters its water enters and leaves through.
+pub data Area { inlets: List<Int>, outlets: List<Int> } where inlets.size > 0
+
+// An area's flow on one night, and the fewest minutes that any of its meters was read for.
+pub data Usage { flow: LitersPerSecond, minutes: Minutes }
+
+// Returns none if the meters can't tell the zone's water from another's.
+pub fn of_zone(network: Network, zone: Int) -> Area? {
+  claim (result is none)
+    == ((any feeder in network.feeders[zone] { network.paths[feeder].has(zone) })
+      or any feeders in network.feeders {
+        feeders.has(zone) and any feeder in feeders { feeder != zone }
+      })
+
+  claim if result is some(area) {
+    area.inlets == [zone] and has_no_repeats(area.outlets) and every other: Int {
+      area.outlets.has(other) == (network.feeders.get(other) is some(named) and named.has(zone))
+    }
+  }
+
+  is_on_ring = network.feeders[zone].any(feeder => network.feeds(zone, feeder))
+  if is_on_ring { return none }
+
+  var outlets = List<Int>()
+  for other, feeders in network.feeders {
+    if not feeders.has(zone) { continue }
+    if feeders.any(feeder => feeder != zone) { return none }
+    outlets.push(other)
+  }
+
+  Area { inlets: [zone], outlets }
+}
+
+// Returns none if some zone's water comes by none of the zones that have no feeder.
+pub fn of_town(network: Network) -> Area? {
+  // Rule 12: it counts each zone that has no feeder once, and none whose water has passed another.
+  claim if result is some(area) {
+    area.outlets.is_empty() and has_no_repeats(area.inlets) and every zone: Int {
+      area.inlets.has(zone) == (network.feeders.get(zone) is some(named) and named.is_empty())
+    }
+  }
+
+  var inlets = List<Int>()
+  for zone, feeders in network.feeders {
+    if feeders.is_empty() { inlets.push(zone) }
+  }
+
+  is_metered = network.paths.all(path => path.any(valve => network.feeders[valve].is_empty()))
+  if is_metered { Area { inlets, outlets: [] } } else { none }
+}
+
+spec fn has_no_repeats(zones: [Int]) -> Bool {
+  every one in 0..zones.size {
+    every other in 0..one { zones[other] != zones[one] }
+  }
+}
+
+pub fn Area.usage(self, zones: [Zone], night: Night) -> Usage? {
+  // Rule 11: it's known only if every flow in it is, and it covers no more minutes than any of
+  // them.
+  claim if result is some(usage) {
+    every meter in @inlets + @outlets {
+      night.flow(zones[meter].name) is not none
+        and night.zones.get(zones[meter].name) is some(tally)
+        and usage.minutes <= tally.minutes
+    }
+  }
+
+  // Rule 12: each meter counts once.
+  claim if result is some(usage) {
+    usage.flow >= 0
+      and usage.flow.units
+        == total_units(@inlets, zones, night) - total_units(@outlets, zones, night)
+  }
+
+  entering = try read_meters(@inlets, zones, night)
+  leaving = try read_meters(@outlets, zones, night)
+  flow = entering.sum(meter => meter.flow) - leaving.sum(meter => meter.flow)
+  if flow < 0 { return none }
+  least_read = (entering + leaving).min_by(meter => meter.minutes) else panic("it has an inlet")
+  Usage { flow, minutes: least_read.minutes }
+}
+
+spec fn total_units(meters: [Int], zones: [Zone], night: Night) -> Int {
+  meters.sum(meter => if zones.get(meter) is some(zone) {
+    night.flow(zone.name)?.units else 0
+  } else {
+    0
+  })
+}
+
+fn read_meters(meters: [Int], zones: [Zone], night: Night) -> List<Usage>? {
+  var usages = List<Usage>()
+  for meter in meters {
+    name = zones[meter].name
+    usages.push(Usage { flow: try night.flow(name), minutes: night.zones[name].minutes })
+  }
+
+  usages
+}
