@@ -18,6 +18,7 @@ import ./network { Name, Network }
 import ./opening { Opening }
 import ./records
 import ./restore
+import ./savings
 
 // No other code lowers a valve.
 claim never uses Gateway.lower except [control.adjust]
@@ -49,6 +50,8 @@ type Command =
   | reference(date: Date?)
   // cancel a night's booking
   | cancel_reference(date: Date)
+  // show the water saved on these two dates and those between, against reference nights
+  | savings(from: Date, until: Date)
   // check the config, and list each zone's supply path
   | check
 
@@ -191,6 +194,20 @@ fn print_bookings(town: Config) -> u8 {
   0
 }
 
+fn print_savings(town: Config, from: Date, until: Date) -> u8 {
+  if from > until { return io.report(2, "nightkeeper: {from} is after {until}") }
+  if time.days_between(from, until) + 1 > savings.max_dates {
+    return io.report(2, "nightkeeper: savings covers at most {savings.max_dates} dates")
+  }
+
+  text = records.savings_between(town, from, until) catch e {
+    return io.report(1, "nightkeeper: {e}")
+  }
+
+  Console.print(text.trim_end())
+  0
+}
+
 fn obey(options: Options) -> u8 {
   // Rule 3: a request is turned away only if there's no such zone, or no sign of a keeper to tell.
   claim if options.command is :fire(name) {
@@ -219,6 +236,7 @@ fn obey(options: Options) -> u8 {
     :reference(none) => print_bookings(town)
     :reference(some(date)) => change_booking(town, date, is_wanted: true)
     :cancel_reference(date) => change_booking(town, date, is_wanted: false)
+    :savings(from, until) => print_savings(town, from, until)
     :check => print_paths(town.network)
   }
 }

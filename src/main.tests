@@ -7,6 +7,7 @@ import server/scenarios {
   peer_address, read_file, run_command, set_disk_fault, set_peer, start_command, wait, write_file,
 }
 import ./keeper
+import ./network { LitersPerSecond }
 import ./waterworks { District, Waterworks, town_json }
 
 const demo_json: [u8] = embed "../demo/config.json"
@@ -1111,11 +1112,13 @@ test "a jammed valve is sent to full after a minute of steps, just if a street i
   })
 }
 
-fn booked_dates() -> Text {
-  outcome = run_command("-t town reference")
+fn output_of(command: Str) -> Text {
+  outcome = run_command("-t town {command}")
   expect outcome.exit_code == 0
   outcome.stdout
 }
+
+fn booked_dates() -> Text { output_of("reference") }
 
 fn is_too_late(command: Str) -> Bool {
   outcome = run_command("-t town {command}")
@@ -1332,5 +1335,175 @@ test "a night that's booked by hand once it has been trimmed is no reference" wi
     wait(5m)
     expect valves() == [60, 45, 40] and report_row("hill").ends_with(" 1/5")
     expect not run_command("-t town report").stdout.contains("reference")
+  })
+}
+
+fn without_gateway(story: fn()) { scenarios.run(main, autostart: false, story) }
+
+// Each zone has its name and its feeders.
+fn configure_zones(zones: [(Text, List<Text>)]) {
+  limits = `"minimum": 15, "lowest": 40, "full": 50`
+  entries = zones.map(((name, fed_by)) => {
+    "\{\"name\": \"{name}\", \"fed_by\": {json.encode(fed_by)}, {limits}}"
+  })
+
+  write_file("town/config.json", "\{\"time_zone\": \"UTC\", \"zones\": [{entries.join(", ")}]}")
+}
+
+// Each zone has its flow, and the minutes for which that was read. An ordinary night's record is
+// written as it was before there were reference nights.
+fn record(
+  date: Str,
+  zones: [(Text, LitersPerSecond, Int)],
+  is_reference: Bool = false,
+  length: Int = 120,
+) {
+  tallies = zones.map(((name, flow, minutes)) => {
+    "\"{name}\": \{\"minutes\": {minutes}, \"flow_sum\": {flow * minutes}, \"lowest_pressure\": 20}"
+  })
+
+  var head = "\"minutes\": {length}, \"next_minute\": {length}"
+  if is_reference { head += `, "reference": true` }
+  write_file("town/saved/nights/{date}.json", "\{{head}, \"zones\": \{{tallies.join(", ")}}}")
+}
+
+test "savings go by each zone's own flow, for the minutes that were read" with scenarios {
+  without_gateway(() => {
+    configure_zones([("low", []), ("mid", ["low"]), ("high", ["mid"])])
+    record("2026-07-10", [("low", 10, 120), ("mid", 6, 120), ("high", 2, 120)], is_reference: true)
+    record("2026-07-11", [("low", 8, 120), ("mid", 5, 120), ("high", 1.5, 120)])
+    record("2026-07-12", [("low", 8.5, 120), ("mid", 5, 120), ("high", 1.75, 96)])
+    record("2026-07-13", [("low", 9, 120), ("mid", 5.5, 120), ("high", 1, 95)])
+    expect output_of("savings 2026-07-10 2026-07-14") == """
+      Water saved from 2026-07-10 to 2026-07-14, with flows in liters a second
+
+      zone        nights  untrimmed  trimmed  change  cubic meters saved
+      low            3/5       4.00     3.33  -16.8%               14.40
+      mid            2/5       4.00     3.38  -15.5%                7.92
+      high           2/5       2.00     1.62  -19.0%                5.04
+      whole town     3/5      10.00     8.50  -15.0%               32.40
+
+      """
+    expect output_of("report 2026-07-10") == """
+      Night flows for 2026-07-10, in liters a second (reference night)
+
+      zone   flow  night before  change  week before  change  lowest pressure  minutes read
+      low   10.00             -       -            -       -          20.00 m       120/120
+      mid    6.00             -       -            -       -          20.00 m       120/120
+      high   2.00             -       -            -       -          20.00 m       120/120
+
+      """
+  })
+}
+
+test "each row takes the latest reference that it can use, and a loss counts" with scenarios {
+  without_gateway(() => {
+    configure_zones([("low", []), ("high", ["low"])])
+    record("2026-07-01", [("low", 10, 120), ("high", 4, 120)], is_reference: true)
+    record("2026-07-20", [("low", 9, 120), ("high", 3, 95)], is_reference: true)
+    record("2026-07-29", [("low", 8, 120), ("high", 3, 120)])
+    record("2026-07-30", [("low", 11, 120), ("high", 3, 120)])
+    record("2026-07-31", [("low", 20, 120), ("high", 9, 120)], is_reference: true)
+    expect output_of("savings 2026-07-29 2026-07-31") == """
+      Water saved from 2026-07-29 to 2026-07-31, with flows in liters a second
+
+      zone        nights  untrimmed  trimmed  change  cubic meters saved
+      low            1/3       6.00     5.00  -16.7%                7.20
+      high           1/3       4.00     3.00  -25.0%                7.20
+      whole town     2/3       9.00     9.50   +5.6%               -7.20
+
+      """
+  })
+}
+
+test "zones that feed another together have savings only as part of the town" with scenarios {
+  without_gateway(() => {
+    configure_zones([
+      ("east", []),
+      ("west", []),
+      ("center", ["east", "west"]),
+      ("hill", ["center"]),
+    ])
+    record(
+      "2026-07-10",
+      [("east", 10, 120), ("west", 8, 120), ("center", 6, 120), ("hill", 2, 120)],
+      is_reference: true,
+    )
+    record("2026-07-11", [
+      ("east", 9, 120),
+      ("west", 7, 100),
+      ("center", 5, 120),
+      ("hill", 1.5, 120),
+    ])
+    record("2026-07-12", [("east", 9, 60), ("center", 1, 60), ("hill", 1.5, 60)], length: 60)
+    expect output_of("savings 2026-07-11 2026-07-12") == """
+      Water saved from 2026-07-11 to 2026-07-12, with flows in liters a second
+
+      zone        nights  untrimmed  trimmed  change  cubic meters saved
+      east           0/2          -        -       -                   -
+      west           0/2          -        -       -                   -
+      center         1/2       4.00     3.50  -12.5%                3.60
+      hill           2/2       2.00     1.50  -25.0%                5.40
+      whole town     1/2      18.00    16.00  -11.1%               12.00
+
+      """
+  })
+}
+
+fn savings_rows(dates: Str) -> List<Text> {
+  output = output_of("savings {dates}")
+  output.lines()[3..].map(line => line.words().list().join(" "))
+}
+
+test "below a ring with no source, only a zone that's off it has savings" with scenarios {
+  without_gateway(() => {
+    configure_zones([("a", ["b"]), ("b", ["a"]), ("c", ["b"])])
+    record("2026-07-10", [("a", 9, 120), ("b", 8, 120), ("c", 2, 120)], is_reference: true)
+    record("2026-07-11", [("a", 8, 120), ("b", 7, 120), ("c", 1, 120)])
+    expect savings_rows("2026-07-11 2026-07-11")
+      == ["a 0/1 - - - -", "b 0/1 - - - -", "c 1/1 2.00 1.00 -50.0% 7.20", "whole town 0/1 - - - -"]
+  })
+}
+
+test "savings cover from one date to 366" with scenarios {
+  without_gateway(() => {
+    configure_zones([("low", [])])
+    for year in ["2028", "0000"] {
+      expect savings_rows("{year}-01-01 {year}-12-31")
+        == ["low 0/366 - - - -", "whole town 0/366 - - - -"]
+    }
+
+    for dates in ["2028-01-01 2029-01-01", "2026-07-12 2026-07-11"] {
+      outcome = run_command("-t town savings {dates}")
+      expect outcome.exit_code == 2 and outcome.stdout == ""
+    }
+  })
+}
+
+test "a damaged record stops savings, from 28 days before the first date to the last"
+    with scenarios {
+  without_gateway(() => {
+    configure_zones([("low", [])])
+    for date in ["2026-06-30", "2026-08-01"] { write_file("town/saved/nights/{date}.json", "[") }
+    expect savings_rows("2026-07-29 2026-07-31")[0] == "low 0/3 - - - -"
+    damaged = each("2026-07-01", "2026-07-31")
+    write_file("town/saved/nights/{damaged}.json", "[")
+    outcome = run_command("-t town savings 2026-07-29 2026-07-31")
+    expect outcome.exit_code == 1 and outcome.stdout == ""
+    expect outcome.stderr.contains("{damaged}.json is damaged")
+  })
+}
+
+test "a keeper's own reference night and the next give a saving" with scenarios {
+  with_town(() => {
+    skip_to("12:00")
+    book_tonight()
+    _ = start_keeper()
+    expect pass_night() is not none
+    Peers.is_reference_night = false
+    skip_to("23:00")
+    wait(9m)
+    expect pass_night() is not none
+    expect savings_rows("{today()} {today()}")[3] == "whole town 1/1 3.50 3.10 -11.4% 0.12"
   })
 }

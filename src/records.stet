@@ -5,6 +5,7 @@ import time { Date }
 import ./config { Config }
 import ./flows { Night, Sample }
 import ./report
+import ./savings
 
 fn night_file(town: Config, date: Date) -> Path { "{town.saved}/nights/{date}.json" }
 
@@ -12,6 +13,10 @@ fn night_file(town: Config, date: Date) -> Path { "{town.saved}/nights/{date}.js
 pub fn load(town: Config, date: Date) -> Night? {
   saved = io.read(night_file(town, date)) catch io.Error { reason: :missing, .. } { return none }
   json.decode_saved<Night>(saved) catch e { fail Damaged { date, why: "{e}" } }
+}
+
+fn load_near(town: Config, date: Date, days_later: Int) -> Night? {
+  load(town, try date.plus_days(days_later))
 }
 
 pub data Damaged { date: Date, why: LogLine }
@@ -66,9 +71,7 @@ pub fn add_samples(
 pub fn report_on(town: Config, date: Date) -> Text? {
   night = try load(town, date)
   var earlier = List<Night?>()
-  for back in 1..=report.nights_compared {
-    earlier.push(if date.plus_days(-back) is some(past) { load(town, past) } else { none })
-  }
+  for back in 1..=report.nights_compared { earlier.push(load_near(town, date, -back)) }
 
   report.write(date, town.network.zones.map(zone => zone.name[..]), night, earlier)
 }
@@ -80,4 +83,13 @@ pub fn publish_report_once(town: Config, date: Date) {
   io.make_folders("{town.saved}/reports")
   io.save(file, text)
   Log.line("the report for {date} is ready")
+}
+
+pub fn savings_between(town: Config, from: Date, until: Date) -> Text {
+  var nights = List<Night?>()
+  for days_later in -savings.max_reference_age..=time.days_between(from, until) {
+    nights.push(load_near(town, from, days_later))
+  }
+
+  savings.write(from, until, town.network, nights)
 }

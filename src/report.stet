@@ -19,18 +19,21 @@ pub fn write(date: Date, zones: [Str], night: Night, earlier: [Night?]) -> Text 
 
   var rows: List<List<Text>> = [headings]
   for zone in zones { rows.push(row(zone, night, earlier)) }
-  alignments =
-    List.filled_by(headings.size, at => if at == 0 { unicode.Align.left } else { :right })
 
   kind = if night.reference { " (reference night)" } else { "" }
-  var text =
-    "Night flows for {date}, in liters a second{kind}\n\n" + unicode.format_table(rows, alignments)
+  var text = "Night flows for {date}, in liters a second{kind}\n\n" + lay_out(rows)
   unread = zones.filter(zone => night.flow(zone) is none)
   if not unread.is_empty() {
     text += "\nToo few readings to compare: {unread.join(", ")}\n"
   }
 
   text
+}
+
+// The first row has the headings.
+pub fn lay_out(rows: [List<Text>]) -> Text {
+  alignments = List.filled_by(rows[0].size, at => if at == 0 { unicode.Align.left } else { :right })
+  unicode.format_table(rows, alignments)
 }
 
 fn row(zone: Str, night: Night, earlier: [Night?]) -> List<Text> {
@@ -56,11 +59,11 @@ fn row(zone: Str, night: Night, earlier: [Night?]) -> List<Text> {
   ]
 }
 
-fn mean(nightly: [LitersPerSecond]) -> LitersPerSecond? {
+pub fn mean(nightly: [LitersPerSecond]) -> LitersPerSecond? {
   if nightly.is_empty() { none } else { nightly.sum().div(nightly.size, :half_even) }
 }
 
-fn change(earlier: LitersPerSecond?, later: LitersPerSecond?) -> Percent? {
+pub fn change(earlier: LitersPerSecond?, later: LitersPerSecond?) -> Percent? {
   // Rule 6: a saving is shown only between two known flows, and only if the flow fell.
   claim if result is some(percent) and percent < 0 {
     earlier is some(from) and later is some(to) and to < from
@@ -73,9 +76,9 @@ fn change(earlier: LitersPerSecond?, later: LitersPerSecond?) -> Percent? {
     else panic("flows are bounded")
 }
 
-fn cell(flow: LitersPerSecond?) -> Text { flow.map(known => "{known}") else "-" }
+pub fn cell(flow: LitersPerSecond?) -> Text { flow.map(known => "{known}") else "-" }
 
-fn percent_cell(percent: Percent?) -> Text {
+pub fn percent_cell(percent: Percent?) -> Text {
   known = percent else return "-"
   if known > 0 { "+{known}%" } else { "{known}%" }
 }
