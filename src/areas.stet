@@ -64,11 +64,8 @@ pub fn Area.usage(self, zones: [Zone], night: Night) -> Usage? {
   // Rule 11: it's known only if every flow in it is, and it covers no more minutes than any of
   // them.
   claim if result is some(usage) {
-    every meter in @inlets + @outlets {
-      night.flow(zones[meter].name) is not none
-        and night.zones.get(zones[meter].name) is some(tally)
-        and usage.minutes <= tally.minutes
-    }
+    (every meter in @inlets { was_read(meter, zones, night, usage.minutes) })
+      and every meter in @outlets { was_read(meter, zones, night, usage.minutes) }
   }
 
   // Rule 12: each meter counts once.
@@ -86,6 +83,14 @@ pub fn Area.usage(self, zones: [Zone], night: Night) -> Usage? {
   Usage { flow, minutes: least_read.minutes }
 }
 
+// The meter's flow is known, from at least this many minutes.
+spec fn was_read(meter: Int, zones: [Zone], night: Night, minutes: Int) -> Bool {
+  zones.get(meter) is some(zone)
+    and night.flow(zone.name) is not none
+    and night.zones.get(zone.name) is some(tally)
+    and minutes <= tally.minutes
+}
+
 spec fn total_units(meters: [Int], zones: [Zone], night: Night) -> Int {
   meters.sum(meter => if zones.get(meter) is some(zone) {
     night.flow(zone.name)?.units else 0
@@ -95,6 +100,12 @@ spec fn total_units(meters: [Int], zones: [Zone], night: Night) -> Int {
 }
 
 fn read_meters(meters: [Int], zones: [Zone], night: Night) -> List<Usage>? {
+  claim if result is some(found) {
+    found.sum(meter => meter.flow).units == total_units(meters, zones, night)
+      and found.size == meters.size
+      and every at in 0..meters.size { was_read(meters[at], zones, night, found[at].minutes) }
+  }
+
   var usages = List<Usage>()
   for meter in meters {
     name = zones[meter].name
