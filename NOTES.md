@@ -1,7 +1,7 @@
 # Notes
 
 ## Open questions
-- **On a reference night, may a reading from during a fire be sampled after the all-clear?** Taken as no, since it may show the hydrant's water (rule 11). Nor is one from before the keeper started, when there may have been a fire. The minute waits up to 50 seconds for a newer reading, so only a gauge that lags further loses more minutes than the request lasted.
+- **On a reference night, may a reading from during a fire be sampled after the all-clear?** Taken as no, since it may show the hydrant's water (rule 11). Nor is one from before the keeper started, when there may have been a fire. The minute waits up to 50 seconds for a newer reading, so only a gauge that lags further loses more minutes than the request covered.
 
 ## Rules that must always hold
 A valve *feeds* its own zone and every zone downstream of that, however far. A zone's *supply path* is all the valves that feed it.

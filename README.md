@@ -1,6 +1,6 @@
 # Water Pressure Night Keeper
 
-Leaking pipes lose less at lower pressure. Each night the keeper polls the gauge at every zone's weakest point, and lowers the inlet valves in small steps, upstream first, while there's pressure to spare. It raises them if a zone runs short or its gauge goes quiet, and climbs back to full for the morning. A firefighting request restores pressure at once, and a daily report compares night flows.
+Leaking pipes lose less at lower pressure. Each night the keeper polls the gauge at every zone's weakest point, and lowers the inlet valves in small steps, upstream first, while there's pressure to spare. It raises them if a zone runs short or its gauge goes quiet, and climbs back to full for the morning. A firefighting request restores pressure at once, and a daily report compares night flows. Reference nights are left untrimmed, to show how much water is saved.
 
 To build it, and watch a pretend town's night go by in half a minute:
 
@@ -19,6 +19,9 @@ A town is a folder with a config.json, such as demo/. The program keeps its own 
 | `fire ZONE` | Restores the zone's supply path, even if no keeper is running, and holds it at full pressure. |
 | `all-clear ZONE` | Ends that request. |
 | `report [DATE]` | Prints the report on the night that ends on DATE, such as 2027-07-14, or on the latest. |
+| `reference [DATE]` | Books the night that ends on DATE as a reference night, or lists every booked date. |
+| `cancel-reference DATE` | Cancels that booking. |
+| `savings FROM UNTIL` | Prints the water saved on those two dates and all between, which may be 366 in all. |
 
 `run` and `fire` need the gateway's address in `GATEWAY_URL`, and send `GATEWAY_TOKEN` as a bearer token if it's set. A command exits with 1 if it couldn't do all of its work, as when a restore wasn't confirmed, and with 2 if it couldn't start. If a zone's name begins with a dash, put `--` before it.
 
@@ -26,9 +29,30 @@ A valve is *restored* once it reads no more than 0.1 m below `full`, after the g
 
     valve low: NOT CONFIRMED at full pressure: it reads 42.00 m
 
-A running keeper logs that line if a valve still reads that far short `open_seconds` after it was first sent to full. It goes on trying, without logging the line or the valve's raises again, and logs "restored" once the valve is read at full. Stopping a keeper can take `open_seconds`, three times `call_seconds` and eight seconds more (98 s by default), so have a service manager allow that.
+A running keeper logs that line if a valve still reads that far short `open_seconds` after it was first sent to full. It goes on trying, without logging the line or the valve's raises again, and logs "restored" once the valve is read at full. If a valve's steps up have left its reading no higher for `open_seconds`, it's sent to full while a zone that it feeds has a fresh reading below its minimum. Stopping a keeper can take `open_seconds`, three times `call_seconds` and eight seconds more (98 s by default), so have a service manager allow that.
 
 Each zone's flow is sampled once a minute, and is known if four minutes in five have a sample. A reading is a minute's sample only if it's fresh (`stale_seconds`), and also no older than a fifth of the measurement's length, or 90 seconds if that's longer. From 02:00 to 04:00, that's 24 minutes.
+
+### Reference nights and savings
+On a booked night, the keeper holds every valve at full, as it does by day. From a minute before that night's `trim_from`, it's too late to book or cancel it. While a keeper can't read the bookings, it lowers and samples nothing.
+
+That night, a zone is sampled only if every valve on its supply path was last read at full, within 0.1 m and `stale_seconds`, and no zone that its valve feeds is held for firefighting, or has been since the reading was taken. The night's report is marked "(reference night)".
+
+    Water saved from 2026-07-10 to 2026-07-14, with flows in liters a second
+
+    zone        nights  untrimmed  trimmed  change  cubic meters saved
+    low            3/5       4.00     3.33  -16.8%               14.40
+    mid            2/5       4.00     3.38  -15.5%                7.92
+    high           2/5       2.00     1.62  -19.0%                5.04
+    whole town     3/5      10.00     8.50  -15.0%               32.40
+
+- A zone's row uses its own flow, which is its reported flow less those of the zones that name it in `fed_by`. That's unknown if one of those has another feeder, or if the zone is on a ring.
+- The town's row uses the summed flows of the zones with no feeder, and is unknown if some zone's supply path has none of them. Either kind is also unknown if any flow in it is, or if it comes out below zero.
+- Each row compares each ordinary night on which its flow is known with the latest reference night, 1 to 28 days earlier, on which it's known too. "nights" counts those, and "trimmed" and "untrimmed" are the means of their flows and their references'. Rows may use different nights, so the zones needn't add up to the town.
+- **Only measured minutes are counted.** A night saves its reference's flow less its own, for the fewest minutes read that night among the zones in the row's flow. Nothing is estimated for the rest of the night, or for nights that weren't compared. A loss counts against the total.
+- **Today's config gives the layout,** even for nights that were recorded under another.
+
+A damaged record, from 28 days before FROM to UNTIL, stops `savings` as it does a report.
 
 ### config.json
 Pressures are in meters of water, with up to two decimal places.
@@ -54,13 +78,14 @@ That's how a fire cancels a reduction that's already on its way: the restore cha
 
 ### Limits
 - The keeper reopens a valve that it finds too low, so the gateway has to refuse commands for one that a crew has shut.
+- Booking goes by config.json as it is now, and a keeper by the one that it started with. So restart the keeper when you change the timetable, or a night that it has begun to trim could still be booked.
 - It knows of a move only by the revision. If a turn by hand leaves that alone, it may take a step right afterward.
 - The gateway needs a fallback of its own for a keeper's machine that dies, sleeps or hangs, or the valves stay trimmed until it runs again. Readings may not age while it sleeps. A log file on a disk that hangs stops the keeper too, so send the log to a pipe or a service manager.
 
 ## What's proved
 The rules are numbered as in NOTES.md.
 
-**Of every decision,** for any layout of zones, and for the readings, requests and time that the keeper has when it decides:
+**Of every decision,** for any layout of zones, and for the readings, requests, bookings and time that the keeper has when it decides:
 - Rule 1. No valve is lowered while a zone it feeds, however far downstream, is below its minimum, has no reading, or has one that would be stale before the reduction expires. If a zone is below its minimum or has no fresh reading, any valve on its supply path that's read below full is raised. If it has a fresh reading below its minimum, any whose read fails is sent to full.
 - A zone is judged by a reading from its own gauge, kept with its own time. That's never higher or later than its newest reading, whatever order they arrived in.
 - Rule 2. Within a run, reductions of any two valves that feed one zone are ordered at least a settling period plus `call_seconds` apart, and so are one valve's. That includes upstream and downstream valves.
@@ -68,6 +93,8 @@ The rules are numbered as in NOTES.md.
 - Rule 4. A reduction is at most one step, stops at `lowest`, and leaves each zone that it feeds its minimum and the margin, even if the zone loses the whole step.
 - Each of those zones' readings was taken a full settling period after the latest that any valve on its supply path is known to have moved: by a reduction, a raise or a restore, by a change of revision that the keeper has seen, or as the keeper started. So no reading pays for two steps.
 - Rule 5. From `prepare_from` to `trim_from`, nothing is lowered. A valve that's read behind an even climb to full is raised to catch up. From `poll_seconds` plus three times `call_seconds` before `full_by`, and all day, any that's read below full or can't be read is sent to full.
+- The first step up that leaves a valve no higher is noted. Once that note is `open_seconds` old, the valve is sent to full if it still reads no higher and a zone that it feeds has a fresh reading below its minimum.
+- Rule 10. A valve is lowered only if the keeper has found that tonight isn't booked. If it has found that it is, any that's read below full or can't be read is sent to full. It finds that by listing the bookings after reading the clock, and never takes a folder that can't be read for an empty one.
 
 **Of what's sent to the gateway:**
 - A poll of a valve decides on what that valve has just shown, and then makes the call for the raise or the reduction that it decided on. No other code calls for a reduction.
@@ -77,22 +104,32 @@ The rules are numbered as in NOTES.md.
 - `fire` tries to save its request even if the config can't be used, provided that it finds saved/.
 
 **Of the report** (rule 6):
-- A minute's samples are the flows of just those zones that have a fresh reading with a flow in it, within the limit on its age. They're added to the night's record as it was loaded, once at most for each minute, and leave the other zones' tallies alone.
+- A minute's samples are the flows of just those zones that have a fresh reading with a flow in it, within the limit on its age, and on a reference night meet the conditions below. They're added to the night's record as it was loaded, once at most for each minute, and leave the other zones' tallies alone.
 - In a measurement of five minutes or more, no sample is old enough to have spanned four in five of its minutes. That one reading then gives no known flow over a whole night (rule 9) is only tested.
 - A night's flow is the mean of just the minutes that were sampled, and is unknown if those are under four in five.
 - A change comes out as a saving only if both flows are known and the flow fell. In a zone's row, an unknown flow is a dash, and so is each change that would need it.
+
+**Of reference nights and savings:**
+- A booking is saved or canceled only if the clock has just shown more than a minute to that night's start.
+- Rule 11. A reference night's sample needs every valve on the zone's supply path to have been last read at full, within 0.1 m and `stale_seconds`. No zone that its valve feeds is held, or has been since the reading was taken. A reference night's record is given only such samples, and nothing is recorded while the keeper can't tell whether the night is booked.
+- Rule 11. A row's flow is known only if every flow in it is and it isn't below zero, and it counts for no more minutes than any of them was read. A night is compared just if it's ordinary and known, and one of the 28 before is a known reference, and then with the latest of those.
+- Rule 12. The town's flow counts each zone that has no feeder once, and no other zone. A zone's own flow takes off each zone that names it once.
+- The total of the nights compared is within 0.005 cubic meters of their exact sum.
 
 ## What's only tested
 The proofs stop at one decision, one poll or one minute. They don't say that any valve is ever lowered, or how soon anything happens. These are only tested:
 - That polling goes on, that valves get trimmed as far as they can be and in what order, even below one that's jammed, and that they're restored as the keeper stops.
 - Noticing a request promptly, dropping the call under way, and trying a restore again.
 - How often and how long a valve is read as it opens, and that this delays no other raise and no save (rule 8). The wording of those lines, and that a running keeper carries each valve's notes from poll to poll, so that it reports a jam and its end once each.
+- That the note of a valve's first step up lasts through the polls that don't raise it.
+- When a night starts and which night is tonight, that a booking can't land late on a slow disk, and so that a whole booked night passes with no valve lowered.
+- Which records `savings` loads, that each row has the right nights and a flow whenever it should, that the town's is unknown if a zone has no source, the means, how ties are rounded, and the layout.
 - Settling across a restart, sending an unreadable valve to full in time, and that every valve is full by `full_by`.
 - That neither a saved/ folder that hangs nor a log that nobody reads holds up the valves.
 - Reading the config, and the town's clocks as they change for summer time.
 - The gateway's addresses, token and JSON, rounding its numbers, that a bad flow doesn't cost a zone its pressure reading, and that a slow reply doesn't make a reading look newer.
 - Which night a minute belongs to, the measurement's length, writing and reading the files, which flows a row compares, the week's mean, and the report's layout.
 
-The tests run the real program against a simulated town, with lost and late calls, jammed and slow valves, crashes and a failing disk. That town checks rules 1 to 4 at each reduction from its own knowledge of the pipes, and its gauges hide a step until it has settled. Its layouts include a chain, a zone with two feeders, a ring and generated ones of five zones, in which each zone loses the whole of every upstream step. Scripts run the built program with 300 zones, and with its log stalled. It hasn't met a real gateway.
+The tests run the real program against a simulated town, with lost and late calls, jammed and slow valves, crashes and a failing disk. That town checks rules 1 to 4 at each reduction from its own knowledge of the pipes, and its gauges hide a step until it has settled. Its layouts include a chain, a zone with two feeders, a ring and generated ones of five zones, in which each zone loses the whole of every upstream step. Scripts run the built program with 300 zones, and with its log stalled, and check a year's savings against a slow model. It hasn't met a real gateway.
 
 The limits on the config's values, the gateway's numbers and a saved night's are checked at run time, as each is read. NOTES.md has the open questions.
