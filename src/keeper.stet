@@ -316,6 +316,10 @@ pub fn Keeper.note_booking(edit self, booking: Booking?) {
 
 // Returns none if it can't tell.
 pub fn Keeper.is_booked(self, night: Date) -> Bool? {
+  claim every is_booked: Bool {
+    (result == is_booked) == (@booking == Booking { night, is_booked })
+  }
+
   booking = try @booking
   if booking.night == night { booking.is_booked } else { none }
 }
