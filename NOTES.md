@@ -1,10 +1,11 @@
 # Notes
 
 ## Open questions
-- **On a reference night, may a reading from during a fire be sampled after the all-clear?** Taken as no, since it may show the hydrant's water (rule 11). Nor is one from before the keeper started, when there may have been a fire. The minute waits up to 50 seconds for a newer reading, so only a gauge that lags further loses more minutes than the request covered.
+- **May a quick zone's valve keep its own pace when it shares water with a slower zone?** Taken as no, just where that would break rule 2 or 4. A valve of 60 seconds that feeds a zone of 900 takes a step every 900, or it would spend that zone's pressure again before the gauge showed the last step. One that's below the slow zone waits 900 after a move at or above that zone, and 60 after its own.
+- **Should a zone wait for an upstream valve that a slower branch is holding back?** Taken as no, since it would lose its own settling time. So it can spend what it has to spare first, and the valve above it is then lowered less far that night.
 
 ## Rules that must always hold
-A valve *feeds* its own zone and every zone downstream of that, however far. A zone's *supply path* is all the valves that feed it.
+A valve *feeds* its own zone and every zone downstream of that, however far. A zone's *supply path* is all the valves that feed it. Its *settling time* is its own `settle_seconds`, or else the pace's.
 
 1. No valve is lowered while a zone it feeds is below its minimum or has stale readings.
 2. Upstream and downstream valves are never lowered in the same settling period.
@@ -18,16 +19,18 @@ A valve *feeds* its own zone and every zone downstream of that, however far. A z
 10. No valve is lowered on a booked night.
 11. Water counts as saved only between two known flows, against a reference sampled at full pressure with no fire on it.
 12. The town's total counts no water twice.
+13. A valve never takes two steps down within its zone's settling time.
+14. A town that gives no zone a time of its own is trimmed just as it was when the pace's time served every zone.
 
 ## Other rules that a user would notice
 - Nothing is trimmed by day: valves are at their full setting from the morning until the next night.
 - Only a fire recalls a reduction that's on its way. If a zone falls short meanwhile, the reduction may still take effect, up to `call_seconds` after the readings allowed it, and a later poll raises the valve.
 - Any two valves that feed the same zone take turns, even if neither is upstream of the other.
-- Any move of a valve starts a settling period, whoever made it, and so does starting the keeper.
+- Any move of a valve starts a settling period, whoever made it, and so does starting the keeper. For each zone that the valve feeds, it lasts for the longest settling time on the water's way there, counting both ends. So after a quick valve's step, a slow one upstream waits only the quick zone's time.
 - Before a run of steps, a valve waits `stale_seconds` plus `poll_seconds` for each valve upstream of it, so that those go first.
 - A zone is assumed to lose the whole of any step upstream. So once it has nothing to spare, nothing above it is lowered.
 - A reading that arrives after a newer one is used only if it shows no more pressure than the one in use, and it keeps its own time.
-- A valve has ignored a reduction unless it goes at least halfway, whatever the gateway answered. One that keeps doing so sits out up to ten turns between tries, each of `settle_seconds` plus `stale_seconds` plus `poll_seconds`.
+- A valve has ignored a reduction unless it goes at least halfway, whatever the gateway answered. One that keeps doing so sits out up to ten turns between tries, each of its own zone's settling time plus `stale_seconds` plus `poll_seconds`. They begin once every zone that it feeds has settled.
 - A supply path goes up a step at each poll while its zone has stale readings, or under half of the margin left.
 - A valve's steps up are timed from the first, whatever it was for and whatever the gateway answered, until the valve reads higher than it did then or is lowered. Once they've led to its being sent to full, it's sent there at each poll until it's full or no zone that it feeds is known to be short, even if it moves a little.
 - A running keeper tries a valve that won't open for as long as it has a reason to raise it: all day, on a booked night, through a fire, or while a zone is short. By night it otherwise treats the valve as any other.
@@ -45,6 +48,7 @@ A valve *feeds* its own zone and every zone downstream of that, however far. A z
 - If the clocks show `trim_from` twice, booking closes a minute before the first. If they skip it, it closes a minute before they jump.
 - `reference DATE` and `cancel-reference` give the disk 30 seconds, so that no change lands once the night has begun. After that they exit with 1, and `reference` shows whether the change was made.
 - A booking stays listed after its night.
+- A reading from during a fire, or from before the keeper started, is never a reference night's sample. The minute waits up to 50 seconds for a newer one.
 - A night's record stays the kind that it began as. If its booking is changed after that, by hand or under another timetable, the valves follow the booking, and the minutes aren't counted.
 - The keeper reads config.json only when it starts. If that can't be used later, `all-clear` still works, and `fire` saves its request for the keeper, restores nothing itself, and exits with 1.
 - If nobody reads the log, a megabyte of it is kept, and later lines are dropped and counted. A command waits five seconds at most for its last lines to be read.
