@@ -3,14 +3,13 @@
 import json { Json }
 import time { Date, TimeOfDay }
 import ./flows { Sample }
-import ./network { Flow, Level, Network, Pressure }
+import ./network { Flow, Level, Network, Period, Pressure }
 import ./timetable { Timetable }
 
 // The most settling periods that a valve which ignores reductions is left out for.
 const max_turns_missed = 10
 
 type Step = Level where it > 0, "must be above 0"
-type Period = time.Seconds where 0s < it <= 24h, "must be above 0, and at most a day"
 
 pub data Pace {
   step: Step = 0.5,

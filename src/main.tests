@@ -1507,3 +1507,69 @@ test "a keeper's own reference night and the next give a saving" with scenarios 
     expect savings_rows("{today()} {today()}")[3] == "whole town 1/1 3.50 3.10 -11.4% 0.12"
   })
 }
+
+// A zone's entry in config.json, with any other fields that it has.
+fn zone_json(name: Str, fields: [Str]) -> Text {
+  limits = `"minimum": 15, "lowest": 40, "full": 50`
+  "\{\"name\": \"{name}\", {fields.map(field => "{field}, ").join("")}{limits}}"
+}
+
+fn settles_in(seconds: Str) -> Text { `"settle_seconds": ` + seconds }
+
+fn configure_town(zones: [Text], pace: Str = "") {
+  head = "\"time_zone\": \"UTC\", \"pace\": \{{pace}}"
+  write_file("town/config.json", "\{{head}, \"zones\": [{zones.join(", ")}]}")
+}
+
+fn configure_three_speeds() {
+  configure_town([
+    zone_json("quick", [settles_in("60")]),
+    zone_json("slow", [settles_in("900")]),
+    zone_json("plain", []),
+  ])
+}
+
+const fed_by_low = `"fed_by": ["low"]`
+
+test "a zone may have a settle_seconds of its own" with scenarios {
+  without_gateway(() => {
+    configure_three_speeds()
+    expect output_of("check") == "quick: quick\nslow: slow\nplain: plain\n"
+    zones = [
+      zone_json("low", [settles_in("2.5")]),
+      zone_json("high", [fed_by_low, settles_in("2.5")]),
+      zone_json("far", [settles_in("86400")]),
+    ]
+    configure_town(zones, pace: settles_in("120"))
+    expect output_of("check") == "low: low\nhigh: high, low\nfar: far\n"
+  })
+}
+
+test "a zone's settle_seconds has the pace's limits" with scenarios {
+  without_gateway(
+    () => for seconds in ["0", "-1", "86401", "86400.5", "1e300", `"60"`, "null", "true"] {
+      configure_town([zone_json("plain", []), zone_json("quick", [settles_in(seconds)])])
+      outcome = run_command("-t town check")
+      expect outcome.exit_code == 2
+        and outcome.stdout == ""
+        and outcome.stderr.contains("settle_seconds")
+    }
+  )
+}
+
+test "a zone's settle_seconds has no part in its savings" with scenarios {
+  without_gateway(() => {
+    configure_town([zone_json("quick", [settles_in("60")]), zone_json("plain", [])])
+    record("2026-07-10", [("quick", 2, 120), ("plain", 6, 120)], is_reference: true)
+    record("2026-07-11", [("quick", 1.5, 120), ("plain", 5.4, 120)])
+    expect output_of("savings 2026-07-11 2026-07-11") == """
+      Water saved from 2026-07-11 to 2026-07-11, with flows in liters a second
+
+      zone        nights  untrimmed  trimmed  change  cubic meters saved
+      quick          1/1       2.00     1.50  -25.0%                3.60
+      plain          1/1       6.00     5.40  -10.0%                4.32
+      whole town     1/1       8.00     6.90  -13.8%                7.92
+
+      """
+  })
+}

@@ -1,6 +1,7 @@
 // The zones, and which of them feed which. Each zone has one inlet valve and one gauge, so a zone's
 // position in the network also stands for its valve and its gauge.
 import json { Json }
+import time
 
 // Pressures are in meters of water. Ten kilometers is far past what any pipe holds.
 pub type Meters = Decimal(2)
@@ -10,6 +11,8 @@ pub type Level = Meters where 0 <= it <= 10_000
 // A flow is negative if water runs back out of a zone.
 pub type LitersPerSecond = Decimal(2)
 pub type Flow = LitersPerSecond where -1_000_000 <= it <= 1_000_000
+
+pub type Period = time.Seconds where 0s < it <= 24h, "must be above 0, and at most a day"
 
 // A name goes into addresses and file names as it is.
 pub type Name = Text where is_name(it), "must be 1 to 200 lower-case letters, digits, - or _"
@@ -21,12 +24,16 @@ fn is_name(text: Str) -> Bool {
 pub data Zone {
   name: Name,
   fed_by: List<Name> = [],
-  minimum: Level,  // the least pressure that its weakest point may have
-  lowest: Level,   // the valve's lowest setting
-  full: Level,     // the valve's setting when nothing is trimmed
+  minimum: Level,          // the least pressure that its weakest point may have
+  lowest: Level,           // the valve's lowest setting
+  full: Level,             // the valve's setting when nothing is trimmed
+  settle: Period? = none,  // in place of the pace's
 } where lowest <= full, "lowest is above full"
 
-pub Zone is Json
+pub Zone is Json {
+  settle as "settle_seconds"
+  null_is_none = false
+}
 
 const tolerance: Meters = 0.1
 
