@@ -3,7 +3,7 @@
 import json { Json }
 import time { Date, TimeOfDay }
 import ./flows { Sample }
-import ./network { Flow, Level, Network, Period, Pressure }
+import ./network { Flow, Level, Network, Period, Pressure, Zone }
 import ./timetable { Timetable }
 
 // The most settling periods that a valve which ignores reductions is left out for.
@@ -15,8 +15,8 @@ pub data Pace {
   step: Step = 0.5,
   margin: Level = 2,  // what a reduction has to leave above each minimum
   poll: Period = 10s,
-  call: Period = 10s,  // a call's time limit, and so the latest that a reduction can take effect
-  settle: Period = 5m,
+  call: Period = 10s,   // a call's time limit, and so the latest that a reduction can take effect
+  settle: Period = 5m,  // for a zone with no time of its own
   stale: Period = 90s,
   open: Period = 1m,  // how long a valve may take to open
 } where stale > poll + call, "stale_seconds must be above poll_seconds plus call_seconds"
@@ -101,15 +101,15 @@ pub type Keeper {
   claim every upstream in 0..@lowered_at.size {
     every downstream in 0..@lowered_at.size {
       if upstream != downstream and @network.paths[downstream].has(upstream) {
-        are_apart(@lowered_at[upstream], @lowered_at[downstream], @pace)
+        @are_apart(upstream, downstream, zone: downstream)
       }
     }
   }
   // Rule 4: nor are any two valves that feed one zone.
-  claim every path in @network.paths {
+  claim every zone, path in @network.paths {
     every one in path {
       every other in path {
-        if one != other { are_apart(@lowered_at[one], @lowered_at[other], @pace) }
+        if one != other { @are_apart(one, other, zone) }
       }
     }
   }
@@ -145,11 +145,19 @@ spec fn is_no_better(judged_by: Reading?, newest: Reading?) -> Bool {
   newest is some(latest) and kept.pressure <= latest.pressure and kept.taken_at <= latest.taken_at
 }
 
-// A whole settling period lies between two reductions, however late the first took effect.
-spec fn are_apart(one: MonotonicTime?, other: MonotonicTime?, pace: Pace) -> Bool {
-  a = one else return true
-  b = other else return true
-  a - b >= pace.call + pace.settle or b - a >= pace.call + pace.settle
+spec fn settling_time(zone: Zone, pace: Pace) -> Duration {
+  if zone.settle is some(own) { own } else { pace.settle }
+}
+
+// A whole settling period lies between the latest reductions of two valves that feed this zone,
+// however late the first took effect. It's as long as the first's own zone and this one both need.
+spec fn Keeper.are_apart(self, one: Int, other: Int, zone: Int) -> Bool {
+  a = @lowered_at[one] else return true
+  b = @lowered_at[other] else return true
+  first = if a < b { one } else { other }
+  gap = if a < b { b - a } else { a - b }
+  gap >= @pace.call + settling_time(@network.zones[first], @pace)
+    and gap >= @pace.call + settling_time(@network.zones[zone], @pace)
 }
 
 pub fn Keeper.new(network: Network, night: Timetable, pace: Pace, now: MonotonicTime) -> Keeper {
@@ -365,12 +373,17 @@ pub fn Keeper.decide(
   // The rules here are about what it was told, which it leaves alone.
   claim @readings == old @readings and @fires == old @fires and @to_restore == old @to_restore
 
-  // Rule 4: the step is small, waits for the one before, and leaves every street its minimum and
-  // the margin even if that street loses all of it.
+  // Rule 13: a valve's steps down are its zone's settling time apart, however late the first took
+  // effect.
+  claim if result is :lower(_) and (old @lowered_at)[valve] is some(ordered) {
+    now - ordered >= @pace.call + settling_time(@network.zones[valve], @pace)
+  }
+
+  // Rule 4: the step is small, and leaves every street its minimum and the margin even if that
+  // street loses all of it.
   claim if result is :lower(to) {
     0 < position.setting - to <= @pace.step
       and to >= @network.zones[valve].lowest
-      and are_apart((old @lowered_at)[valve], now, @pace)
       and every zone in 0..@readings.size {
         if @network.paths[zone].has(valve) and @readings[zone] is some(reading) {
           reading.pressure - (position.setting - to) >= @network.zones[zone].minimum + @pace.margin
@@ -379,16 +392,22 @@ pub fn Keeper.decide(
   }
 
   // Rule 4: each of those readings was taken after its zone's whole supply path had settled, both
-  // from the reductions that were ordered and from any other move.
+  // from the reductions that were ordered and from any other move. Each valve has had the settling
+  // time of every zone on the way from it, counting both ends.
   claim every zone in 0..@readings.size {
     if result is :lower(_)
         and @network.paths[zone].has(valve)
         and @readings[zone] is some(reading) {
       every feeder in @network.paths[zone] {
-        reading.taken_at - @valves[feeder].moved_at >= @pace.settle
-          and if (old @lowered_at)[feeder] is some(ordered) {
-            reading.taken_at - ordered >= @pace.call + @pace.settle
+        every between in @network.paths[zone] {
+          settle = settling_time(@network.zones[between], @pace)
+          if @network.paths[between].has(feeder) {
+            reading.taken_at - @valves[feeder].moved_at >= settle
+              and if (old @lowered_at)[feeder] is some(ordered) {
+                reading.taken_at - ordered >= @pace.call + settle
+              }
           }
+        }
       }
     }
   }
@@ -493,15 +512,18 @@ pub fn Keeper.decide(
     return @raise(valve, to, why, now)
   }
 
+  // A move isn't over until the slowest zone that it reaches has settled.
+  period = fed.map(each => @settle(each)).max() else panic("a valve feeds its own zone")
+
   // A valve that's above its full setting was opened by someone else, who had a reason.
   is_ready = floor < position.setting <= zone.full
     and @night.is_trimming(time_of_day)
     and @is_booked(tonight) == false
-    and not @is_sitting_out(valve, now)
+    and not @is_sitting_out(valve, period, now)
     and fed.all(each => @can_spare_step(each, now))
   if not is_ready { return :hold }
 
-  if not @has_turn(valve, ready_since, now) {
+  if not @has_turn(valve, period, ready_since, now) {
     @valves[valve].ready_since = ready_since
     return :hold
   }
@@ -651,10 +673,15 @@ fn Keeper.need(self, zones: [Int], now: MonotonicTime) -> Reason? {
 fn Pace.head_start(self) -> Duration { @stale + @poll }
 
 // A valve that has just had a turn needn't wait out the head starts again.
-fn Keeper.has_turn(self, valve: Int, ready_since: MonotonicTime, now: MonotonicTime) -> Bool {
+fn Keeper.has_turn(
+  self,
+  valve: Int,
+  period: Duration,
+  ready_since: MonotonicTime,
+  now: MonotonicTime,
+) -> Bool {
   head_start = @pace.head_start()
-  if @lowered_at[valve] is some(ordered)
-      and now - ordered < @pace.call + @pace.settle + head_start {
+  if @lowered_at[valve] is some(ordered) and now - ordered < @pace.call + period + head_start {
     return true
   }
 
@@ -662,10 +689,11 @@ fn Keeper.has_turn(self, valve: Int, ready_since: MonotonicTime, now: MonotonicT
 }
 
 // A valve that ignores reductions sits out some turns, or it would hold up those below it all
-// night. Each turn includes a head start, since they have those to wait out meanwhile.
-fn Keeper.is_sitting_out(self, valve: Int, now: MonotonicTime) -> Bool {
+// night. Each turn includes a head start, since they have those to wait out meanwhile. The turns
+// follow the settling period, or a quick valve would be back before a slow zone below it was ready.
+fn Keeper.is_sitting_out(self, valve: Int, period: Duration, now: MonotonicTime) -> Bool {
   turns_missed = (@valves[valve].ignored - 1).clamp(0, max_turns_missed)  // One may be bad luck.
-  not @has_settled(valve, now - (@pace.settle + @pace.head_start()) * turns_missed)
+  not @has_rested(valve, period, now - (@settle(valve) + @pace.head_start()) * turns_missed)
 }
 
 fn Keeper.can_spare_step(self, zone: Int, now: MonotonicTime) -> Bool {
@@ -674,13 +702,25 @@ fn Keeper.can_spare_step(self, zone: Int, now: MonotonicTime) -> Bool {
   // It has to stay fresh for as long as the reduction may be on its way.
   0s <= now - reading.taken_at <= @pace.stale - @pace.call
     and reading.pressure - @pace.step >= @network.zones[zone].minimum + @pace.margin
-    and @network.paths[zone].all(valve => @has_settled(valve, reading.taken_at))
+    and @has_settled(zone, reading.taken_at)
 }
 
-fn Keeper.has_settled(self, valve: Int, at: MonotonicTime) -> Bool {
-  if @lowered_at[valve] is some(ordered) and at - ordered < @pace.call + @pace.settle {
-    return false
-  }
+fn Keeper.settle(self, zone: Int) -> Duration { @network.zones[zone].settle else @pace.settle }
 
-  at - @valves[valve].moved_at >= @pace.settle
+// A zone hasn't settled while a slower one that its water comes through has yet to.
+fn Keeper.has_settled(self, zone: Int, at: MonotonicTime) -> Bool {
+  settle = @settle(zone)
+  @has_path_rested(zone, at)
+    and @network.paths[zone].all(above => @settle(above) <= settle or @has_path_rested(above, at))
+}
+
+// Whether the zone has had its settling time since any valve on its supply path moved.
+fn Keeper.has_path_rested(self, zone: Int, at: MonotonicTime) -> Bool {
+  settle = @settle(zone)
+  @network.paths[zone].all(valve => @has_rested(valve, settle, at))
+}
+
+fn Keeper.has_rested(self, valve: Int, period: Duration, at: MonotonicTime) -> Bool {
+  if @lowered_at[valve] is some(ordered) and at - ordered < @pace.call + period { return false }
+  at - @valves[valve].moved_at >= period
 }

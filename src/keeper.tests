@@ -1,4 +1,4 @@
-import ./network { Name, Zone }
+import ./network { Name }
 
 // trunk feeds old_town and harbor, and old_town and spring both feed hilltop.
 table Site | fed_by: List<Name> {
@@ -15,17 +15,19 @@ const tonight = Date { year: 2027, month: 7, day: 14 }
 type Bench { keeper: Keeper, now: MonotonicTime }
 
 // It's settled, and has plenty of pressure everywhere.
-fn Bench.new() -> Bench {
-  var bench = Bench.just_started()
+fn Bench.new(own_times: [(Site, Period)] = []) -> Bench {
+  var bench = Bench.just_started(own_times: own_times)
   for site in Site.all { _ = bench.decide(site) }
   bench.pass(1h)
   bench
 }
 
-fn Bench.just_started(pace: Pace = Pace {}) -> Bench {
-  zones = Site.all.map(site => {
+fn Bench.just_started(pace: Pace = Pace {}, own_times: [(Site, Period)] = []) -> Bench {
+  var zones = Site.all.map(site => {
     Zone { name: site.name, fed_by: site.fed_by, minimum: 20, lowest: 30, full: 50 }
   })
+
+  for (site, settle) in own_times { zones[Int(site)].settle = settle }
 
   now = Clock.monotonic()
   var keeper = Keeper(Network(zones), Timetable {}, pace, now)
@@ -406,4 +408,85 @@ test "a reading from during a fire is no reference's sample, even after the all-
   expect bench.sampled_for_reference() == [:hilltop, :harbor, :spring]
   bench.pass(1s)
   expect bench.sampled_for_reference() == Site.all
+}
+
+// Whether the valve is held until just this much later, and then takes a step.
+fn Bench.steps_after(edit self, period: Duration, site: Site, setting: Level = 50) -> Bool {
+  @pass(period - 1ms)
+  if @decide(site, setting) != :hold { return false }
+  @pass(1ms)
+  @decide(site, setting) == :lower(setting - 0.5)
+}
+
+test "a zone's own settling time follows a step, a raise, a restore and a turn by hand" {
+  settle: Period = each(2.5s, 1m, 15m)
+  var bench = Bench([(:harbor, settle)])
+  expect bench.decide(:harbor) == :lower(49.5)
+  expect bench.steps_after(10s + settle, :harbor, 49.5)
+
+  bench.show(:harbor, 19)
+  expect bench.decide(:harbor, 49) == :raise(49.5, :low_pressure)
+  bench.pass(5s)
+  bench.show(:harbor, 30)
+  expect bench.steps_after(5s + settle, :harbor, 49.5)
+
+  bench.pass(1h)
+  bench.keeper.note_restored(Int(Site.harbor), bench.now)
+  expect bench.steps_after(settle, :harbor)
+
+  bench.pass(1h)
+  expect bench.decide(:harbor, 49.5, revision: 1) == :hold  // It obeyed, and is then turned up.
+  expect bench.decide(:harbor, 50, revision: 0) == :hold
+  expect bench.steps_after(settle, :harbor)
+}
+
+test "a valve that ignores reductions sits out turns of its own zone's time" {
+  settle: Period = each(1m, 15m)
+  var bench = Bench([(:harbor, settle)])
+  expect bench.decide(:harbor) == :lower(49.5)
+  for turns in 0..13 {
+    expect bench.steps_after(10s + settle + (settle + 100s) * min(turns, 10), :harbor)
+  }
+}
+
+// How long one valve waits after another's step, if old_town is slow, and trunk and hilltop quick.
+table Wait               | moved: Site | next: Site | period: Duration {
+  feeds_a_slow_zone      | :trunk      | :trunk     | 15m
+  is_the_slow_zone       | :trunk      | :old_town  | 15m
+  is_past_the_slow_zone  | :trunk      | :hilltop   | 15m
+  is_on_another_branch   | :trunk      | :harbor    | 5m
+  is_below_a_slow_valve  | :old_town   | :hilltop   | 15m
+  is_above_a_slow_valve  | :old_town   | :trunk     | 15m
+  shares_a_zone_with_it  | :old_town   | :spring    | 15m
+  is_above_a_quick_valve | :hilltop    | :old_town  | 1m
+  is_quick_itself        | :hilltop    | :hilltop   | 1m
+  is_below_a_plain_valve | :spring     | :hilltop   | 5m
+}
+
+test "a step is given the time of the slowest zone on its way, and no longer" {
+  wait = each(Wait.all)
+  var bench = Bench([(:trunk, 1m), (:old_town, 15m), (:hilltop, 1m)])
+  expect bench.decide(wait.moved) == :lower(49.5)
+  expect bench.steps_after(10s + wait.period, wait.next, 49.5)
+}
+
+test "a valve that waits for a slow zone below it needn't wait out the head start again" {
+  var bench = Bench([(:old_town, 1m), (:hilltop, 15m)])
+  expect bench.decide(:old_town) == :lower(49.5)
+  bench.pass(910s)
+  expect bench.poll(:old_town, 49.5) == :lower(49)
+}
+
+test "a quick valve that's jammed leaves a turn for a much slower zone below it" {
+  var bench = Bench([(:trunk, 1m), (:harbor, 1h)])
+  bench.pass(1h)
+  expect bench.decide(:trunk) == :lower(49.5)
+  expect bench.steps_after(10s + 1h, :trunk)
+  for period in [10s + 1h, 99s] {
+    bench.pass(period)
+    expect bench.poll(:trunk) == :hold and bench.poll(:harbor) == :hold
+  }
+
+  bench.pass(1s)
+  expect bench.poll(:trunk) == :hold and bench.poll(:harbor) == :lower(49.5)
 }
