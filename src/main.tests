@@ -1,4 +1,5 @@
 // These tests run the real main on a simulated machine.
+import arrays
 import json
 import tasks
 import time
@@ -8,7 +9,7 @@ import server/scenarios {
 }
 import ./keeper
 import ./network { LitersPerSecond }
-import ./waterworks { District, Waterworks, town_json }
+import ./waterworks { District, Waterworks, settling, town_json }
 
 const demo_json: [u8] = embed "../demo/config.json"
 
@@ -574,7 +575,7 @@ test "a restart doesn't cut a settling period short" with scenarios {
 }
 
 // Zone z0 is the first, and so on. It has `spare` meters above its minimum when nothing is trimmed.
-data Plot { fed_by: List<Int> = [], spare: F64 }
+data Plot { fed_by: List<Int> = [], spare: F64, settle: Duration? = none }
 
 // Runs a keeper in a town whose zones lose the whole of every step upstream. Each valve has three
 // steps to give, and there's no margin, so a single step too many leaves a street short.
@@ -590,9 +591,11 @@ fn with_layout(plots: [Plot], story: fn(HostProcess)) {
       setting: 50,
       drop: 30.0 - plot.spare,
       loses_upstream_steps: true,
+      settles_in: plot.settle else settling,
     }
 
-    limits = `"minimum": 20, "lowest": 47, "full": 50`
+    var limits = `"minimum": 20, "lowest": 47, "full": 50`
+    if plot.settle is some(own) { limits += ", {settles_in("{own.float_seconds()}")}" }
     zones.push("\{\"name\": \"z{at}\", \"fed_by\": {json.encode(fed_by)}, {limits}}")
   }
 
@@ -702,15 +705,11 @@ fn undergo(event: Event, edit process: HostProcess) {
 }
 
 // The pipes may form chains, forks, joins and rings. The waterworks checks each reduction.
-test "any town is trimmed as far as it can be, and breaks no rule whatever happens" (
-  pipes: Pipes,
-  spare: [Spare; 5],
-  events: Events,
-) with scenarios {
-  set_time_limit(120s)
+fn trim_any_town(pipes: Pipes, spare: [Spare; 5], own_times: [Duration?; 5], events: Events) {
   plots = List.filled_by(5, at => Plot {
     fed_by: pipes.filter(pipe => pipe.1 == at).map(pipe => Int(pipe.0)),
     spare: F64(spare[at]) / 2.0,
+    settle: own_times[at],
   })
 
   with_layout(plots, first => {
@@ -736,6 +735,44 @@ test "any town is trimmed as far as it can be, and breaks no rule whatever happe
     skip_to("06:00")
     wait(11s)
     expect valves() == [50, 50, 50, 50, 50]
+  })
+}
+
+test "any town is trimmed as far as it can be, and breaks no rule whatever happens" (
+  pipes: Pipes,
+  spare: [Spare; 5],
+  events: Events,
+) with scenarios {
+  set_time_limit(120s)
+  trim_any_town(pipes, spare, [none; 5], events)
+}
+
+table Mains | settle: Duration {
+  tiny      | 2.5s
+  short     | 15s
+  long      | 70s
+  very_long | 130s
+}
+
+test "so is one whose zones have settling times of their own" (
+  pipes: Pipes,
+  spare: [Spare; 5],
+  mains: [Mains?; 5],
+  events: Events,
+) with scenarios {
+  set_time_limit(120s)
+  trim_any_town(pipes, spare, arrays.map(mains, own => own?.settle), events)
+}
+
+test "quick valves don't spend a meter that's still on its way through a slow zone" with scenarios {
+  chain = [
+    Plot { spare: 9, settle: 5s },
+    Plot { fed_by: [0], spare: 9, settle: 5m },
+    Plot { fed_by: [1], spare: 1.5, settle: 5s },
+  ]
+  with_layout(chain, _ => {
+    wait_minutes(15)
+    expect valves() == [49, 50, 50]
   })
 }
 
@@ -1572,4 +1609,93 @@ test "a zone's settle_seconds has no part in its savings" with scenarios {
 
       """
   })
+}
+
+// A zone of `zone_json`'s, with plenty of pressure to spare.
+fn roomy(settle: Duration, fed_by: List<Text> = []) -> District {
+  District { fed_by, minimum: 15, full: 50, setting: 50, drop: 5, settles_in: settle }
+}
+
+fn with_three_speeds(story: fn(HostProcess)) {
+  Peers.districts = Map.of_pairs([("quick", roomy(1m)), ("slow", roomy(15m)), ("plain", roomy(5m))])
+  Peers.call_limit = keeper.Pace {}.call
+  with_town(() => {
+    configure_three_speeds()
+    skip_to("23:00")
+    story(start_keeper())
+  })
+}
+
+fn steps_of(valve: Str) -> List<Moment> {
+  Peers.steps.filter(step => step.0 == valve).map(step => step.1)
+}
+
+// How long after that time today the valve's next step came.
+fn next_step(valve: Str, after: Str) -> Duration {
+  start = today().at(time.TimeOfDay.parse(after) else panic("that's a time"))
+  (steps_of(valve).first_where(at => at > start) else panic("it took a step")) - start
+}
+
+test "each zone's steps come at its own pace" with scenarios {
+  with_three_speeds(_ => {
+    wait_minutes(48)
+    for (valve, least) in [("quick", 70s), ("plain", 310s), ("slow", 910s)] {
+      steps = steps_of(valve)
+      expect steps.size >= 3
+      for at in 1..steps.size { expect least <= steps[at] - steps[at - 1] <= least + 30s }
+    }
+  })
+}
+
+test "after a restart, each zone waits its own settling time" with scenarios {
+  with_three_speeds(process => {
+    wait_minutes(20)
+    process.signal(:kill)
+    _ = process.wait_for_exit(1s)
+    _ = start_keeper()
+    wait_minutes(17)
+    expect 1m <= next_step("quick", after: "23:20") <= 2m
+    expect 15m <= next_step("slow", after: "23:20") <= 16m
+  })
+}
+
+test "after a turn by hand, a zone waits its own settling time" with scenarios {
+  with_three_speeds(_ => {
+    wait_minutes(10)
+    Peers.districts["quick"].setting = 50
+    Peers.districts["quick"].revision += 1
+    wait_minutes(3)
+    expect 1m <= next_step("quick", after: "23:10") <= 2m
+  })
+}
+
+// Runs a night's first hour on a new machine, and returns each step's valve and time.
+fn trim_low_and_high(fields: [Str], pace: Str = "") -> List<(Text, Moment)> {
+  Peers.districts = Map.of_pairs([("low", roomy(1m)), ("high", roomy(1m, ["low"]))])
+  Peers.call_limit = keeper.Pace {}.call
+  Peers.steps.clear()
+  with_town(() => {
+    configure_town([zone_json("low", fields), zone_json("high", fields + [fed_by_low])], pace)
+    skip_to("23:00")
+    _ = start_keeper()
+    wait_minutes(60)
+    expect valves() == [40, 40]
+  })
+
+  Peers.steps
+}
+
+test "two zones with the same time of their own are trimmed as if it were the pace's"
+    with scenarios {
+  minute = settles_in("60")
+  by_zone = trim_low_and_high([minute])
+  by_pace = trim_low_and_high([], pace: minute)
+  expect by_zone.map(step => step.0) == by_pace.map(step => step.0)
+
+  // A wait ends right on a poll, so a millisecond's delay in the network can cost a step that poll.
+  // keeper.tests compares the times exactly.
+  for at in 1..by_zone.size {
+    difference = (by_zone[at].1 - by_zone[at - 1].1) - (by_pace[at].1 - by_pace[at - 1].1)
+    expect -11s < difference < 11s
+  }
 }

@@ -16,8 +16,7 @@ pub const town_json = `
 
 // The pace in town_json.
 const step = 1.0
-const call_limit = 5s
-const settling = 30s
+pub const settling = 30s
 const stale_after = 40s
 
 pub data District {
@@ -28,6 +27,7 @@ pub data District {
   drop: F64,  // from the valve to the highest street
   // If not, its own valve makes up for any trimming upstream.
   loses_upstream_steps: Bool = false,
+  settles_in: Duration = settling,
   revision: Int = 0,
   lowered_at: MonotonicTime? = none,
   last_step: F64 = 0,
@@ -48,6 +48,9 @@ pub shared type Waterworks {
     ("hill", District { fed_by: ["trunk"], minimum: 15, full: 45, setting: 45, drop: 25 }),
     ("harbor", District { fed_by: ["trunk"], minimum: 20, full: 40, setting: 40, drop: 5 }),
   ]),
+  pub call_limit: Duration = 5s,  // as in town_json
+  // Each reduction that was carried out, and its valve.
+  pub steps: List<(Text, Moment)> = [],
   pub is_reference_night: Bool = false,
   // While this is set, reductions hang in the network until `deliver_delayed`.
   pub delays_reductions: Bool = false,
@@ -123,12 +126,22 @@ fn District.read_at(self) -> MonotonicTime {
   (@gauge_stopped_at else Clock.monotonic()) - @gauge_age
 }
 
+// A step takes as long to reach a zone as the slowest zone on its way needs.
+fn Waterworks.delay(self, valve: Str, zone: Str) -> Duration {
+  var longest = 0s
+  for name in @valves_above(zone) {
+    if @valves_above(name).has(valve) { longest = max(longest, @districts[name].settles_in) }
+  }
+
+  longest
+}
+
 // A gauge shows nothing of a step until the very end of its settling period.
 fn Waterworks.gauge(self, zone: Str) -> FakeResponse {
   read_at = @districts[zone].read_at()
   var pressure = @pressure(zone)
   for name in @valves_felt(zone) {
-    if @districts[name].lowered_at is some(lowered) and read_at - lowered < settling {
+    if @districts[name].lowered_at is some(lowered) and read_at - lowered < @delay(name, zone) {
       pressure += @districts[name].last_step
     }
   }
@@ -155,7 +168,7 @@ fn Waterworks.lower(edit self, name: Str, request: PeerRequest) -> FakeResponse 
 
   now = Clock.monotonic()
   size = @districts[name].setting - target(request)
-  expect 0.0 < size <= step and expiry - request.at <= call_limit
+  expect 0.0 < size <= step and expiry - request.at <= @call_limit
   @districts[name].setting = target(request)
   for zone, district in @districts {
     path = @valves_above(zone)
@@ -163,7 +176,9 @@ fn Waterworks.lower(edit self, name: Str, request: PeerRequest) -> FakeResponse 
     expect @pressure(zone) >= district.minimum and not district.is_burning
     expect now - district.read_at() <= stale_after
     for valve in path {
-      if @districts[valve].lowered_at is some(earlier) { expect now - earlier >= settling }
+      if @districts[valve].lowered_at is some(earlier) {
+        expect now - earlier >= @delay(valve, zone)
+      }
     }
   }
 
@@ -171,5 +186,6 @@ fn Waterworks.lower(edit self, name: Str, request: PeerRequest) -> FakeResponse 
   lowered.revision += 1
   lowered.lowered_at = now
   lowered.last_step = size
+  @steps.push((name, request.at))
   FakeResponse {}
 }
