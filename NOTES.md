@@ -3,6 +3,7 @@
 ## Open questions
 - **May a quick zone's valve keep its own pace when it shares water with a slower zone?** Taken as no, just where that would break rule 2 or 4. A valve of 60 seconds that feeds a zone of 900 takes a step every 900, or it would spend that zone's pressure again before the gauge showed the last step. One that's below the slow zone waits 900 after a move at or above that zone, and 60 after its own.
 - **Should a zone wait for an upstream valve that a slower branch is holding back?** Taken as no, since it would lose its own settling time. So it can spend what it has to spare first, and the valve above it is then lowered less far that night.
+- **Should a broken quick valve sit out longer turns if it feeds a slower zone?** Taken as no, since its turns are of its own zone's time. One such valve leaves the others their turns. But two or more can try in rotation, so that a far slower zone below them never settles, and its supply path isn't trimmed.
 
 ## Rules that must always hold
 A valve *feeds* its own zone and every zone downstream of that, however far. A zone's *supply path* is all the valves that feed it. Its *settling time* is its own `settle_seconds`, or else the pace's.

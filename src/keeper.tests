@@ -301,6 +301,28 @@ fn after_reduction(position: Position, to: Level, condition: Condition) -> Posit
   }
 }
 
+// Polls every valve once a minute, from two steps above its lowest setting. Returns each
+// reduction's minute and valve, and where the valves end up.
+fn Bench.trim(
+  edit self,
+  conditions: [Condition; 5],
+  hours: Int,
+) -> (List<(Int, Site)>, List<Position>) {
+  var steps = List<(Int, Site)>()
+  var positions = Site.all.map(_ => Position { setting: 31, revision: 0 })
+  for minute in 0..hours * 60 {
+    @pass(1m)
+    for at, site in Site.all {
+      if @poll(site, positions[at].setting, positions[at].revision) is :lower(to) {
+        positions[at] = after_reduction(positions[at], to, conditions[at])
+        steps.push((minute, site))
+      }
+    }
+  }
+
+  (steps, positions)
+}
+
 test "every valve that works gets its turns, whatever is wrong with the others" (
   conditions: [Condition; 5],
   has_slow_gauges: Bool,
@@ -313,19 +335,45 @@ test "every valve that works gets its turns, whatever is wrong with the others" 
   }
 
   var bench = Bench.just_started(pace)
-  var positions = Site.all.map(_ => Position { setting: 31, revision: 0 })
-  for _ in 0..hours * 60 {
-    bench.pass(1m)
-    for at, site in Site.all {
-      if bench.poll(site, positions[at].setting, positions[at].revision) is :lower(to) {
-        positions[at] = after_reduction(positions[at], to, conditions[at])
-      }
-    }
-  }
-
+  (_, positions) = bench.trim(conditions, hours)
   for at, condition in conditions {
     if condition is :sound | :inexact { expect positions[at].setting == 30 }
   }
+}
+
+table Mains | settle: Period {
+  short     | 1m
+  usual     | 5m
+  long      | 15m
+  very_long | 40m
+}
+
+test "so does it when the zones have settling times of their own" (
+  conditions: [Condition; 5],
+  mains: [Mains; 5],
+) {
+  own_times = Site.all.map(site => (site, mains[Int(site)].settle))
+  var bench = Bench.just_started(Pace { poll: 1m }, own_times)
+  (_, positions) = bench.trim(conditions, hours: 24)
+
+  // The turns that a valve sits out are of its own zone's time. So quick ones that are broken can
+  // between them keep a far slower zone from ever settling (NOTES.md).
+  broken = conditions.count(condition => condition is not (:sound | :inexact))
+  if broken > 1 and mains.any(each => each is :long | :very_long) { return }
+  for at, condition in conditions {
+    if condition is :sound | :inexact { expect positions[at].setting == 30 }
+  }
+}
+
+test "the pace's time has no part in a town whose zones all have their own" (
+  conditions: [Condition; 5],
+  mains: Mains,
+  unused: Period,
+) {
+  own_times = Site.all.map(site => (site, mains.settle))
+  var by_zone = Bench.just_started(Pace { poll: 1m, settle: unused }, own_times)
+  var by_pace = Bench.just_started(Pace { poll: 1m, settle: mains.settle })
+  expect by_zone.trim(conditions, hours: 6) == by_pace.trim(conditions, hours: 6)
 }
 
 fn Bench.burn(edit self, sites: [Site]) { @keeper.note_fires(sites.map(site => Int(site)), @now) }
