@@ -230,6 +230,8 @@ pub fn Keeper.samples(self, now: MonotonicTime, is_reference: Bool) -> Map<Text,
 
   var samples = Map<Text, Sample>()
   for at, zone in @network.zones {
+    invariant every later in at..@network.zones.size { not samples.has(@network.zones[later].name) }
+
     reading = @readings[at] else continue
     if is_reference and not @is_undisturbed(at, now) { continue }
     if reading.flow is some(flow) and now - reading.taken_at <= @pace.stale {
@@ -392,23 +394,12 @@ pub fn Keeper.decide(
   }
 
   // Rule 4: each of those readings was taken after its zone's whole supply path had settled, both
-  // from the reductions that were ordered and from any other move. Each valve has had the settling
-  // time of every zone on the way from it, counting both ends.
+  // from the reductions that were ordered and from any other move.
   claim every zone in 0..@readings.size {
     if result is :lower(_)
         and @network.paths[zone].has(valve)
         and @readings[zone] is some(reading) {
-      every feeder in @network.paths[zone] {
-        every between in @network.paths[zone] {
-          settle = settling_time(@network.zones[between], @pace)
-          if @network.paths[between].has(feeder) {
-            reading.taken_at - @valves[feeder].moved_at >= settle
-              and if (old @lowered_at)[feeder] is some(ordered) {
-                reading.taken_at - ordered >= @pace.call + settle
-              }
-          }
-        }
-      }
+      is_settled(zone, reading.taken_at, @network, @pace, @valves, old @lowered_at)
     }
   }
 
@@ -512,8 +503,7 @@ pub fn Keeper.decide(
     return @raise(valve, to, why, now)
   }
 
-  // A move isn't over until the slowest zone that it reaches has settled.
-  period = fed.map(each => @settle(each)).max() else panic("a valve feeds its own zone")
+  period = @longest_settle(fed)
 
   // A valve that's above its full setting was opened by someone else, who had a reason.
   is_ready = floor < position.setting <= zone.full
@@ -534,6 +524,27 @@ pub fn Keeper.decide(
   @valves[valve].ignored += 1
   @valves[valve].halfway = (position.setting + target).div(2, :floor)
   :lower(target)
+}
+
+// Each valve on the zone's supply path has been still for the settling time of every zone on the
+// way from it, counting both ends.
+spec fn is_settled(
+  zone: Int,
+  at: MonotonicTime,
+  network: Network,
+  pace: Pace,
+  valves: [Valve],
+  lowered_at: [MonotonicTime?],
+) -> Bool {
+  every feeder in network.paths[zone] {
+    every between in network.paths[zone] {
+      settle = settling_time(network.zones[between], pace)
+      if network.paths[between].has(feeder) {
+        at - valves[feeder].moved_at >= settle
+          and if lowered_at[feeder] is some(ordered) { at - ordered >= pace.call + settle }
+      }
+    }
+  }
 }
 
 spec fn keeps_full(move: Move, position: Position, full: Level) -> Bool {
@@ -705,10 +716,33 @@ fn Keeper.can_spare_step(self, zone: Int, now: MonotonicTime) -> Bool {
     and @has_settled(zone, reading.taken_at)
 }
 
-fn Keeper.settle(self, zone: Int) -> Duration { @network.zones[zone].settle else @pace.settle }
+fn Keeper.settle(self, zone: Int) -> Duration {
+  claim result == settling_time(@network.zones[zone], @pace)
+
+  @network.zones[zone].settle else @pace.settle
+}
+
+// A valve's move isn't over until the slowest of the zones that it feeds has settled.
+fn Keeper.longest_settle(self, fed: [Int]) -> Duration {
+  // Rule 14: in a town with no other times, that takes the pace's.
+  claim if @has_no_own_times() { result == @pace.settle }
+
+  fed.map(zone => @settle(zone)).max() else panic("a valve feeds its own zone")
+}
+
+spec fn Keeper.has_no_own_times(self) -> Bool {
+  every zone in @network.zones { zone.settle is none }
+}
 
 // A zone hasn't settled while a slower one that its water comes through has yet to.
 fn Keeper.has_settled(self, zone: Int, at: MonotonicTime) -> Bool {
+  claim if result { is_settled(zone, at, @network, @pace, @valves, @lowered_at) }
+
+  // Rule 14: in a town with no other times, it waits for the pace's and no longer.
+  claim if @has_no_own_times() {
+    result == @network.paths[zone].all(valve => @has_rested(valve, @pace.settle, at))
+  }
+
   settle = @settle(zone)
   @has_path_rested(zone, at)
     and @network.paths[zone].all(above => @settle(above) <= settle or @has_path_rested(above, at))
