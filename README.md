@@ -60,9 +60,15 @@ Pressures are in meters of water, with up to two decimal places.
 | Field | Meaning |
 |-|-|
 | `time_zone` | The town's, such as `Europe/London`. |
-| `zones` | For each, its `name`, the zones that it's `fed_by` if any, the `minimum` at its gauge, and its valve's `lowest` and `full` settings. |
+| `zones` | For each, its `name`, the zones that it's `fed_by` if any, the `minimum` at its gauge, and its valve's `lowest` and `full` settings. It may have a `settle_seconds` of its own, with the pace's limits. |
 | `night` | Optional. Trimming begins at `trim_from` (23:00). Flows are measured from `flow_from` (02:00) to `flow_until` (04:00). Valves climb from `prepare_from` (05:00), to be `full_by` (06:00). |
 | `pace` | Optional. A `step` (0.5) is taken only if it leaves a `margin` (2) above every minimum. The times are `poll_seconds` (10), `settle_seconds` (300), `stale_seconds` (90), a call's limit, `call_seconds` (10), and how long a valve may take to open, `open_seconds` (60). Each is above 0, and at most a day. |
+
+A zone's *settling time* is its own `settle_seconds`, which may be shorter or longer than the pace's, or else the pace's. It's how long the zone's valve waits before a step down, after any move of its own and when the keeper starts. It also sets the length of the turns that the valve sits out for ignoring reductions.
+
+    {"name": "harbor", "minimum": 20, "lowest": 25, "full": 40, "settle_seconds": 60}
+
+Where zones share water, a gauge is trusted only once each move upstream has had the longest settling time on its way there. So **a valve steps no faster than the slowest zone that it feeds**, and a trunk above a zone of 900 seconds takes a step every 15 minutes or so. A quick zone below a slow one waits the slow one's time after a move up there, and its own time between its own steps. Zones on the trunk's other branches don't wait for the slow one, so they may spend their spare pressure before the trunk can.
 
 ### The gateway
 Every gauge and valve is reached through one gateway. It speaks JSON over HTTP, and should allow two connections for each zone. Rules 2 to 4 and 7 of NOTES.md rely on its keeping to this protocol.
@@ -88,10 +94,12 @@ The rules are numbered as in NOTES.md.
 **Of every decision,** for any layout of zones, and for the readings, requests, bookings and time that the keeper has when it decides:
 - Rule 1. No valve is lowered while a zone it feeds, however far downstream, is below its minimum, has no reading, or has one that would be stale before the reduction expires. If a zone is below its minimum or has no fresh reading, any valve on its supply path that's read below full is raised. If it has a fresh reading below its minimum, any whose read fails is sent to full.
 - A zone is judged by a reading from its own gauge, kept with its own time. That's never higher or later than its newest reading, whatever order they arrived in.
-- Rule 2. Within a run, reductions of any two valves that feed one zone are ordered at least a settling period plus `call_seconds` apart, and so are one valve's. That includes upstream and downstream valves.
+- Rule 2. Within a run, reductions of any two valves that feed one zone are ordered at least a settling period plus `call_seconds` apart. That includes upstream and downstream valves. The period is no shorter than the settling time of that zone, or of the first valve's.
+- Rule 13. Within a run, one valve's reductions are ordered at least its zone's settling time plus `call_seconds` apart.
 - Rule 3. A new firefighting request marks every valve on its supply path to be restored, and a mark stays until the gateway accepts that raise. While the request is open, none of them is lowered, and any that's read below full is sent to full. A hold ends only when the requests have been listed and the zone has none.
 - Rule 4. A reduction is at most one step, stops at `lowest`, and leaves each zone that it feeds its minimum and the margin, even if the zone loses the whole step.
-- Each of those zones' readings was taken a full settling period after the latest that any valve on its supply path is known to have moved: by a reduction, a raise or a restore, by a change of revision that the keeper has seen, or as the keeper started. So no reading pays for two steps.
+- Each of those zones' readings was taken a full settling period after the latest that any valve on its supply path is known to have moved: by a reduction, a raise or a restore, by a change of revision that the keeper has seen, or as the keeper started. That period is the longest settling time on the way from the valve to the zone, counting both ends. So no reading pays for two steps.
+- If no zone has a time of its own, a reading counts as settled just when its supply path has been still for the pace's. That such a town is trimmed just as before (rule 14) is only tested.
 - Rule 5. From `prepare_from` to `trim_from`, nothing is lowered. A valve that's read behind an even climb to full is raised to catch up. From `poll_seconds` plus three times `call_seconds` before `full_by`, and all day, any that's read below full or can't be read is sent to full.
 - The first step up that leaves a valve no higher is noted. Once that note is `open_seconds` old, the valve is sent to full if it still reads no higher and a zone that it feeds has a fresh reading below its minimum.
 - Rule 10. A valve is lowered only if the keeper has found that tonight isn't booked. If it has found that it is, any that's read below full or can't be read is sent to full. It finds that by listing the bookings after reading the clock, and never takes a folder that can't be read for an empty one.
@@ -124,12 +132,13 @@ The proofs stop at one decision, one poll or one minute. They don't say that any
 - That the note of a valve's first step up lasts through the polls that don't raise it.
 - When a night starts and which night is tonight, that a booking can't land late on a slow disk, and so that a whole booked night passes with no valve lowered.
 - Which records `savings` loads, that each row has the right nights and a flow whenever it should, that the town's is unknown if a zone has no source, the means, how ties are rounded, and the layout.
+- That a valve waits no longer than its zones need, and the turns that it sits out.
 - Settling across a restart, sending an unreadable valve to full in time, and that every valve is full by `full_by`.
 - That neither a saved/ folder that hangs nor a log that nobody reads holds up the valves.
 - Reading the config, and the town's clocks as they change for summer time.
 - The gateway's addresses, token and JSON, rounding its numbers, that a bad flow doesn't cost a zone its pressure reading, and that a slow reply doesn't make a reading look newer.
 - Which night a minute belongs to, the measurement's length, writing and reading the files, which flows a row compares, the week's mean, and the report's layout.
 
-The tests run the real program against a simulated town, with lost and late calls, jammed and slow valves, crashes and a failing disk. That town checks rules 1 to 4 at each reduction from its own knowledge of the pipes, and its gauges hide a step until it has settled. Its layouts include a chain, a zone with two feeders, a ring and generated ones of five zones, in which each zone loses the whole of every upstream step. Scripts run the built program with 300 zones, and with its log stalled, and check a year's savings against a slow model. It hasn't met a real gateway.
+The tests run the real program against a simulated town, with lost and late calls, jammed and slow valves, crashes and a failing disk. That town checks rules 1 to 4 at each reduction from its own knowledge of the pipes, and its gauges hide a step until it has settled. Its layouts include a chain, a zone with two feeders, a ring and generated ones of five zones, with and without settling times of their own, in which each zone loses the whole of every upstream step. Scripts run the built program with 300 zones, and with its log stalled, and check a year's savings against a slow model. It hasn't met a real gateway.
 
 The limits on the config's values, the gateway's numbers and a saved night's are checked at run time, as each is read. NOTES.md has the open questions.
