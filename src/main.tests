@@ -1,5 +1,4 @@
 // These tests run the real main on a simulated machine.
-import arrays
 import json
 import tasks
 import time
@@ -705,7 +704,7 @@ fn undergo(event: Event, edit process: HostProcess) {
 }
 
 // The pipes may form chains, forks, joins and rings. The waterworks checks each reduction.
-fn trim_any_town(pipes: Pipes, spare: [Spare; 5], own_times: [Duration?; 5], events: Events) {
+fn trim_any_town(pipes: Pipes, spare: [Spare; 5], own_times: [Duration?], events: Events) {
   plots = List.filled_by(5, at => Plot {
     fed_by: pipes.filter(pipe => pipe.1 == at).map(pipe => Int(pipe.0)),
     spare: F64(spare[at]) / 2.0,
@@ -744,7 +743,7 @@ test "any town is trimmed as far as it can be, and breaks no rule whatever happe
   events: Events,
 ) with scenarios {
   set_time_limit(120s)
-  trim_any_town(pipes, spare, [none; 5], events)
+  trim_any_town(pipes, spare, List.filled(5, none), events)
 }
 
 table Mains | settle: Duration {
@@ -761,7 +760,7 @@ test "so is one whose zones have settling times of their own" (
   events: Events,
 ) with scenarios {
   set_time_limit(120s)
-  trim_any_town(pipes, spare, arrays.map(mains, own => own?.settle), events)
+  trim_any_town(pipes, spare, mains.map(own => own?.settle), events)
 }
 
 test "quick valves don't spend a meter that's still on its way through a slow zone" with scenarios {
