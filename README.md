@@ -89,26 +89,28 @@ That's how a fire cancels a reduction that's already on its way: the restore cha
 - The gateway needs a fallback of its own for a keeper's machine that dies, sleeps or hangs, or the valves stay trimmed until it runs again. Readings may not age while it sleeps. A log file on a disk that hangs stops the keeper too, so send the log to a pipe or a service manager.
 
 ## What's proved
-The rules are numbered as in NOTES.md.
+The rules are numbered as in NOTES.md. A zone's *supply path* is its own valve and every valve upstream of it. A zone is *held* while the keeper takes it to have a firefighting request.
+
+Rules 3, 10 and 11 cover only the requests and bookings that the keeper finds in saved/. **A missing folder counts as an empty one.** So if saved/ is moved, or is a link whose target has gone, the keeper ends every hold and trims a booked night, with no warning. It's proved that no other failure to read the folder is taken that way.
 
 **Of every decision,** for any layout of zones, and for the readings, requests, bookings and time that the keeper has when it decides:
 - Rule 1. No valve is lowered while a zone it feeds, however far downstream, is below its minimum, has no reading, or has one that would be stale before the reduction expires. If a zone is below its minimum or has no fresh reading, any valve on its supply path that's read below full is raised. If it has a fresh reading below its minimum, any whose read fails is sent to full.
 - A zone is judged by a reading from its own gauge, kept with its own time. That's never higher or later than its newest reading, whatever order they arrived in.
-- Rule 2. Within a run, reductions of any two valves that feed one zone are ordered at least a settling period plus `call_seconds` apart. That includes upstream and downstream valves. The period is no shorter than the settling time of that zone, or of the first valve's.
+- Rule 2. Within a run, reductions of any two valves that feed one zone are ordered at least a settling time plus `call_seconds` apart. That includes upstream and downstream valves. The time is the longer of that zone's and that of the zone whose valve went first.
 - Rule 13. Within a run, one valve's reductions are ordered at least its zone's settling time plus `call_seconds` apart.
-- Rule 3. A new firefighting request marks every valve on its supply path to be restored, and a mark stays until the gateway accepts that raise. While the request is open, none of them is lowered, and any that's read below full is sent to full. A hold ends only when the requests have been listed and the zone has none.
+- Rule 3. A new firefighting request marks every valve on its supply path to be restored, and a mark stays until the gateway accepts that raise. While the request is open, none of them is lowered, and any that's read below full is sent to full. A hold ends only when the keeper has looked in saved/ and found no request for the zone.
 - Rule 4. A reduction is at most one step, stops at `lowest`, and leaves each zone that it feeds its minimum and the margin, even if the zone loses the whole step.
-- Each of those zones' readings was taken a full settling period after the latest that any valve on its supply path is known to have moved: by a reduction, a raise or a restore, by a change of revision that the keeper has seen, or as the keeper started. That period is the longest settling time on the way from the valve to the zone, counting both ends. So no reading pays for two steps.
-- If no zone has a time of its own, a reading counts as settled just when its supply path has been still for the pace's. That such a town is trimmed just as before (rule 14) is only tested.
+- Rule 4. A reduction needs a settled reading from each of those zones, so no reading pays for two steps. A reading is settled if, when it was taken, each valve on the supply path had been still for the longest settling time between it and the zone, counting both ends. A reduction, a raise, a restore, a change of revision that the keeper has seen, and the keeper's start all count as moves.
+- Rule 14. If no zone has a time of its own, the keeper waits at least the pace's. That it waits no longer, and so trims such a town just as before, is only tested.
 - Rule 5. From `prepare_from` to `trim_from`, nothing is lowered. A valve that's read behind an even climb to full is raised to catch up. From `poll_seconds` plus three times `call_seconds` before `full_by`, and all day, any that's read below full or can't be read is sent to full.
-- The first step up that leaves a valve no higher is noted. Once that note is `open_seconds` old, the valve is sent to full if it still reads no higher and a zone that it feeds has a fresh reading below its minimum.
-- Rule 10. A valve is lowered only if the keeper has found that tonight isn't booked. If it has found that it is, any that's read below full or can't be read is sent to full. It finds that by listing the bookings after reading the clock, and never takes a folder that can't be read for an empty one.
+- The keeper notes when it first steps a valve up. If the valve reads no higher `open_seconds` after that note, it's sent to full while a zone that it feeds has a fresh reading below its minimum.
+- Rule 10. A valve is lowered only if the keeper has found that tonight isn't booked. If it has found that it is, any that's read below full or can't be read is sent to full. It goes only by bookings that it has read since the night began.
 
 **Of what's sent to the gateway:**
 - A poll of a valve decides on what that valve has just shown, and then makes the call for the raise or the reduction that it decided on. No other code calls for a reduction.
 - A reduction carries the setting that was decided on and the revision that was read, and expires `call_seconds` after the time of the decision. Refusing it is up to the gateway.
 - `fire` exits with 0 only if saving the request succeeded, and after that every valve on the supply path had its raise accepted and was then read at full, within 0.1 m.
-- Rule 7. `fire`, and a keeper that's stopping, call a valve restored just if it was read so after its raise was accepted, and otherwise call it NOT CONFIRMED. A running keeper calls one restored only on such a read, and only if it has noted an acceptance, which it does only for a raise to full that the gateway accepted.
+- Rule 7. `fire`, and a keeper that's stopping, call a valve restored just if it was read so after its raise was accepted, and otherwise call it NOT CONFIRMED. A running keeper calls one restored only if it has just read it at full, and the gateway had accepted a raise to full.
 - `fire` tries to save its request even if the config can't be used, provided that it finds saved/.
 
 **Of the report** (rule 6):
@@ -119,19 +121,21 @@ The rules are numbered as in NOTES.md.
 
 **Of reference nights and savings:**
 - A booking is saved or canceled only if the clock has just shown more than a minute to that night's start.
-- Rule 11. A reference night's sample needs every valve on the zone's supply path to have been last read at full, within 0.1 m and `stale_seconds`. No zone that its valve feeds is held, or has been since the reading was taken. A reference night's record is given only such samples, and nothing is recorded while the keeper can't tell whether the night is booked.
+- Rule 11. On a reference night, a zone is sampled only if every valve on its supply path was last read at full, within 0.1 m and `stale_seconds`. The gauge's reading may still be from before they reached full. No zone that its valve feeds is held, or has been since that reading was taken. A reference night's record is given only such samples, and nothing is recorded while the keeper can't tell whether the night is booked.
 - Rule 11. A row's flow is known only if every flow in it is and it isn't below zero, and it counts for no more minutes than any of them was read. A night is compared just if it's ordinary and known, and one of the 28 before is a known reference, and then with the latest of those.
 - Rule 12. The town's flow counts each zone that has no feeder once, and no other zone. A zone's own flow takes off each zone that names it once.
 - The total of the nights compared is within 0.005 cubic meters of their exact sum.
 
 ## What's only tested
 The proofs stop at one decision, one poll or one minute. They don't say that any valve is ever lowered, or how soon anything happens. These are only tested:
-- That polling goes on, that valves get trimmed as far as they can be and in what order, even below one that's jammed, and that they're restored as the keeper stops.
+- That polling goes on, and that valves are restored as the keeper stops.
+- That valves get trimmed as far as they can be, and in what order, even below one that's jammed. REVIEWS.md has cases where they aren't.
+- That a request or a booking is saved where the keeper looks for it.
 - Noticing a request promptly, dropping the call under way, and trying a restore again.
 - How often and how long a valve is read as it opens, and that this delays no other raise and no save (rule 8). The wording of those lines, and that a running keeper carries each valve's notes from poll to poll, so that it reports a jam and its end once each.
 - That the note of a valve's first step up lasts through the polls that don't raise it.
 - When a night starts and which night is tonight, that a booking can't land late on a slow disk, and so that a whole booked night passes with no valve lowered.
-- Which records `savings` loads, that each row has the right nights and a flow whenever it should, that the town's is unknown if a zone has no source, the means, how ties are rounded, and the layout.
+- Which records `savings` loads, that each row has the right nights and a flow whenever it should, that a night counts for all the minutes that it should, that the town's flow is unknown if a zone has no source, the means, how ties are rounded, and the layout.
 - That a valve waits no longer than its zones need, and the turns that it sits out.
 - Settling across a restart, sending an unreadable valve to full in time, and that every valve is full by `full_by`.
 - That neither a saved/ folder that hangs nor a log that nobody reads holds up the valves.
