@@ -1,4 +1,6 @@
 // These tests run the real main on a simulated machine.
+import file_details
+import io
 import json
 import tasks
 import time
@@ -1697,4 +1699,112 @@ test "two zones with the same time of their own are trimmed as if it were the pa
     difference = (by_zone[at].1 - by_zone[at - 1].1) - (by_pace[at].1 - by_pace[at - 1].1)
     expect -11s < difference < 11s
   }
+}
+
+// Trunk feeds hill, and lone stands alone.
+const three_zones_json = `
+  {"time_zone": "UTC", "pace": {}, "night": {}, "zones": [
+    {"name": "trunk", "minimum": 20, "lowest": 30, "full": 50},
+    {"name": "hill", "fed_by": ["trunk"], "minimum": 20, "lowest": 30, "full": 50},
+    {"name": "lone", "minimum": 20, "lowest": 30, "full": 50}]}
+  `
+
+// It begins at 23:00, with no keeper yet. Each zone has 28 m to spare, and loses the whole of every
+// step on its supply path.
+fn with_three_zones(config: Str, story: fn()) {
+  district = District {
+    minimum: 20,
+    full: 50,
+    setting: 50,
+    drop: 2,
+    loses_upstream_steps: true,
+    settles_in: 0s,
+  }
+
+  Peers.districts = Map.of_pairs([
+    ("trunk", district),
+    ("hill", District { ..district, fed_by: ["trunk"] }),
+    ("lone", district),
+  ])
+  Peers.call_limit = keeper.Pace {}.call
+  with_town(() => {
+    write_file("town/config.json", config)
+    skip_to("23:00")
+    story()
+  })
+}
+
+fn on_host<E: Shown>(work: fn() fails E) {
+  main_host().run_function(() => work() catch e { panic("the test's own files: {e}") })
+}
+
+// How saved/ goes out of a keeper's reach.
+type Loss = link_broken | town_renamed | renamed | swapped
+
+fn Loss.prepare(self) {
+  if self is not :link_broken { return }
+  on_host(() => {
+    io.make_folders("disk")
+    file_details.make_symlink("../disk", "town/saved")
+  })
+}
+
+fn Loss.folder(self) -> Path {
+  match self {
+    :link_broken => "disk"
+    :town_renamed => "town"
+    :renamed | :swapped => "town/saved"
+  }
+}
+
+fn Loss.begin(self) {
+  on_host(() => {
+    io.rename(@folder(), "away")
+    if self is :swapped { io.make_folders("town/saved") }
+  })
+}
+
+// This fails if the keeper has put anything in the folder's place.
+fn Loss.end(self) { on_host(() => io.rename("away", @folder())) }
+
+test "every zone is held while saved/ is out of reach, and a fire's hold outlasts that"
+    with scenarios {
+  with_three_zones(three_zones_json, () => {
+    loss = each(Loss.all)
+    loss.prepare()
+    skip_to("01:54")
+    process = start_keeper()
+    wait(369s)  // A minute's flows are about to be saved.
+    skip_to("02:02")
+    expect run_command("-t town fire hill").exit_code == 0
+    wait(500ms)
+    expect valves() == [50, 50, 49.5]
+    loss.begin()
+    wait(6m)
+    expect valves() == [50, 50, 50] and Peers.steps.size == 2
+    expect process.stderr().count("reading firefighting requests: failing") == 1
+    loss.end()
+    wait(6m)
+    expect valves() == [50, 50, 49.5] and not process.stderr().contains("hill: all clear")
+    expect run_command("-t town all-clear hill") == CommandResult {}
+    wait(1m)
+    expect valves()[0] == 49.5
+  })
+}
+
+test "a booked night isn't trimmed while saved/ is out of reach" with scenarios {
+  with_three_zones(three_zones_json, () => {
+    loss = each(Loss.all)
+    loss.prepare()
+    skip_to("22:58")
+    book_tonight()
+    process = start_keeper()
+    wait(3m)
+    loss.begin()
+    wait(6m)
+    expect process.stderr().count("reading the bookings: failing") == 1
+    loss.end()
+    wait(6m)
+    expect valves() == [50, 50, 50]
+  })
 }
