@@ -1808,3 +1808,52 @@ test "a booked night isn't trimmed while saved/ is out of reach" with scenarios 
     expect valves() == [50, 50, 50]
   })
 }
+
+fn at_pace(fields: Str) -> Text { three_zones_json.replace(`"pace": {`, `"pace": {` + fields) }
+
+const brisk = `"poll_seconds": 3, "call_seconds": 1, "settle_seconds": 2, "stale_seconds": 5`
+
+type Locality = trunk | hill | lone
+
+fn confirm_fire(zone: Str) {
+  expect run_command("-t town fire {zone}").exit_code == 0
+  Peers.districts[zone].is_burning = true
+}
+
+fn clear_fire(zone: Str) {
+  Peers.districts[zone].is_burning = false
+  expect run_command("-t town all-clear {zone}") == CommandResult {}
+}
+
+type Tenths = Int where 0 <= it <= 200  // of a second
+type Spells = List<(Tenths, Tenths)> where 1 <= it.size <= 3
+
+// The waterworks checks each reduction against the fire, or else the booking.
+test "a hold or a booking lasts, however and whenever saved/ comes and goes" (
+  fire: Locality?,
+  loss: Loss,
+  spells: Spells,
+) with scenarios {
+  set_time_limit(120s)
+  with_three_zones(at_pace(brisk), () => {
+    loss.prepare()
+    skip_to("22:00")
+    if fire is some(zone) { confirm_fire(zone.name) } else { book_tonight() }
+    skip_to("01:59:50")
+    process = start_keeper()
+    wait(1s)
+    for (there, away) in spells {
+      wait(100ms * there)
+      loss.begin()
+      wait(100ms * away)
+      loss.end()
+    }
+
+    wait(10s)
+    zone = fire else return
+    expect not process.stderr().contains("zone {zone.name}: all clear")
+    clear_fire(zone.name)
+    wait(20s)
+    expect not has_full_path(zone.name)
+  })
+}
