@@ -84,6 +84,7 @@ That's how a fire cancels a reduction that's already on its way: the restore cha
 
 ### Limits
 - The keeper reopens a valve that it finds too low, so the gateway has to refuse commands for one that a crew has shut.
+- A keeper goes by the saved/ that it started with. While that's missing or another folder has its place, the keeper logs that it can't read the requests and bookings, and holds every zone. What's requested or booked meanwhile goes into the other folder, so make it again as you put the first one back.
 - Booking goes by config.json as it is now, and a keeper by the one that it started with. So restart the keeper when you change the timetable, or a night that it has begun to trim could still be booked.
 - It knows of a move only by the revision. If a turn by hand leaves that alone, it may take a step right afterward.
 - The gateway needs a fallback of its own for a keeper's machine that dies, sleeps or hangs, or the valves stay trimmed until it runs again. Readings may not age while it sleeps. A log file on a disk that hangs stops the keeper too, so send the log to a pipe or a service manager.
@@ -91,7 +92,7 @@ That's how a fire cancels a reduction that's already on its way: the restore cha
 ## What's proved
 The rules are numbered as in NOTES.md. A zone's *supply path* is its own valve and every valve upstream of it. A zone is *held* while the keeper takes it to have a firefighting request.
 
-Rules 3, 10 and 11 cover only the requests and bookings that the keeper finds in saved/. **A missing folder counts as an empty one.** So if saved/ is moved, or is a link whose target has gone, the keeper ends every hold and trims a booked night, with no warning. It's proved that no other failure to read the folder is taken that way.
+Rules 3, 10 and 11 cover the requests and bookings that the keeper finds in saved/. A listing counts only if the keeper has then found that saved/ is still the folder that it started with. A missing saved/fires or saved/references counts as empty, and no other failure to read one is taken that way.
 
 **Of every decision,** for any layout of zones, and for the readings, requests, bookings and time that the keeper has when it decides:
 - Rule 1. No valve is lowered while a zone it feeds, however far downstream, is below its minimum, has no reading, or has one that would be stale before the reduction expires. If a zone is below its minimum or has no fresh reading, any valve on its supply path that's read below full is raised. If it has a fresh reading below its minimum, any whose read fails is sent to full.

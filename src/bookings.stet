@@ -3,6 +3,7 @@
 import io
 import time { Date }
 import ./config { Config }
+import ./saved_folder { SavedFolder }
 
 // How long before a night its booking stops changing.
 pub const notice = 1m
@@ -49,18 +50,17 @@ pub fn cancel(town: Config, date: Date) {
 }
 
 // Earliest first, which is how the names sort.
-pub fn list(town: Config) -> List<Date> {
+pub fn list(saved: SavedFolder) -> List<Date> {
   // Rule 10: no booking in the folder is passed over.
-  claim every io.list_names(_) returned names {
+  claim every SavedFolder.list_names(_, _) returned names {
     fails or every name in names {
       if Date.parse(name) is some(date) { result.has(date) }
     }
   }
 
   // A folder that can't be read is never taken for an empty one.
-  claim io.list_names called
-  claim every io.list_names(_) failed problem { problem.reason is :missing or fails }
+  claim if succeeds { SavedFolder.list_names returned _ }
 
-  files = io.list_names(folder(town)) catch io.Error { reason: :missing, .. } { [] }
+  files = saved.list_names("references")
   files.filter_map(file => Date.parse(file))  // A save's temporary file has another name.
 }

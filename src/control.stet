@@ -13,6 +13,7 @@ import ./network { Level, Zone }
 import ./opening { Opening }
 import ./records
 import ./restore
+import ./saved_folder { SavedFolder }
 import ./timetable { Timetable }
 import ./trouble { Trouble }
 
@@ -36,20 +37,20 @@ shared port State = Keeper {
 }
 
 // Runs until it's canceled.
-pub fn run(town: Config, field: Gateway) {
+pub fn run(town: Config, saved: SavedFolder, field: Gateway) {
   count = town.network.zones.size
   with State = Keeper(town.network, town.night, town.pace, Clock.monotonic()) {
     _ = tasks.all(
-      () => watch_fires(town),
-      () => watch_bookings(town),
-      () => keep_records(town),
+      () => watch_fires(town, saved),
+      () => watch_bookings(town, saved),
+      () => keep_records(town, saved),
       () => tasks.each_index(count, zone => poll_gauge(town, field, zone)),
       () => tasks.each_index(count, valve => tend_valve(town, field, valve)),
     )
   }
 }
 
-fn watch_fires(town: Config) {
+fn watch_fires(town: Config, saved: SavedFolder) {
   // Rule 3: a zone's hold ends only if the requests were read, and it had none.
   claim before State.note_fires(zones, _) {
     last fires.list returned zones or every zone in 0..town.network.zones.size { zones.has(zone) }
@@ -63,7 +64,7 @@ fn watch_fires(town: Config) {
     // A look that's given up on keeps a thread, so once every zone is held, wait for the disk.
     limit = if problems.is_failing { forever } else { listing_limit }
     problems.watch(() => {
-      zones = tasks.limit_waits(limit, () => cores.without_blocking(() => fires.list(town)))
+      zones = tasks.limit_waits(limit, () => cores.without_blocking(() => fires.list(town, saved)))
     })
 
     if tasks.is_canceled() { return }
@@ -88,7 +89,7 @@ fn log_fires(town: Config, earlier: [Int], current: [Int]) {
   }
 }
 
-fn watch_bookings(town: Config) {
+fn watch_bookings(town: Config, saved: SavedFolder) {
   // Rule 10: the Keeper is told just what has been found.
   claim before State.note_booking(booking) {
     if booking is some(found) { last look_up_booking(town) returned found }
@@ -99,7 +100,7 @@ fn watch_bookings(town: Config) {
     var booking: Booking? = none
     limit = if problems.is_failing { forever } else { listing_limit }  // as for the requests
     problems.watch(() => {
-      booking = tasks.limit_waits(limit, () => look_up_booking(town))
+      booking = tasks.limit_waits(limit, () => look_up_booking(town, saved))
     })
 
     State.note_booking(booking)
@@ -107,22 +108,22 @@ fn watch_bookings(town: Config) {
   }
 }
 
-fn look_up_booking(town: Config) -> Booking {
+fn look_up_booking(town: Config, saved: SavedFolder) -> Booking {
   // Rule 10: a night is judged by a listing that began after it did, when booking had closed.
   claim before bookings.list(_) { read_clocks returned _ }
   claim read_clocks.calls.size == 1
   claim if succeeds {
     last read_clocks(town) returned now
-      and last bookings.list(town) returned dates
+      and last bookings.list returned dates
       and result == Booking { night: now.night, is_booked: dates.has(now.night) }
   }
 
   night = read_clocks(town).night
-  dates = cores.without_blocking(() => bookings.list(town))
+  dates = cores.without_blocking(() => bookings.list(saved))
   Booking { night, is_booked: dates.has(night) }
 }
 
-fn keep_records(town: Config) {
+fn keep_records(town: Config, saved: SavedFolder) {
   // Rule 6: what's saved is the Keeper's samples, under the minute that the timetable gave.
   claim before records.add_samples(_, _, minute, samples, _) {
     last Timetable.measuring_minute returned some(minute)
@@ -148,11 +149,10 @@ fn keep_records(town: Config) {
       if is_reference and can_wait and State.awaits_reading() { continue }
 
       samples = State.samples(Clock.monotonic(), is_reference)
-      problems.watch(
-        () => cores.without_blocking(
-          () => records.add_samples(town, date, minute, samples, is_reference)
-        )
-      )
+      problems.watch(() => cores.without_blocking(() => {
+        saved.confirm()  // Or saving would make a new saved/, in the way of the one that's missing.
+        records.add_samples(town, date, minute, samples, is_reference)
+      }))
     } else if not town.night.is_night(now.time) {
       problems.watch(() => cores.without_blocking(() => records.publish_report_once(town, date)))
     }

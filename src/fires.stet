@@ -2,6 +2,7 @@
 // number of people can open and close them at once.
 import io
 import ./config { Config }
+import ./saved_folder { SavedFolder }
 
 const suffix = ".fire"
 
@@ -27,9 +28,9 @@ pub fn close(saved: Path, zone: Str) -> Bool {
 }
 
 // The zones that have a request.
-pub fn list(town: Config) -> List<Int> {
+pub fn list(town: Config, saved: SavedFolder) -> List<Int> {
   // Rule 3: no request in the folder is passed over.
-  claim every io.list_names(_) returned names {
+  claim every SavedFolder.list_names(_, _) returned names {
     fails or every file in names {
       if file.strip_suffix(suffix) is some(name) {
         town.network.find(name) is some(zone) and result.has(zone)
@@ -38,10 +39,9 @@ pub fn list(town: Config) -> List<Int> {
   }
 
   // A folder that can't be read is never taken for an empty one.
-  claim io.list_names called
-  claim every io.list_names(_) failed problem { problem.reason is :missing or fails }
+  claim if succeeds { SavedFolder.list_names returned _ }
 
-  files = io.list_names("{town.saved}/fires") catch io.Error { reason: :missing, .. } { [] }
+  files = saved.list_names("fires")
   var zones = List<Int>()
   for file in files {
     name = file.strip_suffix(suffix) else continue  // It's a save's temporary file.

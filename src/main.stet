@@ -18,6 +18,7 @@ import ./network { Name, Network }
 import ./opening { Opening }
 import ./records
 import ./restore
+import ./saved_folder { SavedFolder }
 import ./savings
 
 // No other code lowers a valve.
@@ -69,13 +70,14 @@ fn print_paths(network: Network) -> u8 {
 fn run(town: Config) -> u8 {
   field = Gateway.from_env(town.pace.call)
   io.make_folders(town.saved)
+  saved = SavedFolder.open(town.saved)
   _lock = io.lock("{town.saved}/lock", 0s) catch io.Error { reason: :busy, .. } {
     return io.report(2, "nightkeeper: another keeper is running for this town")
   }
 
   grace = restore.time_limit(town.pace) + 5s
   (is_restored, _) = sockets.until_signal([:int, :term, :hup], grace, () => {
-    control.run(town, field)
+    control.run(town, saved, field)
 
     // Nobody will be watching the gauges, or there to prepare for the morning.
     Log.line("stopping, so restoring every valve")
@@ -189,7 +191,12 @@ fn change_booking(town: Config, date: Date, is_wanted: Bool) -> u8 {
 }
 
 fn print_bookings(town: Config) -> u8 {
-  dates = bookings.list(town) catch e { return io.report(1, "nightkeeper: {e}") }
+  dates = {
+    if io.exists(town.saved) { bookings.list(SavedFolder.open(town.saved)) } else { [] }
+  } catch e {
+    return io.report(1, "nightkeeper: {e}")
+  }
+
   for date in dates { Console.print("{date}") }
   0
 }

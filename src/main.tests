@@ -1774,8 +1774,7 @@ test "every zone is held while saved/ is out of reach, and a fire's hold outlast
     loss.prepare()
     skip_to("01:54")
     process = start_keeper()
-    wait(369s)  // A minute's flows are about to be saved.
-    skip_to("02:02")
+    wait(6m)
     expect run_command("-t town fire hill").exit_code == 0
     wait(500ms)
     expect valves() == [50, 50, 49.5]
@@ -1785,7 +1784,7 @@ test "every zone is held while saved/ is out of reach, and a fire's hold outlast
     expect process.stderr().count("reading firefighting requests: failing") == 1
     loss.end()
     wait(6m)
-    expect valves() == [50, 50, 49.5] and not process.stderr().contains("hill: all clear")
+    expect valves() == [50, 50, 49] and not process.stderr().contains("hill: all clear")
     expect run_command("-t town all-clear hill") == CommandResult {}
     wait(1m)
     expect valves()[0] == 49.5
@@ -1806,6 +1805,29 @@ test "a booked night isn't trimmed while saved/ is out of reach" with scenarios 
     loss.end()
     wait(6m)
     expect valves() == [50, 50, 50]
+  })
+}
+
+test "a minute that falls due as saved/ goes isn't saved in its place" with scenarios {
+  with_three_zones(three_zones_json, () => {
+    loss = each(Loss.all)
+    loss.prepare()
+    skip_to("02:00")
+    _ = start_keeper()
+    wait(9900ms)
+    loss.begin()
+    wait(1s)
+    expect read_file("town/saved/nights/{today()}.json") is none
+    loss.end()
+  })
+}
+
+test "a link to a saved/ that's gone isn't listed as no bookings" with scenarios {
+  with_three_zones(three_zones_json, () => {
+    Loss.link_broken.prepare()
+    expect booked_dates() == ""
+    Loss.link_broken.begin()
+    expect run_command("-t town reference").exit_code == 1
   })
 }
 
