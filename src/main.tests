@@ -1879,3 +1879,21 @@ test "a hold or a booking lasts, however and whenever saved/ comes and goes" (
     expect not has_full_path(zone.name)
   })
 }
+
+test "a fire holds every zone, just if config.json has changed under the keeper" with scenarios {
+  with_three_zones(three_zones_json, () => {
+    _ = start_keeper()
+    wait(1m)
+    is_changed = each(true, false)
+    second_feeder = three_zones_json.replace(`["trunk"]`, `["trunk", "lone"]`)
+    write_file("town/config.json", if is_changed { second_feeder } else { three_zones_json })
+    wait(5m)
+    expect valves() == [49.5, 50, 49.5]
+    confirm_fire("hill")
+    wait(6m)
+    expect valves() == [50, 50, if is_changed { 50.0 } else { 49.0 }]
+    clear_fire("hill")
+    wait(1m)
+    expect valves()[0] == 49.5 and valves()[2] < 50
+  })
+}
