@@ -1897,3 +1897,37 @@ test "a fire holds every zone, just if config.json has changed under the keeper"
     expect valves()[0] == 49.5 and valves()[2] < 50
   })
 }
+
+type Feeds = List<(Locality, Locality)> where it.size <= 3
+
+// Lays these pipes alone, from the first zone of each to the second, and says so in config.json.
+fn lay_pipes(feeds: Feeds) {
+  var config = at_pace(brisk).replace(`"fed_by": ["trunk"], `, "")
+  for zone in Locality.all {
+    fed_by: List<Text> = feeds.filter(pipe => pipe.1 == zone).map(pipe => "{pipe.0}")
+    Peers.districts[zone.name].fed_by = fed_by
+    config =
+      config.replace("\"{zone}\", \"min", "\"{zone}\", \"fed_by\": {json.encode(fed_by)}, \"min")
+  }
+
+  write_file("town/config.json", config)
+}
+
+test "a fire's whole supply path is held, whichever pipes the keeper started with" (
+  at_start: Feeds,
+  at_fire: Feeds,
+  zone: Locality,
+  is_then_removed: Bool,
+) with scenarios {
+  set_time_limit(120s)
+  with_three_zones(three_zones_json, () => {
+    lay_pipes(at_start)
+    _ = start_keeper()
+    wait(10s)
+    lay_pipes(at_fire)
+    confirm_fire(zone.name)
+    if is_then_removed { scenarios.remove_file("town/config.json") }
+    wait(30s)
+    expect has_full_path(zone.name)
+  })
+}
