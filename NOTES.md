@@ -4,6 +4,7 @@
 - **May a quick zone's valve keep its own pace when it shares water with a slower zone?** Taken as no, just where that would break rule 2 or 4. A valve of 60 seconds that feeds a zone of 900 takes a step every 900, or it would spend that zone's pressure again before the gauge showed the last step. One that's below the slow zone waits 900 after a move at or above that zone, and 60 after its own.
 - **Should a zone wait for an upstream valve that a slower branch is holding back?** Taken as no, since it would lose its own settling time. So it can spend what it has to spare first, and the valve above it is then lowered less far that night.
 - **Should a broken quick valve sit out longer turns if it feeds a slower zone?** Taken as no, since its turns are of its own zone's time. One such valve leaves the others their turns. But two or more can try in rotation, so that a far slower zone below them never settles, and its supply path isn't trimmed.
+- **Should a request hold every zone to its end, if config.json is changed and then changed back?** Taken as no, since the ticket holds them "while" it differs. So a feeder that only the changed file named can be trimmed again before the all-clear, as it would be after a restart.
 
 ## Rules that must always hold
 A valve *feeds* its own zone and every zone downstream of that, however far. A zone's *supply path* is all the valves that feed it. Its *settling time* is its own `settle_seconds`, or else the pace's.
@@ -52,7 +53,7 @@ A valve *feeds* its own zone and every zone downstream of that, however far. A z
 - A booking stays listed after its night.
 - A reading from during a fire, or from before the keeper started, is never a reference night's sample. The minute waits up to 50 seconds for a newer one.
 - A night's record stays the kind that it began as. If its booking is changed after that, by hand or under another timetable, the valves follow the booking, and the minutes aren't counted.
-- The keeper reads config.json only when it starts. If that can't be used later, `all-clear` still works, and `fire` saves its request for the keeper, restores nothing itself, and exits with 1.
+- The keeper takes its settings from config.json only when it starts. While the file differs by so much as a byte, or can't be read, any request holds every zone, and the log has the requests as failing. If it can't be used, `all-clear` still works, and `fire` saves its request for the keeper, restores nothing itself, and exits with 1.
 - If nobody reads the log, a megabyte of it is kept, and later lines are dropped and counted. A command waits five seconds at most for its last lines to be read.
 - The timetable follows the town's clocks. An hour that repeats is measured once, and one that's skipped counts as unread.
 - A night keeps the number of minutes that it began with. If the keeper restarts with a longer timetable, the extra minutes aren't counted that night, and don't let a sample be any older.

@@ -1,4 +1,5 @@
 // Reads the operator's config file.
+import io
 import json { Json }
 import settings
 import tzdata
@@ -13,6 +14,8 @@ pub data Config {
   night: Timetable,
   pace: Pace,
   saved: Path,  // the folder for all that the program writes
+  path: Path,
+  source: List<u8>?,  // what the file held
 }
 
 type Zones = List<Zone> where it.size > 0, "must list at least one zone"
@@ -30,10 +33,21 @@ pub UnknownTimeZone is Shown {
   fn text(self) -> LogLine { "{@name} isn't a time zone, such as Europe/London" }
 }
 
+pub data Changed {}
+
+pub Changed is Shown {
+  fn text(self) -> LogLine { "config.json has changed since the keeper started" }
+}
+
 pub fn saved_folder(town_folder: Path) -> Path { "{town_folder}/saved" }
 
 pub fn Config.load(folder: Path) -> Config {
-  file = settings.json_file<ConfigFile>("{folder}/config.json")
+  path: Path = "{folder}/config.json"
+
+  // This comes first, so that an edit between the two reads counts as a change. The second one
+  // reports a file that can't be read.
+  source: List<u8>? = io.read(path) catch _ { none }
+  file = settings.json_file<ConfigFile>(path)
   time_zone = tzdata.load(file.time_zone) else fail UnknownTimeZone { name: file.time_zone }
   Config {
     network: Network(file.zones),
@@ -41,5 +55,14 @@ pub fn Config.load(folder: Path) -> Config {
     night: file.night,
     pace: file.pace,
     saved: saved_folder(folder),
+    path,
+    source,
   }
+}
+
+// Fails unless the file is just as it was when this was loaded.
+pub fn Config.confirm(self) {
+  claim if succeeds { last io.read returned contents and @source == contents }
+
+  if @source != io.read(@path) { fail Changed {} }
 }

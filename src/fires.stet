@@ -41,6 +41,11 @@ pub fn list(town: Config, saved: SavedFolder) -> List<Int> {
   // A folder that can't be read is never taken for an empty one.
   claim if succeeds { SavedFolder.list_names returned _ }
 
+  // Rule 3: `fire` goes by config.json as it finds it, so a request's supply path is known only if
+  // that's still the keeper's.
+  claim before Config.confirm(_) { SavedFolder.list_names returned _ }
+  claim if succeeds { result.is_empty() or Config.confirm returned _ }
+
   files = saved.list_names("fires")
   var zones = List<Int>()
   for file in files {
@@ -48,5 +53,6 @@ pub fn list(town: Config, saved: SavedFolder) -> List<Int> {
     zones.push(town.network.find(name) else fail UnknownZone { name })
   }
 
+  if not zones.is_empty() { town.confirm() }
   zones
 }

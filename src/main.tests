@@ -354,7 +354,7 @@ test "a request reaches a running keeper, though the config has since been spoil
     write_file("town/config.json", town_json.replace("settle_seconds", "setle_seconds"))
     outcome = run_command("-t town fire hill")
     wait(1s)
-    expect valves() == [60, 45, 36]
+    expect valves() == [60, 45, 40]
     expect outcome.exit_code == 1 and outcome.stderr.contains("NOT CONFIRMED")
     expect run_command("-t town all-clear hill") == CommandResult {}
     wait(9m)
