@@ -1931,3 +1931,18 @@ test "a fire's whole supply path is held, whichever pipes the keeper started wit
     expect has_full_path(zone.name)
   })
 }
+
+test "no reduction follows a fire, even with a settling time of 0.05 seconds" with scenarios {
+  config = at_pace(`"poll_seconds": 0.05, "call_seconds": 0.2`)
+    .replace(`"lone",`, `"lone", "settle_seconds": 0.05,`)
+  with_three_zones(config, () => {
+    _ = start_keeper()
+    for round in 0..25 {
+      expect becomes_true(2s, () => valves()[2] < 50)
+      wait(11ms * round)
+      confirm_fire("lone")
+      wait(400ms)
+      clear_fire("lone")
+    }
+  })
+}
