@@ -1946,3 +1946,39 @@ test "no reduction follows a fire, even with a settling time of 0.05 seconds" wi
     }
   })
 }
+
+type Milliseconds = Int where 1 <= it <= 1000
+
+test "no reduction follows a fire, at any pace and however slow the keeper is to hear of it" (
+  settle: Milliseconds,
+  poll: Milliseconds,
+  call: Milliseconds,
+  fire_after: Milliseconds,
+  zone: Locality,
+  is_keeper_stalled: Bool,
+) with scenarios {
+  set_time_limit(120s)
+  times = [("settle", settle), ("poll", poll + 40), ("call", call + 40)]
+  pace = times.map(((name, ms)) => "\"{name}_seconds\": {F64(ms) / 1000.0}").join(", ")
+  with_three_zones(at_pace(pace), () => {
+    write_file("town/saved/fires/other", "")
+    _ = start_keeper()
+    wait(1s + 1ms * fire_after)
+    if is_keeper_stalled {
+      // This does what `fire` would, from a machine whose disk still answers.
+      set_disk_fault(:stalled("town/saved/fires"))
+      main_host().edit_disk(disk => disk.files["town/saved/fires/{zone}.fire"] = [])
+      for valve in Peers.valves_above(zone.name) {
+        Peers.districts[valve].setting = 50
+        Peers.districts[valve].revision += 1
+      }
+
+      Peers.districts[zone.name].is_burning = true
+    } else {
+      confirm_fire(zone.name)
+    }
+
+    wait(6s)
+    expect has_full_path(zone.name)
+  })
+}
