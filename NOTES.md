@@ -45,6 +45,7 @@ A valve *feeds* its own zone and every zone downstream of that, however far. A z
 - A firefighting request never expires. A zone has one at most, so one all-clear ends it, however many crews asked.
 - If `fire` can't save its request within a second, it begins restoring. Meanwhile it gives the disk 30 seconds more, and restores again once the request is saved, so each valve then has two lines.
 - `fire` and a keeper that's stopping read a valve every half second until it's open, and drop a read that's still under way after `open_seconds`. A setting is rounded to the nearest centimeter before it's judged.
+- After any move, a valve isn't lowered until the keeper has looked at the requests again, which it does every 0.2 seconds. That shows only at a settling time about as short, or on a slow disk.
 - If the requests can't be read within five seconds, or one names a zone that the keeper doesn't know, every zone is held at full.
 - While the saved/ that a keeper started with is missing, or another folder has taken its place, the requests and the bookings can't be read, and no flows are recorded. A restart takes up whichever folder is there.
 - The keeper lists the bookings every second. It can't tell whether tonight is booked until it has listed them since `trim_from`, or while its latest try has failed or taken over five seconds. Valves that are already trimmed then stay so, unless there's another reason to raise them.

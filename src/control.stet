@@ -26,6 +26,7 @@ const fires_changed = tasks.Notify.new()
 shared port State = Keeper {
   note_reading,
   note_fires,
+  note_look,
   note_booking,
   must_restore,
   note_restored,
@@ -53,21 +54,31 @@ pub fn run(town: Config, saved: SavedFolder, field: Gateway) {
 fn watch_fires(town: Config, saved: SavedFolder) {
   // Rule 3: a zone's hold ends only if the requests were read, and it had none.
   claim before State.note_fires(zones, _) {
-    last fires.list returned zones or every zone in 0..town.network.zones.size { zones.has(zone) }
+    (last look_for_fires returned look and look.zones == zones)
+      or every zone in 0..town.network.zones.size { zones.has(zone) }
+  }
+
+  // Rule 3: a look counts only once the Keeper has been told what it found.
+  claim before State.note_look(began_at) {
+    last look_for_fires returned look and look.began_at == began_at and was_told_of(look.zones)
   }
 
   var problems = Trouble("reading firefighting requests"), known = List<Int>()
   while not tasks.is_canceled() {
-    // If the requests can't be read or understood, there may be a fire anywhere.
-    var zones = List.filled_by(town.network.zones.size, zone => zone)
+    invariant was_told_of(known)
+
+    var look: Look? = none
 
     // A look that's given up on keeps a thread, so once every zone is held, wait for the disk.
     limit = if problems.is_failing { forever } else { listing_limit }
     problems.watch(() => {
-      zones = tasks.limit_waits(limit, () => cores.without_blocking(() => fires.list(town, saved)))
+      look = tasks.limit_waits(limit, () => look_for_fires(town, saved))
     })
 
     if tasks.is_canceled() { return }
+
+    // If the requests can't be read or understood, there may be a fire anywhere.
+    zones = look?.zones else List.filled_by(town.network.zones.size, zone => zone)
     if zones != known {
       State.note_fires(zones, Clock.monotonic())
       fires_changed.wake_all()
@@ -75,8 +86,29 @@ fn watch_fires(town: Config, saved: SavedFolder) {
       known = zones
     }
 
+    if look is some(done) { State.note_look(done.began_at) }
     _ = tasks.sleep(fire_check_interval)
   }
+}
+
+spec fn was_told_of(zones: [Int]) -> Bool {
+  (last State.note_fires(told, _) returned _ and told == zones)
+    or (State.note_fires never called and zones.is_empty())
+}
+
+data Look { began_at: MonotonicTime, zones: List<Int> }
+
+fn look_for_fires(town: Config, saved: SavedFolder) -> Look {
+  // Rule 3: it's dated from before the listing, however long that takes.
+  claim before Clock.monotonic() { fires.list never called }
+  claim if succeeds {
+    last Clock.monotonic returned began_at
+      and last fires.list returned zones
+      and result == Look { began_at, zones }
+  }
+
+  began_at = Clock.monotonic()
+  Look { began_at, zones: cores.without_blocking(() => fires.list(town, saved)) }
 }
 
 fn log_fires(town: Config, earlier: [Int], current: [Int]) {

@@ -87,6 +87,8 @@ pub type Keeper {
   lowered_at: List<MonotonicTime?>,
   // The zones that have a firefighting request.
   fires: List<Int> = [],
+  // No request that was saved before this is missing from them.
+  fires_as_of: MonotonicTime,
   // The valves that have to drop whatever they're doing and be sent to full.
   to_restore: Set<Int> = Set(),
   // It's none while the bookings can't be read.
@@ -115,6 +117,7 @@ pub type Keeper {
   }
   // Rule 3: a request lasts until it's no longer listed, and a restore until it's accepted.
   claim every method except [note_fires] { @fires == old @fires }
+  claim every method except [note_look] { @fires_as_of == old @fires_as_of }
   claim every method except [note_restored] { @to_restore.has_all(old @to_restore) }
   // Rule 10: it knows of the bookings only what it's told.
   claim every method except [note_booking] { @booking == old @booking }
@@ -163,7 +166,7 @@ spec fn Keeper.are_apart(self, one: Int, other: Int, zone: Int) -> Bool {
 pub fn Keeper.new(network: Network, night: Timetable, pace: Pace, now: MonotonicTime) -> Keeper {
   claim result.network == network and result.night == night and result.pace == pace
   claim every reading in result.readings { reading is none }
-  claim result.booking is none
+  claim result.booking is none and result.fires_as_of == now
 
   // Starting begins a settling period, and no valve has been read.
   claim every valve in result.valves {
@@ -182,6 +185,7 @@ pub fn Keeper.new(network: Network, night: Timetable, pace: Pace, now: Monotonic
     // An earlier run may have ordered a reduction just before it died.
     valves: List.filled(count, Valve { moved_at: now + pace.call, seen_at: now, held_until: now }),
     lowered_at: List.filled(count, none),
+    fires_as_of: now,
   }
 }
 
@@ -306,6 +310,13 @@ pub fn Keeper.note_fires(edit self, zones: [Int], now: MonotonicTime) {
   @fires = zones
 }
 
+// Takes the start of a look at the requests, whose findings have been noted.
+pub fn Keeper.note_look(edit self, began_at: MonotonicTime) {
+  claim identical(self, Keeper { ..old self, fires_as_of: began_at })
+
+  @fires_as_of = began_at
+}
+
 pub fn Keeper.must_restore(self, valve: Int) -> Bool { @to_restore.has(valve) }
 
 pub fn Keeper.note_restored(edit self, valve: Int, now: MonotonicTime) {
@@ -364,6 +375,11 @@ pub fn Keeper.decide(
   claim every zone in @fires {
     if @network.paths[zone].has(valve) { keeps_full(result, position, @network.zones[valve].full) }
   }
+
+  // Rule 3: `fire` saves its request and then changes the revision. So a reduction waits for a look
+  // at the requests that began after its revision was first read. Any request that this missed has
+  // its restore still to come, which voids the reduction or undoes it.
+  claim if result is :lower(_) { @fires_as_of > @valves[valve].moved_at }
 
   // Rule 10: no valve is lowered unless tonight is known not to be booked, and on a night that is,
   // it's kept at full.
@@ -509,6 +525,7 @@ pub fn Keeper.decide(
   is_ready = floor < position.setting <= zone.full
     and @night.is_trimming(time_of_day)
     and @is_booked(tonight) == false
+    and @fires_as_of > @valves[valve].moved_at
     and not @is_sitting_out(valve, period, now)
     and fed.all(each => @can_spare_step(each, now))
   if not is_ready { return :hold }

@@ -37,6 +37,7 @@ fn Bench.just_started(pace: Pace = Pace {}, own_times: [(Site, Period)] = []) ->
 
 fn Bench.pass(edit self, period: Duration) {
   @now += period
+  @keeper.note_look(@now)
   for site in Site.all { @show(site, 30) }
 }
 
@@ -402,6 +403,17 @@ test "a valve stays at full until the last fire that it feeds is over" {
   expect bench.decide(:trunk) == :hold
   bench.burn([])
   expect bench.decide(:trunk) == :lower(49.5)
+}
+
+test "a step waits for a look at the requests that began after the valve's last move" {
+  var bench = Bench()
+  expect bench.decide(:harbor, revision: 1) == :hold
+  moved_at = bench.now
+  bench.pass(1h)
+  bench.keeper.note_look(moved_at)
+  expect bench.decide(:harbor, revision: 1) == :hold
+  bench.keeper.note_look(moved_at + 1ms)
+  expect bench.decide(:harbor, revision: 1) == :lower(49.5)
 }
 
 fn Bench.book(edit self) {
