@@ -1982,3 +1982,38 @@ test "no reduction follows a fire, at any pace and however slow the keeper is to
     expect has_full_path(zone.name)
   })
 }
+
+fn stick_gauge(zone: Str, pressure: F64) {
+  Peers.districts[zone].drop = Peers.districts[zone].setting - pressure
+  Peers.districts[zone].gauge_stuck_at = pressure
+}
+
+test "a gauge that's stuck pays for just what it shows to spare, and is logged once"
+    with scenarios {
+  set_time_limit(120s)
+  with_three_zones(three_zones_json, () => {
+    stick_gauge("lone", 28)
+    stick_gauge("hill", 28)
+    process = start_keeper()
+    wait_minutes(80)
+    expect valves() == [44, 50, 44] and steps_of("lone").size == 12
+    stick_gauge("lone", 27)
+    wait_minutes(65)
+    expect valves() == [44, 50, 39]
+    for line in [
+      "hill: may be stuck at 28",
+      "lone: may be stuck at 28",
+      "lone: may be stuck at 27",
+    ] {
+      expect process.stderr().count("gauge {line}.00 m\n") == 1
+    }
+
+    expect process.stderr().count("stuck") == 3 and not process.stderr().contains("raised")
+    skip_to("06:00")
+    wait(11s)
+    expect valves() == [50, 50, 50]
+    skip_to("23:00")  // The climb gives nothing back.
+    wait(9m)
+    expect valves() == [50, 50, 50] and process.stderr().count("stuck") == 3
+  })
+}

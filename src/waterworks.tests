@@ -40,6 +40,7 @@ pub data District {
   valve_reply_ms: Int = 0,
   garbled_flow: Text? = none,  // the JSON that a broken meter gives in place of the flow
   gauge_stopped_at: MonotonicTime? = none,
+  gauge_stuck_at: F64? = none,  // It shows this pressure, with a fresh age.
 }
 
 pub shared type Waterworks {
@@ -146,6 +147,7 @@ fn Waterworks.gauge(self, zone: Str) -> FakeResponse {
     }
   }
 
+  if @districts[zone].gauge_stuck_at is some(stuck) { pressure = stuck }
   flow = @districts[zone].garbled_flow else "{pressure / 10.0}"
   age = (Clock.monotonic() - read_at).float_seconds()
   FakeResponse {
