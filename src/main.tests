@@ -705,15 +705,18 @@ fn undergo(event: Event, edit process: HostProcess) {
   }
 }
 
-// The pipes may form chains, forks, joins and rings. The waterworks checks each reduction.
-fn trim_any_town(pipes: Pipes, spare: [Spare; 5], own_times: [Duration?], events: Events) {
-  plots = List.filled_by(5, at => Plot {
+// The pipes may form chains, forks, joins and rings.
+fn plots_of(pipes: Pipes, spare: [Spare; 5], own_times: [Duration?]) -> List<Plot> {
+  List.filled_by(5, at => Plot {
     fed_by: pipes.filter(pipe => pipe.1 == at).map(pipe => Int(pipe.0)),
     spare: F64(spare[at]) / 2.0,
     settle: own_times[at],
   })
+}
 
-  with_layout(plots, first => {
+// The waterworks checks each reduction.
+fn trim_any_town(pipes: Pipes, spare: [Spare; 5], own_times: [Duration?], events: Events) {
+  with_layout(plots_of(pipes, spare, own_times), first => {
     var process = first
     for event in events {
       wait(47s)
@@ -763,6 +766,31 @@ test "so is one whose zones have settling times of their own" (
 ) with scenarios {
   set_time_limit(120s)
   trim_any_town(pipes, spare, mains.map(own => own?.settle), events)
+}
+
+test "no street goes short within a run, whichever gauges never change" (
+  pipes: Pipes,
+  spare: [Spare; 5],
+  mains: [Mains?; 5],
+  is_stuck: [Bool; 5],
+  events: Events,
+) with scenarios {
+  set_time_limit(120s)
+  with_layout(plots_of(pipes, spare, mains.map(own => own?.settle)), first => {
+    for at in 0..5 {
+      pressure = Peers.pressure("z{at}")
+      if is_stuck[at] { Peers.districts["z{at}"].gauge_stuck_at = pressure }
+    }
+
+    var process = first
+    for event in events {
+      wait(47s)
+      if event is not :restart { undergo(event, edit process) }
+    }
+
+    wait(9m)
+    expect Peers.districts.keys().all(zone => Peers.pressure(zone) >= 20)
+  })
 }
 
 test "quick valves don't spend a meter that's still on its way through a slow zone" with scenarios {
