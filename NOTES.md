@@ -5,6 +5,7 @@
 - **Should a zone wait for an upstream valve that a slower branch is holding back?** Taken as no, since it would lose its own settling time. So it can spend what it has to spare first, and the valve above it is then lowered less far that night.
 - **Should a broken quick valve sit out longer turns if it feeds a slower zone?** Taken as no, since its turns are of its own zone's time. One such valve leaves the others their turns. But two or more can try in rotation, so that a far slower zone below them never settles, and its supply path isn't trimmed.
 - **Should a request hold every zone to its end, if config.json is changed and then changed back?** Taken as no, since the ticket holds them "while" it differs. So a feeder that only the changed file named can be trimmed again before the all-clear, as it would be after a restart.
+- **Should raising a valve give a stuck gauge its spare pressure back?** Taken as no, from the ticket's "in all". So once a gauge has paid for all that it shows to spare, its supply path isn't trimmed again, after a fire or on a later night, until it changes or the keeper restarts.
 
 ## Rules that must always hold
 A valve *feeds* its own zone and every zone downstream of that, however far. A zone's *supply path* is all the valves that feed it. Its *settling time* is its own `settle_seconds`, or else the pace's.
@@ -23,6 +24,7 @@ A valve *feeds* its own zone and every zone downstream of that, however far. A z
 12. The town's total counts no water twice.
 13. A valve never takes two steps down within its zone's settling time.
 14. A town that gives no zone a time of its own is trimmed just as it was when the pace's time served every zone.
+15. Within a run, a gauge that never changes pays for no more trimming than it shows to spare.
 
 ## Other rules that a user would notice
 - Nothing is trimmed by day: valves are at their full setting from the morning until the next night.
@@ -31,6 +33,7 @@ A valve *feeds* its own zone and every zone downstream of that, however far. A z
 - Any move of a valve starts a settling period, whoever made it, and so does starting the keeper. For each zone that the valve feeds, it lasts for the longest settling time on the water's way there, counting both ends. So after a quick valve's step, a slow one upstream waits only the quick zone's time.
 - Before a run of steps, a valve waits `stale_seconds` plus `poll_seconds` for each valve upstream of it, so that those go first.
 - A zone is assumed to lose the whole of any step upstream. So once it has nothing to spare, nothing above it is lowered.
+- While a gauge's pressure stays the same, a reduction counts against it from when it's ordered until the valve is next read. A valve that wavers within 0.1 m is counted once, and a fall that the gauge showed just before the valve was read isn't counted again.
 - A reading that arrives after a newer one is used only if it shows no more pressure than the one in use, and it keeps its own time.
 - A valve has ignored a reduction unless it goes at least halfway, whatever the gateway answered. One that keeps doing so sits out up to ten turns between tries, each of its own zone's settling time plus `stale_seconds` plus `poll_seconds`. They begin once every zone that it feeds has settled.
 - A supply path goes up a step at each poll while its zone has stale readings, or under half of the margin left.

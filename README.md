@@ -70,6 +70,13 @@ A zone's *settling time* is its own `settle_seconds`, which may be shorter or lo
 
 Where zones share water, a gauge is trusted only once each move upstream has had the longest settling time on its way there. So **a valve steps no faster than the slowest zone that it feeds**, and a trunk above a zone of 900 seconds takes a step every 15 minutes or so. A quick zone below a slow one waits the slow one's time after a move up there, and its own time between its own steps. Zones on the trunk's other branches don't wait for the slow one, so they may spend their spare pressure before the trunk can.
 
+### A gauge that's stuck
+While a gauge shows the same pressure, to the centimeter, a step is judged by that pressure less how far the valves on its supply path have been read to come down, in all, since it first showed it. Raises go by the reading alone, and give nothing back. When that first holds back a step, the keeper logs this line, once until the gauge changes:
+
+    gauge hill: may be stuck at 28.00 m
+
+**This misses a broken gauge that wavers, and starts afresh at a restart.** It also holds back a sound gauge that's perfectly steady, as one may be below a valve that makes up for the steps upstream.
+
 ### The gateway
 Every gauge and valve is reached through one gateway. It speaks JSON over HTTP, and should allow two connections for each zone. Rules 2 to 4 and 7 of NOTES.md rely on its keeping to this protocol.
 

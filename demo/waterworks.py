@@ -10,7 +10,10 @@ from datetime import datetime, timedelta, timezone
 
 
 class Gateway:
-    """Each zone has 8 m to spare at its full setting, and leaks in proportion to its pressure."""
+    """Each zone has 8 m to spare at its full setting, and leaks in proportion to its pressure.
+
+    Its valve makes up for nearly all of a step upstream.
+    """
 
     def __init__(self, zones):
         self.zones = {zone["name"]: zone for zone in zones}
@@ -23,11 +26,14 @@ class Gateway:
     def trimmed(self, name):
         return self.zones[name]["full"] - self.valves[name]["setting"]
 
+    def lost(self, name):
+        return self.trimmed(name) + sum(self.lost(feeder) for feeder in self.zones[name].get("fed_by", [])) / 10
+
     def respond(self, path, body):
         name, *device = path.split("/")[2:]
         valve = self.valves[name]
         if device == ["gauge"]:
-            pressure = self.zones[name]["minimum"] + 8 - self.trimmed(name)
+            pressure = self.zones[name]["minimum"] + 8 - self.lost(name)
             return 200, {"pressure": pressure, "flow": pressure / 7, "age_seconds": 0}
         if device == ["valve"]:
             return 200, valve

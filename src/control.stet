@@ -32,6 +32,7 @@ shared port State = Keeper {
   note_restored,
   decide,
   decide_unread,
+  take_suspects,
   is_booked,
   awaits_reading,
   samples,
@@ -321,7 +322,11 @@ fn adjust(town: Config, field: Gateway, valve: Int, edit progress: Opening) {
   }
 
   match State.decide(valve, position, now.monotonic, now.time_of_day, now.night) {
-    :hold => {}
+    :hold => for suspect in State.take_suspects() {
+      Log.line(
+        "gauge {town.network.zones[suspect.zone].name}: may be stuck at {suspect.pressure} m"
+      )
+    }
     :raise(to, why) => raise(field, zone, to, why, edit progress)
     :lower(to) => {
       field.lower(zone.name, to, position.revision, now.moment + town.pace.call)

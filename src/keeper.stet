@@ -4,6 +4,7 @@ import json { Json }
 import time { Date, TimeOfDay }
 import ./flows { Sample }
 import ./network { Flow, Level, Network, Period, Pressure, Zone }
+import ./plateau { Plateau }
 import ./timetable { Timetable }
 
 // The most settling periods that a valve which ignores reductions is left out for.
@@ -36,6 +37,9 @@ pub data Position { setting: Level, revision: Int }
 
 // What the bookings said of a night, once it had begun.
 pub data Booking { night: Date, is_booked: Bool }
+
+// A gauge that may be stuck at this pressure.
+pub data Suspect { zone: Int, pressure: Pressure }
 
 pub type Move = hold | lower(to: Level) | raise(to: Level, why: Reason)
 
@@ -81,6 +85,10 @@ pub type Keeper {
   readings: List<Reading?>,
   // Each zone's reading that was taken last, whatever order they arrived in.
   newest: List<Reading?>,
+  // What has happened since each zone's gauge first showed its newest pressure.
+  plateaus: List<Plateau?>,
+  // The gauges that have held back a step that way, and have yet to be logged.
+  suspects: List<Suspect> = [],
   valves: List<Valve>,
   // When each valve's latest reduction was ordered. One that failed counts, as it may have
   // happened.
@@ -98,6 +106,10 @@ pub type Keeper {
   // Rule 1: a zone never seems better off, or more lately read, than its newest reading shows.
   claim every zone in 0..@readings.size { is_no_better(@readings[zone], @newest[zone]) }
   claim every method except [note_reading] { @readings == old @readings and @newest == old @newest }
+  // Rule 15: only a reading starts a gauge's count afresh.
+  claim @plateaus.size == @newest.size
+  claim every zone in 0..@newest.size { @plateaus[zone]?.pressure == @newest[zone]?.pressure }
+  claim every method except [note_reading, decide] { identical(@plateaus, old @plateaus) }
   claim every zone in @fires { 0 <= zone < @network.zones.size }
   // Rule 2: upstream and downstream valves are never lowered in the same settling period.
   claim every upstream in 0..@lowered_at.size {
@@ -182,6 +194,7 @@ pub fn Keeper.new(network: Network, night: Timetable, pace: Pace, now: Monotonic
     pace,
     readings: List.filled(count, none),
     newest: List.filled(count, none),
+    plateaus: List.filled(count, none),
     // An earlier run may have ordered a reduction just before it died.
     valves: List.filled(count, Valve { moved_at: now + pace.call, seen_at: now, held_until: now }),
     lowered_at: List.filled(count, none),
@@ -190,7 +203,13 @@ pub fn Keeper.new(network: Network, night: Timetable, pace: Pace, now: Monotonic
 }
 
 pub fn Keeper.note_reading(edit self, zone: Int, reading: Reading) {
-  claim identical(self, Keeper { ..old self, readings: @readings, newest: @newest })
+  claim identical(self, Keeper {
+    ..old self,
+    readings: @readings,
+    newest: @newest,
+    plateaus: @plateaus,
+  })
+
   claim every other in 0..@readings.size {
     other == zone
       or (@readings[other] == (old @readings)[other] and @newest[other] == (old @newest)[other])
@@ -204,12 +223,21 @@ pub fn Keeper.note_reading(edit self, zone: Int, reading: Reading) {
     @newest[zone] == reading and @readings[zone] == reading
   }
 
+  // Rule 15: a gauge's count lasts until its pressure changes.
+  claim every each in 0..@newest.size {
+    if @newest[each]?.pressure == (old @newest)[each]?.pressure {
+      identical(@plateaus[each], (old @plateaus)[each])
+    }
+  }
+
   // Bad news is never ignored.
   claim @readings[zone] is some(kept) and kept.pressure <= reading.pressure
 
   if @newest[zone] is some(newest) and reading.taken_at < newest.taken_at {
     if @readings[zone] is some(held) and reading.pressure > held.pressure { return }
   } else {
+    earlier = @newest[zone]?.pressure
+    if earlier != reading.pressure { @plateaus[zone] = Plateau(reading.pressure, earlier) }
     @newest[zone] = reading
   }
 
@@ -409,6 +437,15 @@ pub fn Keeper.decide(
       }
   }
 
+  // Rule 15: it does so even if the street has also lost all that its gauge hasn't shown.
+  claim every zone in 0..@readings.size {
+    if result is :lower(to) and @network.paths[zone].has(valve) {
+      @plateaus[zone] is some(plateau)
+        and plateau.pressure - plateau.come_down - (position.setting - to)
+          >= @network.zones[zone].minimum + @pace.margin
+    }
+  }
+
   // Rule 4: each of those readings was taken after its zone's whole supply path had settled, both
   // from the reductions that were ordered and from any other move.
   claim every zone in 0..@readings.size {
@@ -490,6 +527,13 @@ pub fn Keeper.decide(
 
   require 0 <= valve < @valves.size
 
+  fed = @fed_zones(valve)
+  for each in fed {
+    if edit @plateaus[each] is some(plateau) {
+      plateau.note_setting(valve, position.setting, @valves[valve].setting)
+    }
+  }
+
   @valves[valve].note_position(position, now)
   ready_since = @valves[valve].ready_since.take() else now
   zone = @network.zones[valve]
@@ -501,7 +545,6 @@ pub fn Keeper.decide(
     return @raise(valve, zone.full, :reference, now)
   }
 
-  fed = @fed_zones(valve)
   floor = if @is_full_due(time_of_day) { zone.full } else { @night.floor(zone, time_of_day) }
 
   @valves[valve].skips_steps = position.setting < zone.full
@@ -530,6 +573,10 @@ pub fn Keeper.decide(
     and fed.all(each => @can_spare_step(each, now))
   if not is_ready { return :hold }
 
+  doubted = fed.filter(each => @may_be_spent(each))
+  for each in doubted { @suspect(each) }
+  if not doubted.is_empty() { return :hold }
+
   if not @has_turn(valve, period, ready_since, now) {
     @valves[valve].ready_since = ready_since
     return :hold
@@ -540,6 +587,10 @@ pub fn Keeper.decide(
   @valves[valve].unanswered = none
   @valves[valve].ignored += 1
   @valves[valve].halfway = (position.setting + target).div(2, :floor)
+  for each in fed {
+    if edit @plateaus[each] is some(plateau) { plateau.note_ordered(valve) }
+  }
+
   :lower(target)
 }
 
@@ -732,6 +783,22 @@ fn Keeper.can_spare_step(self, zone: Int, now: MonotonicTime) -> Bool {
     and reading.pressure - @pace.step >= @network.zones[zone].minimum + @pace.margin
     and @has_settled(zone, reading.taken_at)
 }
+
+// Whether the zone would have no step to spare, if its gauge were stuck.
+fn Keeper.may_be_spent(self, zone: Int) -> Bool {
+  @plateaus[zone] is some(plateau)
+    and plateau.least_pressure(@pace.step) - @pace.step
+      < @network.zones[zone].minimum + @pace.margin
+}
+
+fn Keeper.suspect(edit self, zone: Int) {
+  if edit @plateaus[zone] is some(plateau) and not plateau.is_reported {
+    plateau.is_reported = true
+    @suspects.push(Suspect { zone, pressure: plateau.pressure })
+  }
+}
+
+pub fn Keeper.take_suspects(edit self) -> List<Suspect> { replace(edit @suspects, []) }
 
 fn Keeper.settle(self, zone: Int) -> Duration {
   claim result == settling_time(@network.zones[zone], @pace)

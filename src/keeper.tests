@@ -35,10 +35,14 @@ fn Bench.just_started(pace: Pace = Pace {}, own_times: [(Site, Period)] = []) ->
   Bench { keeper, now }
 }
 
+// Every gauge moves meanwhile, and ends at 30.
 fn Bench.pass(edit self, period: Duration) {
   @now += period
   @keeper.note_look(@now)
-  for site in Site.all { @show(site, 30) }
+  for site in Site.all {
+    @show(site, 29.99)
+    @show(site, 30)
+  }
 }
 
 fn Bench.show(edit self, site: Site, pressure: Pressure, age: Duration = 0s) {
@@ -56,7 +60,7 @@ fn Bench.poll(
   @keeper.decide(Int(site), Position { setting, revision }, @now, time_of_day, tonight)
 }
 
-// Like `poll`, for a valve that has already waited out every head start.
+// Like `poll`, for a valve that has been at this setting, and has waited out every head start.
 fn Bench.decide(
   edit self,
   site: Site,
@@ -64,6 +68,7 @@ fn Bench.decide(
   revision: Int = 0,
   at: Str = "01:00",
 ) -> Move {
+  @keeper.valves[Int(site)].setting = setting
   @keeper.valves[Int(site)].ready_since = @now - 1h
   @poll(site, setting, revision, at)
 }
@@ -136,6 +141,36 @@ test "valves that share a zone take turns, and others don't wait" {
   expect bench.decide(site) == :hold
   bench.pass(0s)
   expect bench.decide(site) == :lower(49.5)
+}
+
+// Like `pass`, with hilltop's gauge showing this throughout.
+fn Bench.pass_stuck(edit self, period: Duration, pressure: Pressure) {
+  @now += period
+  @keeper.note_look(@now)
+  for site in Site.all {
+    @show(site, if site == :hilltop { pressure } else { 30 })
+  }
+}
+
+test "a stuck gauge's last step is spent once, even before its valve is read again" {
+  var bench = Bench()
+  bench.pass_stuck(0s, 22.5)
+  expect bench.decide(:trunk) == :lower(49.5)
+  if each(true, false) { expect bench.poll(:trunk, 49.5, revision: 1) == :hold }
+  expect bench.keeper.take_suspects().is_empty()  // It may yet show the step.
+  bench.pass_stuck(1h, 22.5)
+  expect bench.decide(:spring) == :hold and bench.decide(:hilltop) == :hold
+  expect bench.keeper.take_suspects() == [Suspect { zone: Int(Site.hilltop), pressure: 22.5 }]
+  bench.pass_stuck(1s, 22.51)
+  expect bench.decide(:spring) == :lower(49.5)
+}
+
+test "a reduction that's ignored costs a steady gauge nothing" {
+  var bench = Bench()
+  bench.pass_stuck(0s, 22.5)
+  expect bench.decide(:trunk) == :lower(49.5)
+  bench.pass_stuck(1h, 22.5)
+  expect bench.decide(:trunk) == :lower(49.5)
 }
 
 test "someone else's move starts a settling period" {

@@ -35,7 +35,8 @@ pub Zone is Json {
   null_is_none = false
 }
 
-const tolerance: Meters = 0.1
+// How far off a valve may read.
+pub const tolerance: Meters = 0.1
 
 pub fn Zone.is_at_full(self, setting: Level) -> Bool { setting >= @full - tolerance }
 

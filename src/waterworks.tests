@@ -137,6 +137,13 @@ fn Waterworks.delay(self, valve: Str, zone: Str) -> Duration {
   longest
 }
 
+// A valve that makes up for the steps upstream is two centimeters out after every other one.
+fn Waterworks.flicker(self, zone: Str) -> F64 {
+  if @districts[zone].loses_upstream_steps { return 0.0 }
+  path = @valves_above(zone)
+  if @steps.count(((valve, _)) => valve != zone and path.has(valve)) % 2 == 0 { 0.0 } else { 0.02 }
+}
+
 // A gauge shows nothing of a step until the very end of its settling period.
 fn Waterworks.gauge(self, zone: Str) -> FakeResponse {
   read_at = @districts[zone].read_at()
@@ -147,8 +154,8 @@ fn Waterworks.gauge(self, zone: Str) -> FakeResponse {
     }
   }
 
-  if @districts[zone].gauge_stuck_at is some(stuck) { pressure = stuck }
   flow = @districts[zone].garbled_flow else "{pressure / 10.0}"
+  pressure = @districts[zone].gauge_stuck_at else (pressure + @flicker(zone))
   age = (Clock.monotonic() - read_at).float_seconds()
   FakeResponse {
     body: "\{\"pressure\":{pressure},\"flow\":{flow},\"age_seconds\":{age}}",
