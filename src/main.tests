@@ -2045,3 +2045,50 @@ test "a gauge that's stuck pays for just what it shows to spare, and is logged o
     expect valves() == [50, 50, 50] and process.stderr().count("stuck") == 3
   })
 }
+
+// Trunk can't be trimmed, and the gateway has refused its restore for a fire that's now over.
+fn with_refused_restore(start: Str, story: fn(HostProcess)) {
+  config = three_zones_json
+    .replace(`"trunk", "minimum": 20, "lowest": 30`, `"trunk", "minimum": 20, "lowest": 50`)
+    .replace(`"night": {`, `"night": {"flow_until": "02:10"`)
+  with_three_zones(config, () => {
+    Peers.districts["trunk"].refuses_raises = true
+    Peers.districts["hill"].drop = 25
+    skip_to(start)
+    process = start_keeper()
+    wait(1s)
+    expect run_command("-t town fire hill").exit_code == 1  // This takes 33 seconds.
+    clear_fire("hill")
+    story(process)
+  })
+}
+
+test "a valve whose restore is refused is still read, so a turn by hand is seen" with scenarios {
+  with_refused_restore("23:00", process => {
+    wait(336s)
+    expect 36 <= Peers.districts["trunk"].valve_reads <= 38
+    expect process.stderr().count("valve trunk") == 1  // It's failing.
+    Peers.districts["hill"].gauge_stuck_at = 25
+    Peers.districts["trunk"].setting = 45.2
+    Peers.districts["trunk"].revision += 1
+    wait(200s)
+    Peers.districts["hill"].gauge_stuck_at = none
+    wait(9m)
+    expect steps_of("hill").is_empty() and process.stderr().count("valve trunk: failing") == 1
+    expect process.stderr().count("valve trunk: NOT CONFIRMED") == 1
+    Peers.districts["trunk"].refuses_raises = false
+    wait(3s)
+    expect valves()[0] == 50 and process.stderr().count("valve trunk: working again") == 1
+    expect process.stderr().count("valve trunk: restored") == 1
+  })
+}
+
+test "a restore that's refused doesn't cost a reference night" with scenarios {
+  with_refused_restore("22:00", _ => {
+    book_tonight()
+    wait(2m)
+    skip_to("02:00")
+    wait_minutes(10)
+    expect report_row("trunk").ends_with(" 10/10") and report_row("hill").ends_with(" 10/10")
+  })
+}

@@ -38,6 +38,9 @@ pub data District {
   gauge_age: Duration = 0s,  // of its readings, as the gateway is asked for one
   gauge_reply_ms: Int = 0,
   valve_reply_ms: Int = 0,
+  refusal_reply_ms: Int = 0,
+  valve_reads: Int = 0,
+  refusals: Int = 0,
   garbled_flow: Text? = none,  // the JSON that a broken meter gives in place of the flow
   gauge_stopped_at: MonotonicTime? = none,
   gauge_stuck_at: F64? = none,  // It shows this pressure, with a fresh age.
@@ -67,6 +70,7 @@ pub Waterworks is Peers {
         FakeResponse { body: `{"setting":-1,"revision":0}` }
       }
       ["GET", "zones", name, "valve"] => {
+        @districts[name].valve_reads += 1
         District { setting, revision, valve_reply_ms, .. } = @districts[name]
         FakeResponse {
           body: "\{\"setting\":{setting},\"revision\":{revision}}",
@@ -74,7 +78,8 @@ pub Waterworks is Peers {
         }
       }
       ["POST", "zones", name, "valve", "raise"] if @districts[name].refuses_raises => {
-        FakeResponse { status: 409 }
+        @districts[name].refusals += 1
+        FakeResponse { status: 409, delay_ms: @districts[name].refusal_reply_ms }
       }
       ["POST", "zones", name, "valve", "raise"] => {
         edit district = @districts[name]
