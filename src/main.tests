@@ -2092,3 +2092,36 @@ test "a restore that's refused doesn't cost a reference night" with scenarios {
     expect report_row("trunk").ends_with(" 10/10") and report_row("hill").ends_with(" 10/10")
   })
 }
+
+type Hitch = refused | refused_slowly | reads_hang
+
+test "polls and tries both keep their pace while a restore fails, and the valve isn't lowered" (
+  hitch: Hitch,
+  poll_seconds: Tens,
+  fire_after: Tenths,
+  is_cleared: Bool,
+) with scenarios {
+  set_time_limit(120s)
+  poll = poll_seconds + 1
+  with_three_zones(at_pace("\"poll_seconds\": {poll}, \"settle_seconds\": 2"), () => {
+    _ = start_keeper()
+    wait(100ms * fire_after)
+    Peers.districts["lone"].refuses_raises = true
+    if hitch is :refused_slowly { Peers.districts["lone"].refusal_reply_ms = 9000 }
+    if hitch is :reads_hang { Peers.districts["lone"].valve_reply_ms = 9000 }
+    write_file("town/saved/fires/lone.fire", "")
+    wait(1s)
+    if is_cleared { clear_fire("lone") }
+    District { valve_reads, refusals, setting, .. } = Peers.districts["lone"]
+    wait(2m)
+
+    polls = 120 / (poll + if hitch is :reads_hang { 9 } else { 0 })
+    expect polls - 2 <= Peers.districts["lone"].valve_reads - valve_reads <= polls + 1
+    tries = Peers.districts["lone"].refusals - refusals
+    expect tries >= if hitch is :refused_slowly { 11 } else { 115 }
+    expect valves()[2] == setting
+
+    Peers.districts["lone"].refuses_raises = false
+    expect becomes_true(11s, () => valves()[2] == 50)
+  })
+}
