@@ -45,6 +45,7 @@ A valve *feeds* its own zone and every zone downstream of that, however far. A z
 - The 0.1 m only decides what's reported, and what's sampled on a reference night. A valve that's due at full is raised at each poll that reads it any lower.
 - A running keeper checks that a valve has opened at its usual polls, so its lines can be a poll late. It counts `open_seconds` from the first raise to full that it sent, even if that failed, and stops counting if it lowers the valve again.
 - A valve that a running keeper can't read, or whose restore for a fire the gateway hasn't yet accepted, is logged as failing, and as NOT CONFIRMED only once it's read short. One that reaches full with none of its raises accepted isn't called restored.
+- A fire's restore is tried a second after each failure until the gateway accepts it, even after the all-clear. Meanwhile the valve is read at its usual polls, and isn't lowered.
 - A firefighting request never expires. A zone has one at most, so one all-clear ends it, however many crews asked.
 - If `fire` can't save its request within a second, it begins restoring. Meanwhile it gives the disk 30 seconds more, and restores again once the request is saved, so each valve then has two lines.
 - `fire` and a keeper that's stopping read a valve every half second until it's open, and drop a read that's still under way after `open_seconds`. A setting is rounded to the nearest centimeter before it's judged.

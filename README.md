@@ -78,7 +78,7 @@ While a gauge shows the same pressure, to the centimeter, a step is judged by th
 **This misses a broken gauge that wavers, and starts afresh at a restart.** It also holds back a sound gauge that's perfectly steady, as one may be below a valve that makes up for the steps upstream.
 
 ### The gateway
-Every gauge and valve is reached through one gateway. It speaks JSON over HTTP, and should allow two connections for each zone. Rules 2 to 4 and 7 of NOTES.md rely on its keeping to this protocol.
+Every gauge and valve is reached through one gateway. It speaks JSON over HTTP, and should allow two connections for each zone, and a third for one whose restore for a fire is being tried. Rules 2 to 4 and 7 of NOTES.md rely on its keeping to this protocol.
 
 | Call | Body | The gateway must |
 |-|-|-|

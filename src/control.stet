@@ -8,9 +8,9 @@ import ./bookings
 import ./config { Config }
 import ./fires
 import ./gateway { Gateway }
-import ./keeper { Booking, Keeper, Reason }
+import ./keeper { Booking, Keeper, Position, Reason }
 import ./network { Level, Zone }
-import ./opening { Opening }
+import ./opening { News, Opening }
 import ./records
 import ./restore
 import ./saved_folder { SavedFolder }
@@ -207,15 +207,13 @@ fn poll_gauge(town: Config, field: Gateway, zone: Int) {
 }
 
 fn tend_valve(town: Config, field: Gateway, valve: Int) {
-  claim before restore_for_fire(_, zone, restored, _) {
-    restored == valve and zone == town.network.zones[valve]
-  }
+  claim before restore_for_fire(_, _, restored, _, _, _) { restored == valve }
 
   zone = town.network.zones[valve]
-  var problems = Trouble("valve {zone.name}"), progress = Opening()
+  var problems = Trouble("valve {zone.name}"), progress = Opening(), next_poll = Clock.monotonic()
   while not tasks.is_canceled() {
     if State.must_restore(valve) {
-      problems.watch(() => restore_for_fire(field, zone, valve, edit progress))
+      restore_for_fire(town, field, valve, next_poll, edit problems, edit progress)
       _ = tasks.sleep(restore.retry_delay)
       continue
     }
@@ -224,6 +222,7 @@ fn tend_valve(town: Config, field: Gateway, valve: Int) {
     tasks.cancel_when(
       () => {
         problems.watch(() => adjust(town, field, valve, edit progress))
+        next_poll = Clock.monotonic() + town.pace.poll
         _ = tasks.sleep(town.pace.poll)
       },
       () => {
@@ -233,14 +232,78 @@ fn tend_valve(town: Config, field: Gateway, valve: Int) {
   }
 }
 
-fn restore_for_fire(field: Gateway, zone: Zone, valve: Int, edit progress: Opening) {
-  // A restore is owed until the gateway has accepted it.
-  claim before State.note_restored(_, _) { Gateway.raise(_, zone.name, zone.full) returned _ }
+// The valve's polls go on beside the tries, so that neither waits for the other.
+fn restore_for_fire(
+  town: Config,
+  field: Gateway,
+  valve: Int,
+  next_poll: MonotonicTime,
+  edit problems: Trouble,
+  edit progress: Opening,
+) {
+  // A restore is owed until the gateway has accepted it, and rule 7 counts it only then.
+  spec own = town.network.zones[valve]
+  claim before State.note_restored(_, _) { Gateway.raise(_, own.name, own.full) returned _ }
+  claim before Opening.note_accepted(_) { Gateway.raise(_, own.name, own.full) returned _ }
   claim before State.note_restored(restored, _) { restored == valve }
-  claim Gateway.raise(_, zone.name, zone.full) called
+  claim Gateway.raise(_, own.name, own.full) called
 
-  raise(field, zone, zone.full, :fire, edit progress)
+  zone = town.network.zones[valve]
+  progress.note_sent(Clock.monotonic())
+  is_accepted = tasks.cancel_when_with(
+    edit progress,
+    () => keep_trying(field, zone, edit problems),
+    (edit followed) => {
+      var pause = max(next_poll - Clock.monotonic(), 0s)
+      while tasks.sleep(pause) is :woke {
+        observe(town, field, valve, edit followed)
+        pause = town.pace.poll
+      }
+    },
+  )
+
+  if not is_accepted { return }
+  note_raised(zone, zone.full, :fire, edit progress)
   State.note_restored(valve, Clock.monotonic())
+}
+
+// Returns false if it's canceled first.
+fn keep_trying(field: Gateway, zone: Zone, edit problems: Trouble) -> Bool {
+  claim Gateway.raise(_, zone.name, zone.full) called
+  claim if result { Gateway.raise(_, zone.name, zone.full) returned _ }
+
+  loop {
+    var is_accepted = false
+    problems.watch(() => {
+      field.raise(zone.name, zone.full)
+      is_accepted = true
+    })
+
+    if is_accepted { return true }
+    if tasks.sleep(restore.retry_delay) is not :woke { return false }
+  }
+}
+
+// Polls a valve whose restore is being tried. Those tries serve for any raise that's decided on,
+// and have it logged as failing.
+fn observe(town: Config, field: Gateway, valve: Int, edit progress: Opening) {
+  // The Keeper is told of each read, as it is of any other.
+  claim after Gateway.read_valve returned _ { State.decide(valve) called }
+  claim before State.decide(decided, position, monotonic, _, _) {
+    decided == valve
+      and last Gateway.read_valve(_, town.network.zones[valve].name) returned position
+      and last read_clocks(town) returned now
+      and monotonic == now.monotonic
+  }
+
+  claim before restore.log_restored(named) { has_opened(named, town.network.zones[valve]) }
+
+  zone = town.network.zones[valve]
+  position = field.read_valve(zone.name) catch _ { return }
+  now = read_clocks(town)
+  progress.note_sent(now.monotonic)  // An earlier read at full may have stopped the count.
+  log_news(zone, position, progress.note_setting(zone, position.setting, now.monotonic, town.pace))
+  _ = State.decide(valve, position, now.monotonic, now.time_of_day, now.night)
 }
 
 fn adjust(town: Config, field: Gateway, valve: Int, edit progress: Opening) {
@@ -298,11 +361,7 @@ fn adjust(town: Config, field: Gateway, valve: Int, edit progress: Opening) {
 
   // Rule 7: it's called restored on this poll's read, which comes before any raise of this poll's.
   claim before Opening.note_setting(_, _, _, _, _) { Gateway.raise never called }
-  claim before restore.log_restored(named) {
-    named == town.network.zones[valve]
-      and restore.was_read_at_full(named)
-      and last Opening.note_setting returned :restored
-  }
+  claim before restore.log_restored(named) { has_opened(named, town.network.zones[valve]) }
 
   zone = town.network.zones[valve]
   position = field.read_valve(zone.name) catch e {
@@ -315,12 +374,7 @@ fn adjust(town: Config, field: Gateway, valve: Int, edit progress: Opening) {
   }
 
   now = read_clocks(town)
-  match progress.note_setting(zone, position.setting, now.monotonic, town.pace) {
-    :nothing => {}
-    :stuck => restore.log_stuck(zone, position.setting)
-    :restored => restore.log_restored(zone)
-  }
-
+  log_news(zone, position, progress.note_setting(zone, position.setting, now.monotonic, town.pace))
   match State.decide(valve, position, now.monotonic, now.time_of_day, now.night) {
     :hold => for suspect in State.take_suspects() {
       Log.line(
@@ -333,6 +387,20 @@ fn adjust(town: Config, field: Gateway, valve: Int, edit progress: Opening) {
       progress.note_lowered()
       Log.line("valve {zone.name}: lowered to {to} m")
     }
+  }
+}
+
+spec fn has_opened(named: Zone, polled: Zone) -> Bool {
+  named == polled
+    and restore.was_read_at_full(named)
+    and last Opening.note_setting returned :restored
+}
+
+fn log_news(zone: Zone, position: Position, news: News) {
+  match news {
+    :nothing => {}
+    :stuck => restore.log_stuck(zone, position.setting)
+    :restored => restore.log_restored(zone)
   }
 }
 
@@ -359,6 +427,10 @@ fn raise(field: Gateway, zone: Zone, to: Level, why: Reason, edit progress: Open
 
   if to == zone.full { progress.note_sent(Clock.monotonic()) }
   field.raise(zone.name, to)
+  note_raised(zone, to, why, edit progress)
+}
+
+fn note_raised(zone: Zone, to: Level, why: Reason, edit progress: Opening) {
   if to == zone.full { progress.note_accepted() }
   if not progress.is_stuck { Log.line("valve {zone.name}: raised to {to} m {why.words}") }
 }

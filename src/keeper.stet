@@ -404,6 +404,9 @@ pub fn Keeper.decide(
     if @network.paths[zone].has(valve) { keeps_full(result, position, @network.zones[valve].full) }
   }
 
+  // Rule 3: nor is a valve lowered while its restore is owed, even after the all-clear.
+  claim if result is :lower(_) { not @to_restore.has(valve) }
+
   // Rule 3: `fire` saves its request and then changes the revision. So a reduction waits for a look
   // at the requests that began after its revision was first read. Any request that this missed has
   // its restore still to come, which voids the reduction or undoes it.
@@ -569,6 +572,7 @@ pub fn Keeper.decide(
     and @night.is_trimming(time_of_day)
     and @is_booked(tonight) == false
     and @fires_as_of > @valves[valve].moved_at
+    and not @must_restore(valve)
     and not @is_sitting_out(valve, period, now)
     and fed.all(each => @can_spare_step(each, now))
   if not is_ready { return :hold }

@@ -437,6 +437,8 @@ test "a valve stays at full until the last fire that it feeds is over" {
   bench.pass(1h)
   expect bench.decide(:trunk) == :hold
   bench.burn([])
+  expect bench.decide(:trunk) == :hold  // Its restore is still owed.
+  bench.keeper.note_restored(Int(Site.trunk), bench.now - 1h)
   expect bench.decide(:trunk) == :lower(49.5)
 }
 

@@ -26,8 +26,13 @@ claim never uses Gateway.lower except [control.adjust]
 claim never uses Http except [Gateway.read_gauge, Gateway.read_valve, Gateway.lower, Gateway.raise]
 
 // Rule 7: no other code calls a valve restored, or takes a raise to have been accepted.
-claim never uses restore.log_restored except [restore.restore_valve, control.adjust]
-claim never uses Opening.note_accepted except [control.raise]
+claim never uses restore.log_restored except [
+  restore.restore_valve,
+  control.adjust,
+  control.observe,
+]
+
+claim never uses Opening.note_accepted except [control.raise, control.restore_for_fire]
 
 const quick_save_limit = 1s
 const slow_save_limit = 30s
