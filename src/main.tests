@@ -2125,3 +2125,31 @@ test "polls and tries both keep their pace while a restore fails, and the valve 
     expect becomes_true(11s, () => valves()[2] == 50)
   })
 }
+
+test "a valve that sticks and then moves gets its whole settling period" with scenarios {
+  with_three_zones(three_zones_json, () => {
+    Peers.districts["trunk"].is_jammed = true
+    _ = start_keeper()
+    wait(5m)
+    wait(310s)
+    expect Peers.districts["trunk"].revision == 1
+    Peers.districts["trunk"].is_jammed = false
+    Peers.districts["trunk"].setting = 49.5
+    wait(5m)
+    expect valves()[..2] == [49.5, 50]
+    wait(1m)
+    expect valves()[..2] == [49, 50]
+  })
+}
+
+test "a trimmed valve that only wavers goes on at the usual pace" with scenarios {
+  with_three_zones(three_zones_json, () => {
+    Peers.districts["lone"].drop = 26  // It has four steps to spare.
+    Peers.districts["lone"].wavers_by = 0.05
+    process = start_keeper()
+    wait_minutes(17)
+    steps = steps_of("lone")
+    expect steps.size == 3 and not process.stderr().contains("stuck")
+    for at in 1..steps.size { expect 310s <= steps[at] - steps[at - 1] <= 340s }
+  })
+}

@@ -39,6 +39,7 @@ pub data District {
   gauge_reply_ms: Int = 0,
   valve_reply_ms: Int = 0,
   refusal_reply_ms: Int = 0,
+  wavers_by: F64 = 0,  // Once it's trimmed, the valve reads this much high and low in turn.
   valve_reads: Int = 0,
   refusals: Int = 0,
   garbled_flow: Text? = none,  // the JSON that a broken meter gives in place of the flow
@@ -71,7 +72,8 @@ pub Waterworks is Peers {
       }
       ["GET", "zones", name, "valve"] => {
         @districts[name].valve_reads += 1
-        District { setting, revision, valve_reply_ms, .. } = @districts[name]
+        District { revision, valve_reply_ms, .. } = @districts[name]
+        setting = @districts[name].shown_setting()
         FakeResponse {
           body: "\{\"setting\":{setting},\"revision\":{revision}}",
           delay_ms: valve_reply_ms,
@@ -126,6 +128,11 @@ fn Waterworks.valves_felt(self, zone: Str) -> List<Text> {
 pub fn Waterworks.pressure(self, zone: Str) -> F64 {
   trimmed = @valves_felt(zone).sum(name => @districts[name].full - @districts[name].setting)
   @districts[zone].full - @districts[zone].drop - trimmed
+}
+
+fn District.shown_setting(self) -> F64 {
+  if @setting == @full { return @setting }
+  if @valve_reads % 2 == 0 { @setting + @wavers_by } else { @setting - @wavers_by }
 }
 
 fn District.read_at(self) -> MonotonicTime {
