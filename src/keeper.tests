@@ -1,4 +1,4 @@
-import ./network { Name }
+import ./network { Meters, Name }
 
 // trunk feeds old_town and harbor, and old_town and spring both feed hilltop.
 table Site | fed_by: List<Name> {
@@ -181,6 +181,29 @@ test "someone else's move starts a settling period" {
   expect bench.decide(:hilltop) == :hold
   bench.pass(1s)
   expect bench.decide(:hilltop) == :lower(49.5)
+}
+
+type Drift = Int where -15 <= it <= 15  // in centimeters
+type Pause = Int where 0 <= it <= 400   // in seconds
+type Drifts = List<(Pause, Drift)> where it.size <= 20
+
+test "a step waits a settling time after each move that's seen, and no longer" (drifts: Drifts) {
+  var bench = Bench(), stood: Level = 45, setting: Level = 45, moved_at = bench.now
+  expect bench.poll(:trunk, setting, revision: 1) == :hold
+  for (pause, drift) in drifts {
+    bench.pass(1s * pause)
+    setting += Meters.units(drift)
+    if setting > stood + 0.1 or setting < stood - 0.1 {
+      stood = setting
+      moved_at = bench.now
+    }
+
+    expect bench.poll(:trunk, setting, revision: 1, at: "05:00") == :hold  // It's only read.
+    var trunk = copy bench, harbor = copy bench
+    is_settled = bench.now - moved_at >= 5m
+    expect (trunk.poll(:trunk, setting, revision: 1) is :lower(_)) == is_settled
+    expect (harbor.decide(:harbor) is :lower(_)) == is_settled
+  }
 }
 
 test "nothing is lowered outside the hours for it, or from above its full setting" {
