@@ -25,6 +25,7 @@ A valve *feeds* its own zone and every zone downstream of that, however far. A z
 13. A valve never takes two steps down within its zone's settling time.
 14. A town that gives no zone a time of its own is trimmed just as it was when the pace's time served every zone.
 15. Within a run, a gauge that never changes pays for no more trimming than it shows to spare.
+16. A valve that's seen to move gets its whole settling period.
 
 ## Other rules that a user would notice
 - Nothing is trimmed by day: valves are at their full setting from the morning until the next night.
@@ -42,7 +43,7 @@ A valve *feeds* its own zone and every zone downstream of that, however far. A z
 - The morning's climb ends `poll_seconds` plus three times `call_seconds` before `full_by`, so that the last raise is on time.
 - One failed read sends a valve to full if a zone that it feeds has a fresh reading below its minimum. From the end of the climb, by day and on a booked night, it always does. A valve that's found above full is left there.
 - Any other failed read by night changes nothing until `stale_seconds` have passed. Till then a gauge's last reading can still allow a step, and a valve that can't be read isn't sent to full.
-- The 0.1 m only decides what's reported, and what's sampled on a reference night. A valve that's due at full is raised at each poll that reads it any lower.
+- Being within 0.1 m of full only decides what's reported, and what's sampled on a reference night. A valve that's due at full is raised at each poll that reads it any lower.
 - A running keeper checks that a valve has opened at its usual polls, so its lines can be a poll late. It counts `open_seconds` from the first raise to full that it sent, even if that failed, and stops counting if it lowers the valve again.
 - A valve that a running keeper can't read, or whose restore for a fire the gateway hasn't yet accepted, is logged as failing, and as NOT CONFIRMED only once it's read short. One that reaches full with none of its raises accepted isn't called restored.
 - A fire's restore is tried a second after each failure until the gateway accepts it, even after the all-clear. Meanwhile the valve is read at its usual polls, and isn't lowered.

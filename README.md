@@ -94,7 +94,7 @@ That's how a fire cancels a reduction that's already on its way: the restore cha
 - A keeper goes by the saved/ that it started with. While that's missing or another folder has its place, the keeper logs that it can't read the requests and bookings, and holds every zone. What's requested or booked meanwhile goes into the other folder, so make it again as you put the first one back.
 - While config.json differs from the one that the keeper started with, or can't be read, trimming goes on, but any firefighting request holds every zone. So restart the keeper when you change it.
 - Booking goes by config.json as it is now, and a keeper by the one that it started with. So restart the keeper when you change the timetable, or a night that it has begun to trim could still be booked.
-- It knows of a move only by the revision. If a turn by hand leaves that alone, it may take a step right afterward.
+- It sees a move when the revision changes, or the valve is read more than 0.1 m, either way, from where it stood at its last move. A smaller move with no new revision starts no settling period, and nor does one that's undone between two polls.
 - The gateway needs a fallback of its own for a keeper's machine that dies, sleeps or hangs, or the valves stay trimmed until it runs again. Readings may not age while it sleeps. A log file on a disk that hangs stops the keeper too, so send the log to a pipe or a service manager.
 
 ## What's proved

@@ -3,7 +3,7 @@
 import json { Json }
 import time { Date, TimeOfDay }
 import ./flows { Sample }
-import ./network { Flow, Level, Network, Period, Pressure, Zone }
+import ./network { Flow, Level, Network, Period, Pressure, Zone, tolerance }
 import ./plateau { Plateau }
 import ./timetable { Timetable }
 
@@ -56,6 +56,8 @@ data Valve {
   revision: Int? = none,
   // It may have moved as late as this.
   moved_at: MonotonicTime,
+  // What it read when it was last seen to have moved.
+  stood_at: Level? = none,
   // When it was last read, or else when this run began.
   seen_at: MonotonicTime,
   // What it read then.
@@ -153,7 +155,7 @@ pub type Keeper {
     }
   }
 
-spec fn Valve.last_read(self) -> (Level?, MonotonicTime) { (@setting, @seen_at) }
+spec fn Valve.last_read(self) -> (Level?, MonotonicTime, Level?) { (@setting, @seen_at, @stood_at) }
 
 spec fn is_no_better(judged_by: Reading?, newest: Reading?) -> Bool {
   kept = judged_by else return newest is none
@@ -467,6 +469,15 @@ pub fn Keeper.decide(
       == if other == valve { position.revision } else { (old @valves)[other].revision }
   }
 
+  // Rule 16: so is a read more than 0.1 m from where it stood, however slowly it has crept there.
+  claim if (old @valves)[valve].stood_at is some(stood)
+      and -0.1 <= position.setting - stood <= 0.1
+      and (old @valves)[valve].revision == position.revision {
+    @valves[valve].stood_at == stood
+  } else {
+    @valves[valve].stood_at == position.setting and @valves[valve].moved_at >= now
+  }
+
   // Rule 11: this read is kept for this valve alone.
   claim @valves[valve].setting == position.setting and @valves[valve].seen_at == now
   claim every other in 0..@valves.size {
@@ -719,8 +730,10 @@ fn Valve.note_position(edit self, position: Position, now: MonotonicTime) {
   @setting = position.setting
   if @halfway is some(halfway) and position.setting <= halfway { @ignored = 0 }
   if @unanswered is some(step) and position.setting > step.from { @unanswered = none }
-  if @revision == position.revision { return }
+  is_still = @stood_at is some(stood) and (position.setting - stood).abs() <= tolerance
+  if is_still and @revision == position.revision { return }
   @revision = position.revision
+  @stood_at = position.setting
   @moved_at = max(@moved_at, now)
 }
 

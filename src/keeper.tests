@@ -69,6 +69,7 @@ fn Bench.decide(
   at: Str = "01:00",
 ) -> Move {
   @keeper.valves[Int(site)].setting = setting
+  @keeper.valves[Int(site)].stood_at = setting
   @keeper.valves[Int(site)].ready_since = @now - 1h
   @poll(site, setting, revision, at)
 }
@@ -593,7 +594,9 @@ test "a step is given the time of the slowest zone on its way, and no longer" {
 test "a valve that waits for a slow zone below it needn't wait out the head start again" {
   var bench = Bench([(:old_town, 1m), (:hilltop, 15m)])
   expect bench.decide(:old_town) == :lower(49.5)
-  bench.pass(910s)
+  bench.pass(10s)
+  expect bench.poll(:old_town, 49.5) == :hold
+  bench.pass(900s)
   expect bench.poll(:old_town, 49.5) == :lower(49)
 }
 
