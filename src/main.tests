@@ -2153,3 +2153,99 @@ test "a trimmed valve that only wavers goes on at the usual pace" with scenarios
     for at in 1..steps.size { expect 310s <= steps[at] - steps[at - 1] <= 340s }
   })
 }
+
+fn trunk_and_hill() -> List<(Text, List<Text>)> { [("trunk", []), ("hill", ["trunk"])] }
+
+test "a gap in a feeder's meter isn't shown as water saved" with scenarios {
+  without_gateway(() => {
+    configure_zones(trunk_and_hill())
+    record("2026-07-10", [("trunk", 14, 120), ("hill", 9, 120)], is_reference: true)
+    record("2026-07-11", [("trunk", 10, 96), ("hill", 9, 120)])
+    expect savings_rows("2026-07-11 2026-07-11") == [
+      "trunk 0/1 - - - -",
+      "hill 1/1 9.00 9.00 0.0% 0.00",
+      "whole town 1/1 14.00 10.00 -28.6% 23.04",
+    ]
+  })
+}
+
+test "in an older record, equal counts of minutes will do" with scenarios {
+  without_gateway(() => {
+    configure_zones(trunk_and_hill())
+    record("2026-07-10", [("trunk", 14, 120), ("hill", 9, 120)], is_reference: true)
+    record("2026-07-11", [("trunk", 12, 120), ("hill", 8, 119)])
+    record("2026-07-12", [("trunk", 12, 100), ("hill", 8, 100)])
+    expect savings_rows("2026-07-11 2026-07-12") == [
+      "trunk 1/2 5.00 4.00 -20.0% 6.00",
+      "hill 2/2 9.00 8.00 -11.1% 13.14",
+      "whole town 2/2 14.00 12.00 -14.3% 26.40",
+    ]
+  })
+}
+
+test "a reference night with a gap in one meter is passed over for an earlier one" with scenarios {
+  without_gateway(() => {
+    configure_zones(trunk_and_hill())
+    record("2026-07-08", [("trunk", 16, 120), ("hill", 10, 120)], is_reference: true)
+    record("2026-07-10", [("trunk", 14, 110), ("hill", 9, 120)], is_reference: true)
+    record("2026-07-11", [("trunk", 12, 120), ("hill", 8, 120)])
+    expect savings_rows("2026-07-11 2026-07-11") == [
+      "trunk 1/1 6.00 4.00 -33.3% 14.40",
+      "hill 1/1 9.00 8.00 -11.1% 7.20",
+      "whole town 1/1 14.00 12.00 -14.3% 14.40",
+    ]
+  })
+}
+
+test "a gap costs just the zone above it, and never the town" with scenarios {
+  without_gateway(() => {
+    configure_zones(trunk_and_hill() + [("top", ["hill"]), ("lone", [])])
+    reference: List<(Text, LitersPerSecond, Int)> = [
+      ("trunk", 14, 120),
+      ("hill", 9, 120),
+      ("top", 4, 120),
+      ("lone", 6, 120),
+    ]
+    record("2026-07-10", reference, is_reference: true)
+    record("2026-07-11", [("trunk", 12, 120), ("hill", 8, 120), ("top", 3, 100), ("lone", 5, 110)])
+    expect savings_rows("2026-07-11 2026-07-11") == [
+      "trunk 1/1 5.00 4.00 -20.0% 7.20",
+      "hill 0/1 - - - -",
+      "top 1/1 4.00 3.00 -25.0% 6.00",
+      "lone 1/1 6.00 5.00 -16.7% 6.60",
+      "whole town 1/1 20.00 17.00 -15.0% 19.80",
+    ]
+  })
+}
+
+test "two meters have to miss the very same minutes, whether or not the keeper restarts"
+    with scenarios {
+  with_three_zones(
+    three_zones_json.replace(`"night": {`, `"night": {"flow_until": "02:10"`),
+    () => {
+      (hill_misses, restarts) = (each(3, 7), each(true, false))
+      record("{today()}", [("trunk", 14, 10), ("hill", 9, 10)], is_reference: true, length: 10)
+      Peers.districts["hill"].drop = 12
+      skip_to("01:59:35")
+      process = start_keeper()
+      for minute in 1..=10 {
+        for (zone, missed) in [("trunk", 3), ("hill", hill_misses)] {
+          Peers.districts[zone].garbled_flow = if minute == missed { "null" } else { none }
+        }
+
+        wait(59s)
+        if restarts and minute == 5 { process.signal(:kill) }
+        wait(1s)
+        if restarts and minute == 5 { _ = start_keeper() }
+      }
+
+      expect report_row("trunk").ends_with(" 9/10") and report_row("hill").ends_with(" 9/10")
+      row = savings_rows("{today()} {today()}")[0]
+      expect if hill_misses == 3 {
+        row.starts_with("trunk 1/1 ")
+      } else {
+        row == "trunk 0/1 - - - -"
+      }
+    },
+  )
+}
