@@ -1,4 +1,5 @@
-import ./flows { Tally }
+import json
+import ./flows { Sample, Tally }
 import ./network { Name }
 
 // Zone z0 is the first, and so on. Each has its feeders.
@@ -62,4 +63,43 @@ test "in a town of trees, the zones' own flows are what each used, and add up to
 
   expect own_flows(feeders, metered.map(flow => some(flow))).filter_map(flow => flow)
     == own + [own.sum()]
+}
+
+type Minute = Int where 0 <= it < 10
+type Gaps = List<Minute> where it.size <= 3
+
+test "a steady zone's own flow is right or unknown, whatever it passes on and its meters miss" (
+  own: u8,
+  passed_on: [[u8; 2]; 10],
+  shared_gaps: Gaps,
+  gap: (Place, Minute)?,
+  other_gap: (Place, Minute)?,
+) {
+  var night = Night { minutes: 10 }, sampled = List.filled(3, List<Int>())
+  for minute, [one, other] in passed_on {
+    var samples = Map<Text, Sample>()
+    for zone, liters in [Int(own) + one + other, one, other] {
+      is_missed =
+        [gap, other_gap].any(each => each is some((at, when)) and (at % 3, when) == (zone, minute))
+      if is_missed or shared_gaps.has(minute) { continue }
+      samples["z{zone}"] = Sample {
+        flow: LitersPerSecond.units(liters * 100),
+        pressure: 20,
+        age: 0s,
+      }
+
+      sampled[zone].push(minute)
+    }
+
+    expect night.add(minute, samples)
+    night = json.decode_saved<Night>(json.encode(night))
+  }
+
+  network = network_of([[], [0], [0]])
+  flow = of_zone(network, 0)?.usage(network.zones, night)?.flow
+  is_known = sampled[0].size >= 8 and sampled.all(minutes => minutes == sampled[0])
+  expect (flow is not none) == is_known
+
+  // Each of the three means is rounded.
+  if flow is some(known) { expect (known.units - Int(own) * 100).abs() <= 1 }
 }
