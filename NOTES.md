@@ -26,6 +26,7 @@ A valve *feeds* its own zone and every zone downstream of that, however far. A z
 14. A town that gives no zone a time of its own is trimmed just as it was when the pace's time served every zone.
 15. Within a run, a gauge that never changes pays for no more trimming than it shows to spare.
 16. A valve that's seen to move gets its whole settling period.
+17. One zone's flow is taken off another's only if they were sampled in the very same minutes, or in an older record as many.
 
 ## Other rules that a user would notice
 - Nothing is trimmed by day: valves are at their full setting from the morning until the next night.

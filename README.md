@@ -42,14 +42,15 @@ That night, a zone is sampled only if every valve on its supply path was last re
 
     zone        nights  untrimmed  trimmed  change  cubic meters saved
     low            3/5       4.00     3.33  -16.8%               14.40
-    mid            2/5       4.00     3.38  -15.5%                7.92
+    mid            1/5       4.00     3.50  -12.5%                3.60
     high           2/5       2.00     1.62  -19.0%                5.04
     whole town     3/5      10.00     8.50  -15.0%               32.40
 
-- A zone's row uses its own flow, which is its reported flow less those of the zones that name it in `fed_by`. That's unknown if one of those has another feeder, or if the zone is on a ring.
+- A zone's row uses its own flow, which is its reported flow less those of the zones that name it in `fed_by`. That's unknown if one of those has another feeder, or if the zone is on a ring. It's also unknown unless it and they were all sampled in the very same minutes, which goes for reference nights too. In records from before the keeper noted which minutes it sampled, equal counts will do.
 - The town's row uses the summed flows of the zones with no feeder, and is unknown if some zone's supply path has none of them. Either kind is also unknown if any flow in it is, or if it comes out below zero.
 - Each row compares each ordinary night on which its flow is known with the latest reference night, 1 to 28 days earlier, on which it's known too. "nights" counts those, and "trimmed" and "untrimmed" are the means of their flows and their references'. Rows may use different nights, so the zones needn't add up to the town.
 - **Only measured minutes are counted.** A night saves its reference's flow less its own, for the fewest minutes read that night among the zones in the row's flow. Nothing is estimated for the rest of the night, or for nights that weren't compared. A loss counts against the total.
+- **A gap can hide a peak** in the town's row and in the daily report, and so look like a saving. Each flow there is the mean of whichever minutes its meter was read in.
 - **Today's config gives the layout,** even for nights that were recorded under another.
 
 A damaged record, from 28 days before FROM to UNTIL, stops `savings` as it does a report.

@@ -75,8 +75,21 @@ pub fn Area.usage(self, zones: [Zone], night: Night) -> Usage? {
         == total_units(@inlets, zones, night) - total_units(@outlets, zones, night)
   }
 
+  // Rule 17: one flow is taken off another only if they're of the very same minutes.
+  claim if result is not none {
+    every inlet in @inlets {
+      every outlet in @outlets { were_read_together(zones[inlet], zones[outlet], night) }
+    }
+  }
+
   entering = try read_meters(@inlets, zones, night)
   leaving = try read_meters(@outlets, zones, night)
+  is_in_step = @inlets.all(inlet => @outlets.all(outlet => {
+    night.zones[zones[inlet].name].has_same_minutes(night.zones[zones[outlet].name])
+  }))
+
+  if not is_in_step { return none }
+
   flow = entering.sum(meter => meter.flow) - leaving.sum(meter => meter.flow)
   if flow < 0 { return none }
   least_read = (entering + leaving).min_by(meter => meter.minutes) else panic("it has an inlet")
@@ -89,6 +102,13 @@ spec fn was_read(meter: Int, zones: [Zone], night: Night, minutes: Int) -> Bool 
     and night.flow(zone.name) is not none
     and night.zones.get(zone.name) is some(tally)
     and minutes <= tally.minutes
+}
+
+spec fn were_read_together(one: Zone, other: Zone, night: Night) -> Bool {
+  night.zones.get(one.name) is some(a)
+    and night.zones.get(other.name) is some(b)
+    and a.minutes == b.minutes
+    and every minute: Int { flows.covers(a.runs, minute) == flows.covers(b.runs, minute) }
 }
 
 spec fn total_units(meters: [Int], zones: [Zone], night: Night) -> Int {

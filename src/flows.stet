@@ -6,8 +6,17 @@ pub type Minutes = Int where 1 <= it <= 1440
 
 pub data Sample { flow: Flow, pressure: Pressure, age: Duration }
 
-pub data Tally { minutes: Minutes, flow_sum: LitersPerSecond, lowest_pressure: Pressure }
-  where Flow.of(flow_sum.div(minutes, :up)) is not none, "the flow is out of range"
+// A run of a night's minutes, with both ends included.
+pub data Run { first: Int, last: Int }
+
+pub data Tally {
+  minutes: Minutes,
+  flow_sum: LitersPerSecond,
+  lowest_pressure: Pressure,
+  // Which minutes those were, in order and in as few runs as possible. It leaves out any that were
+  // sampled by a version that only counted them.
+  runs: List<Run> = [],
+} where Flow.of(flow_sum.div(minutes, :up)) is not none, "the flow is out of range"
 
 pub data Night {
   minutes: Minutes,  // how many were to be sampled
@@ -53,7 +62,9 @@ pub fn Night.add(edit self, minute: Int, samples: Map<Text, Sample>) -> Bool {
   // Rule 6: it counts for just the zones that were sampled, each with its own sample.
   claim every name: Text {
     if result and samples.get(name) is some(sample) {
-      @zones.get(name) is some(tally) and is_one_more(tally, (old @zones).get(name), sample)
+      @zones.get(name) is some(tally)
+        and is_one_more(tally, (old @zones).get(name), sample)
+        and tally.runs == with_minute((old @zones).get(name)?.runs else [], minute)
     } else {
       @zones.get(name) == (old @zones).get(name)
     }
@@ -63,11 +74,17 @@ pub fn Night.add(edit self, minute: Int, samples: Map<Text, Sample>) -> Bool {
   @next_minute = minute + 1
   for name, sample in samples {
     @zones[name] = match @zones.get(name) {
-      none => Tally { minutes: 1, flow_sum: sample.flow, lowest_pressure: sample.pressure }
+      none => Tally {
+        minutes: 1,
+        flow_sum: sample.flow,
+        lowest_pressure: sample.pressure,
+        runs: with_minute([], minute),
+      }
       some(tally) => Tally {
         minutes: tally.minutes + 1,
         flow_sum: tally.flow_sum + sample.flow,
         lowest_pressure: min(tally.lowest_pressure, sample.pressure),
+        runs: with_minute(tally.runs, minute),
       }
     }
   }
@@ -79,6 +96,27 @@ spec fn is_one_more(tally: Tally, earlier: Tally?, sample: Sample) -> Bool {
   tally.minutes == (earlier?.minutes else 0) + 1
     and tally.flow_sum == (earlier?.flow_sum else 0) + sample.flow
     and tally.lowest_pressure == min(earlier?.lowest_pressure else sample.pressure, sample.pressure)
+}
+
+fn with_minute(runs: [Run], minute: Int) -> List<Run> {
+  // Rule 17: they gain this minute, and no other.
+  claim every each: Int {
+    covers(result, each) == (each == minute or covers(runs, each))
+  }
+
+  if runs.last() is some(run) and run.first <= run.last and run.last == minute - 1 {
+    return runs[..runs.size - 1] + [Run { first: run.first, last: minute }]
+  }
+
+  runs + [Run { first: minute, last: minute }]
+}
+
+pub spec fn covers(runs: [Run], minute: Int) -> Bool {
+  any run in runs { run.first <= minute <= run.last }
+}
+
+pub fn Tally.has_same_minutes(self, other: Tally) -> Bool {
+  @minutes == other.minutes and @runs == other.runs
 }
 
 // A zone's mean flow, or none unless it was sampled in four minutes out of five.

@@ -19,6 +19,19 @@ test "a minute that comes round again isn't counted again" {
   expect night.flow("hill") == 4
 }
 
+test "a night that an older version began is compared by count, and then by minute" {
+  tally = `{"minutes":2,"flow_sum":8,"lowest_pressure":20}`
+  var night = json.decode_saved<Night>(
+    "\{\"minutes\":9,\"next_minute\":3,\"zones\":\{\"hill\":{tally},\"twin\":{tally}}}"
+  )
+  twin: Map<Text, Sample> = Map.of_pairs([("twin", hill(4)["hill"])])
+  expect night.zones["hill"].has_same_minutes(night.zones["twin"])
+  expect night.add(3, hill(4)) and night.add(4, twin)
+  expect not night.zones["hill"].has_same_minutes(night.zones["twin"])
+  for minute in [5, 6, 7] { expect night.add(minute, hill(4)) }
+  expect night.zones["hill"].runs == [Run { first: 3, last: 3 }, Run { first: 5, last: 7 }]
+}
+
 test "a night keeps its length, though the keeper restarts with a longer timetable" {
   var night = Night { minutes: 5 }
   for minute in 5..9 { expect not night.add(minute, hill(4)) }

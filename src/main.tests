@@ -1445,7 +1445,7 @@ test "savings go by each zone's own flow, for the minutes that were read" with s
 
       zone        nights  untrimmed  trimmed  change  cubic meters saved
       low            3/5       4.00     3.33  -16.8%               14.40
-      mid            2/5       4.00     3.38  -15.5%                7.92
+      mid            1/5       4.00     3.50  -12.5%                3.60
       high           2/5       2.00     1.62  -19.0%                5.04
       whole town     3/5      10.00     8.50  -15.0%               32.40
 

@@ -31,7 +31,16 @@ def signs(fed_by, name):
     return {name: 1, **dict.fromkeys(below, -1)}
 
 
+def sampled(tally):
+    """Which minutes, or in an older record how many."""
+    if "runs" not in tally:
+        return tally["minutes"]
+    return frozenset(minute for run in tally["runs"] for minute in range(run["first"], run["last"] + 1))
+
+
 def flow(terms, night):
+    if -1 in terms.values() and len({sampled(night["zones"][zone]) for zone in terms}) > 1:
+        return None
     total = 0
     for zone, sign in terms.items():
         tally = night["zones"][zone]
@@ -60,10 +69,15 @@ def row(terms, nights):
 
 def random_night(zones):
     tallies = {}
+    is_older = rng.random() < 0.3
     for at, zone in enumerate(zones):
-        minutes = rng.choice([120] * 20 + [95, 96, 101])
+        minutes = rng.choice([120] * 20 + [95, 96, 101, 101, 101])
         flow_sum = rng.randrange(-1000, 100_000) // (at + 1)
         tallies[zone] = {"minutes": minutes, "flow_sum": flow_sum, "lowest_pressure": 20}
+        if not is_older:
+            gap = rng.choice([10, 50])
+            ends = [(0, 119)] if minutes == 120 else [(0, gap - 1), (gap + 120 - minutes, 119)]
+            tallies[zone]["runs"] = [{"first": start, "last": end} for start, end in ends]
     return {"minutes": 120, "next_minute": 120, "reference": rng.random() < 0.06, "zones": tallies}
 
 
