@@ -4,7 +4,7 @@ import json { Json }
 import time { Date, TimeOfDay }
 import ./flows { Sample }
 import ./network { Flow, Level, Network, Period, Pressure, Zone, tolerance }
-import ./plateau { Plateau }
+import ./plateau { Plateaus, Suspect }
 import ./timetable { Timetable }
 
 // The most settling periods that a valve which ignores reductions is left out for.
@@ -37,9 +37,6 @@ pub data Position { setting: Level, revision: Int }
 
 // What the bookings said of a night, once it had begun.
 pub data Booking { night: Date, is_booked: Bool }
-
-// A gauge that may be stuck at this pressure.
-pub data Suspect { zone: Int, pressure: Pressure }
 
 pub type Move = hold | lower(to: Level) | raise(to: Level, why: Reason)
 
@@ -87,10 +84,7 @@ pub type Keeper {
   readings: List<Reading?>,
   // Each zone's reading that was taken last, whatever order they arrived in.
   newest: List<Reading?>,
-  // What has happened since each zone's gauge first showed its newest pressure.
-  plateaus: List<Plateau?>,
-  // The gauges that have held back a step that way, and have yet to be logged.
-  suspects: List<Suspect> = [],
+  plateaus: Plateaus,
   valves: List<Valve>,
   // When each valve's latest reduction was ordered. One that failed counts, as it may have
   // happened.
@@ -108,10 +102,12 @@ pub type Keeper {
   // Rule 1: a zone never seems better off, or more lately read, than its newest reading shows.
   claim every zone in 0..@readings.size { is_no_better(@readings[zone], @newest[zone]) }
   claim every method except [note_reading] { @readings == old @readings and @newest == old @newest }
-  // Rule 15: only a reading starts a gauge's count afresh.
-  claim @plateaus.size == @newest.size
-  claim every zone in 0..@newest.size { @plateaus[zone]?.pressure == @newest[zone]?.pressure }
-  claim every method except [note_reading, decide] { identical(@plateaus, old @plateaus) }
+  // Rule 15: each gauge's count is for its newest pressure, and only a reading starts it afresh.
+  claim @plateaus.by_zone.size == @newest.size
+  claim every zone in 0..@newest.size {
+    @plateaus.by_zone[zone]?.pressure == @newest[zone]?.pressure
+  }
+  claim every method except [note_reading] { plateau.carries_on(@plateaus, old @plateaus) }
   claim every zone in @fires { 0 <= zone < @network.zones.size }
   // Rule 2: upstream and downstream valves are never lowered in the same settling period.
   claim every upstream in 0..@lowered_at.size {
@@ -196,7 +192,7 @@ pub fn Keeper.new(network: Network, night: Timetable, pace: Pace, now: Monotonic
     pace,
     readings: List.filled(count, none),
     newest: List.filled(count, none),
-    plateaus: List.filled(count, none),
+    plateaus: Plateaus(count),
     // An earlier run may have ordered a reduction just before it died.
     valves: List.filled(count, Valve { moved_at: now + pace.call, seen_at: now, held_until: now }),
     lowered_at: List.filled(count, none),
@@ -228,7 +224,7 @@ pub fn Keeper.note_reading(edit self, zone: Int, reading: Reading) {
   // Rule 15: a gauge's count lasts until its pressure changes.
   claim every each in 0..@newest.size {
     if @newest[each]?.pressure == (old @newest)[each]?.pressure {
-      identical(@plateaus[each], (old @plateaus)[each])
+      identical(@plateaus.by_zone[each], (old @plateaus).by_zone[each])
     }
   }
 
@@ -238,8 +234,7 @@ pub fn Keeper.note_reading(edit self, zone: Int, reading: Reading) {
   if @newest[zone] is some(newest) and reading.taken_at < newest.taken_at {
     if @readings[zone] is some(held) and reading.pressure > held.pressure { return }
   } else {
-    earlier = @newest[zone]?.pressure
-    if earlier != reading.pressure { @plateaus[zone] = Plateau(reading.pressure, earlier) }
+    @plateaus.note_pressure(zone, reading.pressure)
     @newest[zone] = reading
   }
 
@@ -445,8 +440,8 @@ pub fn Keeper.decide(
   // Rule 15: it does so even if the street has also lost all that its gauge hasn't shown.
   claim every zone in 0..@readings.size {
     if result is :lower(to) and @network.paths[zone].has(valve) {
-      @plateaus[zone] is some(plateau)
-        and plateau.pressure - plateau.come_down - (position.setting - to)
+      @plateaus.by_zone[zone] is some(shown)
+        and shown.pressure - shown.come_down - (position.setting - to)
           >= @network.zones[zone].minimum + @pace.margin
     }
   }
@@ -541,15 +536,11 @@ pub fn Keeper.decide(
 
   require 0 <= valve < @valves.size
 
-  fed = @fed_zones(valve)
-  for each in fed {
-    if edit @plateaus[each] is some(plateau) {
-      plateau.note_setting(valve, position.setting, @valves[valve].setting)
-    }
-  }
-
+  earlier = @valves[valve].setting
   @valves[valve].note_position(position, now)
   ready_since = @valves[valve].ready_since.take() else now
+  fed = @fed_zones(valve)
+  @plateaus.note_setting(fed, valve, position.setting, earlier)
   zone = @network.zones[valve]
   if @is_held(valve) {
     return if position.setting < zone.full { @raise(valve, zone.full, :fire, now) } else { :hold }
@@ -559,11 +550,12 @@ pub fn Keeper.decide(
     return @raise(valve, zone.full, :reference, now)
   }
 
+  prove every each in 0..@readings.size { fed.has(each) == @network.paths[each].has(valve) }
   floor = if @is_full_due(time_of_day) { zone.full } else { @night.floor(zone, time_of_day) }
 
   @valves[valve].skips_steps = position.setting < zone.full
     and @valves[valve].have_steps_failed(now, @pace)
-    and fed.any(each => @is_short(each, now))
+    and @is_any_short(fed, now)
 
   need: Reason? = if position.setting < floor { :morning } else { @need(fed, now) }
   if need is some(why) and position.setting < zone.full {
@@ -587,10 +579,25 @@ pub fn Keeper.decide(
     and not @is_sitting_out(valve, period, now)
     and fed.all(each => @can_spare_step(each, now))
   if not is_ready { return :hold }
+  prove every each in 0..@readings.size {
+    if @network.paths[each].has(valve) {
+      @readings[each] is some(reading)
+        and is_settled(each, reading.taken_at, @network, @pace, @valves, @lowered_at)
+    }
+  }
 
-  doubted = fed.filter(each => @may_be_spent(each))
-  for each in doubted { @suspect(each) }
-  if not doubted.is_empty() { return :hold }
+  prove every each in 0..@readings.size {
+    if @network.paths[each].has(valve) {
+      every other in @network.paths[each] {
+        if @lowered_at[other] is some(ordered) {
+          now - ordered >= @pace.call + settling_time(@network.zones[each], @pace)
+            and now - ordered >= @pace.call + settling_time(@network.zones[other], @pace)
+        }
+      }
+    }
+  }
+
+  if not @plateaus.allow_step(fed, @network.zones, @pace.step, @pace.margin) { return :hold }
 
   if not @has_turn(valve, period, ready_since, now) {
     @valves[valve].ready_since = ready_since
@@ -602,10 +609,7 @@ pub fn Keeper.decide(
   @valves[valve].unanswered = none
   @valves[valve].ignored += 1
   @valves[valve].halfway = (position.setting + target).div(2, :floor)
-  for each in fed {
-    if edit @plateaus[each] is some(plateau) { plateau.note_ordered(valve) }
-  }
-
+  @plateaus.note_ordered(fed, valve)
   :lower(target)
 }
 
@@ -655,6 +659,8 @@ pub data Poll {
   tonight: Date,
 }
 
+pub fn Keeper.take_suspects(edit self) -> List<Suspect> { @plateaus.take_suspects() }
+
 // A valve that can't be read may still take commands, and mustn't be left trimmed.
 pub fn Keeper.decide_unread(
   edit self,
@@ -703,6 +709,14 @@ spec fn Keeper.is_known_short(self, zone: Int, now: MonotonicTime) -> Bool {
     or (@newest[zone] is some(newest)
       and newest.pressure < minimum
       and now - newest.taken_at <= @pace.stale)
+}
+
+fn Keeper.is_any_short(self, zones: [Int], now: MonotonicTime) -> Bool {
+  claim every zone in 0..@readings.size {
+    if zones.has(zone) and @is_known_short(zone, now) { result }
+  }
+
+  zones.any(zone => @is_short(zone, now))
 }
 
 // The newest reading counts too, since the one that the zone is judged by may be older and stale.
@@ -755,6 +769,14 @@ fn Keeper.fed_zones(self, valve: Int) -> List<Int> {
 // Why these zones need more pressure, if they do. Help starts halfway through the margin, which is
 // before anyone goes short, and far enough from where reductions stop that the two don't alternate.
 fn Keeper.need(self, zones: [Int], now: MonotonicTime) -> Reason? {
+  claim every zone in 0..@readings.size {
+    if result is none and zones.has(zone) {
+      @readings[zone] is some(reading)
+        and now - reading.taken_at <= @pace.stale
+        and reading.pressure >= @network.zones[zone].minimum
+    }
+  }
+
   for zone in zones {
     reading = @readings[zone] else return :stale_readings
     if now - reading.taken_at > @pace.stale { return :stale_readings }
@@ -800,22 +822,6 @@ fn Keeper.can_spare_step(self, zone: Int, now: MonotonicTime) -> Bool {
     and reading.pressure - @pace.step >= @network.zones[zone].minimum + @pace.margin
     and @has_settled(zone, reading.taken_at)
 }
-
-// Whether the zone would have no step to spare, if its gauge were stuck.
-fn Keeper.may_be_spent(self, zone: Int) -> Bool {
-  @plateaus[zone] is some(plateau)
-    and plateau.least_pressure(@pace.step) - @pace.step
-      < @network.zones[zone].minimum + @pace.margin
-}
-
-fn Keeper.suspect(edit self, zone: Int) {
-  if edit @plateaus[zone] is some(plateau) and not plateau.is_reported {
-    plateau.is_reported = true
-    @suspects.push(Suspect { zone, pressure: plateau.pressure })
-  }
-}
-
-pub fn Keeper.take_suspects(edit self) -> List<Suspect> { replace(edit @suspects, []) }
 
 fn Keeper.settle(self, zone: Int) -> Duration {
   claim result == settling_time(@network.zones[zone], @pace)

@@ -1,7 +1,8 @@
 // A gauge that's stuck still gives fresh readings. So for as long as one shows the very same
 // pressure, this counts what the valves on its supply path may have taken from the street unseen.
-import ./network { Level, Meters, Pressure, tolerance }
+import ./network { Level, Meters, Pressure, Zone, tolerance }
 
+// What has happened since a gauge first showed its present pressure.
 pub type Plateau {
   pub readonly pressure: Pressure,
   // How far the gauge fell to get here. It may show a step before the valve is next read.
@@ -11,29 +12,101 @@ pub type Plateau {
   // Each valve's lowest reading since it last rose, so that wavering isn't counted over and over.
   lows: Map<Int, Meters> = Map(),
   // The valves that have been sent a reduction, and not been read since.
-  pub readonly unread: Set<Int> = Set(),
-  pub is_reported: Bool = false,
+  unread: Set<Int> = Set(),
+  is_reported: Bool = false,
 }
-  claim @come_down >= 0
-  // Rule 15: nothing that has been counted is forgotten.
-  claim every method { @pressure == old @pressure and @come_down >= old @come_down }
 
 // `earlier` is what the gauge showed before, if anything.
-pub fn Plateau.new(pressure: Pressure, earlier: Pressure?) -> Plateau {
+fn Plateau.new(pressure: Pressure, earlier: Pressure?) -> Plateau {
   Plateau { pressure, fell_by: max((earlier else pressure) - pressure, 0) }
 }
 
-// `earlier` is what the valve read before, if it has been read.
-pub fn Plateau.note_setting(edit self, valve: Int, setting: Level, earlier: Level?) {
+fn Plateau.note_setting(edit self, valve: Int, setting: Level, earlier: Level?) {
   low = @lows.get(valve) else max((earlier else setting) - @fell_by, setting)
   if setting < low { @come_down += low - setting }
   @lows[valve] = if setting - low > tolerance { setting } else { min(low, setting) }
   @unread.swap_remove(valve)
 }
 
-pub fn Plateau.note_ordered(edit self, valve: Int) { @unread.add(valve) }
-
 // What the street may really have.
-pub fn Plateau.least_pressure(self, step: Level) -> Meters {
+fn Plateau.least_pressure(self, step: Level) -> Meters {
+  claim result <= @pressure - @come_down
+
   @pressure - @come_down - step * @unread.size
 }
+
+// A gauge that may be stuck at this pressure.
+pub data Suspect { zone: Int, pressure: Pressure }
+
+pub type Plateaus {
+  // It's none for a gauge that has shown nothing yet.
+  pub readonly by_zone: List<Plateau?>,
+  // The gauges that have held back a step, and have yet to be logged.
+  suspects: List<Suspect> = [],
+}
+  // Rule 15: nothing that has been counted is forgotten, unless the gauge changes.
+  claim every method { @by_zone.size == (old @by_zone).size }
+  claim every method except [note_pressure] { carries_on(self, old self) }
+
+pub spec fn carries_on(later: Plateaus, earlier: Plateaus) -> Bool {
+  later.by_zone.size == earlier.by_zone.size and every zone in 0..later.by_zone.size {
+    later.by_zone[zone]?.pressure == earlier.by_zone[zone]?.pressure
+      and (later.by_zone[zone]?.come_down else 0) >= (earlier.by_zone[zone]?.come_down else 0)
+  }
+}
+
+pub fn Plateaus.new(count: Int) -> Plateaus { Plateaus { by_zone: List.filled(count, none) } }
+
+pub fn Plateaus.note_pressure(edit self, zone: Int, pressure: Pressure) {
+  earlier = @by_zone[zone]?.pressure
+  if earlier != pressure { @by_zone[zone] = Plateau(pressure, earlier) }
+}
+
+// `fed` has the zones that the valve feeds, and `earlier` is what it read before, if anything.
+pub fn Plateaus.note_setting(edit self, fed: [Int], valve: Int, setting: Level, earlier: Level?) {
+  for zone in fed {
+    if edit @by_zone[zone] is some(plateau) { plateau.note_setting(valve, setting, earlier) }
+  }
+}
+
+pub fn Plateaus.note_ordered(edit self, fed: [Int], valve: Int) {
+  claim every zone in 0..@by_zone.size {
+    @by_zone[zone]?.come_down == (old @by_zone)[zone]?.come_down
+  }
+
+  for zone in fed {
+    if edit @by_zone[zone] is some(plateau) { plateau.unread.add(valve) }
+  }
+}
+
+// Whether each of these zones could spare a step even if its gauge were stuck. The gauge of any
+// that couldn't becomes a suspect.
+pub fn Plateaus.allow_step(
+  edit self,
+  fed: [Int],
+  zones: [Zone],
+  step: Level,
+  margin: Level,
+) -> Bool {
+  require zones.size == @by_zone.size
+  claim if result {
+    every zone, each in @by_zone {
+      if fed.has(zone) and each is some(plateau) {
+        plateau.pressure - plateau.come_down - step >= zones[zone].minimum + margin
+      }
+    }
+  }
+
+  var is_allowed = true
+  for zone in fed {
+    edit plateau = @by_zone[zone] else continue
+    if plateau.least_pressure(step) - step >= zones[zone].minimum + margin { continue }
+    is_allowed = false
+    if not plateau.is_reported { @suspects.push(Suspect { zone, pressure: plateau.pressure }) }
+    plateau.is_reported = true
+  }
+
+  is_allowed
+}
+
+pub fn Plateaus.take_suspects(edit self) -> List<Suspect> { replace(edit @suspects, []) }
