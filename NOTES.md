@@ -5,6 +5,7 @@
 - **Should a zone wait for an upstream valve that a slower branch is holding back?** Taken as no, since it would lose its own settling time. So it can spend what it has to spare first, and the valve above it is then lowered less far that night.
 - **Should a broken quick valve sit out longer turns if it feeds a slower zone?** Taken as no, since its turns are of its own zone's time. One such valve leaves the others their turns. But two or more can try in rotation, so that a far slower zone below them never settles, and its supply path isn't trimmed.
 - **Should a request hold every zone to its end, if config.json is changed and then changed back?** Taken as no, since the ticket holds them "while" it differs. So a feeder that only the changed file named can be trimmed again before the all-clear, as it would be after a restart.
+- **Should a request that's made while another folder has the place of saved/ outlast that folder?** Taken as no, since the keeper counts it as unreadable. Every zone is held meanwhile, but whoever puts the first folder back takes that request away, and has to make it again.
 - **Should raising a valve give a stuck gauge its spare pressure back?** Taken as no, from the ticket's "in all". So once a gauge has paid for all that it shows to spare, its supply path isn't trimmed again, after a fire or on a later night, until it changes or the keeper restarts.
 
 ## Rules that must always hold
@@ -12,7 +13,7 @@ A valve *feeds* its own zone and every zone downstream of that, however far. A z
 
 1. No valve is lowered while a zone it feeds is below its minimum or has stale readings.
 2. Upstream and downstream valves are never lowered in the same settling period.
-3. A firefighting request cancels every pending reduction on its supply path, and that path goes back to full pressure at once and stays there until the all-clear.
+3. A firefighting request cancels every pending reduction on its supply path, and that path goes back to full pressure at once and stays there until the all-clear. Once `fire` has exited with 0, the keeper lowers no valve on it.
 4. The keeper's own step never takes the highest street below its minimum: a valve goes down one small step at a time, and only when settled readings show that much to spare.
 5. Everyone has full pressure for the morning demand.
 6. The report never passes off missing readings as a saving.
@@ -53,7 +54,7 @@ A valve *feeds* its own zone and every zone downstream of that, however far. A z
 - `fire` and a keeper that's stopping read a valve every half second until it's open, and drop a read that's still under way after `open_seconds`. A setting is rounded to the nearest centimeter before it's judged.
 - After any move, a valve isn't lowered until the keeper has looked at the requests again, which it does every 0.2 seconds. That shows only at a settling time about as short, or on a slow disk.
 - If the requests can't be read within five seconds, or one names a zone that the keeper doesn't know, every zone is held at full.
-- While the saved/ that a keeper started with is missing, or another folder has taken its place, the requests and the bookings can't be read, and no flows are recorded. A restart takes up whichever folder is there.
+- While the saved/ that a keeper started with is missing, or another folder has taken its place, the requests and the bookings can't be read, and no flows are recorded. A restart takes up whichever folder is there. saved/ may be a link, but saved/fires and saved/references can't be read if they are.
 - The keeper lists the bookings every second. It can't tell whether tonight is booked until it has listed them since `trim_from`, or while its latest try has failed or taken over five seconds. Valves that are already trimmed then stay so, unless there's another reason to raise them.
 - If the clocks show `trim_from` twice, booking closes a minute before the first. If they skip it, it closes a minute before they jump.
 - `reference DATE` and `cancel-reference` give the disk 30 seconds, so that no change lands once the night has begun. After that they exit with 1, and `reference` shows whether the change was made.

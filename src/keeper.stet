@@ -579,6 +579,8 @@ pub fn Keeper.decide(
     and not @is_sitting_out(valve, period, now)
     and fed.all(each => @can_spare_step(each, now))
   if not is_ready { return :hold }
+
+  // Every zone that it feeds has settled, so every reduction above those is long past.
   prove every each in 0..@readings.size {
     if @network.paths[each].has(valve) {
       @readings[each] is some(reading)
@@ -659,6 +661,7 @@ pub data Poll {
   tonight: Date,
 }
 
+// The gauges that have newly held back a step by not changing.
 pub fn Keeper.take_suspects(edit self) -> List<Suspect> { @plateaus.take_suspects() }
 
 // A valve that can't be read may still take commands, and mustn't be left trimmed.
