@@ -6,7 +6,7 @@
 - **Should a broken quick valve sit out longer turns if it feeds a slower zone?** Taken as no, since its turns are of its own zone's time. One such valve leaves the others their turns. But two or more can try in rotation, so that a far slower zone below them never settles, and its supply path isn't trimmed.
 - **Should a request hold every zone to its end, if config.json is changed and then changed back?** Taken as no, since the ticket holds them "while" it differs. So a feeder that only the changed file named can be trimmed again before the all-clear, as it would be after a restart.
 - **Should a request that's made while another folder has the place of saved/ outlast that folder?** Taken as no, since the keeper counts it as unreadable. Every zone is held meanwhile, but whoever puts the first folder back takes that request away, and has to make it again.
-- **Should raising a valve give a stuck gauge its spare pressure back?** Taken as no, from the ticket's "in all". So once a gauge has paid for all that it shows to spare, its supply path isn't trimmed again, after a fire or on a later night, until it changes or the keeper restarts.
+- **Should raising a valve give a stuck gauge its spare pressure back?** Taken as no, from the ticket's "in all". So once a gauge has paid for all that it shows to spare, its supply path isn't trimmed again, after a fire or on a later night, until it changes or the keeper restarts. A step that's undone before a sound gauge could show it counts too, until that gauge next moves by a centimeter.
 
 ## Rules that must always hold
 A valve *feeds* its own zone and every zone downstream of that, however far. A zone's *supply path* is all the valves that feed it. Its *settling time* is its own `settle_seconds`, or else the pace's.

@@ -98,8 +98,9 @@ test "a steady zone's own flow is right or unknown, whatever it passes on and it
   network = network_of([[], [0], [0]])
   flow = of_zone(network, 0)?.usage(network.zones, night)?.flow
   is_known = sampled[0].size >= 8 and sampled.all(minutes => minutes == sampled[0])
-  expect (flow is not none) == is_known
 
-  // Each of the three means is rounded.
+  // Each of the three means is rounded, which can take a flow of 0 below zero, and so to unknown.
+  means = ["z0", "z1", "z2"].filter_map(zone => night.flow(zone))
+  expect (flow is not none) == (is_known and (own > 0 or means[0] >= means[1] + means[2]))
   if flow is some(known) { expect (known.units - Int(own) * 100).abs() <= 1 }
 }

@@ -730,7 +730,14 @@ fn trim_any_town(pipes: Pipes, spare: [Spare; 5], own_times: [Duration?], events
       Peers.districts["z{at}"].gauge_stopped_at = none
     }
 
-    for _ in 0..45 {
+    // A step that was undone before its gauge showed it counts until that gauge changes (rule 15).
+    // So demand eases for a minute, by too little to pay for a step.
+    for eased in [0.25, -0.25] {
+      for at in 0..5 { Peers.districts["z{at}"].drop -= eased }
+      wait(1m)
+    }
+
+    for _ in 0..43 {
       if not is_fully_trimmed() { wait(1m) }
     }
 
@@ -1903,8 +1910,9 @@ test "a hold or a booking lasts, however and whenever saved/ comes and goes" (
     zone = fire else return
     expect not process.stderr().contains("zone {zone.name}: all clear")
     clear_fire(zone.name)
-    wait(20s)
-    expect not has_full_path(zone.name)
+
+    // A valve below it that's in a run of steps may finish those first.
+    expect becomes_true(5m, () => not has_full_path(zone.name))
   })
 }
 
