@@ -1,44 +1,31 @@
 # Notes
 
-## Open questions
-- **May a quick zone's valve keep its own pace when it shares water with a slower zone?** Taken as no, just where that would break rule 2 or 4. A valve of 60 seconds that feeds a zone of 900 takes a step every 900, or it would spend that zone's pressure again before the gauge showed the last step. One that's below the slow zone waits 900 after a move at or above that zone, and 60 after its own.
-- **Should a zone wait for an upstream valve that a slower branch is holding back?** Taken as no, since it would lose its own settling time. So it can spend what it has to spare first, and the valve above it is then lowered less far that night.
-- **Should a broken quick valve sit out longer turns if it feeds a slower zone?** Taken as no, since its turns are of its own zone's time. One such valve leaves the others their turns. But two or more can try in rotation, so that a far slower zone below them never settles, and its supply path isn't trimmed.
-- **Should a request hold every zone to its end, if config.json is changed and then changed back?** Taken as no, since the ticket holds them "while" it differs. So a feeder that only the changed file named can be trimmed again before the all-clear, as it would be after a restart.
-- **Should a request that's made while another folder has the place of saved/ outlast that folder?** Taken as no, since the keeper counts it as unreadable. Every zone is held meanwhile, but whoever puts the first folder back takes that request away, and has to make it again.
-- **Should raising a valve give a stuck gauge its spare pressure back?** Taken as no, from the ticket's "in all". So once a gauge has paid for all that it shows to spare, its supply path isn't trimmed again, after a fire or on a later night, until it changes or the keeper restarts. A step that's undone before a sound gauge could show it counts too, until that gauge next moves by a centimeter.
-
 ## Rules that must always hold
-A valve *feeds* its own zone and every zone downstream of that, however far. A zone's *supply path* is all the valves that feed it. Its *settling time* is its own `settle_seconds`, or else the pace's.
+A valve *feeds* its own zone and every zone downstream of that, however far. A zone's *supply path* is all the valves that feed it. Its *settling time* is its own `settle_seconds`, or else the pace's. Comments in the code cite these rules by number.
 
 1. No valve is lowered while a zone it feeds is below its minimum or has stale readings.
-2. Upstream and downstream valves are never lowered in the same settling period.
+2. A valve that's lowered, or is seen to move, gets its whole settling period. Neither it nor any valve upstream or downstream of it is lowered in that period, which is never shorter than its zone's settling time.
 3. A firefighting request cancels every pending reduction on its supply path, and that path goes back to full pressure at once and stays there until the all-clear. Once `fire` has exited with 0, the keeper lowers no valve on it.
-4. The keeper's own step never takes the highest street below its minimum: a valve goes down one small step at a time, and only when settled readings show that much to spare.
+4. The keeper's own step never takes the highest street below its minimum: a valve goes down one small step at a time, and only when settled readings show that much to spare. Within a run, a gauge that never changes pays for no more trimming than it shows to spare.
 5. Everyone has full pressure for the morning demand.
-6. The report never passes off missing readings as a saving.
+6. The report never passes off missing readings as a saving. One reading alone never gives a zone a known flow for a measurement of five minutes or more. One zone's flow is taken off another's only if they were sampled in the very same minutes, or in an older record as many.
 7. A valve is never called restored unless it was read at full, within 0.1 m, after the gateway accepted its raise.
 8. Waiting for one valve to open never delays another's raise, or the saving of a request.
-9. One reading alone never gives a zone a known flow for a measurement of five minutes or more.
-10. No valve is lowered on a booked night.
-11. Water counts as saved only between two known flows, against a reference sampled at full pressure with no fire on it.
-12. The town's total counts no water twice.
-13. A valve never takes two steps down within its zone's settling time.
-14. A town that gives no zone a time of its own is trimmed just as it was when the pace's time served every zone.
-15. Within a run, a gauge that never changes pays for no more trimming than it shows to spare.
-16. A valve that's seen to move gets its whole settling period.
-17. One zone's flow is taken off another's only if they were sampled in the very same minutes, or in an older record as many.
+9. No valve is lowered on a booked night.
+10. Water counts as saved only between two known flows, against a reference sampled at full pressure with no fire on it.
+11. The town's total counts no water twice.
 
 ## Other rules that a user would notice
 - Nothing is trimmed by day: valves are at their full setting from the morning until the next night.
 - Only a fire recalls a reduction that's on its way. If a zone falls short meanwhile, the reduction may still take effect, up to `call_seconds` after the readings allowed it, and a later poll raises the valve.
 - Any two valves that feed the same zone take turns, even if neither is upstream of the other.
 - Any move of a valve starts a settling period, whoever made it, and so does starting the keeper. For each zone that the valve feeds, it lasts for the longest settling time on the water's way there, counting both ends. So after a quick valve's step, a slow one upstream waits only the quick zone's time.
-- Before a run of steps, a valve waits `stale_seconds` plus `poll_seconds` for each valve upstream of it, so that those go first.
+- Before a run of steps, a valve waits `stale_seconds` plus `poll_seconds` for each valve upstream of it, so that those go first. It waits no longer for one that a slower branch is holding back, which may then be lowered less far that night, or not at all.
 - A zone is assumed to lose the whole of any step upstream. So once it has nothing to spare, nothing above it is lowered.
 - While a gauge's pressure stays the same, a reduction counts against it from when it's ordered until the valve is next read. A valve that wavers within 0.1 m is counted once, and a fall that the gauge showed just before the valve was read isn't counted again.
+- Once a stuck gauge has paid for all that it shows to spare, its supply path isn't trimmed again, after a fire or on a later night, until it changes or the keeper restarts. A step that's undone before a sound gauge could show it counts too, until that gauge next moves by a centimeter.
 - A reading that arrives after a newer one is used only if it shows no more pressure than the one in use, and it keeps its own time.
-- A valve has ignored a reduction unless it goes at least halfway, whatever the gateway answered. One that keeps doing so sits out up to ten turns between tries, each of its own zone's settling time plus `stale_seconds` plus `poll_seconds`. They begin once every zone that it feeds has settled.
+- A valve has ignored a reduction unless it goes at least halfway, whatever the gateway answered. One that keeps doing so sits out up to ten turns between tries, each of its own zone's settling time plus `stale_seconds` plus `poll_seconds`. They begin once every zone that it feeds has settled, and are no longer if it feeds a slower zone. So quick valves that are jammed can keep a zone below them untrimmed.
 - A supply path goes up a step at each poll while its zone has stale readings, or under half of the margin left.
 - A valve's steps up are timed from the first, whatever it was for and whatever the gateway answered, until the valve reads higher than it did then or is lowered. Once they've led to its being sent to full, it's sent there at each poll until it's full or no zone that it feeds is known to be short, even if it moves a little.
 - A running keeper tries a valve that won't open for as long as it has a reason to raise it: all day, on a booked night, through a fire, or while a zone is short. By night it otherwise treats the valve as any other.
@@ -61,7 +48,7 @@ A valve *feeds* its own zone and every zone downstream of that, however far. A z
 - A booking stays listed after its night.
 - A reading from during a fire, or from before the keeper started, is never a reference night's sample. The minute waits up to 50 seconds for a newer one.
 - A night's record stays the kind that it began as. If its booking is changed after that, by hand or under another timetable, the valves follow the booking, and the minutes aren't counted.
-- The keeper takes its settings from config.json only when it starts. While the file differs by so much as a byte, or can't be read, any request holds every zone, and the log has the requests as failing. If it can't be used, `all-clear` still works, and `fire` saves its request for the keeper, restores nothing itself, and exits with 1.
+- The keeper takes its settings from config.json only when it starts. While the file differs by so much as a byte, or can't be read, any request holds every zone, and the log has the requests as failing. That ends if it's changed back, so a feeder that only the changed file named can be trimmed again before the all-clear. If the file can't be used, `all-clear` still works, and `fire` saves its request for the keeper, restores nothing itself, and exits with 1.
 - If nobody reads the log, a megabyte of it is kept, and later lines are dropped and counted. A command waits five seconds at most for its last lines to be read.
 - The timetable follows the town's clocks. An hour that repeats is measured once, and one that's skipped counts as unread.
 - A night keeps the number of minutes that it began with. If the keeper restarts with a longer timetable, the extra minutes aren't counted that night, and don't let a sample be any older.

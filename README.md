@@ -101,22 +101,22 @@ That's how a fire cancels a reduction that's already on its way: the restore cha
 ## What's proved
 The rules are numbered as in NOTES.md. A zone's *supply path* is its own valve and every valve upstream of it. A zone is *held* while the keeper takes it to have a firefighting request.
 
-Rules 3, 10 and 11 cover the requests and bookings that the keeper finds in saved/. A listing counts only if the keeper has then found that saved/ is still the folder that it started with. A missing saved/fires or saved/references counts as empty, and no other failure to read one is taken that way.
+Rules 3, 9 and 10 cover the requests and bookings that the keeper finds in saved/. A listing counts only if the keeper has then found that saved/ is still the folder that it started with. A missing saved/fires or saved/references counts as empty, and no other failure to read one is taken that way.
 
 **Of every decision,** for any layout of zones, and for the readings, requests, bookings and time that the keeper has when it decides:
 - Rule 1. No valve is lowered while a zone it feeds, however far downstream, is below its minimum, has no reading, or has one that would be stale before the reduction expires. If a zone is below its minimum or has no fresh reading, any valve on its supply path that's read below full is raised. If it has a fresh reading below its minimum, any whose read fails is sent to full.
 - A zone is judged by a reading from its own gauge, kept with its own time. That's never higher or later than its newest reading, whatever order they arrived in.
 - Rule 2. Within a run, reductions of any two valves that feed one zone are ordered at least a settling time plus `call_seconds` apart. That includes upstream and downstream valves. The time is the longer of that zone's and that of the zone whose valve went first.
-- Rule 13. Within a run, one valve's reductions are ordered at least its zone's settling time plus `call_seconds` apart.
+- Rule 2. Within a run, one valve's reductions are ordered at least its zone's settling time plus `call_seconds` apart.
 - Rule 3. A new firefighting request marks every valve on its supply path to be restored, and a mark stays until the gateway accepts that raise. While the request is open, none of them is lowered, and any that's read below full is sent to full. A hold ends only when the keeper has looked in saved/ and found no request for the zone. If it finds any request, every zone is held unless config.json then holds the bytes that it read as it started.
 - Rule 3. A valve isn't lowered while it's marked, or until the keeper has the findings of a look at the requests that began after its last move. That this leaves no moment for a reduction after `fire` exits is only tested.
 - Rule 4. A reduction is at most one step, stops at `lowest`, and leaves each zone that it feeds its minimum and the margin, even if the zone loses the whole step.
-- Rule 4. A reduction needs a settled reading from each of those zones, so no reading pays for two steps. A reading is settled if, when it was taken, each valve on the supply path had been still for the longest settling time between it and the zone, counting both ends. A reduction, a raise, a restore, a change of revision that the keeper has seen, a read more than 0.1 m from where the valve was last seen to move to (rule 16), and the keeper's start all count as moves.
-- Rule 15. A reduction leaves each of those zones its minimum and the margin even after taking off what has been counted against its gauge, and that count never falls until the gauge's pressure changes. The counting itself is only tested.
-- Rule 14. If no zone has a time of its own, the keeper waits at least the pace's. That it waits no longer, and so trims such a town just as before, is only tested.
+- Rule 4. A reduction needs a settled reading from each of those zones, so no reading pays for two steps. A reading is settled if, when it was taken, each valve on the supply path had been still for the longest settling time between it and the zone, counting both ends. A reduction, a raise, a restore, a change of revision that the keeper has seen, a read more than 0.1 m from where the valve was last seen to move to (rule 2), and the keeper's start all count as moves.
+- Rule 4. A reduction leaves each of those zones its minimum and the margin even after taking off what has been counted against its gauge, and that count never falls until the gauge's pressure changes. The counting itself is only tested.
+- If no zone has a time of its own, the keeper waits at least the pace's. That it waits no longer, and so trims such a town just as before, is only tested.
 - Rule 5. From `prepare_from` to `trim_from`, nothing is lowered. A valve that's read behind an even climb to full is raised to catch up. From `poll_seconds` plus three times `call_seconds` before `full_by`, and all day, any that's read below full or can't be read is sent to full.
 - The keeper notes when it first steps a valve up. If the valve reads no higher `open_seconds` after that note, it's sent to full while a zone that it feeds has a fresh reading below its minimum.
-- Rule 10. A valve is lowered only if the keeper has found that tonight isn't booked. If it has found that it is, any that's read below full or can't be read is sent to full. It goes only by bookings that it has read since the night began.
+- Rule 9. A valve is lowered only if the keeper has found that tonight isn't booked. If it has found that it is, any that's read below full or can't be read is sent to full. It goes only by bookings that it has read since the night began.
 
 **Of what's sent to the gateway:**
 - A poll of a valve decides on what that valve has just shown, and then makes the call for the raise or the reduction that it decided on. While its restore is being tried, each read is still decided on, and those tries take the place of the call. No other code calls for a reduction.
@@ -127,16 +127,16 @@ Rules 3, 10 and 11 cover the requests and bookings that the keeper finds in save
 
 **Of the report** (rule 6):
 - A minute's samples are the flows of just those zones that have a fresh reading with a flow in it, within the limit on its age, and on a reference night meet the conditions below. They're added to the night's record as it was loaded, once at most for each minute, and leave the other zones' tallies alone.
-- In a measurement of five minutes or more, no sample is old enough to have spanned four in five of its minutes. That one reading then gives no known flow over a whole night (rule 9) is only tested.
+- In a measurement of five minutes or more, no sample is old enough to have spanned four in five of its minutes. That one reading then gives no known flow over a whole night (rule 6) is only tested.
 - A night's flow is the mean of just the minutes that were sampled, and is unknown if those are under four in five.
 - A change comes out as a saving only if both flows are known and the flow fell. In a zone's row, an unknown flow is a dash, and so is each change that would need it.
 
 **Of reference nights and savings:**
 - A booking is saved or canceled only if the clock has just shown more than a minute to that night's start.
-- Rule 11. On a reference night, a zone is sampled only if every valve on its supply path was last read at full, within 0.1 m and `stale_seconds`. The gauge's reading may still be from before they reached full. No zone that its valve feeds is held, or has been since that reading was taken. A reference night's record is given only such samples, and nothing is recorded while the keeper can't tell whether the night is booked.
-- Rule 11. A row's flow is known only if every flow in it is and it isn't below zero, and it counts for no more minutes than any of them was read. A night is compared just if it's ordinary and known, and one of the 28 before is a known reference, and then with the latest of those.
-- Rule 17. A zone's own flow is known only if it and the zones taken off it have as many minutes, and their records name the same ones. Adding a sample names its minute, and no other.
-- Rule 12. The town's flow counts each zone that has no feeder once, and no other zone. A zone's own flow takes off each zone that names it once.
+- Rule 10. On a reference night, a zone is sampled only if every valve on its supply path was last read at full, within 0.1 m and `stale_seconds`. The gauge's reading may still be from before they reached full. No zone that its valve feeds is held, or has been since that reading was taken. A reference night's record is given only such samples, and nothing is recorded while the keeper can't tell whether the night is booked.
+- Rule 10. A row's flow is known only if every flow in it is and it isn't below zero, and it counts for no more minutes than any of them was read. A night is compared just if it's ordinary and known, and one of the 28 before is a known reference, and then with the latest of those.
+- Rule 6. A zone's own flow is known only if it and the zones taken off it have as many minutes, and their records name the same ones. Adding a sample names its minute, and no other.
+- Rule 11. The town's flow counts each zone that has no feeder once, and no other zone. A zone's own flow takes off each zone that names it once.
 - The total of the nights compared is within 0.005 cubic meters of their exact sum.
 
 ## What's only tested
@@ -146,7 +146,7 @@ The proofs stop at one decision, one poll or one minute. They don't say that any
 - That a request or a booking is saved where the keeper looks for it.
 - Noticing a request promptly, dropping the call under way, trying a restore again, and reading the valve at its usual polls meanwhile.
 - That trimming goes on once saved/ is back, that a minute isn't recorded in its place, and that a fire holds no more than its supply path under an unchanged config.json.
-- How far valves have come down under a gauge that doesn't change, and so that it pays for no more than it shows to spare (rule 15). Its line in the log, and that a gauge which shows each step isn't held back.
+- How far valves have come down under a gauge that doesn't change, and so that it pays for no more than it shows to spare (rule 4). Its line in the log, and that a gauge which shows each step isn't held back.
 - How often and how long a valve is read as it opens, and that this delays no other raise and no save (rule 8). The wording of those lines, and that a running keeper carries each valve's notes from poll to poll, so that it reports a jam and its end once each.
 - That the note of a valve's first step up lasts through the polls that don't raise it.
 - When a night starts and which night is tonight, that a booking can't land late on a slow disk, and so that a whole booked night passes with no valve lowered.
@@ -160,4 +160,4 @@ The proofs stop at one decision, one poll or one minute. They don't say that any
 
 The tests run the real program against a simulated town, with lost and late calls, jammed and slow valves, stuck gauges, crashes, a failing disk, and files that are moved or edited. That town checks rules 1 to 4 at each reduction from its own knowledge of the pipes, and its gauges hide a step until it has settled. Its layouts include a chain, a zone with two feeders, a ring and generated ones of five zones, with and without settling times of their own, in which each zone loses the whole of every upstream step. Scripts run the built program with 300 zones, with its log stalled, and with saved/ moved or config.json changed during a fire, and check a year's savings against a slow model. It hasn't met a real gateway.
 
-The limits on the config's values, the gateway's numbers and a saved night's are checked at run time, as each is read. NOTES.md has the open questions.
+The limits on the config's values, the gateway's numbers and a saved night's are checked at run time, as each is read.

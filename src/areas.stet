@@ -38,7 +38,7 @@ pub fn of_zone(network: Network, zone: Int) -> Area? {
 
 // Returns none if some zone's water comes by none of the zones that have no feeder.
 pub fn of_town(network: Network) -> Area? {
-  // Rule 12: it counts each zone that has no feeder once, and none whose water has passed another.
+  // Rule 11: it counts each zone that has no feeder once, and none whose water has passed another.
   claim if result is some(area) {
     area.outlets.is_empty() and has_no_repeats(area.inlets) and every zone: Int {
       area.inlets.has(zone) == (network.feeders.get(zone) is some(named) and named.is_empty())
@@ -61,21 +61,21 @@ spec fn has_no_repeats(zones: [Int]) -> Bool {
 }
 
 pub fn Area.usage(self, zones: [Zone], night: Night) -> Usage? {
-  // Rule 11: it's known only if every flow in it is, and it covers no more minutes than any of
+  // Rule 10: it's known only if every flow in it is, and it covers no more minutes than any of
   // them.
   claim if result is some(usage) {
     (every meter in @inlets { was_read(meter, zones, night, usage.minutes) })
       and every meter in @outlets { was_read(meter, zones, night, usage.minutes) }
   }
 
-  // Rule 12: each meter counts once.
+  // Rule 11: each meter counts once.
   claim if result is some(usage) {
     usage.flow >= 0
       and usage.flow.units
         == total_units(@inlets, zones, night) - total_units(@outlets, zones, night)
   }
 
-  // Rule 17: one flow is taken off another only if they're of the very same minutes.
+  // Rule 6: one flow is taken off another only if they're of the very same minutes.
   claim if result is not none {
     every inlet in @inlets {
       every outlet in @outlets { were_read_together(zones[inlet], zones[outlet], night) }

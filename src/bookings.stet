@@ -29,7 +29,7 @@ fn is_in_time(town: Config, date: Date, now: Moment) -> Bool {
 }
 
 pub fn book(town: Config, date: Date) {
-  // Rule 10: a night that may have been trimmed can't be booked.
+  // Rule 9: a night that may have been trimmed can't be booked.
   claim before io.save(_, _) { last Clock.now returned now and is_in_time(town, date, now) }
   claim if succeeds { io.save returned _ }
 
@@ -39,7 +39,7 @@ pub fn book(town: Config, date: Date) {
 }
 
 pub fn cancel(town: Config, date: Date) {
-  // Rule 11: nor can a reference night be given back to trimming once it has begun.
+  // Rule 10: nor can a reference night be given back to trimming once it has begun.
   claim before io.remove(_, _) { last Clock.now returned now and is_in_time(town, date, now) }
   claim if succeeds { io.remove returned _ }
 
@@ -51,7 +51,7 @@ pub fn cancel(town: Config, date: Date) {
 
 // Earliest first, which is how the names sort.
 pub fn list(saved: SavedFolder) -> List<Date> {
-  // Rule 10: no booking in the folder is passed over.
+  // Rule 9: no booking in the folder is passed over.
   claim every SavedFolder.list_names(_, _) returned names {
     fails or every name in names {
       if Date.parse(name) is some(date) { result.has(date) }

@@ -123,7 +123,7 @@ fn log_fires(town: Config, earlier: [Int], current: [Int]) {
 }
 
 fn watch_bookings(town: Config, saved: SavedFolder) {
-  // Rule 10: the Keeper is told just what has been found.
+  // Rule 9: the Keeper is told just what has been found.
   claim before State.note_booking(booking) {
     if booking is some(found) { last look_up_booking(town) returned found }
   }
@@ -142,7 +142,7 @@ fn watch_bookings(town: Config, saved: SavedFolder) {
 }
 
 fn look_up_booking(town: Config, saved: SavedFolder) -> Booking {
-  // Rule 10: a night is judged by a listing that began after it did, when booking had closed.
+  // Rule 9: a night is judged by a listing that began after it did, when booking had closed.
   claim before bookings.list(_) { read_clocks returned _ }
   claim read_clocks.calls.size == 1
   claim if succeeds {
@@ -164,7 +164,7 @@ fn keep_records(town: Config, saved: SavedFolder) {
       and identical(samples, taken)
   }
 
-  // Rule 11: they're taken and saved for a reference night just if that night is known to be one.
+  // Rule 10: they're taken and saved for a reference night just if that night is known to be one.
   claim before records.add_samples(_, date, _, _, is_reference) {
     last State.is_booked(date) returned some(is_reference)
       and last State.samples(_, is_reference) returned _

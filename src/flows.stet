@@ -38,7 +38,7 @@ pub fn Night.recent(self, samples: Map<Text, Sample>, length: Duration) -> Map<T
     }
   }
 
-  // Rule 9: by the time that a reading could have been sampled in enough minutes for a known flow,
+  // Rule 6: by the time that a reading could have been sampled in enough minutes for a known flow,
   // it's left out. That's so even if it was taken at the very end of the first of them.
   claim every _, sample in result {
     if @minutes >= 5 { (sample.age.ms().ceil_div(1m.ms()) + 1) * 5 < @minutes * 4 }
@@ -99,7 +99,7 @@ spec fn is_one_more(tally: Tally, earlier: Tally?, sample: Sample) -> Bool {
 }
 
 fn with_minute(runs: [Run], minute: Int) -> List<Run> {
-  // Rule 17: they gain this minute, and no other.
+  // Rule 6: they gain this minute, and no other.
   claim every each: Int {
     covers(result, each) == (each == minute or covers(runs, each))
   }

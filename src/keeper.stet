@@ -102,7 +102,7 @@ pub type Keeper {
   // Rule 1: a zone never seems better off, or more lately read, than its newest reading shows.
   claim every zone in 0..@readings.size { is_no_better(@readings[zone], @newest[zone]) }
   claim every method except [note_reading] { @readings == old @readings and @newest == old @newest }
-  // Rule 15: each gauge's count is for its newest pressure, and only a reading starts it afresh.
+  // Rule 4: each gauge's count is for its newest pressure, and only a reading starts it afresh.
   claim @plateaus.by_zone.size == @newest.size
   claim every zone in 0..@newest.size {
     @plateaus.by_zone[zone]?.pressure == @newest[zone]?.pressure
@@ -129,7 +129,7 @@ pub type Keeper {
   claim every method except [note_fires] { @fires == old @fires }
   claim every method except [note_look] { @fires_as_of == old @fires_as_of }
   claim every method except [note_restored] { @to_restore.has_all(old @to_restore) }
-  // Rule 10: it knows of the bookings only what it's told.
+  // Rule 9: it knows of the bookings only what it's told.
   claim every method except [note_booking] { @booking == old @booking }
   // Rule 2: no reduction is forgotten.
   claim every method except [decide] { @lowered_at == old @lowered_at }
@@ -141,7 +141,7 @@ pub type Keeper {
   claim every method {
     every valve in 0..@valves.size { @valves[valve].moved_at >= (old @valves)[valve].moved_at }
   }
-  // Rule 11: no fire is forgotten, and a valve's setting is known only by reading it.
+  // Rule 10: no fire is forgotten, and a valve's setting is known only by reading it.
   claim every method {
     every valve in 0..@valves.size { @valves[valve].held_until >= (old @valves)[valve].held_until }
   }
@@ -221,7 +221,7 @@ pub fn Keeper.note_reading(edit self, zone: Int, reading: Reading) {
     @newest[zone] == reading and @readings[zone] == reading
   }
 
-  // Rule 15: a gauge's count lasts until its pressure changes.
+  // Rule 4: a gauge's count lasts until its pressure changes.
   claim every each in 0..@newest.size {
     if @newest[each]?.pressure == (old @newest)[each]?.pressure {
       identical(@plateaus.by_zone[each], (old @plateaus).by_zone[each])
@@ -271,7 +271,7 @@ pub fn Keeper.samples(self, now: MonotonicTime, is_reference: Bool) -> Map<Text,
   samples
 }
 
-// Rule 11: the zone has full pressure, and none of its flow may be a hydrant's.
+// Rule 10: the zone has full pressure, and none of its flow may be a hydrant's.
 spec fn Keeper.is_fit_for_reference(self, zone: Int, reading: Reading, now: MonotonicTime) -> Bool {
   reading.taken_at >= @valves[zone].held_until
     and (every fire in @fires { not @network.paths[fire].has(zone) })
@@ -317,7 +317,7 @@ pub fn Keeper.note_fires(edit self, zones: [Int], now: MonotonicTime) {
 
   claim @to_restore.has_all(old @to_restore)
 
-  // Rule 11: a request that ends leaves its time on each valve of its supply path.
+  // Rule 10: a request that ends leaves its time on each valve of its supply path.
   claim every zone in old @fires {
     every valve in @network.paths[zone] { @valves[valve].held_until >= now }
   }
@@ -409,7 +409,7 @@ pub fn Keeper.decide(
   // its restore still to come, which voids the reduction or undoes it.
   claim if result is :lower(_) { @fires_as_of > @valves[valve].moved_at }
 
-  // Rule 10: no valve is lowered unless tonight is known not to be booked, and on a night that is,
+  // Rule 9: no valve is lowered unless tonight is known not to be booked, and on a night that is,
   // it's kept at full.
   claim if result is :lower(_) { @booking == Booking { night: tonight, is_booked: false } }
   claim if @booking == (Booking { night: tonight, is_booked: true }) {
@@ -419,7 +419,7 @@ pub fn Keeper.decide(
   // The rules here are about what it was told, which it leaves alone.
   claim @readings == old @readings and @fires == old @fires and @to_restore == old @to_restore
 
-  // Rule 13: a valve's steps down are its zone's settling time apart, however late the first took
+  // Rule 2: a valve's steps down are its zone's settling time apart, however late the first took
   // effect.
   claim if result is :lower(_) and (old @lowered_at)[valve] is some(ordered) {
     now - ordered >= @pace.call + settling_time(@network.zones[valve], @pace)
@@ -437,7 +437,7 @@ pub fn Keeper.decide(
       }
   }
 
-  // Rule 15: it does so even if the street has also lost all that its gauge hasn't shown.
+  // Rule 4: it does so even if the street has also lost all that its gauge hasn't shown.
   claim every zone in 0..@readings.size {
     if result is :lower(to) and @network.paths[zone].has(valve) {
       @plateaus.by_zone[zone] is some(shown)
@@ -464,7 +464,7 @@ pub fn Keeper.decide(
       == if other == valve { position.revision } else { (old @valves)[other].revision }
   }
 
-  // Rule 16: so is a read more than 0.1 m from where it stood, however slowly it has crept there.
+  // Rule 2: so is a read more than 0.1 m from where it stood, however slowly it has crept there.
   claim if (old @valves)[valve].stood_at is some(stood)
       and -0.1 <= position.setting - stood <= 0.1
       and (old @valves)[valve].revision == position.revision {
@@ -473,7 +473,7 @@ pub fn Keeper.decide(
     @valves[valve].stood_at == position.setting and @valves[valve].moved_at >= now
   }
 
-  // Rule 11: this read is kept for this valve alone.
+  // Rule 10: this read is kept for this valve alone.
   claim @valves[valve].setting == position.setting and @valves[valve].seen_at == now
   claim every other in 0..@valves.size {
     other == valve or @valves[other].last_read() == (old @valves)[other].last_read()
@@ -834,7 +834,7 @@ fn Keeper.settle(self, zone: Int) -> Duration {
 
 // A valve's move isn't over until the slowest of the zones that it feeds has settled.
 fn Keeper.longest_settle(self, fed: [Int]) -> Duration {
-  // Rule 14: in a town with no other times, that takes the pace's.
+  // In a town with no other times, that takes the pace's.
   claim if @has_no_own_times() { result == @pace.settle }
 
   fed.map(zone => @settle(zone)).max() else panic("a valve feeds its own zone")
@@ -848,7 +848,7 @@ spec fn Keeper.has_no_own_times(self) -> Bool {
 fn Keeper.has_settled(self, zone: Int, at: MonotonicTime) -> Bool {
   claim if result { is_settled(zone, at, @network, @pace, @valves, @lowered_at) }
 
-  // Rule 14: in a town with no other times, it waits for the pace's and no longer.
+  // In a town with no other times, it waits for the pace's and no longer.
   claim if @has_no_own_times() {
     result == @network.paths[zone].all(valve => @has_rested(valve, @pace.settle, at))
   }

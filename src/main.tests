@@ -730,7 +730,7 @@ fn trim_any_town(pipes: Pipes, spare: [Spare; 5], own_times: [Duration?], events
       Peers.districts["z{at}"].gauge_stopped_at = none
     }
 
-    // A step that was undone before its gauge showed it counts until that gauge changes (rule 15).
+    // A step that was undone before its gauge showed it counts until that gauge changes (rule 4).
     // So demand eases for a minute, by too little to pay for a step.
     for eased in [0.25, -0.25] {
       for at in 0..5 { Peers.districts["z{at}"].drop -= eased }

@@ -44,7 +44,7 @@ pub type Plateaus {
   // The gauges that have held back a step, and have yet to be logged.
   suspects: List<Suspect> = [],
 }
-  // Rule 15: nothing that has been counted is forgotten, unless the gauge changes.
+  // Rule 4: nothing that has been counted is forgotten, unless the gauge changes.
   claim every method { @by_zone.size == (old @by_zone).size }
   claim every method except [note_pressure] { carries_on(self, old self) }
 

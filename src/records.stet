@@ -46,7 +46,7 @@ pub fn add_samples(
       }
   }
 
-  // Rule 11: a reference night's record has no samples but those that were taken for one.
+  // Rule 10: a reference night's record has no samples but those that were taken for one.
   claim before Night.add(night, _, _) { night.reference == is_reference }
 
   claim Night.add.calls.size <= 1

@@ -34,7 +34,7 @@ pub fn SavedFolder.confirm(self) {
 
 // A subfolder isn't made until something is saved in it.
 pub fn SavedFolder.list_names(self, subfolder: Str) -> List<Text> {
-  // Rules 3 and 10: a folder that can't be read, or is out of reach, is never taken for an empty
+  // Rules 3 and 9: a folder that can't be read, or is out of reach, is never taken for an empty
   // one.
   claim if succeeds {
     SavedFolder.confirm returned _ and io.Folder.list_names called

@@ -38,7 +38,7 @@ pub fn write(from: Date, until: Date, network: Network, nights: [Night?]) -> Tex
 }
 
 fn measure(area: Area?, zones: [Zone], record: Night?) -> Measured {
-  // Rule 11: a night counts only with a known flow, and is a reference just if its record says so.
+  // Rule 10: a night counts only with a known flow, and is a reference just if its record says so.
   claim if area is some(known)
       and record is some(night)
       and known.usage(zones, night) is some(usage) {
@@ -71,7 +71,7 @@ fn row(name: Str, nights: [Measured]) -> List<Text> {
 fn compare(nights: [Measured], at: Int) -> Comparison? {
   require max_reference_age <= at < nights.size
 
-  // Rule 11: an ordinary night with a known flow is compared with the latest such reference of the
+  // Rule 10: an ordinary night with a known flow is compared with the latest such reference of the
   // 28 days before, and no other night is compared.
   claim (result is not none)
     == (nights[at] is :ordinary(_)
