@@ -253,7 +253,7 @@ fn obey(options: Options) -> u8 {
   }
 }
 
-fn main() -> u8 {
+pub fn main() -> u8 {
   options = cli.read<Options>("nightkeeper") catch e { return cli.report(e) }
 
   with logbook.Pending = Backlog {} {

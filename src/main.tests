@@ -5,46 +5,41 @@ import json
 import tasks
 import time
 import server/scenarios {
-  CommandResult, HostProcess, Peers, becomes_true, checkpoint, consistently, main_host, move_clock,
-  peer_address, read_file, run_command, set_disk_fault, set_peer, start_command, wait, write_file,
+  CommandResult, HostProcess, Peers, becomes_true, consistently, main_host, read_file, run_command,
+  set_disk_fault, set_peer, start_command, wait, write_file,
 }
 import ./keeper
 import ./network { LitersPerSecond }
-import ./waterworks { District, Waterworks, settling, town_json }
-
-const demo_json: [u8] = embed "../demo/config.json"
+import ./scenarios/helpers {
+  kill_keeper, restart_keeper, skip_to, skip_to_moment, start_keeper, today, valves, wait_minutes,
+}
+import ./scenarios/towns { Night, brisk_town, with_town }
+import ./scenarios/waterworks { District, Waterworks, settling }
 
 with Peers = Waterworks {}
 
-fn with_town(story: fn()) {
-  settings: [Str] = ["GATEWAY_URL={peer_address("gateway")}", "GATEWAY_TOKEN=sesame"]
-  files: [(Str, [u8])] = [("town/config.json", town_json), ("demo/config.json", demo_json)]
-  scenarios.run(main, autostart: false, settings: settings, files: files, story)
-}
+const town_json = `
+  {"time_zone": "UTC",
+  "pace": {"step": 1, "poll_seconds": 10, "call_seconds": 5, "settle_seconds": 30, "stale_seconds": 40},
+  "night": {"flow_until": "02:05", "prepare_from": "05:55"},
+  "zones": [
+    {"name": "trunk", "minimum": 20, "lowest": 56, "full": 60},
+    {"name": "hill", "fed_by": ["trunk"], "minimum": 15, "lowest": 30, "full": 45},
+    {"name": "harbor", "fed_by": ["trunk"], "minimum": 20, "lowest": 36, "full": 40}]}
+  `
 
-fn today() -> time.Date { time.date(Moment.from_ms(checkpoint().at)) }
-
-// Moves the date on to the next time that UTC shows this.
-fn skip_to(time_of_day: Str) {
-  now = Moment.from_ms(checkpoint().at)
-  target = today().at(time.TimeOfDay.parse(time_of_day) else panic("that's a time"))
-  move_clock(if target >= now { target - now } else { target + 24h - now })
-}
-
-fn start_keeper() -> HostProcess { start_command("-t town run") }
+const demo_json: [u8] = embed "../demo/config.json"
 
 fn with_keeper(story: fn(HostProcess)) {
-  with_town(() => {
+  with_town(brisk_town, () => {
     skip_to("23:00")
     story(start_keeper())
   })
 }
 
-// The settings of trunk, hill and harbor.
-fn valves() -> List<F64> { Peers.districts.map((_, district) => district.setting) }
-
 test "check lists each zone's supply path" with scenarios {
-  with_town(() => {
+  with_town(brisk_town, () => {
+    write_file("demo/config.json", demo_json)
     expect run_command("-t demo check") == CommandResult {
       stdout: """
         trunk: trunk
@@ -67,16 +62,17 @@ table Slip   | right: Str      | wrong: Str     | message: Str {
 
 test "a mistake in the config is named" with scenarios {
   with_town(
+    brisk_town,
     () => for slip in Slip.all {
       write_file("town/config.json", demo_json.replace(slip.right, slip.wrong))
       outcome = run_command("-t town check")
       expect outcome.exit_code == 2 and outcome.stderr.contains(slip.message)
-    }
+    },
   )
 }
 
 test "pressure is left alone by day, trimmed at night, and full again by morning" with scenarios {
-  with_town(() => {
+  with_town(brisk_town, () => {
     skip_to("22:55")
     _ = start_keeper()
     wait(290s)
@@ -93,7 +89,7 @@ test "pressure is left alone by day, trimmed at night, and full again by morning
 
 // Starts a keeper at half past five, with every valve trimmed.
 fn with_late_keeper(poll_seconds: Int, story: fn()) {
-  with_town(() => {
+  with_town(brisk_town, () => {
     config = town_json
       .replace(`"poll_seconds": 10`, "\"poll_seconds\": {poll_seconds}")
       .replace(`"stale_seconds": 40`, `"stale_seconds": 1800`)
@@ -238,9 +234,7 @@ test "a fire restores its supply path, through a restart and until the all-clear
     wait(9m)
     expect run_command("-t town fire hill").exit_code == 0
     expect valves() == [60, 45, 36]
-    process.signal(:kill)
-    wait(1s)
-    _ = start_keeper()
+    _ = restart_keeper(process)
     wait(5m)
     expect valves() == [60, 45, 36]
     expect run_command("-t town all-clear hill") == CommandResult {}
@@ -280,7 +274,7 @@ test "a fire restores pressure even if the keeper is dead or the disk is full" w
 }
 
 test "a request that can't be saved still restores pressure, and says so" with scenarios {
-  with_town(() => {
+  with_town(brisk_town, () => {
     Peers.districts["trunk"].setting = 56
     write_file("town/saved", "not a folder")
     outcome = run_command("-t town fire harbor")
@@ -290,7 +284,7 @@ test "a request that can't be saved still restores pressure, and says so" with s
 }
 
 test "a disk that hangs doesn't hold up a fire's restore" with scenarios {
-  with_town(() => {
+  with_town(brisk_town, () => {
     Peers.districts["trunk"].setting = 56
     write_file("town/saved/lock", "")
     set_disk_fault(:stalled("town/saved"))
@@ -302,7 +296,7 @@ test "a disk that hangs doesn't hold up a fire's restore" with scenarios {
 }
 
 test "a request that's saved late is followed by another restore" with scenarios {
-  with_town(() => {
+  with_town(brisk_town, () => {
     write_file("town/saved/lock", "")
     set_disk_fault(:stalled("town/saved"))
     command = start_command("-t town fire hill")
@@ -363,7 +357,7 @@ test "a request reaches a running keeper, though the config has since been spoil
 }
 
 test "a fire or an all-clear for the wrong zone or town is refused" with scenarios {
-  with_town(() => {
+  with_town(brisk_town, () => {
     expect run_command("-t town fire hil")
       == CommandResult { exit_code: 2, stderr: "nightkeeper: there's no zone named hil\n" }
     expect run_command("-t town all-clear hill").exit_code == 1
@@ -378,9 +372,7 @@ test "night flows are saved through a restart, and stale ones are left out" with
     wait(9m)
     skip_to("02:00")
     wait(150s)
-    process.signal(:kill)
-    wait(1s)
-    _ = start_keeper()
+    _ = restart_keeper(process)
     wait(5m)
     saved = json.parse(read_file("town/saved/nights/{today()}.json") else panic("it's saved"))
     expect saved.at("zones").at("harbor").at("minutes").int() == 5
@@ -396,15 +388,14 @@ fn report_row(zone: Str) -> Text {
 }
 
 test "whatever fails as a minute is saved, it's counted once at most" with scenarios {
-  with_town(() => {
+  with_town(brisk_town, () => {
     // A late power cut lets the keeper run on past the minute, so this is the night's last one.
     skip_to("02:04")
     write_file("town/saved/fires/hill.fire", "")  // This keeps its flow steady.
     process = start_keeper()
     wait(9s)
     simulate(() => wait(2s))
-    process.signal(:kill)
-    wait(1s)
+    kill_keeper(process)
     skip_to_moment("{today()}T02:04:12Z")
     _ = start_keeper()
     wait(35s)
@@ -414,7 +405,7 @@ test "whatever fails as a minute is saved, it's counted once at most" with scena
 
 // Runs a keeper in Berlin, which measures flows for two minutes on each side of 03:00.
 fn with_berlin(story: fn()) {
-  with_town(() => {
+  with_town(brisk_town, () => {
     config = town_json
       .replace("UTC", "Europe/Berlin")
       .replace(`"flow_until": "02:05"`, `"flow_from": "02:58", "flow_until": "03:02"`)
@@ -422,10 +413,6 @@ fn with_berlin(story: fn()) {
     _ = start_keeper()
     story()
   })
-}
-
-fn skip_to_moment(text: Str) {
-  move_clock((time.parse(text) else panic("that's a moment")) - Moment.from_ms(checkpoint().at))
 }
 
 test "the night follows the town's clocks" with scenarios {
@@ -567,9 +554,7 @@ test "crews can open and close requests at the same time" with scenarios {
 test "a restart doesn't cut a settling period short" with scenarios {
   with_keeper(process => {
     expect becomes_true(2m, () => valves()[0] == 59)
-    process.signal(:kill)
-    wait(1s)
-    _ = start_keeper()
+    _ = restart_keeper(process)
     wait(9m)
     expect valves() == [56, 42, 36]
   })
@@ -581,35 +566,31 @@ data Plot { fed_by: List<Int> = [], spare: F64, settle: Duration? = none }
 // Runs a keeper in a town whose zones lose the whole of every step upstream. Each valve has three
 // steps to give, and there's no margin, so a single step too many leaves a street short.
 fn with_layout(plots: [Plot], story: fn(HostProcess)) {
-  Peers.districts.clear()
-  var zones = List<Text>()
-  for at, plot in plots {
-    fed_by = plot.fed_by.map(feeder => "z{feeder}")
-    Peers.districts["z{at}"] = District {
-      fed_by,
-      minimum: 20,
-      full: 50,
-      setting: 50,
-      drop: 30.0 - plot.spare,
-      loses_upstream_steps: true,
-      settles_in: plot.settle else settling,
+  with_town(brisk_town, () => {
+    Peers.districts.clear()
+    var zones = List<Text>()
+    for at, plot in plots {
+      fed_by = plot.fed_by.map(feeder => "z{feeder}")
+      Peers.districts["z{at}"] = District {
+        fed_by,
+        minimum: 20,
+        full: 50,
+        setting: 50,
+        drop: 30.0 - plot.spare,
+        loses_upstream_steps: true,
+        settles_in: plot.settle else settling,
+      }
+
+      var limits = `"minimum": 20, "lowest": 47, "full": 50`
+      if plot.settle is some(own) { limits += ", {settles_in("{own.float_seconds()}")}" }
+      zones.push("\{\"name\": \"z{at}\", \"fed_by\": {json.encode(fed_by)}, {limits}}")
     }
 
-    var limits = `"minimum": 20, "lowest": 47, "full": 50`
-    if plot.settle is some(own) { limits += ", {settles_in("{own.float_seconds()}")}" }
-    zones.push("\{\"name\": \"z{at}\", \"fed_by\": {json.encode(fed_by)}, {limits}}")
-  }
-
-  (head, _) = town_json.replace(`"step": 1`, `"step": 1, "margin": 0`).cut_text(`"zones"`)
-  with_town(() => {
+    (head, _) = town_json.replace(`"step": 1`, `"step": 1, "margin": 0`).cut_text(`"zones"`)
     write_file("town/config.json", "{head}\"zones\": [{zones.join(", ")}]}")
     skip_to("23:00")
     story(start_keeper())
   })
-}
-
-fn wait_minutes(count: Int) {
-  for _ in 0..count { wait(1m) }
 }
 
 test "the far end of a chain limits every valve above it, and a fire there restores them all"
@@ -696,11 +677,7 @@ fn undergo(event: Event, edit process: HostProcess) {
     :gauge_stops(at) => Peers.districts["z{at}"].gauge_stopped_at = now
     :gauge_lags(at) => Peers.districts["z{at}"].gauge_age = 20s
     :gateway_falters => set_peer("gateway", :flaky(20))
-    :restart => {
-      process.signal(:kill)
-      wait(1s)
-      process = start_keeper()
-    }
+    :restart => { process = restart_keeper(process) }
     :quiet => {}
   }
 }
@@ -829,12 +806,12 @@ fn configure_two_zones(pace: Str, night: Str = "") {
 
 // It begins at noon, with low trimmed to 42 m.
 fn with_two_zones(pace: Str, story: fn()) {
-  Peers.districts = Map.of_pairs([
-    ("low", District { minimum: 20, full: 50, setting: 42, drop: 20 }),
-    ("high", District { fed_by: ["low"], minimum: 15, full: 45, setting: 45, drop: 28 }),
-  ])
+  with_town(brisk_town, () => {
+    Peers.districts = Map.of_pairs([
+      ("low", District { minimum: 20, full: 50, setting: 42, drop: 20 }),
+      ("high", District { fed_by: ["low"], minimum: 15, full: 45, setting: 45, drop: 28 }),
+    ])
 
-  with_town(() => {
     configure_two_zones(pace)
     skip_to("12:00")
     story()
@@ -933,7 +910,7 @@ test "a keeper reports a valve that doesn't open, whatever it was sent to full f
 const quick_to_open = `"open_seconds": 2`
 
 test "open_seconds has the limits of the other times" with scenarios {
-  with_town(() => {
+  with_town(brisk_town, () => {
     for seconds in ["2.5", "86400"] {
       configure_two_zones(`"open_seconds": ` + seconds)
       expect run_command("-t town check") == CommandResult { stdout: "low: low\nhigh: high, low\n" }
@@ -1151,8 +1128,7 @@ test "one reading never gives a known flow, and a gauge that's only slow still d
     wait(135s)
     if is_lengthened {
       // The night has begun, so it keeps its length.
-      process.signal(:kill)
-      wait(1s)
+      kill_keeper(process)
       configure_two_zones(pace)
       _ = start_keeper()
     }
@@ -1222,7 +1198,7 @@ test "nights are booked, listed in order and canceled, with no gateway" with sce
 }
 
 test "a booking stops changing a minute before its night" with scenarios {
-  with_town(() => {
+  with_town(brisk_town, () => {
     is_booked = each(true, false)
     skip_to_moment("2027-07-13T22:58:59Z")
     if is_booked {
@@ -1236,7 +1212,7 @@ test "a booking stops changing a minute before its night" with scenarios {
 }
 
 test "a disk that hangs doesn't let a booking land after its night has begun" with scenarios {
-  with_town(() => {
+  with_town(brisk_town, () => {
     skip_to_moment("2027-07-13T22:58:59Z")
     write_file("town/saved/lock", "")
     set_disk_fault(:stalled("town/saved"))
@@ -1247,7 +1223,7 @@ test "a disk that hangs doesn't let a booking land after its night has begun" wi
 }
 
 test "planners can book and cancel at the same time" with scenarios {
-  with_town(() => {
+  with_town(brisk_town, () => {
     expect run_command("-t town reference 2099-01-01").exit_code == 0
     commands = [
       "reference 2099-01-02",
@@ -1263,7 +1239,7 @@ test "planners can book and cancel at the same time" with scenarios {
 }
 
 test "whatever fails, a booking that's confirmed is kept" with scenarios {
-  with_town(() => {
+  with_town(brisk_town, () => {
     outcome = simulate(() => run_command("-t town reference 2099-01-01"))
     expect booked_dates() == "2099-01-01\n" or (outcome.exit_code != 0 and booked_dates() == "")
   })
@@ -1276,7 +1252,7 @@ fn book_tonight() {
 }
 
 test "a booked night isn't trimmed, even after a restart, and the next one is" with scenarios {
-  with_town(() => {
+  with_town(brisk_town, () => {
     skip_to_moment("2027-07-13T12:00:00Z")
     process = start_keeper()
     wait(2m)
@@ -1285,9 +1261,7 @@ test "a booked night isn't trimmed, even after a restart, and the next one is" w
     if each(true, false) { skip_to("23:00") }  // The keeper needs none of its minute's notice.
     expect consistently(5m, () => valves() == [60, 45, 40])
     skip_to("01:00")
-    process.signal(:kill)
-    wait(1s)
-    _ = start_keeper()
+    _ = restart_keeper(process)
     expect consistently(3m, () => valves() == [60, 45, 40])
 
     Peers.is_reference_night = false
@@ -1298,7 +1272,7 @@ test "a booked night isn't trimmed, even after a restart, and the next one is" w
 }
 
 test "a night whose booking is canceled is trimmed" with scenarios {
-  with_town(() => {
+  with_town(brisk_town, () => {
     skip_to("22:57")
     book_tonight()
     _ = start_keeper()
@@ -1568,7 +1542,7 @@ test "a damaged record stops savings, from 28 days before the first date to the 
 }
 
 test "a keeper's own reference night and the next give a saving" with scenarios {
-  with_town(() => {
+  with_town(brisk_town, () => {
     skip_to("12:00")
     book_tonight()
     _ = start_keeper()
@@ -1653,9 +1627,10 @@ fn roomy(settle: Duration, fed_by: List<Text> = []) -> District {
 }
 
 fn with_three_speeds(story: fn(HostProcess)) {
-  Peers.districts = Map.of_pairs([("quick", roomy(1m)), ("slow", roomy(15m)), ("plain", roomy(5m))])
-  Peers.call_limit = keeper.Pace {}.call
-  with_town(() => {
+  with_town(brisk_town, () => {
+    Peers.districts =
+      Map.of_pairs([("quick", roomy(1m)), ("slow", roomy(15m)), ("plain", roomy(5m))])
+    Peers.call_limit = keeper.Pace {}.call
     configure_three_speeds()
     skip_to("23:00")
     story(start_keeper())
@@ -1707,10 +1682,10 @@ test "after a turn by hand, a zone waits its own settling time" with scenarios {
 
 // Runs a night's first hour on a new machine, and returns each step's valve and time.
 fn trim_low_and_high(fields: [Str], pace: Str = "") -> List<(Text, Moment)> {
-  Peers.districts = Map.of_pairs([("low", roomy(1m)), ("high", roomy(1m, ["low"]))])
-  Peers.call_limit = keeper.Pace {}.call
-  Peers.steps.clear()
-  with_town(() => {
+  with_town(brisk_town, () => {
+    Peers.districts = Map.of_pairs([("low", roomy(1m)), ("high", roomy(1m, ["low"]))])
+    Peers.call_limit = keeper.Pace {}.call
+    Peers.steps.clear()
     configure_town([zone_json("low", fields), zone_json("high", fields + [fed_by_low])], pace)
     skip_to("23:00")
     _ = start_keeper()
@@ -1747,22 +1722,22 @@ const three_zones_json = `
 // It begins at 23:00, with no keeper yet. Each zone has 28 m to spare, and loses the whole of every
 // step on its supply path.
 fn with_three_zones(config: Str, story: fn()) {
-  district = District {
-    minimum: 20,
-    full: 50,
-    setting: 50,
-    drop: 2,
-    loses_upstream_steps: true,
-    settles_in: 0s,
-  }
+  with_town(brisk_town, () => {
+    district = District {
+      minimum: 20,
+      full: 50,
+      setting: 50,
+      drop: 2,
+      loses_upstream_steps: true,
+      settles_in: 0s,
+    }
 
-  Peers.districts = Map.of_pairs([
-    ("trunk", district),
-    ("hill", District { ..district, fed_by: ["trunk"] }),
-    ("lone", district),
-  ])
-  Peers.call_limit = keeper.Pace {}.call
-  with_town(() => {
+    Peers.districts = Map.of_pairs([
+      ("trunk", district),
+      ("hill", District { ..district, fed_by: ["trunk"] }),
+      ("lone", district),
+    ])
+    Peers.call_limit = keeper.Pace {}.call
     write_file("town/config.json", config)
     skip_to("23:00")
     story()

@@ -4,17 +4,7 @@ import json
 import time
 import server/scenarios { FakeResponse, PeerRequest, Peers }
 
-pub const town_json = `
-  {"time_zone": "UTC",
-  "pace": {"step": 1, "poll_seconds": 10, "call_seconds": 5, "settle_seconds": 30, "stale_seconds": 40},
-  "night": {"flow_until": "02:05", "prepare_from": "05:55"},
-  "zones": [
-    {"name": "trunk", "minimum": 20, "lowest": 56, "full": 60},
-    {"name": "hill", "fed_by": ["trunk"], "minimum": 15, "lowest": 30, "full": 45},
-    {"name": "harbor", "fed_by": ["trunk"], "minimum": 20, "lowest": 36, "full": 40}]}
-  `
-
-// The pace in town_json.
+// No test's town is lowered by a larger step, or on an older reading.
 const step = 1.0
 pub const settling = 30s
 const stale_after = 40s
@@ -48,12 +38,8 @@ pub data District {
 }
 
 pub shared type Waterworks {
-  pub districts: Map<Text, District> = Map.of_pairs([
-    ("trunk", District { minimum: 20, full: 60, setting: 60, drop: 25 }),
-    ("hill", District { fed_by: ["trunk"], minimum: 15, full: 45, setting: 45, drop: 25 }),
-    ("harbor", District { fed_by: ["trunk"], minimum: 20, full: 40, setting: 40, drop: 5 }),
-  ]),
-  pub call_limit: Duration = 5s,  // as in town_json
+  pub districts: Map<Text, District> = Map(),
+  pub call_limit: Duration = 0s,  // the longest that a reduction may take to expire
   // Each reduction that was carried out, and its valve.
   pub steps: List<(Text, Moment)> = [],
   pub is_reference_night: Bool = false,
