@@ -9,9 +9,9 @@ import server/scenarios {
   set_disk_fault, set_peer, start_command, wait, write_file,
 }
 import ./keeper
-import ./network { LitersPerSecond }
 import ./scenarios/helpers {
-  kill_keeper, restart_keeper, skip_to, skip_to_moment, start_keeper, today, valves, wait_minutes,
+  book_tonight, kill_keeper, output_of, pass_night, report_row, restart_keeper, skip_to,
+  skip_to_moment, start_keeper, today, valves, wait_minutes,
 }
 import ./scenarios/towns { Night, brisk_town, with_town }
 import ./scenarios/waterworks { District, Waterworks, settling }
@@ -380,13 +380,6 @@ test "night flows are saved through a restart, and stale ones are left out" with
   })
 }
 
-// The zone's row in the latest report.
-fn report_row(zone: Str) -> Text {
-  report = run_command("-t town report").stdout
-  rows = report.lines().map(line => line.words().list().join(" "))
-  rows.first_where(row => row.starts_with("{zone} ")) else panic("each zone has a row")
-}
-
 test "whatever fails as a minute is saved, it's counted once at most" with scenarios {
   with_town(brisk_town, () => {
     // A late power cut lets the keeper run on past the minute, so this is the night's last one.
@@ -441,15 +434,6 @@ test "an hour that's skipped counts as unread, and one that repeats is measured 
     wait(5m)
     expect report_row("hill") == "hill 2.50 - - - - 20.00 m 4/4"
   })
-}
-
-// Lets a night's flows be measured, and returns the report that's saved in the morning.
-fn pass_night() -> Text? {
-  skip_to("02:00")
-  wait(5m)
-  skip_to("06:00")
-  wait(20s)
-  read_file("town/saved/reports/{today()}.txt")
 }
 
 test "each morning's report compares the night with the one before" with scenarios {
@@ -1161,12 +1145,6 @@ test "a jammed valve is sent to full after a minute of steps, just if a street i
   })
 }
 
-fn output_of(command: Str) -> Text {
-  outcome = run_command("-t town {command}")
-  expect outcome.exit_code == 0
-  outcome.stdout
-}
-
 fn booked_dates() -> Text { output_of("reference") }
 
 fn is_too_late(command: Str) -> Bool {
@@ -1243,12 +1221,6 @@ test "whatever fails, a booking that's confirmed is kept" with scenarios {
     outcome = simulate(() => run_command("-t town reference 2099-01-01"))
     expect booked_dates() == "2099-01-01\n" or (outcome.exit_code != 0 and booked_dates() == "")
   })
-}
-
-fn book_tonight() {
-  tomorrow = today().plus_days(1) else panic("there's a tomorrow")
-  expect run_command("-t town reference {tomorrow}") == CommandResult {}
-  Peers.is_reference_night = true
 }
 
 test "a booked night isn't trimmed, even after a restart, and the next one is" with scenarios {
@@ -1387,174 +1359,6 @@ test "a night that's booked by hand once it has been trimmed is no reference" wi
 
 fn without_gateway(story: fn()) { scenarios.run(main, autostart: false, story) }
 
-// Each zone has its name and its feeders.
-fn configure_zones(zones: [(Text, List<Text>)]) {
-  limits = `"minimum": 15, "lowest": 40, "full": 50`
-  entries = zones.map(((name, fed_by)) => {
-    "\{\"name\": \"{name}\", \"fed_by\": {json.encode(fed_by)}, {limits}}"
-  })
-
-  write_file("town/config.json", "\{\"time_zone\": \"UTC\", \"zones\": [{entries.join(", ")}]}")
-}
-
-// Each zone has its flow, and the minutes for which that was read. An ordinary night's record is
-// written as it was before there were reference nights.
-fn record(
-  date: Str,
-  zones: [(Text, LitersPerSecond, Int)],
-  is_reference: Bool = false,
-  length: Int = 120,
-) {
-  tallies = zones.map(((name, flow, minutes)) => {
-    "\"{name}\": \{\"minutes\": {minutes}, \"flow_sum\": {flow * minutes}, \"lowest_pressure\": 20}"
-  })
-
-  var head = "\"minutes\": {length}, \"next_minute\": {length}"
-  if is_reference { head += `, "reference": true` }
-  write_file("town/saved/nights/{date}.json", "\{{head}, \"zones\": \{{tallies.join(", ")}}}")
-}
-
-test "savings go by each zone's own flow, for the minutes that were read" with scenarios {
-  without_gateway(() => {
-    configure_zones([("low", []), ("mid", ["low"]), ("high", ["mid"])])
-    record("2026-07-10", [("low", 10, 120), ("mid", 6, 120), ("high", 2, 120)], is_reference: true)
-    record("2026-07-11", [("low", 8, 120), ("mid", 5, 120), ("high", 1.5, 120)])
-    record("2026-07-12", [("low", 8.5, 120), ("mid", 5, 120), ("high", 1.75, 96)])
-    record("2026-07-13", [("low", 9, 120), ("mid", 5.5, 120), ("high", 1, 95)])
-    expect output_of("savings 2026-07-10 2026-07-14") == """
-      Water saved from 2026-07-10 to 2026-07-14, with flows in liters a second
-
-      zone        nights  untrimmed  trimmed  change  cubic meters saved
-      low            3/5       4.00     3.33  -16.8%               14.40
-      mid            1/5       4.00     3.50  -12.5%                3.60
-      high           2/5       2.00     1.62  -19.0%                5.04
-      whole town     3/5      10.00     8.50  -15.0%               32.40
-
-      """
-    expect output_of("report 2026-07-10") == """
-      Night flows for 2026-07-10, in liters a second (reference night)
-
-      zone   flow  night before  change  week before  change  lowest pressure  minutes read
-      low   10.00             -       -            -       -          20.00 m       120/120
-      mid    6.00             -       -            -       -          20.00 m       120/120
-      high   2.00             -       -            -       -          20.00 m       120/120
-
-      """
-  })
-}
-
-test "each row takes the latest reference that it can use, and a loss counts" with scenarios {
-  without_gateway(() => {
-    configure_zones([("low", []), ("high", ["low"])])
-    record("2026-07-01", [("low", 10, 120), ("high", 4, 120)], is_reference: true)
-    record("2026-07-20", [("low", 9, 120), ("high", 3, 95)], is_reference: true)
-    record("2026-07-29", [("low", 8, 120), ("high", 3, 120)])
-    record("2026-07-30", [("low", 11, 120), ("high", 3, 120)])
-    record("2026-07-31", [("low", 20, 120), ("high", 9, 120)], is_reference: true)
-    expect output_of("savings 2026-07-29 2026-07-31") == """
-      Water saved from 2026-07-29 to 2026-07-31, with flows in liters a second
-
-      zone        nights  untrimmed  trimmed  change  cubic meters saved
-      low            1/3       6.00     5.00  -16.7%                7.20
-      high           1/3       4.00     3.00  -25.0%                7.20
-      whole town     2/3       9.00     9.50   +5.6%               -7.20
-
-      """
-  })
-}
-
-test "zones that feed another together have savings only as part of the town" with scenarios {
-  without_gateway(() => {
-    configure_zones([
-      ("east", []),
-      ("west", []),
-      ("center", ["east", "west"]),
-      ("hill", ["center"]),
-    ])
-    record(
-      "2026-07-10",
-      [("east", 10, 120), ("west", 8, 120), ("center", 6, 120), ("hill", 2, 120)],
-      is_reference: true,
-    )
-    record("2026-07-11", [
-      ("east", 9, 120),
-      ("west", 7, 100),
-      ("center", 5, 120),
-      ("hill", 1.5, 120),
-    ])
-    record("2026-07-12", [("east", 9, 60), ("center", 1, 60), ("hill", 1.5, 60)], length: 60)
-    expect output_of("savings 2026-07-11 2026-07-12") == """
-      Water saved from 2026-07-11 to 2026-07-12, with flows in liters a second
-
-      zone        nights  untrimmed  trimmed  change  cubic meters saved
-      east           0/2          -        -       -                   -
-      west           0/2          -        -       -                   -
-      center         1/2       4.00     3.50  -12.5%                3.60
-      hill           2/2       2.00     1.50  -25.0%                5.40
-      whole town     1/2      18.00    16.00  -11.1%               12.00
-
-      """
-  })
-}
-
-fn savings_rows(dates: Str) -> List<Text> {
-  output = output_of("savings {dates}")
-  output.lines()[3..].map(line => line.words().list().join(" "))
-}
-
-test "below a ring with no source, only a zone that's off it has savings" with scenarios {
-  without_gateway(() => {
-    configure_zones([("a", ["b"]), ("b", ["a"]), ("c", ["b"])])
-    record("2026-07-10", [("a", 9, 120), ("b", 8, 120), ("c", 2, 120)], is_reference: true)
-    record("2026-07-11", [("a", 8, 120), ("b", 7, 120), ("c", 1, 120)])
-    expect savings_rows("2026-07-11 2026-07-11")
-      == ["a 0/1 - - - -", "b 0/1 - - - -", "c 1/1 2.00 1.00 -50.0% 7.20", "whole town 0/1 - - - -"]
-  })
-}
-
-test "savings cover from one date to 366" with scenarios {
-  without_gateway(() => {
-    configure_zones([("low", [])])
-    for year in ["2028", "0000"] {
-      expect savings_rows("{year}-01-01 {year}-12-31")
-        == ["low 0/366 - - - -", "whole town 0/366 - - - -"]
-    }
-
-    for dates in ["2028-01-01 2029-01-01", "2026-07-12 2026-07-11"] {
-      outcome = run_command("-t town savings {dates}")
-      expect outcome.exit_code == 2 and outcome.stdout == ""
-    }
-  })
-}
-
-test "a damaged record stops savings, from 28 days before the first date to the last"
-    with scenarios {
-  without_gateway(() => {
-    configure_zones([("low", [])])
-    for date in ["2026-06-30", "2026-08-01"] { write_file("town/saved/nights/{date}.json", "[") }
-    expect savings_rows("2026-07-29 2026-07-31")[0] == "low 0/3 - - - -"
-    damaged = each("2026-07-01", "2026-07-31")
-    write_file("town/saved/nights/{damaged}.json", "[")
-    outcome = run_command("-t town savings 2026-07-29 2026-07-31")
-    expect outcome.exit_code == 1 and outcome.stdout == ""
-    expect outcome.stderr.contains("{damaged}.json is damaged")
-  })
-}
-
-test "a keeper's own reference night and the next give a saving" with scenarios {
-  with_town(brisk_town, () => {
-    skip_to("12:00")
-    book_tonight()
-    _ = start_keeper()
-    expect pass_night() is not none
-    Peers.is_reference_night = false
-    skip_to("23:00")
-    wait(9m)
-    expect pass_night() is not none
-    expect savings_rows("{today()} {today()}")[3] == "whole town 1/1 3.50 3.10 -11.4% 0.12"
-  })
-}
-
 // A zone's entry in config.json, with any other fields that it has.
 fn zone_json(name: Str, fields: [Str]) -> Text {
   limits = `"minimum": 15, "lowest": 40, "full": 50`
@@ -1602,23 +1406,6 @@ test "a zone's settle_seconds has the pace's limits" with scenarios {
         and outcome.stderr.contains("settle_seconds")
     }
   )
-}
-
-test "a zone's settle_seconds has no part in its savings" with scenarios {
-  without_gateway(() => {
-    configure_town([zone_json("quick", [settles_in("60")]), zone_json("plain", [])])
-    record("2026-07-10", [("quick", 2, 120), ("plain", 6, 120)], is_reference: true)
-    record("2026-07-11", [("quick", 1.5, 120), ("plain", 5.4, 120)])
-    expect output_of("savings 2026-07-11 2026-07-11") == """
-      Water saved from 2026-07-11 to 2026-07-11, with flows in liters a second
-
-      zone        nights  untrimmed  trimmed  change  cubic meters saved
-      quick          1/1       2.00     1.50  -25.0%                3.60
-      plain          1/1       6.00     5.40  -10.0%                4.32
-      whole town     1/1       8.00     6.90  -13.8%                7.92
-
-      """
-  })
 }
 
 // A zone of `zone_json`'s, with plenty of pressure to spare.
@@ -2135,100 +1922,4 @@ test "a trimmed valve that only wavers goes on at the usual pace" with scenarios
     expect steps.size == 3 and not process.stderr().contains("stuck")
     for at in 1..steps.size { expect 310s <= steps[at] - steps[at - 1] <= 340s }
   })
-}
-
-fn trunk_and_hill() -> List<(Text, List<Text>)> { [("trunk", []), ("hill", ["trunk"])] }
-
-test "a gap in a feeder's meter isn't shown as water saved" with scenarios {
-  without_gateway(() => {
-    configure_zones(trunk_and_hill())
-    record("2026-07-10", [("trunk", 14, 120), ("hill", 9, 120)], is_reference: true)
-    record("2026-07-11", [("trunk", 10, 96), ("hill", 9, 120)])
-    expect savings_rows("2026-07-11 2026-07-11") == [
-      "trunk 0/1 - - - -",
-      "hill 1/1 9.00 9.00 0.0% 0.00",
-      "whole town 1/1 14.00 10.00 -28.6% 23.04",
-    ]
-  })
-}
-
-test "in an older record, equal counts of minutes will do" with scenarios {
-  without_gateway(() => {
-    configure_zones(trunk_and_hill())
-    record("2026-07-10", [("trunk", 14, 120), ("hill", 9, 120)], is_reference: true)
-    record("2026-07-11", [("trunk", 12, 120), ("hill", 8, 119)])
-    record("2026-07-12", [("trunk", 12, 100), ("hill", 8, 100)])
-    expect savings_rows("2026-07-11 2026-07-12") == [
-      "trunk 1/2 5.00 4.00 -20.0% 6.00",
-      "hill 2/2 9.00 8.00 -11.1% 13.14",
-      "whole town 2/2 14.00 12.00 -14.3% 26.40",
-    ]
-  })
-}
-
-test "a reference night with a gap in one meter is passed over for an earlier one" with scenarios {
-  without_gateway(() => {
-    configure_zones(trunk_and_hill())
-    record("2026-07-08", [("trunk", 16, 120), ("hill", 10, 120)], is_reference: true)
-    record("2026-07-10", [("trunk", 14, 110), ("hill", 9, 120)], is_reference: true)
-    record("2026-07-11", [("trunk", 12, 120), ("hill", 8, 120)])
-    expect savings_rows("2026-07-11 2026-07-11") == [
-      "trunk 1/1 6.00 4.00 -33.3% 14.40",
-      "hill 1/1 9.00 8.00 -11.1% 7.20",
-      "whole town 1/1 14.00 12.00 -14.3% 14.40",
-    ]
-  })
-}
-
-test "a gap costs just the zone above it, and never the town" with scenarios {
-  without_gateway(() => {
-    configure_zones(trunk_and_hill() + [("top", ["hill"]), ("lone", [])])
-    reference: List<(Text, LitersPerSecond, Int)> = [
-      ("trunk", 14, 120),
-      ("hill", 9, 120),
-      ("top", 4, 120),
-      ("lone", 6, 120),
-    ]
-    record("2026-07-10", reference, is_reference: true)
-    record("2026-07-11", [("trunk", 12, 120), ("hill", 8, 120), ("top", 3, 100), ("lone", 5, 110)])
-    expect savings_rows("2026-07-11 2026-07-11") == [
-      "trunk 1/1 5.00 4.00 -20.0% 7.20",
-      "hill 0/1 - - - -",
-      "top 1/1 4.00 3.00 -25.0% 6.00",
-      "lone 1/1 6.00 5.00 -16.7% 6.60",
-      "whole town 1/1 20.00 17.00 -15.0% 19.80",
-    ]
-  })
-}
-
-test "two meters have to miss the very same minutes, whether or not the keeper restarts"
-    with scenarios {
-  with_three_zones(
-    three_zones_json.replace(`"night": {`, `"night": {"flow_until": "02:10"`),
-    () => {
-      (hill_misses, restarts) = (each(3, 7), each(true, false))
-      record("{today()}", [("trunk", 14, 10), ("hill", 9, 10)], is_reference: true, length: 10)
-      Peers.districts["hill"].drop = 12
-      skip_to("01:59:35")
-      process = start_keeper()
-      for minute in 1..=10 {
-        for (zone, missed) in [("trunk", 3), ("hill", hill_misses)] {
-          Peers.districts[zone].garbled_flow = if minute == missed { "null" } else { none }
-        }
-
-        wait(59s)
-        if restarts and minute == 5 { process.signal(:kill) }
-        wait(1s)
-        if restarts and minute == 5 { _ = start_keeper() }
-      }
-
-      expect report_row("trunk").ends_with(" 9/10") and report_row("hill").ends_with(" 9/10")
-      row = savings_rows("{today()} {today()}")[0]
-      expect if hill_misses == 3 {
-        row.starts_with("trunk 1/1 ")
-      } else {
-        row == "trunk 0/1 - - - -"
-      }
-    },
-  )
 }

@@ -1,6 +1,9 @@
 // What the tests of several subjects do to a town, and ask of it.
 import time
-import server/scenarios { HostProcess, Peers, checkpoint, move_clock, start_command, wait }
+import server/scenarios {
+  CommandResult, HostProcess, Peers, checkpoint, move_clock, read_file, run_command, start_command,
+  wait,
+}
 import ./waterworks { Waterworks }
 
 with Peers = Waterworks {}
@@ -43,3 +46,32 @@ pub fn restart_keeper(process: HostProcess) -> HostProcess {
 
 // Their settings, in the order of the town's zones.
 pub fn valves() -> List<F64> { Peers.districts.map((_, district) => district.setting) }
+
+pub fn output_of(command: Str) -> Text {
+  outcome = run_command("-t town {command}")
+  expect outcome.exit_code == 0
+  outcome.stdout
+}
+
+// The zone's row in the latest report.
+pub fn report_row(zone: Str) -> Text {
+  report = run_command("-t town report").stdout
+  rows = report.lines().map(line => line.words().list().join(" "))
+  rows.first_where(row => row.starts_with("{zone} ")) else panic("each zone has a row")
+}
+
+// Lets a night's flows be measured, and returns the report that's saved in the morning.
+pub fn pass_night() -> Text? {
+  skip_to("02:00")
+  wait(5m)
+  skip_to("06:00")
+  wait(20s)
+  read_file("town/saved/reports/{today()}.txt")
+}
+
+// The waterworks then fails the test at any reduction.
+pub fn book_tonight() {
+  tomorrow = today().plus_days(1) else panic("there's a tomorrow")
+  expect run_command("-t town reference {tomorrow}") == CommandResult {}
+  Peers.is_reference_night = true
+}

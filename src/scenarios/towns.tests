@@ -113,3 +113,11 @@ pub const brisk_town = Town {
   pace: brisk,
   night: Night { flow_until: "02:05", prepare_from: "05:55" },
 }
+
+// At the default pace. Each zone has 28 m to spare, and its gauge shows every step above it at
+// once.
+pub const plain_town = Town {
+  zones: [Zone { name: "trunk" }, Zone { name: "hill", fed_by: ["trunk"] }, Zone { name: "lone" }],
+  loses_upstream_steps: true,
+  settles_at_once: true,
+}
