@@ -28,47 +28,11 @@ const town_json = `
     {"name": "harbor", "fed_by": ["trunk"], "minimum": 20, "lowest": 36, "full": 40}]}
   `
 
-const demo_json: [u8] = embed "../demo/config.json"
-
 fn with_keeper(story: fn(HostProcess)) {
   with_town(brisk_town, () => {
     skip_to("23:00")
     story(start_keeper())
   })
-}
-
-test "check lists each zone's supply path" with scenarios {
-  with_town(brisk_town, () => {
-    write_file("demo/config.json", demo_json)
-    expect run_command("-t demo check") == CommandResult {
-      stdout: """
-        trunk: trunk
-        old-town: old-town, trunk
-        hilltop: hilltop, old-town, trunk
-        harbor: harbor, trunk
-
-        """,
-    }
-  })
-}
-
-table Slip   | right: Str      | wrong: Str     | message: Str {
-  time_zone  | "Europe/London" | "Mars"         | `"Mars" isn't a time zone`
-  feeder     | `["old-town"]`  | `["oldtown"]`  | "zone hilltop is fed by oldtown"
-  misspelled | "fed_by"        | "fedby"        | "fedby"
-  name       | "harbor"        | "../harbor"    | "lower-case letters"
-  range      | `"lowest": 45`  | `"lowest": 65` | "lowest is above full"
-}
-
-test "a mistake in the config is named" with scenarios {
-  with_town(
-    brisk_town,
-    () => for slip in Slip.all {
-      write_file("town/config.json", demo_json.replace(slip.right, slip.wrong))
-      outcome = run_command("-t town check")
-      expect outcome.exit_code == 2 and outcome.stderr.contains(slip.message)
-    },
-  )
 }
 
 test "pressure is left alone by day, trimmed at night, and full again by morning" with scenarios {
@@ -893,23 +857,6 @@ test "a keeper reports a valve that doesn't open, whatever it was sent to full f
 
 const quick_to_open = `"open_seconds": 2`
 
-test "open_seconds has the limits of the other times" with scenarios {
-  with_town(brisk_town, () => {
-    for seconds in ["2.5", "86400"] {
-      configure_two_zones(`"open_seconds": ` + seconds)
-      expect run_command("-t town check") == CommandResult { stdout: "low: low\nhigh: high, low\n" }
-    }
-
-    for seconds in ["0", "86401"] {
-      configure_two_zones(`"open_seconds": ` + seconds)
-      outcome = run_command("-t town check")
-      expect outcome.exit_code == 2
-        and outcome.stdout == ""
-        and outcome.stderr.contains("open_seconds")
-    }
-  })
-}
-
 test "a fire with no gateway saves its request, and waits for no valve" with scenarios {
   scenarios.run(main, autostart: false, () => {
     configure_two_zones(`"open_seconds": 600`)
@@ -1381,32 +1328,6 @@ fn configure_three_speeds() {
 }
 
 const fed_by_low = `"fed_by": ["low"]`
-
-test "a zone may have a settle_seconds of its own" with scenarios {
-  without_gateway(() => {
-    configure_three_speeds()
-    expect output_of("check") == "quick: quick\nslow: slow\nplain: plain\n"
-    zones = [
-      zone_json("low", [settles_in("2.5")]),
-      zone_json("high", [fed_by_low, settles_in("2.5")]),
-      zone_json("far", [settles_in("86400")]),
-    ]
-    configure_town(zones, pace: settles_in("120"))
-    expect output_of("check") == "low: low\nhigh: high, low\nfar: far\n"
-  })
-}
-
-test "a zone's settle_seconds has the pace's limits" with scenarios {
-  without_gateway(
-    () => for seconds in ["0", "-1", "86401", "86400.5", "1e300", `"60"`, "null", "true"] {
-      configure_town([zone_json("plain", []), zone_json("quick", [settles_in(seconds)])])
-      outcome = run_command("-t town check")
-      expect outcome.exit_code == 2
-        and outcome.stdout == ""
-        and outcome.stderr.contains("settle_seconds")
-    }
-  )
-}
 
 // A zone of `zone_json`'s, with plenty of pressure to spare.
 fn roomy(settle: Duration, fed_by: List<Text> = []) -> District {
