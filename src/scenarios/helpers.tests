@@ -75,3 +75,5 @@ pub fn book_tonight() {
   expect run_command("-t town reference {tomorrow}") == CommandResult {}
   Peers.is_reference_night = true
 }
+
+pub fn booked_dates() -> Text { output_of("reference") }

@@ -121,3 +121,11 @@ pub const plain_town = Town {
   loses_upstream_steps: true,
   settles_at_once: true,
 }
+
+// For raising a valve, at the default pace. Low starts 8 m down, and neither can spare a step then.
+pub const trimmed_town = Town {
+  zones: [
+    Zone { name: "low", lowest: 40, drop: 20, trimmed_to: 42 },
+    Zone { name: "high", fed_by: ["low"], minimum: 15, full: 45, drop: 28 },
+  ],
+}
