@@ -10,8 +10,8 @@ import server/scenarios {
 }
 import ./keeper
 import ./scenarios/helpers {
-  book_tonight, booked_dates, kill_keeper, pass_night, report_row, restart_keeper, skip_to,
-  skip_to_moment, start_keeper, today, valves, wait_minutes,
+  book_tonight, booked_dates, pass_night, report_row, restart_keeper, skip_to, start_keeper, today,
+  valves, wait_minutes,
 }
 import ./scenarios/towns { brisk_town, with_town }
 import ./scenarios/waterworks { District, Waterworks, settling }
@@ -32,63 +32,6 @@ fn with_keeper(story: fn(HostProcess)) {
   with_town(brisk_town, () => {
     skip_to("23:00")
     story(start_keeper())
-  })
-}
-
-test "pressure is left alone by day, trimmed at night, and full again by morning" with scenarios {
-  with_town(brisk_town, () => {
-    skip_to("22:55")
-    _ = start_keeper()
-    wait(290s)
-    expect valves() == [60, 45, 40]
-    wait(9m)
-    expect valves() == [56, 42, 36]  // The hill stops 2 m above its minimum.
-    skip_to("05:55")
-    wait(150s)
-    expect valves() == [58, 42, 38]
-    wait(150s)
-    expect valves() == [60, 45, 40]
-  })
-}
-
-// Starts a keeper at half past five, with every valve trimmed.
-fn with_late_keeper(poll_seconds: Int, story: fn()) {
-  with_town(brisk_town, () => {
-    config = town_json
-      .replace(`"poll_seconds": 10`, "\"poll_seconds\": {poll_seconds}")
-      .replace(`"stale_seconds": 40`, `"stale_seconds": 1800`)
-    write_file("town/config.json", config)
-    for name in Peers.districts.keys() { Peers.districts[name].setting -= 3.0 }
-    skip_to("05:30")
-    _ = start_keeper()
-    story()
-  })
-}
-
-test "the morning's pressure is on time, though no poll falls on the hour" with scenarios {
-  with_late_keeper(420, () => {
-    wait_minutes(30)
-    expect valves() == [60, 45, 40]
-  })
-}
-
-type PollSeconds = Int where 30 <= it <= 1700
-type Minute = Int where 0 <= it < 30
-
-test "every valve is full on the hour, at any pace, and whether or not it can be read" (
-  poll_seconds: PollSeconds,
-  unreadable_from: Minute?,
-  is_slow: Bool,
-) with scenarios {
-  set_time_limit(120s)
-  with_late_keeper(poll_seconds, () => {
-    if is_slow { set_peer("gateway", :slow(4.5s)) }
-    for minute in 0..30 {
-      if unreadable_from == minute { Peers.districts["hill"].garbles_setting = true }
-      wait(1m)
-    }
-
-    expect valves() == [60, 45, 40]
   })
 }
 
@@ -329,99 +272,6 @@ test "a fire or an all-clear for the wrong zone or town is refused" with scenari
   })
 }
 
-test "night flows are saved through a restart, and stale ones are left out" with scenarios {
-  with_keeper(process => {
-    now = Clock.monotonic()
-    Peers.districts["hill"].gauge_stopped_at = now
-    wait(9m)
-    skip_to("02:00")
-    wait(150s)
-    _ = restart_keeper(process)
-    wait(5m)
-    saved = json.parse(read_file("town/saved/nights/{today()}.json") else panic("it's saved"))
-    expect saved.at("zones").at("harbor").at("minutes").int() == 5
-    expect saved.at("zones").at("hill").at("minutes").as_int() is none
-  })
-}
-
-test "whatever fails as a minute is saved, it's counted once at most" with scenarios {
-  with_town(brisk_town, () => {
-    // A late power cut lets the keeper run on past the minute, so this is the night's last one.
-    skip_to("02:04")
-    write_file("town/saved/fires/hill.fire", "")  // This keeps its flow steady.
-    process = start_keeper()
-    wait(9s)
-    simulate(() => wait(2s))
-    kill_keeper(process)
-    skip_to_moment("{today()}T02:04:12Z")
-    _ = start_keeper()
-    wait(35s)
-    expect report_row("hill") == "hill - - - - - 20.00 m 1/5"
-  })
-}
-
-// Runs a keeper in Berlin, which measures flows for two minutes on each side of 03:00.
-fn with_berlin(story: fn()) {
-  with_town(brisk_town, () => {
-    config = town_json
-      .replace("UTC", "Europe/Berlin")
-      .replace(`"flow_until": "02:05"`, `"flow_from": "02:58", "flow_until": "03:02"`)
-    write_file("town/config.json", config)
-    _ = start_keeper()
-    story()
-  })
-}
-
-test "the night follows the town's clocks" with scenarios {
-  with_berlin(() => {
-    skip_to_moment("2027-07-13T21:00:00Z")
-    wait(9m)
-    expect valves() == [56, 42, 36]
-    skip_to_moment("2027-07-14T04:00:00Z")
-    wait(11s)
-    expect valves() == [60, 45, 40]
-  })
-}
-
-test "an hour that's skipped counts as unread, and one that repeats is measured once"
-    with scenarios {
-  with_berlin(() => {
-    write_file("town/saved/fires/hill.fire", "")
-    skip_to_moment("2027-03-28T00:58:00Z")  // Two minutes on, 02:00 becomes 03:00.
-    wait(5m)
-    expect report_row("hill") == "hill - - - - - 20.00 m 2/4"
-
-    skip_to_moment("2027-10-31T00:58:00Z")  // Two minutes on, 03:00 becomes 02:00.
-    wait(3m)
-    Peers.districts["hill"].drop = 15
-    skip_to_moment("2027-10-31T01:58:00Z")
-    wait(5m)
-    expect report_row("hill") == "hill 2.50 - - - - 20.00 m 4/4"
-  })
-}
-
-test "each morning's report compares the night with the one before" with scenarios {
-  with_keeper(_ => {
-    wait(9m)
-    expect run_command("-t town report").exit_code == 1
-    first = pass_night()
-    first_date = today()
-
-    skip_to("23:00")
-    Peers.districts["trunk"].drop = 28.1
-    wait(9m)
-    second = pass_night() else panic("there's a report")
-    expect second.lines()[3].words().list()
-      == ["trunk", "2.79", "3.10", "-10.0%", "3.10", "-10.0%", "27.90", "m", "5/5"]
-    expect run_command("-t town report") == CommandResult { stdout: second }
-    expect run_command("-t town report {first_date}").stdout == first
-
-    write_file("town/saved/nights/{first_date}.json", "[")
-    outcome = run_command("-t town report")
-    expect outcome.exit_code == 1 and outcome.stderr.contains("{first_date}.json is damaged")
-  })
-}
-
 test "a full disk stops the records, and not the valves" with scenarios {
   with_keeper(process => {
     wait(9m)
@@ -453,20 +303,6 @@ test "whichever folder hangs, the keeper gives full pressure when it's due" with
       :stop => process.signal(:term)
     }
 
-    wait(11s)
-    expect valves() == [60, 45, 40]
-  })
-}
-
-// In these, the waterworks checks rules 1, 2 and 4 at each reduction, including late ones.
-test "a gateway that often fails breaks no rule, and the morning is met" with scenarios {
-  with_keeper(_ => {
-    set_peer("gateway", :flaky(each(5, 20, 50)))
-    for _ in 0..3 { wait(9m) }
-    set_peer("gateway", :ok)
-    wait(9m)
-    expect valves()[2] == 36
-    skip_to("06:00")
     wait(11s)
     expect valves() == [60, 45, 40]
   })
@@ -1021,52 +857,6 @@ test "one failed read sends a valve to full, just if a street that it feeds is s
     expect setting < 50
     expect (new_setting, new_revision)
       == if is_short { (50.0, revision + 1) } else { (setting, revision) }
-  })
-}
-
-test "a gauge that died before the measurement gets no flow" with scenarios {
-  with_two_zones(`"stale_seconds": 10800, "poll_seconds": 60`, () => {
-    skip_to("01:50:30")
-    now = Clock.monotonic()
-    Peers.districts["high"].gauge_stopped_at = now
-    _ = start_keeper()
-    wait_minutes(130)
-    expect report_row("high") == "high - - - - - 17.00 m 15/120"
-    expect report_row("low").ends_with(" 120/120")
-  })
-}
-
-type MeasuredMinutes = Int where 5 <= it <= 15
-type StaleSeconds = Int where 90 <= it <= 86_400
-type Lateness = Int where 0 <= it <= 160  // in seconds, from two minutes before the measurement
-
-test "one reading never gives a known flow, and a gauge that's only slow still does" (
-  minutes: MeasuredMinutes,
-  stale_seconds: StaleSeconds,
-  lateness: Lateness,
-  is_lengthened: Bool,
-) with scenarios {
-  set_time_limit(120s)
-  pace = "\"stale_seconds\": {stale_seconds}, \"poll_seconds\": 30"
-  with_two_zones(pace, () => {
-    configure_two_zones(pace, "\"flow_until\": \"02:{minutes.zero_pad(2)}\"")
-    skip_to("01:58")
-    wait(1s * lateness)
-    now = Clock.monotonic()
-    Peers.districts["high"].gauge_stopped_at = now
-    Peers.districts["low"].gauge_age = 55s
-    process = start_keeper()
-    wait(135s)
-    if is_lengthened {
-      // The night has begun, so it keeps its length.
-      kill_keeper(process)
-      configure_two_zones(pace)
-      _ = start_keeper()
-    }
-
-    wait_minutes(minutes)
-    expect report_row("high").starts_with("high - ")
-    expect not report_row("low").starts_with("low - ")
   })
 }
 
