@@ -2,18 +2,17 @@
 import file_details
 import io
 import json
-import tasks
 import time
 import server/scenarios {
   CommandResult, HostProcess, Peers, becomes_true, consistently, main_host, read_file, run_command,
-  set_disk_fault, set_peer, start_command, wait, write_file,
+  set_disk_fault, set_peer, wait, write_file,
 }
 import ./keeper
 import ./scenarios/helpers {
-  book_tonight, booked_dates, pass_night, report_row, restart_keeper, skip_to, start_keeper, today,
-  valves, wait_minutes,
+  book_tonight, booked_dates, clear_fire, confirm_fire, has_full_path, pass_night, restart_keeper,
+  skip_to, start_keeper, steps_of, today, valves, wait_minutes,
 }
-import ./scenarios/towns { brisk_town, with_town }
+import ./scenarios/towns { Locality, brisk_town, with_town }
 import ./scenarios/waterworks { District, Waterworks, settling }
 
 with Peers = Waterworks {}
@@ -114,85 +113,6 @@ test "a second keeper for the same town refuses to start" with scenarios {
   })
 }
 
-test "a fire restores its supply path, through a restart and until the all-clear" with scenarios {
-  with_keeper(process => {
-    wait(9m)
-    expect run_command("-t town fire hill").exit_code == 0
-    expect valves() == [60, 45, 36]
-    _ = restart_keeper(process)
-    wait(5m)
-    expect valves() == [60, 45, 36]
-    expect run_command("-t town all-clear hill") == CommandResult {}
-    wait(9m)
-    expect valves() == [56, 42, 36]
-  })
-}
-
-test "a fire cancels a reduction that's on its way" with scenarios {
-  with_keeper(_ => {
-    Peers.delays_reductions = true
-    expect becomes_true(2m, () => Peers.delayed.size == 1)
-
-    // Either of the two has to be enough: the command's own restore, or the keeper's.
-    if each(true, false) {
-      expect run_command("-t town fire hill").exit_code == 0
-    } else {
-      write_file("town/saved/fires/hill.fire", "")
-      wait(500ms)
-    }
-
-    Peers.deliver_delayed()
-    expect valves() == [60, 45, 40]
-  })
-}
-
-test "a fire restores pressure even if the keeper is dead or the disk is full" with scenarios {
-  with_keeper(process => {
-    wait(9m)
-    process.signal(:kill)
-    expect run_command("-t town fire hill").exit_code == 0
-    expect valves() == [60, 45, 36]
-    set_disk_fault(:full, optional: true)
-    expect run_command("-t town fire harbor").exit_code == 0  // An empty file needs no room.
-    expect valves() == [60, 45, 40]
-  })
-}
-
-test "a request that can't be saved still restores pressure, and says so" with scenarios {
-  with_town(brisk_town, () => {
-    Peers.districts["trunk"].setting = 56
-    write_file("town/saved", "not a folder")
-    outcome = run_command("-t town fire harbor")
-    expect outcome.exit_code == 1 and outcome.stderr.contains("NOT SAVED")
-    expect valves() == [60, 45, 40]
-  })
-}
-
-test "a disk that hangs doesn't hold up a fire's restore" with scenarios {
-  with_town(brisk_town, () => {
-    Peers.districts["trunk"].setting = 56
-    write_file("town/saved/lock", "")
-    set_disk_fault(:stalled("town/saved"))
-    command = start_command("-t town fire hill")
-    wait(2s)
-    expect valves() == [60, 45, 40]
-    expect command.wait_for_exit(1m) == 1 and command.stderr().contains("NOT SAVED")
-  })
-}
-
-test "a request that's saved late is followed by another restore" with scenarios {
-  with_town(brisk_town, () => {
-    write_file("town/saved/lock", "")
-    set_disk_fault(:stalled("town/saved"))
-    command = start_command("-t town fire hill")
-    wait(10s)
-    Peers.districts["trunk"].setting = 59
-    set_disk_fault(:ok)
-    expect command.wait_for_exit(5s) == 0 and valves() == [60, 45, 40]
-    expect read_file("town/saved/fires/hill.fire") == ""
-  })
-}
-
 test "every zone is held while the requests hang, and trimmed again afterward" with scenarios {
   with_keeper(_ => {
     wait(9m)
@@ -202,51 +122,6 @@ test "every zone is held while the requests hang, and trimmed again afterward" w
     set_disk_fault(:ok)
     wait(9m)
     expect valves() == [56, 42, 36]
-  })
-}
-
-test "the keeper finishes a restore that the command couldn't" with scenarios {
-  with_keeper(_ => {
-    wait(9m)
-    set_peer("gateway", :down)
-    outcome = run_command("-t town fire hill")
-    expect outcome.exit_code == 1 and outcome.stderr.count("NOT CONFIRMED") == 2
-    set_peer("gateway", :ok)
-    wait(2s)
-    expect valves() == [60, 45, 36]
-  })
-}
-
-test "a request that the keeper can't place restores every zone" with scenarios {
-  with_keeper(_ => {
-    wait(9m)
-    write_file("town/saved/fires/renamed.fire", "")
-    wait(1s)
-    expect valves() == [60, 45, 40]
-    expect run_command("-t town all-clear renamed") == CommandResult {}
-  })
-}
-
-test "a request reaches a running keeper, though the config has since been spoiled" with scenarios {
-  with_keeper(_ => {
-    wait(9m)
-    write_file("town/config.json", town_json.replace("settle_seconds", "setle_seconds"))
-    outcome = run_command("-t town fire hill")
-    wait(1s)
-    expect valves() == [60, 45, 40]
-    expect outcome.exit_code == 1 and outcome.stderr.contains("NOT CONFIRMED")
-    expect run_command("-t town all-clear hill") == CommandResult {}
-    wait(9m)
-    expect valves() == [56, 42, 36]
-  })
-}
-
-test "a fire or an all-clear for the wrong zone or town is refused" with scenarios {
-  with_town(brisk_town, () => {
-    expect run_command("-t town fire hil")
-      == CommandResult { exit_code: 2, stderr: "nightkeeper: there's no zone named hil\n" }
-    expect run_command("-t town all-clear hill").exit_code == 1
-    expect run_command("-t twon {each("fire", "all-clear")} hill").exit_code == 2
   })
 }
 
@@ -283,33 +158,6 @@ test "whichever folder hangs, the keeper gives full pressure when it's due" with
 
     wait(11s)
     expect valves() == [60, 45, 40]
-  })
-}
-
-test "whatever fails, a fire that's confirmed has full pressure and keeps it" with scenarios {
-  with_keeper(process => {
-    wait(45s)  // The first reduction is due at 50 seconds.
-    outcome = simulate(() => {
-      wait(5s)
-      run_command("-t town fire hill")
-    })
-
-    if outcome.exit_code != 0 { expect run_command("-t town fire hill").exit_code == 0 }
-    if process.exit_code() is not none { _ = start_keeper() }
-    expect consistently(70s, () => valves()[..2] == [60, 45])
-  })
-}
-
-test "crews can open and close requests at the same time" with scenarios {
-  with_keeper(_ => {
-    wait(55s)
-    expect run_command("-t town fire harbor").exit_code == 0
-    commands = ["fire hill", "fire hill", "fire trunk", "all-clear harbor"]
-    outcomes =
-      simulate(only: [], () => tasks.map(commands, words => run_command("-t town {words}")))
-    expect outcomes.all(outcome => outcome.exit_code == 0)
-    wait(2m)
-    expect valves() == [60, 45, 39]
   })
 }
 
@@ -419,10 +267,6 @@ fn is_fully_trimmed() -> Bool {
     Peers.districts[valve].setting == 47
       or zones.any(zone => Peers.valves_above(zone).has(valve) and Peers.pressure(zone) < 21)
   })
-}
-
-fn has_full_path(zone: Str) -> Bool {
-  Peers.valves_above(zone).all(valve => Peers.districts[valve].setting == 50)
 }
 
 fn undergo(event: Event, edit process: HostProcess) {
@@ -580,15 +424,6 @@ fn with_two_zones(pace: Str, story: fn()) {
   })
 }
 
-test "a fire with no gateway saves its request, and waits for no valve" with scenarios {
-  scenarios.run(main, autostart: false, () => {
-    configure_two_zones(`"open_seconds": 600`)
-    command = start_command("-t town fire high")
-    expect command.wait_for_exit(1s) == 1 and command.stderr().contains("NOT CONFIRMED")
-    expect run_command("-t town all-clear high") == CommandResult {}
-  })
-}
-
 test "one failed read sends a valve to full, just if a street that it feeds is short"
     with scenarios {
   with_two_zones("", () => {
@@ -667,10 +502,6 @@ fn with_three_speeds(story: fn(HostProcess)) {
     skip_to("23:00")
     story(start_keeper())
   })
-}
-
-fn steps_of(valve: Str) -> List<Moment> {
-  Peers.steps.filter(step => step.0 == valve).map(step => step.1)
 }
 
 // How long after that time today the valve's next step came.
@@ -877,18 +708,6 @@ fn at_pace(fields: Str) -> Text { three_zones_json.replace(`"pace": {`, `"pace":
 
 const brisk = `"poll_seconds": 3, "call_seconds": 1, "settle_seconds": 2, "stale_seconds": 5`
 
-type Locality = trunk | hill | lone
-
-fn confirm_fire(zone: Str) {
-  expect run_command("-t town fire {zone}").exit_code == 0
-  Peers.districts[zone].is_burning = true
-}
-
-fn clear_fire(zone: Str) {
-  Peers.districts[zone].is_burning = false
-  expect run_command("-t town all-clear {zone}") == CommandResult {}
-}
-
 type Tenths = Int where 0 <= it <= 200  // of a second
 type Spells = List<(Tenths, Tenths)> where 1 <= it.size <= 3
 
@@ -920,109 +739,6 @@ test "a hold or a booking lasts, however and whenever saved/ comes and goes" (
 
     // A valve below it that's in a run of steps may finish those first.
     expect becomes_true(5m, () => not has_full_path(zone.name))
-  })
-}
-
-test "a fire holds every zone, just if config.json has changed under the keeper" with scenarios {
-  with_three_zones(three_zones_json, () => {
-    _ = start_keeper()
-    wait(1m)
-    is_changed = each(true, false)
-    second_feeder = three_zones_json.replace(`["trunk"]`, `["trunk", "lone"]`)
-    write_file("town/config.json", if is_changed { second_feeder } else { three_zones_json })
-    wait(5m)
-    expect valves() == [49.5, 50, 49.5]
-    confirm_fire("hill")
-    wait(6m)
-    expect valves() == [50, 50, if is_changed { 50.0 } else { 49.0 }]
-    clear_fire("hill")
-    wait(1m)
-    expect valves()[0] == 49.5 and valves()[2] < 50
-  })
-}
-
-type Feeds = List<(Locality, Locality)> where it.size <= 3
-
-// Lays these pipes alone, from the first zone of each to the second, and says so in config.json.
-fn lay_pipes(feeds: Feeds) {
-  var config = at_pace(brisk).replace(`"fed_by": ["trunk"], `, "")
-  for zone in Locality.all {
-    fed_by: List<Text> = feeds.filter(pipe => pipe.1 == zone).map(pipe => "{pipe.0}")
-    Peers.districts[zone.name].fed_by = fed_by
-    config =
-      config.replace("\"{zone}\", \"min", "\"{zone}\", \"fed_by\": {json.encode(fed_by)}, \"min")
-  }
-
-  write_file("town/config.json", config)
-}
-
-test "a fire's whole supply path is held, whichever pipes the keeper started with" (
-  at_start: Feeds,
-  at_fire: Feeds,
-  zone: Locality,
-  is_then_removed: Bool,
-) with scenarios {
-  set_time_limit(120s)
-  with_three_zones(three_zones_json, () => {
-    lay_pipes(at_start)
-    _ = start_keeper()
-    wait(10s)
-    lay_pipes(at_fire)
-    confirm_fire(zone.name)
-    if is_then_removed { scenarios.remove_file("town/config.json") }
-    wait(30s)
-    expect has_full_path(zone.name)
-  })
-}
-
-test "no reduction follows a fire, even with a settling time of 0.05 seconds" with scenarios {
-  config = at_pace(`"poll_seconds": 0.05, "call_seconds": 0.2`)
-    .replace(`"lone",`, `"lone", "settle_seconds": 0.05,`)
-  with_three_zones(config, () => {
-    _ = start_keeper()
-    for round in 0..25 {
-      expect becomes_true(2s, () => valves()[2] < 50)
-      wait(11ms * round)
-      confirm_fire("lone")
-      wait(400ms)
-      clear_fire("lone")
-    }
-  })
-}
-
-type Milliseconds = Int where 1 <= it <= 1000
-
-test "no reduction follows a fire, at any pace and however slow the keeper is to hear of it" (
-  settle: Milliseconds,
-  poll: Milliseconds,
-  call: Milliseconds,
-  fire_after: Milliseconds,
-  zone: Locality,
-  is_keeper_stalled: Bool,
-) with scenarios {
-  set_time_limit(120s)
-  times = [("settle", settle), ("poll", poll + 40), ("call", call + 40)]
-  pace = times.map(((name, ms)) => "\"{name}_seconds\": {F64(ms) / 1000.0}").join(", ")
-  with_three_zones(at_pace(pace), () => {
-    write_file("town/saved/fires/other", "")
-    _ = start_keeper()
-    wait(1s + 1ms * fire_after)
-    if is_keeper_stalled {
-      // This does what `fire` would, from a machine whose disk still answers.
-      set_disk_fault(:stalled("town/saved/fires"))
-      main_host().edit_disk(disk => disk.files["town/saved/fires/{zone}.fire"] = [])
-      for valve in Peers.valves_above(zone.name) {
-        Peers.districts[valve].setting = 50
-        Peers.districts[valve].revision += 1
-      }
-
-      Peers.districts[zone.name].is_burning = true
-    } else {
-      confirm_fire(zone.name)
-    }
-
-    wait(6s)
-    expect has_full_path(zone.name)
   })
 }
 
@@ -1061,86 +777,6 @@ test "a gauge that's stuck pays for just what it shows to spare, and is logged o
   })
 }
 
-// Trunk can't be trimmed, and the gateway has refused its restore for a fire that's now over.
-fn with_refused_restore(start: Str, story: fn(HostProcess)) {
-  config = three_zones_json
-    .replace(`"trunk", "minimum": 20, "lowest": 30`, `"trunk", "minimum": 20, "lowest": 50`)
-    .replace(`"night": {`, `"night": {"flow_until": "02:10"`)
-  with_three_zones(config, () => {
-    Peers.districts["trunk"].refuses_raises = true
-    Peers.districts["hill"].drop = 25
-    skip_to(start)
-    process = start_keeper()
-    wait(1s)
-    expect run_command("-t town fire hill").exit_code == 1  // This takes 33 seconds.
-    clear_fire("hill")
-    story(process)
-  })
-}
-
-test "a valve whose restore is refused is still read, so a turn by hand is seen" with scenarios {
-  with_refused_restore("23:00", process => {
-    wait(336s)
-    expect 36 <= Peers.districts["trunk"].valve_reads <= 38
-    expect process.stderr().count("valve trunk") == 1  // It's failing.
-    Peers.districts["hill"].gauge_stuck_at = 25
-    Peers.districts["trunk"].setting = 45.2
-    Peers.districts["trunk"].revision += 1
-    wait(200s)
-    Peers.districts["hill"].gauge_stuck_at = none
-    wait(9m)
-    expect steps_of("hill").is_empty() and process.stderr().count("valve trunk: failing") == 1
-    expect process.stderr().count("valve trunk: NOT CONFIRMED") == 1
-    Peers.districts["trunk"].refuses_raises = false
-    wait(3s)
-    expect valves()[0] == 50 and process.stderr().count("valve trunk: working again") == 1
-    expect process.stderr().count("valve trunk: restored") == 1
-  })
-}
-
-test "a restore that's refused doesn't cost a reference night" with scenarios {
-  with_refused_restore("22:00", _ => {
-    book_tonight()
-    wait(2m)
-    skip_to("02:00")
-    wait_minutes(10)
-    expect report_row("trunk").ends_with(" 10/10") and report_row("hill").ends_with(" 10/10")
-  })
-}
-
-type Hitch = refused | refused_slowly | reads_hang
-
-test "polls and tries both keep their pace while a restore fails, and the valve isn't lowered" (
-  hitch: Hitch,
-  poll_seconds: Tens,
-  fire_after: Tenths,
-  is_cleared: Bool,
-) with scenarios {
-  set_time_limit(120s)
-  poll = poll_seconds + 1
-  with_three_zones(at_pace("\"poll_seconds\": {poll}, \"settle_seconds\": 2"), () => {
-    _ = start_keeper()
-    wait(100ms * fire_after)
-    Peers.districts["lone"].refuses_raises = true
-    if hitch is :refused_slowly { Peers.districts["lone"].refusal_reply_ms = 9000 }
-    if hitch is :reads_hang { Peers.districts["lone"].valve_reply_ms = 9000 }
-    write_file("town/saved/fires/lone.fire", "")
-    wait(1s)
-    if is_cleared { clear_fire("lone") }
-    District { valve_reads, refusals, setting, .. } = Peers.districts["lone"]
-    wait(2m)
-
-    polls = 120 / (poll + if hitch is :reads_hang { 9 } else { 0 })
-    expect polls - 2 <= Peers.districts["lone"].valve_reads - valve_reads <= polls + 1
-    tries = Peers.districts["lone"].refusals - refusals
-    expect tries >= if hitch is :refused_slowly { 11 } else { 115 }
-    expect valves()[2] == setting
-
-    Peers.districts["lone"].refuses_raises = false
-    expect becomes_true(11s, () => valves()[2] == 50)
-  })
-}
-
 test "a valve that sticks and then moves gets its whole settling period" with scenarios {
   with_three_zones(three_zones_json, () => {
     Peers.districts["trunk"].is_jammed = true
@@ -1168,5 +804,3 @@ test "a trimmed valve that only wavers goes on at the usual pace" with scenarios
     for at in 1..steps.size { expect 310s <= steps[at] - steps[at - 1] <= 340s }
   })
 }
-
-type Tens = Int where 0 <= it <= 7  // of seconds

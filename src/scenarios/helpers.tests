@@ -77,3 +77,23 @@ pub fn book_tonight() {
 }
 
 pub fn booked_dates() -> Text { output_of("reference") }
+
+pub fn has_full_path(zone: Str) -> Bool {
+  Peers.valves_above(zone)
+    .all(valve => Peers.districts[valve].setting == Peers.districts[valve].full)
+}
+
+// The waterworks then fails the test at any reduction on the zone's supply path.
+pub fn confirm_fire(zone: Str) {
+  expect run_command("-t town fire {zone}").exit_code == 0
+  Peers.districts[zone].is_burning = true
+}
+
+pub fn clear_fire(zone: Str) {
+  Peers.districts[zone].is_burning = false
+  expect run_command("-t town all-clear {zone}") == CommandResult {}
+}
+
+pub fn steps_of(valve: Str) -> List<Moment> {
+  Peers.steps.filter(step => step.0 == valve).map(step => step.1)
+}

@@ -129,3 +129,9 @@ pub const trimmed_town = Town {
     Zone { name: "high", fed_by: ["low"], minimum: 15, full: 45, drop: 28 },
   ],
 }
+
+// The zones of plain_town.
+pub type Locality = trunk | hill | lone
+
+// A step every few seconds, for tests that are run on many inputs.
+pub const hurried = Pace { poll_seconds: 3, call_seconds: 1, settle_seconds: 2, stale_seconds: 5 }
