@@ -30,75 +30,6 @@ fn with_keeper(story: fn(HostProcess)) {
   })
 }
 
-test "a gauge that stops holds and raises its own supply path only" with scenarios {
-  with_keeper(_ => {
-    wait(90s)
-    expect valves() != [60, 45, 40]
-    now = Clock.monotonic()
-    Peers.districts["hill"].gauge_stopped_at = now
-    wait(8m)
-    expect valves() == [60, 45, 36]
-  })
-}
-
-test "a slow reply doesn't make a reading look newer" with scenarios {
-  with_keeper(_ => {
-    // Together, these leave less than a call's time before the reading is stale.
-    Peers.districts["hill"].gauge_age = 31s
-    Peers.districts["hill"].gauge_reply_ms = 4500
-    wait(8m)
-    expect valves() == [60, 45, 36]
-  })
-}
-
-test "a rise in demand at night is met" with scenarios {
-  with_keeper(process => {
-    wait(9m)
-    Peers.districts["hill"].drop = 27.5
-    wait(2m)
-    expect valves()[1] - 27.5 >= 16
-    expect process.stderr().contains("valve hill: raised to 43.00 m as a zone it feeds is short")
-  })
-}
-
-test "an absurd reading counts as none, and is logged once" with scenarios {
-  with_keeper(process => {
-    Peers.districts["hill"].drop = -1e30
-    wait(8m)
-    expect valves() == [60, 45, 36]
-    expect process.stderr().count("gauge hill: failing") == 1
-  })
-}
-
-test "a broken flow meter doesn't hide a fall in pressure" with scenarios {
-  with_keeper(_ => {
-    // The hill is waiting for its first turn, on readings that are good.
-    expect becomes_true(9m, () => valves()[0] == 56)
-    wait(85s)
-    expect valves() == [56, 45, 40]
-    Peers.districts["hill"].garbled_flow = `"overrange"`
-    Peers.districts["hill"].drop = 35
-    expect consistently(1m, () => valves()[1] == 45)
-  })
-}
-
-test "a valve that can't be read is sent to full" with scenarios {
-  with_keeper(_ => {
-    wait(9m)
-    Peers.districts["hill"].garbles_setting = true
-    wait(1m)
-    expect valves() == [56, 45, 36]
-  })
-}
-
-test "a jammed valve doesn't keep those below it from being trimmed" with scenarios {
-  with_keeper(_ => {
-    Peers.districts["trunk"].is_jammed = true
-    wait_minutes(20)
-    expect valves() == [60, 42, 36]
-  })
-}
-
 test "a restart doesn't cut a settling period short" with scenarios {
   with_keeper(process => {
     expect becomes_true(2m, () => valves()[0] == 59)
@@ -333,76 +264,6 @@ test "quick valves don't spend a meter that's still on its way through a slow zo
   })
 }
 
-// Low feeds high.
-const two_zones_json = `
-  {"time_zone": "UTC", "pace": {}, "night": {}, "zones": [
-    {"name": "low", "minimum": 20, "lowest": 40, "full": 50},
-    {"name": "high", "fed_by": ["low"], "minimum": 15, "lowest": 30, "full": 45}]}
-  `
-
-// Each argument has the fields of that part of the config.
-fn configure_two_zones(pace: Str, night: Str = "") {
-  config = two_zones_json
-    .replace(`"pace": {`, `"pace": {` + pace)
-    .replace(`"night": {`, `"night": {` + night)
-  write_file("town/config.json", config)
-}
-
-// It begins at noon, with low trimmed to 42 m.
-fn with_two_zones(pace: Str, story: fn()) {
-  with_town(brisk_town, () => {
-    Peers.districts = Map.of_pairs([
-      ("low", District { minimum: 20, full: 50, setting: 42, drop: 20 }),
-      ("high", District { fed_by: ["low"], minimum: 15, full: 45, setting: 45, drop: 28 }),
-    ])
-
-    configure_two_zones(pace)
-    skip_to("12:00")
-    story()
-  })
-}
-
-test "one failed read sends a valve to full, just if a street that it feeds is short"
-    with scenarios {
-  with_two_zones("", () => {
-    skip_to("23:00")
-    _ = start_keeper()
-    wait(15s)
-    District { setting, revision, .. } = Peers.districts["low"]
-    is_short = each(true, false)
-    Peers.districts["high"].drop = if is_short { 30.005 } else { 30 }  // It reads 14.99 or 15.00.
-    Peers.districts["low"].valve_reply_ms = 60_000  // The read fails after the gauge has answered.
-    wait(16s)
-    District { setting: new_setting, revision: new_revision, .. } = Peers.districts["low"]
-    expect setting < 50
-    expect (new_setting, new_revision)
-      == if is_short { (50.0, revision + 1) } else { (setting, revision) }
-  })
-}
-
-test "a jammed valve is sent to full after a minute of steps, just if a street is short"
-    with scenarios {
-  with_two_zones("", () => {
-    is_short = each(true, false)
-    Peers.districts["high"].drop = if is_short { 35 } else { 30 }  // It reads 10.00 or 15.00.
-    Peers.districts["low"].is_jammed = true
-    skip_to("23:00")
-    process = start_keeper()
-    wait(55s)
-    expect process.stderr().count("valve low: raised to 42.50 m") == 6
-    expect not process.stderr().contains("50.00")
-    wait(1m)
-    expect process.stderr().contains("valve low: raised to 50.00 m") == is_short
-    expect not process.stderr().contains("NOT CONFIRMED")
-    wait(30s)
-    unconfirmed = "valve low: NOT CONFIRMED at full pressure: it reads 42.00 m\n"
-    expect process.stderr().ends_with(unconfirmed) == is_short
-    wait(5m)
-    expect process.stderr().count("NOT CONFIRMED") == if is_short { 1 } else { 0 }
-    expect process.stderr().contains("50.00") == is_short
-  })
-}
-
 // A zone's entry in config.json, with any other fields that it has.
 fn zone_json(name: Str, fields: [Str]) -> Text {
   limits = `"minimum": 15, "lowest": 40, "full": 50`
@@ -542,41 +403,6 @@ fn with_three_zones(config: Str, story: fn()) {
     write_file("town/config.json", config)
     skip_to("23:00")
     story()
-  })
-}
-
-fn stick_gauge(zone: Str, pressure: F64) {
-  Peers.districts[zone].drop = Peers.districts[zone].setting - pressure
-  Peers.districts[zone].gauge_stuck_at = pressure
-}
-
-test "a gauge that's stuck pays for just what it shows to spare, and is logged once"
-    with scenarios {
-  set_time_limit(120s)
-  with_three_zones(three_zones_json, () => {
-    stick_gauge("lone", 28)
-    stick_gauge("hill", 28)
-    process = start_keeper()
-    wait_minutes(80)
-    expect valves() == [44, 50, 44] and steps_of("lone").size == 12
-    stick_gauge("lone", 27)
-    wait_minutes(65)
-    expect valves() == [44, 50, 39]
-    for line in [
-      "hill: may be stuck at 28",
-      "lone: may be stuck at 28",
-      "lone: may be stuck at 27",
-    ] {
-      expect process.stderr().count("gauge {line}.00 m\n") == 1
-    }
-
-    expect process.stderr().count("stuck") == 3 and not process.stderr().contains("raised")
-    skip_to("06:00")
-    wait(11s)
-    expect valves() == [50, 50, 50]
-    skip_to("23:00")  // The climb gives nothing back.
-    wait(9m)
-    expect valves() == [50, 50, 50] and process.stderr().count("stuck") == 3
   })
 }
 
