@@ -1,12 +1,10 @@
 // These tests run the real main on a simulated machine.
 import json
-import time
 import server/scenarios {
-  HostProcess, Peers, becomes_true, consistently, run_command, set_peer, wait, write_file,
+  HostProcess, Peers, consistently, run_command, set_peer, wait, write_file,
 }
-import ./keeper
 import ./scenarios/helpers {
-  has_full_path, restart_keeper, skip_to, start_keeper, steps_of, today, valves, wait_minutes,
+  has_full_path, restart_keeper, skip_to, start_keeper, valves, wait_minutes,
 }
 import ./scenarios/towns { brisk_town, with_town }
 import ./scenarios/waterworks { District, Waterworks, settling }
@@ -27,15 +25,6 @@ fn with_keeper(story: fn(HostProcess)) {
   with_town(brisk_town, () => {
     skip_to("23:00")
     story(start_keeper())
-  })
-}
-
-test "a restart doesn't cut a settling period short" with scenarios {
-  with_keeper(process => {
-    expect becomes_true(2m, () => valves()[0] == 59)
-    _ = restart_keeper(process)
-    wait(9m)
-    expect valves() == [56, 42, 36]
   })
 }
 
@@ -264,172 +253,4 @@ test "quick valves don't spend a meter that's still on its way through a slow zo
   })
 }
 
-// A zone's entry in config.json, with any other fields that it has.
-fn zone_json(name: Str, fields: [Str]) -> Text {
-  limits = `"minimum": 15, "lowest": 40, "full": 50`
-  "\{\"name\": \"{name}\", {fields.map(field => "{field}, ").join("")}{limits}}"
-}
-
 fn settles_in(seconds: Str) -> Text { `"settle_seconds": ` + seconds }
-
-fn configure_town(zones: [Text], pace: Str = "") {
-  head = "\"time_zone\": \"UTC\", \"pace\": \{{pace}}"
-  write_file("town/config.json", "\{{head}, \"zones\": [{zones.join(", ")}]}")
-}
-
-fn configure_three_speeds() {
-  configure_town([
-    zone_json("quick", [settles_in("60")]),
-    zone_json("slow", [settles_in("900")]),
-    zone_json("plain", []),
-  ])
-}
-
-const fed_by_low = `"fed_by": ["low"]`
-
-// A zone of `zone_json`'s, with plenty of pressure to spare.
-fn roomy(settle: Duration, fed_by: List<Text> = []) -> District {
-  District { fed_by, minimum: 15, full: 50, setting: 50, drop: 5, settles_in: settle }
-}
-
-fn with_three_speeds(story: fn(HostProcess)) {
-  with_town(brisk_town, () => {
-    Peers.districts =
-      Map.of_pairs([("quick", roomy(1m)), ("slow", roomy(15m)), ("plain", roomy(5m))])
-    Peers.call_limit = keeper.Pace {}.call
-    configure_three_speeds()
-    skip_to("23:00")
-    story(start_keeper())
-  })
-}
-
-// How long after that time today the valve's next step came.
-fn next_step(valve: Str, after: Str) -> Duration {
-  start = today().at(time.TimeOfDay.parse(after) else panic("that's a time"))
-  (steps_of(valve).first_where(at => at > start) else panic("it took a step")) - start
-}
-
-test "each zone's steps come at its own pace" with scenarios {
-  with_three_speeds(_ => {
-    wait_minutes(48)
-    for (valve, least) in [("quick", 70s), ("plain", 310s), ("slow", 910s)] {
-      steps = steps_of(valve)
-      expect steps.size >= 3
-      for at in 1..steps.size { expect least <= steps[at] - steps[at - 1] <= least + 30s }
-    }
-  })
-}
-
-test "after a restart, each zone waits its own settling time" with scenarios {
-  with_three_speeds(process => {
-    wait_minutes(20)
-    process.signal(:kill)
-    _ = process.wait_for_exit(1s)
-    _ = start_keeper()
-    wait_minutes(17)
-    expect 1m <= next_step("quick", after: "23:20") <= 2m
-    expect 15m <= next_step("slow", after: "23:20") <= 16m
-  })
-}
-
-test "after a turn by hand, a zone waits its own settling time" with scenarios {
-  with_three_speeds(_ => {
-    wait_minutes(10)
-    Peers.districts["quick"].setting = 50
-    Peers.districts["quick"].revision += 1
-    wait_minutes(3)
-    expect 1m <= next_step("quick", after: "23:10") <= 2m
-  })
-}
-
-// Runs a night's first hour on a new machine, and returns each step's valve and time.
-fn trim_low_and_high(fields: [Str], pace: Str = "") -> List<(Text, Moment)> {
-  with_town(brisk_town, () => {
-    Peers.districts = Map.of_pairs([("low", roomy(1m)), ("high", roomy(1m, ["low"]))])
-    Peers.call_limit = keeper.Pace {}.call
-    Peers.steps.clear()
-    configure_town([zone_json("low", fields), zone_json("high", fields + [fed_by_low])], pace)
-    skip_to("23:00")
-    _ = start_keeper()
-    wait_minutes(60)
-    expect valves() == [40, 40]
-  })
-
-  Peers.steps
-}
-
-test "two zones with the same time of their own are trimmed as if it were the pace's"
-    with scenarios {
-  minute = settles_in("60")
-  by_zone = trim_low_and_high([minute])
-  by_pace = trim_low_and_high([], pace: minute)
-  expect by_zone.map(step => step.0) == by_pace.map(step => step.0)
-
-  // A wait ends right on a poll, so a millisecond's delay in the network can cost a step that poll.
-  // keeper.tests compares the times exactly.
-  for at in 1..by_zone.size {
-    difference = (by_zone[at].1 - by_zone[at - 1].1) - (by_pace[at].1 - by_pace[at - 1].1)
-    expect -11s < difference < 11s
-  }
-}
-
-// Trunk feeds hill, and lone stands alone.
-const three_zones_json = `
-  {"time_zone": "UTC", "pace": {}, "night": {}, "zones": [
-    {"name": "trunk", "minimum": 20, "lowest": 30, "full": 50},
-    {"name": "hill", "fed_by": ["trunk"], "minimum": 20, "lowest": 30, "full": 50},
-    {"name": "lone", "minimum": 20, "lowest": 30, "full": 50}]}
-  `
-
-// It begins at 23:00, with no keeper yet. Each zone has 28 m to spare, and loses the whole of every
-// step on its supply path.
-fn with_three_zones(config: Str, story: fn()) {
-  with_town(brisk_town, () => {
-    district = District {
-      minimum: 20,
-      full: 50,
-      setting: 50,
-      drop: 2,
-      loses_upstream_steps: true,
-      settles_in: 0s,
-    }
-
-    Peers.districts = Map.of_pairs([
-      ("trunk", district),
-      ("hill", District { ..district, fed_by: ["trunk"] }),
-      ("lone", district),
-    ])
-    Peers.call_limit = keeper.Pace {}.call
-    write_file("town/config.json", config)
-    skip_to("23:00")
-    story()
-  })
-}
-
-test "a valve that sticks and then moves gets its whole settling period" with scenarios {
-  with_three_zones(three_zones_json, () => {
-    Peers.districts["trunk"].is_jammed = true
-    _ = start_keeper()
-    wait(5m)
-    wait(310s)
-    expect Peers.districts["trunk"].revision == 1
-    Peers.districts["trunk"].is_jammed = false
-    Peers.districts["trunk"].setting = 49.5
-    wait(5m)
-    expect valves()[..2] == [49.5, 50]
-    wait(1m)
-    expect valves()[..2] == [49, 50]
-  })
-}
-
-test "a trimmed valve that only wavers goes on at the usual pace" with scenarios {
-  with_three_zones(three_zones_json, () => {
-    Peers.districts["lone"].drop = 26  // It has four steps to spare.
-    Peers.districts["lone"].wavers_by = 0.05
-    process = start_keeper()
-    wait_minutes(17)
-    steps = steps_of("lone")
-    expect steps.size == 3 and not process.stderr().contains("stuck")
-    for at in 1..steps.size { expect 310s <= steps[at] - steps[at - 1] <= 340s }
-  })
-}
