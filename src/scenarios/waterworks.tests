@@ -6,7 +6,6 @@ import server/scenarios { FakeResponse, PeerRequest, Peers }
 
 // No test's town is lowered by a larger step, or on an older reading.
 const step = 1.0
-pub const settling = 30s
 const stale_after = 40s
 
 pub data District {
@@ -17,7 +16,7 @@ pub data District {
   drop: F64,  // from the valve to the highest street
   // If not, its own valve makes up for any trimming upstream.
   loses_upstream_steps: Bool = false,
-  settles_in: Duration = settling,
+  settles_in: Duration,
   revision: Int = 0,
   lowered_at: MonotonicTime? = none,
   last_step: F64 = 0,

@@ -1,64 +1,26 @@
-// These tests run the real main on a simulated machine.
-import json
-import server/scenarios {
-  HostProcess, Peers, consistently, run_command, set_peer, wait, write_file,
-}
-import ./scenarios/helpers {
-  has_full_path, restart_keeper, skip_to, start_keeper, valves, wait_minutes,
-}
-import ./scenarios/towns { brisk_town, with_town }
-import ./scenarios/waterworks { District, Waterworks, settling }
+// Chains, joins, rings and generated towns, with the waterworks checking each reduction.
+import server/scenarios { HostProcess, Peers, consistently, run_command, set_peer, wait }
+import ./helpers { has_full_path, restart_keeper, skip_to, start_keeper_at, valves, wait_minutes }
+import ./towns { Pace, Town, Zone, brisk, brisk_town, with_town }
+import ./waterworks { Waterworks }
 
 with Peers = Waterworks {}
 
-const town_json = `
-  {"time_zone": "UTC",
-  "pace": {"step": 1, "poll_seconds": 10, "call_seconds": 5, "settle_seconds": 30, "stale_seconds": 40},
-  "night": {"flow_until": "02:05", "prepare_from": "05:55"},
-  "zones": [
-    {"name": "trunk", "minimum": 20, "lowest": 56, "full": 60},
-    {"name": "hill", "fed_by": ["trunk"], "minimum": 15, "lowest": 30, "full": 45},
-    {"name": "harbor", "fed_by": ["trunk"], "minimum": 20, "lowest": 36, "full": 40}]}
-  `
-
-fn with_keeper(story: fn(HostProcess)) {
-  with_town(brisk_town, () => {
-    skip_to("23:00")
-    story(start_keeper())
-  })
-}
-
 // Zone z0 is the first, and so on. It has `spare` meters above its minimum when nothing is trimmed.
-data Plot { fed_by: List<Int> = [], spare: F64, settle: Duration? = none }
+data Plot { fed_by: List<Int> = [], spare: F64, settle_seconds: F64? = none }
 
-// Runs a keeper in a town whose zones lose the whole of every step upstream. Each valve has three
-// steps to give, and there's no margin, so a single step too many leaves a street short.
-fn with_layout(plots: [Plot], story: fn(HostProcess)) {
-  with_town(brisk_town, () => {
-    Peers.districts.clear()
-    var zones = List<Text>()
-    for at, plot in plots {
-      fed_by = plot.fed_by.map(feeder => "z{feeder}")
-      Peers.districts["z{at}"] = District {
-        fed_by,
-        minimum: 20,
-        full: 50,
-        setting: 50,
-        drop: 30.0 - plot.spare,
-        loses_upstream_steps: true,
-        settles_in: plot.settle else settling,
-      }
-
-      var limits = `"minimum": 20, "lowest": 47, "full": 50`
-      if plot.settle is some(own) { limits += ", {settles_in("{own.float_seconds()}")}" }
-      zones.push("\{\"name\": \"z{at}\", \"fed_by\": {json.encode(fed_by)}, {limits}}")
-    }
-
-    (head, _) = town_json.replace(`"step": 1`, `"step": 1, "margin": 0`).cut_text(`"zones"`)
-    write_file("town/config.json", "{head}\"zones\": [{zones.join(", ")}]}")
-    skip_to("23:00")
-    story(start_keeper())
+// Its zones lose the whole of every step upstream. Each valve has three steps to give, and there's
+// no margin, so a single step too many leaves a street short.
+fn town_of(plots: [Plot]) -> Town {
+  zones = List.filled_by(plots.size, at => Zone {
+    name: "z{at}",
+    fed_by: plots[at].fed_by.map(feeder => "z{feeder}"),
+    lowest: 47,
+    settle_seconds: plots[at].settle_seconds,
+    drop: 30.0 - plots[at].spare,
   })
+
+  Town { ..brisk_town, zones, pace: Pace { ..brisk, margin: 0 }, loses_upstream_steps: true }
 }
 
 test "the far end of a chain limits every valve above it, and a fire there restores them all"
@@ -69,7 +31,8 @@ test "the far end of a chain limits every valve above it, and a fire there resto
     Plot { fed_by: [1], spare: 9 },
     Plot { fed_by: [2], spare: 7.5 },
   ]
-  with_layout(chain, _ => {
+  with_town(town_of(chain), () => {
+    _ = start_keeper_at("23:00")
     wait_minutes(15)
     expect valves() == [47, 47, 49, 50]
     expect run_command("-t town fire z3").exit_code == 0
@@ -78,7 +41,9 @@ test "the far end of a chain limits every valve above it, and a fire there resto
 }
 
 test "two feeders don't both spend a zone's last meter" with scenarios {
-  with_layout([Plot { spare: 9 }, Plot { spare: 9 }, Plot { fed_by: [0, 1], spare: 1.999 }], _ => {
+  join = [Plot { spare: 9 }, Plot { spare: 9 }, Plot { fed_by: [0, 1], spare: 1.999 }]
+  with_town(town_of(join), () => {
+    _ = start_keeper_at("23:00")
     age = each(0s, 20s)
     Peers.districts["z2"].gauge_age = age
     wait(8m)
@@ -93,13 +58,27 @@ test "valves in a ring take turns, and a stale gauge in it raises them all" with
     Plot { fed_by: [1], spare: 9 },
     Plot { fed_by: [2], spare: 6 },
   ]
-  with_layout(ring, _ => {
+  with_town(town_of(ring), () => {
+    _ = start_keeper_at("23:00")
     wait_minutes(15)
     expect Peers.pressure("z1") == 20 and valves()[3] == 48
     now = Clock.monotonic()
     Peers.districts["z1"].gauge_stopped_at = now
     wait_minutes(5)
     expect valves() == [50, 50, 50, 47]
+  })
+}
+
+test "quick valves don't spend a meter that's still on its way through a slow zone" with scenarios {
+  chain = [
+    Plot { spare: 9, settle_seconds: 5 },
+    Plot { fed_by: [0], spare: 9, settle_seconds: 300 },
+    Plot { fed_by: [1], spare: 1.5, settle_seconds: 5 },
+  ]
+  with_town(town_of(chain), () => {
+    _ = start_keeper_at("23:00")
+    wait_minutes(15)
+    expect valves() == [49, 50, 50]
   })
 }
 
@@ -147,18 +126,17 @@ fn undergo(event: Event, edit process: HostProcess) {
 }
 
 // The pipes may form chains, forks, joins and rings.
-fn plots_of(pipes: Pipes, spare: [Spare; 5], own_times: [Duration?]) -> List<Plot> {
+fn plots_of(pipes: Pipes, spare: [Spare; 5], own_times: [F64?]) -> List<Plot> {
   List.filled_by(5, at => Plot {
     fed_by: pipes.filter(pipe => pipe.1 == at).map(pipe => Int(pipe.0)),
     spare: F64(spare[at]) / 2.0,
-    settle: own_times[at],
+    settle_seconds: own_times[at],
   })
 }
 
-// The waterworks checks each reduction.
-fn trim_any_town(pipes: Pipes, spare: [Spare; 5], own_times: [Duration?], events: Events) {
-  with_layout(plots_of(pipes, spare, own_times), first => {
-    var process = first
+fn trim_any_town(pipes: Pipes, spare: [Spare; 5], own_times: [F64?], events: Events) {
+  with_town(town_of(plots_of(pipes, spare, own_times)), () => {
+    var process = start_keeper_at("23:00")
     for event in events {
       wait(47s)
       undergo(event, edit process)
@@ -199,11 +177,11 @@ test "any town is trimmed as far as it can be, and breaks no rule whatever happe
   trim_any_town(pipes, spare, List.filled(5, none), events)
 }
 
-table Mains | settle: Duration {
-  tiny      | 2.5s
-  short     | 15s
-  long      | 70s
-  very_long | 130s
+table Mains | settle_seconds: F64 {
+  tiny      | 2.5
+  short     | 15
+  long      | 70
+  very_long | 130
 }
 
 test "so is one whose zones have settling times of their own" (
@@ -213,7 +191,7 @@ test "so is one whose zones have settling times of their own" (
   events: Events,
 ) with scenarios {
   set_time_limit(120s)
-  trim_any_town(pipes, spare, mains.map(own => own?.settle), events)
+  trim_any_town(pipes, spare, mains.map(own => own?.settle_seconds), events)
 }
 
 test "no street goes short within a run, whichever gauges never change" (
@@ -224,13 +202,13 @@ test "no street goes short within a run, whichever gauges never change" (
   events: Events,
 ) with scenarios {
   set_time_limit(120s)
-  with_layout(plots_of(pipes, spare, mains.map(own => own?.settle)), first => {
+  with_town(town_of(plots_of(pipes, spare, mains.map(own => own?.settle_seconds))), () => {
     for at in 0..5 {
       pressure = Peers.pressure("z{at}")
       if is_stuck[at] { Peers.districts["z{at}"].gauge_stuck_at = pressure }
     }
 
-    var process = first
+    var process = start_keeper_at("23:00")
     for event in events {
       wait(47s)
       if event is not :restart { undergo(event, edit process) }
@@ -240,17 +218,3 @@ test "no street goes short within a run, whichever gauges never change" (
     expect Peers.districts.keys().all(zone => Peers.pressure(zone) >= 20)
   })
 }
-
-test "quick valves don't spend a meter that's still on its way through a slow zone" with scenarios {
-  chain = [
-    Plot { spare: 9, settle: 5s },
-    Plot { fed_by: [0], spare: 9, settle: 5m },
-    Plot { fed_by: [1], spare: 1.5, settle: 5s },
-  ]
-  with_layout(chain, _ => {
-    wait_minutes(15)
-    expect valves() == [49, 50, 50]
-  })
-}
-
-fn settles_in(seconds: Str) -> Text { `"settle_seconds": ` + seconds }
