@@ -2,7 +2,8 @@
 import server/scenarios { Peers, run_command, wait, write_file }
 import ../network { LitersPerSecond }
 import ./helpers {
-  book_tonight, output_of, pass_night, report_row, skip_to, start_keeper, start_keeper_at, today,
+  book_tonight, output_of, pass_night, report_row, restart_keeper, skip_to, start_keeper,
+  start_keeper_at, today,
 }
 import ./towns { Night, Town, Zone, brisk_town, plain_town, with_town }
 import ./waterworks { Waterworks }
@@ -251,9 +252,7 @@ test "two meters have to miss the very same minutes, whether or not the keeper r
       }
 
       wait(59s)
-      if restarts and minute == 5 { process.signal(:kill) }
-      wait(1s)
-      if restarts and minute == 5 { _ = start_keeper() }
+      if restarts and minute == 5 { _ = restart_keeper(process) } else { wait(1s) }
     }
 
     expect report_row("trunk").ends_with(" 9/10") and report_row("hill").ends_with(" 9/10")
