@@ -4,8 +4,8 @@ import json { Json }
 import settings
 import tzdata
 import zone as time_zones
-import ./keeper { Pace }
 import ./network { Network, Zone }
+import ./pace { Pace }
 import ./timetable { Timetable }
 
 pub data Config {

@@ -8,9 +8,10 @@ import ./bookings
 import ./config { Config }
 import ./fires
 import ./gateway { Gateway }
-import ./keeper { Booking, Keeper, Position, Reason }
+import ./keeper { Booking, Keeper, Reason }
 import ./network { Level, Zone }
 import ./opening { News, Opening }
+import ./readings { Position }
 import ./records
 import ./restore
 import ./saved_folder { SavedFolder }

@@ -4,8 +4,8 @@ import json { Json }
 import settings
 import time
 import web
-import ./keeper { Position, Reading }
 import ./network { Flow, Level, LitersPerSecond, Meters, Pressure }
+import ./readings { Position, Reading }
 
 pub type Gateway { api: web.Client }
 

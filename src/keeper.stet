@@ -1,39 +1,15 @@
 // Decides how each valve moves. It's told what the gauges and valves show and what time it is, and
 // reaches nothing itself.
-import json { Json }
 import time { Date, TimeOfDay }
 import ./flows { Sample }
-import ./network { Flow, Level, Network, Period, Pressure, Zone, tolerance }
+import ./network { Level, Network, Zone, tolerance }
+import ./pace { Pace }
 import ./plateau { Plateaus, Suspect }
+import ./readings { Position, Reading }
 import ./timetable { Timetable }
 
 // The most settling periods that a valve which ignores reductions is left out for.
 const max_turns_missed = 10
-
-type Step = Level where it > 0, "must be above 0"
-
-pub data Pace {
-  step: Step = 0.5,
-  margin: Level = 2,  // what a reduction has to leave above each minimum
-  poll: Period = 10s,
-  call: Period = 10s,   // a call's time limit, and so the latest that a reduction can take effect
-  settle: Period = 5m,  // for a zone with no time of its own
-  stale: Period = 90s,
-  open: Period = 1m,  // how long a valve may take to open
-} where stale > poll + call, "stale_seconds must be above poll_seconds plus call_seconds"
-
-pub Pace is Json {
-  poll as "poll_seconds"
-  call as "call_seconds"
-  settle as "settle_seconds"
-  stale as "stale_seconds"
-  open as "open_seconds"
-}
-
-pub data Reading { pressure: Pressure, taken_at: MonotonicTime, flow: Flow? = none }
-
-// The gateway changes a valve's revision at every command, even one that leaves it where it was.
-pub data Position { setting: Level, revision: Int }
 
 // What the bookings said of a night, once it had begun.
 pub data Booking { night: Date, is_booked: Bool }
@@ -791,7 +767,7 @@ fn Keeper.need(self, zones: [Int], now: MonotonicTime) -> Reason? {
 
 // Upstream valves get a head start, because once a zone has spent what it can spare, nothing above
 // it can be lowered. It's long enough for every gauge to give a settled reading.
-fn Pace.head_start(self) -> Duration { @stale + @poll }
+fn Keeper.head_start(self) -> Duration { @pace.stale + @pace.poll }
 
 // A valve that has just had a turn needn't wait out the head starts again.
 fn Keeper.has_turn(
@@ -801,7 +777,7 @@ fn Keeper.has_turn(
   ready_since: MonotonicTime,
   now: MonotonicTime,
 ) -> Bool {
-  head_start = @pace.head_start()
+  head_start = @head_start()
   if @lowered_at[valve] is some(ordered) and now - ordered < @pace.call + period + head_start {
     return true
   }
@@ -814,7 +790,7 @@ fn Keeper.has_turn(
 // follow the settling period, or a quick valve would be back before a slow zone below it was ready.
 fn Keeper.is_sitting_out(self, valve: Int, period: Duration, now: MonotonicTime) -> Bool {
   turns_missed = (@valves[valve].ignored - 1).clamp(0, max_turns_missed)  // One may be bad luck.
-  not @has_rested(valve, period, now - (@settle(valve) + @pace.head_start()) * turns_missed)
+  not @has_rested(valve, period, now - (@settle(valve) + @head_start()) * turns_missed)
 }
 
 fn Keeper.can_spare_step(self, zone: Int, now: MonotonicTime) -> Bool {

@@ -1,4 +1,4 @@
-import ./network { Meters, Name }
+import ./network { Meters, Name, Period, Pressure }
 
 // trunk feeds old_town and harbor, and old_town and spring both feed hilltop.
 table Site | fed_by: List<Name> {

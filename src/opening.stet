@@ -1,7 +1,7 @@
 // Follows a valve that the running keeper has sent to full, until it's read there. This decides
 // only what's logged, and never how the valve moves.
-import ./keeper { Pace }
 import ./network { Level, Zone }
+import ./pace { Pace }
 
 pub type Opening {
   // When it was first sent to full, whatever the gateway answered.

@@ -2,8 +2,8 @@
 // them until they've opened.
 import tasks
 import ./gateway { Gateway }
-import ./keeper { Pace }
 import ./network { Level, Zone }
+import ./pace { Pace }
 
 pub const retry_delay = 1s
 const read_interval = 500ms
