@@ -2,14 +2,12 @@
 // reaches nothing itself.
 import time { Date, TimeOfDay }
 import ./flows { Sample }
-import ./network { Level, Network, Zone, tolerance }
+import ./network { Level, Network, Zone }
 import ./pace { Pace }
 import ./plateau { Plateaus, Suspect }
 import ./readings { Position, Reading }
 import ./timetable { Timetable }
-
-// The most settling periods that a valve which ignores reductions is left out for.
-const max_turns_missed = 10
+import ./valve { LastRead, StepUp, Valve }
 
 // What the bookings said of a night, once it had begun.
 pub data Booking { night: Date, is_booked: Bool }
@@ -25,33 +23,6 @@ pub table Reason | words: LogLine {
   unreadable     | "as its setting can't be read"
 }
 
-data Valve {
-  revision: Int? = none,
-  // It may have moved as late as this.
-  moved_at: MonotonicTime,
-  // What it read when it was last seen to have moved.
-  stood_at: Level? = none,
-  // When it was last read, or else when this run began.
-  seen_at: MonotonicTime,
-  // What it read then.
-  setting: Level? = none,
-  // Apart from the present requests, a zone that it feeds may have had one as late as this.
-  held_until: MonotonicTime,
-  // How many reductions have been ordered since it last obeyed one.
-  ignored: Int = 0,
-  // It has obeyed the latest once it's read at this setting or below. Its revision can't tell,
-  // since that changes even if it's jammed.
-  halfway: Level? = none,
-  // Since when it has been waiting for nothing but its turn.
-  ready_since: MonotonicTime? = none,
-  // The first of the steps up that have left its reading no higher.
-  unanswered: StepUp? = none,
-  // Whether steps have been given up on, for as long as a zone that it feeds is short.
-  skips_steps: Bool = false,
-}
-
-data StepUp { from: Level, at: MonotonicTime }
-
 pub type Keeper {
   network: Network,
   night: Timetable,
@@ -62,9 +33,6 @@ pub type Keeper {
   newest: List<Reading?>,
   plateaus: Plateaus,
   valves: List<Valve>,
-  // When each valve's latest reduction was ordered. One that failed counts, as it may have
-  // happened.
-  lowered_at: List<MonotonicTime?>,
   // The zones that have a firefighting request.
   fires: List<Int> = [],
   // No request that was saved before this is missing from them.
@@ -74,7 +42,7 @@ pub type Keeper {
   // It's none while the bookings can't be read.
   booking: Booking? = none,
 }
-  claim @readings.size == @newest.size == @valves.size == @lowered_at.size == @network.zones.size
+  claim @readings.size == @newest.size == @valves.size == @network.zones.size
   // Rule 1: a zone never seems better off, or more lately read, than its newest reading shows.
   claim every zone in 0..@readings.size { is_no_better(@readings[zone], @newest[zone]) }
   claim every method except [note_reading] { @readings == old @readings and @newest == old @newest }
@@ -86,8 +54,8 @@ pub type Keeper {
   claim every method except [note_reading] { plateau.carries_on(@plateaus, old @plateaus) }
   claim every zone in @fires { 0 <= zone < @network.zones.size }
   // Rule 2: upstream and downstream valves are never lowered in the same settling period.
-  claim every upstream in 0..@lowered_at.size {
-    every downstream in 0..@lowered_at.size {
+  claim every upstream in 0..@valves.size {
+    every downstream in 0..@valves.size {
       if upstream != downstream and @network.paths[downstream].has(upstream) {
         @are_apart(upstream, downstream, zone: downstream)
       }
@@ -108,26 +76,32 @@ pub type Keeper {
   // Rule 9: it knows of the bookings only what it's told.
   claim every method except [note_booking] { @booking == old @booking }
   // Rule 2: no reduction is forgotten.
-  claim every method except [decide] { @lowered_at == old @lowered_at }
+  claim every method except [decide] {
+    every valve in 0..@valves.size {
+      @valves[valve].motion.lowered_at == (old @valves)[valve].motion.lowered_at
+    }
+  }
   // The rules are judged by the config that it was given.
   claim every method {
     @network == old @network and @night == old @night and @pace == old @pace
   }
   // No settling period is cut short.
   claim every method {
-    every valve in 0..@valves.size { @valves[valve].moved_at >= (old @valves)[valve].moved_at }
+    every valve in 0..@valves.size {
+      @valves[valve].motion.moved_at >= (old @valves)[valve].motion.moved_at
+    }
   }
   // Rule 10: no fire is forgotten, and a valve's setting is known only by reading it.
   claim every method {
     every valve in 0..@valves.size { @valves[valve].held_until >= (old @valves)[valve].held_until }
   }
   claim every method except [decide] {
-    every valve in 0..@valves.size {
-      @valves[valve].last_read() == (old @valves)[valve].last_read()
-    }
+    every valve in 0..@valves.size { has_same_reads(@valves[valve], (old @valves)[valve]) }
   }
 
-spec fn Valve.last_read(self) -> (Level?, MonotonicTime, Level?) { (@setting, @seen_at, @stood_at) }
+spec fn has_same_reads(one: Valve, other: Valve) -> Bool {
+  one.last_read == other.last_read and one.motion.stood_at == other.motion.stood_at
+}
 
 spec fn is_no_better(judged_by: Reading?, newest: Reading?) -> Bool {
   kept = judged_by else return newest is none
@@ -141,8 +115,8 @@ spec fn settling_time(zone: Zone, pace: Pace) -> Duration {
 // A whole settling period lies between the latest reductions of two valves that feed this zone,
 // however late the first took effect. It's as long as the first's own zone and this one both need.
 spec fn Keeper.are_apart(self, one: Int, other: Int, zone: Int) -> Bool {
-  a = @lowered_at[one] else return true
-  b = @lowered_at[other] else return true
+  a = @valves[one].motion.lowered_at else return true
+  b = @valves[other].motion.lowered_at else return true
   first = if a < b { one } else { other }
   gap = if a < b { b - a } else { a - b }
   gap >= @pace.call + settling_time(@network.zones[first], @pace)
@@ -156,10 +130,10 @@ pub fn Keeper.new(network: Network, night: Timetable, pace: Pace, now: Monotonic
 
   // Starting begins a settling period, and no valve has been read.
   claim every valve in result.valves {
-    valve.moved_at >= now + pace.call and valve.revision is none
+    valve.motion.moved_at >= now + pace.call and valve.motion.revision is none
   }
 
-  claim every valve in result.valves { valve.setting is none and valve.held_until == now }
+  claim every valve in result.valves { valve.last_read.setting is none and valve.held_until == now }
 
   count = network.zones.size
   Keeper {
@@ -169,9 +143,7 @@ pub fn Keeper.new(network: Network, night: Timetable, pace: Pace, now: Monotonic
     readings: List.filled(count, none),
     newest: List.filled(count, none),
     plateaus: Plateaus(count),
-    // An earlier run may have ordered a reduction just before it died.
-    valves: List.filled(count, Valve { moved_at: now + pace.call, seen_at: now, held_until: now }),
-    lowered_at: List.filled(count, none),
+    valves: List.filled(count, Valve(now, pace)),
     fires_as_of: now,
   }
 }
@@ -252,9 +224,9 @@ spec fn Keeper.is_fit_for_reference(self, zone: Int, reading: Reading, now: Mono
   reading.taken_at >= @valves[zone].held_until
     and (every fire in @fires { not @network.paths[fire].has(zone) })
     and every valve in @network.paths[zone] {
-      @valves[valve].setting is some(setting)
+      @valves[valve].last_read.setting is some(setting)
         and @network.zones[valve].full - setting <= 0.1
-        and now - @valves[valve].seen_at <= @pace.stale
+        and now - @valves[valve].last_read.at <= @pace.stale
     }
 }
 
@@ -265,8 +237,8 @@ fn Keeper.is_undisturbed(self, zone: Int, now: MonotonicTime) -> Bool {
 }
 
 fn Keeper.is_known_full(self, valve: Int, now: MonotonicTime) -> Bool {
-  setting = @valves[valve].setting else return false
-  @network.zones[valve].is_at_full(setting) and now - @valves[valve].seen_at <= @pace.stale
+  setting = @valves[valve].last_read.setting else return false
+  @network.zones[valve].is_at_full(setting) and now - @valves[valve].last_read.at <= @pace.stale
 }
 
 fn Keeper.is_held(self, valve: Int) -> Bool { @fires.any(fire => @network.feeds(valve, fire)) }
@@ -284,7 +256,7 @@ pub fn Keeper.awaits_reading(self) -> Bool {
 // that seem to be at full, since a reduction may be on its way to one, and the restore voids it.
 pub fn Keeper.note_fires(edit self, zones: [Int], now: MonotonicTime) {
   require zones.all(zone => 0 <= zone < @network.zones.size)
-  claim @fires == zones and @lowered_at == old @lowered_at
+  claim @fires == zones
 
   // Rule 3: a new request leaves out no valve on its supply path, and drops no earlier restore.
   claim every zone in zones {
@@ -321,12 +293,12 @@ pub fn Keeper.note_look(edit self, began_at: MonotonicTime) {
 pub fn Keeper.must_restore(self, valve: Int) -> Bool { @to_restore.has(valve) }
 
 pub fn Keeper.note_restored(edit self, valve: Int, now: MonotonicTime) {
-  claim @fires == old @fires and @lowered_at == old @lowered_at
-  claim @valves[valve].moved_at >= now
+  claim @fires == old @fires
+  claim @valves[valve].motion.moved_at >= now
   claim every other in old @to_restore { other == valve or @to_restore.has(other) }
 
   @to_restore.swap_remove(valve)
-  @valves[valve].moved_at = max(@valves[valve].moved_at, now)
+  @valves[valve].motion.note_move(now)
 }
 
 pub fn Keeper.note_booking(edit self, booking: Booking?) {
@@ -367,9 +339,13 @@ pub fn Keeper.decide(
   }
 
   // Every reduction goes into the record that rule 2 is about.
-  claim every other in 0..@lowered_at.size {
-    @lowered_at[other]
-      == if other == valve and result is :lower(_) { now } else { (old @lowered_at)[other] }
+  claim every other in 0..@valves.size {
+    @valves[other].motion.lowered_at
+      == if other == valve and result is :lower(_) {
+        now
+      } else {
+        (old @valves)[other].motion.lowered_at
+      }
   }
 
   // Rule 3: a fire's supply path stays at full pressure.
@@ -383,7 +359,7 @@ pub fn Keeper.decide(
   // Rule 3: `fire` saves its request and then changes the revision. So a reduction waits for a look
   // at the requests that began after its revision was first read. Any request that this missed has
   // its restore still to come, which voids the reduction or undoes it.
-  claim if result is :lower(_) { @fires_as_of > @valves[valve].moved_at }
+  claim if result is :lower(_) { @fires_as_of > @valves[valve].motion.moved_at }
 
   // Rule 9: no valve is lowered unless tonight is known not to be booked, and on a night that is,
   // it's kept at full.
@@ -397,7 +373,7 @@ pub fn Keeper.decide(
 
   // Rule 2: a valve's steps down are its zone's settling time apart, however late the first took
   // effect.
-  claim if result is :lower(_) and (old @lowered_at)[valve] is some(ordered) {
+  claim if result is :lower(_) and (old @valves)[valve].motion.lowered_at is some(ordered) {
     now - ordered >= @pace.call + settling_time(@network.zones[valve], @pace)
   }
 
@@ -428,31 +404,34 @@ pub fn Keeper.decide(
     if result is :lower(_)
         and @network.paths[zone].has(valve)
         and @readings[zone] is some(reading) {
-      is_settled(zone, reading.taken_at, @network, @pace, @valves, old @lowered_at)
+      is_settled(zone, reading.taken_at, @network, @pace, @valves, old @valves)
     }
   }
 
   // Those other moves are a raise, and any command that has reached the valve since it was read.
-  claim if result is :raise(_, _) { @valves[valve].moved_at >= now + @pace.call }
-  claim if (old @valves)[valve].revision != position.revision { @valves[valve].moved_at >= now }
+  claim if result is :raise(_, _) { @valves[valve].motion.moved_at >= now + @pace.call }
+  claim if (old @valves)[valve].motion.revision != position.revision {
+    @valves[valve].motion.moved_at >= now
+  }
+
   claim every other in 0..@valves.size {
-    @valves[other].revision
-      == if other == valve { position.revision } else { (old @valves)[other].revision }
+    @valves[other].motion.revision
+      == if other == valve { position.revision } else { (old @valves)[other].motion.revision }
   }
 
   // Rule 2: so is a read more than 0.1 m from where it stood, however slowly it has crept there.
-  claim if (old @valves)[valve].stood_at is some(stood)
+  claim if (old @valves)[valve].motion.stood_at is some(stood)
       and -0.1 <= position.setting - stood <= 0.1
-      and (old @valves)[valve].revision == position.revision {
-    @valves[valve].stood_at == stood
+      and (old @valves)[valve].motion.revision == position.revision {
+    @valves[valve].motion.stood_at == stood
   } else {
-    @valves[valve].stood_at == position.setting and @valves[valve].moved_at >= now
+    @valves[valve].motion.stood_at == position.setting and @valves[valve].motion.moved_at >= now
   }
 
   // Rule 10: this read is kept for this valve alone.
-  claim @valves[valve].setting == position.setting and @valves[valve].seen_at == now
+  claim @valves[valve].last_read == LastRead { setting: position.setting, at: now }
   claim every other in 0..@valves.size {
-    other == valve or @valves[other].last_read() == (old @valves)[other].last_read()
+    other == valve or has_same_reads(@valves[other], (old @valves)[other])
   }
 
   // Rule 5: by day nothing is lowered, and a valve that's below its full setting is sent there.
@@ -492,7 +471,7 @@ pub fn Keeper.decide(
   claim every zone in 0..@readings.size {
     if @network.paths[zone].has(valve)
         and @is_known_short(zone, now)
-        and (old @valves)[valve].unanswered is some(step)
+        and (old @valves)[valve].steps_up.unanswered is some(step)
         and position.setting <= step.from
         and now - step.at >= @pace.open {
       keeps_full(result, position, @network.zones[valve].full)
@@ -501,10 +480,10 @@ pub fn Keeper.decide(
 
   // That time runs from the first such step.
   claim if result is :raise(to, _) and to < @network.zones[valve].full {
-    if (old @valves)[valve].unanswered is some(step) and position.setting <= step.from {
-      @valves[valve].unanswered == step
+    if (old @valves)[valve].steps_up.unanswered is some(step) and position.setting <= step.from {
+      @valves[valve].steps_up.unanswered == step
     } else {
-      @valves[valve].unanswered == StepUp { from: position.setting, at: now }
+      @valves[valve].steps_up.unanswered == StepUp { from: position.setting, at: now }
     }
   }
 
@@ -512,34 +491,34 @@ pub fn Keeper.decide(
 
   require 0 <= valve < @valves.size
 
-  earlier = @valves[valve].setting
+  earlier = @valves[valve].last_read.setting
   @valves[valve].note_position(position, now)
-  ready_since = @valves[valve].ready_since.take() else now
   fed = @fed_zones(valve)
   @plateaus.note_setting(fed, valve, position.setting, earlier)
   zone = @network.zones[valve]
   if @is_held(valve) {
+    @valves[valve].turns.stop_waiting()
     return if position.setting < zone.full { @raise(valve, zone.full, :fire, now) } else { :hold }
   }
 
   if @is_booked(tonight) == true and @night.is_night(time_of_day) and position.setting < zone.full {
+    @valves[valve].turns.stop_waiting()
     return @raise(valve, zone.full, :reference, now)
   }
 
   prove every each in 0..@readings.size { fed.has(each) == @network.paths[each].has(valve) }
   floor = if @is_full_due(time_of_day) { zone.full } else { @night.floor(zone, time_of_day) }
 
-  @valves[valve].skips_steps = position.setting < zone.full
-    and @valves[valve].have_steps_failed(now, @pace)
+  @valves[valve].steps_up.are_skipped = position.setting < zone.full
+    and @valves[valve].steps_up.have_failed(now, @pace)
     and @is_any_short(fed, now)
 
   need: Reason? = if position.setting < floor { :morning } else { @need(fed, now) }
   if need is some(why) and position.setting < zone.full {
-    if @valves[valve].skips_steps { return @raise(valve, zone.full, why, now) }
+    @valves[valve].turns.stop_waiting()
+    if @valves[valve].steps_up.are_skipped { return @raise(valve, zone.full, why, now) }
     to = max(floor, min(position.setting + @pace.step, zone.full))
-    if to < zone.full and @valves[valve].unanswered is none {
-      @valves[valve].unanswered = StepUp { from: position.setting, at: now }
-    }
+    if to < zone.full { @valves[valve].steps_up.note_step(position.setting, now) }
 
     return @raise(valve, to, why, now)
   }
@@ -550,24 +529,28 @@ pub fn Keeper.decide(
   is_ready = floor < position.setting <= zone.full
     and @night.is_trimming(time_of_day)
     and @is_booked(tonight) == false
-    and @fires_as_of > @valves[valve].moved_at
+    and @fires_as_of > @valves[valve].motion.moved_at
     and not @must_restore(valve)
     and not @is_sitting_out(valve, period, now)
     and fed.all(each => @can_spare_step(each, now))
-  if not is_ready { return :hold }
+    and @plateaus.allow_step(fed, @network.zones, @pace.step, @pace.margin)
+  if not is_ready {
+    @valves[valve].turns.stop_waiting()
+    return :hold
+  }
 
   // Every zone that it feeds has settled, so every reduction above those is long past.
   prove every each in 0..@readings.size {
     if @network.paths[each].has(valve) {
       @readings[each] is some(reading)
-        and is_settled(each, reading.taken_at, @network, @pace, @valves, @lowered_at)
+        and is_settled(each, reading.taken_at, @network, @pace, @valves, @valves)
     }
   }
 
   prove every each in 0..@readings.size {
     if @network.paths[each].has(valve) {
       every other in @network.paths[each] {
-        if @lowered_at[other] is some(ordered) {
+        if @valves[other].motion.lowered_at is some(ordered) {
           now - ordered >= @pace.call + settling_time(@network.zones[each], @pace)
             and now - ordered >= @pace.call + settling_time(@network.zones[other], @pace)
         }
@@ -575,38 +558,35 @@ pub fn Keeper.decide(
     }
   }
 
-  if not @plateaus.allow_step(fed, @network.zones, @pace.step, @pace.margin) { return :hold }
-
-  if not @has_turn(valve, period, ready_since, now) {
-    @valves[valve].ready_since = ready_since
-    return :hold
-  }
+  waited = @valves[valve].turns.keep_waiting(now)
+  if not @has_turn(valve, period, waited, now) { return :hold }
 
   target = max(position.setting - @pace.step, zone.lowest)
-  @lowered_at[valve] = now
-  @valves[valve].unanswered = none
-  @valves[valve].ignored += 1
-  @valves[valve].halfway = (position.setting + target).div(2, :floor)
+  @valves[valve].motion.lowered_at = now
+  @valves[valve].steps_up.unanswered = none
+  @valves[valve].turns.note_reduction(position.setting, target)
   @plateaus.note_ordered(fed, valve)
   :lower(target)
 }
 
 // Each valve on the zone's supply path has been still for the settling time of every zone on the
-// way from it, counting both ends.
+// way from it, counting both ends. Reductions go by `earlier`, to leave out the one at hand.
 spec fn is_settled(
   zone: Int,
   at: MonotonicTime,
   network: Network,
   pace: Pace,
   valves: [Valve],
-  lowered_at: [MonotonicTime?],
+  earlier: [Valve],
 ) -> Bool {
   every feeder in network.paths[zone] {
     every between in network.paths[zone] {
       settle = settling_time(network.zones[between], pace)
       if network.paths[between].has(feeder) {
-        at - valves[feeder].moved_at >= settle
-          and if lowered_at[feeder] is some(ordered) { at - ordered >= pace.call + settle }
+        at - valves[feeder].motion.moved_at >= settle
+          and if earlier[feeder].motion.lowered_at is some(ordered) {
+            at - ordered >= pace.call + settle
+          }
       }
     }
   }
@@ -649,10 +629,10 @@ pub fn Keeper.decide_unread(
   tonight: Date,
 ) -> Move {
   spec is_reference = (old @booking) == Booking { night: tonight, is_booked: true }
-  claim result is not :lower(_) and @lowered_at == old @lowered_at
-  claim if result is :raise(_, _) { @valves[valve].moved_at >= now + @pace.call }
-  claim @valves[valve].seen_at == (old @valves)[valve].seen_at
-  claim if now - @valves[valve].seen_at > @pace.stale
+  claim result is not :lower(_)
+  claim if result is :raise(_, _) { @valves[valve].motion.moved_at >= now + @pace.call }
+  claim @valves[valve].last_read.at == (old @valves)[valve].last_read.at
+  claim if now - @valves[valve].last_read.at > @pace.stale
       or is_reference
       or @night.is_day_within(time_of_day, @pace.poll + @pace.call * 3) {
     result is :raise(to, _) and to == @network.zones[valve].full
@@ -668,13 +648,13 @@ pub fn Keeper.decide_unread(
   // Any other failed read by night waits.
   claim result is :hold
     or is_reference
-    or now - @valves[valve].seen_at > @pace.stale
+    or now - @valves[valve].last_read.at > @pace.stale
     or @night.is_day_within(time_of_day, @pace.poll + @pace.call * 3)
     or any zone in 0..@readings.size {
       @network.paths[zone].has(valve) and @is_known_short(zone, now)
     }
 
-  can_wait = now - @valves[valve].seen_at <= @pace.stale
+  can_wait = now - @valves[valve].last_read.at <= @pace.stale
     and not @is_full_due(time_of_day)
     and @is_booked(tonight) != true
     and not @fed_zones(valve).any(zone => @is_short(zone, now))
@@ -714,24 +694,8 @@ fn Keeper.is_full_due(self, time_of_day: TimeOfDay) -> Bool {
 }
 
 fn Keeper.raise(edit self, valve: Int, to: Level, why: Reason, now: MonotonicTime) -> Move {
-  @valves[valve].moved_at = max(@valves[valve].moved_at, now + @pace.call)
+  @valves[valve].motion.note_move(now + @pace.call)
   :raise(to, why)
-}
-
-fn Valve.note_position(edit self, position: Position, now: MonotonicTime) {
-  @seen_at = now
-  @setting = position.setting
-  if @halfway is some(halfway) and position.setting <= halfway { @ignored = 0 }
-  if @unanswered is some(step) and position.setting > step.from { @unanswered = none }
-  is_still = @stood_at is some(stood) and (position.setting - stood).abs() <= tolerance
-  if is_still and @revision == position.revision { return }
-  @revision = position.revision
-  @stood_at = position.setting
-  @moved_at = max(@moved_at, now)
-}
-
-fn Valve.have_steps_failed(self, now: MonotonicTime, pace: Pace) -> Bool {
-  @skips_steps or (@unanswered is some(step) and now - step.at >= pace.open)
 }
 
 fn Keeper.fed_zones(self, valve: Int) -> List<Int> {
@@ -774,23 +738,25 @@ fn Keeper.has_turn(
   self,
   valve: Int,
   period: Duration,
-  ready_since: MonotonicTime,
+  waited: Duration,
   now: MonotonicTime,
 ) -> Bool {
   head_start = @head_start()
-  if @lowered_at[valve] is some(ordered) and now - ordered < @pace.call + period + head_start {
+  if @valves[valve].motion.lowered_at is some(ordered)
+      and now - ordered < @pace.call + period + head_start {
     return true
   }
 
-  now - ready_since >= head_start * (@network.paths[valve].size - 1)
+  waited >= head_start * (@network.paths[valve].size - 1)
 }
 
 // A valve that ignores reductions sits out some turns, or it would hold up those below it all
 // night. Each turn includes a head start, since they have those to wait out meanwhile. The turns
 // follow the settling period, or a quick valve would be back before a slow zone below it was ready.
 fn Keeper.is_sitting_out(self, valve: Int, period: Duration, now: MonotonicTime) -> Bool {
-  turns_missed = (@valves[valve].ignored - 1).clamp(0, max_turns_missed)  // One may be bad luck.
-  not @has_rested(valve, period, now - (@settle(valve) + @head_start()) * turns_missed)
+  turns_missed = @valves[valve].turns.to_sit_out()
+  turn = @settle(valve) + @head_start()
+  not @valves[valve].motion.has_rested(period, now - turn * turns_missed, @pace)
 }
 
 fn Keeper.can_spare_step(self, zone: Int, now: MonotonicTime) -> Bool {
@@ -822,11 +788,13 @@ spec fn Keeper.has_no_own_times(self) -> Bool {
 
 // A zone hasn't settled while a slower one that its water comes through has yet to.
 fn Keeper.has_settled(self, zone: Int, at: MonotonicTime) -> Bool {
-  claim if result { is_settled(zone, at, @network, @pace, @valves, @lowered_at) }
+  claim if result { is_settled(zone, at, @network, @pace, @valves, @valves) }
 
   // In a town with no other times, it waits for the pace's and no longer.
   claim if @has_no_own_times() {
-    result == @network.paths[zone].all(valve => @has_rested(valve, @pace.settle, at))
+    result == @network.paths[zone].all(
+      valve => @valves[valve].motion.has_rested(@pace.settle, at, @pace)
+    )
   }
 
   settle = @settle(zone)
@@ -837,10 +805,5 @@ fn Keeper.has_settled(self, zone: Int, at: MonotonicTime) -> Bool {
 // Whether the zone has had its settling time since any valve on its supply path moved.
 fn Keeper.has_path_rested(self, zone: Int, at: MonotonicTime) -> Bool {
   settle = @settle(zone)
-  @network.paths[zone].all(valve => @has_rested(valve, settle, at))
-}
-
-fn Keeper.has_rested(self, valve: Int, period: Duration, at: MonotonicTime) -> Bool {
-  if @lowered_at[valve] is some(ordered) and at - ordered < @pace.call + period { return false }
-  at - @valves[valve].moved_at >= period
+  @network.paths[zone].all(valve => @valves[valve].motion.has_rested(settle, at, @pace))
 }

@@ -68,9 +68,9 @@ fn Bench.decide(
   revision: Int = 0,
   at: Str = "01:00",
 ) -> Move {
-  @keeper.valves[Int(site)].setting = setting
-  @keeper.valves[Int(site)].stood_at = setting
-  @keeper.valves[Int(site)].ready_since = @now - 1h
+  @keeper.valves[Int(site)].last_read.setting = setting
+  @keeper.valves[Int(site)].motion.stood_at = setting
+  @keeper.valves[Int(site)].turns.ready_since = @now - 1h
   @poll(site, setting, revision, at)
 }
 
