@@ -12,7 +12,18 @@ import ./valve { LastRead, StepUp, Valve }
 // What the bookings said of a night, once it had begun.
 pub data Booking { night: Date, is_booked: Bool }
 
+// A valve that has just been read, and the time by then.
+pub data Poll {
+  valve: Int,
+  position: Position,
+  now: MonotonicTime,
+  time_of_day: TimeOfDay,
+  tonight: Date,
+}
+
 pub type Move = hold | lower(to: Level) | raise(to: Level, why: Reason)
+
+data Raise { to: Level, why: Reason }
 
 pub table Reason | words: LogLine {
   fire           | "for firefighting"
@@ -95,7 +106,7 @@ pub type Keeper {
   claim every method {
     every valve in 0..@valves.size { @valves[valve].held_until >= (old @valves)[valve].held_until }
   }
-  claim every method except [decide] {
+  claim every method except [decide, note_position] {
     every valve in 0..@valves.size { has_same_reads(@valves[valve], (old @valves)[valve]) }
   }
 
@@ -491,82 +502,29 @@ pub fn Keeper.decide(
 
   require 0 <= valve < @valves.size
 
-  earlier = @valves[valve].last_read.setting
-  @valves[valve].note_position(position, now)
-  fed = @fed_zones(valve)
-  @plateaus.note_setting(fed, valve, position.setting, earlier)
-  zone = @network.zones[valve]
-  if @is_held(valve) {
-    @valves[valve].turns.stop_waiting()
-    return if position.setting < zone.full { @raise(valve, zone.full, :fire, now) } else { :hold }
+  poll = Poll { valve, position, now, time_of_day, tonight }
+  fed = @fed_zones(poll.valve)
+  @note_position(poll, fed)
+  @review_steps_up(poll, fed)
+  if @raise_due(poll, fed) is some(raise) {
+    @note_raise(poll, raise.to)
+    return :raise(raise.to, raise.why)
   }
 
-  if @is_booked(tonight) == true and @night.is_night(time_of_day) and position.setting < zone.full {
-    @valves[valve].turns.stop_waiting()
-    return @raise(valve, zone.full, :reference, now)
-  }
-
-  prove every each in 0..@readings.size { fed.has(each) == @network.paths[each].has(valve) }
-  floor = if @is_full_due(time_of_day) { zone.full } else { @night.floor(zone, time_of_day) }
-
-  @valves[valve].steps_up.are_skipped = position.setting < zone.full
-    and @valves[valve].steps_up.have_failed(now, @pace)
-    and @is_any_short(fed, now)
-
-  need: Reason? = if position.setting < floor { :morning } else { @need(fed, now) }
-  if need is some(why) and position.setting < zone.full {
-    @valves[valve].turns.stop_waiting()
-    if @valves[valve].steps_up.are_skipped { return @raise(valve, zone.full, why, now) }
-    to = max(floor, min(position.setting + @pace.step, zone.full))
-    if to < zone.full { @valves[valve].steps_up.note_step(position.setting, now) }
-
-    return @raise(valve, to, why, now)
-  }
-
-  period = @longest_settle(fed)
-
-  // A valve that's above its full setting was opened by someone else, who had a reason.
-  is_ready = floor < position.setting <= zone.full
-    and @night.is_trimming(time_of_day)
-    and @is_booked(tonight) == false
-    and @fires_as_of > @valves[valve].motion.moved_at
-    and not @must_restore(valve)
-    and not @is_sitting_out(valve, period, now)
-    and fed.all(each => @can_spare_step(each, now))
-    and @plateaus.allow_step(fed, @network.zones, @pace.step, @pace.margin)
+  is_ready =
+    @may_lower(poll, fed) and @plateaus.allow_step(fed, @network.zones, @pace.step, @pace.margin)
   if not is_ready {
-    @valves[valve].turns.stop_waiting()
+    @valves[poll.valve].turns.stop_waiting()
     return :hold
   }
 
-  // Every zone that it feeds has settled, so every reduction above those is long past.
-  prove every each in 0..@readings.size {
-    if @network.paths[each].has(valve) {
-      @readings[each] is some(reading)
-        and is_settled(each, reading.taken_at, @network, @pace, @valves, @valves)
-    }
-  }
+  waited = @valves[poll.valve].turns.keep_waiting(poll.now)
+  if not @has_turn(poll, fed, waited) { return :hold }
 
-  prove every each in 0..@readings.size {
-    if @network.paths[each].has(valve) {
-      every other in @network.paths[each] {
-        if @valves[other].motion.lowered_at is some(ordered) {
-          now - ordered >= @pace.call + settling_time(@network.zones[each], @pace)
-            and now - ordered >= @pace.call + settling_time(@network.zones[other], @pace)
-        }
-      }
-    }
-  }
-
-  waited = @valves[valve].turns.keep_waiting(now)
-  if not @has_turn(valve, period, waited, now) { return :hold }
-
-  target = max(position.setting - @pace.step, zone.lowest)
-  @valves[valve].motion.lowered_at = now
-  @valves[valve].steps_up.unanswered = none
-  @valves[valve].turns.note_reduction(position.setting, target)
-  @plateaus.note_ordered(fed, valve)
-  :lower(target)
+  to = max(poll.position.setting - @pace.step, @network.zones[poll.valve].lowest)
+  @valves[poll.valve].note_reduction(poll.position.setting, to, poll.now)
+  @plateaus.note_ordered(fed, poll.valve)
+  :lower(to)
 }
 
 // Each valve on the zone's supply path has been still for the settling time of every zone on the
@@ -607,14 +565,6 @@ pub fn spends_pressure_twice(edit keeper: Keeper, zone: Int, first: Poll, second
       is :lower(_)
     and keeper.decide(second.valve, second.position, second.now, second.time_of_day, second.tonight)
       is :lower(_)
-}
-
-pub data Poll {
-  valve: Int,
-  position: Position,
-  now: MonotonicTime,
-  time_of_day: TimeOfDay,
-  tonight: Date,
 }
 
 // The gauges that have newly held back a step by not changing.
@@ -659,7 +609,8 @@ pub fn Keeper.decide_unread(
     and @is_booked(tonight) != true
     and not @fed_zones(valve).any(zone => @is_short(zone, now))
   if can_wait { return :hold }
-  @raise(valve, @network.zones[valve].full, :unreadable, now)
+  @valves[valve].motion.note_move(now + @pace.call)
+  :raise(@network.zones[valve].full, :unreadable)
 }
 
 spec fn Keeper.is_known_short(self, zone: Int, now: MonotonicTime) -> Bool {
@@ -668,6 +619,31 @@ spec fn Keeper.is_known_short(self, zone: Int, now: MonotonicTime) -> Bool {
     or (@newest[zone] is some(newest)
       and newest.pressure < minimum
       and now - newest.taken_at <= @pace.stale)
+}
+
+fn Keeper.fed_zones(self, valve: Int) -> List<Int> {
+  claim every zone in 0..@valves.size { result.has(zone) == @network.paths[zone].has(valve) }
+
+  var fed = List<Int>()
+  for zone in 0..@valves.size {
+    if @network.feeds(valve, zone) { fed.push(zone) }
+  }
+
+  fed
+}
+
+fn Keeper.note_position(edit self, poll: Poll, fed: [Int]) {
+  earlier = @valves[poll.valve].last_read.setting
+  @valves[poll.valve].note_position(poll.position, poll.now)
+  @plateaus.note_setting(fed, poll.valve, poll.position.setting, earlier)
+}
+
+// Gives up on steps that have done nothing, for as long as a zone is short.
+fn Keeper.review_steps_up(edit self, poll: Poll, fed: [Int]) {
+  if not @valves[poll.valve].steps_up.have_failed(poll.now, @pace) { return }
+  if @reason_for_full(poll) is not none { return }  // It takes no steps meanwhile.
+  are_skipped = @is_below_full(poll) and @is_any_short(fed, poll.now)
+  @valves[poll.valve].steps_up.are_skipped = are_skipped
 }
 
 fn Keeper.is_any_short(self, zones: [Int], now: MonotonicTime) -> Bool {
@@ -687,26 +663,38 @@ fn Keeper.is_short(self, zone: Int, now: MonotonicTime) -> Bool {
   })
 }
 
+fn Keeper.is_below_full(self, poll: Poll) -> Bool {
+  poll.position.setting < @network.zones[poll.valve].full
+}
+
+// Whether a fire or a booking calls for the valve to be at full, whatever the gauges show.
+fn Keeper.reason_for_full(self, poll: Poll) -> Reason? {
+  if @is_held(poll.valve) { return :fire }
+  is_reference = @is_booked(poll.tonight) == true and @night.is_night(poll.time_of_day)
+  if is_reference and @is_below_full(poll) { :reference } else { none }
+}
+
+fn Keeper.raise_due(self, poll: Poll, fed: [Int]) -> Raise? {
+  if not @is_below_full(poll) { return none }
+  zone = @network.zones[poll.valve]
+  if @reason_for_full(poll) is some(why) { return Raise { to: zone.full, why } }
+
+  floor = @floor(poll)
+  why: Reason = if poll.position.setting < floor { :morning } else { try @need(fed, poll.now) }
+  if @valves[poll.valve].steps_up.are_skipped { return Raise { to: zone.full, why } }
+  Raise { to: max(floor, min(poll.position.setting + @pace.step, zone.full)), why }
+}
+
+// The lowest that the timetable lets the valve be.
+fn Keeper.floor(self, poll: Poll) -> Level {
+  zone = @network.zones[poll.valve]
+  if @is_full_due(poll.time_of_day) { zone.full } else { @night.floor(zone, poll.time_of_day) }
+}
+
 // The next poll's raise may take effect only after this poll's call, the pause, a read and its own
 // call.
 fn Keeper.is_full_due(self, time_of_day: TimeOfDay) -> Bool {
   @night.is_day_within(time_of_day, @pace.poll + @pace.call * 3)
-}
-
-fn Keeper.raise(edit self, valve: Int, to: Level, why: Reason, now: MonotonicTime) -> Move {
-  @valves[valve].motion.note_move(now + @pace.call)
-  :raise(to, why)
-}
-
-fn Keeper.fed_zones(self, valve: Int) -> List<Int> {
-  claim every zone in 0..@valves.size { result.has(zone) == @network.paths[zone].has(valve) }
-
-  var fed = List<Int>()
-  for zone in 0..@valves.size {
-    if @network.feeds(valve, zone) { fed.push(zone) }
-  }
-
-  fed
 }
 
 // Why these zones need more pressure, if they do. Help starts halfway through the margin, which is
@@ -729,25 +717,25 @@ fn Keeper.need(self, zones: [Int], now: MonotonicTime) -> Reason? {
   none
 }
 
-// Upstream valves get a head start, because once a zone has spent what it can spare, nothing above
-// it can be lowered. It's long enough for every gauge to give a settled reading.
-fn Keeper.head_start(self) -> Duration { @pace.stale + @pace.poll }
+fn Keeper.note_raise(edit self, poll: Poll, to: Level) {
+  is_step = to < @network.zones[poll.valve].full
+  edit raised = @valves[poll.valve]
+  if is_step { raised.steps_up.note_step(poll.position.setting, poll.now) }
+  raised.motion.note_move(poll.now + @pace.call)
+  raised.turns.stop_waiting()
+}
 
-// A valve that has just had a turn needn't wait out the head starts again.
-fn Keeper.has_turn(
-  self,
-  valve: Int,
-  period: Duration,
-  waited: Duration,
-  now: MonotonicTime,
-) -> Bool {
-  head_start = @head_start()
-  if @valves[valve].motion.lowered_at is some(ordered)
-      and now - ordered < @pace.call + period + head_start {
-    return true
-  }
-
-  waited >= head_start * (@network.paths[valve].size - 1)
+// Whether the valve may take a step down, if its gauges are sound and its turn has come.
+fn Keeper.may_lower(self, poll: Poll, fed: [Int]) -> Bool {
+  // A valve that's above its full setting was opened by someone else, who had a reason.
+  @floor(poll) < poll.position.setting <= @network.zones[poll.valve].full
+    and @night.is_trimming(poll.time_of_day)
+    and @is_booked(poll.tonight) == false
+    and not @is_held(poll.valve)
+    and not @must_restore(poll.valve)
+    and @fires_as_of > @valves[poll.valve].motion.moved_at
+    and not @is_sitting_out(poll.valve, @longest_settle(fed), poll.now)
+    and fed.all(zone => @can_spare_step(zone, poll.now))
 }
 
 // A valve that ignores reductions sits out some turns, or it would hold up those below it all
@@ -806,4 +794,16 @@ fn Keeper.has_settled(self, zone: Int, at: MonotonicTime) -> Bool {
 fn Keeper.has_path_rested(self, zone: Int, at: MonotonicTime) -> Bool {
   settle = @settle(zone)
   @network.paths[zone].all(valve => @valves[valve].motion.has_rested(settle, at, @pace))
+}
+
+// Upstream valves get a head start, because once a zone has spent what it can spare, nothing above
+// it can be lowered. It's long enough for every gauge to give a settled reading.
+fn Keeper.head_start(self) -> Duration { @pace.stale + @pace.poll }
+
+// A valve that has just had a turn needn't wait out the head starts again.
+fn Keeper.has_turn(self, poll: Poll, fed: [Int], waited: Duration) -> Bool {
+  head_start = @head_start()
+  waited >= head_start * (@network.paths[poll.valve].size - 1)
+    or (@valves[poll.valve].motion.lowered_at is some(ordered)
+      and poll.now - ordered < @pace.call + @longest_settle(fed) + head_start)
 }

@@ -31,6 +31,12 @@ pub fn Valve.note_position(edit self, position: Position, now: MonotonicTime) {
   @steps_up.note_setting(position.setting)
 }
 
+pub fn Valve.note_reduction(edit self, from: Level, to: Level, now: MonotonicTime) {
+  @motion.lowered_at = now
+  @turns.note_reduction(from, to)
+  @steps_up.unanswered = none
+}
+
 // Until the valve has been read, this has no setting, and the time when this run began.
 pub data LastRead { setting: Level? = none, at: MonotonicTime }
 
@@ -82,7 +88,7 @@ pub fn Turns.keep_waiting(edit self, now: MonotonicTime) -> Duration {
 // Its wait starts afresh when it's next ready.
 pub fn Turns.stop_waiting(edit self) { @ready_since = none }
 
-pub fn Turns.note_reduction(edit self, from: Level, to: Level) {
+fn Turns.note_reduction(edit self, from: Level, to: Level) {
   @stop_waiting()
   @ignored += 1
   @halfway = (from + to).div(2, :floor)
