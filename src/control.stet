@@ -8,7 +8,7 @@ import ./bookings
 import ./config { Config }
 import ./fires
 import ./gateway { Gateway }
-import ./keeper { Booking, Keeper, Reason }
+import ./keeper { Booking, Keeper, Poll, Reason }
 import ./network { Level, Zone }
 import ./opening { News, Opening }
 import ./readings { Position }
@@ -289,14 +289,8 @@ fn keep_trying(field: Gateway, zone: Zone, edit problems: Trouble) -> Bool {
 // and have it logged as failing.
 fn observe(town: Config, field: Gateway, valve: Int, edit progress: Opening) {
   // The Keeper is told of each read, as it is of any other.
-  claim after Gateway.read_valve returned _ { State.decide(valve) called }
-  claim before State.decide(decided, position, monotonic, _, _) {
-    decided == valve
-      and last Gateway.read_valve(_, town.network.zones[valve].name) returned position
-      and last read_clocks(town) returned now
-      and monotonic == now.monotonic
-  }
-
+  claim after Gateway.read_valve returned _ { State.decide called }
+  claim before State.decide(poll) { is_latest_read(poll, town, valve) }
   claim before restore.log_restored(named) { has_opened(named, town.network.zones[valve]) }
 
   zone = town.network.zones[valve]
@@ -304,13 +298,13 @@ fn observe(town: Config, field: Gateway, valve: Int, edit progress: Opening) {
   now = read_clocks(town)
   progress.note_sent(now.monotonic)  // An earlier read at full may have stopped the count.
   log_news(zone, position, progress.note_setting(zone, position.setting, now.monotonic, town.pace))
-  _ = State.decide(valve, position, now.monotonic, now.time_of_day, now.night)
+  _ = State.decide(now.poll(valve, position))
 }
 
 fn adjust(town: Config, field: Gateway, valve: Int, edit progress: Opening) {
   // The only reduction that's sent is the one that the Keeper has just decided on.
   claim before Gateway.lower(_, name, to, _, _) {
-    name == town.network.zones[valve].name and last State.decide(valve) returned :lower(to)
+    name == town.network.zones[valve].name and last State.decide returned :lower(to)
   }
 
   claim Gateway.lower.calls.size <= 1
@@ -318,13 +312,7 @@ fn adjust(town: Config, field: Gateway, valve: Int, edit progress: Opening) {
   // It decides on what this valve has just shown, and at the time that it was by then.
   claim State.decide.calls.size <= 1 and read_clocks.calls.size <= 1
   claim before read_clocks(_) { Gateway.read_valve returned _ or Gateway.read_valve failed _ }
-  claim before State.decide(decided, position, monotonic, time_of_day, night) {
-    decided == valve
-      and last Gateway.read_valve(_, town.network.zones[valve].name) returned position
-      and last read_clocks(town) returned now
-      and (monotonic, time_of_day, night) == (now.monotonic, now.time_of_day, now.night)
-  }
-
+  claim before State.decide(poll) { is_latest_read(poll, town, valve) }
   claim before State.decide_unread(decided, monotonic, time_of_day, night) {
     decided == valve
       and last read_clocks(town) returned now
@@ -334,7 +322,7 @@ fn adjust(town: Config, field: Gateway, valve: Int, edit progress: Opening) {
   // Rule 3: a reduction carries the revision that it was decided on, so any restore since then
   // voids it.
   claim before Gateway.lower(_, _, _, if_revision, _) {
-    last State.decide(_, position) returned _ and if_revision == position.revision
+    last State.decide(poll) returned _ and if_revision == poll.position.revision
   }
 
   // Rules 1, 2 and 4 allow a reduction one call's time to take effect, so that's when it expires.
@@ -356,7 +344,7 @@ fn adjust(town: Config, field: Gateway, valve: Int, edit progress: Opening) {
   }
 
   // Every poll leads to a decision, even if the valve can't be read.
-  claim after Gateway.read_valve returned _ { State.decide(valve) called }
+  claim after Gateway.read_valve returned _ { State.decide called }
   claim after Gateway.read_valve failed _ { State.decide_unread(valve) called }
   claim Gateway.read_valve.calls.size == 1
 
@@ -376,7 +364,7 @@ fn adjust(town: Config, field: Gateway, valve: Int, edit progress: Opening) {
 
   now = read_clocks(town)
   log_news(zone, position, progress.note_setting(zone, position.setting, now.monotonic, town.pace))
-  match State.decide(valve, position, now.monotonic, now.time_of_day, now.night) {
+  match State.decide(now.poll(valve, position)) {
     :hold => for suspect in State.take_suspects() {
       Log.line(
         "gauge {town.network.zones[suspect.zone].name}: may be stuck at {suspect.pressure} m"
@@ -389,6 +377,14 @@ fn adjust(town: Config, field: Gateway, valve: Int, edit progress: Opening) {
       Log.line("valve {zone.name}: lowered to {to} m")
     }
   }
+}
+
+// The poll has what this valve has just shown, and the time that it was by then.
+spec fn is_latest_read(poll: Poll, town: Config, valve: Int) -> Bool {
+  last Gateway.read_valve(_, town.network.zones[valve].name) returned position
+    and last read_clocks(town) returned now
+    and (poll.valve, poll.position) == (valve, position)
+    and (poll.now, poll.time_of_day, poll.tonight) == (now.monotonic, now.time_of_day, now.night)
 }
 
 spec fn has_opened(named: Zone, polled: Zone) -> Bool {
@@ -406,6 +402,10 @@ fn log_news(zone: Zone, position: Position, news: News) {
 }
 
 data Now { moment: Moment, monotonic: MonotonicTime, time_of_day: TimeOfDay, night: Date }
+
+fn Now.poll(self, valve: Int, position: Position) -> Poll {
+  Poll { valve, position, now: @monotonic, time_of_day: @time_of_day, tonight: @night }
+}
 
 fn read_clocks(town: Config) -> Now {
   // A reduction's expiry counts from the first reading, and its settling period from the second.

@@ -1,8 +1,10 @@
 // Decides how each valve moves. It's told what the gauges and valves show and what time it is, and
 // reaches nothing itself.
+part keeper_terms
+
 import time { Date, TimeOfDay }
 import ./flows { Sample }
-import ./network { Level, Network, Zone }
+import ./network { Level, Meters, Network, Zone }
 import ./pace { Pace }
 import ./plateau { Plateaus, Suspect }
 import ./readings { Position, Reading }
@@ -110,30 +112,6 @@ pub type Keeper {
     every valve in 0..@valves.size { has_same_reads(@valves[valve], (old @valves)[valve]) }
   }
 
-spec fn has_same_reads(one: Valve, other: Valve) -> Bool {
-  one.last_read == other.last_read and one.motion.stood_at == other.motion.stood_at
-}
-
-spec fn is_no_better(judged_by: Reading?, newest: Reading?) -> Bool {
-  kept = judged_by else return newest is none
-  newest is some(latest) and kept.pressure <= latest.pressure and kept.taken_at <= latest.taken_at
-}
-
-spec fn settling_time(zone: Zone, pace: Pace) -> Duration {
-  if zone.settle is some(own) { own } else { pace.settle }
-}
-
-// A whole settling period lies between the latest reductions of two valves that feed this zone,
-// however late the first took effect. It's as long as the first's own zone and this one both need.
-spec fn Keeper.are_apart(self, one: Int, other: Int, zone: Int) -> Bool {
-  a = @valves[one].motion.lowered_at else return true
-  b = @valves[other].motion.lowered_at else return true
-  first = if a < b { one } else { other }
-  gap = if a < b { b - a } else { a - b }
-  gap >= @pace.call + settling_time(@network.zones[first], @pace)
-    and gap >= @pace.call + settling_time(@network.zones[zone], @pace)
-}
-
 pub fn Keeper.new(network: Network, night: Timetable, pace: Pace, now: MonotonicTime) -> Keeper {
   claim result.network == network and result.night == night and result.pace == pace
   claim every reading in result.readings { reading is none }
@@ -230,17 +208,6 @@ pub fn Keeper.samples(self, now: MonotonicTime, is_reference: Bool) -> Map<Text,
   samples
 }
 
-// Rule 10: the zone has full pressure, and none of its flow may be a hydrant's.
-spec fn Keeper.is_fit_for_reference(self, zone: Int, reading: Reading, now: MonotonicTime) -> Bool {
-  reading.taken_at >= @valves[zone].held_until
-    and (every fire in @fires { not @network.paths[fire].has(zone) })
-    and every valve in @network.paths[zone] {
-      @valves[valve].last_read.setting is some(setting)
-        and @network.zones[valve].full - setting <= 0.1
-        and now - @valves[valve].last_read.at <= @pace.stale
-    }
-}
-
 fn Keeper.is_undisturbed(self, zone: Int, now: MonotonicTime) -> Bool {
   not @is_held(zone)
     and not @may_show_past_fire(zone)
@@ -329,180 +296,63 @@ pub fn Keeper.is_booked(self, night: Date) -> Bool? {
 }
 
 // Says what to do with a valve that has just been read, and takes it that this is done at once.
-pub fn Keeper.decide(
-  edit self,
-  valve: Int,
-  position: Position,
-  now: MonotonicTime,
-  time_of_day: TimeOfDay,
-  tonight: Date,
-) -> Move {
+pub fn Keeper.decide(edit self, poll: Poll) -> Move {
+  require 0 <= poll.valve < @valves.size
+  spec own = (old @network).zones[poll.valve]
+  spec earlier = (old @valves)[poll.valve]
+  spec setting = poll.position.setting
+
   // Rule 1: no valve is lowered while a zone it feeds is below its minimum or has stale readings.
-  // They stay fresh for as long as the reduction may be on its way.
-  claim if result is :lower(_) {
-    every zone in 0..@readings.size {
-      if @network.paths[zone].has(valve) {
-        @readings[zone] is some(reading)
-          and reading.pressure >= @network.zones[zone].minimum
-          and 0s <= now - reading.taken_at <= @pace.stale - @pace.call
-      }
-    }
+  // Such a zone gets help from every valve that has any to give.
+  claim if result is :lower(_) { @are_fed_zones_supplied(poll) }
+  claim if setting < own.full and @may_feed_short(poll) { result is :raise(_, _) }
+
+  // One that's known to be short waits no longer than `open` from the first step that does nothing.
+  claim if @feeds_known_short(poll.valve, poll.now)
+      and poll.now - first_unanswered(earlier, poll).at >= @pace.open {
+    keeps_full(result, setting, own)
   }
 
-  // Every reduction goes into the record that rule 2 is about.
-  claim every other in 0..@valves.size {
-    @valves[other].motion.lowered_at
-      == if other == valve and result is :lower(_) {
-        now
-      } else {
-        (old @valves)[other].motion.lowered_at
-      }
+  claim if result is :raise(to, _) and to < own.full {
+    @valves[poll.valve].steps_up.unanswered == first_unanswered(earlier, poll)
   }
 
-  // Rule 3: a fire's supply path stays at full pressure.
-  claim every zone in @fires {
-    if @network.paths[zone].has(valve) { keeps_full(result, position, @network.zones[valve].full) }
+  // Rule 2: each move is noted, and a valve's steps down are its zone's settling time apart.
+  claim has_noted_read(@valves, old @valves, poll)
+  claim @has_noted_move(old @valves, poll, result)
+  claim if result is :lower(_) and earlier.motion.lowered_at is some(ordered) {
+    poll.now - ordered >= @pace.call + settling_time(own, @pace)
   }
 
-  // Rule 3: nor is a valve lowered while its restore is owed, even after the all-clear.
-  claim if result is :lower(_) { not @to_restore.has(valve) }
+  // Rule 3: a fire's supply path stays at full pressure, and no reduction outlasts a restore.
+  claim if @feeds_fire(poll.valve) { keeps_full(result, setting, own) }
+  claim if result is :lower(_) { @is_clear_of_restores(poll.valve) }
+  claim @to_restore == old @to_restore
 
-  // Rule 3: `fire` saves its request and then changes the revision. So a reduction waits for a look
-  // at the requests that began after its revision was first read. Any request that this missed has
-  // its restore still to come, which voids the reduction or undoes it.
-  claim if result is :lower(_) { @fires_as_of > @valves[valve].motion.moved_at }
+  // Rule 4: a step is small, and every street that it reaches can spare it.
+  claim if result is :lower(to) { 0 < setting - to <= @pace.step and to >= own.lowest }
+  claim if result is :lower(to) { @can_fed_zones_spare(poll, setting - to) }
+  claim if result is :lower(to) { @can_stuck_gauges_spare(poll, setting - to) }
+  claim if result is :lower(_) { @have_fed_zones_settled(poll, old @valves) }
+
+  // Rule 5: the climb to full is never undone, and a valve that's behind it catches up, though
+  // never past full. It's full all day, and that isn't left to a poll that may come too late.
+  spec lowest_now = (old @night).floor(own, poll.time_of_day)
+  claim if result is :lower(_) { @night.is_trimming(poll.time_of_day) }
+  claim if setting < lowest_now { result is :raise(to, _) and to >= lowest_now }
+  claim if result is :raise(to, _) { setting < to <= own.full }
+  claim if @is_day_or_nearly(poll.time_of_day) { keeps_full(result, setting, own) }
 
   // Rule 9: no valve is lowered unless tonight is known not to be booked, and on a night that is,
   // it's kept at full.
-  claim if result is :lower(_) { @booking == Booking { night: tonight, is_booked: false } }
-  claim if @booking == (Booking { night: tonight, is_booked: true }) {
-    keeps_full(result, position, @network.zones[valve].full)
+  claim if result is :lower(_) {
+    @booking == Booking { night: poll.tonight, is_booked: false }
   }
 
-  // The rules here are about what it was told, which it leaves alone.
-  claim @readings == old @readings and @fires == old @fires and @to_restore == old @to_restore
-
-  // Rule 2: a valve's steps down are its zone's settling time apart, however late the first took
-  // effect.
-  claim if result is :lower(_) and (old @valves)[valve].motion.lowered_at is some(ordered) {
-    now - ordered >= @pace.call + settling_time(@network.zones[valve], @pace)
+  claim if @booking == (Booking { night: poll.tonight, is_booked: true }) {
+    keeps_full(result, setting, own)
   }
 
-  // Rule 4: the step is small, and leaves every street its minimum and the margin even if that
-  // street loses all of it.
-  claim if result is :lower(to) {
-    0 < position.setting - to <= @pace.step
-      and to >= @network.zones[valve].lowest
-      and every zone in 0..@readings.size {
-        if @network.paths[zone].has(valve) and @readings[zone] is some(reading) {
-          reading.pressure - (position.setting - to) >= @network.zones[zone].minimum + @pace.margin
-        }
-      }
-  }
-
-  // Rule 4: it does so even if the street has also lost all that its gauge hasn't shown.
-  claim every zone in 0..@readings.size {
-    if result is :lower(to) and @network.paths[zone].has(valve) {
-      @plateaus.by_zone[zone] is some(shown)
-        and shown.pressure - shown.come_down - (position.setting - to)
-          >= @network.zones[zone].minimum + @pace.margin
-    }
-  }
-
-  // Rule 4: each of those readings was taken after its zone's whole supply path had settled, both
-  // from the reductions that were ordered and from any other move.
-  claim every zone in 0..@readings.size {
-    if result is :lower(_)
-        and @network.paths[zone].has(valve)
-        and @readings[zone] is some(reading) {
-      is_settled(zone, reading.taken_at, @network, @pace, @valves, old @valves)
-    }
-  }
-
-  // Those other moves are a raise, and any command that has reached the valve since it was read.
-  claim if result is :raise(_, _) { @valves[valve].motion.moved_at >= now + @pace.call }
-  claim if (old @valves)[valve].motion.revision != position.revision {
-    @valves[valve].motion.moved_at >= now
-  }
-
-  claim every other in 0..@valves.size {
-    @valves[other].motion.revision
-      == if other == valve { position.revision } else { (old @valves)[other].motion.revision }
-  }
-
-  // Rule 2: so is a read more than 0.1 m from where it stood, however slowly it has crept there.
-  claim if (old @valves)[valve].motion.stood_at is some(stood)
-      and -0.1 <= position.setting - stood <= 0.1
-      and (old @valves)[valve].motion.revision == position.revision {
-    @valves[valve].motion.stood_at == stood
-  } else {
-    @valves[valve].motion.stood_at == position.setting and @valves[valve].motion.moved_at >= now
-  }
-
-  // Rule 10: this read is kept for this valve alone.
-  claim @valves[valve].last_read == LastRead { setting: position.setting, at: now }
-  claim every other in 0..@valves.size {
-    other == valve or has_same_reads(@valves[other], (old @valves)[other])
-  }
-
-  // Rule 5: by day nothing is lowered, and a valve that's below its full setting is sent there.
-  claim if not @night.is_night(time_of_day) {
-    keeps_full(result, position, @network.zones[valve].full)
-  }
-
-  // Rule 5: nor is that left to a poll that may come too late.
-  claim if @night.is_day_within(time_of_day, @pace.poll + @pace.call * 3) {
-    keeps_full(result, position, @network.zones[valve].full)
-  }
-
-  // Rule 5: the climb to full is never undone, and a valve that's behind it catches up.
-  spec lowest_now = (old @night).floor((old @network).zones[valve], time_of_day)
-  claim if result is :lower(_) { @night.is_trimming(time_of_day) }
-  claim if position.setting < lowest_now { result is :raise(to, _) and to >= lowest_now }
-
-  // A zone that's below its minimum gets help from every valve that has any to give.
-  claim every zone in 0..@readings.size {
-    if @network.paths[zone].has(valve)
-        and @readings[zone] is some(reading)
-        and reading.pressure < @network.zones[zone].minimum
-        and position.setting < @network.zones[valve].full {
-      result is :raise(_, _)
-    }
-  }
-
-  // So does a zone that may be, for all that the keeper knows.
-  claim every zone in 0..@readings.size {
-    if @network.paths[zone].has(valve) and position.setting < @network.zones[valve].full {
-      result is :raise(_, _)
-        or (@readings[zone] is some(reading) and now - reading.taken_at <= @pace.stale)
-    }
-  }
-
-  // A zone that's known to be short waits no longer than `open` for steps that do nothing.
-  claim every zone in 0..@readings.size {
-    if @network.paths[zone].has(valve)
-        and @is_known_short(zone, now)
-        and (old @valves)[valve].steps_up.unanswered is some(step)
-        and position.setting <= step.from
-        and now - step.at >= @pace.open {
-      keeps_full(result, position, @network.zones[valve].full)
-    }
-  }
-
-  // That time runs from the first such step.
-  claim if result is :raise(to, _) and to < @network.zones[valve].full {
-    if (old @valves)[valve].steps_up.unanswered is some(step) and position.setting <= step.from {
-      @valves[valve].steps_up.unanswered == step
-    } else {
-      @valves[valve].steps_up.unanswered == StepUp { from: position.setting, at: now }
-    }
-  }
-
-  claim if result is :raise(to, _) { position.setting < to <= @network.zones[valve].full }
-
-  require 0 <= valve < @valves.size
-
-  poll = Poll { valve, position, now, time_of_day, tonight }
   fed = @fed_zones(poll.valve)
   @note_position(poll, fed)
   @review_steps_up(poll, fed)
@@ -527,46 +377,6 @@ pub fn Keeper.decide(
   :lower(to)
 }
 
-// Each valve on the zone's supply path has been still for the settling time of every zone on the
-// way from it, counting both ends. Reductions go by `earlier`, to leave out the one at hand.
-spec fn is_settled(
-  zone: Int,
-  at: MonotonicTime,
-  network: Network,
-  pace: Pace,
-  valves: [Valve],
-  earlier: [Valve],
-) -> Bool {
-  every feeder in network.paths[zone] {
-    every between in network.paths[zone] {
-      settle = settling_time(network.zones[between], pace)
-      if network.paths[between].has(feeder) {
-        at - valves[feeder].motion.moved_at >= settle
-          and if earlier[feeder].motion.lowered_at is some(ordered) {
-            at - ordered >= pace.call + settle
-          }
-      }
-    }
-  }
-}
-
-spec fn keeps_full(move: Move, position: Position, full: Level) -> Bool {
-  if position.setting < full { move is :raise(to, _) and to == full } else { move is :hold }
-}
-
-// The harm that rule 4 is there to stop. Whatever state the keeper is in, and however long it
-// waits, a zone can't give up two steps on the strength of one reading. Only the prover needs this.
-pub fn spends_pressure_twice(edit keeper: Keeper, zone: Int, first: Poll, second: Poll) -> Bool {
-  claim not result
-
-  keeper.network.feeds(first.valve, zone)
-    and keeper.network.feeds(second.valve, zone)
-    and keeper.decide(first.valve, first.position, first.now, first.time_of_day, first.tonight)
-      is :lower(_)
-    and keeper.decide(second.valve, second.position, second.now, second.time_of_day, second.tonight)
-      is :lower(_)
-}
-
 // The gauges that have newly held back a step by not changing.
 pub fn Keeper.take_suspects(edit self) -> List<Suspect> { @plateaus.take_suspects() }
 
@@ -589,10 +399,8 @@ pub fn Keeper.decide_unread(
   }
 
   // Rule 1: a zone that's known to be short doesn't wait for any valve on its supply path.
-  claim every zone in 0..@readings.size {
-    if @network.paths[zone].has(valve) and @is_known_short(zone, now) {
-      result is :raise(to, _) and to == @network.zones[valve].full
-    }
+  claim if @feeds_known_short(valve, now) {
+    result is :raise(to, _) and to == @network.zones[valve].full
   }
 
   // Any other failed read by night waits.
@@ -600,9 +408,7 @@ pub fn Keeper.decide_unread(
     or is_reference
     or now - @valves[valve].last_read.at > @pace.stale
     or @night.is_day_within(time_of_day, @pace.poll + @pace.call * 3)
-    or any zone in 0..@readings.size {
-      @network.paths[zone].has(valve) and @is_known_short(zone, now)
-    }
+    or @feeds_known_short(valve, now)
 
   can_wait = now - @valves[valve].last_read.at <= @pace.stale
     and not @is_full_due(time_of_day)
@@ -611,14 +417,6 @@ pub fn Keeper.decide_unread(
   if can_wait { return :hold }
   @valves[valve].motion.note_move(now + @pace.call)
   :raise(@network.zones[valve].full, :unreadable)
-}
-
-spec fn Keeper.is_known_short(self, zone: Int, now: MonotonicTime) -> Bool {
-  minimum = @network.zones[zone].minimum
-  (@readings[zone] is some(kept) and kept.pressure < minimum and now - kept.taken_at <= @pace.stale)
-    or (@newest[zone] is some(newest)
-      and newest.pressure < minimum
-      and now - newest.taken_at <= @pace.stale)
 }
 
 fn Keeper.fed_zones(self, valve: Int) -> List<Int> {
@@ -727,6 +525,14 @@ fn Keeper.note_raise(edit self, poll: Poll, to: Level) {
 
 // Whether the valve may take a step down, if its gauges are sound and its turn has come.
 fn Keeper.may_lower(self, poll: Poll, fed: [Int]) -> Bool {
+  proved require every zone in 0..@valves.size {
+    fed.has(zone) == @network.paths[zone].has(poll.valve)
+  }
+
+  claim if result { @can_fed_zones_spare(poll, @pace.step) }
+  claim if result { @have_fed_zones_settled(poll, @valves) }
+  claim if result { @are_reductions_past(poll) }
+
   // A valve that's above its full setting was opened by someone else, who had a reason.
   @floor(poll) < poll.position.setting <= @network.zones[poll.valve].full
     and @night.is_trimming(poll.time_of_day)
@@ -768,10 +574,6 @@ fn Keeper.longest_settle(self, fed: [Int]) -> Duration {
   claim if @has_no_own_times() { result == @pace.settle }
 
   fed.map(zone => @settle(zone)).max() else panic("a valve feeds its own zone")
-}
-
-spec fn Keeper.has_no_own_times(self) -> Bool {
-  every zone in @network.zones { zone.settle is none }
 }
 
 // A zone hasn't settled while a slower one that its water comes through has yet to.

@@ -57,7 +57,8 @@ fn Bench.poll(
   at: Str = "01:00",
 ) -> Move {
   time_of_day = TimeOfDay.parse(at) else panic("that's a time")
-  @keeper.decide(Int(site), Position { setting, revision }, @now, time_of_day, tonight)
+  position = Position { setting, revision }
+  @keeper.decide(Poll { valve: Int(site), position, now: @now, time_of_day, tonight })
 }
 
 // Like `poll`, for a valve that has been at this setting, and has waited out every head start.
