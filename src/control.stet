@@ -53,6 +53,19 @@ pub fn run(town: Config, saved: SavedFolder, field: Gateway) {
   }
 }
 
+// Returns none if the listing fails or takes too long. One that's given up on keeps a thread, so
+// once the listings are failing, the next waits for the disk however long that takes.
+fn try_listing<T, E: Shown>(edit problems: Trouble, list: fn() -> T fails E) -> T? {
+  limit = if problems.is_failing { forever } else { listing_limit }
+  found = tasks.limit_waits(limit, list) catch e {
+    problems.note_failure("{e}")
+    return none
+  }
+
+  problems.note_success()
+  found
+}
+
 fn watch_fires(town: Config, saved: SavedFolder) {
   // Rule 3: a zone's hold ends only if the requests were read, and it had none.
   claim before State.note_fires(zones, _) {
@@ -69,14 +82,7 @@ fn watch_fires(town: Config, saved: SavedFolder) {
   while not tasks.is_canceled() {
     invariant was_told_of(known)
 
-    var look: Look? = none
-
-    // A look that's given up on keeps a thread, so once every zone is held, wait for the disk.
-    limit = if problems.is_failing { forever } else { listing_limit }
-    problems.watch(() => {
-      look = tasks.limit_waits(limit, () => look_for_fires(town, saved))
-    })
-
+    look = try_listing(edit problems, () => look_for_fires(town, saved))
     if tasks.is_canceled() { return }
 
     // If the requests can't be read or understood, there may be a fire anywhere.
@@ -131,13 +137,7 @@ fn watch_bookings(town: Config, saved: SavedFolder) {
 
   var problems = Trouble("reading the bookings")
   while not tasks.is_canceled() {
-    var booking: Booking? = none
-    limit = if problems.is_failing { forever } else { listing_limit }  // as for the requests
-    problems.watch(() => {
-      booking = tasks.limit_waits(limit, () => look_up_booking(town, saved))
-    })
-
-    State.note_booking(booking)
+    State.note_booking(try_listing(edit problems, () => look_up_booking(town, saved)))
     _ = tasks.sleep(booking_check_interval)
   }
 }
@@ -251,9 +251,9 @@ fn restore_for_fire(
 
   zone = town.network.zones[valve]
   progress.note_sent(Clock.monotonic())
-  is_accepted = tasks.cancel_when_with(
+  tasks.cancel_when_with(
     edit progress,
-    () => keep_trying(field, zone, edit problems),
+    () => restore.keep_trying(field, zone, why => problems.note_failure(why)),
     (edit followed) => {
       var pause = max(next_poll - Clock.monotonic(), 0s)
       while tasks.sleep(pause) is :woke {
@@ -261,28 +261,13 @@ fn restore_for_fire(
         pause = town.pace.poll
       }
     },
-  )
+  ) catch _ {
+    return
+  }  // The keeper is stopping.
 
-  if not is_accepted { return }
+  problems.note_success()
   note_raised(zone, zone.full, :fire, edit progress)
   State.note_restored(valve, Clock.monotonic())
-}
-
-// Returns false if it's canceled first.
-fn keep_trying(field: Gateway, zone: Zone, edit problems: Trouble) -> Bool {
-  claim Gateway.raise(_, zone.name, zone.full) called
-  claim if result { Gateway.raise(_, zone.name, zone.full) returned _ }
-
-  loop {
-    var is_accepted = false
-    problems.watch(() => {
-      field.raise(zone.name, zone.full)
-      is_accepted = true
-    })
-
-    if is_accepted { return true }
-    if tasks.sleep(restore.retry_delay) is not :woke { return false }
-  }
 }
 
 // Polls a valve whose restore is being tried. Those tries serve for any raise that's decided on,

@@ -41,21 +41,28 @@ fn restore_valve(field: Gateway, zone: Zone, pace: Pace) -> Bool {
   claim result == was_read_at_full(zone)
   claim result == (log_restored called) and result == (log_unconfirmed never called)
 
-  tasks.limit_waits(raise_limit(pace), () => keep_trying(field, zone))
-    and tasks.limit_waits(pace.open, () => wait_until_open(field, zone))
+  tasks.limit_waits(raise_limit(pace), () => keep_trying(field, zone, _ => {})) catch e {
+    log_unconfirmed(zone, "{e}")
+    return false
+  }
+
+  tasks.limit_waits(pace.open, () => wait_until_open(field, zone))
 }
 
-fn keep_trying(field: Gateway, zone: Zone) -> Bool {
-  claim result == (Gateway.raise(_, zone.name, zone.full) returned _)
+// Sends the valve to full until the gateway accepts that, and passes on why each try has failed. If
+// it's canceled or runs out of time first, it fails as its last try did.
+pub fn keep_trying(field: Gateway, zone: Zone, on_failure: fn(LogLine)) {
+  claim Gateway.raise(_, zone.name, zone.full) called
+  claim succeeds == (Gateway.raise(_, zone.name, zone.full) returned _)
 
   loop {
     field.raise(zone.name, zone.full) catch e {
+      on_failure("{e}")
       if tasks.sleep(retry_delay) is :woke { continue }
-      log_unconfirmed(zone, "{e}")
-      return false
+      fail e
     }
 
-    return true
+    return
   }
 }
 
