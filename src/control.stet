@@ -8,15 +8,15 @@ import ./bookings
 import ./config { Config }
 import ./fires
 import ./gateway { Gateway }
+import ./inlet { Inlet }
 import ./keeper { Booking, Keeper, Poll, Reason }
-import ./network { Level, Zone }
-import ./opening { News, Opening }
 import ./readings { Position }
 import ./records
 import ./restore
 import ./saved_folder { SavedFolder }
 import ./timetable { Timetable }
 import ./trouble { Trouble }
+import ./opening
 
 const fire_check_interval = 200ms
 const booking_check_interval = 1s
@@ -211,10 +211,11 @@ fn tend_valve(town: Config, field: Gateway, valve: Int) {
   claim before restore_for_fire(_, _, restored, _, _, _) { restored == valve }
 
   zone = town.network.zones[valve]
-  var problems = Trouble("valve {zone.name}"), progress = Opening(), next_poll = Clock.monotonic()
+  var problems = Trouble("valve {zone.name}"), inlet = Inlet(zone, town.pace)
+  var next_poll = Clock.monotonic()
   while not tasks.is_canceled() {
     if State.must_restore(valve) {
-      restore_for_fire(town, field, valve, next_poll, edit problems, edit progress)
+      restore_for_fire(town, field, valve, next_poll, edit problems, edit inlet)
       _ = tasks.sleep(restore.retry_delay)
       continue
     }
@@ -222,7 +223,11 @@ fn tend_valve(town: Config, field: Gateway, valve: Int) {
     // A fire doesn't wait for the next poll, or for a reduction that's under way.
     tasks.cancel_when(
       () => {
-        problems.watch(() => adjust(town, field, valve, edit progress))
+        problems.watch(() => {
+          adjust(town, field, valve, edit inlet)
+          log_stuck_gauges(town)  // Deciding on a step is what finds them.
+        })
+
         next_poll = Clock.monotonic() + town.pace.poll
         _ = tasks.sleep(town.pace.poll)
       },
@@ -233,60 +238,51 @@ fn tend_valve(town: Config, field: Gateway, valve: Int) {
   }
 }
 
-// The valve's polls go on beside the tries, so that neither waits for the other.
 fn restore_for_fire(
   town: Config,
   field: Gateway,
   valve: Int,
   next_poll: MonotonicTime,
   edit problems: Trouble,
-  edit progress: Opening,
+  edit inlet: Inlet,
 ) {
-  // A restore is owed until the gateway has accepted it, and rule 7 counts it only then.
+  require inlet.zone == town.network.zones[valve]
+
+  // A restore is owed until the gateway has accepted it.
   spec own = town.network.zones[valve]
   claim before State.note_restored(_, _) { Gateway.raise(_, own.name, own.full) returned _ }
-  claim before Opening.note_accepted(_) { Gateway.raise(_, own.name, own.full) returned _ }
   claim before State.note_restored(restored, _) { restored == valve }
   claim Gateway.raise(_, own.name, own.full) called
 
-  zone = town.network.zones[valve]
-  progress.note_sent(Clock.monotonic())
-  tasks.cancel_when_with(
-    edit progress,
-    () => restore.keep_trying(field, zone, why => problems.note_failure(why)),
-    (edit followed) => {
-      var pause = max(next_poll - Clock.monotonic(), 0s)
-      while tasks.sleep(pause) is :woke {
-        observe(town, field, valve, edit followed)
-        pause = town.pace.poll
-      }
-    },
-  ) catch _ {
+  inlet.restore(field, edit problems, (edit polled) => {
+    var pause = max(next_poll - Clock.monotonic(), 0s)
+    while tasks.sleep(pause) is :woke {
+      observe(town, field, valve, edit polled)
+      pause = town.pace.poll
+    }
+  }) catch _ {
     return
   }  // The keeper is stopping.
 
-  problems.note_success()
-  note_raised(zone, zone.full, :fire, edit progress)
   State.note_restored(valve, Clock.monotonic())
 }
 
 // Polls a valve whose restore is being tried. Those tries serve for any raise that's decided on,
 // and have it logged as failing.
-fn observe(town: Config, field: Gateway, valve: Int, edit progress: Opening) {
+fn observe(town: Config, field: Gateway, valve: Int, edit inlet: Inlet) {
+  require inlet.zone == town.network.zones[valve]
+
   // The Keeper is told of each read, as it is of any other.
   claim after Gateway.read_valve returned _ { State.decide called }
   claim before State.decide(poll) { is_latest_read(poll, town, valve) }
-  claim before restore.log_restored(named) { has_opened(named, town.network.zones[valve]) }
 
-  zone = town.network.zones[valve]
-  position = field.read_valve(zone.name) catch _ { return }
-  now = read_clocks(town)
-  progress.note_sent(now.monotonic)  // An earlier read at full may have stopped the count.
-  log_news(zone, position, progress.note_setting(zone, position.setting, now.monotonic, town.pace))
-  _ = State.decide(now.poll(valve, position))
+  position = inlet.read(field) catch _ { return }
+  _ = State.decide(read_clocks(town).poll(valve, position))
 }
 
-fn adjust(town: Config, field: Gateway, valve: Int, edit progress: Opening) {
+fn adjust(town: Config, field: Gateway, valve: Int, edit inlet: Inlet) {
+  require inlet.zone == town.network.zones[valve]
+
   // The only reduction that's sent is the one that the Keeper has just decided on.
   claim before Gateway.lower(_, name, to, _, _) {
     name == town.network.zones[valve].name and last State.decide returned :lower(to)
@@ -334,33 +330,22 @@ fn adjust(town: Config, field: Gateway, valve: Int, edit progress: Opening) {
   claim Gateway.read_valve.calls.size == 1
 
   // Rule 7: it's called restored on this poll's read, which comes before any raise of this poll's.
-  claim before Opening.note_setting(_, _, _, _, _) { Gateway.raise never called }
-  claim before restore.log_restored(named) { has_opened(named, town.network.zones[valve]) }
+  claim before opening.Opening.note_setting(_, _, _, _, _) { Gateway.raise never called }
 
-  zone = town.network.zones[valve]
-  position = field.read_valve(zone.name) catch e {
+  position = inlet.read(field) catch e {
     now = read_clocks(town)
     if State.decide_unread(valve, now.monotonic, now.time_of_day, now.night) is :raise(to, why) {
-      raise(field, zone, to, why, edit progress)
+      inlet.raise(field, to, why)
     }
 
     fail e
   }
 
   now = read_clocks(town)
-  log_news(zone, position, progress.note_setting(zone, position.setting, now.monotonic, town.pace))
   match State.decide(now.poll(valve, position)) {
-    :hold => for suspect in State.take_suspects() {
-      Log.line(
-        "gauge {town.network.zones[suspect.zone].name}: may be stuck at {suspect.pressure} m"
-      )
-    }
-    :raise(to, why) => raise(field, zone, to, why, edit progress)
-    :lower(to) => {
-      field.lower(zone.name, to, position.revision, now.moment + town.pace.call)
-      progress.note_lowered()
-      Log.line("valve {zone.name}: lowered to {to} m")
-    }
+    :hold => {}
+    :raise(to, why) => inlet.raise(field, to, why)
+    :lower(to) => inlet.lower(field, to, position.revision, now.moment + town.pace.call)
   }
 }
 
@@ -372,17 +357,9 @@ spec fn is_latest_read(poll: Poll, town: Config, valve: Int) -> Bool {
     and (poll.now, poll.time_of_day, poll.tonight) == (now.monotonic, now.time_of_day, now.night)
 }
 
-spec fn has_opened(named: Zone, polled: Zone) -> Bool {
-  named == polled
-    and restore.was_read_at_full(named)
-    and last Opening.note_setting returned :restored
-}
-
-fn log_news(zone: Zone, position: Position, news: News) {
-  match news {
-    :nothing => {}
-    :stuck => restore.log_stuck(zone, position.setting)
-    :restored => restore.log_restored(zone)
+fn log_stuck_gauges(town: Config) {
+  for suspect in State.take_suspects() {
+    Log.line("gauge {town.network.zones[suspect.zone].name}: may be stuck at {suspect.pressure} m")
   }
 }
 
@@ -405,18 +382,4 @@ fn read_clocks(town: Config) -> Now {
   monotonic = Clock.monotonic()
   local = town.time_zone.to_local(moment)
   Now { moment, monotonic, time_of_day: local.time, night: town.night.latest_begun(local) }
-}
-
-fn raise(field: Gateway, zone: Zone, to: Level, why: Reason, edit progress: Opening) {
-  // Rule 7: only the gateway's yes to a raise to full counts.
-  claim before Opening.note_accepted(_) { Gateway.raise(_, zone.name, zone.full) returned _ }
-
-  if to == zone.full { progress.note_sent(Clock.monotonic()) }
-  field.raise(zone.name, to)
-  note_raised(zone, to, why, edit progress)
-}
-
-fn note_raised(zone: Zone, to: Level, why: Reason, edit progress: Opening) {
-  if to == zone.full { progress.note_accepted() }
-  if not progress.is_stuck { Log.line("valve {zone.name}: raised to {to} m {why.words}") }
 }

@@ -13,6 +13,7 @@ import ./config { Config }
 import ./control
 import ./fires
 import ./gateway { Gateway }
+import ./inlet { Inlet }
 import ./logbook { Backlog, Logbook }
 import ./network { Name, Network }
 import ./opening { Opening }
@@ -26,13 +27,9 @@ claim never uses Gateway.lower except [control.adjust]
 claim never uses Http except [Gateway.read_gauge, Gateway.read_valve, Gateway.lower, Gateway.raise]
 
 // Rule 7: no other code calls a valve restored, or takes a raise to have been accepted.
-claim never uses restore.log_restored except [
-  restore.restore_valve,
-  control.adjust,
-  control.observe,
-]
+claim never uses restore.log_restored except [restore.restore_valve, Inlet.read]
 
-claim never uses Opening.note_accepted except [control.raise, control.restore_for_fire]
+claim never uses Opening.note_accepted except [Inlet.raise, Inlet.restore]
 
 const quick_save_limit = 1s
 const slow_save_limit = 30s

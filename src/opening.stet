@@ -6,6 +6,8 @@ import ./pace { Pace }
 pub type Opening {
   // When it was first sent to full, whatever the gateway answered.
   sent_at: MonotonicTime? = none,
+  // Whether it's being sent there again and again, until the gateway accepts that.
+  is_resending: Bool = false,
   // Whether the gateway has accepted one of those raises.
   is_accepted: Bool = false,
   // Whether it has been reported for not opening.
@@ -20,7 +22,15 @@ pub fn Opening.note_sent(edit self, now: MonotonicTime) {
   if @sent_at is none { @sent_at = now }
 }
 
-pub fn Opening.note_accepted(edit self) { @is_accepted = true }
+pub fn Opening.note_resending(edit self, now: MonotonicTime) {
+  @note_sent(now)
+  @is_resending = true
+}
+
+pub fn Opening.note_accepted(edit self) {
+  @is_accepted = true
+  @is_resending = false
+}
 
 // A valve that's being trimmed again isn't late, but a report that has been made stands.
 pub fn Opening.note_lowered(edit self) {
@@ -46,10 +56,11 @@ pub fn Opening.note_setting(
 
   if zone.is_at_full(setting) {
     news: News = if @is_stuck and @is_accepted { :restored } else { :nothing }
-    self = Opening()
+    self = Opening { is_resending: @is_resending }
     return news
   }
 
+  if @is_resending { @note_sent(now) }  // An earlier read at full may have stopped the count.
   sent_at = @sent_at else return :nothing
   if @is_stuck or now - sent_at < pace.open { return :nothing }
   @is_stuck = true
