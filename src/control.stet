@@ -31,6 +31,7 @@ shared port State = Keeper {
   note_booking,
   must_restore,
   note_restored,
+  note_poll_while_restoring,
   decide,
   decide_unread,
   take_suspects,
@@ -257,7 +258,7 @@ fn restore_for_fire(
   inlet.restore(field, edit problems, (edit polled) => {
     var pause = max(next_poll - Clock.monotonic(), 0s)
     while tasks.sleep(pause) is :woke {
-      observe(town, field, valve, edit polled)
+      poll_while_restoring(town, field, valve, edit polled)
       pause = town.pace.poll
     }
   }) catch _ {
@@ -267,17 +268,16 @@ fn restore_for_fire(
   State.note_restored(valve, Clock.monotonic())
 }
 
-// Polls a valve whose restore is being tried. Those tries serve for any raise that's decided on,
-// and have it logged as failing.
-fn observe(town: Config, field: Gateway, valve: Int, edit inlet: Inlet) {
+// The tries at its restore have the valve logged as failing, so a read that fails needn't be.
+fn poll_while_restoring(town: Config, field: Gateway, valve: Int, edit inlet: Inlet) {
   require inlet.zone == town.network.zones[valve]
 
   // The Keeper is told of each read, as it is of any other.
-  claim after Gateway.read_valve returned _ { State.decide called }
-  claim before State.decide(poll) { is_latest_read(poll, town, valve) }
+  claim after Gateway.read_valve returned _ { State.note_poll_while_restoring called }
+  claim before State.note_poll_while_restoring(poll) { is_latest_read(poll, town, valve) }
 
   position = inlet.read(field) catch _ { return }
-  _ = State.decide(read_clocks(town).poll(valve, position))
+  State.note_poll_while_restoring(read_clocks(town).poll(valve, position))
 }
 
 fn adjust(town: Config, field: Gateway, valve: Int, edit inlet: Inlet) {

@@ -377,6 +377,21 @@ pub fn Keeper.decide(edit self, poll: Poll) -> Move {
   :lower(to)
 }
 
+// Takes a poll of a valve that's being restored, which leaves nothing to decide. The tries at its
+// restore serve for any raise that's due, so that's noted as made.
+pub fn Keeper.note_poll_while_restoring(edit self, poll: Poll) {
+  require 0 <= poll.valve < @valves.size
+  claim has_noted_read(@valves, old @valves, poll)
+
+  fed = @fed_zones(poll.valve)
+  @note_position(poll, fed)
+  @review_steps_up(poll, fed)
+  match @raise_due(poll, fed) {
+    some(raise) => @note_raise(poll, raise.to)
+    none => @valves[poll.valve].turns.stop_waiting()
+  }
+}
+
 // The gauges that have newly held back a step by not changing.
 pub fn Keeper.take_suspects(edit self) -> List<Suspect> { @plateaus.take_suspects() }
 

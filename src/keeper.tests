@@ -467,6 +467,34 @@ test "a valve stays at full until the last fire that it feeds is over" {
   expect bench.decide(:trunk) == :lower(49.5)
 }
 
+type NearFull = Int where 48 <= it <= 51
+type Reads = List<(Pause, NearFull, Bool)> where it.size <= 12
+
+test "a poll during a restore leaves the keeper just as deciding on it would" (
+  reads: Reads,
+  is_cleared: Bool,
+) {
+  var bench = Bench()
+  bench.burn([:hilltop])
+  if is_cleared { bench.burn([]) }
+  for (pause, setting, is_short) in reads {
+    bench.pass(1s * pause)
+    if is_short { bench.show(:hilltop, 19) }
+    poll = Poll {
+      valve: Int(Site.old_town),
+      position: Position { setting: Meters.units(setting * 100), revision: 0 },
+      now: bench.now,
+      time_of_day: Timetable {}.flow_from,
+      tonight,
+    }
+
+    var deciding = copy bench.keeper
+    expect deciding.decide(poll) is not :lower(_)
+    bench.keeper.note_poll_while_restoring(poll)
+    expect bench.keeper == deciding
+  }
+}
+
 test "a step waits for a look at the requests that began after the valve's last move" {
   var bench = Bench()
   expect bench.decide(:harbor, revision: 1) == :hold
