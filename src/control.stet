@@ -16,7 +16,6 @@ import ./restore
 import ./saved_folder { SavedFolder }
 import ./timetable { Timetable }
 import ./trouble { Trouble }
-import ./opening
 
 const fire_check_interval = 200ms
 const booking_check_interval = 1s
@@ -330,7 +329,7 @@ fn adjust(town: Config, field: Gateway, valve: Int, edit inlet: Inlet) {
   claim Gateway.read_valve.calls.size == 1
 
   // Rule 7: it's called restored on this poll's read, which comes before any raise of this poll's.
-  claim before opening.Opening.note_setting(_, _, _, _, _) { Gateway.raise never called }
+  claim before Inlet.read(_, _) { Gateway.raise never called }
 
   position = inlet.read(field) catch e {
     now = read_clocks(town)

@@ -17,6 +17,7 @@ pub fn Inlet.new(zone: Zone, pace: Pace) -> Inlet { Inlet { zone, pace, opening:
 
 pub fn Inlet.read(edit self, field: Gateway) -> Position {
   // Rule 7: it's called restored only on this read, and only if a raise has been accepted.
+  claim Gateway.raise never called
   claim before restore.log_restored(named) {
     named == old @zone
       and restore.was_read_at_full(named)

@@ -108,7 +108,7 @@ pub type Keeper {
   claim every method {
     every valve in 0..@valves.size { @valves[valve].held_until >= (old @valves)[valve].held_until }
   }
-  claim every method except [decide, note_position] {
+  claim every method except [decide, note_poll_while_restoring, note_position] {
     every valve in 0..@valves.size { has_same_reads(@valves[valve], (old @valves)[valve]) }
   }
 
