@@ -11,6 +11,7 @@ import time { Date }
 import ./bookings
 import ./config { Config }
 import ./control
+import ./fire_command
 import ./fires
 import ./gateway { Gateway }
 import ./inlet { Inlet }
@@ -30,9 +31,6 @@ claim never uses Http except [Gateway.read_gauge, Gateway.read_valve, Gateway.lo
 claim never uses restore.log_restored except [restore.restore_valve, Inlet.read]
 
 claim never uses Opening.note_accepted except [Inlet.raise, Inlet.restore]
-
-const quick_save_limit = 1s
-const slow_save_limit = 30s
 
 // Trims water pressure at night, zone by zone, to reduce leakage.
 data Options {
@@ -87,78 +85,6 @@ fn run(town: Config) -> u8 {
   })
 
   if is_restored { 0 } else { 1 }
-}
-
-// This restores the valves itself, so that it works even if the keeper is dead. The saved request
-// stops the keeper from trimming them again, and has it go on trying any that weren't reached.
-fn fire(town: Config, name: Str) -> u8 {
-  // Rule 3: it reports success only if the request is saved and its whole supply path is restored.
-  claim if succeeds and result == 0 {
-    town.network.find(name) is some(zone) and save_and_restore(town, name, zone) returned 0
-  }
-
-  claim before restore.to_full(_, _, _) { fires.open(_, name) called }
-
-  zone = town.network.find(name) else fail fires.UnknownZone { name }
-  save_and_restore(town, name, zone, quick_save_limit) catch _ {
-    // The pressure can't wait for the disk, nor the request for a valve to open.
-    (exit_code, _) = tasks.all(
-      () => save_and_restore(town, name, zone, slow_save_limit) catch e { report_unsaved("{e}") },
-      () => restore_path(town, zone),
-    )
-
-    exit_code
-  }
-}
-
-fn save_and_restore(town: Config, name: Str, zone: Int, save_limit: Duration) -> u8 {
-  claim if succeeds and result == 0 {
-    fires.open(_, name) returned _
-      and last restore.to_full(_, restored, _) returned true
-      and every valve in town.network.paths[zone] { restored.has(town.network.zones[valve]) }
-  }
-
-  // The keeper may trim again until the request is saved, so a restore has to follow that.
-  claim if succeeds and result == 0 {
-    after fires.open returned _ { restore.to_full returned true }
-  }
-
-  save_request(town.saved, name, save_limit)
-  if restore_path(town, zone) { 0 } else { 1 }
-}
-
-// Without a config, this command doesn't know the supply path.
-fn leave_to_keeper(saved: Path, name: Str, why: LogLine) -> u8 {
-  claim result != 0
-
-  Log.line("nightkeeper: full pressure is NOT CONFIRMED: {why}")
-  save_request(saved, name, slow_save_limit) catch e { return report_unsaved("{e}") }
-  io.report(1, "nightkeeper: the request is saved, so a keeper that's running will act on it")
-}
-
-fn report_unsaved(why: LogLine) -> u8 {
-  io.report(
-    1,
-    "nightkeeper: the request was NOT SAVED, so stop the keeper or it will trim again: {why}",
-  )
-}
-
-fn save_request(saved: Path, name: Str, limit: Duration) {
-  tasks.limit_waits(limit, () => cores.without_blocking(() => fires.open(saved, name)))
-}
-
-// Returns whether all of it was read at full.
-fn restore_path(town: Config, zone: Int) -> Bool {
-  field = Gateway.from_env(town.pace.call) catch e {
-    Log.line("nightkeeper: full pressure is NOT CONFIRMED: {e}")
-    return false
-  }
-
-  restore.to_full(
-    field,
-    town.network.paths[zone].map(valve => town.network.zones[valve]),
-    town.pace,
-  )
 }
 
 // The zone needn't be in the config, so that a request can be closed after its zone is renamed.
@@ -220,7 +146,7 @@ fn print_savings(town: Config, from: Date, until: Date) -> u8 {
 fn obey(options: Options) -> u8 {
   // Rule 3: a request is turned away only if there's no such zone, or no sign of a keeper to tell.
   claim if options.command is :fire(name) {
-    save_request(_, name) called
+    fire_command.save_request(_, name) called
       or Network.find(_, name) returned none
       or io.exists returned false
       or io.exists failed _
@@ -231,7 +157,7 @@ fn obey(options: Options) -> u8 {
     // A keeper may be running on the config as it was, and its requests can't wait for a repair.
     saved = config.saved_folder(folder)
     return match options.command {
-      :fire(zone) if io.exists(saved) => leave_to_keeper(saved, zone, "{e}")
+      :fire(zone) if io.exists(saved) => fire_command.leave_to_keeper(saved, zone, "{e}")
       :all_clear(zone) if io.exists(saved) => all_clear(saved, zone)
       else => fail e
     }
@@ -239,7 +165,7 @@ fn obey(options: Options) -> u8 {
 
   match options.command {
     :run => run(town)
-    :fire(zone) => fire(town, zone)
+    :fire(zone) => fire_command.run(town, zone)
     :all_clear(zone) => all_clear(town.saved, zone)
     :report(date) => print_report(town, date)
     :reference(none) => print_bookings(town)
