@@ -13,7 +13,7 @@ pub data Config {
   time_zone: time_zones.Zone,
   night: Timetable,
   pace: Pace,
-  saved: Path,  // the folder for all that the program writes
+  saved_path: Path,  // saved/, for all that the program writes (see pinned_folder.stet)
   path: Path,
   source: List<u8>?,  // what the file held
 }
@@ -39,7 +39,7 @@ pub Changed is Shown {
   fn text(self) -> LogLine { "config.json has changed since the keeper started" }
 }
 
-pub fn saved_folder(town_folder: Path) -> Path { "{town_folder}/saved" }
+pub fn saved_path(town_folder: Path) -> Path { "{town_folder}/saved" }
 
 pub fn Config.load(folder: Path) -> Config {
   path: Path = "{folder}/config.json"
@@ -54,7 +54,7 @@ pub fn Config.load(folder: Path) -> Config {
     time_zone,
     night: file.night,
     pace: file.pace,
-    saved: saved_folder(folder),
+    saved_path: saved_path(folder),
     path,
     source,
   }

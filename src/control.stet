@@ -10,10 +10,10 @@ import ./fires
 import ./gateway { Gateway }
 import ./inlet { Inlet }
 import ./keeper { Booking, Keeper, Poll, Reason }
+import ./pinned_folder { PinnedFolder }
 import ./readings { Position }
 import ./records
 import ./restore
-import ./saved_folder { SavedFolder }
 import ./timetable { Timetable }
 import ./trouble { Trouble }
 
@@ -40,13 +40,13 @@ shared port State = Keeper {
 }
 
 // Runs until it's canceled.
-pub fn run(town: Config, saved: SavedFolder, field: Gateway) {
+pub fn run(town: Config, pinned: PinnedFolder, field: Gateway) {
   count = town.network.zones.size
   with State = Keeper(town.network, town.night, town.pace, Clock.monotonic()) {
     _ = tasks.all(
-      () => watch_fires(town, saved),
-      () => watch_bookings(town, saved),
-      () => keep_records(town, saved),
+      () => watch_fires(town, pinned),
+      () => watch_bookings(town, pinned),
+      () => keep_records(town, pinned),
       () => tasks.each_index(count, zone => poll_gauge(town, field, zone)),
       () => tasks.each_index(count, valve => tend_valve(town, field, valve)),
     )
@@ -66,7 +66,7 @@ fn try_listing<T, E: Shown>(edit problems: Trouble, list: fn() -> T fails E) -> 
   found
 }
 
-fn watch_fires(town: Config, saved: SavedFolder) {
+fn watch_fires(town: Config, pinned: PinnedFolder) {
   // Rule 3: a zone's hold ends only if the requests were read, and it had none.
   claim before State.note_fires(zones, _) {
     (last look_for_fires returned look and look.zones == zones)
@@ -82,7 +82,7 @@ fn watch_fires(town: Config, saved: SavedFolder) {
   while not tasks.is_canceled() {
     invariant was_told_of(known)
 
-    look = try_listing(edit problems, () => look_for_fires(town, saved))
+    look = try_listing(edit problems, () => look_for_fires(town, pinned))
     if tasks.is_canceled() { return }
 
     // If the requests can't be read or understood, there may be a fire anywhere.
@@ -106,7 +106,7 @@ spec fn was_told_of(zones: [Int]) -> Bool {
 
 data Look { began_at: MonotonicTime, zones: List<Int> }
 
-fn look_for_fires(town: Config, saved: SavedFolder) -> Look {
+fn look_for_fires(town: Config, pinned: PinnedFolder) -> Look {
   // Rule 3: it's dated from before the listing, however long that takes.
   claim before Clock.monotonic() { fires.list never called }
   claim if succeeds {
@@ -116,7 +116,7 @@ fn look_for_fires(town: Config, saved: SavedFolder) -> Look {
   }
 
   began_at = Clock.monotonic()
-  Look { began_at, zones: cores.without_blocking(() => fires.list(town, saved)) }
+  Look { began_at, zones: cores.without_blocking(() => fires.list(pinned, town)) }
 }
 
 fn log_fires(town: Config, earlier: [Int], current: [Int]) {
@@ -129,7 +129,7 @@ fn log_fires(town: Config, earlier: [Int], current: [Int]) {
   }
 }
 
-fn watch_bookings(town: Config, saved: SavedFolder) {
+fn watch_bookings(town: Config, pinned: PinnedFolder) {
   // Rule 9: the Keeper is told just what has been found.
   claim before State.note_booking(booking) {
     if booking is some(found) { last look_up_booking(town) returned found }
@@ -137,12 +137,12 @@ fn watch_bookings(town: Config, saved: SavedFolder) {
 
   var problems = Trouble("reading the bookings")
   while not tasks.is_canceled() {
-    State.note_booking(try_listing(edit problems, () => look_up_booking(town, saved)))
+    State.note_booking(try_listing(edit problems, () => look_up_booking(town, pinned)))
     _ = tasks.sleep(booking_check_interval)
   }
 }
 
-fn look_up_booking(town: Config, saved: SavedFolder) -> Booking {
+fn look_up_booking(town: Config, pinned: PinnedFolder) -> Booking {
   // Rule 9: a night is judged by a listing that began after it did, when booking had closed.
   claim before bookings.list(_) { read_clocks returned _ }
   claim read_clocks.calls.size == 1
@@ -153,11 +153,11 @@ fn look_up_booking(town: Config, saved: SavedFolder) -> Booking {
   }
 
   night = read_clocks(town).night
-  dates = cores.without_blocking(() => bookings.list(saved))
+  dates = cores.without_blocking(() => bookings.list(pinned))
   Booking { night, is_booked: dates.has(night) }
 }
 
-fn keep_records(town: Config, saved: SavedFolder) {
+fn keep_records(town: Config, pinned: PinnedFolder) {
   // Rule 6: what's saved is the Keeper's samples, under the minute that the timetable gave.
   claim before records.add_samples(_, _, minute, samples, _) {
     last Timetable.measuring_minute returned some(minute)
@@ -184,7 +184,8 @@ fn keep_records(town: Config, saved: SavedFolder) {
 
       samples = State.samples(Clock.monotonic(), is_reference)
       problems.watch(() => cores.without_blocking(() => {
-        saved.confirm()  // Or saving would make a new saved/, in the way of the one that's missing.
+        // Or saving would make a new saved/, in the way of the one that's missing.
+        pinned.confirm()
         records.add_samples(town, date, minute, samples, is_reference)
       }))
     } else if not town.night.is_night(now.time) {

@@ -44,16 +44,16 @@ fn save_and_restore(town: Config, name: Str, zone: Int, save_limit: Duration) ->
     after fires.open returned _ { restore.to_full returned true }
   }
 
-  save_request(town.saved, name, save_limit)
+  save_request(town.saved_path, name, save_limit)
   if restore_path(town, zone) { 0 } else { 1 }
 }
 
 // Without a config, this command doesn't know the supply path.
-pub fn leave_to_keeper(saved: Path, name: Str, why: LogLine) -> u8 {
+pub fn leave_to_keeper(saved_path: Path, name: Str, why: LogLine) -> u8 {
   claim result != 0
 
   Log.line("nightkeeper: full pressure is NOT CONFIRMED: {why}")
-  save_request(saved, name, slow_save_limit) catch e { return report_unsaved("{e}") }
+  save_request(saved_path, name, slow_save_limit) catch e { return report_unsaved("{e}") }
   io.report(1, "nightkeeper: the request is saved, so a keeper that's running will act on it")
 }
 
@@ -64,8 +64,8 @@ fn report_unsaved(why: LogLine) -> u8 {
   )
 }
 
-fn save_request(saved: Path, name: Str, limit: Duration) {
-  tasks.limit_waits(limit, () => cores.without_blocking(() => fires.open(saved, name)))
+fn save_request(saved_path: Path, name: Str, limit: Duration) {
+  tasks.limit_waits(limit, () => cores.without_blocking(() => fires.open(saved_path, name)))
 }
 
 // Returns whether all of it was read at full.

@@ -2,8 +2,9 @@
 // number of people can open and close them at once.
 import io
 import ./config { Config }
-import ./saved_folder { SavedFolder }
+import ./pinned_folder { PinnedFolder }
 
+const subfolder = "fires"
 const suffix = ".fire"
 
 pub data UnknownZone { name: Text }
@@ -12,25 +13,29 @@ pub UnknownZone is Shown {
   fn text(self) -> LogLine { "there's no zone named {@name}" }
 }
 
-pub fn open(saved: Path, zone: Str) {
+fn folder(saved_path: Path) -> Path { "{saved_path}/{subfolder}" }
+
+fn file_of(saved_path: Path, zone: Str) -> Path { "{folder(saved_path)}/{zone}{suffix}" }
+
+pub fn open(saved_path: Path, zone: Str) {
   claim if succeeds { io.save returned _ }
 
-  io.make_folders("{saved}/fires")
-  io.save("{saved}/fires/{zone}{suffix}", "")
+  io.make_folders(folder(saved_path))
+  io.save(file_of(saved_path, zone), "")
 }
 
 // Returns false if the zone had no request.
-pub fn close(saved: Path, zone: Str) -> Bool {
-  file: Path = "{saved}/fires/{zone}{suffix}"
+pub fn close(saved_path: Path, zone: Str) -> Bool {
+  file = file_of(saved_path, zone)
   if not io.exists(file) { return false }
   io.remove(file)
   true
 }
 
 // The zones that have a request.
-pub fn list(town: Config, saved: SavedFolder) -> List<Int> {
+pub fn list(pinned: PinnedFolder, town: Config) -> List<Int> {
   // Rule 3: no request in the folder is passed over.
-  claim every SavedFolder.list_names(_, _) returned names {
+  claim every PinnedFolder.list_names(_, _) returned names {
     fails or every file in names {
       if file.strip_suffix(suffix) is some(name) {
         town.network.find(name) is some(zone) and result.has(zone)
@@ -39,14 +44,14 @@ pub fn list(town: Config, saved: SavedFolder) -> List<Int> {
   }
 
   // A folder that can't be read is never taken for an empty one.
-  claim if succeeds { SavedFolder.list_names returned _ }
+  claim if succeeds { PinnedFolder.list_names returned _ }
 
   // Rule 3: `fire` goes by config.json as it finds it, so a request's supply path is known only if
   // that's still the keeper's.
-  claim before Config.confirm(_) { SavedFolder.list_names returned _ }
+  claim before Config.confirm(_) { PinnedFolder.list_names returned _ }
   claim if succeeds { result.is_empty() or Config.confirm returned _ }
 
-  files = saved.list_names("fires")
+  files = pinned.list_names(subfolder)
   var zones = List<Int>()
   for file in files {
     name = file.strip_suffix(suffix) else continue  // It's a save's temporary file.

@@ -18,9 +18,9 @@ import ./inlet { Inlet }
 import ./logbook { Backlog, Logbook }
 import ./network { Name, Network }
 import ./opening { Opening }
+import ./pinned_folder { PinnedFolder }
 import ./records
 import ./restore
-import ./saved_folder { SavedFolder }
 import ./savings
 
 // No other code lowers a valve.
@@ -69,15 +69,15 @@ fn print_paths(network: Network) -> u8 {
 
 fn run(town: Config) -> u8 {
   field = Gateway.from_env(town.pace.call)
-  io.make_folders(town.saved)
-  saved = SavedFolder.open(town.saved)
-  _lock = io.lock("{town.saved}/lock", 0s) catch io.Error { reason: :busy, .. } {
+  io.make_folders(town.saved_path)
+  pinned = PinnedFolder.open(town.saved_path)
+  _lock = io.lock("{town.saved_path}/lock", 0s) catch io.Error { reason: :busy, .. } {
     return io.report(2, "nightkeeper: another keeper is running for this town")
   }
 
   grace = restore.time_limit(town.pace) + 5s
   (is_restored, _) = sockets.until_signal([:int, :term, :hup], grace, () => {
-    control.run(town, saved, field)
+    control.run(town, pinned, field)
 
     // Nobody will be watching the gauges, or there to prepare for the morning.
     Log.line("stopping, so restoring every valve")
@@ -88,8 +88,8 @@ fn run(town: Config) -> u8 {
 }
 
 // The zone needn't be in the config, so that a request can be closed after its zone is renamed.
-fn all_clear(saved: Path, name: Str) -> u8 {
-  was_open = fires.close(saved, name) catch e { return io.report(1, "nightkeeper: {e}") }
+fn all_clear(saved_path: Path, name: Str) -> u8 {
+  was_open = fires.close(saved_path, name) catch e { return io.report(1, "nightkeeper: {e}") }
   if was_open {
     0
   } else {
@@ -109,7 +109,11 @@ fn print_report(town: Config, wanted: Date?) -> u8 {
 fn change_booking(town: Config, date: Date, is_wanted: Bool) -> u8 {
   tasks.limit_waits(bookings.notice / 2, () => {
     cores.without_blocking(() => {
-      if is_wanted { bookings.book(town, date) } else { bookings.cancel(town, date) }
+      if is_wanted {
+        bookings.book(town.saved_path, date, town.night, town.time_zone)
+      } else {
+        bookings.cancel(town.saved_path, date, town.night, town.time_zone)
+      }
     })
   }) catch e {
     return io.report(1, "nightkeeper: {e}")
@@ -120,7 +124,7 @@ fn change_booking(town: Config, date: Date, is_wanted: Bool) -> u8 {
 
 fn print_bookings(town: Config) -> u8 {
   dates = {
-    if io.exists(town.saved) { bookings.list(SavedFolder.open(town.saved)) } else { [] }
+    if io.exists(town.saved_path) { bookings.list(PinnedFolder.open(town.saved_path)) } else { [] }
   } catch e {
     return io.report(1, "nightkeeper: {e}")
   }
@@ -155,10 +159,10 @@ fn obey(options: Options) -> u8 {
   folder = options.town.path()
   town = Config.load(folder) catch e {
     // A keeper may be running on the config as it was, and its requests can't wait for a repair.
-    saved = config.saved_folder(folder)
+    saved_path = config.saved_path(folder)
     return match options.command {
-      :fire(zone) if io.exists(saved) => fire_command.leave_to_keeper(saved, zone, "{e}")
-      :all_clear(zone) if io.exists(saved) => all_clear(saved, zone)
+      :fire(zone) if io.exists(saved_path) => fire_command.leave_to_keeper(saved_path, zone, "{e}")
+      :all_clear(zone) if io.exists(saved_path) => all_clear(saved_path, zone)
       else => fail e
     }
   }
@@ -166,7 +170,7 @@ fn obey(options: Options) -> u8 {
   match options.command {
     :run => run(town)
     :fire(zone) => fire_command.run(town, zone)
-    :all_clear(zone) => all_clear(town.saved, zone)
+    :all_clear(zone) => all_clear(town.saved_path, zone)
     :report(date) => print_report(town, date)
     :reference(none) => print_bookings(town)
     :reference(some(date)) => change_booking(town, date, is_wanted: true)

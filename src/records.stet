@@ -7,7 +7,7 @@ import ./flows { Night, Sample }
 import ./report
 import ./savings
 
-fn night_file(town: Config, date: Date) -> Path { "{town.saved}/nights/{date}.json" }
+fn night_file(town: Config, date: Date) -> Path { "{town.saved_path}/nights/{date}.json" }
 
 // Returns none if nothing was recorded that night.
 pub fn load(town: Config, date: Date) -> Night? {
@@ -63,7 +63,7 @@ pub fn add_samples(
   // The booking may have been changed by hand, or under another timetable, since the night began.
   if night.reference != is_reference { return }
   if not night.add(minute, night.recent(samples, town.night.time_measured())) { return }
-  io.make_folders("{town.saved}/nights")
+  io.make_folders("{town.saved_path}/nights")
   io.save(night_file(town, date), json.encode(night))
 }
 
@@ -77,10 +77,10 @@ pub fn report_on(town: Config, date: Date) -> Text? {
 }
 
 pub fn publish_report_once(town: Config, date: Date) {
-  file: Path = "{town.saved}/reports/{date}.txt"
+  file: Path = "{town.saved_path}/reports/{date}.txt"
   if io.exists(file) { return }
   text = report_on(town, date) else return
-  io.make_folders("{town.saved}/reports")
+  io.make_folders("{town.saved_path}/reports")
   io.save(file, text)
   Log.line("the report for {date} is ready")
 }

@@ -1,8 +1,15 @@
-// The saved/ folder that a keeper started with. It's kept open, so that no other folder can pass
-// for it, even for a moment.
+// saved/ is reached in two ways.
+//
+// A `saved_path` is a plain path, and leads to whichever folder is there now. Everything is written
+// by that, since writing may have to make the folder, and the nights' records are read by it too.
+//
+// A `PinnedFolder` is the one folder that was there when it was opened. The requests and the
+// bookings are listed only through that, since finding none lets valves be lowered, and a folder
+// that's missing or replaced mustn't pass for an empty one. It's kept open, so that no other folder
+// can be taken for it, even for a moment.
 import io
 
-pub type SavedFolder { path: Path, folder: io.Folder }
+pub type PinnedFolder { path: Path, folder: io.Folder }
 
 pub type Lost = missing | replaced
 
@@ -15,12 +22,12 @@ pub Lost is Shown {
   }
 }
 
-pub fn SavedFolder.open(path: Path) -> SavedFolder {
-  SavedFolder { path, folder: io.Folder.open_to_read(path) }
+pub fn PinnedFolder.open(path: Path) -> PinnedFolder {
+  PinnedFolder { path, folder: io.Folder.open_to_read(path) }
 }
 
-// Fails unless it's still where the other commands save.
-pub fn SavedFolder.confirm(self) {
+// Fails unless it's still the folder that its path leads to.
+pub fn PinnedFolder.confirm(self) {
   claim if succeeds {
     last io.stat returned some(found)
       and last io.Folder.stat returned some(own)
@@ -33,11 +40,11 @@ pub fn SavedFolder.confirm(self) {
 }
 
 // A subfolder isn't made until something is saved in it.
-pub fn SavedFolder.list_names(self, subfolder: Str) -> List<Text> {
+pub fn PinnedFolder.list_names(self, subfolder: Str) -> List<Text> {
   // Rules 3 and 9: a folder that can't be read, or is out of reach, is never taken for an empty
   // one.
   claim if succeeds {
-    SavedFolder.confirm returned _ and io.Folder.list_names called
+    PinnedFolder.confirm returned _ and io.Folder.list_names called
   }
 
   claim every io.Folder.list_names(_, _) returned names { fails or result == names }
