@@ -27,7 +27,7 @@ pub fn Inlet.read(edit self, field: Gateway) -> Position {
   position = field.read_valve(@zone.name)
   match @opening.note_setting(@zone, position.setting, Clock.monotonic(), @pace) {
     :nothing => {}
-    :stuck => restore.log_stuck(@zone, position.setting)
+    :jammed => restore.log_jammed(@zone, position.setting)
     :restored => restore.log_restored(@zone)
   }
 
@@ -76,5 +76,5 @@ pub fn Inlet.restore(
 
 fn Inlet.note_raised(edit self, to: Level, why: Reason) {
   if to == @zone.full { @opening.note_accepted() }
-  if not @opening.is_stuck { Log.line("valve {@zone.name}: raised to {to} m {why.words}") }
+  if not @opening.is_jammed { Log.line("valve {@zone.name}: raised to {to} m {why.words}") }
 }

@@ -169,7 +169,7 @@ pub fn Keeper.note_reading(edit self, zone: Int, reading: Reading) {
   claim @readings[zone] is some(kept) and kept.pressure <= reading.pressure
 
   if @newest[zone] is some(newest) and reading.taken_at < newest.taken_at {
-    if @readings[zone] is some(held) and reading.pressure > held.pressure { return }
+    if @readings[zone] is some(in_use) and reading.pressure > in_use.pressure { return }
   } else {
     @plateaus.note_pressure(zone, reading.pressure)
     @newest[zone] = reading
@@ -469,8 +469,8 @@ fn Keeper.is_any_short(self, zones: [Int], now: MonotonicTime) -> Bool {
 
 // The newest reading counts too, since the one that the zone is judged by may be older and stale.
 fn Keeper.is_short(self, zone: Int, now: MonotonicTime) -> Bool {
-  [@readings[zone], @newest[zone]].any(held => {
-    held is some(reading)
+  [@readings[zone], @newest[zone]].any(known => {
+    known is some(reading)
       and now - reading.taken_at <= @pace.stale
       and reading.pressure < @network.zones[zone].minimum
   })

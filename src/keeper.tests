@@ -17,7 +17,7 @@ type Bench { keeper: Keeper, now: MonotonicTime }
 // It's settled, and has plenty of pressure everywhere.
 fn Bench.new(own_times: [(Site, Period)] = []) -> Bench {
   var bench = Bench.just_started(own_times: own_times)
-  for site in Site.all { _ = bench.decide(site) }
+  for site in Site.all { _ = bench.poll_rigged(site) }
   bench.pass(1h)
   bench
 }
@@ -49,6 +49,7 @@ fn Bench.show(edit self, site: Site, pressure: Pressure, age: Duration = 0s) {
   @keeper.note_reading(Int(site), Reading { pressure, taken_at: @now - age, flow: 1 })
 }
 
+// Just calls `Keeper.decide`.
 fn Bench.poll(
   edit self,
   site: Site,
@@ -61,8 +62,9 @@ fn Bench.poll(
   @keeper.decide(Poll { valve: Int(site), position, now: @now, time_of_day, tonight })
 }
 
-// Like `poll`, for a valve that has been at this setting, and has waited out every head start.
-fn Bench.decide(
+// Like `poll`, but first overwrites the keeper's notes, as if the valve had been at this setting
+// all along, and had waited out every head start.
+fn Bench.poll_rigged(
   edit self,
   site: Site,
   setting: Level = 50,
@@ -77,38 +79,38 @@ fn Bench.decide(
 
 test "a valve goes down a step at a time, as far as its lowest setting" {
   var bench = Bench()
-  expect bench.decide(:harbor) == :lower(49.5)
+  expect bench.poll_rigged(:harbor) == :lower(49.5)
   bench.pass(309s)
-  expect bench.decide(:harbor, 49.5) == :hold
+  expect bench.poll_rigged(:harbor, 49.5) == :hold
   bench.pass(1s)
-  expect bench.decide(:harbor, 30.2) == :lower(30)
+  expect bench.poll_rigged(:harbor, 30.2) == :lower(30)
   bench.pass(1h)
-  expect bench.decide(:harbor, 30) == :hold
+  expect bench.poll_rigged(:harbor, 30) == :hold
 }
 
 test "nothing is lowered in the first settling period of a run" {
   var bench = Bench.just_started()
-  for site in Site.all { expect bench.decide(site) == :hold }
+  for site in Site.all { expect bench.poll_rigged(site) == :hold }
   bench.pass(309s)
-  for site in Site.all { expect bench.decide(site) == :hold }
+  for site in Site.all { expect bench.poll_rigged(site) == :hold }
 }
 
 test "a zone with no pressure to spare holds its whole supply path, and no other valve" {
   var bench = Bench()
   bench.show(:hilltop, each(-3, 19.99, 22.49))
-  expect bench.decide(each(:trunk, :old_town, :hilltop, :spring)) == :hold
-  expect bench.decide(:harbor) == :lower(49.5)
+  expect bench.poll_rigged(each(:trunk, :old_town, :hilltop, :spring)) == :hold
+  expect bench.poll_rigged(:harbor) == :lower(49.5)
   bench.show(:hilltop, 22.5)
-  expect bench.decide(:hilltop) == :lower(49.5)
+  expect bench.poll_rigged(:hilltop) == :lower(49.5)
 }
 
 test "a reading that's stale, about to be, or from the future holds the supply path" {
   var bench = Bench()
   bench.pass(1h)
   bench.show(:hilltop, 30, age: each(91s, 81s, -1h))
-  expect bench.decide(:trunk) == :hold
+  expect bench.poll_rigged(:trunk) == :hold
   bench.show(:hilltop, 30, age: 80s)
-  expect bench.decide(:trunk) == :lower(49.5)
+  expect bench.poll_rigged(:trunk) == :lower(49.5)
 }
 
 test "an older reading doesn't hide a low one" {
@@ -116,7 +118,7 @@ test "an older reading doesn't hide a low one" {
   bench.pass(1m)
   bench.show(:harbor, 18)
   bench.show(:harbor, 30, age: 20s)
-  expect bench.decide(:harbor) == :hold
+  expect bench.poll_rigged(:harbor) == :hold
 }
 
 test "nor do two older readings, of which the first is lower still" {
@@ -125,24 +127,24 @@ test "nor do two older readings, of which the first is lower still" {
   bench.show(:harbor, 18)
   bench.show(:harbor, each(17, 18), age: 30s)
   bench.show(:harbor, 30, age: 20s)
-  expect bench.decide(:harbor) == :hold
+  expect bench.poll_rigged(:harbor) == :hold
   bench.pass(10s)
-  expect bench.decide(:harbor) == :lower(49.5)
+  expect bench.poll_rigged(:harbor) == :lower(49.5)
 }
 
 test "valves that share a zone take turns, and others don't wait" {
   var bench = Bench()
-  expect bench.decide(:old_town) == :lower(49.5)
-  expect bench.decide(:harbor) == :lower(49.5)
+  expect bench.poll_rigged(:old_town) == :lower(49.5)
+  expect bench.poll_rigged(:harbor) == :lower(49.5)
   site: Site = each(:trunk, :hilltop, :spring)
   bench.pass(309s)
-  expect bench.decide(site) == :hold
+  expect bench.poll_rigged(site) == :hold
 
   // The period is over, but the readings were taken during it.
   bench.now += 1s
-  expect bench.decide(site) == :hold
+  expect bench.poll_rigged(site) == :hold
   bench.pass(0s)
-  expect bench.decide(site) == :lower(49.5)
+  expect bench.poll_rigged(site) == :lower(49.5)
 }
 
 // Like `pass`, with hilltop's gauge showing this throughout.
@@ -157,32 +159,32 @@ fn Bench.pass_stuck(edit self, period: Duration, pressure: Pressure) {
 test "a stuck gauge's last step is spent once, even before its valve is read again" {
   var bench = Bench()
   bench.pass_stuck(0s, 22.5)
-  expect bench.decide(:trunk) == :lower(49.5)
+  expect bench.poll_rigged(:trunk) == :lower(49.5)
   if each(true, false) { expect bench.poll(:trunk, 49.5, revision: 1) == :hold }
   expect bench.keeper.take_suspects().is_empty()  // It may yet show the step.
   bench.pass_stuck(1h, 22.5)
-  expect bench.decide(:spring) == :hold and bench.decide(:hilltop) == :hold
+  expect bench.poll_rigged(:spring) == :hold and bench.poll_rigged(:hilltop) == :hold
   expect bench.keeper.take_suspects() == [Suspect { zone: Int(Site.hilltop), pressure: 22.5 }]
   bench.pass_stuck(1s, 22.51)
-  expect bench.decide(:spring) == :lower(49.5)
+  expect bench.poll_rigged(:spring) == :lower(49.5)
 }
 
 test "a reduction that's ignored costs a steady gauge nothing" {
   var bench = Bench()
   bench.pass_stuck(0s, 22.5)
-  expect bench.decide(:trunk) == :lower(49.5)
+  expect bench.poll_rigged(:trunk) == :lower(49.5)
   bench.pass_stuck(1h, 22.5)
-  expect bench.decide(:trunk) == :lower(49.5)
+  expect bench.poll_rigged(:trunk) == :lower(49.5)
 }
 
 test "someone else's move starts a settling period" {
   var bench = Bench()
-  expect bench.decide(:trunk, revision: 1) == :hold
-  expect bench.decide(:hilltop) == :hold
+  expect bench.poll_rigged(:trunk, revision: 1) == :hold
+  expect bench.poll_rigged(:hilltop) == :hold
   bench.pass(299s)
-  expect bench.decide(:hilltop) == :hold
+  expect bench.poll_rigged(:hilltop) == :hold
   bench.pass(1s)
-  expect bench.decide(:hilltop) == :lower(49.5)
+  expect bench.poll_rigged(:hilltop) == :lower(49.5)
 }
 
 type Drift = Int where -15 <= it <= 15  // in centimeters
@@ -204,25 +206,25 @@ test "a step waits a settling time after each move that's seen, and no longer" (
     var trunk = copy bench, harbor = copy bench
     is_settled = bench.now - moved_at >= 5m
     expect (trunk.poll(:trunk, setting, revision: 1) is :lower(_)) == is_settled
-    expect (harbor.decide(:harbor) is :lower(_)) == is_settled
+    expect (harbor.poll_rigged(:harbor) is :lower(_)) == is_settled
   }
 }
 
 test "nothing is lowered outside the hours for it, or from above its full setting" {
   var bench = Bench()
-  expect bench.decide(:harbor, at: each("05:00", "05:59", "12:00", "22:59")) == :hold
-  expect bench.decide(:harbor, 55) == :hold
+  expect bench.poll_rigged(:harbor, at: each("05:00", "05:59", "12:00", "22:59")) == :hold
+  expect bench.poll_rigged(:harbor, 55) == :hold
 }
 
 test "a zone that nears its minimum has its supply path raised, without waiting to settle" {
   var bench = Bench()
   site: Site = each(:trunk, :old_town, :hilltop, :spring)
   bench.show(:hilltop, 21)
-  expect bench.decide(site, 40) == :hold
+  expect bench.poll_rigged(site, 40) == :hold
   bench.show(:hilltop, 20.99)
-  expect bench.decide(:harbor, 30) == :hold
-  expect bench.decide(site, 40) == :raise(40.5, :low_pressure)
-  expect bench.decide(site, 49.8, revision: 1) == :raise(50, :low_pressure)
+  expect bench.poll_rigged(:harbor, 30) == :hold
+  expect bench.poll_rigged(site, 40) == :raise(40.5, :low_pressure)
+  expect bench.poll_rigged(site, 49.8, revision: 1) == :raise(50, :low_pressure)
 }
 
 // Polls trunk a while later, with hilltop at this pressure.
@@ -234,7 +236,7 @@ fn Bench.poll_after(
 ) -> Move {
   @pass(period)
   @show(:hilltop, hilltop)
-  @decide(:trunk, setting)
+  @poll_rigged(:trunk, setting)
 }
 
 test "a valve whose steps do nothing is sent to full, just while a zone is short" {
@@ -247,7 +249,7 @@ test "a valve whose steps do nothing is sent to full, just while a zone is short
   expect bench.poll_after(10s, 42) == :raise(50, :low_pressure)
   expect bench.poll_after(10s, 43) == :raise(50, :low_pressure)
   bench.now += 91s
-  expect bench.decide(:trunk, 43) == :raise(43.5, :stale_readings)
+  expect bench.poll_rigged(:trunk, 43) == :raise(43.5, :stale_readings)
 }
 
 test "a valve that rises at all, or is lowered again, has its steps timed afresh" {
@@ -262,22 +264,22 @@ test "a valve that rises at all, or is lowered again, has its steps timed afresh
 test "a zone whose readings go stale has its supply path raised" {
   var bench = Bench()
   bench.now += 90s
-  expect bench.decide(:trunk, 40) == :hold
+  expect bench.poll_rigged(:trunk, 40) == :hold
   bench.now += 1s
-  expect bench.decide(:trunk, 40) == :raise(40.5, :stale_readings)
+  expect bench.poll_rigged(:trunk, 40) == :raise(40.5, :stale_readings)
 }
 
 test "valves follow the floor up before the morning" {
   var bench = Bench()
-  expect bench.decide(:harbor, 40, at: "05:30") == :hold
-  expect bench.decide(:harbor, 40, at: "05:31") == :raise(40.5, :morning)
-  expect bench.decide(:harbor, 40, at: "05:45") == :raise(45, :morning)
-  expect bench.decide(:harbor, 40, at: "06:00") == :raise(50, :morning)
+  expect bench.poll_rigged(:harbor, 40, at: "05:30") == :hold
+  expect bench.poll_rigged(:harbor, 40, at: "05:31") == :raise(40.5, :morning)
+  expect bench.poll_rigged(:harbor, 40, at: "05:45") == :raise(45, :morning)
+  expect bench.poll_rigged(:harbor, 40, at: "06:00") == :raise(50, :morning)
 }
 
 test "a valve that stays unreadable is sent to full" {
   var bench = Bench()
-  _ = bench.decide(:harbor)
+  _ = bench.poll_rigged(:harbor)
   at_night = Timetable {}.flow_from
   expect bench.keeper.decide_unread(Int(Site.harbor), bench.now + 90s, at_night, tonight) == :hold
   expect bench.keeper.decide_unread(Int(Site.harbor), bench.now + 91s, at_night, tonight)
@@ -445,7 +447,7 @@ test "a fire restores its whole supply path once, and no other valve" {
   var bench = Bench()
   bench.burn([:hilltop])
   expect bench.to_restore() == [:trunk, :old_town, :hilltop, :spring]
-  expect bench.decide(:harbor) == :lower(49.5)
+  expect bench.poll_rigged(:harbor) == :lower(49.5)
 
   for site in Site.all { bench.keeper.note_restored(Int(site), bench.now) }
   bench.burn([:hilltop])
@@ -457,14 +459,14 @@ test "a fire restores its whole supply path once, and no other valve" {
 test "a valve stays at full until the last fire that it feeds is over" {
   var bench = Bench()
   bench.burn([:hilltop, :harbor])
-  expect bench.decide(:trunk, 40) == :raise(50, :fire)
+  expect bench.poll_rigged(:trunk, 40) == :raise(50, :fire)
   bench.burn([:harbor])
   bench.pass(1h)
-  expect bench.decide(:trunk) == :hold
+  expect bench.poll_rigged(:trunk) == :hold
   bench.burn([])
-  expect bench.decide(:trunk) == :hold  // Its restore is still owed.
+  expect bench.poll_rigged(:trunk) == :hold  // Its restore is still owed.
   bench.keeper.note_restored(Int(Site.trunk), bench.now - 1h)
-  expect bench.decide(:trunk) == :lower(49.5)
+  expect bench.poll_rigged(:trunk) == :lower(49.5)
 }
 
 type NearFull = Int where 48 <= it <= 51
@@ -497,13 +499,13 @@ test "a poll during a restore leaves the keeper just as deciding on it would" (
 
 test "a step waits for a look at the requests that began after the valve's last move" {
   var bench = Bench()
-  expect bench.decide(:harbor, revision: 1) == :hold
+  expect bench.poll_rigged(:harbor, revision: 1) == :hold
   moved_at = bench.now
   bench.pass(1h)
   bench.keeper.note_look(moved_at)
-  expect bench.decide(:harbor, revision: 1) == :hold
+  expect bench.poll_rigged(:harbor, revision: 1) == :hold
   bench.keeper.note_look(moved_at + 1ms)
-  expect bench.decide(:harbor, revision: 1) == :lower(49.5)
+  expect bench.poll_rigged(:harbor, revision: 1) == :lower(49.5)
 }
 
 fn Bench.book(edit self) {
@@ -513,19 +515,19 @@ fn Bench.book(edit self) {
 test "on a booked night, valves are kept at full as they are by day" {
   var bench = Bench()
   bench.book()
-  expect bench.decide(:harbor, each(50, 51)) == :hold
-  expect bench.decide(:harbor, 40) == :raise(50, :reference)
+  expect bench.poll_rigged(:harbor, each(50, 51)) == :hold
+  expect bench.poll_rigged(:harbor, 40) == :raise(50, :reference)
   expect bench.fail_to_read(:harbor) == :raise(50, :unreadable)
-  expect bench.decide(:harbor, 40, at: "12:00") == :raise(50, :morning)
+  expect bench.poll_rigged(:harbor, 40, at: "12:00") == :raise(50, :morning)
 }
 
 test "without word of tonight's booking, nothing is lowered, and a short zone is still helped" {
   var bench = Bench()
   last_night = Booking { night: tonight.with_day(13), is_booked: each(true, false) }
   bench.keeper.note_booking(if each(true, false) { last_night } else { none })
-  expect bench.decide(:harbor, 40) == :hold and bench.fail_to_read(:harbor) == :hold
+  expect bench.poll_rigged(:harbor, 40) == :hold and bench.fail_to_read(:harbor) == :hold
   bench.show(:harbor, 19)
-  expect bench.decide(:harbor, 40) == :raise(40.5, :low_pressure)
+  expect bench.poll_rigged(:harbor, 40) == :raise(40.5, :low_pressure)
 }
 
 fn Bench.sampled_for_reference(self) -> List<Site> {
@@ -536,21 +538,21 @@ test "a reference's sample needs a fresh read at full of each valve on the suppl
   var bench = Bench.just_started()
   bench.pass(0s)
   expect bench.sampled_for_reference().is_empty()
-  for site in Site.all { _ = bench.decide(site) }
-  _ = bench.decide(:old_town, 49.89)
+  for site in Site.all { _ = bench.poll_rigged(site) }
+  _ = bench.poll_rigged(:old_town, 49.89)
   expect bench.sampled_for_reference() == [:trunk, :harbor, :spring]
-  _ = bench.decide(:old_town, each(49.9, 51))
+  _ = bench.poll_rigged(:old_town, each(49.9, 51))
   bench.pass(90s)
   expect bench.sampled_for_reference() == Site.all
   bench.pass(1ms)
-  for site in Site.all[1..] { _ = bench.decide(site) }
+  for site in Site.all[1..] { _ = bench.poll_rigged(site) }
   expect bench.sampled_for_reference() == [:spring]
   expect bench.keeper.samples(bench.now, is_reference: false).size == 5
 }
 
 test "a reading from during a fire is no reference's sample, even after the all-clear" {
   var bench = Bench()
-  for site in Site.all { _ = bench.decide(site) }
+  for site in Site.all { _ = bench.poll_rigged(site) }
   bench.burn([:old_town])
   expect bench.sampled_for_reference() == [:hilltop, :harbor, :spring]
   bench.now += 1s
@@ -563,19 +565,19 @@ test "a reading from during a fire is no reference's sample, even after the all-
 // Whether the valve is held until just this much later, and then takes a step.
 fn Bench.steps_after(edit self, period: Duration, site: Site, setting: Level = 50) -> Bool {
   @pass(period - 1ms)
-  if @decide(site, setting) != :hold { return false }
+  if @poll_rigged(site, setting) != :hold { return false }
   @pass(1ms)
-  @decide(site, setting) == :lower(setting - 0.5)
+  @poll_rigged(site, setting) == :lower(setting - 0.5)
 }
 
 test "a zone's own settling time follows a step, a raise, a restore and a turn by hand" {
   settle: Period = each(2.5s, 1m, 15m)
   var bench = Bench([(:harbor, settle)])
-  expect bench.decide(:harbor) == :lower(49.5)
+  expect bench.poll_rigged(:harbor) == :lower(49.5)
   expect bench.steps_after(10s + settle, :harbor, 49.5)
 
   bench.show(:harbor, 19)
-  expect bench.decide(:harbor, 49) == :raise(49.5, :low_pressure)
+  expect bench.poll_rigged(:harbor, 49) == :raise(49.5, :low_pressure)
   bench.pass(5s)
   bench.show(:harbor, 30)
   expect bench.steps_after(5s + settle, :harbor, 49.5)
@@ -585,15 +587,17 @@ test "a zone's own settling time follows a step, a raise, a restore and a turn b
   expect bench.steps_after(settle, :harbor)
 
   bench.pass(1h)
-  expect bench.decide(:harbor, 49.5, revision: 1) == :hold  // It obeyed, and is then turned up.
-  expect bench.decide(:harbor, 50, revision: 0) == :hold
+
+  // It obeyed, and is then turned up.
+  expect bench.poll_rigged(:harbor, 49.5, revision: 1) == :hold
+  expect bench.poll_rigged(:harbor, 50, revision: 0) == :hold
   expect bench.steps_after(settle, :harbor)
 }
 
 test "a valve that ignores reductions sits out turns of its own zone's time" {
   settle: Period = each(1m, 15m)
   var bench = Bench([(:harbor, settle)])
-  expect bench.decide(:harbor) == :lower(49.5)
+  expect bench.poll_rigged(:harbor) == :lower(49.5)
   for turns in 0..13 {
     expect bench.steps_after(10s + settle + (settle + 100s) * min(turns, 10), :harbor)
   }
@@ -616,13 +620,13 @@ table Wait               | moved: Site | next: Site | period: Duration {
 test "a step is given the time of the slowest zone on its way, and no longer" {
   wait = each(Wait.all)
   var bench = Bench([(:trunk, 1m), (:old_town, 15m), (:hilltop, 1m)])
-  expect bench.decide(wait.moved) == :lower(49.5)
+  expect bench.poll_rigged(wait.moved) == :lower(49.5)
   expect bench.steps_after(10s + wait.period, wait.next, 49.5)
 }
 
 test "a valve that waits for a slow zone below it needn't wait out the head start again" {
   var bench = Bench([(:old_town, 1m), (:hilltop, 15m)])
-  expect bench.decide(:old_town) == :lower(49.5)
+  expect bench.poll_rigged(:old_town) == :lower(49.5)
   bench.pass(10s)
   expect bench.poll(:old_town, 49.5) == :hold
   bench.pass(900s)
@@ -632,7 +636,7 @@ test "a valve that waits for a slow zone below it needn't wait out the head star
 test "a quick valve that's jammed leaves a turn for a much slower zone below it" {
   var bench = Bench([(:trunk, 1m), (:harbor, 1h)])
   bench.pass(1h)
-  expect bench.decide(:trunk) == :lower(49.5)
+  expect bench.poll_rigged(:trunk) == :lower(49.5)
   expect bench.steps_after(10s + 1h, :trunk)
   for period in [10s + 1h, 99s] {
     bench.pass(period)

@@ -35,10 +35,10 @@ pub Zone is Json {
   null_is_none = false
 }
 
-// How far off a valve may read.
-pub const tolerance: Meters = 0.1
+// Rules 7 and 10: a valve that reads no further than this below its full setting is at full.
+const full_tolerance: Meters = 0.1
 
-pub fn Zone.is_at_full(self, setting: Level) -> Bool { setting >= @full - tolerance }
+pub fn Zone.is_at_full(self, setting: Level) -> Bool { setting >= @full - full_tolerance }
 
 pub type Mistake = repeated_name(Text) | unknown_feeder(zone: Text, feeder: Text)
 

@@ -10,11 +10,11 @@ pub type Opening {
   is_resending: Bool = false,
   // Whether the gateway has accepted one of those raises.
   is_accepted: Bool = false,
-  // Whether it has been reported for not opening.
-  pub readonly is_stuck: Bool = false,
+  // Whether it has been reported as jammed, for not opening in time.
+  pub readonly is_jammed: Bool = false,
 }
 
-pub type News = nothing | stuck | restored
+pub type News = nothing | jammed | restored
 
 pub fn Opening.new() -> Opening { Opening {} }
 
@@ -34,7 +34,7 @@ pub fn Opening.note_accepted(edit self) {
 
 // A valve that's being trimmed again isn't late, but a report that has been made stands.
 pub fn Opening.note_lowered(edit self) {
-  if not @is_stuck { self = Opening() }
+  if not @is_jammed { self = Opening() }
 }
 
 pub fn Opening.note_setting(
@@ -44,25 +44,28 @@ pub fn Opening.note_setting(
   now: MonotonicTime,
   pace: Pace,
 ) -> News {
-  spec is_short = zone.full - setting > 0.1
+  spec is_unopened = zone.full - setting > 0.1
 
   // Rule 7: it's restored only if it reads at full, and a raise has been accepted.
-  claim (result is :restored) == (not is_short and old @is_accepted and old @is_stuck)
+  claim (result is :restored) == (not is_unopened and old @is_accepted and old @is_jammed)
 
   // It's reported as soon as it's late, and not again until it has been read at full.
-  claim (result is :stuck)
-    == (is_short and not old @is_stuck and (old @sent_at) is some(sent) and now - sent >= pace.open)
-  claim @is_stuck == (is_short and (old @is_stuck or result is :stuck))
+  claim (result is :jammed)
+    == (is_unopened
+      and not old @is_jammed
+      and (old @sent_at) is some(sent)
+      and now - sent >= pace.open)
+  claim @is_jammed == (is_unopened and (old @is_jammed or result is :jammed))
 
   if zone.is_at_full(setting) {
-    news: News = if @is_stuck and @is_accepted { :restored } else { :nothing }
+    news: News = if @is_jammed and @is_accepted { :restored } else { :nothing }
     self = Opening { is_resending: @is_resending }
     return news
   }
 
   if @is_resending { @note_sent(now) }  // An earlier read at full may have stopped the count.
   sent_at = @sent_at else return :nothing
-  if @is_stuck or now - sent_at < pace.open { return :nothing }
-  @is_stuck = true
-  :stuck
+  if @is_jammed or now - sent_at < pace.open { return :nothing }
+  @is_jammed = true
+  :jammed
 }

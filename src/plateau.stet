@@ -1,6 +1,9 @@
 // A gauge that's stuck still gives fresh readings. So for as long as one shows the very same
 // pressure, this counts what the valves on its supply path may have taken from the street unseen.
-import ./network { Level, Meters, Pressure, Zone, tolerance }
+import ./network { Level, Meters, Pressure, Zone }
+
+// Rule 4: a valve that reads no further than this above its lowest reading has only wavered.
+const waver_tolerance: Meters = 0.1
 
 // What has happened since a gauge first showed its present pressure.
 pub type Plateau {
@@ -22,9 +25,11 @@ fn Plateau.new(pressure: Pressure, earlier: Pressure?) -> Plateau {
 }
 
 fn Plateau.note_setting(edit self, valve: Int, setting: Level, earlier: Level?) {
+  // At a valve's first read on this plateau, there's no telling whether it fell before the gauge
+  // changed or after. So its fall counts, apart from as much as the gauge showed by falling too.
   low = @lows.get(valve) else max((earlier else setting) - @fell_by, setting)
   if setting < low { @come_down += low - setting }
-  @lows[valve] = if setting - low > tolerance { setting } else { min(low, setting) }
+  @lows[valve] = if setting - low > waver_tolerance { setting } else { min(low, setting) }
   @unread.swap_remove(valve)
 }
 

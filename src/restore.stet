@@ -85,7 +85,7 @@ fn wait_until_open(field: Gateway, zone: Zone) -> Bool {
   }
 
   match last_setting {
-    some(setting) => log_stuck(zone, setting)
+    some(setting) => log_jammed(zone, setting)
     none => log_unconfirmed(zone, problem)
   }
 
@@ -94,7 +94,7 @@ fn wait_until_open(field: Gateway, zone: Zone) -> Bool {
 
 pub fn log_restored(zone: Zone) { Log.line("valve {zone.name}: restored to {zone.full} m") }
 
-pub fn log_stuck(zone: Zone, setting: Level) { log_unconfirmed(zone, "it reads {setting} m") }
+pub fn log_jammed(zone: Zone, setting: Level) { log_unconfirmed(zone, "it reads {setting} m") }
 
 fn log_unconfirmed(zone: Zone, why: LogLine) {
   Log.line("valve {zone.name}: NOT CONFIRMED at full pressure: {why}")

@@ -1,7 +1,10 @@
 // What the Keeper remembers of one valve, with a record for each job.
-import ./network { Level, tolerance }
+import ./network { Level }
 import ./pace { Pace }
 import ./readings { Position }
+
+// Rule 2: a valve that reads no further than this from where it stood hasn't moved.
+const move_tolerance: Level = 0.1
 
 // The most turns that a valve which ignores reductions is left out for.
 const max_turns_missed = 10
@@ -52,7 +55,7 @@ pub data Motion {
 }
 
 fn Motion.note_position(edit self, position: Position, now: MonotonicTime) {
-  is_still = @stood_at is some(stood) and (position.setting - stood).abs() <= tolerance
+  is_still = @stood_at is some(stood) and (position.setting - stood).abs() <= move_tolerance
   if is_still and @revision == position.revision { return }
   @revision = position.revision
   @stood_at = position.setting

@@ -13,7 +13,7 @@ with Peers = Waterworks {}
 
 const quick_to_open = Town { ..trimmed_town, pace: Pace { open_seconds: 2 } }
 const high_restored = "valve high: restored to 45.00 m\n"
-const low_stuck = "valve low: NOT CONFIRMED at full pressure: it reads 42.00 m\n"
+const low_jammed = "valve low: NOT CONFIRMED at full pressure: it reads 42.00 m\n"
 
 test "a fire doesn't call a jammed valve restored, and gives it a minute" with scenarios {
   with_town(trimmed_town, () => {
@@ -21,7 +21,7 @@ test "a fire doesn't call a jammed valve restored, and gives it a minute" with s
     command = start_command("-t town fire high")
     wait(59s)
     expect command.stderr() == high_restored
-    expect command.wait_for_exit(2s) == 1 and command.stderr() == high_restored + low_stuck
+    expect command.wait_for_exit(2s) == 1 and command.stderr() == high_restored + low_jammed
   })
 }
 
@@ -35,7 +35,7 @@ test "a fire gives up on a jammed valve after open_seconds, and its request stay
     garbles = each(false, true)  // Reads that fail don't hide the last one that didn't.
     Peers.districts["low"].garbles_setting = garbles
     expect command.wait_for_exit(1700ms) is none
-    expect command.wait_for_exit(300ms) == 1 and command.stderr() == high_restored + low_stuck
+    expect command.wait_for_exit(300ms) == 1 and command.stderr() == high_restored + low_jammed
     expect run_command("-t town all-clear high") == CommandResult {}
   })
 }
@@ -60,8 +60,10 @@ test "a valve may be 0.1 m short of full, and no more" with scenarios {
     Peers.districts["low"].setting = 49.9
     expect start_command("-t town fire high").wait_for_exit(200ms) == 0
     Peers.districts["low"].setting = 49.89
-    expect run_command("-t town fire high")
-      == CommandResult { exit_code: 1, stderr: high_restored + low_stuck.replace("42.00", "49.89") }
+    expect run_command("-t town fire high") == CommandResult {
+      exit_code: 1,
+      stderr: high_restored + low_jammed.replace("42.00", "49.89"),
+    }
   })
 }
 
@@ -78,7 +80,7 @@ test "a fire says why a valve couldn't be read, and a read that hangs doesn't ma
     why = if hangs { "reading it timed out" } else { "the setting is out of range" }
     command = start_command("-t town fire high")
     expect command.wait_for_exit(1900ms) is none and command.wait_for_exit(300ms) == 1
-    expect command.stderr() == high_restored + low_stuck.replace("it reads 42.00 m", why)
+    expect command.stderr() == high_restored + low_jammed.replace("it reads 42.00 m", why)
   })
 }
 
@@ -167,7 +169,7 @@ test "a keeper that's stopping waits all of open_seconds, and holds up no other 
     wait(200ms)
     expect valves() == [42, 45]
     expect process.wait_for_exit(119s) is none and process.wait_for_exit(2s) == 1
-    expect process.stderr().ends_with(high_restored + low_stuck)
+    expect process.stderr().ends_with(high_restored + low_jammed)
   })
 }
 
@@ -176,7 +178,7 @@ test "a keeper reports a jammed valve, and stops saying that it was raised" with
     Peers.districts["low"].is_jammed = true
     process = start_keeper()
     wait(2m)
-    expect process.stderr().ends_with(low_stuck)
+    expect process.stderr().ends_with(low_jammed)
   })
 }
 
@@ -205,7 +207,7 @@ test "a keeper reports a valve that doesn't open, whatever it was sent to full f
     expect not process.stderr().contains("NOT CONFIRMED")
     wait(1m)
     expect process.stderr().count("NOT CONFIRMED") == 1
-    expect process.stderr().ends_with(low_stuck.replace("42.00", "49.60"))
+    expect process.stderr().ends_with(low_jammed.replace("42.00", "49.60"))
     expect not process.stderr().contains("restored")
     Peers.districts["low"].setting = 50
     wait(1m)
@@ -217,14 +219,14 @@ test "a keeper goes on raising a jammed valve, and reports each jam and its end 
     with scenarios {
   with_town(quick_to_open, () => {
     raised = "valve low: raised to 50.00 m for the day's demand\n"
-    whole_jam = raised + low_stuck + "valve low: restored to 50.00 m\n"
+    whole_jam = raised + low_jammed + "valve low: restored to 50.00 m\n"
     Peers.districts["low"].is_jammed = true
     process = start_keeper()
     wait(5s)
     for jams in 0..2 {
       revision = Peers.districts["low"].revision
       wait(1m)
-      expect process.stderr() == whole_jam.repeat(jams) + raised + low_stuck
+      expect process.stderr() == whole_jam.repeat(jams) + raised + low_jammed
       expect Peers.districts["low"].revision == revision + 6
       Peers.districts["low"].is_jammed = false
       wait(1m)
@@ -245,7 +247,7 @@ test "a valve whose raises are all refused is reported, and never called restore
     wait(1m)
     Peers.districts["low"].setting = 50
     wait(1m)
-    expect process.stderr().ends_with(low_stuck + "valve low: working again\n")
+    expect process.stderr().ends_with(low_jammed + "valve low: working again\n")
   })
 }
 
