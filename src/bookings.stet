@@ -6,7 +6,8 @@ import zone as time_zones
 import ./pinned_folder { PinnedFolder }
 import ./timetable { Timetable }
 
-const subfolder = "references"
+// Both writing and listing go by this. As plain text, it would count as data in a path.
+const subfolder: Literal = "references"
 
 // How long before a night its booking stops changing.
 pub const notice = 1m

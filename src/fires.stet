@@ -4,7 +4,8 @@ import io
 import ./config { Config }
 import ./pinned_folder { PinnedFolder }
 
-const subfolder = "fires"
+// Both writing and listing go by this. As plain text, it would count as data in a path.
+const subfolder: Literal = "fires"
 const suffix = ".fire"
 
 pub data UnknownZone { name: Text }
