@@ -6,9 +6,6 @@ import zone as time_zones
 import ./pinned_folder { PinnedFolder }
 import ./timetable { Timetable }
 
-// Both writing and listing go by this. As plain text, it would count as data in a path.
-const subfolder: Literal = "references"
-
 // How long before a night its booking stops changing.
 pub const notice = 1m
 
@@ -23,7 +20,8 @@ pub Refusal is Shown {
   }
 }
 
-fn folder(saved_path: Path) -> Path { "{saved_path}/{subfolder}" }
+// Both writing and listing go by this.
+fn folder(saved_path: Path) -> Path { "{saved_path}/references" }
 
 fn file_of(saved_path: Path, date: Date) -> Path { "{folder(saved_path)}/{date}" }
 
@@ -73,6 +71,6 @@ pub fn list(pinned: PinnedFolder) -> List<Date> {
   // A folder that can't be read is never taken for an empty one.
   claim if succeeds { PinnedFolder.list_names returned _ }
 
-  files = pinned.list_names(subfolder)
+  files = pinned.list_names(folder)
   files.filter_map(file => Date.parse(file))  // A save's temporary file has another name.
 }

@@ -4,8 +4,6 @@ import io
 import ./config { Config }
 import ./pinned_folder { PinnedFolder }
 
-// Both writing and listing go by this. As plain text, it would count as data in a path.
-const subfolder: Literal = "fires"
 const suffix = ".fire"
 
 pub data UnknownZone { name: Text }
@@ -14,7 +12,8 @@ pub UnknownZone is Shown {
   fn text(self) -> LogLine { "there's no zone named {@name}" }
 }
 
-fn folder(saved_path: Path) -> Path { "{saved_path}/{subfolder}" }
+// Both writing and listing go by this.
+fn folder(saved_path: Path) -> Path { "{saved_path}/fires" }
 
 fn file_of(saved_path: Path, zone: Str) -> Path { "{folder(saved_path)}/{zone}{suffix}" }
 
@@ -52,7 +51,7 @@ pub fn list(pinned: PinnedFolder, town: Config) -> List<Int> {
   claim before Config.confirm(_) { PinnedFolder.list_names returned _ }
   claim if succeeds { result.is_empty() or Config.confirm returned _ }
 
-  files = pinned.list_names(subfolder)
+  files = pinned.list_names(folder)
   var zones = List<Int>()
   for file in files {
     name = file.strip_suffix(suffix) else continue  // It's a save's temporary file.

@@ -39,8 +39,9 @@ pub fn PinnedFolder.confirm(self) {
   if not own.is_same_file(found) { fail Lost.replaced }
 }
 
-// A subfolder isn't made until something is saved in it.
-pub fn PinnedFolder.list_names(self, subfolder: Str) -> List<Text> {
+// `subfolder` takes a `saved_path`, and gives the folder just inside it that writers use. That
+// isn't made until something is saved in it.
+pub fn PinnedFolder.list_names(self, subfolder: fn(Path) -> Path) -> List<Text> {
   // Rules 3 and 9: a folder that can't be read, or is out of reach, is never taken for an empty
   // one.
   claim if succeeds {
@@ -50,7 +51,8 @@ pub fn PinnedFolder.list_names(self, subfolder: Str) -> List<Text> {
   claim every io.Folder.list_names(_, _) returned names { fails or result == names }
   claim every io.Folder.list_names(_, _) failed problem { problem.reason is :missing or fails }
 
-  names = @folder.list_names(subfolder) catch io.Error { reason: :missing, .. } { [] }
+  name = subfolder(@path).name() else panic("a subfolder has a name")
+  names = @folder.list_names("{name}") catch io.Error { reason: :missing, .. } { [] }
   @confirm()
   names
 }
