@@ -262,8 +262,8 @@ fn restore_for_fire(
       pause = town.pace.poll
     }
   }) catch _ {
-    return
-  }  // The keeper is stopping.
+    return  // The keeper is stopping.
+  }
 
   State.note_restored(valve, Clock.monotonic())
 }

@@ -11,7 +11,6 @@ import ./restore
 import ./trouble { Trouble }
 
 pub type Inlet { pub readonly zone: Zone, pace: Pace, opening: Opening }
-  claim every method except [restore] { @zone == old @zone }
 
 pub fn Inlet.new(zone: Zone, pace: Pace) -> Inlet { Inlet { zone, pace, opening: Opening() } }
 
