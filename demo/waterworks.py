@@ -7,6 +7,10 @@ import threading
 import time
 from contextlib import contextmanager
 from datetime import datetime, timedelta, timezone
+from pathlib import Path
+
+demo_zones = json.loads(Path(__file__).with_name("config.json").read_text())["zones"]
+demo_pace = {"step": 2, "poll_seconds": 0.05, "call_seconds": 0.3, "settle_seconds": 0.4, "stale_seconds": 0.5}
 
 
 class Gateway:
@@ -15,11 +19,11 @@ class Gateway:
     Its valve makes up for nearly all of a step upstream.
     """
 
-    def __init__(self, zones):
+    def __init__(self, zones, port=0):
         self.zones = {zone["name"]: zone for zone in zones}
         self.valves = {zone["name"]: {"setting": zone["full"], "revision": 0} for zone in zones}
         loop = asyncio.new_event_loop()
-        server = loop.run_until_complete(asyncio.start_server(self.serve, "127.0.0.1", 0, backlog=4096))
+        server = loop.run_until_complete(asyncio.start_server(self.serve, "127.0.0.1", port, backlog=4096))
         self.url = f"http://127.0.0.1:{server.sockets[0].getsockname()[1]}"
         threading.Thread(target=loop.run_forever, daemon=True).start()
 
@@ -62,6 +66,15 @@ class Gateway:
             writer.close()
 
 
+def write_config(folder, zones, pace):
+    """Its night begins now, and lasts 25 seconds."""
+    now = datetime.now(timezone.utc)
+    seconds = {"trim_from": 0, "flow_from": 5, "flow_until": 20, "prepare_from": 20, "full_by": 25}
+    night = {name: f"{now + timedelta(seconds=after):%H:%M:%S}" for name, after in seconds.items()}
+    with open(f"{folder}/config.json", "w") as file:
+        json.dump({"time_zone": "UTC", "zones": zones, "night": night, "pace": pace}, file)
+
+
 @contextmanager
 def short_night(program, folder, zones, pace, log=None):
     """Runs a keeper whose night begins now and lasts 25 seconds.
@@ -69,12 +82,7 @@ def short_night(program, folder, zones, pace, log=None):
     Yields the gateway, the keeper's process, and a function that runs any other command.
     They all write their standard error to `log`.
     """
-    now = datetime.now(timezone.utc)
-    seconds = {"trim_from": 0, "flow_from": 5, "flow_until": 20, "prepare_from": 20, "full_by": 25}
-    night = {name: f"{now + timedelta(seconds=after):%H:%M:%S}" for name, after in seconds.items()}
-    with open(f"{folder}/config.json", "w") as file:
-        json.dump({"time_zone": "UTC", "zones": zones, "night": night, "pace": pace}, file)
-
+    write_config(folder, zones, pace)
     gateway = Gateway(zones)
     env = {**os.environ, "GATEWAY_URL": gateway.url}
 
