@@ -16,39 +16,37 @@ A valve *feeds* its own zone and every zone downstream of that, however far. A z
 11. The town's total counts no water twice.
 
 ## Other rules that a user would notice
-- Nothing is trimmed by day: valves are at their full setting from the morning until the next night.
 - Only a fire recalls a reduction that's on its way. If a zone falls short meanwhile, the reduction may still take effect, up to `call_seconds` after the readings allowed it, and a later poll raises the valve.
-- Any two valves that feed the same zone take turns, even if neither is upstream of the other.
-- Any move of a valve starts a settling period, whoever made it, and so does starting the keeper. For each zone that the valve feeds, it lasts for the longest settling time on the water's way there, counting both ends. So after a quick valve's step, a slow one upstream waits only the quick zone's time.
-- Before a run of steps, a valve waits `stale_seconds` plus `poll_seconds` for each valve upstream of it, so that those go first. It waits no longer for one that a slower branch is holding back, which may then be lowered less far that night, or not at all.
-- A zone is assumed to lose the whole of any step upstream. So once it has nothing to spare, nothing above it is lowered.
+- A reduction may take `call_seconds` to take effect. So its readings have to stay fresh for that long, and its settling period starts that much later. So does the one after a raise, or after the keeper starts.
+- After a quick valve's step, a slow one upstream waits only the quick zone's time.
+- Before a run of steps, a valve waits `stale_seconds` plus `poll_seconds` for each valve upstream of it, so that those go first. It waits no longer for one that a slower branch is holding back.
 - While a gauge's pressure stays the same, a reduction counts against it from when it's ordered until the valve is next read. A valve that wavers within 0.1 m is counted once, and a fall that the gauge showed just before the valve was read isn't counted again.
 - Once a stuck gauge has paid for all that it shows to spare, its supply path isn't trimmed again, after a fire or on a later night, until it changes or the keeper restarts. A step that's undone before a sound gauge could show it counts too, until that gauge next moves by a centimeter.
 - A reading that arrives after a newer one is used only if it shows no more pressure than the one in use, and it keeps its own time.
-- A valve has ignored a reduction unless it goes at least halfway, whatever the gateway answered. One that keeps doing so sits out up to ten turns between tries, each of its own zone's settling time plus `stale_seconds` plus `poll_seconds`. They begin once every zone that it feeds has settled, and are no longer if it feeds a slower zone. So quick valves that are jammed can keep a zone below them untrimmed.
+- A valve has ignored a reduction unless it goes at least halfway, whatever the gateway answered. One that keeps doing so sits out up to ten turns between tries, each of its own zone's settling time plus `stale_seconds` plus `poll_seconds`. They begin once every zone that it feeds has settled, and are no longer if it feeds a slower zone.
 - A supply path goes up a step at each poll while its zone has stale readings, or under half of the margin left.
 - A valve's steps up are timed from the first, whatever it was for and whatever the gateway answered, until the valve reads higher than it did then or is lowered. Once they've led to its being sent to full, it's sent there at each poll until it's full or no zone that it feeds is known to be short, even if it moves a little.
 - A running keeper tries a valve that won't open for as long as it has a reason to raise it: all day, on a booked night, through a fire, or while a zone is short. By night it otherwise treats the valve as any other.
 - The morning's climb ends `poll_seconds` plus three times `call_seconds` before `full_by`, so that the last raise is on time.
-- One failed read sends a valve to full if a zone that it feeds has a fresh reading below its minimum. From the end of the climb, by day and on a booked night, it always does. A valve that's found above full is left there.
-- Any other failed read by night changes nothing until `stale_seconds` have passed. Till then a gauge's last reading can still allow a step, and a valve that can't be read isn't sent to full.
+- A valve that's found above full is left there.
+- On an ordinary night with no zone known to be short, a failed read changes nothing until `stale_seconds` have passed. Till then a gauge's last reading can still allow a step. After that, a valve that can't be read is sent to full.
 - Being within 0.1 m of full only decides what's reported, and what's sampled on a reference night. A valve that's due at full is raised at each poll that reads it any lower.
 - A running keeper checks that a valve has opened at its usual polls, so its lines can be a poll late. It counts `open_seconds` from the first raise to full that it sent, even if that failed, and stops counting if it lowers the valve again.
-- A valve that a running keeper can't read, or whose restore for a fire the gateway hasn't yet accepted, is logged as failing, and as NOT CONFIRMED only once it's read short. One that reaches full with none of its raises accepted isn't called restored.
+- A valve that a running keeper can't read, or whose restore for a fire the gateway hasn't yet accepted, is logged as failing, and as NOT CONFIRMED only once it's read below full. One that reaches full with none of its raises accepted isn't called restored.
 - A fire's restore is tried a second after each failure until the gateway accepts it, even after the all-clear. Meanwhile the valve is read at its usual polls, and isn't lowered.
 - A firefighting request never expires. A zone has one at most, so one all-clear ends it, however many crews asked.
 - If `fire` can't save its request within a second, it begins restoring. Meanwhile it gives the disk 30 seconds more, and restores again once the request is saved, so each valve then has two lines.
 - `fire` and a keeper that's stopping read a valve every half second until it's open, and drop a read that's still under way after `open_seconds`. A setting is rounded to the nearest centimeter before it's judged.
 - After any move, a valve isn't lowered until the keeper has looked at the requests again, which it does every 0.2 seconds. That shows only at a settling time about as short, or on a slow disk.
 - If the requests can't be read within five seconds, or one names a zone that the keeper doesn't know, every zone is held at full.
-- While the saved/ that a keeper started with is missing, or another folder has taken its place, the requests and the bookings can't be read, and no flows are recorded. A restart takes up whichever folder is there. saved/ may be a link, but saved/fires and saved/references can't be read if they are.
+- saved/ may be a link, but saved/fires and saved/references can't be read if they are. Either of those counts as empty if it's missing.
 - The keeper lists the bookings every second. It can't tell whether tonight is booked until it has listed them since `trim_from`, or while its latest try has failed or taken over five seconds. Valves that are already trimmed then stay so, unless there's another reason to raise them.
 - If the clocks show `trim_from` twice, booking closes a minute before the first. If they skip it, it closes a minute before they jump.
 - `reference DATE` and `cancel-reference` give the disk 30 seconds, so that no change lands once the night has begun. After that they exit with 1, and `reference` shows whether the change was made.
 - A booking stays listed after its night.
-- A reading from during a fire, or from before the keeper started, is never a reference night's sample. The minute waits up to 50 seconds for a newer one.
+- A reading from before the keeper started is never a reference night's sample. After a start or an all-clear, the minute waits up to 50 seconds for a newer one.
 - A night's record stays the kind that it began as. If its booking is changed after that, by hand or under another timetable, the valves follow the booking, and the minutes aren't counted.
-- The keeper takes its settings from config.json only when it starts. While the file differs by so much as a byte, or can't be read, any request holds every zone, and the log has the requests as failing. That ends if it's changed back, so a feeder that only the changed file named can be trimmed again before the all-clear. If the file can't be used, `all-clear` still works, and `fire` saves its request for the keeper, restores nothing itself, and exits with 1.
+- config.json counts as changed if it differs by so much as a byte, and while that holds every zone, the log has the requests as failing. If the file can't be used, `all-clear` still works, and `fire` restores nothing itself and exits with 1.
 - If nobody reads the log, a megabyte of it is kept, and later lines are dropped and counted. A command waits five seconds at most for its last lines to be read.
 - The timetable follows the town's clocks. An hour that repeats is measured once, and one that's skipped counts as unread.
 - A night keeps the number of minutes that it began with. If the keeper restarts with a longer timetable, the extra minutes aren't counted that night, and don't let a sample be any older.

@@ -1,17 +1,74 @@
 # Water Pressure Night Keeper
 
-Leaking pipes lose less at lower pressure. Each night the keeper polls the gauge at every zone's weakest point, and lowers the inlet valves in small steps, upstream first, while there's pressure to spare. It raises them if a zone runs short or its gauge goes quiet, and climbs back to full for the morning. A firefighting request restores pressure at once, and a daily report compares night flows. Reference nights are left untrimmed, to show how much water is saved.
+Leaking pipes lose less water at lower pressure. This program is for a town that has to save water in a drought: it lowers the pressure at night, zone by zone, as far as the highest streets can spare it.
 
-To build it, and watch a pretend town's night go by in half a minute:
+Each zone has an inlet valve, and a gauge at its weakest point. The running program, called the *keeper*, reads the gauges and lowers the valves in small steps, upstream first. It raises them if a street runs short or a gauge goes quiet, and brings them back to full for the morning. A firefighting request restores the pressure at once. A daily report compares night flows, and you can leave some nights untrimmed to see how much water is saved.
+
+Zones feed one another. A zone's *supply path* is its own valve and every valve upstream of it.
+
+## Getting started
+A town is a folder with a config.json, and the program keeps its own files in saved/ there. This is the whole of demo/config.json. Pressures are in meters of water.
+
+    {
+      "time_zone": "Europe/London",
+      "zones": [
+        {"name": "trunk", "minimum": 20, "lowest": 45, "full": 60},
+        {"name": "old-town", "fed_by": ["trunk"], "minimum": 20, "lowest": 35, "full": 50},
+        {"name": "hilltop", "fed_by": ["old-town"], "minimum": 15, "lowest": 30, "full": 45},
+        {"name": "harbor", "fed_by": ["trunk"], "minimum": 20, "lowest": 25, "full": 40}
+      ]
+    }
+
+So hilltop's valve may be set from 30 to 45 m, and its highest street needs 15 m. Build the program, and check that town:
 
     stet build
-    python3 demo/play.py tmp/main
-
-## Running it
-A town is a folder with a config.json, such as demo/. The program keeps its own files in saved/ there.
-
     tmp/main --town demo check
 
+That prints each zone's supply path:
+
+    trunk: trunk
+    old-town: old-town, trunk
+    hilltop: hilltop, old-town, trunk
+    harbor: harbor, trunk
+
+### Running a night
+The main job is `run`, which reaches the gauges and valves through a gateway. To try it, demo/pretend.py acts as the gateway, and copies the demo town with a faster pace and a night that begins at once and lasts 25 seconds. These commands run a keeper through that night, with a fire on the hilltop, and then print the report and stop the keeper.
+
+    python3 demo/pretend.py tmp/town 8471 &
+    sleep 1
+    export GATEWAY_URL=http://127.0.0.1:8471
+    tmp/main --town tmp/town run &
+    sleep 6
+    tmp/main --town tmp/town fire hilltop
+    sleep 2
+    tmp/main --town tmp/town all-clear hilltop
+    sleep 18
+    tmp/main --town tmp/town report
+    kill $!
+    wait
+
+The log has lines like these:
+
+    valve trunk: lowered to 58.00 m
+    valve old-town: lowered to 48.00 m
+    zone hilltop: held for firefighting
+    valve trunk: raised to 60.00 m for firefighting
+    zone hilltop: all clear
+    valve harbor: raised to 40.00 m for the day's demand
+
+The daily report looks like this, with today's date. It has dashes where there are no earlier nights to compare with.
+
+    Night flows for 2027-01-08, in liters a second
+
+    zone      flow  night before  change  week before  change  lowest pressure  minutes read
+    trunk     4.00             -       -            -       -          28.00 m           1/1
+    old-town  3.43             -       -            -       -          24.00 m           1/1
+    hilltop   3.23             -       -            -       -          22.60 m           1/1
+    harbor    3.14             -       -            -       -          22.00 m           1/1
+
+`python3 demo/play.py tmp/main` plays the same night in one command. For a real town, write its config.json, put your gateway's address in `GATEWAY_URL`, and leave `run` going day and night.
+
+## Using it
 | Command | What it does |
 |-|-|
 | `check` | Checks the config, and lists each zone's supply path. |
@@ -29,7 +86,7 @@ A valve is *restored* once it reads no more than 0.1 m below `full`, after the g
 
     valve low: NOT CONFIRMED at full pressure: it reads 42.00 m
 
-A running keeper logs that line if a valve still reads that far short `open_seconds` after it was first sent to full. It goes on trying, without logging the line or the valve's raises again, and logs "restored" once the valve is read at full. If a valve's steps up have left its reading no higher for `open_seconds`, it's sent to full while a zone that it feeds has a fresh reading below its minimum. Stopping a keeper can take `open_seconds`, three times `call_seconds` and eight seconds more (98 s by default), so have a service manager allow that.
+A running keeper logs that line if a valve still reads more than 0.1 m below full `open_seconds` after it was first sent to full. It goes on trying, without logging the line or the valve's raises again, and logs "restored" once the valve is read at full. If a valve's steps up have left its reading no higher for `open_seconds`, it's sent to full while a zone that it feeds has a fresh reading below its minimum. Stopping a keeper can take `open_seconds`, three times `call_seconds` and eight seconds more (98 s by default), so have a service manager allow that.
 
 Each zone's flow is sampled once a minute, and is known if four minutes in five have a sample. A reading is a minute's sample only if it's fresh (`stale_seconds`), and also no older than a fifth of the measurement's length, or 90 seconds if that's longer. From 02:00 to 04:00, that's 24 minutes.
 
@@ -79,7 +136,7 @@ While a gauge shows the same pressure, to the centimeter, a step is judged by th
 **This misses a broken gauge that wavers, and starts afresh at a restart.** It also holds back a sound gauge that's perfectly steady, as one may be below a valve that makes up for the steps upstream.
 
 ### The gateway
-Every gauge and valve is reached through one gateway. It speaks JSON over HTTP, and should allow two connections for each zone, and a third for one whose restore for a fire is being tried. Rules 2 to 4 and 7 of NOTES.md rely on its keeping to this protocol.
+Every gauge and valve is reached through one gateway. It speaks JSON over HTTP, and should allow two connections for each zone, and a third for one whose restore for a fire is being tried. The keeper's safety relies on its keeping to this protocol.
 
 | Call | Body | The gateway must |
 |-|-|-|
@@ -90,74 +147,83 @@ Every gauge and valve is reached through one gateway. It speaks JSON over HTTP, 
 
 That's how a fire cancels a reduction that's already on its way: the restore changes the revision.
 
-### Limits
+## Limits
+**Setting up**
+- A token needs an https address, unless the gateway is on the same machine.
+- `fire` needs connections of its own, beyond the keeper's. Without them it says NOT CONFIRMED, even if the keeper has restored the valves.
+- A large town needs enough open files for its connections. A limit of 1,024 can be too few for 600 zones.
 - The keeper reopens a valve that it finds too low, so the gateway has to refuse commands for one that a crew has shut.
-- A keeper goes by the saved/ that it started with. While that's missing or another folder has its place, the keeper logs that it can't read the requests and bookings, and holds every zone. What's requested or booked meanwhile goes into the other folder, so make it again as you put the first one back.
-- While config.json differs from the one that the keeper started with, or can't be read, trimming goes on, but any firefighting request holds every zone. So restart the keeper when you change it.
-- Booking goes by config.json as it is now, and a keeper by the one that it started with. So restart the keeper when you change the timetable, or a night that it has begun to trim could still be booked.
-- It sees a move when the revision changes, or the valve is read more than 0.1 m, either way, from where it stood at its last move. A smaller move with no new revision starts no settling period, and nor does one that's undone between two polls.
 - The gateway needs a fallback of its own for a keeper's machine that dies, sleeps or hangs, or the valves stay trimmed until it runs again. Readings may not age while it sleeps. A log file on a disk that hangs stops the keeper too, so send the log to a pipe or a service manager.
 
+**Changing files under a running keeper**
+- Restart the keeper when you change config.json. While the file differs from the one that it started with, or can't be read, trimming goes on by the old one, but any firefighting request holds every zone. That ends if the file is changed back, so a feeder that only the changed file named can be trimmed again before the all-clear.
+- Booking goes by config.json as it is now. So if you change the timetable without a restart, a night that the keeper has begun to trim could still be booked.
+- A keeper goes by the saved/ that it started with. While that's missing or another folder has its place, the keeper logs that it can't read the requests and bookings, holds every zone, and records no flows. What's requested or booked meanwhile goes into the other folder, so make it again as you put the first one back.
+
+**Trimming**
+- Slow gauges, jammed quick valves and a slower branch can each leave a valve untrimmed for most or all of a night.
+- A ring of 500 zones with mixed settling times can stall the keeper.
+- The keeper sees a move when the revision changes, or the valve is read more than 0.1 m, either way, from where it stood at its last move. A smaller move with no new revision starts no settling period, and nor does one that's undone between two polls.
+
+**The log**
+- An outage of the gateway can cause a false NOT CONFIRMED, and hide a later jam of that valve.
+- Nothing is logged for a street that's short with its valves at full, a gauge that gives only old readings, or a valve that's above full.
+
+**Reports and savings**
+- A fire on an ordinary night counts as a loss.
+- A valve that was jammed low can spoil a reference night.
+- If the keeper misses a morning's report, it doesn't write it on a later day. `report DATE` still prints it.
+- Earlier versions of the program can't read today's records, and call them damaged.
+
 ## What's proved
-The rules are numbered as in NOTES.md. A zone's *supply path* is its own valve and every valve upstream of it. A zone is *held* while the keeper takes it to have a firefighting request.
+`stet prove` proves the following for any layout of zones. The proofs cover one decision, one poll or one minute at a time, and go by the readings, requests and bookings that the keeper has by then. They don't say how soon anything happens, or that the gateway does as it's told.
 
-Rules 3, 9 and 10 cover the requests and bookings that the keeper finds in saved/. A listing counts only if the keeper has then found that saved/ is still the folder that it started with. A missing saved/fires or saved/references counts as empty, and no other failure to read one is taken that way.
+**Lowering a valve**
+- The keeper never lowers a valve while a zone that it feeds, however far downstream, is below its minimum or has no fresh reading. A reading that arrives late never makes a zone look better off than its newest one does.
+- It lowers a valve by one step at most, and never below `lowest`. By the readings, every street that the valve feeds keeps its minimum and the margin, even if it loses the whole step.
+- Those readings must have been taken after the supply path had settled from every move that the keeper made or saw. So one reading never pays for two steps.
+- Within one run, it never lowers a valve twice in a settling period, or two valves that feed the same zone. That includes valves upstream and downstream of each other.
+- If a gauge doesn't change, the trimming that has been counted against it is taken off its reading first. The counting is only tested.
+- Nothing is lowered from `prepare_from` until `trim_from`, or unless the keeper has found that tonight isn't booked.
+- The only reductions that are sent are those decided on in this way. Each carries the revision that was read and an expiry, so that the gateway can refuse it if it's out of date.
 
-**Of every decision,** for any layout of zones, and for the readings, requests, bookings and time that the keeper has when it decides:
-- Rule 1. No valve is lowered while a zone it feeds, however far downstream, is below its minimum, has no reading, or has one that would be stale before the reduction expires. If a zone is below its minimum or has no fresh reading, any valve on its supply path that's read below full is raised. If it has a fresh reading below its minimum, any whose read fails is sent to full.
-- A zone is judged by a reading from its own gauge, kept with its own time. That's never higher or later than its newest reading, whatever order they arrived in.
-- Rule 2. Within a run, reductions of any two valves that feed one zone are ordered at least a settling time plus `call_seconds` apart. That includes upstream and downstream valves. The time is the longer of that zone's and that of the zone whose valve went first.
-- Rule 2. Within a run, one valve's reductions are ordered at least its zone's settling time plus `call_seconds` apart.
-- Rule 3. A new firefighting request marks every valve on its supply path to be restored, and a mark stays until the gateway accepts that raise. While the request is open, none of them is lowered, and any that's read below full is sent to full. A hold ends only when the keeper has looked in saved/ and found no request for the zone. If it finds any request, every zone is held unless config.json then holds the bytes that it read as it started.
-- Rule 3. A valve isn't lowered while it's marked, or until the keeper has the findings of a look at the requests that began after its last move. That this leaves no moment for a reduction after `fire` exits is only tested.
-- Rule 4. A reduction is at most one step, stops at `lowest`, and leaves each zone that it feeds its minimum and the margin, even if the zone loses the whole step.
-- Rule 4. A reduction needs a settled reading from each of those zones, so no reading pays for two steps. A reading is settled if, when it was taken, each valve on the supply path had been still for the longest settling time between it and the zone, counting both ends. A reduction, a raise, a restore, a change of revision that the keeper has seen, a read more than 0.1 m from where the valve was last seen to move to (rule 2), and the keeper's start all count as moves.
-- Rule 4. A reduction leaves each of those zones its minimum and the margin even after taking off what has been counted against its gauge, and that count never falls until the gauge's pressure changes. The counting itself is only tested.
-- If no zone has a time of its own, the keeper waits at least the pace's. That it waits no longer, and so trims such a town just as before, is only tested.
-- Rule 5. From `prepare_from` to `trim_from`, nothing is lowered. A valve that's read behind an even climb to full is raised to catch up. From `poll_seconds` plus three times `call_seconds` before `full_by`, and all day, any that's read below full or can't be read is sent to full.
-- The keeper notes when it first steps a valve up. If the valve reads no higher `open_seconds` after that note, it's sent to full while a zone that it feeds has a fresh reading below its minimum.
-- Rule 9. A valve is lowered only if the keeper has found that tonight isn't booked. If it has found that it is, any that's read below full or can't be read is sent to full. It goes only by bookings that it has read since the night began.
+**Raising a valve**
+- When the keeper reads a valve below full, it raises it if a zone that it feeds is below its minimum or has no fresh reading. If a zone is known to be short, a valve that can't be read is sent straight to full.
+- A valve that's read behind the morning's climb is raised to catch up. From just before `full_by`, all day and on a booked night, any that's read below full or can't be read is sent to full.
+- Those raises are sent to the gateway, except while the valve is already being sent to full for a fire.
 
-**Of what's sent to the gateway:**
-- A poll of a valve decides on what that valve has just shown, and then makes the call for the raise or the reduction that it decided on. While its restore is being tried, each read is still decided on, and those tries take the place of the call. No other code calls for a reduction.
-- A reduction carries the setting that was decided on and the revision that was read, and expires `call_seconds` after the time of the decision. Refusing it is up to the gateway.
-- `fire` exits with 0 only if saving the request succeeded, and after that every valve on the supply path had its raise accepted and was then read at full, within 0.1 m.
-- Rule 7. `fire`, and a keeper that's stopping, call a valve restored just if it was read so after its raise was accepted, and otherwise call it NOT CONFIRMED. A running keeper calls one restored only if it has just read it at full, and the gateway had accepted a raise to full.
-- `fire` tries to save its request even if the config can't be used, provided that it finds saved/.
+**Fires**
+- Once the keeper has found a firefighting request, it lowers no valve on that supply path, and sends any that it reads below full back to full. The hold ends only when it has looked in saved/ and found the request gone. That a request is saved where the keeper looks, and is found promptly, is only tested.
+- If the keeper fails to read saved/, it never takes that to mean that there are no requests or bookings.
+- `fire` exits with 0 only if it saved the request, and then had every valve on the supply path raised and read at full, within 0.1 m. It tries to save the request even if config.json can't be used, so long as it finds saved/.
+- A valve is called restored only if the gateway accepted a raise to full and the valve was then read there. Otherwise `fire`, and a keeper that's stopping, say NOT CONFIRMED.
 
-**Of the report** (rule 6):
-- A minute's samples are the flows of just those zones that have a fresh reading with a flow in it, within the limit on its age, and on a reference night meet the conditions below. They're added to the night's record as it was loaded, once at most for each minute, and leave the other zones' tallies alone.
-- In a measurement of five minutes or more, no sample is old enough to have spanned four in five of its minutes. That one reading then gives no known flow over a whole night (rule 6) is only tested.
-- A night's flow is the mean of just the minutes that were sampled, and is unknown if those are under four in five.
-- A change comes out as a saving only if both flows are known and the flow fell. In a zone's row, an unknown flow is a dash, and so is each change that would need it.
-
-**Of reference nights and savings:**
-- A booking is saved or canceled only if the clock has just shown more than a minute to that night's start.
-- Rule 10. On a reference night, a zone is sampled only if every valve on its supply path was last read at full, within 0.1 m and `stale_seconds`. The gauge's reading may still be from before they reached full. No zone that its valve feeds is held, or has been since that reading was taken. A reference night's record is given only such samples, and nothing is recorded while the keeper can't tell whether the night is booked.
-- Rule 10. A row's flow is known only if every flow in it is and it isn't below zero, and it counts for no more minutes than any of them was read. A night is compared just if it's ordinary and known, and one of the 28 before is a known reference, and then with the latest of those.
-- Rule 6. A zone's own flow is known only if it and the zones taken off it have as many minutes, and their records name the same ones. Adding a sample names its minute, and no other.
-- Rule 11. The town's flow counts each zone that has no feeder once, and no other zone. A zone's own flow takes off each zone that names it once.
-- The total of the nights compared is within 0.005 cubic meters of their exact sum.
+**Reports and savings**
+- Only fresh readings are sampled, and each minute counts once at most. A night's flow is the mean of the minutes that were sampled, and is unknown if those are under four in five.
+- The report shows an unknown flow as a dash. A change comes out as a saving only if both flows are known and the flow fell.
+- A booking is made or canceled only if the clock has just shown more than a minute to that night's start.
+- On a reference night, a zone is sampled only if its supply path was last read at full, and no firefighting request has held its valve since the gauge's reading was taken. That reading may still be from before the valves reached full.
+- `savings` compares a night only with the latest usable reference of the 28 days before, and only if both flows are known. It counts no more minutes than were read, and its total is within 0.005 cubic meters of the exact sum.
+- One zone's flow is taken off another's only if their records have the same minutes. The town's flow counts each zone that has no feeder once, and no other zone.
 
 ## What's only tested
-The proofs stop at one decision, one poll or one minute. They don't say that any valve is ever lowered, or how soon anything happens. These are only tested:
-- That polling goes on, and that valves are restored as the keeper stops.
-- That valves get trimmed as far as they can be, and in what order, even below one that's jammed. REVIEWS.md has cases where they aren't.
-- That a request or a booking is saved where the keeper looks for it.
-- Noticing a request promptly, dropping the call under way, trying a restore again, and reading the valve at its usual polls meanwhile.
-- That trimming goes on once saved/ is back, that a minute isn't recorded in its place, and that a fire holds no more than its supply path under an unchanged config.json.
-- How far valves have come down under a gauge that doesn't change, and so that it pays for no more than it shows to spare (rule 4). Its line in the log, and that a gauge which shows each step isn't held back.
-- How often and how long a valve is read as it opens, and that this delays no other raise and no save (rule 8). The wording of those lines, and that a running keeper carries each valve's notes from poll to poll, so that it reports a jam and its end once each.
-- That the note of a valve's first step up lasts through the polls that don't raise it.
-- When a night starts and which night is tonight, that a booking can't land late on a slow disk, and so that a whole booked night passes with no valve lowered.
-- Which records `savings` loads, that each row has the right nights and a flow whenever it should, that a night counts for all the minutes that it should, that the town's flow is unknown if a zone has no source, the means, how ties are rounded, and the layout.
-- That a valve waits no longer than its zones need, and the turns that it sits out.
-- Settling across a restart, sending an unreadable valve to full in time, and that every valve is full by `full_by`.
-- That neither a saved/ folder that hangs nor a log that nobody reads holds up the valves.
-- Reading the config, and the town's clocks as they change for summer time.
-- The gateway's addresses, token and JSON, rounding its numbers, that a bad flow doesn't cost a zone its pressure reading, and that a slow reply doesn't make a reading look newer.
-- Which night a minute belongs to, the measurement's length, writing and reading the files, which flows a row compares, the week's mean, and the report's layout.
+- **Trimming.** Tests show that valves do get trimmed, upstream first and as far as they can be, apart from the cases under Limits. They also cover settling across a restart, that a valve waits no longer than it needs to, the turns that a jammed valve sits out, and that a stuck gauge pays for no more than it shows to spare.
+- **Timing.** Tests show that polling goes on, that every valve is full by `full_by` and when the keeper stops, and that a valve whose steps up do nothing is sent to full. They show too that no valve is held up by another that's slow to open, a disk that hangs or a log that nobody reads.
+- **Fires.** Tests show that a request cancels a reduction that's on its way, and that none follows once `fire` has exited with 0. They also cover trying a restore again, and keeping a hold through a restart, a lost saved/ or a changed config.json.
+- **Nights.** Tests cover which night is tonight, summer time, that a booking reaches the keeper in time, and that a whole booked night passes untrimmed.
+- **Reports.** Tests cover saving and loading the records, which nights each row uses, the means, the rounding and the layout. They show that one reading alone never gives a known flow over five minutes or more.
+- **Input and output.** Reading config.json, the gateway's addresses, token and JSON, and the wording and number of the log's lines are only tested. The limits on the numbers in the config, the gateway's replies and the records are checked as each is read.
 
-The tests run the real program against a simulated town, with lost and late calls, jammed and slow valves, stuck gauges, crashes, a failing disk, and files that are moved or edited. That town checks rules 1 to 4 at each reduction from its own knowledge of the pipes, and its gauges hide a step until it has settled. Its layouts include a chain, a zone with two feeders, a ring and generated ones of five zones, with and without settling times of their own, in which each zone loses the whole of every upstream step. Scripts run the built program with 300 zones, with its log stalled, and with saved/ moved or config.json changed during a fire, and check a year's savings against a slow model. It hasn't met a real gateway.
+The tests run the real program against simulated towns, with lost and late calls, jammed valves, stuck gauges, crashes and a failing disk. The simulation checks each reduction from its own knowledge of the pipes. Scripts run the built program with 300 zones, with its log stalled, and with its files moved during a fire, and check a year's savings against a slow model. **The program hasn't met a real gateway.**
 
-The limits on the config's values, the gateway's numbers and a saved night's are checked at run time, as each is read.
+## Changing it
+NOTES.md has the rules. A change has to pass `stet prove --thorough`, and then `stet test --thorough --scripts`.
+
+| Where | What's there |
+|-|-|
+| src/main.stet, src/fire_command.stet | The commands. |
+| src/control.stet, src/inlet.stet | The running keeper's tasks, and its calls to a valve. |
+| src/keeper.stet, src/valve.stet | The decisions, and what's remembered of each valve. src/keeper_terms.stet has the terms of their claims. |
+| src/pinned_folder.stet | The two ways to reach saved/, and when each is used. |
+| src/scenarios/ | Tests of the whole program, with a file for each subject. Start with towns.tests. |
+| test/ | Scripts that run the built program. |

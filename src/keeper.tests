@@ -420,7 +420,7 @@ test "so does it when the zones have settling times of their own" (
   (_, positions) = bench.trim(conditions, hours: 24)
 
   // The turns that a valve sits out are of its own zone's time. So quick ones that are broken can
-  // between them keep a far slower zone from ever settling (NOTES.md).
+  // between them keep a far slower zone from ever settling (README.md's limits).
   broken = conditions.count(condition => condition is not (:sound | :inexact))
   if broken > 1 and mains.any(each => each is :long | :very_long) { return }
   for at, condition in conditions {
