@@ -381,7 +381,15 @@ pub fn Keeper.decide(edit self, poll: Poll) -> Move {
 // restore serve for any raise that's due, so that's noted as made.
 pub fn Keeper.note_poll_while_restoring(edit self, poll: Poll) {
   require 0 <= poll.valve < @valves.size
+
+  // Rule 2: the read is noted, and so is each raise that `decide` would have had to call for.
+  spec own = (old @network).zones[poll.valve]
+  spec lowest_now = (old @night).floor(own, poll.time_of_day)
   claim has_noted_read(@valves, old @valves, poll)
+  claim if poll.position.setting < lowest_now
+      or (poll.position.setting < own.full and @wants_more_pressure(poll)) {
+    @valves[poll.valve].motion.moved_at >= poll.now + @pace.call
+  }
 
   fed = @fed_zones(poll.valve)
   @note_position(poll, fed)

@@ -205,6 +205,13 @@ spec fn Keeper.is_day_or_nearly(self, time_of_day: TimeOfDay) -> Bool {
   not @night.is_night(time_of_day) or @night.is_day_within(time_of_day, @pace.poll + @pace.call * 3)
 }
 
+spec fn Keeper.wants_more_pressure(self, poll: Poll) -> Bool {
+  @may_feed_short(poll)
+    or @feeds_fire(poll.valve)
+    or @is_day_or_nearly(poll.time_of_day)
+    or @booking == Booking { night: poll.tonight, is_booked: true }
+}
+
 // Rule 10: the zone has full pressure, and none of its flow may be a hydrant's.
 spec fn Keeper.is_fit_for_reference(self, zone: Int, reading: Reading, now: MonotonicTime) -> Bool {
   reading.taken_at >= @valves[zone].held_until
